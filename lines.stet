@@ -1,0 +1,93 @@
+// Lays out the rows, or the columns, of the combined grid.
+
+import ./pairing { Pairing }
+
+// What became of a row or a column, with its index in each grid that has it. A line that's kept or
+// moved is paired, and may have edited cells. A kept one can still shift as others come and go.
+pub type Line =
+  | kept(before: Size, after: Size)
+  | moved(before: Size, after: Size)
+  | inserted(after: Size)
+  | removed(before: Size)
+
+// The line's index in the old grid.
+pub fn Line.before(self) -> Size? {
+  match self {
+    :kept(before, _) | :moved(before, _) | :removed(before) => before
+    :inserted(_) => none
+  }
+}
+
+// The line's index in the new grid.
+pub fn Line.after(self) -> Size? {
+  match self {
+    :kept(_, after) | :moved(_, after) | :inserted(after) => after
+    :removed(_) => none
+  }
+}
+
+// Lists the lines in their new order. A removed line follows the last kept line that it used to
+// follow, and so comes before any that were inserted in its place.
+internal fn lay_out(pairing: Pairing) -> List<Line> {
+  claim every line in result { line.agrees_with(pairing) }
+  claim has_each_line_once(result, pairing.new_of.size, pairing.old_of.size)
+
+  var is_kept = List.filled(pairing.new_of.size, false)
+  for pair in pairing.pairs_in_order() { is_kept[pair.before] = true }
+
+  // For each old line, the new index that follows the last kept line up to there.
+  var gaps = List<Int>(), gap = 0
+  for before, partner in pairing.new_of {
+    if is_kept[before] and partner is some(after) { gap = after + 1 }
+    gaps.push(gap)
+  }
+
+  var lines = List<Line>()
+  for before, partner in pairing.new_of {
+    invariant every at in 0..pairing.new_of.size {
+      lines.count(line => line.before() == at) == Int(at < before and pairing.new_of[at] is none)
+    }
+
+    invariant every at in 0..pairing.old_of.size { lines.count(line => line.after() == at) == 0 }
+
+    if partner is none { lines.push(:removed(before)) }
+  }
+
+  for after, partner in pairing.old_of {
+    invariant every at in 0..pairing.new_of.size {
+      lines.count(line => line.before() == at) == Int((pairing.new_of[at] else -1) < after)
+    }
+
+    invariant every at in 0..pairing.old_of.size {
+      lines.count(line => line.after() == at) == Int(at < after)
+    }
+
+    lines.push(match partner {
+      some(before) if is_kept[before] => :kept(before, after)
+      some(before) => :moved(before, after)
+      none => :inserted(after)
+    })
+  }
+
+  // The sort is stable, so a removed line stays ahead of the new line with the same key.
+  lines.sort_by_int(line => match line {
+    :removed(before) => gaps[before]
+    :kept(_, after) | :moved(_, after) | :inserted(after) => after
+  })
+
+  lines
+}
+
+internal spec fn Line.agrees_with(self, pairing: Pairing) -> Bool {
+  (if @before() is some(before) {
+    before < pairing.new_of.size and pairing.new_of[before] == @after()
+  })
+    and (if @after() is some(after) {
+      after < pairing.old_of.size and pairing.old_of[after] == @before()
+    })
+}
+
+pub spec fn has_each_line_once(lines: [Line], old_count: Int, new_count: Int) -> Bool {
+  (every before in 0..old_count { lines.count(line => line.before() == before) == 1 })
+    and every after in 0..new_count { lines.count(line => line.after() == after) == 1 }
+}

@@ -1,0 +1,63 @@
+// Says which old line became which new one. A line is a row or a column.
+
+internal type Pairing {
+  internal readonly new_of: List<Size?>,
+  internal readonly old_of: List<Size?>,
+}
+  // The two lists mirror each other, so no line has two partners.
+  claim every before, partner in @new_of {
+    if partner is some(after) { after < @old_of.size and @old_of[after] == before }
+  }
+
+  claim every after, partner in @old_of {
+    if partner is some(before) { before < @new_of.size and @new_of[before] == after }
+  }
+
+Pairing is Equal
+
+internal data Pair { before: Size, after: Size }
+
+// Starts with nothing paired.
+internal fn Pairing.new(old_count: Size, new_count: Size) -> Pairing {
+  Pairing { new_of: List.filled(old_count, none), old_of: List.filled(new_count, none) }
+}
+
+internal fn Pairing.add(edit self, before: Size, after: Size) {
+  require before < @new_of.size, after < @old_of.size
+  require @new_of[before] is none, @old_of[after] is none
+
+  @new_of[before] = after
+  @old_of[after] = before
+}
+
+// Returns the pairs in their new order.
+internal fn Pairing.pairs(self) -> List<Pair> {
+  var pairs = List<Pair>()
+  for after, partner in @old_of {
+    if partner is some(before) { pairs.push(Pair { before, after }) }
+  }
+
+  pairs
+}
+
+// Returns a largest set of pairs that are in the same order in both grids. Calling the others moved
+// explains the new order with the fewest moves.
+internal fn Pairing.pairs_in_order(self) -> List<Pair> {
+  pairs = @pairs()
+
+  // This is patience sorting. ends[n] is the pair that best ends a rising run of n + 1 pairs.
+  var ends = List<Size>(), previous = List<Size?>()
+  for at, pair in pairs {
+    length = ends.partition_point(end => pairs[end].before < pair.before)
+    previous.push(if length == 0 { none } else { ends[length - 1] })
+    if length == ends.size { ends.push(at) } else { ends[length] = at }
+  }
+
+  var run = List<Pair>(), next: Size? = ends.last()
+  while next is some(at) {
+    run.push(pairs[at])
+    next = previous[at]
+  }
+
+  run.reversed()
+}
