@@ -1,5 +1,7 @@
 // Says which old line became which new one. A line is a row or a column.
 
+import ./grid { Grid }
+
 internal type Pairing {
   internal readonly new_of: List<Size?>,
   internal readonly old_of: List<Size?>,
@@ -16,6 +18,16 @@ internal type Pairing {
 Pairing is Equal
 
 internal data Pair { before: Size, after: Size }
+
+internal data Alignment { rows: Pairing, columns: Pairing }
+
+// Whether the pairings have the sizes of these grids.
+internal fn Alignment.is_for<T: Owned>(self, before: Grid<T>, after: Grid<T>) -> Bool {
+  @rows.new_of.size == before.height()
+    and @rows.old_of.size == after.height()
+    and @columns.new_of.size == before.width()
+    and @columns.old_of.size == after.width()
+}
 
 // Starts with nothing paired.
 internal fn Pairing.new(old_count: Size, new_count: Size) -> Pairing {

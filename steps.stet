@@ -6,6 +6,11 @@ pub type Step<T: Owned> = copy_old(start: Size, end: Size) | insert(List<T>)
 // Where one line of the new grid comes from.
 internal type Source<T: Owned> = old_line(Size) | new_line(List<T>)
 
+// An old line takes whatever length the new grid has.
+internal fn Source.has_length(self, length: Size) -> Bool {
+  if self is :new_line(cells) { cells.size == length } else { true }
+}
+
 // Writes a step for each new line, except that old lines which stay together share one.
 internal fn compress<T: Owned + Copy>(sources: [Source<T>], old_count: Size) -> List<Step<T>> {
   proved require every source in sources {

@@ -1,0 +1,55 @@
+import ./helpers { Aligned, Sketch, pairing_of, words }
+
+fn sample() -> Patch<Text> {
+  make_patch(
+    words("a b / c d / e f"),
+    words("a b x / c D y / p q r"),
+    Alignment {
+      rows: pairing_of(3, 3, [(0, 0), (1, 1)]),
+      columns: pairing_of(2, 3, [(0, 0), (1, 1)]),
+    },
+    (a, b) => a == b,
+  )
+}
+
+test "a patch holds only what's new" {
+  expect sample() == Patch<Text> {
+    old_height: 3,
+    old_width: 2,
+    rows: [:copy_old(0, 2), :insert(["p", "q", "r"])],
+    columns: [:copy_old(0, 2), :insert(["x", "y", "r"])],
+    edits: [Edit { row: 1, column: 1, value: "D" }],
+  }
+}
+
+test "any alignment gives a patch that works" (aligned: Aligned) {
+  (before, after) = (aligned.before.grid(), aligned.after.grid())
+  expect make_patch(before, after, aligned.alignment(), (a, b) => a == b).apply(before) == after
+}
+
+test "a grid of another size is refused" {
+  expect sample().apply(words(each("a b / c d", "a / c / e"))) fails :wrong_size(3, 2)
+}
+
+test "a damaged patch is refused" {
+  var patch = sample()
+  match each(0..6) {
+    0 => patch.rows[0] = :copy_old(2, 4)
+    1 => patch.columns[0] = :copy_old(1, 3)
+    2 => patch.rows[1] = :insert(["p"])
+    3 => patch.columns[1] = :insert(["x"])
+    4 => patch.edits[0].row = 3
+    else => patch.edits[0].column = 3
+  }
+
+  expect patch.apply(words("a b / c d / e f")) fails :damaged
+}
+
+test "no patch can cause a panic" (patch: Patch<Int>, sketch: Sketch) {
+  before = sketch.grid()
+  _ = Patch { ..patch, old_height: before.height(), old_width: before.width() }.apply(
+    before
+  ) catch e {
+    expect e is :damaged
+  }
+}
