@@ -1,0 +1,113 @@
+// The result of a comparison: one grid that holds both versions, marked with the changes.
+
+import ./grid { Grid }
+import ./lines { Line, has_each_line_once, lay_out }
+import ./pairing { Alignment }
+import ./patch { Patch, make_patch }
+
+// A cell is `:inserted` or `:removed` along with its row or its column. It's `:absent` where an
+// inserted line crosses a removed one, since neither grid has a cell there.
+pub type Cell<T: Owned> = same(T) | edited(before: T, after: T) | inserted(T) | removed(T) | absent
+
+// `cells[r][c]` is where `rows[r]` crosses `columns[c]`.
+pub data Comparison<T: Owned> {
+  rows: List<Line>,
+  columns: List<Line>,
+  cells: List<List<Cell<T>>>,
+  patch: Patch<T>,
+}
+
+// Whether anything was inserted, removed, moved or edited.
+pub fn Comparison.has_changes(self) -> Bool {
+  @rows.any(row => row is not :kept(_, _))
+    or @columns.any(column => column is not :kept(_, _))
+    or not @patch.edits.is_empty()
+}
+
+internal fn describe<T: Owned + Copy>(
+  before: Grid<T>,
+  after: Grid<T>,
+  alignment: Alignment,
+  is_same: pure fn(T, T) -> Bool,
+) -> Comparison<T> {
+  require alignment.is_for(before, after)
+
+  claim every row in result.rows { row.agrees_with(alignment.rows) }
+  claim every column in result.columns { column.agrees_with(alignment.columns) }
+  claim result.shows(before, after, is_same)
+  claim result.patch.fits(before) and result.patch.makes(before, after, is_same)
+
+  rows = lay_out(alignment.rows)
+  columns = lay_out(alignment.columns)
+  cells = rows.map(row => columns.map(column => mark(before, after, row, column, is_same)))
+  Comparison { rows, columns, cells, patch: make_patch(before, after, alignment, is_same) }
+}
+
+fn mark<T: Owned + Copy>(
+  before: Grid<T>,
+  after: Grid<T>,
+  row: Line,
+  column: Line,
+  is_same: pure fn(T, T) -> Bool,
+) -> Cell<T> {
+  claim result.is_true_to(before, after, row, column, is_same)
+
+  match (
+    cell_at(before, row.before(), column.before()),
+    cell_at(after, row.after(), column.after()),
+  ) {
+    (some(old_value), some(new_value)) if is_same(old_value, new_value) => :same(new_value)
+    (some(old_value), some(new_value)) => :edited(old_value, new_value)
+    (none, some(new_value)) => :inserted(new_value)
+    (some(old_value), none) => :removed(old_value)
+    (none, none) => :absent
+  }
+}
+
+fn cell_at<T: Owned>(grid: Grid<T>, row: Size?, column: Size?) -> read T? {
+  grid.rows[try row][try column]
+}
+
+// Whether every line of both grids is there once, and every cell is marked truthfully.
+internal spec fn Comparison.shows<T: Owned + Copy>(
+  self,
+  before: Grid<T>,
+  after: Grid<T>,
+  is_same: fn(T, T) -> Bool,
+) -> Bool {
+  has_each_line_once(@rows, before.height(), after.height())
+    and has_each_line_once(@columns, before.width(), after.width())
+    and @cells.size == @rows.size
+    and every row, cells in @cells {
+      cells.size == @columns.size and every column, cell in cells {
+        cell.is_true_to(before, after, @rows[row], @columns[column], is_same)
+      }
+    }
+}
+
+spec fn Cell.is_true_to<T: Owned + Copy>(
+  self,
+  before: Grid<T>,
+  after: Grid<T>,
+  row: Line,
+  column: Line,
+  is_same: fn(T, T) -> Bool,
+) -> Bool {
+  was = value_in(before, row.before(), column.before())
+  now = value_in(after, row.after(), column.after())
+  match self {
+    :same(value) =>
+      identical(now, some(value)) and was is some(old_value) and is_same(old_value, value)
+    :edited(old_value, value) => identical(was, some(old_value))
+      and identical(now, some(value))
+      and not is_same(old_value, value)
+    :inserted(value) => was is none and identical(now, some(value))
+    :removed(old_value) => identical(was, some(old_value)) and now is none
+    :absent => was is none and now is none
+  }
+}
+
+spec fn value_in<T: Owned + Copy>(grid: Grid<T>, row: Size?, column: Size?) -> T? {
+  cells = try grid.rows.get(try row)
+  try cells.get(try column)
+}
