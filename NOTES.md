@@ -17,3 +17,13 @@
 6. A row that was only moved is never shown as removed and inserted, or as edited.
 
 ## Other rules
+- Rows with no cell in common are never paired, even at a fraction of 0. Grids with no columns have
+  their rows paired in order.
+- Two columns are paired if they agree in at least half of the paired rows, or if in one of those
+  rows they share a value that occurs just once in each grid, such as a heading. If no rows pair at
+  all, columns are paired by the values that they hold.
+- The rows that share the most cells are paired first. A tie goes to the pair with the rarest shared
+  value, and then to the nearest in position.
+- As few lines as possible are called moved. The combined grid is in the new order, and a removed
+  line follows the last kept line that it used to follow.
+- A grid with no rows has no columns.

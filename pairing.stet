@@ -42,6 +42,9 @@ internal fn Pairing.add(edit self, before: Size, after: Size) {
   @old_of[after] = before
 }
 
+// Whether both grids still have an unpaired line.
+internal fn Pairing.has_room(self) -> Bool { @new_of.has(none) and @old_of.has(none) }
+
 // Returns the pairs in their new order.
 internal fn Pairing.pairs(self) -> List<Pair> {
   var pairs = List<Pair>()

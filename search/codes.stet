@@ -6,9 +6,9 @@ import ../pairing { Pair }
 import ./overlap { TokenSets, count_tokens }
 
 // The rows of both grids, or their columns. Equal cells have the same code, below `code_count`.
-internal data Axis { before: List<List<Size>>, after: List<List<Size>>, code_count: Size }
+pub data Axis { before: List<List<Size>>, after: List<List<Size>>, code_count: Size }
 
-internal fn coded_rows<T: Owned, K: Key + Copy + Owned>(
+pub fn coded_rows<T: Owned, K: Key + Copy + Owned>(
   before: Grid<T>,
   after: Grid<T>,
   key: pure fn(T) -> K,

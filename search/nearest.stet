@@ -5,9 +5,9 @@
 // before it reaches a common token.
 
 import ../pairing { Pairing }
-import ./overlap { TokenSets }
+import ./overlap { TokenSets, count_tokens }
 
-// `frequency` is how many unpaired lines had the rarest token that the two share, and `distance` is
+// `frequency` is how many lines have the rarest token that the two share, and `distance` is
 // how far the new line is from where the old one's neighbors suggest.
 data Match { before: Size, after: Size, shared: Int, frequency: Int, distance: Int }
 
@@ -34,7 +34,7 @@ type Index {
 internal fn pair_nearest(edit pairing: Pairing, sets: TokenSets, needed: Size) {
   require needed >= 1
 
-  if not pairing.new_of.has(none) or not pairing.old_of.has(none) { return }
+  if not pairing.has_room() { return }
   var index = Index(sets, pairing)
   var seekers = index.seekers(sets, pairing)
   most = seekers.map(seeker => seeker.tokens.size).max() else return
@@ -59,11 +59,8 @@ fn Index.new(sets: TokenSets, pairing: Pairing) -> Index {
     for token in line { holders[token].push(after) }
   }
 
-  var frequencies: List<Int> = holders.map(lines => Int(lines.size))
-  for before, line in sets.before {
-    if pairing.new_of[before] is not none { continue }
-    for token in line { frequencies[token] += 1 }
-  }
+  var frequencies = count_tokens(sets.before, sets.token_count)
+  for token, count in count_tokens(sets.after, sets.token_count) { frequencies[token] += count }
 
   Index {
     new_lines: sets.after,

@@ -1,0 +1,96 @@
+import ./helpers { Few, Sketch, words }
+
+fn edits(changes: Comparison<Text>) -> List<Text> {
+  changes.cells.flatten()
+    .filter_map(cell => if cell is :edited(was, now) { "{was}>{now}" } else { none })
+}
+
+fn paired(lines: [Line]) -> Int { lines.count(line => line is :kept(_, _) | :moved(_, _)) }
+
+test "an added column, a renamed one, sorted rows and three fixed numbers" {
+  before = words("item qty price / pear 4 30 / fig 7 25 / apple 9 12 / plum 2 18 / yam 5 40")
+  after = words(
+    "item from qty cost / apple nz 9 13 / fig tr 7 25 / pear be 6 30 / plum fr 2 18 / yam gh 5 44"
+  )
+  changes = compare(before, after)
+  expect changes.columns == [:kept(0, 0), :inserted(1), :kept(1, 2), :kept(2, 3)]
+  expect changes.rows
+    == [:kept(0, 0), :moved(3, 1), :moved(2, 2), :kept(1, 3), :kept(4, 4), :kept(5, 5)]
+  expect edits(changes) == ["price>cost", "12>13", "4>6", "40>44"]
+  expect changes.patch.apply(before) == after
+}
+
+test "a row is paired at exactly the chosen fraction, and not below it" {
+  (before, after) = (words("p q r / a b c"), words("p q r / a b X"))
+  expect edits(compare(before, after, Fraction(2, 3))) == ["c>X"]
+  expect compare(before, after, Fraction(67, 100)).rows == [:kept(0, 0), :removed(1), :inserted(1)]
+}
+
+test "the fraction is of the wider row" {
+  (narrow, wide) = (words("a b"), words("a b c d e"))
+  (before, after) = each((narrow, wide), (wide, narrow))
+  expect paired(compare(before, after).rows) == 0
+  expect paired(compare(before, after).columns) == 2
+  expect paired(compare(before, after, Fraction(2, 5)).rows) == 1
+}
+
+test "rows with nothing in common aren't paired even at a fraction of 0" {
+  expect paired(compare(words("p q / a b"), words("p q / x y"), Fraction(0, 1)).rows) == 1
+}
+
+test "a column that keeps only its heading is edited" {
+  changes = compare(
+    words("id n cost / a 1 10 / b 2 20 / c 3 30"),
+    words("id n cost / a 1 11 / b 2 21 / c 3 31"),
+  )
+  expect edits(changes) == ["10>11", "20>21", "30>31"]
+}
+
+test "a column that shares one common value by chance is replaced" {
+  changes =
+    compare(words("id n off / a 1 0 / b 2 0 / c 3 5"), words("id n tax / a 1 0 / b 2 7 / c 3 8"))
+  expect changes.columns == [:kept(0, 0), :kept(1, 1), :removed(2), :inserted(2)]
+}
+
+test "a name counts for more than a common value, when they tie" {
+  changes =
+    compare(words("ann y n / bo y y / cy y y"), words("dee y n / ann n n / bo y y / cy y y"))
+  expect changes.rows == [:inserted(0), :kept(0, 1), :kept(1, 2), :kept(2, 3)]
+}
+
+test "floats are patched bit for bit" {
+  nan = 0.0 / 0.0
+  (before, after) = (
+    Grid<F64>.new([[1.5, nan, 0.0], [2.0, 3.0, 4.0]]),
+    Grid<F64>.new([[1.5, nan, -0.0], [2.0, 3.0, 4.0]]),
+  )
+  patch = compare_by(before, after, x => x.bits(), (x, y) => x.bits() == y.bits()).patch
+  expect patch.edits.size == 1
+  expect patch.apply(before).rows.flatten().map(x => x.bits())
+    == after.rows.flatten().map(x => x.bits())
+}
+
+test "a loose key pairs cells that are still shown as edited" {
+  changes =
+    compare_by(words("ann york"), words("Ann YORK"), word => word.lower_ascii(), (a, b) => a == b)
+  expect edits(changes) == ["ann>Ann", "york>YORK"]
+}
+
+test "any two grids are patched exactly, and no paired rows share too little" (
+  first: Sketch,
+  second: Sketch,
+  sixths: Few,
+) {
+  (before, after) = (first.grid(), second.grid())
+  changes = compare(before, after, Fraction(sixths, 6))
+  expect changes.patch.apply(before) == after
+  for at, row in changes.rows {
+    if row is :inserted(_) | :removed(_) { continue }
+    same = changes.cells[at].count(cell => cell is :same(_))
+    expect same * 6 >= sixths * before.width() and same * 6 >= sixths * after.width()
+  }
+}
+
+test "a grid compared with itself has no changes" (sketch: Sketch, sixths: Few) {
+  expect not compare(sketch.grid(), sketch.grid(), Fraction(sixths, 6)).has_changes()
+}
