@@ -1,3 +1,4 @@
+import random
 import ./helpers { Few, Sketch, words }
 
 fn edits(changes: Comparison<Text>) -> List<Text> {
@@ -52,6 +53,12 @@ test "a column that shares one common value by chance is replaced" {
   expect changes.columns == [:kept(0, 0), :kept(1, 1), :removed(2), :inserted(2)]
 }
 
+test "the rows tell apart columns that hold the same values" {
+  changes = compare(words("a p y n / b q n y / c r y y"), words("c r y y / a p n y / b q y n"))
+  expect changes.columns.map(column => column.before()) == [some(0), some(1), some(3), some(2)]
+  expect edits(changes).is_empty()
+}
+
 test "a name counts for more than a common value, when they tie" {
   changes =
     compare(words("ann y n / bo y y / cy y y"), words("dee y n / ann n n / bo y y / cy y y"))
@@ -93,4 +100,36 @@ test "any two grids are patched exactly, and no paired rows share too little" (
 
 test "a grid compared with itself has no changes" (sketch: Sketch, sixths: Few) {
   expect not compare(sketch.grid(), sketch.grid(), Fraction(sixths, 6)).has_changes()
+}
+
+fn is_only_reordered(changes: Comparison<Int>) -> Bool {
+  changes.cells.flatten().all(cell => cell is :same(_))
+}
+
+test "rows that were only shuffled are only moved" (sketch: Sketch, seed: u64) {
+  var rng = random.new(seed), rows = sketch.grid().rows
+  rng.shuffle(edit rows)
+  changes = compare(sketch.grid(), Grid.new(rows))
+  expect is_only_reordered(changes) and paired(changes.rows) == rows.size
+}
+
+test "and so are columns" (sketch: Sketch, seed: u64) {
+  before = sketch.grid()
+  var rng = random.new(seed), order = List.filled_by(before.width(), at => at)
+  rng.shuffle(edit order)
+  expect is_only_reordered(
+    compare(before, Grid.new(before.rows.map(row => order.map(at => row[at]))))
+  )
+}
+
+test "a tall sheet of ticks is aligned by its names, though rows and columns are shuffled" {
+  var rng = random.new(1), order = List.filled_by(13, at => at)
+  sheet = List.filled_by(300, name => [name + 2] + List.filled_by(12, _ => rng.below(2)))
+  rng.shuffle(edit order)
+  var revised = sheet[20..].map(row => order.map(at => row[at]))
+  rng.shuffle(edit revised)
+  (long, short) = (Grid.new(sheet), Grid.new(revised))
+  changes = if each(false, true) { compare(long, short) } else { compare(short, long) }
+  expect paired(changes.rows) == 280 and paired(changes.columns) == 13
+  expect changes.patch.edits.is_empty()
 }

@@ -2,7 +2,7 @@
 // the rows and the columns in turn. The patch and the combined grid are right whatever it returns.
 
 import ../fraction { Fraction }
-import ../pairing { Alignment, Pairing }
+import ../pairing { Alignment, Pair, Pairing }
 import ./codes { Axis }
 import ./overlap { pair_by_overlap }
 
@@ -11,6 +11,9 @@ const max_rounds = 8
 
 // Columns are paired if they agree in this much of the paired rows, or on a landmark.
 const min_shared_by_columns = Fraction { numerator: 1, denominator: 2 }
+
+// How many rows a guess is tried on, before it's given all of them.
+const sample_size = 100
 
 type Problem {
   rows: Axis,
@@ -21,24 +24,102 @@ type Problem {
 }
 
 pub fn align(take rows: Axis, needed: Size) -> Alignment {
-  columns = rows.transposed()
-  is_landmark = rows.landmarks()
-  problem = Problem { rows, columns, is_landmark, needed }
-  problem.refine(pair_by_overlap(problem.columns.value_tokens(), 1))
+  problem = Problem(rows, needed)
+  var outcomes = List<Alignment>()
+  for guess in problem.promising(problem.guesses()) { problem.refine(guess, edit outcomes) }
+  best = outcomes.find_min_by(outcome => problem.rank(outcome))
+    else panic("the best guess is always refined")
+  outcomes.swap_remove(best)
 }
 
-// The rows are always paired last, so that they share enough in the columns that are returned.
-fn Problem.refine(self, guess: Pairing) -> Alignment {
-  var alignment = Alignment { rows: @pair_rows(guess), columns: guess }
-  for _ in 0..max_rounds {
-    // With no paired rows, nothing is known that could improve the columns.
-    if alignment.rows.pairs().is_empty() { break }
-    columns = @pair_columns(alignment.rows)
-    if columns == alignment.columns { break }
-    alignment = Alignment { rows: @pair_rows(columns), columns }
+fn Problem.new(take rows: Axis, needed: Size) -> Problem {
+  columns = rows.transposed()
+  is_landmark = rows.landmarks()
+  Problem { rows, columns, is_landmark, needed }
+}
+
+// Returns ways to pair the columns, with the most trusted first. Values alone can't tell apart
+// columns that hold much the same ones, such as several of yes and no, and refining a guess can't
+// mend one that's far off.
+fn Problem.guesses(self) -> List<Pairing> {
+  by_landmarks = pair_by_overlap(@rows.value_tokens(code => @is_landmark[code]), 1)
+  var guesses: List<Pairing> = [pair_by_overlap(@columns.value_tokens(_ => true), 1)]
+  for rows in [by_landmarks, by_position(@rows)] {
+    guesses.push_unique(pair_by_overlap(@columns.cell_tokens(rows.pairs(), _ => true), 1))
   }
 
-  alignment
+  guesses.push_unique(by_position(@columns))
+  guesses
+}
+
+fn by_position(axis: Axis) -> Pairing {
+  var pairing = Pairing(axis.before.size, axis.after.size)
+  for at in 0..min(axis.before.size, axis.after.size) { pairing.add(at, at) }
+  pairing
+}
+
+// Under a bad guess no row has a close match, and looking for one can compare every two rows. So on
+// tall grids the guesses are tried on a sample, and those that do much worse than the best are
+// dropped. The sample is of the shorter grid, whose rows are likelier to have partners.
+fn Problem.promising(self, take guesses: List<Pairing>) -> List<Pairing> {
+  if guesses.size == 1 or min(@rows.before.size, @rows.after.size) <= sample_size { return guesses }
+
+  // The sample goes on the old side, since it's old lines that search.
+  is_mirrored = @rows.before.size > @rows.after.size
+  sample = Axis {
+    before: spread_sample(if is_mirrored { @rows.after } else { @rows.before }),
+    after: if is_mirrored { @rows.before } else { @rows.after },
+    code_count: @rows.code_count,
+  }
+
+  scores = guesses.map(guess => {
+    var crossings = guess.pairs()
+    if is_mirrored {
+      crossings = crossings.map(pair => Pair { before: pair.after, after: pair.before })
+    }
+
+    sample.count_shared(
+      pair_by_overlap(sample.cell_tokens(crossings, _ => true), @needed).pairs(),
+      crossings,
+    )
+  })
+
+  best = scores.max() else panic("there's always a guess")
+  var kept = List<Pairing>()
+  for at, guess in take guesses {
+    if scores[at] * 10 >= best * 9 { kept.push(guess) }
+  }
+
+  kept
+}
+
+fn spread_sample(lines: [List<Size>]) -> List<List<Size>> {
+  List.filled_by(sample_size, at => lines[at * lines.size / sample_size])
+}
+
+// Adds what a guess settles on to the outcomes, unless it leads to one that's there already. The
+// rows are always paired last, so that they share enough in the columns that go with them.
+fn Problem.refine(self, take guess: Pairing, edit outcomes: List<Alignment>) {
+  var columns = guess
+  for round in 1..=max_rounds {
+    if outcomes.any(outcome => outcome.columns == columns) { return }
+    rows = @pair_rows(columns)
+
+    // With no paired rows, nothing is known that could improve the columns.
+    next = if rows.pairs().is_empty() { columns } else { @pair_columns(rows) }
+    if next == columns or round == max_rounds {
+      outcomes.push(Alignment { rows, columns })
+      return
+    }
+
+    columns = next
+  }
+}
+
+// Lower is better: the most cells that stay the same, and then the fewest moves.
+fn Problem.rank(self, alignment: Alignment) -> (Int, Int) {
+  shared = @rows.count_shared(alignment.rows.pairs(), alignment.columns.pairs())
+  (-shared, -(alignment.rows.pairs_in_order().size + alignment.columns.pairs_in_order().size))
 }
 
 fn Problem.pair_rows(self, columns: Pairing) -> Pairing {

@@ -30,9 +30,10 @@ fn transpose(lines: [List<Size>]) -> List<List<Size>> {
   List.filled_by(first.size, at => lines.map(line => line[at]))
 }
 
-// Two lines share a token for each value that both have, wherever it stands in them. A line's
-// second 7 is another token than its first, so repeats count as often as both lines have them.
-internal fn Axis.value_tokens(self) -> TokenSets {
+// Two lines share a token for each value that both have and `counts` accepts, wherever it stands in
+// them. A line's second 7 is another token than its first, so repeats count as often as both lines
+// have them.
+internal fn Axis.value_tokens(self, counts: fn(Size) -> Bool) -> TokenSets {
   var first_tokens = List<Size>(), token_count = 0
   for count in count_tokens(@before + @after, @code_count) {
     first_tokens.push(token_count)
@@ -40,8 +41,8 @@ internal fn Axis.value_tokens(self) -> TokenSets {
   }
 
   TokenSets {
-    before: @before.map(line => number_repeats(line, first_tokens)),
-    after: @after.map(line => number_repeats(line, first_tokens)),
+    before: @before.map(line => number_repeats(line.filter(counts), first_tokens)),
+    after: @after.map(line => number_repeats(line.filter(counts), first_tokens)),
     token_count,
   }
 }
@@ -87,4 +88,13 @@ internal fn Axis.landmarks(self) -> List<Bool> {
   in_before = count_tokens(@before, @code_count)
   in_after = count_tokens(@after, @code_count)
   List.filled_by(@code_count, code => in_before[code] == 1 and in_after[code] == 1)
+}
+
+// Counts the cells that are equal where a pair of these lines meets a crossing pair.
+internal fn Axis.count_shared(self, pairs: [Pair], crossings: [Pair]) -> Int {
+  pairs.sum(
+    pair => crossings.count(
+      crossing => @before[pair.before][crossing.before] == @after[pair.after][crossing.after]
+    )
+  )
 }

@@ -18,7 +18,8 @@ test "equal cells get the same code in both grids" {
 }
 
 test "value tokens ignore order, and count repeats" {
-  expect shares(rows_of("a b a", "b a a / a a a / b b b / x y z").value_tokens()) == [3, 2, 1, 0]
+  expect shares(rows_of("a b a", "b a a / a a a / b b b / x y z").value_tokens(_ => true))
+    == [3, 2, 1, 0]
 }
 
 test "cell tokens need the same value in paired places" {
