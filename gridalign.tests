@@ -133,3 +133,12 @@ test "a tall sheet of ticks is aligned by its names, though rows and columns are
   expect paired(changes.rows) == 280 and paired(changes.columns) == 13
   expect changes.patch.edits.is_empty()
 }
+
+test "removing or inserting a row moves no other" (sketch: Sketch, at: Few) {
+  long = sketch.grid()
+  if at >= long.height() { return }
+  short = Grid.new(long.rows[..at] + long.rows[at + 1..])
+  changes = if each(false, true) { compare(long, short) } else { compare(short, long) }
+  expect changes.rows.count(row => row is :kept(_, _)) == short.height()
+  expect changes.patch.edits.is_empty()
+}

@@ -42,6 +42,11 @@ internal fn Pairing.add(edit self, before: Size, after: Size) {
   @old_of[after] = before
 }
 
+// Swaps the old grid and the new.
+internal fn Pairing.mirrored(take self) -> Pairing {
+  Pairing { new_of: take @old_of, old_of: take @new_of }
+}
+
 // Whether both grids still have an unpaired line.
 internal fn Pairing.has_room(self) -> Bool { @new_of.has(none) and @old_of.has(none) }
 

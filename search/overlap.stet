@@ -3,6 +3,7 @@
 
 import ../pairing { Pairing }
 import ./nearest { pair_nearest }
+import ./untangle { untangle }
 
 // Each line's tokens are in rising order, and less than `token_count`.
 internal data TokenSets { before: List<List<Size>>, after: List<List<Size>>, token_count: Size }
@@ -15,7 +16,7 @@ internal fn pair_by_overlap(take sets: TokenSets, needed: Size) -> Pairing {
   var pairing = Pairing(sets.before.size, sets.after.size)
   pair_twins(edit pairing, sets, needed)
   pair_nearest(edit pairing, sets, max(needed, 1))
-  pairing
+  untangle(pairing, sets)
 }
 
 // A token that only one side has can't be shared. Without those, most edited lines become twins.

@@ -1,10 +1,10 @@
 // Reads lines whose tokens are letters.
 fn letters(text: Str) -> List<List<Size>> {
-  text.words().map(word => word.bytes.map(letter => Size(Int(letter) - 'a')).sorted())
+  text.words().map(word => Set.of(word.bytes).keys().map(letter => Size(letter)).sorted())
 }
 
 fn partners(before: Str, after: Str, needed: Size) -> List<Size?> {
-  sets = TokenSets { before: letters(before), after: letters(after), token_count: 26 }
+  sets = TokenSets { before: letters(before), after: letters(after), token_count: 256 }
   pair_by_overlap(sets, needed).new_of
 }
 
@@ -55,4 +55,14 @@ test "no two lines are left apart that would both do better together" (
 
 fn common(sets: TokenSets, before: Size, after: Size) -> Int {
   sets.before[before].count(token => sets.after[after].has(token))
+}
+
+test "of several equal lines, the one that went is the one that's left out" {
+  expect partners("x a x b x", "a x b x", 1) == [none, some(0), some(1), some(2), some(3)]
+  expect partners("a x b x", "x a x b x", 1) == [some(1), some(2), some(3), some(4)]
+}
+
+test "an edit to one of several equal lines moves nothing" {
+  expect partners("ab ab ab c", "ab ac ab c", 1) == [some(0), some(1), some(2), some(3)]
+  expect partners("ab ac ab c", "ab ab ab c", 1) == [some(0), some(1), some(2), some(3)]
 }
