@@ -85,9 +85,13 @@ fn Problem.promising(self, take guesses: List<Pairing>) -> List<Pairing> {
   })
 
   best = scores.max() else panic("there's always a guess")
+
+  // The margin is a tenth of the cells that the best guess explains, or of those that it doesn't,
+  // since in a sheet that's mostly blank even a bad guess explains most of them.
+  margin = min(best, sample_size * sample.before[0].size - best) / 10
   var kept = List<Pairing>()
   for at, guess in take guesses {
-    if scores[at] * 10 >= best * 9 { kept.push(guess) }
+    if scores[at] >= best - margin { kept.push(guess) }
   }
 
   kept

@@ -11,9 +11,9 @@ import ./overlap { TokenSets, count_tokens }
 // how far the new line is from where the old one's neighbors suggest.
 data Match { before: Size, after: Size, shared: Int, frequency: Int, distance: Int }
 
-fn is_better(a: Match, b: Match) -> Bool {
-  (-a.shared, a.frequency, a.distance, a.before, a.after)
-    < (-b.shared, b.frequency, b.distance, b.before, b.after)
+// Lower is better.
+fn Match.rank(self) -> (Int, Int, Int, Size, Size) {
+  (-@shared, @frequency, @distance, @before, @after)
 }
 
 // An old line that has no partner yet, with its tokens from the rarest to the commonest.
@@ -24,10 +24,9 @@ type Index {
   // For each token, the new lines that have it. Those that get paired are dropped as they're met.
   holders: List<List<Size>>,
   frequencies: List<Int>,
-  // These hold the number of the latest search that wanted each token, and that met each new line.
-  wanted_in: List<Int>,
-  met_in: List<Int>,
-  search: Int = 0,
+  // Scratch space for each token and each new line, which a search leaves as it found it.
+  is_wanted: List<Bool>,
+  tallies: List<Int>,
 }
 
 // Adds pairs of unpaired lines that share at least `needed` tokens, best first.
@@ -46,7 +45,7 @@ internal fn pair_nearest(edit pairing: Pairing, sets: TokenSets, needed: Size) {
     index.pair_down_to(floor, seekers, edit pairing)
     if floor == needed { return }
     seekers.retain(seeker => pairing.new_of[seeker.before] is none)
-    slack *= 2
+    slack *= 4
   }
 }
 
@@ -66,8 +65,8 @@ fn Index.new(sets: TokenSets, pairing: Pairing) -> Index {
     new_lines: sets.after,
     holders,
     frequencies,
-    wanted_in: List.filled(sets.token_count, 0),
-    met_in: List.filled(sets.after.size, 0),
+    is_wanted: List.filled(sets.token_count, false),
+    tallies: List.filled(sets.after.size, 0),
   }
 }
 
@@ -110,40 +109,60 @@ fn Index.pair_down_to(edit self, floor: Int, seekers: [Seeker], edit pairing: Pa
   }
 }
 
-fn comes_first(a: (Match, Size), b: (Match, Size)) -> Bool { is_better(a.0, b.0) }
+fn comes_first(a: (Match, Size), b: (Match, Size)) -> Bool { a.0.rank() < b.0.rank() }
 
 // Returns the best unpaired new line that shares at least `floor` tokens with the seeker.
 fn Index.best_match(edit self, seeker: Seeker, floor: Int, pairing: Pairing) -> Match? {
-  @search += 1
-  for token in seeker.tokens { @wanted_in[token] = @search }
+  if seeker.tokens.size < floor { return none }
 
-  var best: Match? = none, least = floor
-  for depth, token in seeker.tokens {
-    if seeker.tokens.size - depth < least { break }
+  // A line that has none of the rare tokens can't reach the floor with the common ones.
+  rare = seeker.tokens[..seeker.tokens.size - floor + 1]
+  common = seeker.tokens[rare.size..]
+  var found = List<Match>()
+  for token in rare {
     @holders[token].retain(after => pairing.old_of[after] is none)
     for after in @holders[token] {
-      if @met_in[after] == @search { continue }
-      @met_in[after] = @search
-      shared = count_wanted(@new_lines[after], @wanted_in, @search)
-      if shared < least { continue }
-
-      found = Match {
-        before: seeker.before,
-        after,
-        shared,
-        frequency: @frequencies[token],
-        distance: (after - seeker.expected_at).abs(),
+      if @tallies[after] == 0 {
+        distance = (after - seeker.expected_at).abs()
+        found.push(Match {
+          before: seeker.before,
+          after,
+          shared: 0,
+          frequency: @frequencies[token],
+          distance,
+        })
       }
 
-      if best is some(rival) and is_better(rival, found) { continue }
-      best = found
-      least = shared
+      @tallies[after] += 1
     }
   }
 
-  best
+  if found.is_empty() { return none }
+  @tally_common(common, found)
+  for edit candidate in found {
+    candidate.shared = replace(edit @tallies[candidate.after], 0)
+  }
+
+  found.retain(candidate => candidate.shared >= floor)
+  try found.min_by(candidate => candidate.rank())
 }
 
-fn count_wanted(tokens: [Size], wanted_in: [Int], search: Int) -> Int {
-  tokens.count(token => wanted_in[token] == search)
+// Adds the common tokens to the tallies of the lines that were found. It reads either the tokens'
+// holders or those lines, whichever is less to read.
+fn Index.tally_common(edit self, common: [Size], found: [Match]) {
+  if common.sum(token => @holders[token].size)
+      < found.sum(candidate => @new_lines[candidate.after].size) {
+    for token in common {
+      for after in @holders[token] { @tallies[after] += Int(@tallies[after] > 0) }
+    }
+
+    return
+  }
+
+  for token in common { @is_wanted[token] = true }
+  for candidate in found {
+    @tallies[candidate.after] += @new_lines[candidate.after].count(token => @is_wanted[token])
+  }
+
+  for token in common { @is_wanted[token] = false }
 }

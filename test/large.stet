@@ -1,0 +1,88 @@
+// Compares large sheets with known changes, and checks that those changes are found.
+
+import gridalign { Grid, compare }
+import random
+
+// `values` is how many different ones each column has, where 0 makes a column of ids.
+data Case { name: Text, height: Size, values: List<Size>, edits: Size, is_shuffled: Bool = true }
+
+fn cases() -> List<Case> {
+  mixed: List<Size> = [0, 5000, 50, 2, 2, 100_000, 365, 10, 1000, 3]
+  [
+    Case { name: "tall", height: 100_000, values: mixed + mixed[1..] + [7], edits: 2000 },
+    Case {
+      name: "tall, in order",
+      height: 20_000,
+      values: mixed + mixed[1..] + [7],
+      edits: 2000,
+      is_shuffled: false,
+    },
+    Case { name: "most rows edited", height: 100_000, values: mixed, edits: 100_000 },
+    Case { name: "square", height: 1000, values: List.filled(1000, 100), edits: 2000 },
+    Case { name: "wide", height: 20, values: List.filled(20_000, 1_000_000), edits: 2000 },
+    Case { name: "names and ticks", height: 20_000, values: [0] + List.filled(30, 2), edits: 1000 },
+    Case {
+      name: "only digits",
+      height: 20_000,
+      values: List.filled(20, 10),
+      edits: 1000,
+      is_shuffled: false,
+    },
+  ]
+}
+
+fn fresh_row(values: [Size], id: Int, edit rng: random.Rng) -> List<Int> {
+  values.map(count => if count == 0 { 1_000_000 + id } else { rng.below(count) })
+}
+
+// Edits cells, replaces one row in fifty, inserts a column and moves another. It returns the new
+// sheet, and how many of its cells are still those of the old one, in rows that share enough to be
+// paired.
+fn revise(case: Case, sheet: [List<Int>], edit rng: random.Rng) -> (List<List<Int>>, Int) {
+  var rows = copy sheet
+  for _ in 0..case.edits {
+    column = rng.between(1, case.values.size - 1)
+    rows[rng.below(rows.size)][column] = rng.below(case.values[column])
+  }
+
+  var untouched = 0
+  for at, edit row in rows {
+    if at % 50 == 7 {
+      row = fresh_row(case.values, sheet.size + at, edit rng)
+    } else {
+      var shared = 0
+      for column, cell in row { shared += Int(cell == sheet[at][column]) }
+      if shared * 2 >= row.size + 1 { untouched += shared }
+    }
+
+    row.insert(1, -1 - rng.below(100))
+    row.push(row.remove(3))
+  }
+
+  if case.is_shuffled { rng.shuffle(edit rows) }
+  (rows, untouched)
+}
+
+fn main() -> u8 {
+  var failures = 0
+  for case in cases() {
+    var rng = random.new(1)
+    sheet = List.filled_by(case.height, id => fresh_row(case.values, id, edit rng))
+    (revised, untouched) = revise(case, sheet, edit rng)
+    (before, after) = (Grid.new(sheet), Grid.new(revised))
+
+    start = Clock.monotonic()
+    changes = compare(before, after)
+    took = Clock.monotonic() - start
+
+    // The alignment has to explain the new sheet at least as well as the real changes do.
+    same = changes.cells.sum(row => row.count(cell => cell is :same(_)))
+    is_right = same >= untouched and changes.patch.apply(before) == after
+    Console.print(
+      "{if is_right { "ok" } else { "FAILED" }}: {case.name}, {same} same of {untouched}, in {took}"
+    )
+    failures += Int(not is_right)
+  }
+
+  u8(failures)
+}
