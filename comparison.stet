@@ -1,5 +1,6 @@
 // The result of a comparison: one grid that holds both versions, marked with the changes.
 
+import unicode
 import ./grid { Grid }
 import ./lines { Line, has_each_line_once, lay_out }
 import ./pairing { Alignment }
@@ -22,6 +23,39 @@ pub fn Comparison.has_changes(self) -> Bool {
   @rows.any(row => row is not :kept(_, _))
     or @columns.any(column => column is not :kept(_, _))
     or not @patch.edits.is_empty()
+}
+
+// Draws the combined grid as a plain table. A mark beside each row and above each column says if it
+// was inserted (+), removed (-) or moved (>), and an edited cell reads `old -> new`.
+pub fn Comparison.format(self, show: fn(T) -> Text) -> Text {
+  var drawn = List<List<Text>>()
+  if @columns.any(column => column is not :kept(_, _)) {
+    drawn.push([""] + @columns.map(column => copy sign(column)))
+  }
+
+  for at, row in @rows {
+    var texts: List<Text> = [sign(row)]
+    for cell in @cells[at] {
+      texts.push(match cell {
+        :same(value) | :inserted(value) | :removed(value) => show(value)
+        :edited(before, after) => "{show(before)} -> {show(after)}"
+        :absent => ""
+      })
+    }
+
+    drawn.push(texts)
+  }
+
+  unicode.format_table(drawn, [])
+}
+
+fn sign(line: Line) -> Str {
+  match line {
+    :kept(_, _) => ""
+    :moved(_, _) => ">"
+    :inserted(_) => "+"
+    :removed(_) => "-"
+  }
 }
 
 internal fn describe<T: Owned + Copy>(

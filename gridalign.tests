@@ -142,3 +142,8 @@ test "removing or inserting a row moves no other" (sketch: Sketch, at: Few) {
   expect changes.rows.count(row => row is :kept(_, _)) == short.height()
   expect changes.patch.edits.is_empty()
 }
+
+test "a table has a line for the columns' marks only if there are any" {
+  expect compare(words("a b"), words("a c")).format(word => word) == "     -  +\n  a  b  c\n"
+  expect compare(words("a b"), words("a b")).format(word => word) == "  a  b\n"
+}
