@@ -1,7 +1,7 @@
 // This file is only here for its proofs, and the package's users can't import it. Generic code is
 // proved for the types that it's given here.
 
-import ./gridalign { Fraction, Grid, compare, compare_by }
+import ./gridalign { Comparison, Fraction, Grid, compare, compare_by }
 
 // The patch turns the old grid into exactly the new one.
 pub fn patch_texts(before: Grid<Text>, after: Grid<Text>, min_shared: Fraction) -> Grid<Text> {
@@ -16,4 +16,35 @@ pub fn patch_numbers(before: Grid<Int>, after: Grid<Int>, min_shared: Fraction) 
 
   compare_by(before, after, number => max(number, 0), (a, b) => a == b, min_shared).patch
     .apply(before)
+}
+
+// The spec's other two rules, in its own words and with none of the code's helpers.
+pub fn compare_texts(
+  before: Grid<Text>,
+  after: Grid<Text>,
+  min_shared: Fraction,
+) -> Comparison<Text> {
+  claim every row, cells in result.cells {
+    every column, cell in cells {
+      if cell is :edited(was, now) {
+        was != now
+          and (result.rows[row] is :kept(_, _) | :moved(_, _))
+          and (result.columns[column] is :kept(_, _) | :moved(_, _))
+      }
+    }
+  }
+
+  claim every row in result.rows {
+    if row is :kept(old_row, new_row) | :moved(old_row, new_row) {
+      (was, now) = (before.rows[old_row], after.rows[new_row])
+      shared = result.columns.count(column => {
+        column is :kept(old_column, new_column) | :moved(old_column, new_column)
+          and was[old_column] == now[new_column]
+      })
+
+      shared * min_shared.denominator >= max(was.size, now.size) * min_shared.numerator
+    }
+  }
+
+  compare(before, after, min_shared)
 }
