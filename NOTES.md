@@ -14,7 +14,7 @@
 4. The combined grid loses nothing and invents nothing: each old and each new row and column is in
    it once, with its own values.
 5. A grid compared with itself shows no changes.
-6. A row that was only moved is never shown as removed and inserted, or as edited.
+6. If I only reorder the rows, or only the columns, nothing is shown as inserted, removed or edited.
 
 ## Other rules
 - Rows with no cell in common are never paired, even at a fraction of 0. Grids with no columns have
@@ -24,6 +24,8 @@
   all, columns are paired by the values that they hold.
 - The rows that share the most cells are paired first. A tie goes to the pair with the rarest shared
   value, and then to the nearest in position.
+- Of several alignments that are tried, the one that leaves the most cells unchanged wins, and then
+  the one with the most lines in order.
 - As few lines as possible are called moved. The combined grid is in the new order, and a removed
   line follows the last kept line that it used to follow.
 - A grid with no rows has no columns.
