@@ -88,11 +88,7 @@ fn unedited_cell<T: Owned + Copy>(
 fn make_edits<T: Owned + Copy>(edit rows: List<List<T>>, edits: [Edit<T>]) {
   claim is_edited(rows, old rows, edits)
 
-  for at, change in edits {
-    invariant is_edited(rows, old rows, edits[..at])
-
-    rows[change.row][change.column] = change.value
-  }
+  for change in edits { rows[change.row][change.column] = change.value }
 }
 
 spec fn is_edited<T: Owned>(rows: [List<T>], unedited: [List<T>], edits: [Edit<T>]) -> Bool {

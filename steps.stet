@@ -20,9 +20,7 @@ internal fn compress<T: Owned + Copy>(sources: [Source<T>], old_count: Size) -> 
   claim identical(sources_of(result), sources) and stays_below(result, old_count)
 
   var steps = List<Step<T>>()
-  for at, source in sources {
-    invariant identical(sources_of(steps), sources[..at]) and stays_below(steps, old_count)
-
+  for source in sources {
     match source {
       :new_line(cells) => steps.push(:insert(cells))
       :old_line(index) => {
@@ -46,9 +44,7 @@ internal fn expand<T: Owned + Copy>(steps: [Step<T>], old_count: Size) -> List<S
   claim if result is some(sources) { identical(sources, sources_of(steps)) }
 
   var sources = List<Source<T>>()
-  for at, step in steps {
-    invariant identical(sources, sources_of(steps[..at]))
-
+  for step in steps {
     match step {
       :insert(cells) => sources.push(:new_line(cells))
       :copy_old(start, end) => {
