@@ -29,3 +29,5 @@
 - As few lines as possible are called moved. The combined grid is in the new order, and a removed
   line follows the last kept line that it used to follow.
 - A grid with no rows has no columns.
+- Refining stops after eight rounds if the pairings haven't settled. The rules above that must always
+  hold still do.
