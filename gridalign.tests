@@ -1,5 +1,5 @@
 import random
-import ./helpers { Few, Sketch, words }
+import ./helpers { Few, Sketch, TallSketch, shuffle_columns, shuffle_rows, words }
 
 fn edits(changes: Comparison<Text>) -> List<Text> {
   changes.cells.flatten()
@@ -107,19 +107,25 @@ fn is_only_reordered(changes: Comparison<Int>) -> Bool {
 }
 
 test "rows that were only shuffled are only moved" (sketch: Sketch, seed: u64) {
-  var rng = random.new(seed), rows = sketch.grid().rows
-  rng.shuffle(edit rows)
-  changes = compare(sketch.grid(), Grid.new(rows))
-  expect is_only_reordered(changes) and paired(changes.rows) == rows.size
+  changes = compare(sketch.grid(), shuffle_rows(sketch.grid(), seed))
+  expect is_only_reordered(changes) and paired(changes.rows) == sketch.height
 }
 
 test "and so are columns" (sketch: Sketch, seed: u64) {
-  before = sketch.grid()
-  var rng = random.new(seed), order = List.filled_by(before.width(), at => at)
-  rng.shuffle(edit order)
-  expect is_only_reordered(
-    compare(before, Grid.new(before.rows.map(row => order.map(at => row[at]))))
-  )
+  expect is_only_reordered(compare(sketch.grid(), shuffle_columns(sketch.grid(), seed)))
+}
+
+test "a tall grid has no changes from itself, and only moves if it's shuffled one way" (
+  sketch: TallSketch,
+  seed: u64,
+  sixths: Few,
+) {
+  (before, min_shared) = (sketch.grid(), Fraction(sixths, 6))
+  expect not compare(before, before, min_shared).has_changes()
+  for after in [shuffle_rows(before, seed), shuffle_columns(before, seed)] {
+    changes = compare(before, after, min_shared)
+    expect is_only_reordered(changes) and paired(changes.rows) == sketch.height
+  }
 }
 
 test "a tall sheet of ticks is aligned by its names, though rows and columns are shuffled" {

@@ -1,3 +1,4 @@
+import random
 import ./grid { Grid }
 import ./pairing { Alignment, Pairing }
 
@@ -16,6 +17,31 @@ pub fn Sketch.grid(self) -> Grid<Int> {
   rows =
     List.filled_by(@height, row => List.filled_by(@width, column => Int(@cells[row * 6 + column])))
   Grid.new(rows) catch e { panic("{e}") }
+}
+
+// The search tries its guesses on a sample once both grids have more than 100 rows.
+pub type TallHeight = Int where 100 <= it <= 260
+
+// A grid of random cells. With few values it has equal rows, and columns that look alike.
+pub data TallSketch { height: TallHeight, width: Few, variety: Few, seed: u64 }
+
+pub fn TallSketch.grid(self) -> Grid<Int> {
+  var rng = random.new(@seed)
+  values = [1, 2, 2, 3, 6, 40, 100_000][@variety]
+  rows = List.filled_by(@height, _ => List.filled_by(@width, _ => rng.below(values)))
+  Grid.new(rows) catch e { panic("{e}") }
+}
+
+pub fn shuffle_rows(grid: Grid<Int>, seed: u64) -> Grid<Int> {
+  var rng = random.new(seed), rows = grid.rows
+  rng.shuffle(edit rows)
+  Grid.new(rows) catch e { panic("{e}") }
+}
+
+pub fn shuffle_columns(grid: Grid<Int>, seed: u64) -> Grid<Int> {
+  var rng = random.new(seed), order = List.filled_by(grid.width(), at => at)
+  rng.shuffle(edit order)
+  Grid.new(grid.rows.map(row => order.map(at => row[at]))) catch e { panic("{e}") }
 }
 
 // Makes those of the wanted pairs that are possible.
