@@ -15,8 +15,10 @@
    it once, with its own values.
 5. A grid compared with itself shows no changes.
 6. If I only reorder the rows, or only the columns, nothing is shown as inserted, removed or edited.
+7. A patch from outside, whatever it holds, can't crash my program or fill its memory.
 
 ## Other rules
+- A patch that copies an old row or column twice is refused as damaged. No comparison makes one.
 - Rows with no cell in common are never paired, even at a fraction of 0. Grids with no columns have
   their rows paired in order.
 - Two columns are paired if they agree in at least half of the paired rows, or if in one of those

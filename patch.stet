@@ -2,7 +2,7 @@
 
 import ./grid { Grid }
 import ./pairing { Alignment }
-import ./steps { Source, Step, compress, expand, sources_of, stays_below }
+import ./steps { Source, Step, compress, expand, has_no_repeats, sources_of, stays_below }
 
 // A cell's new value. The row and the column are those of the new grid.
 pub data Edit<T: Owned> { row: Size, column: Size, value: T }
@@ -35,8 +35,11 @@ pub fn Patch.apply<T: Owned + Copy>(self, before: Grid<T>) -> Grid<T> fails Patc
   spec row_sources = sources_of(@rows)
   spec column_sources = sources_of(@columns)
 
+  claim never panics
   claim succeeds == @fits(before)
   claim if succeeds { result.rows.size == row_sources.size }
+  claim if succeeds { row_sources.size <= before.height() + @rows.size }
+  claim if succeeds { column_sources.size <= before.width() + @columns.size }
   claim if succeeds {
     every row, cells in result.rows {
       cells.size == column_sources.size and every column, cell in cells {
@@ -68,6 +71,7 @@ pub fn Patch.apply<T: Owned + Copy>(self, before: Grid<T>) -> Grid<T> fails Patc
   })
 
   make_edits(edit cells, @edits)
+  prove every row in cells { row.size == columns.size }
   Grid.new(cells) catch _ { panic("every row was built with one cell for each column") }
 }
 
@@ -86,6 +90,11 @@ fn unedited_cell<T: Owned + Copy>(
 }
 
 fn make_edits<T: Owned + Copy>(edit rows: List<List<T>>, edits: [Edit<T>]) {
+  proved require every change in edits {
+    change.row < rows.size and change.column < rows[change.row].size
+  }
+
+  claim never panics
   claim is_edited(rows, old rows, edits)
 
   for change in edits { rows[change.row][change.column] = change.value }
@@ -124,6 +133,8 @@ internal spec fn Patch.fits(self, before: Grid<T>) -> Bool {
     and before.width() == @old_width
     and stays_below(@rows, @old_height)
     and stays_below(@columns, @old_width)
+    and has_no_repeats(rows)
+    and has_no_repeats(columns)
     and (every row in rows {
       if row is :new_line(cells) { cells.size == columns.size }
     })

@@ -53,3 +53,12 @@ test "no patch can cause a panic" (patch: Patch<Int>, sketch: Sketch) {
     expect e is :damaged
   }
 }
+
+test "a small patch can't fill the memory by copying the same lines again and again" {
+  before = Grid.new(List.filled(100, List.filled(100, 0)))
+  again = List.filled(10, Step<Int>.copy_old(0, 100))
+  once = again[..1]
+  (rows, columns) = each((again[..], once), (once, again[..]), (again[..], again[..]))
+  patch = Patch<Int> { old_height: 100, old_width: 100, rows, columns, edits: [] }
+  expect patch.apply(before) fails :damaged
+}

@@ -1,7 +1,7 @@
 // This file is only here for its proofs, and the package's users can't import it. Generic code is
 // proved for the types that it's given here.
 
-import ./gridalign { Comparison, Fraction, Grid, compare, compare_by }
+import ./gridalign { Comparison, Fraction, Grid, Patch, compare, compare_by }
 
 // The patch turns the old grid into exactly the new one.
 pub fn patch_texts(before: Grid<Text>, after: Grid<Text>, min_shared: Fraction) -> Grid<Text> {
@@ -16,6 +16,17 @@ pub fn patch_numbers(before: Grid<Int>, after: Grid<Int>, min_shared: Fraction) 
 
   compare_by(before, after, number => max(number, 0), (a, b) => a == b, min_shared).patch
     .apply(before)
+}
+
+// A patch from outside, whatever it holds, can't crash or hang the program that applies it. Nor can
+// it make a grid that's out of proportion to the old one and the patch itself.
+pub fn apply_any_patch(patch: Patch<Text>, before: Grid<Text>) -> Grid<Text> {
+  claim never panics
+  claim terminates
+  claim if succeeds { result.height() <= before.height() + patch.rows.size }
+  claim if succeeds { result.width() <= before.width() + patch.columns.size }
+
+  patch.apply(before)
 }
 
 // The spec's other two rules, in its own words and with none of the code's helpers.

@@ -13,9 +13,7 @@ internal fn Source.has_length(self, length: Size) -> Bool {
 
 // Writes a step for each new line, except that old lines which stay together share one.
 internal fn compress<T: Owned + Copy>(sources: [Source<T>], old_count: Size) -> List<Step<T>> {
-  proved require every source in sources {
-    if source is :old_line(index) { index < old_count }
-  }
+  proved require every source in sources { source.is_below(old_count) }
 
   claim identical(sources_of(result), sources) and stays_below(result, old_count)
 
@@ -37,24 +35,75 @@ internal fn compress<T: Owned + Copy>(sources: [Source<T>], old_count: Size) -> 
   steps
 }
 
-// Undoes `compress`. It returns none if a step copies a line that the old grid doesn't have, which
-// is tested first so that a damaged step can't fill the memory.
+// Undoes `compress`. It returns none if a step copies a line that the old grid doesn't have, or one
+// that was copied already. No real patch does either, and a few such steps could fill the memory.
 internal fn expand<T: Owned + Copy>(steps: [Step<T>], old_count: Size) -> List<Source<T>>? {
-  claim (result is not none) == stays_below(steps, old_count)
+  claim (result is not none)
+    == (stays_below(steps, old_count) and has_no_repeats(sources_of(steps)))
   claim if result is some(sources) { identical(sources, sources_of(steps)) }
+  claim if result is some(sources) {
+    every source in sources { source.is_below(old_count) }
+  }
 
-  var sources = List<Source<T>>()
-  for step in steps {
+  claim if result is some(sources) { sources.size <= old_count + steps.size }
+
+  var sources = List<Source<T>>(), is_copied = List.filled(old_count, false)
+  for at, step in steps {
+    invariant identical(sources, sources_of(steps[..at])) and has_no_repeats(sources)
+    invariant every source in sources { source.is_below(old_count) }
+    invariant is_copied.size == old_count and every index, is_done in is_copied {
+      is_done == any source in sources { source.copies(index) }
+    }
+
+    invariant sources.size <= is_copied.count(is_done => is_done) + at
+
     match step {
       :insert(cells) => sources.push(:new_line(cells))
       :copy_old(start, end) => {
         if not start < end <= old_count { return none }
-        sources.append(List.filled_by(end - start, offset => :old_line(start + offset)))
+        spec earlier = sources
+        proof starts_with_earlier_steps(steps, at + 1)
+        for index in start..end {
+          invariant identical(sources, earlier + old_lines<T>(start, index))
+            and has_no_repeats(sources)
+          invariant every source in sources { source.is_below(old_count) }
+          invariant is_copied.size == old_count and every other, is_done in is_copied {
+            is_done == any source in sources { source.copies(other) }
+          }
+
+          invariant sources.size <= is_copied.count(is_done => is_done) + at
+
+          prove sources_of(steps)[sources.size].copies(index)
+          prove every i, source in sources { identical(sources_of(steps)[i], source) }
+          if is_copied[index] { return none }
+          is_copied[index] = true
+          sources.push(:old_line(index))
+        }
       }
     }
   }
 
   sources
+}
+
+proof fn starts_with_earlier_steps<T: Owned>(steps: [Step<T>], count: Int) {
+  require 0 <= count <= steps.size
+
+  claim sources_of(steps[..count]).is_prefix_of(sources_of(steps))
+}
+
+internal spec fn Source.is_below(self, old_count: Int) -> Bool {
+  if self is :old_line(index) { index < old_count }
+}
+
+spec fn Source.copies(self, index: Int) -> Bool { self is :old_line(copied) and copied == index }
+
+internal spec fn has_no_repeats<T: Owned>(sources: [Source<T>]) -> Bool {
+  every at, source in sources {
+    if source is :old_line(index) {
+      every earlier in 0..at { not sources[earlier].copies(index) }
+    }
+  }
 }
 
 internal spec fn stays_below<T: Owned>(steps: [Step<T>], old_count: Int) -> Bool {

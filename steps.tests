@@ -15,3 +15,7 @@ test "a step that's empty, backward or out of range is refused" {
   (start, end) = each((1, 1), (2, 1), (0, 4), (0, 1 << 50))
   expect expand<Int>([:copy_old(start, end)], 3) is none
 }
+
+test "a line can't be copied twice, even by steps that only overlap" {
+  expect expand<Int>([:copy_old(0, 2), :insert([7]), :copy_old(1, 3)], 3) is none
+}
