@@ -23,15 +23,25 @@ internal data Alignment { rows: Pairing, columns: Pairing }
 
 // Whether the pairings have the sizes of these grids.
 internal fn Alignment.is_for<T: Owned>(self, before: Grid<T>, after: Grid<T>) -> Bool {
-  @rows.new_of.size == before.height()
-    and @rows.old_of.size == after.height()
-    and @columns.new_of.size == before.width()
-    and @columns.old_of.size == after.width()
+  @rows.has_counts(before.height(), after.height())
+    and @columns.has_counts(before.width(), after.width())
+}
+
+internal fn Pairing.has_counts(self, old_count: Size, new_count: Size) -> Bool {
+  @new_of.size == old_count and @old_of.size == new_count
 }
 
 // Starts with nothing paired.
 internal fn Pairing.new(old_count: Size, new_count: Size) -> Pairing {
   Pairing { new_of: List.filled(old_count, none), old_of: List.filled(new_count, none) }
+}
+
+// Whether both lines exist, and neither has a partner.
+internal fn Pairing.can_add(self, before: Size, after: Size) -> Bool {
+  before < @new_of.size
+    and after < @old_of.size
+    and @new_of[before] is none
+    and @old_of[after] is none
 }
 
 internal fn Pairing.add(edit self, before: Size, after: Size) {

@@ -2,6 +2,7 @@
 // token stands for, so this serves for both rows and columns.
 
 import ../pairing { Pairing }
+import ./equal { pair_equal }
 import ./nearest { pair_nearest }
 import ./untangle { untangle }
 
@@ -14,7 +15,9 @@ internal data TokenSets { before: List<List<Size>>, after: List<List<Size>>, tok
 internal fn pair_by_overlap(take sets: TokenSets, needed: Size) -> Pairing {
   sets.drop_one_sided_tokens()
   var pairing = Pairing(sets.before.size, sets.after.size)
-  pair_twins(edit pairing, sets, needed)
+
+  // Twins have the same tokens, so neither could do better, and they're paired without a search.
+  pair_equal(edit pairing, sets.before, sets.after, line => line.size >= needed)
   pair_nearest(edit pairing, sets, max(needed, 1))
   untangle(pairing, sets)
 }
@@ -35,17 +38,4 @@ internal fn count_tokens(lines: [List<Size>], token_count: Size) -> List<Int> {
   }
 
   counts
-}
-
-// Twins have the same tokens, so neither could do better, and they're paired without a search.
-fn pair_twins(edit pairing: Pairing, sets: TokenSets, needed: Size) {
-  var waiting = Map<List<Size>, List<Size>>()
-  for after, line in reverse sets.after {
-    if line.size >= needed { waiting.get_or_insert(line, []).push(after) }
-  }
-
-  for before, line in sets.before {
-    edit twins = waiting.get(line) else continue
-    if twins.pop() is some(after) { pairing.add(before, after) }
-  }
 }
