@@ -15,6 +15,7 @@
    it once, with its own values.
 5. A grid compared with itself shows no changes.
 6. If I only reorder the rows, or only the columns, nothing is shown as inserted, removed or edited.
+   That holds however loose a key I give `compare_by`.
 7. A patch from outside, whatever it holds, can't crash my program or fill its memory.
 
 ## Other rules
@@ -28,6 +29,9 @@
   value, and then to the nearest in position.
 - Of several alignments that are tried, the one that leaves the most cells unchanged wins, and then
   the one with the most lines in order.
+- Lines whose keys are all equal are told apart by their exact values only if that explains the whole
+  grid as a reordering of its rows, or of its columns. If either would do, it's the one with fewer
+  moves. If anything else changed too, such lines are a tie, and may be shown as edited.
 - As few lines as possible are called moved. The combined grid is in the new order, and a removed
   line follows the last kept line that it used to follow.
 - A grid with no rows has no columns.

@@ -32,3 +32,8 @@ pub fn Grid.height(self) -> Size { @rows.size }
 pub fn Grid.width(self) -> Size {
   if @rows.is_empty() { 0 } else { @rows[0].size }
 }
+
+// Returns a copy of each column's cells.
+internal fn Grid.columns<T: Owned + Copy>(self) -> List<List<T>> {
+  List.filled_by(@width(), column => @rows.map(row => row[column]))
+}

@@ -11,9 +11,11 @@ import ./comparison { describe }
 import ./fraction
 import ./grid
 import ./lines
+import ./pairing { Alignment }
 import ./patch
 import ./search/align { align }
 import ./search/codes { coded_rows }
+import ./search/reordering { find_reordering }
 import ./steps
 
 pub type Grid<T: Owned> = grid.Grid<T>
@@ -74,7 +76,7 @@ pub fn compare_by<T: Copy + Owned, K: Key + Copy + Owned>(
   // Rows with nothing in common stay apart even at a fraction of 0, unless they have no cells.
   width = max(before.width(), after.width())
   needed = max(min_shared.least_of(width), min(width, 1))
-  changes = describe(before, after, align(coded_rows(before, after, key), needed), is_same)
+  changes = describe(before, after, find_alignment(before, after, needed, key, is_same), is_same)
 
   // The search isn't proved, so the one rule that depends on it is checked against the real cells.
   if changes.rows.any(
@@ -84,6 +86,18 @@ pub fn compare_by<T: Copy + Owned, K: Key + Copy + Owned>(
   }
 
   changes
+}
+
+fn find_alignment<T: Copy + Owned, K: Key + Copy + Owned>(
+  before: Grid<T>,
+  after: Grid<T>,
+  needed: Size,
+  key: pure fn(T) -> K,
+  is_same: pure fn(T, T) -> Bool,
+) -> Alignment {
+  found = align(coded_rows(before, after, key), needed)
+  if found.only_moves(before, after, is_same) { return found }
+  find_reordering(before, after, key, is_same) else found
 }
 
 fn shares_too_little<T: Owned, K: Key>(

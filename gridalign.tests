@@ -128,6 +128,56 @@ test "a tall grid has no changes from itself, and only moves if it's shuffled on
   }
 }
 
+fn compare_any_case(before: Str, after: Str) -> Comparison<Text> {
+  compare_by(words(before), words(after), word => word.lower_ascii(), (a, b) => a == b)
+}
+
+test "rows that differ only in case are moved when they're swapped, under a loose key too" {
+  changes = compare_any_case("Ann york / ann york", "ann york / Ann york")
+  expect changes.rows == [:moved(1, 0), :kept(0, 1)] and edits(changes).is_empty()
+  expect changes.columns == [:kept(0, 0), :kept(1, 1)]
+}
+
+test "and so are columns that differ only in case" {
+  changes = compare_any_case("a0 A0", "A0 a0")
+  expect changes.columns == [:moved(1, 0), :kept(0, 1)] and edits(changes).is_empty()
+}
+
+test "a loose key doesn't make a reordering of lines that were edited" {
+  expect edits(compare_any_case("a x / a x / A x", "a x / A x / A x")) == ["a>A"]
+}
+
+test "under a loose key, as few lines move as under an exact one" {
+  expect compare_any_case("a / A / a / A / a", "A / a / A / a / a").rows
+      .count(row => row is :moved(_, _))
+    == 1
+}
+
+test "if moving rows or moving columns would do, it's whichever are fewer" {
+  // Swapping the last two columns is the same as swapping two pairs of rows.
+  changes = compare_any_case("a a A / a A a / A a A / A A a", "a A a / a a A / A A a / A a A")
+  expect changes.rows.all(row => row is :kept(_, _))
+  expect changes.columns.count(column => column is :moved(_, _)) == 1
+}
+
+// With a modulus of 1, all cells have the same key.
+fn expect_only_moves_under_loose_key(before: Grid<Int>, seed: u64, sixths: Few) {
+  (modulus, min_shared) = (each(1, 2, 3), Fraction(sixths, 6))
+  for after in [before, shuffle_rows(before, seed), shuffle_columns(before, seed)] {
+    changes = compare_by(before, after, cell => cell % modulus, (a, b) => a == b, min_shared)
+    expect is_only_reordered(changes) and paired(changes.rows) == before.height()
+    expect changes.has_changes() == (before != after)
+  }
+}
+
+test "a loose key shows a reordering as only moves" (sketch: Sketch, seed: u64, sixths: Few) {
+  expect_only_moves_under_loose_key(sketch.grid(), seed, sixths)
+}
+
+test "it does on a tall grid too" (sketch: TallSketch, seed: u64, sixths: Few) {
+  expect_only_moves_under_loose_key(sketch.grid(), seed, sixths)
+}
+
 test "a tall sheet of ticks is aligned by its names, though rows and columns are shuffled" {
   var rng = random.new(1), order = List.filled_by(13, at => at)
   sheet = List.filled_by(300, name => [name + 2] + List.filled_by(12, _ => rng.below(2)))

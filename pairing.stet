@@ -27,6 +27,33 @@ internal fn Alignment.is_for<T: Owned>(self, before: Grid<T>, after: Grid<T>) ->
     and @columns.has_counts(before.width(), after.width())
 }
 
+// Pairs each row and column with the one in the same place.
+internal fn Alignment.by_position<T: Owned>(before: Grid<T>, after: Grid<T>) -> Alignment {
+  Alignment {
+    rows: Pairing.by_position(before.height(), after.height()),
+    columns: Pairing.by_position(before.width(), after.width()),
+  }
+}
+
+// Whether every line has a partner, and no cell has changed.
+internal fn Alignment.only_moves<T: Owned>(
+  self,
+  before: Grid<T>,
+  after: Grid<T>,
+  is_same: pure fn(T, T) -> Bool,
+) -> Bool {
+  if not (@rows.is_complete() and @columns.is_complete()) { return false }
+  columns = @columns.pairs()
+  @rows.pairs().all(row => columns.all(column => {
+    is_same(before.rows[row.before][column.before], after.rows[row.after][column.after])
+  }))
+}
+
+// How many rows and columns needn't be called moved.
+internal fn Alignment.lines_in_order(self) -> Int {
+  @rows.pairs_in_order().size + @columns.pairs_in_order().size
+}
+
 internal fn Pairing.has_counts(self, old_count: Size, new_count: Size) -> Bool {
   @new_of.size == old_count and @old_of.size == new_count
 }
@@ -34,6 +61,12 @@ internal fn Pairing.has_counts(self, old_count: Size, new_count: Size) -> Bool {
 // Starts with nothing paired.
 internal fn Pairing.new(old_count: Size, new_count: Size) -> Pairing {
   Pairing { new_of: List.filled(old_count, none), old_of: List.filled(new_count, none) }
+}
+
+internal fn Pairing.by_position(old_count: Size, new_count: Size) -> Pairing {
+  var pairing = Pairing(old_count, new_count)
+  for at in 0..min(old_count, new_count) { pairing.add(at, at) }
+  pairing
 }
 
 // Whether both lines exist, and neither has a partner.
@@ -59,6 +92,9 @@ internal fn Pairing.mirrored(take self) -> Pairing {
 
 // Whether both grids still have an unpaired line.
 internal fn Pairing.has_room(self) -> Bool { @new_of.has(none) and @old_of.has(none) }
+
+// Whether every line has a partner.
+internal fn Pairing.is_complete(self) -> Bool { not @new_of.has(none) and not @old_of.has(none) }
 
 // Returns the pairs in their new order.
 internal fn Pairing.pairs(self) -> List<Pair> {

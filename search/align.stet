@@ -52,11 +52,7 @@ fn Problem.guesses(self) -> List<Pairing> {
   guesses
 }
 
-fn by_position(axis: Axis) -> Pairing {
-  var pairing = Pairing(axis.before.size, axis.after.size)
-  for at in 0..min(axis.before.size, axis.after.size) { pairing.add(at, at) }
-  pairing
-}
+fn by_position(axis: Axis) -> Pairing { Pairing.by_position(axis.before.size, axis.after.size) }
 
 // Under a bad guess no row has a close match, and looking for one can compare every two rows. So on
 // tall grids the guesses are tried on a sample, and those that do much worse than the best are
@@ -123,7 +119,7 @@ fn Problem.refine(self, take guess: Pairing, edit outcomes: List<Alignment>) {
 // Lower is better: the most cells that stay the same, and then the fewest moves.
 fn Problem.rank(self, alignment: Alignment) -> (Int, Int) {
   shared = @rows.count_shared(alignment.rows.pairs(), alignment.columns.pairs())
-  (-shared, -(alignment.rows.pairs_in_order().size + alignment.columns.pairs_in_order().size))
+  (-shared, -alignment.lines_in_order())
 }
 
 fn Problem.pair_rows(self, columns: Pairing) -> Pairing {
