@@ -70,6 +70,11 @@ internal fn describe<T: Owned + Copy>(
   claim every column in result.columns { column.agrees_with(alignment.columns) }
   claim result.shows(before, after, is_same)
   claim result.patch.fits(before) and result.patch.makes(before, after, is_same)
+  claim if alignment.rows.is_in_place()
+      and alignment.columns.is_in_place()
+      and alignment.is_reordering(before, after, is_same) {
+    not result.has_changes()
+  }
 
   rows = lay_out(alignment.rows)
   columns = lay_out(alignment.columns)

@@ -15,7 +15,7 @@ import ./pairing { Alignment }
 import ./patch
 import ./search/align { align }
 import ./search/codes { coded_rows }
-import ./search/reordering { find_reordering }
+import ./search/reordering { find_reordering, is_exact }
 import ./steps
 
 pub type Grid<T: Owned> = grid.Grid<T>
@@ -56,6 +56,7 @@ pub fn compare_by<T: Copy + Owned, K: Key + Copy + Owned>(
 ) -> Comparison<T> {
   claim result.patch.fits(before) and result.patch.makes(before, after, is_same)
   claim result.shows(before, after, is_same)
+  claim if is_exact(is_same) and identical(before.rows, after.rows) { not result.has_changes() }
   claim every row in result.rows {
     if row.before() is some(old_row) and row.after() is some(new_row) {
       shared = result.columns.count(column => {
@@ -95,6 +96,13 @@ fn find_alignment<T: Copy + Owned, K: Key + Copy + Owned>(
   key: pure fn(T) -> K,
   is_same: pure fn(T, T) -> Bool,
 ) -> Alignment {
+  claim if is_exact(is_same) and identical(before.rows, after.rows) {
+    result.rows.is_in_place() and result.columns.is_in_place()
+  }
+
+  in_place = Alignment.by_position(before, after)
+  if in_place.only_moves(before, after, is_same) { return in_place }
+
   found = align(coded_rows(before, after, key), needed)
   if found.only_moves(before, after, is_same) { return found }
   find_reordering(before, after, key, is_same) else found

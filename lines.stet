@@ -31,9 +31,15 @@ pub fn Line.after(self) -> Size? {
 internal fn lay_out(pairing: Pairing) -> List<Line> {
   claim every line in result { line.agrees_with(pairing) }
   claim has_each_line_once(result, pairing.new_of.size, pairing.old_of.size)
+  claim if pairing.is_in_place() {
+    every line in result { line is :kept(_, _) }
+  }
 
   var is_kept = List.filled(pairing.new_of.size, false)
   for pair in pairing.pairs_in_order() { is_kept[pair.before] = true }
+  prove if pairing.is_in_place() {
+    every kept in is_kept { kept }
+  }
 
   // For each old line, the new index that follows the last kept line up to there.
   var gaps = List<Int>(), gap = 0

@@ -42,11 +42,33 @@ internal fn Alignment.only_moves<T: Owned>(
   after: Grid<T>,
   is_same: pure fn(T, T) -> Bool,
 ) -> Bool {
+  require @is_for(before, after)
+
+  claim result == @is_reordering(before, after, is_same)
+
   if not (@rows.is_complete() and @columns.is_complete()) { return false }
   columns = @columns.pairs()
   @rows.pairs().all(row => columns.all(column => {
     is_same(before.rows[row.before][column.before], after.rows[row.after][column.after])
   }))
+}
+
+internal spec fn Alignment.is_reordering<T: Owned>(
+  self,
+  before: Grid<T>,
+  after: Grid<T>,
+  is_same: fn(T, T) -> Bool,
+) -> Bool {
+  @is_for(before, after)
+    and @rows.is_complete()
+    and @columns.is_complete()
+    and every row, row_partner in @rows.old_of {
+      every column, column_partner in @columns.old_of {
+        if row_partner is some(old_row) and column_partner is some(old_column) {
+          is_same(before.rows[old_row][old_column], after.rows[row][column])
+        }
+      }
+    }
 }
 
 // How many rows and columns needn't be called moved.
@@ -64,8 +86,24 @@ internal fn Pairing.new(old_count: Size, new_count: Size) -> Pairing {
 }
 
 internal fn Pairing.by_position(old_count: Size, new_count: Size) -> Pairing {
+  claim never panics
+  claim result.has_counts(old_count, new_count)
+  claim if old_count == new_count { result.is_in_place() }
+
   var pairing = Pairing(old_count, new_count)
-  for at in 0..min(old_count, new_count) { pairing.add(at, at) }
+  for at in 0..min(old_count, new_count) {
+    invariant pairing.has_counts(old_count, new_count)
+    invariant every i, partner in pairing.new_of {
+      (partner else -1) == if i < at { i } else { -1 }
+    }
+
+    invariant every i, partner in pairing.old_of {
+      (partner else -1) == if i < at { i } else { -1 }
+    }
+
+    pairing.add(at, at)
+  }
+
   pairing
 }
 
@@ -96,8 +134,35 @@ internal fn Pairing.has_room(self) -> Bool { @new_of.has(none) and @old_of.has(n
 // Whether every line has a partner.
 internal fn Pairing.is_complete(self) -> Bool { not @new_of.has(none) and not @old_of.has(none) }
 
+// Whether every line is paired with the one in the same place.
+internal spec fn Pairing.is_in_place(self) -> Bool {
+  @new_of.size == @old_of.size
+    and (every at, partner in @old_of { partner == at })
+    and every at, partner in @new_of { partner == at }
+}
+
+internal spec fn Pairing.has(self, pair: Pair) -> Bool {
+  pair.after < @old_of.size
+    and @old_of[pair.after] == pair.before
+    and pair.before < @new_of.size
+    and @new_of[pair.before] == pair.after
+}
+
 // Returns the pairs in their new order.
 internal fn Pairing.pairs(self) -> List<Pair> {
+  claim every pair in result { @has(pair) }
+  claim every after, partner in @old_of {
+    if partner is some(before) { result.has(Pair { before, after }) }
+  }
+
+  claim every at, pair in result {
+    every earlier in 0..at { result[earlier].after < pair.after }
+  }
+
+  claim if @is_in_place() {
+    result.size == @old_of.size and every at, pair in result { pair.before == at }
+  }
+
   var pairs = List<Pair>()
   for after, partner in @old_of {
     if partner is some(before) { pairs.push(Pair { before, after }) }
@@ -109,11 +174,29 @@ internal fn Pairing.pairs(self) -> List<Pair> {
 // Returns a largest set of pairs that are in the same order in both grids. Calling the others moved
 // explains the new order with the fewest moves.
 internal fn Pairing.pairs_in_order(self) -> List<Pair> {
+  claim never panics
+  claim terminates
+  claim every pair in result { @has(pair) }
+  claim if @is_in_place() {
+    result.size == @old_of.size and every at, pair in result { pair.before == at }
+  }
+
   pairs = @pairs()
 
   // This is patience sorting. ends[n] is the pair that best ends a rising run of n + 1 pairs.
   var ends = List<Size>(), previous = List<Size?>()
   for at, pair in pairs {
+    invariant previous.size == at and every end in ends { end < at }
+    invariant every i, link in previous {
+      if link is some(earlier) { earlier < i }
+    }
+
+    invariant if @is_in_place() {
+      ends.size == at
+        and (every i, end in ends { end == i })
+        and every i, link in previous { (link else -1) == i - 1 }
+    }
+
     length = ends.partition_point(end => pairs[end].before < pair.before)
     previous.push(if length == 0 { none } else { ends[length - 1] })
     if length == ends.size { ends.push(at) } else { ends[length] = at }
@@ -121,6 +204,14 @@ internal fn Pairing.pairs_in_order(self) -> List<Pair> {
 
   var run = List<Pair>(), next: Size? = ends.last()
   while next is some(at) {
+    invariant (next else -1) < pairs.size and every pair in run { @has(pair) }
+    invariant if @is_in_place() {
+      run.size + (next else -1) + 1 == pairs.size
+        and every i, pair in run { pair.before == pairs.size - 1 - i }
+    }
+
+    decreases (next else -1) + 1
+
     run.push(pairs[at])
     next = previous[at]
   }

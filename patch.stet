@@ -155,6 +155,9 @@ internal fn make_patch<T: Owned + Copy>(
 
   claim result.fits(before)
   claim result.makes(before, after, is_same)
+  claim every change in result.edits {
+    has_changed(before, after, alignment, change.row, change.column, is_same)
+  }
 
   row_sources = List.filled_by(
     after.height(),
@@ -186,6 +189,10 @@ fn find_edits<T: Owned + Copy>(
   require alignment.is_for(before, after)
 
   claim every change in result { change.is_found_in(after) }
+  claim every change in result {
+    has_changed(before, after, alignment, change.row, change.column, is_same)
+  }
+
   claim every row, cells in after.rows {
     every column in 0..cells.size {
       if has_changed(before, after, alignment, row, column, is_same) {

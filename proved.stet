@@ -59,3 +59,17 @@ pub fn compare_texts(
 
   compare(before, after, min_shared)
 }
+
+// A grid compared with itself shows no changes.
+pub fn compare_with_itself(grid: Grid<Text>, min_shared: Fraction) -> Comparison<Text> {
+  claim not result.has_changes() and result.patch.edits.is_empty()
+  claim every line in result.rows + result.columns {
+    line is :kept(before, after) and before == after
+  }
+
+  claim every cells in result.cells {
+    every cell in cells { cell is :same(_) }
+  }
+
+  compare(grid, grid, min_shared)
+}

@@ -72,3 +72,10 @@ fn is_copy<T: Owned>(line: [T], other: [T], is_same: pure fn(T, T) -> Bool) -> B
 
   true
 }
+
+// Whether `is_same` accepts exact copies and nothing else, as it should.
+pub spec fn is_exact<T: Owned>(is_same: fn(T, T) -> Bool) -> Bool {
+  every a: T {
+    every b: T { is_same(a, b) == identical(a, b) }
+  }
+}
