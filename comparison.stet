@@ -70,6 +70,7 @@ internal fn describe<T: Owned + Copy>(
   claim every column in result.columns { column.agrees_with(alignment.columns) }
   claim result.shows(before, after, is_same)
   claim result.patch.fits(before) and result.patch.makes(before, after, is_same)
+  claim if alignment.is_reordering(before, after, is_same) { result.has_only_moves() }
   claim if alignment.rows.is_in_place()
       and alignment.columns.is_in_place()
       and alignment.is_reordering(before, after, is_same) {
@@ -105,6 +106,16 @@ fn mark<T: Owned + Copy>(
 
 fn cell_at<T: Owned>(grid: Grid<T>, row: Size?, column: Size?) -> read T? {
   grid.rows[try row][try column]
+}
+
+// Whether nothing was inserted, removed or edited.
+internal spec fn Comparison.has_only_moves(self) -> Bool {
+  (every row in @rows { row is :kept(_, _) | :moved(_, _) })
+    and (every column in @columns { column is :kept(_, _) | :moved(_, _) })
+    and (every cells in @cells {
+      every cell in cells { cell is :same(_) }
+    })
+    and @patch.edits.is_empty()
 }
 
 // Whether every line of both grids is there once, and every cell is marked truthfully.

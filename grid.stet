@@ -35,5 +35,11 @@ pub fn Grid.width(self) -> Size {
 
 // Returns a copy of each column's cells.
 internal fn Grid.columns<T: Owned + Copy>(self) -> List<List<T>> {
+  claim never panics
+  claim result.size == @width()
+  claim every column, cells in result {
+    cells.size == @height() and every row, cell in cells { identical(cell, @rows[row][column]) }
+  }
+
   List.filled_by(@width(), column => @rows.map(row => row[column]))
 }

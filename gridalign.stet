@@ -15,7 +15,7 @@ import ./pairing { Alignment }
 import ./patch
 import ./search/align { align }
 import ./search/codes { coded_rows }
-import ./search/reordering { find_reordering, is_exact }
+import ./search/reordering { find_reordering, is_exact, is_reordered }
 import ./steps
 
 pub type Grid<T: Owned> = grid.Grid<T>
@@ -57,6 +57,7 @@ pub fn compare_by<T: Copy + Owned, K: Key + Copy + Owned>(
   claim result.patch.fits(before) and result.patch.makes(before, after, is_same)
   claim result.shows(before, after, is_same)
   claim if is_exact(is_same) and identical(before.rows, after.rows) { not result.has_changes() }
+  claim if is_exact(is_same) and is_reordered(before, after) { result.has_only_moves() }
   claim every row in result.rows {
     if row.before() is some(old_row) and row.after() is some(new_row) {
       shared = result.columns.count(column => {
@@ -98,6 +99,10 @@ fn find_alignment<T: Copy + Owned, K: Key + Copy + Owned>(
 ) -> Alignment {
   claim if is_exact(is_same) and identical(before.rows, after.rows) {
     result.rows.is_in_place() and result.columns.is_in_place()
+  }
+
+  claim if is_exact(is_same) and is_reordered(before, after) {
+    result.is_reordering(before, after, is_same)
   }
 
   in_place = Alignment.by_position(before, after)

@@ -60,16 +60,74 @@ pub fn compare_texts(
   compare(before, after, min_shared)
 }
 
+// The rest is proved both for `compare` and for a loose key.
+fn compare_either_way(
+  before: Grid<Text>,
+  after: Grid<Text>,
+  min_shared: Fraction,
+  is_loose: Bool,
+) -> Comparison<Text> {
+  if not is_loose { return compare(before, after, min_shared) }
+  compare_by(before, after, name => name.lower_ascii(), (a, b) => a == b, min_shared)
+}
+
 // A grid compared with itself shows no changes.
-pub fn compare_with_itself(grid: Grid<Text>, min_shared: Fraction) -> Comparison<Text> {
-  claim not result.has_changes() and result.patch.edits.is_empty()
-  claim every line in result.rows + result.columns {
-    line is :kept(before, after) and before == after
+pub fn compare_with_itself(
+  grid: Grid<Text>,
+  min_shared: Fraction,
+  is_loose: Bool,
+) -> Comparison<Text> {
+  claim not result.has_changes() and shows_only_moves(result)
+  claim every line in result.rows + result.columns { line is :kept(_, _) }
+
+  compare_either_way(grid, grid, min_shared, is_loose)
+}
+
+// If only the rows were reordered, nothing is shown as inserted, removed or edited.
+pub fn compare_reordered_rows(
+  before: Grid<Text>,
+  after: Grid<Text>,
+  min_shared: Fraction,
+  is_loose: Bool,
+) -> Comparison<Text> {
+  claim if is_permutation(before.rows, after.rows) { shows_only_moves(result) }
+
+  proof permutation_size(before.rows, after.rows)
+  compare_either_way(before, after, min_shared, is_loose)
+}
+
+// Nor if only the columns were. `order` lists the old columns as the new grid has them.
+pub fn compare_reordered_columns(
+  before: Grid<Text>,
+  after: Grid<Text>,
+  order: [Int],
+  min_shared: Fraction,
+  is_loose: Bool,
+) -> Comparison<Text> {
+  proved require is_permutation(range_list(0, before.width()), order)
+  proved require every column in order { 0 <= column < before.width() }
+  proved require after.height() == before.height()
+  proved require every row, cells in after.rows {
+    cells.size == order.size
+      and every column, cell in cells { cell == before.rows[row][order[column]] }
   }
 
-  claim every cells in result.cells {
-    every cell in cells { cell is :same(_) }
-  }
+  claim shows_only_moves(result)
 
-  compare(grid, grid, min_shared)
+  spec old_columns = before.columns()
+  spec places = range_list(0, before.width())
+  proof permutation_size(places, order)
+  prove after.width() == before.width()
+  prove identical(old_columns, places.map(at => old_columns.get(at) else []))
+  prove identical(after.columns(), order.map(at => old_columns.get(at) else []))
+  proof permutation_map(places, order, at => old_columns.get(at) else [])
+  compare_either_way(before, after, min_shared, is_loose)
+}
+
+spec fn shows_only_moves(changes: Comparison<Text>) -> Bool {
+  (every line in changes.rows + changes.columns { line is :kept(_, _) | :moved(_, _) })
+    and (every cells in changes.cells {
+      every cell in cells { cell is :same(_) }
+    })
+    and changes.patch.edits.is_empty()
 }

@@ -1,6 +1,7 @@
 // Makes sure that grids which were only reordered are shown as that. The search sees only keys, so
 // under a loose key it can't tell a line's own copy from another line that's merely alike.
 
+import diff
 import ../grid { Grid }
 import ../pairing { Alignment, Pairing }
 import ./equal { pair_by_kind }
@@ -13,19 +14,32 @@ pub fn find_reordering<T: Owned + Copy, K: Key + Copy + Owned>(
   key: pure fn(T) -> K,
   is_same: pure fn(T, T) -> Bool,
 ) -> Alignment? {
+  claim never panics except [diff.stop]
+  claim if result is some(alignment) { alignment.is_reordering(before, after, is_same) }
+  claim if is_exact(is_same) and is_reordered(before, after) { result is not none }
+
   if before.height() != after.height() or before.width() != after.width() { return none }
 
   in_place = Alignment.by_position(before, after)
   var found = List<Alignment>()
   if pair_copies(before.rows, after.rows, key, is_same) is some(rows) {
-    found.push(Alignment { ..in_place, rows })
+    moved = Alignment { ..in_place, rows }
+    prove if is_exact(is_same) and is_permutation(before.rows, after.rows) {
+      moved.is_reordering(before, after, is_same)
+    }
+
+    if moved.only_moves(before, after, is_same) { found.push(moved) }
   }
 
   if pair_copies(before.columns(), after.columns(), key, is_same) is some(columns) {
-    found.push(Alignment { ..in_place, columns })
+    moved = Alignment { ..in_place, columns }
+    prove if is_exact(is_same) and is_permutation(before.columns(), after.columns()) {
+      moved.is_reordering(before, after, is_same)
+    }
+
+    if moved.only_moves(before, after, is_same) { found.push(moved) }
   }
 
-  found.retain(alignment => alignment.only_moves(before, after, is_same))
   try found.max_by(alignment => alignment.lines_in_order())
 }
 
@@ -36,7 +50,15 @@ fn pair_copies<T: Owned, K: Key + Copy + Owned>(
   key: pure fn(T) -> K,
   is_same: pure fn(T, T) -> Bool,
 ) -> Pairing? {
-  require old_lines.size == new_lines.size
+  proved require old_lines.size == new_lines.size
+
+  claim never panics except [diff.stop]
+  claim if result is some(pairing) { pairing.has_counts(old_lines.size, new_lines.size) }
+  claim if is_exact(is_same) and is_permutation(old_lines, new_lines) {
+    result is some(pairing) and pairing.is_complete() and every after, partner in pairing.old_of {
+      if partner is some(before) { identical(old_lines[before], new_lines[after]) }
+    }
+  }
 
   // The first line that differs is usually an edited one, which settles it without the work below.
   for at, line in new_lines {
@@ -45,10 +67,53 @@ fn pair_copies<T: Owned, K: Key + Copy + Owned>(
     break
   }
 
-  // A line's kind is the index of the first old line that it's a copy of. Only lines with the same
-  // keys have to be compared.
+  (old_kinds, new_kinds) = try find_kinds(old_lines, new_lines, key, is_same)
+  pairing = pair_by_kind(old_kinds, new_kinds)
+  prove if is_exact(is_same) and is_permutation(old_lines, new_lines) { pairing.is_complete() } by {
+    pairs_every_copy(pairing.new_of, pairing.old_of, old_lines, new_lines)
+    pairs_every_copy(pairing.old_of, pairing.new_of, new_lines, old_lines)
+  }
+
+  pairing
+}
+
+// Returns the kind of each old and each new line, which is the index of the first old line that
+// it's a copy of. It returns none if a new line has no such old one.
+fn find_kinds<T: Owned, K: Key + Copy + Owned>(
+  old_lines: [List<T>],
+  new_lines: [List<T>],
+  key: pure fn(T) -> K,
+  is_same: pure fn(T, T) -> Bool,
+) -> (List<Size>, List<Size>)? {
+  claim never panics
+  claim if result is some((old_kinds, new_kinds)) {
+    old_kinds.size == old_lines.size and new_kinds.size == new_lines.size
+  }
+
+  claim if is_exact(is_same) and result is some((old_kinds, new_kinds)) {
+    are_kinds(old_kinds, old_lines, old_lines) and are_kinds(new_kinds, new_lines, old_lines)
+  }
+
+  claim if is_exact(is_same) and is_permutation(old_lines, new_lines) { result is not none }
+
+  // Only lines with the same keys have to be compared.
   var firsts = Map<List<K>, List<Size>>(), old_kinds = List<Size>()
   for at, line in old_lines {
+    invariant old_kinds.size == at and every _, alike in firsts {
+      every first in alike { first < at }
+    }
+
+    invariant if is_exact(is_same) { are_kinds(old_kinds, old_lines[..at], old_lines) }
+    invariant every _, alike in firsts {
+      every first in alike { old_kinds[first] == first }
+    }
+
+    invariant if is_exact(is_same) {
+      every i, kind in old_kinds {
+        firsts.get(old_lines[i].map(key)) is some(alike) and alike.has(kind)
+      }
+    }
+
     edit alike = firsts.get_or_insert(line.map(key), [])
     kind = Size(alike.first_where(first => is_copy(old_lines[first], line, is_same)) else at)
     if kind == at { alike.push(at) }
@@ -56,15 +121,83 @@ fn pair_copies<T: Owned, K: Key + Copy + Owned>(
   }
 
   var new_kinds = List<Size>()
-  for line in new_lines {
+  for at, line in new_lines {
+    invariant new_kinds.size == at
+    invariant if is_exact(is_same) { are_kinds(new_kinds, new_lines[..at], old_lines) }
+
     alike = try firsts.get(line.map(key))
     new_kinds.push(try alike.first_where(first => is_copy(old_lines[first], line, is_same)))
   }
 
-  pair_by_kind(old_kinds, new_kinds)
+  (old_kinds, new_kinds)
+}
+
+spec fn are_kinds<T: Owned>(kinds: [Size], lines: [List<T>], old_lines: [List<T>]) -> Bool {
+  kinds.size == lines.size and every at, kind in kinds {
+    kind < old_lines.size
+      and identical(old_lines[kind], lines[at])
+      and every earlier in 0..kind { not identical(old_lines[earlier], lines[at]) }
+  }
+}
+
+// If each line has as many copies on one side as on the other, and no two are left apart, then all
+// are paired.
+proof fn pairs_every_copy<T: Exact>(
+  partners: [Size?],
+  other_partners: [Size?],
+  lines: [T],
+  others: [T],
+) {
+  require partners.size == lines.size, other_partners.size == others.size
+  require is_permutation(lines, others)
+  require every other, partner in other_partners {
+    if partner is some(at) {
+      at < lines.size and partners[at] == other and identical(lines[at], others[other])
+    }
+  }
+
+  require every at, line in lines {
+    every other, other_line in others {
+      partners[at] is not none
+        or other_partners[other] is not none
+        or not identical(line, other_line)
+    }
+  }
+
+  claim every at, partner in partners { partner is not none } by {
+    here = places_of(lines, lines[at])
+    there = places_of(others, lines[at])
+    permutation_count_of(lines, others, lines[at])
+    if partner is none {
+      pigeonhole(there, other => other_partners[other] else -1, here)
+    }
+  }
+}
+
+spec fn places_of<T: Exact>(lines: [T], line: T) -> [Int] {
+  claim result.size == lines.count_of(line) and result.all_distinct(at => at)
+  claim every at in result { 0 <= at < lines.size and identical(lines[at], line) }
+  claim every at, other in lines {
+    if identical(other, line) { result.has(at) }
+  }
+
+  last = lines.last() else return []
+  places_of(lines[..lines.size - 1], line)
+    + if identical(last, line) { [lines.size - 1] } else { [] }
+}
+
+// Whether only the rows were reordered, or only the columns.
+pub spec fn is_reordered<T: Owned + Copy>(before: Grid<T>, after: Grid<T>) -> Bool {
+  before.height() == after.height()
+    and before.width() == after.width()
+    and (is_permutation(before.rows, after.rows)
+      or is_permutation(before.columns(), after.columns()))
 }
 
 fn is_copy<T: Owned>(line: [T], other: [T], is_same: pure fn(T, T) -> Bool) -> Bool {
+  claim never panics
+  claim if is_exact(is_same) { result == identical(line, other) }
+
   if line.size != other.size { return false }
   for at, cell in line {
     if not is_same(cell, other[at]) { return false }
