@@ -150,6 +150,7 @@ internal spec fn Pairing.has(self, pair: Pair) -> Bool {
 
 // Returns the pairs in their new order.
 internal fn Pairing.pairs(self) -> List<Pair> {
+  claim result.size <= @old_of.size and result.size <= @new_of.size
   claim every pair in result { @has(pair) }
   claim every after, partner in @old_of {
     if partner is some(before) { result.has(Pair { before, after }) }
@@ -168,6 +169,7 @@ internal fn Pairing.pairs(self) -> List<Pair> {
     if partner is some(before) { pairs.push(Pair { before, after }) }
   }
 
+  proof pigeonhole_in_range(pairs, pair => pair.before, 0, @new_of.size)
   pairs
 }
 

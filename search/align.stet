@@ -3,7 +3,7 @@
 
 import ../fraction { Fraction }
 import ../pairing { Alignment, Pair, Pairing }
-import ./codes { Axis }
+import ./codes { Axis, length_of }
 import ./overlap { pair_by_overlap }
 
 // The pairings usually settle in a round or two, but two of them can also take turns forever.
@@ -22,17 +22,37 @@ type Problem {
   // How many cells two rows have to share.
   needed: Size,
 }
+  claim @rows.is_valid() and @columns.is_valid() and @columns.is_transpose_of(@rows)
+  claim @is_landmark.size == @rows.code_count
 
 pub fn align(take rows: Axis, needed: Size) -> Alignment {
+  proved require rows.is_valid()
+
+  claim (old rows).is_paired_by(result.rows)
+  claim result.columns.has_counts(length_of((old rows).before), length_of((old rows).after))
+
   problem = Problem(rows, needed)
   var outcomes = List<Alignment>()
-  for guess in problem.promising(problem.guesses()) { problem.refine(guess, edit outcomes) }
+  for guess in problem.promising(problem.guesses()) {
+    invariant every outcome in outcomes { problem.is_solved_by(outcome) }
+
+    problem.refine(guess, edit outcomes)
+  }
+
   best = outcomes.find_min_by(outcome => problem.rank(outcome))
     else panic("the best guess is always refined")
   outcomes.swap_remove(best)
 }
 
+spec fn Problem.is_solved_by(self, alignment: Alignment) -> Bool {
+  @rows.is_paired_by(alignment.rows) and @columns.is_paired_by(alignment.columns)
+}
+
 fn Problem.new(take rows: Axis, needed: Size) -> Problem {
+  proved require rows.is_valid()
+
+  claim result.rows == old rows and result.needed == needed
+
   columns = rows.transposed()
   is_landmark = rows.landmarks()
   Problem { rows, columns, is_landmark, needed }
@@ -42,6 +62,8 @@ fn Problem.new(take rows: Axis, needed: Size) -> Problem {
 // columns that hold much the same ones, such as several of yes and no, and refining a guess can't
 // mend one that's far off.
 fn Problem.guesses(self) -> List<Pairing> {
+  claim result.size > 0 and every guess in result { @columns.is_paired_by(guess) }
+
   by_landmarks = pair_by_overlap(@rows.value_tokens(code => @is_landmark[code]), 1)
   var guesses: List<Pairing> = [pair_by_overlap(@columns.value_tokens(_ => true), 1)]
   for rows in [by_landmarks, by_position(@rows)] {
@@ -58,6 +80,10 @@ fn by_position(axis: Axis) -> Pairing { Pairing.by_position(axis.before.size, ax
 // tall grids the guesses are tried on a sample, and those that do much worse than the best are
 // dropped. The sample is of the shorter grid, whose rows are likelier to have partners.
 fn Problem.promising(self, take guesses: List<Pairing>) -> List<Pairing> {
+  proved require guesses.size > 0 and every guess in guesses { @columns.is_paired_by(guess) }
+
+  claim result.size > 0 and every guess in result { @columns.is_paired_by(guess) }
+
   if guesses.size == 1 or min(@rows.before.size, @rows.after.size) <= sample_size { return guesses }
 
   // The sample goes on the old side, since it's old lines that search.
@@ -68,16 +94,16 @@ fn Problem.promising(self, take guesses: List<Pairing>) -> List<Pairing> {
     code_count: @rows.code_count,
   }
 
+  prove sample.is_valid()
   scores = guesses.map(guess => {
-    var crossings = guess.pairs()
-    if is_mirrored {
-      crossings = crossings.map(pair => Pair { before: pair.after, after: pair.before })
+    crossings = if is_mirrored {
+      guess.pairs().map(pair => Pair { before: pair.after, after: pair.before })
+    } else {
+      guess.pairs()
     }
 
-    sample.count_shared(
-      pair_by_overlap(sample.cell_tokens(crossings, _ => true), @needed).pairs(),
-      crossings,
-    )
+    prove crossings.size <= sample.before[0].size
+    score(sample, crossings, @needed)
   })
 
   best = scores.max() else panic("there's always a guess")
@@ -85,23 +111,48 @@ fn Problem.promising(self, take guesses: List<Pairing>) -> List<Pairing> {
   // The margin is a tenth of the cells that the best guess explains, or of those that it doesn't,
   // since in a sheet that's mostly blank even a bad guess explains most of them.
   margin = min(best, sample_size * sample.before[0].size - best) / 10
+  prove margin >= 0
   var kept = List<Pairing>()
   for at, guess in take guesses {
+    invariant every other in kept { @columns.is_paired_by(other) }
+    invariant kept.size > 0 or every earlier in 0..at { scores[earlier] < best }
+
     if scores[at] >= best - margin { kept.push(guess) }
   }
 
   kept
 }
 
+// Counts the cells that the sample's rows share with the best partners that they can find.
+fn score(sample: Axis, crossings: [Pair], needed: Size) -> Size {
+  proved require sample.is_valid() and sample.is_crossed_by(crossings)
+
+  claim result <= sample.before.size * crossings.size
+
+  rows = pair_by_overlap(sample.cell_tokens(crossings, _ => true), needed)
+  sample.count_shared(rows.pairs(), crossings)
+}
+
 fn spread_sample(lines: [List<Size>]) -> List<List<Size>> {
+  proved require lines.size > 0
+
+  claim result.size == sample_size and every line in result { lines.has(line) }
+
   List.filled_by(sample_size, at => lines[at * lines.size / sample_size])
 }
 
 // Adds what a guess settles on to the outcomes, unless it leads to one that's there already. The
 // rows are always paired last, so that they share enough in the columns that go with them.
 fn Problem.refine(self, take guess: Pairing, edit outcomes: List<Alignment>) {
+  proved require @columns.is_paired_by(guess)
+    and every outcome in outcomes { @is_solved_by(outcome) }
+
+  claim outcomes.size > 0 and every outcome in outcomes { @is_solved_by(outcome) }
+
   var columns = guess
   for round in 1..=max_rounds {
+    invariant @columns.is_paired_by(columns) and round <= max_rounds
+
     if outcomes.any(outcome => outcome.columns == columns) { return }
     rows = @pair_rows(columns)
 
@@ -118,15 +169,25 @@ fn Problem.refine(self, take guess: Pairing, edit outcomes: List<Alignment>) {
 
 // Lower is better: the most cells that stay the same, and then the fewest moves.
 fn Problem.rank(self, alignment: Alignment) -> (Int, Int) {
+  proved require @is_solved_by(alignment)
+
   shared = @rows.count_shared(alignment.rows.pairs(), alignment.columns.pairs())
   (-shared, -alignment.lines_in_order())
 }
 
 fn Problem.pair_rows(self, columns: Pairing) -> Pairing {
+  proved require @columns.is_paired_by(columns)
+
+  claim @rows.is_paired_by(result)
+
   pair_by_overlap(@rows.cell_tokens(columns.pairs(), _ => true), @needed)
 }
 
 fn Problem.pair_columns(self, rows: Pairing) -> Pairing {
+  proved require @rows.is_paired_by(rows)
+
+  claim @columns.is_paired_by(result)
+
   pairs = rows.pairs()
   var columns = pair_by_overlap(
     @columns.cell_tokens(pairs, _ => true),

@@ -2,27 +2,142 @@
 // numbers into tokens.
 
 import ../grid { Grid }
-import ../pairing { Pair }
-import ./overlap { TokenSets, count_tokens }
+import ../pairing { Pair, Pairing }
+import ./counts { add_counts }
+import ./overlap { TokenSets, are_token_sets, count_common, count_tokens, is_rising }
 
 // The rows of both grids, or their columns. Equal cells have the same code, below `code_count`.
 pub data Axis { before: List<List<Size>>, after: List<List<Size>>, code_count: Size }
+
+pub spec fn Axis.is_valid(self) -> Bool {
+  are_coded(@before, @code_count) and are_coded(@after, @code_count)
+}
+
+// Whether the lines have one length, and every code is in range.
+spec fn are_coded(lines: [List<Size>], code_count: Int) -> Bool {
+  every line in lines {
+    line.size == length_of(lines) and every code in line { code < code_count }
+  }
+}
+
+pub spec fn length_of(lines: [List<Size>]) -> Int {
+  if lines.is_empty() { 0 } else { lines[0].size }
+}
+
+pub spec fn Axis.is_paired_by(self, pairing: Pairing) -> Bool {
+  pairing.has_counts(@before.size, @after.size)
+}
+
+// Whether each pair names a place in the old lines and one in the new lines.
+internal spec fn Axis.is_crossed_by(self, crossings: [Pair]) -> Bool {
+  every crossing in crossings {
+    (every line in @before { crossing.before < line.size })
+      and every line in @after { crossing.after < line.size }
+  }
+}
+
+// How many cells an old line and a new one share, at these crossings.
+pub spec fn Axis.shared_by(self, before: Int, after: Int, crossings: [Pair]) -> Int {
+  crossings.count(crossing => {
+    @before.get(before)?.get(crossing.before) is some(code)
+      and @after.get(after)?.get(crossing.after) == code
+  })
+}
 
 pub fn coded_rows<T: Owned, K: Key + Copy + Owned>(
   before: Grid<T>,
   after: Grid<T>,
   key: pure fn(T) -> K,
 ) -> Axis {
+  claim never panics
+  claim result.is_valid()
+  claim result.before.size == before.height() and length_of(result.before) == before.width()
+  claim result.after.size == after.height() and length_of(result.after) == after.width()
+  claim every old_row, old_codes in result.before {
+    every old_column, old_code in old_codes {
+      every new_row, new_codes in result.after {
+        every new_column, new_code in new_codes {
+          if old_code == new_code {
+            key(before.rows[old_row][old_column]) == key(after.rows[new_row][new_column])
+          }
+        }
+      }
+    }
+  }
+
   var codes = Map<K, Size>()
-  old_rows =
-    before.rows.map(row => row.map(cell => Size(codes.get_or_insert(key(cell), codes.size))))
-  new_rows =
-    after.rows.map(row => row.map(cell => Size(codes.get_or_insert(key(cell), codes.size))))
+  old_rows = encode(before, key, edit codes)
+  new_rows = encode(after, key, edit codes)
   Axis { before: old_rows, after: new_rows, code_count: codes.size }
 }
 
+// Keys are numbered as they're met.
+fn encode<T: Owned, K: Key + Copy + Owned>(
+  grid: Grid<T>,
+  key: pure fn(T) -> K,
+  edit codes: Map<K, Size>,
+) -> List<List<Size>> {
+  proved require is_numbering(codes)
+
+  claim never panics
+  claim is_numbering(codes) and every known, code in old codes { codes.get(known) == code }
+  claim result.size == grid.height()
+    and every row, line in result { encodes(line, grid.rows[row], key, codes) }
+
+  var lines = List<List<Size>>()
+  for at, cells in grid.rows {
+    invariant is_numbering(codes) and every known, code in old codes { codes.get(known) == code }
+    invariant lines.size == at
+      and every row, line in lines { encodes(line, grid.rows[row], key, codes) }
+
+    var line = List<Size>()
+    line.reserve(cells.size)
+    for column, cell in cells {
+      invariant is_numbering(codes) and every known, code in old codes { codes.get(known) == code }
+      invariant every row, done in lines { encodes(done, grid.rows[row], key, codes) }
+      invariant encodes(line, cells[..column], key, codes)
+
+      line.push(codes.get_or_insert(key(cell), codes.size))
+    }
+
+    lines.push(line)
+  }
+
+  lines
+}
+
+spec fn is_numbering<K: Key + Owned>(codes: Map<K, Size>) -> Bool {
+  every key, code in codes {
+    code < codes.size
+      and every other_key, other_code in codes { code != other_code or key == other_key }
+  }
+}
+
+spec fn encodes<T: Owned, K: Key + Owned>(
+  line: [Size],
+  cells: [T],
+  key: fn(T) -> K,
+  codes: Map<K, Size>,
+) -> Bool {
+  line.size == cells.size and every at, code in line { codes.get(key(cells[at])) == code }
+}
+
 internal fn Axis.transposed(self) -> Axis {
+  proved require @is_valid()
+
+  claim never panics
+  claim result.is_valid() and result.is_transpose_of(self)
+
   Axis { before: transpose(@before), after: transpose(@after), code_count: @code_count }
+}
+
+// Whether the sizes are those of the other axis. Lines with no cells have no lines that cross them.
+internal spec fn Axis.is_transpose_of(self, other: Axis) -> Bool {
+  @code_count == other.code_count
+    and @before.size == length_of(other.before)
+    and @after.size == length_of(other.after)
+    and (every line in @before { line.size == other.before.size })
+    and every line in @after { line.size == other.after.size }
 }
 
 fn transpose(lines: [List<Size>]) -> List<List<Size>> {
@@ -34,12 +149,22 @@ fn transpose(lines: [List<Size>]) -> List<List<Size>> {
 // them. A line's second 7 is another token than its first, so repeats count as often as both lines
 // have them.
 internal fn Axis.value_tokens(self, counts: fn(Size) -> Bool) -> TokenSets {
-  var first_tokens = List<Size>(), token_count = 0
-  for count in count_tokens(@before + @after, @code_count) {
-    first_tokens.push(token_count)
-    token_count += count
+  proved require @is_valid()
+
+  claim result.is_valid()
+    and result.before.size == @before.size
+    and result.after.size == @after.size
+
+  var first_tokens = List<Size>(), total: Size = 0
+  for at, count in count_tokens(@before + @after, @code_count) {
+    invariant first_tokens.size == at and every first in first_tokens { first <= total }
+
+    first_tokens.push(total)
+    total = add_counts(total, count)
   }
 
+  // Every token is below `total`. The spare ones make it plain to the prover that they're in range.
+  token_count = add_counts(total, max(@before.first()?.size else 0, @after.first()?.size else 0))
   TokenSets {
     before: @before.map(line => number_repeats(line.filter(counts), first_tokens)),
     after: @after.map(line => number_repeats(line.filter(counts), first_tokens)),
@@ -48,53 +173,201 @@ internal fn Axis.value_tokens(self, counts: fn(Size) -> Bool) -> TokenSets {
 }
 
 fn number_repeats(line: [Size], first_tokens: [Size]) -> List<Size> {
+  spec highest = first_tokens.max() else 0
+
+  proved require every code in line { code < first_tokens.size }
+  proved require highest + line.size <= 1 << 56
+
+  claim never panics
+  claim is_rising(result) and every token in result { token < highest + line.size }
+
   var tokens = line.map(code => first_tokens[code])
   tokens.sort_by_int(token => token)
-  for at in 1..tokens.size { tokens[at] = max(tokens[at], tokens[at - 1] + 1) }
+  for at in 1..tokens.size {
+    invariant tokens.size == line.size and is_rising(tokens[..min(at, tokens.size)])
+    invariant every i, token in tokens {
+      token <= highest + if i < at { i } else { 0 }
+    }
+
+    tokens[at] = max(tokens[at], tokens[at - 1] + 1)
+  }
+
   tokens
 }
 
 // Two lines share a token for each of the crossing pairs in which they have the same value, if it's
 // one that `counts` accepts.
 internal fn Axis.cell_tokens(self, crossings: [Pair], counts: fn(Size) -> Bool) -> TokenSets {
-  var before = List.filled(@before.size, List<Size>())
-  var after = List.filled(@after.size, List<Size>())
-  var latest_tokens = List.filled(@code_count, -1), token_count = 0
-  for crossing in crossings {
-    // Tokens are numbered as they're met, so any below this one belong to an earlier crossing.
-    first_token = token_count
-    for at, line in @before {
-      code = line[crossing.before]
-      if not counts(code) { continue }
-      if latest_tokens[code] < first_token {
-        latest_tokens[code] = token_count
-        token_count += 1
+  proved require @is_valid() and @is_crossed_by(crossings)
+
+  claim result.is_valid() and @bounds_common(result, crossings)
+
+  var sets = TokenSets {
+    before: List.filled(@before.size, List<Size>()),
+    after: List.filled(@after.size, List<Size>()),
+    token_count: 0,
+  }
+
+  var latest_tokens = List.filled(@code_count, -1)
+  for at, crossing in crossings {
+    invariant sets.is_valid() and @bounds_common(sets, crossings[..at])
+    invariant latest_tokens.size == @code_count
+      and every token in latest_tokens { token < sets.token_count }
+
+    @add_tokens(crossing, counts, edit sets, edit latest_tokens)
+  }
+
+  sets
+}
+
+// Whether no two lines have more tokens in common than they have cells.
+internal spec fn Axis.bounds_common(self, sets: TokenSets, crossings: [Pair]) -> Bool {
+  sets.before.size == @before.size
+    and sets.after.size == @after.size
+    and every before, line in sets.before {
+      every after, other in sets.after {
+        count_common(line, other) <= @shared_by(before, after, crossings)
       }
-
-      before[at].push(latest_tokens[code])
     }
+}
 
-    for at, line in @after {
-      token = latest_tokens[line[crossing.after]]
-      if token >= first_token { after[at].push(token) }
+// Adds the tokens of one crossing. `latest_tokens` has the last token that each code was given.
+fn Axis.add_tokens(
+  self,
+  crossing: Pair,
+  counts: fn(Size) -> Bool,
+  edit sets: TokenSets,
+  edit latest_tokens: List<Int>,
+) {
+  proved require @is_valid() and @is_crossed_by([crossing])
+  proved require sets.is_valid()
+    and sets.before.size == @before.size
+    and sets.after.size == @after.size
+  proved require latest_tokens.size == @code_count
+    and every token in latest_tokens { token < sets.token_count }
+
+  claim sets.is_valid() and sets.before.size == @before.size and sets.after.size == @after.size
+  claim latest_tokens.size == @code_count
+    and every token in latest_tokens { token < sets.token_count }
+  claim every before, line in sets.before {
+    every after, other in sets.after {
+      count_common(line, other)
+        <= count_common((old sets).before[before], (old sets).after[after])
+          + Int(@before[before][crossing.before] == @after[after][crossing.after])
     }
   }
 
-  TokenSets { before, after, token_count }
+  // Tokens are numbered as they're met, so any below this one belong to an earlier crossing.
+  first_token = sets.token_count
+  for at, line in @before {
+    invariant sets.token_count >= first_token
+      and identical(sets.after, (old sets).after)
+      and sets.before.size == @before.size
+    invariant latest_tokens.size == @code_count and every code, token in latest_tokens {
+      token < sets.token_count
+        and every other in 0..code { token < first_token or latest_tokens[other] != token }
+    }
+
+    invariant every i, tokens in sets.before {
+      token = latest_tokens[@before[i][crossing.before]]
+      tokens == (old sets).before[i]
+        or (i < at and token >= first_token and is_with(tokens, (old sets).before[i], token))
+    }
+
+    code = line[crossing.before]
+    if not counts(code) { continue }
+    if latest_tokens[code] < first_token {
+      latest_tokens[code] = sets.token_count
+      sets.token_count = add_counts(sets.token_count, 1)
+    }
+
+    sets.before[at].push(latest_tokens[code])
+  }
+
+  spec halfway = sets
+  for at, line in @after {
+    invariant sets.token_count == halfway.token_count
+      and identical(sets.before, halfway.before)
+      and sets.after.size == @after.size
+    invariant every i, tokens in sets.after {
+      token = latest_tokens[@after[i][crossing.after]]
+      tokens == (old sets).after[i]
+        or (i < at and token >= first_token and is_with(tokens, (old sets).after[i], token))
+    }
+
+    token = latest_tokens[line[crossing.after]]
+    if token >= first_token { sets.after[at].push(token) }
+  }
+
+  prove every before, line in sets.before {
+    every after, other in sets.after {
+      count_common(line, other)
+        <= count_common((old sets).before[before], (old sets).after[after])
+          + Int(@before[before][crossing.before] == @after[after][crossing.after])
+    }
+  } by {
+    common_after_adding(
+      (old sets).before[before],
+      (old sets).after[after],
+      line,
+      other,
+      latest_tokens[@before[before][crossing.before]],
+      latest_tokens[@after[after][crossing.after]],
+      first_token,
+    )
+  }
+}
+
+spec fn is_with(longer: [Size], tokens: [Size], last: Int) -> Bool {
+  longer.size == tokens.size + 1 and longer[..tokens.size] == tokens and longer[tokens.size] == last
+}
+
+proof fn common_after_adding(
+  a: [Size],
+  b: [Size],
+  new_a: [Size],
+  new_b: [Size],
+  x: Int,
+  y: Int,
+  first: Int,
+) {
+  require every token in a { token < first }, every token in b { token < first }
+  require new_a == a or (x >= first and is_with(new_a, a, x))
+  require new_b == b or (y >= first and is_with(new_b, b, y))
+
+  claim count_common(new_a, new_b) <= count_common(a, b) + Int(x == y and x >= first)
+
+  count_same(a, token => new_b.has(token), token => b.has(token))
 }
 
 // Says for each code whether it occurs exactly once in each grid, as a heading or a name does.
 internal fn Axis.landmarks(self) -> List<Bool> {
+  proved require @is_valid()
+
+  claim never panics except [add_counts]
+  claim result.size == @code_count
+
   in_before = count_tokens(@before, @code_count)
   in_after = count_tokens(@after, @code_count)
   List.filled_by(@code_count, code => in_before[code] == 1 and in_after[code] == 1)
 }
 
 // Counts the cells that are equal where a pair of these lines meets a crossing pair.
-internal fn Axis.count_shared(self, pairs: [Pair], crossings: [Pair]) -> Int {
-  pairs.sum(
-    pair => crossings.count(
-      crossing => @before[pair.before][crossing.before] == @after[pair.after][crossing.after]
-    )
-  )
+internal fn Axis.count_shared(self, pairs: [Pair], crossings: [Pair]) -> Size {
+  proved require @is_crossed_by(crossings)
+  proved require every pair in pairs { pair.before < @before.size and pair.after < @after.size }
+
+  claim never panics except [add_counts]
+  claim result <= pairs.size * crossings.size
+
+  var total: Size = 0
+  for at, pair in pairs {
+    invariant total <= at * crossings.size
+
+    (line, other) = (@before[pair.before], @after[pair.after])
+    total =
+      add_counts(total, crossings.count(crossing => line[crossing.before] == other[crossing.after]))
+  }
+
+  total
 }

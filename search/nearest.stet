@@ -32,6 +32,9 @@ type Index {
 // Adds pairs of unpaired lines that share at least `needed` tokens, best first.
 internal fn pair_nearest(edit pairing: Pairing, sets: TokenSets, needed: Size) {
   require needed >= 1
+  proved require sets.is_valid() and pairing.has_counts(sets.before.size, sets.after.size)
+
+  claim pairing.has_counts(sets.before.size, sets.after.size)
 
   if not pairing.has_room() { return }
   var index = Index(sets, pairing)
@@ -51,6 +54,7 @@ internal fn pair_nearest(edit pairing: Pairing, sets: TokenSets, needed: Size) {
 
 fn Index.new(sets: TokenSets, pairing: Pairing) -> Index {
   from sets
+  proved require sets.is_valid() and pairing.has_counts(sets.before.size, sets.after.size)
 
   var holders = List.filled(sets.token_count, List<Size>())
   for after, line in sets.after {
@@ -58,13 +62,13 @@ fn Index.new(sets: TokenSets, pairing: Pairing) -> Index {
     for token in line { holders[token].push(after) }
   }
 
-  var frequencies = count_tokens(sets.before, sets.token_count)
-  for token, count in count_tokens(sets.after, sets.token_count) { frequencies[token] += count }
+  in_before = count_tokens(sets.before, sets.token_count)
+  in_after = count_tokens(sets.after, sets.token_count)
 
   Index {
     new_lines: sets.after,
     holders,
-    frequencies,
+    frequencies: List.filled_by(sets.token_count, token => in_before[token] + in_after[token]),
     is_wanted: List.filled(sets.token_count, false),
     tallies: List.filled(sets.after.size, 0),
   }

@@ -2,17 +2,42 @@
 // token stands for, so this serves for both rows and columns.
 
 import ../pairing { Pairing }
+import ./counts { add_counts }
 import ./equal { pair_equal }
 import ./nearest { pair_nearest }
 import ./untangle { untangle }
 
-// Each line's tokens are in rising order, and less than `token_count`.
 internal data TokenSets { before: List<List<Size>>, after: List<List<Size>>, token_count: Size }
+
+internal spec fn TokenSets.is_valid(self) -> Bool {
+  are_token_sets(@before, @token_count) and are_token_sets(@after, @token_count)
+}
+
+// Whether each line's tokens are in rising order, and less than `token_count`.
+internal spec fn are_token_sets(lines: [List<Size>], token_count: Int) -> Bool {
+  every line in lines {
+    is_rising(line) and every token in line { token < token_count }
+  }
+}
+
+internal spec fn is_rising(numbers: [Size]) -> Bool {
+  every at, number in numbers {
+    every earlier in 0..at { numbers[earlier] < number }
+  }
+}
+
+internal spec fn count_common(line: [Size], other: [Size]) -> Int {
+  line.count(token => other.has(token))
+}
 
 // Pairs lines that share at least `needed` tokens, taking those that share the most first. So no
 // two lines are left apart that share enough, and share more with each other than with their
 // partners.
 internal fn pair_by_overlap(take sets: TokenSets, needed: Size) -> Pairing {
+  proved require sets.is_valid()
+
+  claim result.has_counts((old sets).before.size, (old sets).after.size)
+
   sets.drop_one_sided_tokens()
   var pairing = Pairing(sets.before.size, sets.after.size)
 
@@ -24,6 +49,16 @@ internal fn pair_by_overlap(take sets: TokenSets, needed: Size) -> Pairing {
 
 // A token that only one side has can't be shared. Without those, most edited lines become twins.
 fn TokenSets.drop_one_sided_tokens(edit self) {
+  proved require @is_valid()
+
+  claim never panics except [add_counts]
+  claim @is_valid() and @before.size == (old @before).size and @after.size == (old @after).size
+  claim every before, line in @before {
+    every after, other in @after {
+      count_common(line, other) <= count_common((old @before)[before], (old @after)[after])
+    }
+  }
+
   in_before = count_tokens(@before, @token_count)
   in_after = count_tokens(@after, @token_count)
   for edit line in @before { line.retain(token => in_after[token] > 0) }
@@ -31,10 +66,17 @@ fn TokenSets.drop_one_sided_tokens(edit self) {
 }
 
 // Returns how many times each token occurs.
-internal fn count_tokens(lines: [List<Size>], token_count: Size) -> List<Int> {
-  var counts = List.filled(token_count, 0)
+internal fn count_tokens(lines: [List<Size>], token_count: Size) -> List<Size> {
+  proved require every line in lines {
+    every token in line { token < token_count }
+  }
+
+  claim never panics except [add_counts]
+  claim result.size == token_count
+
+  var counts = List<Size>.filled(token_count, 0)
   for line in lines {
-    for token in line { counts[token] += 1 }
+    for token in line { counts[token] = add_counts(counts[token], 1) }
   }
 
   counts
