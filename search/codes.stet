@@ -4,6 +4,7 @@
 import ../grid { Grid }
 import ../pairing { Pair, Pairing }
 import ./counts { add_counts }
+import ./numbering { encodes, is_numbering, number_items }
 import ./overlap { TokenSets, are_token_sets, count_common, count_tokens, is_rising }
 
 // The rows of both grids, or their columns. Equal cells have the same code, below `code_count`.
@@ -71,7 +72,6 @@ pub fn coded_rows<T: Owned, K: Key + Copy + Owned>(
   Axis { before: old_rows, after: new_rows, code_count: codes.size }
 }
 
-// Keys are numbered as they're met.
 fn encode<T: Owned, K: Key + Copy + Owned>(
   grid: Grid<T>,
   key: pure fn(T) -> K,
@@ -90,36 +90,10 @@ fn encode<T: Owned, K: Key + Copy + Owned>(
     invariant lines.size == at
       and every row, line in lines { encodes(line, grid.rows[row], key, codes) }
 
-    var line = List<Size>()
-    line.reserve(cells.size)
-    for column, cell in cells {
-      invariant is_numbering(codes) and every known, code in old codes { codes.get(known) == code }
-      invariant every row, done in lines { encodes(done, grid.rows[row], key, codes) }
-      invariant encodes(line, cells[..column], key, codes)
-
-      line.push(codes.get_or_insert(key(cell), codes.size))
-    }
-
-    lines.push(line)
+    lines.push(number_items(cells, key, edit codes))
   }
 
   lines
-}
-
-spec fn is_numbering<K: Key + Owned>(codes: Map<K, Size>) -> Bool {
-  every key, code in codes {
-    code < codes.size
-      and every other_key, other_code in codes { code != other_code or key == other_key }
-  }
-}
-
-spec fn encodes<T: Owned, K: Key + Owned>(
-  line: [Size],
-  cells: [T],
-  key: fn(T) -> K,
-  codes: Map<K, Size>,
-) -> Bool {
-  line.size == cells.size and every at, code in line { codes.get(key(cells[at])) == code }
 }
 
 internal fn Axis.transposed(self) -> Axis {

@@ -5,19 +5,23 @@
 // before it reaches a common token.
 
 import ../pairing { Pairing }
-import ./overlap { TokenSets, count_tokens }
+import ./counts { add_counts }
+import ./overlap { TokenSets, are_token_sets, count_common, count_tokens, is_rising }
 
 // `frequency` is how many lines have the rarest token that the two share, and `distance` is
 // how far the new line is from where the old one's neighbors suggest.
-data Match { before: Size, after: Size, shared: Int, frequency: Int, distance: Int }
+data Match { before: Size, after: Size, shared: Size, frequency: Int, distance: Int }
 
 // Lower is better.
 fn Match.rank(self) -> (Int, Int, Int, Size, Size) {
   (-@shared, @frequency, @distance, @before, @after)
 }
 
+// An index into the new lines, which may be before the first or after the last.
+type Position = Int where -(1 << 58) <= it <= 1 << 58
+
 // An old line that has no partner yet, with its tokens from the rarest to the commonest.
-data Seeker { before: Size, tokens: List<Size>, expected_at: Int }
+data Seeker { before: Size, tokens: List<Size>, expected_at: Position }
 
 type Index {
   new_lines: [List<Size>],
@@ -26,7 +30,46 @@ type Index {
   frequencies: List<Int>,
   // Scratch space for each token and each new line, which a search leaves as it found it.
   is_wanted: List<Bool>,
-  tallies: List<Int>,
+  tallies: List<Size>,
+}
+  claim are_token_sets(@new_lines, @holders.size) and @tallies.size == @new_lines.size
+  claim @frequencies.size == @holders.size and @is_wanted.size == @holders.size
+  claim every is_wanted in @is_wanted { not is_wanted }
+  claim are_holders(@holders, @new_lines, @new_lines.size)
+
+// Whether each token's holders are in rising order, are before `end`, and do have the token.
+spec fn are_holders(holders: [List<Size>], new_lines: [List<Size>], end: Int) -> Bool {
+  every token, lines in holders {
+    is_rising(lines) and every line in lines {
+      line < end and line < new_lines.size and new_lines[line].has(token)
+    }
+  }
+}
+
+// Whether it's the index of these lines, and no search is under way.
+spec fn Index.is_ready_for(self, sets: TokenSets) -> Bool {
+  identical(@new_lines, sets.after)
+    and @holders.size == sets.token_count
+    and every tally in @tallies { tally == 0 }
+}
+
+// Whether the seeker is an unpaired old line, with no tokens but its own.
+spec fn Seeker.is_from(self, sets: TokenSets) -> Bool {
+  @before < sets.before.size
+    and (every token in @tokens { token < sets.token_count })
+    and every other in sets.after {
+      count_common(@tokens, other) <= count_common(sets.before[@before], other)
+    }
+}
+
+spec fn are_seekers(seekers: [Seeker], sets: TokenSets) -> Bool {
+  every at, seeker in seekers {
+    seeker.is_from(sets) and every earlier in 0..at { seekers[earlier].before < seeker.before }
+  }
+}
+
+spec fn are_unpaired(seekers: [Seeker], pairing: Pairing) -> Bool {
+  every seeker in seekers { pairing.new_of.get(seeker.before) is some(none) }
 }
 
 // Adds pairs of unpaired lines that share at least `needed` tokens, best first.
@@ -34,7 +77,9 @@ internal fn pair_nearest(edit pairing: Pairing, sets: TokenSets, needed: Size) {
   require needed >= 1
   proved require sets.is_valid() and pairing.has_counts(sets.before.size, sets.after.size)
 
-  claim pairing.has_counts(sets.before.size, sets.after.size)
+  claim never panics except [add_counts]
+  claim terminates
+  claim sets.adds_only_close_pairs(old pairing, pairing, needed)
 
   if not pairing.has_room() { return }
   var index = Index(sets, pairing)
@@ -44,8 +89,14 @@ internal fn pair_nearest(edit pairing: Pairing, sets: TokenSets, needed: Size) {
   // Close matches are cheap to find, and each leaves fewer lines for the costly searches.
   var slack = 1
   loop {
+    invariant slack >= 1
+      and index.is_ready_for(sets)
+      and sets.adds_only_close_pairs(old pairing, pairing, needed)
+    invariant are_seekers(seekers, sets) and are_unpaired(seekers, pairing)
+    decreases max(most - slack, 0)
+
     floor = max(most - slack, needed)
-    index.pair_down_to(floor, seekers, edit pairing)
+    index.pair_down_to(floor, seekers, edit pairing, proof_only(sets))
     if floor == needed { return }
     seekers.retain(seeker => pairing.new_of[seeker.before] is none)
     slack *= 4
@@ -56,15 +107,26 @@ fn Index.new(sets: TokenSets, pairing: Pairing) -> Index {
   from sets
   proved require sets.is_valid() and pairing.has_counts(sets.before.size, sets.after.size)
 
+  claim never panics except [add_counts]
+  claim result.is_ready_for(sets)
+
   var holders = List.filled(sets.token_count, List<Size>())
   for after, line in sets.after {
+    invariant holders.size == sets.token_count and are_holders(holders, sets.after, after)
+
     if pairing.old_of[after] is not none { continue }
-    for token in line { holders[token].push(after) }
+    for at, token in line {
+      invariant holders.size == sets.token_count and are_holders(holders, sets.after, after + 1)
+      invariant every later in at..line.size {
+        every holder in holders[line[later]] { holder < after }
+      }
+
+      holders[token].push(after)
+    }
   }
 
   in_before = count_tokens(sets.before, sets.token_count)
   in_after = count_tokens(sets.after, sets.token_count)
-
   Index {
     new_lines: sets.after,
     holders,
@@ -75,28 +137,76 @@ fn Index.new(sets: TokenSets, pairing: Pairing) -> Index {
 }
 
 fn Index.seekers(self, sets: TokenSets, pairing: Pairing) -> List<Seeker> {
+  proved require sets.is_valid()
+    and @is_ready_for(sets)
+    and pairing.has_counts(sets.before.size, sets.after.size)
+
+  claim never panics
+  claim are_seekers(result, sets) and are_unpaired(result, pairing)
+
   var shifts = List<Int?>.filled(sets.before.size, none)
-  for pair in pairing.pairs_in_order() { shifts[pair.before] = pair.after - pair.before }
+  for pair in pairing.pairs_in_order() {
+    invariant shifts.size == sets.before.size
+      and every shift in shifts { (shift else 0).abs() <= 1 << 56 }
+
+    shifts[pair.before] = pair.after - pair.before
+  }
 
   var seekers = List<Seeker>(), shift = 0
   for before, line in sets.before {
+    invariant are_seekers(seekers, sets) and are_unpaired(seekers, pairing)
+    invariant shift.abs() <= 1 << 56 and every seeker in seekers { seeker.before < before }
+
     shift = shifts[before] else shift
     if pairing.new_of[before] is not none { continue }
     var tokens = line.filter(token => not @holders[token].is_empty())
     tokens.sort_by_int(token => @frequencies[token])
+    prove every other in sets.after { count_common(tokens, other) <= count_common(line, other) }
     seekers.push(Seeker { before, tokens, expected_at: before + shift })
   }
 
   seekers
 }
 
-fn Index.pair_down_to(edit self, floor: Int, seekers: [Seeker], edit pairing: Pairing) {
+fn Index.pair_down_to(
+  edit self,
+  floor: Int,
+  seekers: [Seeker],
+  edit pairing: Pairing,
+  sets: ProofOnly<TokenSets>,
+) {
+  proved require floor >= 1
+    and @is_ready_for(sets)
+    and pairing.has_counts(sets.before.size, sets.after.size)
+  proved require are_seekers(seekers, sets) and are_unpaired(seekers, pairing)
+
+  claim never panics
+  claim terminates
+  claim @is_ready_for(sets) and sets.adds_only_close_pairs(old pairing, pairing, floor)
+
   var queue = Heap<(Match, Size)>()
   for at, seeker in seekers {
+    invariant @is_ready_for(sets) and are_offers(queue.items(), seekers, sets, floor)
+    invariant every other in 0..seekers.size {
+      queue.items().count(offer => offer.1 == other) <= Int(other < at)
+    }
+
     if @best_match(seeker, floor, pairing) is some(found) { queue.push((found, at), comes_first) }
   }
 
   while queue.pop(comes_first) is some((wanted, at)) {
+    invariant @is_ready_for(sets) and are_offers(queue.items(), seekers, sets, floor)
+    invariant sets.adds_only_close_pairs(old pairing, pairing, floor)
+    invariant every other, seeker in seekers {
+      queue.items().count(offer => offer.1 == other) <= Int(pairing.new_of[seeker.before] is none)
+    }
+
+    // Each pass makes a pair, or else deals with an offer whose new line was taken.
+    decreases (
+      pairing.old_of.count(partner => partner is none),
+      queue.items().count(offer => pairing.old_of.get(offer.0.after) is some(some(_))),
+    )
+
     found = if pairing.old_of[wanted.after] is none {
       wanted
     } else {
@@ -113,19 +223,103 @@ fn Index.pair_down_to(edit self, floor: Int, seekers: [Seeker], edit pairing: Pa
   }
 }
 
+// Whether each match is for the seeker that it's queued with, and shares enough.
+spec fn are_offers(
+  offers: [(Match, Size)],
+  seekers: [Seeker],
+  sets: TokenSets,
+  floor: Int,
+) -> Bool {
+  every offer in offers {
+    offer.1 < seekers.size and offer.0.suits(seekers[offer.1], sets.after, floor)
+  }
+}
+
+spec fn Match.suits(self, seeker: Seeker, new_lines: [List<Size>], floor: Int) -> Bool {
+  @before == seeker.before
+    and @after < new_lines.size
+    and count_common(seeker.tokens, new_lines[@after]) >= floor
+}
+
 fn comes_first(a: (Match, Size), b: (Match, Size)) -> Bool { a.0.rank() < b.0.rank() }
 
 // Returns the best unpaired new line that shares at least `floor` tokens with the seeker.
 fn Index.best_match(edit self, seeker: Seeker, floor: Int, pairing: Pairing) -> Match? {
+  proved require floor >= 1 and pairing.old_of.size == @new_lines.size
+  proved require (every token in seeker.tokens { token < @holders.size })
+    and every tally in @tallies { tally == 0 }
+
+  claim never panics
+  claim identical(@new_lines, old @new_lines) and @holders.size == (old @holders).size
+  claim every tally in @tallies { tally == 0 }
+  claim if result is some(best) {
+    best.suits(seeker, @new_lines, floor) and pairing.old_of[best.after] is none
+  }
+
   if seeker.tokens.size < floor { return none }
 
   // A line that has none of the rare tokens can't reach the floor with the common ones.
   rare = seeker.tokens[..seeker.tokens.size - floor + 1]
   common = seeker.tokens[rare.size..]
+  var found = @tally_rare(seeker, rare, pairing)
+  if found.is_empty() { return none }
+  @tally_common(common, found)
+  prove every after, tally in @tallies {
+    tally <= count_common(seeker.tokens, @new_lines[after])
+  } by {
+    count_join(rare, common, token => @new_lines[after].has(token))
+  }
+
+  spec tallied = found
+  for at in 0..found.size {
+    invariant found.size == tallied.size and @tallies.size == @new_lines.size
+    invariant every i, candidate in found {
+      candidate.before == seeker.before
+        and candidate.after == tallied[i].after
+        and candidate.shared <= count_common(seeker.tokens, @new_lines[candidate.after])
+    }
+
+    invariant every after, tally in @tallies {
+      tally <= count_common(seeker.tokens, @new_lines[after])
+        and (tally == 0 or any i in at..tallied.size { tallied[i].after == after })
+    }
+
+    found[at].shared = replace(edit @tallies[found[at].after], 0)
+  }
+
+  found.retain(candidate => candidate.shared >= floor)
+  try found.min_by(candidate => candidate.rank())
+}
+
+// Tallies the rare tokens that each unpaired new line has, and returns the lines that have any.
+fn Index.tally_rare(edit self, seeker: Seeker, rare: [Size], pairing: Pairing) -> List<Match> {
+  proved require pairing.old_of.size == @new_lines.size
+  proved require (every token in rare { token < @holders.size })
+    and every tally in @tallies { tally == 0 }
+
+  claim never panics
+  claim identical(@new_lines, old @new_lines) and @holders.size == (old @holders).size
+  claim lists_tallied(result, @tallies) and are_fresh(result, seeker, pairing)
+  claim every after, tally in @tallies { tally <= count_common(rare, @new_lines[after]) }
+
   var found = List<Match>()
-  for token in rare {
+  for done, token in rare {
+    invariant @holders.size == (old @holders).size and @tallies.size == @new_lines.size
+    invariant are_holders(@holders, @new_lines, @new_lines.size)
+    invariant lists_tallied(found, @tallies) and are_fresh(found, seeker, pairing)
+    invariant every after, tally in @tallies {
+      tally <= count_common(rare[..done], @new_lines[after])
+    }
+
     @holders[token].retain(after => pairing.old_of[after] is none)
-    for after in @holders[token] {
+    for at, after in @holders[token] {
+      invariant @tallies.size == @new_lines.size
+        and lists_tallied(found, @tallies)
+        and are_fresh(found, seeker, pairing)
+      invariant every line, tally in @tallies {
+        tally <= count_common(rare[..done], @new_lines[line]) + Int(@holders[token][..at].has(line))
+      }
+
       if @tallies[after] == 0 {
         distance = (after - seeker.expected_at).abs()
         found.push(Match {
@@ -141,32 +335,107 @@ fn Index.best_match(edit self, seeker: Seeker, floor: Int, pairing: Pairing) -> 
     }
   }
 
-  if found.is_empty() { return none }
-  @tally_common(common, found)
-  for edit candidate in found {
-    candidate.shared = replace(edit @tallies[candidate.after], 0)
-  }
+  found
+}
 
-  found.retain(candidate => candidate.shared >= floor)
-  try found.min_by(candidate => candidate.rank())
+// Whether `found` has each line that has a tally, once, and no other.
+spec fn lists_tallied(found: [Match], tallies: [Size]) -> Bool {
+  found.all_distinct(candidate => candidate.after)
+    and (every candidate in found {
+      candidate.after < tallies.size and tallies[candidate.after] > 0
+    })
+    and every after, tally in tallies {
+      tally == 0 or any candidate in found { candidate.after == after }
+    }
+}
+
+spec fn are_fresh(found: [Match], seeker: Seeker, pairing: Pairing) -> Bool {
+  every candidate in found {
+    candidate.before == seeker.before
+      and candidate.shared == 0
+      and pairing.old_of.get(candidate.after) is some(none)
+  }
 }
 
 // Adds the common tokens to the tallies of the lines that were found. It reads either the tokens'
 // holders or those lines, whichever is less to read.
 fn Index.tally_common(edit self, common: [Size], found: [Match]) {
-  if common.sum(token => @holders[token].size)
-      < found.sum(candidate => @new_lines[candidate.after].size) {
-    for token in common {
-      for after in @holders[token] { @tallies[after] += Int(@tallies[after] > 0) }
+  proved require (every token in common { token < @holders.size })
+    and lists_tallied(found, @tallies)
+  proved require every tally in @tallies { tally <= 1 << 48 }
+
+  claim never panics
+  claim identical(@new_lines, old @new_lines) and @holders.size == (old @holders).size
+  claim every after, tally in @tallies {
+    earlier = (old @tallies)[after]
+    tally <= earlier + count_common(common, @new_lines[after]) and (tally == 0 or earlier > 0)
+  }
+
+  if common.sum(token => i128(@holders[token].size))
+      < found.sum(candidate => i128(@new_lines[candidate.after].size)) {
+    for done, token in common {
+      invariant @tallies.size == @new_lines.size and every line, tally in @tallies {
+        earlier = (old @tallies)[line]
+        tally <= earlier + count_common(common[..done], @new_lines[line])
+          and (tally == 0 or earlier > 0)
+      }
+
+      for at, after in @holders[token] {
+        invariant @tallies.size == @new_lines.size and every line, tally in @tallies {
+          earlier = (old @tallies)[line]
+          tally
+              <= earlier
+                + count_common(common[..done], @new_lines[line])
+                + Int(@holders[token][..at].has(line))
+            and (tally == 0 or earlier > 0)
+        }
+
+        @tallies[after] += Int(@tallies[after] > 0)
+      }
     }
 
     return
   }
 
-  for token in common { @is_wanted[token] = true }
-  for candidate in found {
-    @tallies[candidate.after] += @new_lines[candidate.after].count(token => @is_wanted[token])
+  for at, token in common {
+    invariant @is_wanted.size == @holders.size
+      and every other, is_wanted in @is_wanted { is_wanted == common[..at].has(other) }
+
+    @is_wanted[token] = true
   }
 
-  for token in common { @is_wanted[token] = false }
+  for at, candidate in found {
+    invariant @tallies.size == @new_lines.size and every line, tally in @tallies {
+      earlier = (old @tallies)[line]
+      tally <= earlier + count_common(common, @new_lines[line]) and (tally == 0 or earlier > 0)
+    }
+
+    invariant every later in at..found.size {
+      @tallies[found[later].after] == (old @tallies)[found[later].after]
+    }
+
+    line = @new_lines[candidate.after]
+    proof common_is_mutual(line, common)
+    proof count_same(line, token => @is_wanted.get(token) else false, token => common.has(token))
+    @tallies[candidate.after] += line.count(token => @is_wanted[token])
+  }
+
+  for at, token in common {
+    invariant @is_wanted.size == @holders.size
+      and every other, is_wanted in @is_wanted { not is_wanted or common[at..].has(other) }
+
+    @is_wanted[token] = false
+  }
+}
+
+proof fn common_is_mutual(line: [Size], other: [Size]) {
+  require is_rising(line)
+
+  claim count_common(line, other) <= count_common(other, line)
+
+  pigeonhole(
+    line.filter(token => other.has(token)),
+    token => token,
+    other.filter(token => line.has(token)),
+  )
 }

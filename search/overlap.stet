@@ -30,20 +30,45 @@ internal spec fn count_common(line: [Size], other: [Size]) -> Int {
   line.count(token => other.has(token))
 }
 
+// Whether the pairing is for these lines, and each pair that it adds to the earlier one shares
+// enough.
+internal spec fn TokenSets.adds_only_close_pairs(
+  self,
+  earlier: Pairing,
+  pairing: Pairing,
+  needed: Int,
+) -> Bool {
+  pairing.has_counts(@before.size, @after.size) and every before, partner in pairing.new_of {
+    if partner is some(after) {
+      earlier.new_of.get(before) == some(partner)
+        or count_common(@before[before], @after[after]) >= needed
+    }
+  }
+}
+
+// Whether the pairing is for these lines, and each pair shares enough.
+internal spec fn TokenSets.has_only_close_pairs(self, pairing: Pairing, needed: Int) -> Bool {
+  pairing.has_counts(@before.size, @after.size) and every before, partner in pairing.new_of {
+    if partner is some(after) { count_common(@before[before], @after[after]) >= needed }
+  }
+}
+
 // Pairs lines that share at least `needed` tokens, taking those that share the most first. So no
 // two lines are left apart that share enough, and share more with each other than with their
 // partners.
 internal fn pair_by_overlap(take sets: TokenSets, needed: Size) -> Pairing {
   proved require sets.is_valid()
 
-  claim result.has_counts((old sets).before.size, (old sets).after.size)
+  claim (old sets).has_only_close_pairs(result, needed)
 
   sets.drop_one_sided_tokens()
   var pairing = Pairing(sets.before.size, sets.after.size)
 
   // Twins have the same tokens, so neither could do better, and they're paired without a search.
   pair_equal(edit pairing, sets.before, sets.after, line => line.size >= needed)
+  prove sets.has_only_close_pairs(pairing, needed)
   pair_nearest(edit pairing, sets, max(needed, 1))
+  prove sets.has_only_close_pairs(pairing, needed)
   untangle(pairing, sets)
 }
 

@@ -3,19 +3,42 @@
 
 import ../pairing { Pairing }
 import ./equal { pair_by_kind }
+import ./numbering { number_items }
 import ./overlap { TokenSets }
 
 internal fn untangle(take pairing: Pairing, sets: TokenSets) -> Pairing {
+  proved require pairing.has_counts(sets.before.size, sets.after.size)
+
+  claim result.has_counts(sets.before.size, sets.after.size)
+  claim every before, partner in result.new_of {
+    if partner is some(after) {
+      any pair_before, pair_partner in (old pairing).new_of {
+        pair_partner is some(pair_after)
+          and sets.before[pair_before] == sets.before[before]
+          and sets.after[pair_after] == sets.after[after]
+      }
+    }
+  }
+
   trade_old_lines(trade_old_lines(pairing, sets.before).mirrored(), sets.after).mirrored()
 }
 
 // Each paired new line wants any old line of its partner's kind.
 fn trade_old_lines(take pairing: Pairing, old_lines: [List<Size>]) -> Pairing {
+  proved require pairing.new_of.size == old_lines.size
+
+  claim result.has_counts(old_lines.size, (old pairing).old_of.size)
+  claim every after, partner in result.old_of {
+    if partner is some(before) {
+      (old pairing).old_of[after] is some(earlier) and old_lines[earlier] == old_lines[before]
+    }
+  }
+
   in_order = pairing.pairs_in_order().size
   if in_order == pairing.pairs().size { return pairing }
 
   var kinds = Map<List<Size>, Size>()
-  offered = old_lines.map(line => Size(kinds.get_or_insert(line, kinds.size)))
+  offered = number_items(old_lines, line => copy line, edit kinds)
   if kinds.size == old_lines.size { return pairing }
 
   // A new line that has no partner wants a kind that isn't offered.
