@@ -60,9 +60,7 @@ rule out a panic.
 - A cell is marked as edited only if its row and its column are both paired and its value changed.
 - The combined grid has each old and each new row and column exactly once, and each of its cells has
   the mark and the values that the two grids give it.
-
-That paired rows share the chosen fraction is **checked on every call**. What's proved is that no
-result skips that check, so a bug in the search would cause a panic and not a wrong answer.
+- Paired rows share at least the chosen fraction of the wider row's cells.
 
 ## What's only tested
 - That nothing panics, and that the search finds a good alignment. A grid compared with itself has no

@@ -10,7 +10,7 @@ pub module
 import ./comparison { describe }
 import ./fraction
 import ./grid
-import ./lines
+import ./lines { has_every_pair }
 import ./pairing { Alignment }
 import ./patch
 import ./search/align { align }
@@ -63,28 +63,37 @@ pub fn compare_by<T: Copy + Owned, K: Key + Copy + Owned>(
       shared = result.columns.count(column => {
         column.before() is some(old_column)
           and column.after() is some(new_column)
-          and is_alike(
-            before.rows[old_row][old_column],
-            after.rows[new_row][new_column],
-            key,
-            is_same,
-          )
+          and is_shared(before, after, (old_row, old_column), (new_row, new_column), key, is_same)
       })
 
       shared * min_shared.denominator >= max(before.width(), after.width()) * min_shared.numerator
+        and (shared > 0 or result.columns.is_empty())
     }
   }
 
   // Rows with nothing in common stay apart even at a fraction of 0, unless they have no cells.
   width = max(before.width(), after.width())
   needed = max(min_shared.least_of(width), min(width, 1))
-  changes = describe(before, after, find_alignment(before, after, needed, key, is_same), is_same)
+  alignment = find_alignment(before, after, needed, key, is_same)
+  changes = describe(before, after, alignment, is_same)
 
-  // The search isn't proved, so the one rule that depends on it is checked against the real cells.
-  if changes.rows.any(
-    row => shares_too_little(before, after, row, changes.columns, needed, key, is_same)
-  ) {
-    panic("the search paired rows that share too few cells")
+  prove every old_row, partner in alignment.rows.new_of {
+    if partner is some(new_row) {
+      needed <= changes.columns.count(column => {
+        column.before() is some(old_column)
+          and column.after() is some(new_column)
+          and is_shared(before, after, (old_row, old_column), (new_row, new_column), key, is_same)
+      })
+    }
+  } by {
+    has_every_pair(
+      changes.columns,
+      alignment.columns,
+      alignment.columns.pairs(),
+      (old_column, new_column) => {
+        is_shared(before, after, (old_row, old_column), (partner else 0, new_column), key, is_same)
+      },
+    )
   }
 
   changes
@@ -97,6 +106,9 @@ fn find_alignment<T: Copy + Owned, K: Key + Copy + Owned>(
   key: pure fn(T) -> K,
   is_same: pure fn(T, T) -> Bool,
 ) -> Alignment {
+  proved require needed <= max(before.width(), after.width())
+
+  claim result.is_for(before, after) and rows_share(needed, result, before, after, key, is_same)
   claim if is_exact(is_same) and identical(before.rows, after.rows) {
     result.rows.is_in_place() and result.columns.is_in_place()
   }
@@ -106,32 +118,72 @@ fn find_alignment<T: Copy + Owned, K: Key + Copy + Owned>(
   }
 
   in_place = Alignment.by_position(before, after)
+  proof reordering_shares_all(needed, in_place, before, after, key, is_same)
   if in_place.only_moves(before, after, is_same) { return in_place }
 
-  found = align(coded_rows(before, after, key), needed)
+  rows = coded_rows(before, after, key)
+  spec coded = rows
+  found = align(rows, needed)
+  prove every old_row, partner in found.rows.new_of {
+    if partner is some(new_row) {
+      coded.shared_by(old_row, new_row, found.columns.pairs())
+        <= found.columns.pairs().count(pair => {
+          is_shared(before, after, (old_row, pair.before), (new_row, pair.after), key, is_same)
+        })
+    }
+  }
+
+  prove rows_share(needed, found, before, after, key, is_same)
   if found.only_moves(before, after, is_same) { return found }
-  find_reordering(before, after, key, is_same) else found
+
+  reordering = find_reordering(before, after, key, is_same) else return found
+  proof reordering_shares_all(needed, reordering, before, after, key, is_same)
+  reordering
 }
 
-fn shares_too_little<T: Owned, K: Key>(
+// Whether every two paired rows share that many cells, in paired columns.
+spec fn rows_share<T: Owned, K: Key>(
+  needed: Int,
+  alignment: Alignment,
   before: Grid<T>,
   after: Grid<T>,
-  row: Line,
-  columns: [Line],
-  needed: Size,
-  key: pure fn(T) -> K,
-  is_same: pure fn(T, T) -> Bool,
+  key: fn(T) -> K,
+  is_same: fn(T, T) -> Bool,
 ) -> Bool {
-  old_row = row.before() else return false
-  new_row = row.after() else return false
-  needed > columns.count(column => {
-    column.before() is some(old_column)
-      and column.after() is some(new_column)
-      and is_alike(before.rows[old_row][old_column], after.rows[new_row][new_column], key, is_same)
-  })
+  every old_row, partner in alignment.rows.new_of {
+    if partner is some(new_row) {
+      needed <= alignment.columns.pairs().count(pair => {
+        is_shared(before, after, (old_row, pair.before), (new_row, pair.after), key, is_same)
+      })
+    }
+  }
 }
 
-// `is_same` is asked first only because it saves making two keys.
-fn is_alike<T, K: Key>(a: T, b: T, key: pure fn(T) -> K, is_same: pure fn(T, T) -> Bool) -> Bool {
-  is_same(a, b) or key(a) == key(b)
+// Whether an old cell and a new one count as shared. Each is given by its row and its column.
+spec fn is_shared<T: Owned, K: Key>(
+  before: Grid<T>,
+  after: Grid<T>,
+  was_at: (Int, Int),
+  now_at: (Int, Int),
+  key: fn(T) -> K,
+  is_same: fn(T, T) -> Bool,
+) -> Bool {
+  before.rows.get(was_at.0)?.get(was_at.1) is some(was)
+    and after.rows.get(now_at.0)?.get(now_at.1) is some(now)
+    and (is_same(was, now) or key(was) == key(now))
+}
+
+proof fn reordering_shares_all<T: Owned, K: Key>(
+  needed: Int,
+  alignment: Alignment,
+  before: Grid<T>,
+  after: Grid<T>,
+  key: fn(T) -> K,
+  is_same: fn(T, T) -> Bool,
+) {
+  require needed <= max(before.width(), after.width())
+
+  claim if alignment.is_reordering(before, after, is_same) {
+    rows_share(needed, alignment, before, after, key, is_same)
+  }
 }

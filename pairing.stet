@@ -150,7 +150,9 @@ internal spec fn Pairing.has(self, pair: Pair) -> Bool {
 
 // Returns the pairs in their new order.
 internal fn Pairing.pairs(self) -> List<Pair> {
+  claim never panics
   claim result.size <= @old_of.size and result.size <= @new_of.size
+  claim if @is_complete() { result.size == @old_of.size and result.size == @new_of.size }
   claim every pair in result { @has(pair) }
   claim every after, partner in @old_of {
     if partner is some(before) { result.has(Pair { before, after }) }
@@ -170,6 +172,10 @@ internal fn Pairing.pairs(self) -> List<Pair> {
   }
 
   proof pigeonhole_in_range(pairs, pair => pair.before, 0, @new_of.size)
+  prove if @is_complete() { @new_of.size <= @old_of.size } by {
+    pigeonhole_in_range(@new_of, partner => partner else 0, 0, @old_of.size)
+  }
+
   pairs
 }
 

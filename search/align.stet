@@ -28,7 +28,7 @@ type Problem {
 pub fn align(take rows: Axis, needed: Size) -> Alignment {
   proved require rows.is_valid()
 
-  claim (old rows).is_paired_by(result.rows)
+  claim (old rows).has_only_close_pairs(result.rows, result.columns.pairs(), needed)
   claim result.columns.has_counts(length_of((old rows).before), length_of((old rows).after))
 
   problem = Problem(rows, needed)
@@ -45,7 +45,8 @@ pub fn align(take rows: Axis, needed: Size) -> Alignment {
 }
 
 spec fn Problem.is_solved_by(self, alignment: Alignment) -> Bool {
-  @rows.is_paired_by(alignment.rows) and @columns.is_paired_by(alignment.columns)
+  @rows.has_only_close_pairs(alignment.rows, alignment.columns.pairs(), @needed)
+    and @columns.is_paired_by(alignment.columns)
 }
 
 fn Problem.new(take rows: Axis, needed: Size) -> Problem {
@@ -178,7 +179,7 @@ fn Problem.rank(self, alignment: Alignment) -> (Int, Int) {
 fn Problem.pair_rows(self, columns: Pairing) -> Pairing {
   proved require @columns.is_paired_by(columns)
 
-  claim @rows.is_paired_by(result)
+  claim @rows.has_only_close_pairs(result, columns.pairs(), @needed)
 
   pair_by_overlap(@rows.cell_tokens(columns.pairs(), _ => true), @needed)
 }

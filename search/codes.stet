@@ -45,6 +45,18 @@ pub spec fn Axis.shared_by(self, before: Int, after: Int, crossings: [Pair]) -> 
   })
 }
 
+// Whether the pairing is for these lines, and each pair shares enough cells.
+pub spec fn Axis.has_only_close_pairs(
+  self,
+  pairing: Pairing,
+  crossings: [Pair],
+  needed: Int,
+) -> Bool {
+  @is_paired_by(pairing) and every before, partner in pairing.new_of {
+    if partner is some(after) { @shared_by(before, after, crossings) >= needed }
+  }
+}
+
 pub fn coded_rows<T: Owned, K: Key + Copy + Owned>(
   before: Grid<T>,
   after: Grid<T>,
