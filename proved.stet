@@ -1,7 +1,9 @@
 // This file is only here for its proofs, and the package's users can't import it. Generic code is
 // proved for the types that it's given here.
 
+import diff
 import ./gridalign { Comparison, Fraction, Grid, Patch, compare, compare_by }
+import ./search/counts { add_counts }
 
 // The patch turns the old grid into exactly the new one.
 pub fn patch_texts(before: Grid<Text>, after: Grid<Text>, min_shared: Fraction) -> Grid<Text> {
@@ -69,6 +71,20 @@ fn compare_either_way(
 ) -> Comparison<Text> {
   if not is_loose { return compare(before, after, min_shared) }
   compare_by(before, after, name => name.lower_ascii(), (a, b) => a == b, min_shared)
+}
+
+// Any two grids can be compared. Two panics are left out: one for a count of cells that no memory
+// could hold, and the one that Stet's diff library keeps for its own bugs.
+pub fn compare_any_grids(
+  before: Grid<Text>,
+  after: Grid<Text>,
+  min_shared: Fraction,
+  is_loose: Bool,
+) -> Comparison<Text> {
+  claim never panics except [add_counts, diff.stop]
+  claim terminates
+
+  compare_either_way(before, after, min_shared, is_loose)
 }
 
 // A grid compared with itself shows no changes.

@@ -1,9 +1,11 @@
 // Searches for the alignment of two grids. It guesses how the columns pair up, and then improves
 // the rows and the columns in turn. The patch and the combined grid are right whatever it returns.
 
+import diff
 import ../fraction { Fraction }
 import ../pairing { Alignment, Pair, Pairing }
 import ./codes { Axis, length_of }
+import ./counts { add_counts }
 import ./overlap { pair_by_overlap }
 
 // The pairings usually settle in a round or two, but two of them can also take turns forever.
@@ -28,12 +30,15 @@ type Problem {
 pub fn align(take rows: Axis, needed: Size) -> Alignment {
   proved require rows.is_valid()
 
+  claim never panics except [add_counts, diff.stop]
+  claim terminates
   claim (old rows).has_only_close_pairs(result.rows, result.columns.pairs(), needed)
   claim result.columns.has_counts(length_of((old rows).before), length_of((old rows).after))
 
   problem = Problem(rows, needed)
   var outcomes = List<Alignment>()
-  for guess in problem.promising(problem.guesses()) {
+  for at, guess in problem.promising(problem.guesses()) {
+    invariant at == 0 or outcomes.size > 0
     invariant every outcome in outcomes { problem.is_solved_by(outcome) }
 
     problem.refine(guess, edit outcomes)
@@ -187,6 +192,7 @@ fn Problem.pair_rows(self, columns: Pairing) -> Pairing {
 fn Problem.pair_columns(self, rows: Pairing) -> Pairing {
   proved require @rows.is_paired_by(rows)
 
+  claim never panics except [add_counts, diff.stop]
   claim @columns.is_paired_by(result)
 
   pairs = rows.pairs()
@@ -198,11 +204,29 @@ fn Problem.pair_columns(self, rows: Pairing) -> Pairing {
 
   // A column that keeps its heading is the same column, even if all its numbers have changed.
   var landmarks = @columns.cell_tokens(pairs, code => @is_landmark[code])
-  for pair in columns.pairs() {
+  spec unfiltered = landmarks
+  taken = columns.pairs()
+  for done, pair in taken {
+    invariant landmarks.is_valid()
+      and landmarks.before.size == unfiltered.before.size
+      and landmarks.after.size == unfiltered.after.size
+    invariant every cleared in taken[..done] {
+      landmarks.before[cleared.before].is_empty() and landmarks.after[cleared.after].is_empty()
+    }
+
     landmarks.before[pair.before].clear()
     landmarks.after[pair.after].clear()
   }
 
-  for pair in pair_by_overlap(landmarks, 1).pairs() { columns.add(pair.before, pair.after) }
+  extra = pair_by_overlap(landmarks, 1).pairs()
+  for done, pair in extra {
+    invariant @columns.is_paired_by(columns)
+    invariant every later in done..extra.size {
+      columns.can_add(extra[later].before, extra[later].after)
+    }
+
+    columns.add(pair.before, pair.after)
+  }
+
   columns
 }
