@@ -133,11 +133,9 @@ fn find_alignment<T: Copy + Owned, K: Key + Copy + Owned>(
     }
   }
 
-  prove rows_share(needed, found, before, after, key, is_same)
   if found.only_moves(before, after, is_same) { return found }
 
   reordering = find_reordering(before, after, key, is_same) else return found
-  proof reordering_shares_all(needed, reordering, before, after, key, is_same)
   reordering
 }
 

@@ -54,8 +54,6 @@ internal fn lay_out(pairing: Pairing) -> List<Line> {
       lines.count(line => line.before() == at) == Int(at < before and pairing.new_of[at] is none)
     }
 
-    invariant every at in 0..pairing.old_of.size { lines.count(line => line.after() == at) == 0 }
-
     if partner is none { lines.push(:removed(before)) }
   }
 
@@ -120,15 +118,9 @@ internal proof fn has_every_pair(
   wanted = pairs.filter(pair => passes(pair.before, pair.after))
   places = passing.map(line => Int(line.after() else -1))
   prove every pair in wanted { places.has(pair.after) } by {
-    prove pairing.has(pair) and passes(pair.before, pair.after)
     has_new_line(lines, pairing.new_of.size, pairing.old_of.size, pair.after)
-    if lines.first_where(line => line.after() == pair.after) is some(line) {
-      prove line.agrees_with(pairing) and line.before() == pair.before
-      prove passing.has(line)
-    }
   }
 
-  prove wanted.all_distinct(pair => Int(pair.after))
   pigeonhole(wanted, pair => Int(pair.after), places)
 }
 

@@ -91,18 +91,7 @@ internal fn Pairing.by_position(old_count: Size, new_count: Size) -> Pairing {
   claim if old_count == new_count { result.is_in_place() }
 
   var pairing = Pairing(old_count, new_count)
-  for at in 0..min(old_count, new_count) {
-    invariant pairing.has_counts(old_count, new_count)
-    invariant every i, partner in pairing.new_of {
-      (partner else -1) == if i < at { i } else { -1 }
-    }
-
-    invariant every i, partner in pairing.old_of {
-      (partner else -1) == if i < at { i } else { -1 }
-    }
-
-    pairing.add(at, at)
-  }
+  for at in 0..min(old_count, new_count) { pairing.add(at, at) }
 
   pairing
 }

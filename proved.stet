@@ -108,7 +108,6 @@ pub fn compare_reordered_rows(
 ) -> Comparison<Text> {
   claim if is_permutation(before.rows, after.rows) { shows_only_moves(result) }
 
-  proof permutation_size(before.rows, after.rows)
   compare_either_way(before, after, min_shared, is_loose)
 }
 
@@ -132,8 +131,6 @@ pub fn compare_reordered_columns(
 
   spec old_columns = before.columns()
   spec places = range_list(0, before.width())
-  proof permutation_size(places, order)
-  prove after.width() == before.width()
   prove identical(old_columns, places.map(at => old_columns.get(at) else []))
   prove identical(after.columns(), order.map(at => old_columns.get(at) else []))
   proof permutation_map(places, order, at => old_columns.get(at) else [])

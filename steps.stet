@@ -50,7 +50,6 @@ internal fn expand<T: Owned + Copy>(steps: [Step<T>], old_count: Size) -> List<S
   var sources = List<Source<T>>(), is_copied = List.filled(old_count, false)
   for at, step in steps {
     invariant identical(sources, sources_of(steps[..at])) and has_no_repeats(sources)
-    invariant every source in sources { source.is_below(old_count) }
     invariant is_copied.size == old_count and every index, is_done in is_copied {
       is_done == any source in sources { source.copies(index) }
     }
@@ -66,15 +65,10 @@ internal fn expand<T: Owned + Copy>(steps: [Step<T>], old_count: Size) -> List<S
         for index in start..end {
           invariant identical(sources, earlier + old_lines<T>(start, index))
             and has_no_repeats(sources)
-          invariant every source in sources { source.is_below(old_count) }
-          invariant is_copied.size == old_count and every other, is_done in is_copied {
-            is_done == any source in sources { source.copies(other) }
-          }
 
           invariant sources.size <= is_copied.count(is_done => is_done) + at
 
           prove sources_of(steps)[sources.size].copies(index)
-          prove every i, source in sources { identical(sources_of(steps)[i], source) }
           if is_copied[index] { return none }
           is_copied[index] = true
           sources.push(:old_line(index))

@@ -39,7 +39,6 @@ pub fn align(take rows: Axis, needed: Size) -> Alignment {
   var outcomes = List<Alignment>()
   for at, guess in problem.promising(problem.guesses()) {
     invariant at == 0 or outcomes.size > 0
-    invariant every outcome in outcomes { problem.is_solved_by(outcome) }
 
     problem.refine(guess, edit outcomes)
   }
@@ -100,7 +99,6 @@ fn Problem.promising(self, take guesses: List<Pairing>) -> List<Pairing> {
     code_count: @rows.code_count,
   }
 
-  prove sample.is_valid()
   scores = guesses.map(guess => {
     crossings = if is_mirrored {
       guess.pairs().map(pair => Pair { before: pair.after, after: pair.before })
@@ -108,7 +106,6 @@ fn Problem.promising(self, take guesses: List<Pairing>) -> List<Pairing> {
       guess.pairs()
     }
 
-    prove crossings.size <= sample.before[0].size
     score(sample, crossings, @needed)
   })
 
@@ -120,7 +117,6 @@ fn Problem.promising(self, take guesses: List<Pairing>) -> List<Pairing> {
   prove margin >= 0
   var kept = List<Pairing>()
   for at, guess in take guesses {
-    invariant every other in kept { @columns.is_paired_by(other) }
     invariant kept.size > 0 or every earlier in 0..at { scores[earlier] < best }
 
     if scores[at] >= best - margin { kept.push(guess) }
@@ -157,8 +153,6 @@ fn Problem.refine(self, take guess: Pairing, edit outcomes: List<Alignment>) {
 
   var columns = guess
   for round in 1..=max_rounds {
-    invariant @columns.is_paired_by(columns) and round <= max_rounds
-
     if outcomes.any(outcome => outcome.columns == columns) { return }
     rows = @pair_rows(columns)
 

@@ -97,13 +97,7 @@ fn encode<T: Owned, K: Key + Copy + Owned>(
     and every row, line in result { encodes(line, grid.rows[row], key, codes) }
 
   var lines = List<List<Size>>()
-  for at, cells in grid.rows {
-    invariant is_numbering(codes) and every known, code in old codes { codes.get(known) == code }
-    invariant lines.size == at
-      and every row, line in lines { encodes(line, grid.rows[row], key, codes) }
-
-    lines.push(number_items(cells, key, edit codes))
-  }
+  for cells in grid.rows { lines.push(number_items(cells, key, edit codes)) }
 
   lines
 }
@@ -170,7 +164,6 @@ fn number_repeats(line: [Size], first_tokens: [Size]) -> List<Size> {
   var tokens = line.map(code => first_tokens[code])
   tokens.sort_by_int(token => token)
   for at in 1..tokens.size {
-    invariant tokens.size == line.size and is_rising(tokens[..min(at, tokens.size)])
     invariant every i, token in tokens {
       token <= highest + if i < at { i } else { 0 }
     }
@@ -322,8 +315,6 @@ proof fn common_after_adding(
   require new_b == b or (y >= first and is_with(new_b, b, y))
 
   claim count_common(new_a, new_b) <= count_common(a, b) + Int(x == y and x >= first)
-
-  count_same(a, token => new_b.has(token), token => b.has(token))
 }
 
 // Says for each code whether it occurs exactly once in each grid, as a heading or a name does.

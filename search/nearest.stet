@@ -92,7 +92,6 @@ internal fn pair_nearest(edit pairing: Pairing, sets: TokenSets, needed: Size) {
     invariant slack >= 1
       and index.is_ready_for(sets)
       and sets.adds_only_close_pairs(old pairing, pairing, needed)
-    invariant are_seekers(seekers, sets) and are_unpaired(seekers, pairing)
     decreases max(most - slack, 0)
 
     floor = max(most - slack, needed)
@@ -116,7 +115,6 @@ fn Index.new(sets: TokenSets, pairing: Pairing) -> Index {
 
     if pairing.old_of[after] is not none { continue }
     for at, token in line {
-      invariant holders.size == sets.token_count and are_holders(holders, sets.after, after + 1)
       invariant every later in at..line.size {
         every holder in holders[line[later]] { holder < after }
       }
@@ -154,7 +152,6 @@ fn Index.seekers(self, sets: TokenSets, pairing: Pairing) -> List<Seeker> {
 
   var seekers = List<Seeker>(), shift = 0
   for before, line in sets.before {
-    invariant are_seekers(seekers, sets) and are_unpaired(seekers, pairing)
     invariant shift.abs() <= 1 << 56 and every seeker in seekers { seeker.before < before }
 
     shift = shifts[before] else shift
@@ -264,15 +261,9 @@ fn Index.best_match(edit self, seeker: Seeker, floor: Int, pairing: Pairing) -> 
   var found = @tally_rare(seeker, rare, pairing)
   if found.is_empty() { return none }
   @tally_common(common, found)
-  prove every after, tally in @tallies {
-    tally <= count_common(seeker.tokens, @new_lines[after])
-  } by {
-    count_join(rare, common, token => @new_lines[after].has(token))
-  }
 
   spec tallied = found
   for at in 0..found.size {
-    invariant found.size == tallied.size and @tallies.size == @new_lines.size
     invariant every i, candidate in found {
       candidate.before == seeker.before
         and candidate.after == tallied[i].after

@@ -14,12 +14,7 @@ internal fn number_items<T: Owned, K: Key + Copy + Owned>(
 
   var numbers = List<Size>()
   numbers.reserve(items.size)
-  for at, item in items {
-    invariant is_numbering(codes) and every known, code in old codes { codes.get(known) == code }
-    invariant encodes(numbers, items[..at], key, codes)
-
-    numbers.push(codes.get_or_insert(key(item), codes.size))
-  }
+  for item in items { numbers.push(codes.get_or_insert(key(item), codes.size)) }
 
   numbers
 }

@@ -66,9 +66,7 @@ internal fn pair_by_overlap(take sets: TokenSets, needed: Size) -> Pairing {
 
   // Twins have the same tokens, so neither could do better, and they're paired without a search.
   pair_equal(edit pairing, sets.before, sets.after, line => line.size >= needed)
-  prove sets.has_only_close_pairs(pairing, needed)
   pair_nearest(edit pairing, sets, max(needed, 1))
-  prove sets.has_only_close_pairs(pairing, needed)
   untangle(pairing, sets)
 }
 

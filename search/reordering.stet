@@ -24,18 +24,12 @@ pub fn find_reordering<T: Owned + Copy, K: Key + Copy + Owned>(
   var found = List<Alignment>()
   if pair_copies(before.rows, after.rows, key, is_same) is some(rows) {
     moved = Alignment { ..in_place, rows }
-    prove if is_exact(is_same) and is_permutation(before.rows, after.rows) {
-      moved.is_reordering(before, after, is_same)
-    }
 
     if moved.only_moves(before, after, is_same) { found.push(moved) }
   }
 
   if pair_copies(before.columns(), after.columns(), key, is_same) is some(columns) {
     moved = Alignment { ..in_place, columns }
-    prove if is_exact(is_same) and is_permutation(before.columns(), after.columns()) {
-      moved.is_reordering(before, after, is_same)
-    }
 
     if moved.only_moves(before, after, is_same) { found.push(moved) }
   }
