@@ -4,7 +4,7 @@
 import ../grid { Grid }
 import ../pairing { Pair, Pairing }
 import ./counts { add_counts }
-import ./numbering { encodes, is_numbering, number_items }
+import ./numbering { is_numbering, number_keys }
 import ./overlap { TokenSets, are_token_sets, count_common, count_tokens, is_rising }
 
 // The rows of both grids, or their columns. Equal cells have the same code, below `code_count`.
@@ -97,9 +97,18 @@ fn encode<T: Owned, K: Key + Copy + Owned>(
     and every row, line in result { encodes(line, grid.rows[row], key, codes) }
 
   var lines = List<List<Size>>()
-  for cells in grid.rows { lines.push(number_items(cells, key, edit codes)) }
+  for cells in grid.rows { lines.push(number_keys(cells.map(key), edit codes)) }
 
   lines
+}
+
+spec fn encodes<T: Owned, K: Key + Owned>(
+  line: [Size],
+  cells: [T],
+  key: fn(T) -> K,
+  codes: Map<K, Size>,
+) -> Bool {
+  line.size == cells.size and every at, code in line { codes.get(key(cells[at])) == code }
 }
 
 internal fn Axis.transposed(self) -> Axis {

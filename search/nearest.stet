@@ -17,7 +17,8 @@ fn Match.rank(self) -> (Int, Int, Int, Size, Size) {
   (-@shared, @frequency, @distance, @before, @after)
 }
 
-// An index into the new lines, which may be before the first or after the last.
+// A place among the new lines, which may be before the first or after the last. It's the sum of an
+// index and a shift, so it has a few more bits than a Size.
 type Position = Int where -(1 << 58) <= it <= 1 << 58
 
 // An old line that has no partner yet, with its tokens from the rarest to the commonest.
@@ -30,7 +31,7 @@ type Index {
   frequencies: List<Int>,
   // Scratch space for each token and each new line, which a search leaves as it found it.
   is_wanted: List<Bool>,
-  tallies: List<Size>,
+  tallies: List<Int>,
 }
   claim are_token_sets(@new_lines, @holders.size) and @tallies.size == @new_lines.size
   claim @frequencies.size == @holders.size and @is_wanted.size == @holders.size
@@ -53,7 +54,7 @@ spec fn Index.is_ready_for(self, sets: TokenSets) -> Bool {
     and every tally in @tallies { tally == 0 }
 }
 
-// Whether the seeker is an unpaired old line, with no tokens but its own.
+// Whether the seeker is an old line, with no tokens but its own.
 spec fn Seeker.is_from(self, sets: TokenSets) -> Bool {
   @before < sets.before.size
     and (every token in @tokens { token < sets.token_count })
@@ -92,6 +93,9 @@ internal fn pair_nearest(edit pairing: Pairing, sets: TokenSets, needed: Size) {
     invariant slack >= 1
       and index.is_ready_for(sets)
       and sets.adds_only_close_pairs(old pairing, pairing, needed)
+
+    // The seekers that are left still have no partners.
+    invariant are_seekers(seekers, sets) and are_unpaired(seekers, pairing)
     decreases max(most - slack, 0)
 
     floor = max(most - slack, needed)
@@ -271,7 +275,7 @@ fn Index.best_match(edit self, seeker: Seeker, floor: Int, pairing: Pairing) -> 
     }
 
     invariant every after, tally in @tallies {
-      tally <= count_common(seeker.tokens, @new_lines[after])
+      0 <= tally <= count_common(seeker.tokens, @new_lines[after])
         and (tally == 0 or any i in at..tallied.size { tallied[i].after == after })
     }
 
@@ -291,7 +295,7 @@ fn Index.tally_rare(edit self, seeker: Seeker, rare: [Size], pairing: Pairing) -
   claim never panics
   claim identical(@new_lines, old @new_lines) and @holders.size == (old @holders).size
   claim lists_tallied(result, @tallies) and are_fresh(result, seeker, pairing)
-  claim every after, tally in @tallies { tally <= count_common(rare, @new_lines[after]) }
+  claim every after, tally in @tallies { 0 <= tally <= count_common(rare, @new_lines[after]) }
 
   var found = List<Match>()
   for done, token in rare {
@@ -299,7 +303,7 @@ fn Index.tally_rare(edit self, seeker: Seeker, rare: [Size], pairing: Pairing) -
     invariant are_holders(@holders, @new_lines, @new_lines.size)
     invariant lists_tallied(found, @tallies) and are_fresh(found, seeker, pairing)
     invariant every after, tally in @tallies {
-      tally <= count_common(rare[..done], @new_lines[after])
+      0 <= tally <= count_common(rare[..done], @new_lines[after])
     }
 
     @holders[token].retain(after => pairing.old_of[after] is none)
@@ -308,7 +312,8 @@ fn Index.tally_rare(edit self, seeker: Seeker, rare: [Size], pairing: Pairing) -
         and lists_tallied(found, @tallies)
         and are_fresh(found, seeker, pairing)
       invariant every line, tally in @tallies {
-        tally <= count_common(rare[..done], @new_lines[line]) + Int(@holders[token][..at].has(line))
+        is_done = @holders[token][..at].has(line)
+        0 <= tally <= count_common(rare[..done], @new_lines[line]) + Int(is_done)
       }
 
       if @tallies[after] == 0 {
@@ -330,7 +335,7 @@ fn Index.tally_rare(edit self, seeker: Seeker, rare: [Size], pairing: Pairing) -
 }
 
 // Whether `found` has each line that has a tally, once, and no other.
-spec fn lists_tallied(found: [Match], tallies: [Size]) -> Bool {
+spec fn lists_tallied(found: [Match], tallies: [Int]) -> Bool {
   found.all_distinct(candidate => candidate.after)
     and (every candidate in found {
       candidate.after < tallies.size and tallies[candidate.after] > 0
@@ -353,13 +358,13 @@ spec fn are_fresh(found: [Match], seeker: Seeker, pairing: Pairing) -> Bool {
 fn Index.tally_common(edit self, common: [Size], found: [Match]) {
   proved require (every token in common { token < @holders.size })
     and lists_tallied(found, @tallies)
-  proved require every tally in @tallies { tally <= 1 << 48 }
+  proved require every tally in @tallies { 0 <= tally <= 1 << 48 }
 
   claim never panics
   claim identical(@new_lines, old @new_lines) and @holders.size == (old @holders).size
   claim every after, tally in @tallies {
     earlier = (old @tallies)[after]
-    tally <= earlier + count_common(common, @new_lines[after]) and (tally == 0 or earlier > 0)
+    0 <= tally <= earlier + count_common(common, @new_lines[after]) and (tally == 0 or earlier > 0)
   }
 
   if common.sum(token => i128(@holders[token].size))
@@ -367,18 +372,16 @@ fn Index.tally_common(edit self, common: [Size], found: [Match]) {
     for done, token in common {
       invariant @tallies.size == @new_lines.size and every line, tally in @tallies {
         earlier = (old @tallies)[line]
-        tally <= earlier + count_common(common[..done], @new_lines[line])
+        0 <= tally <= earlier + count_common(common[..done], @new_lines[line])
           and (tally == 0 or earlier > 0)
       }
 
       for at, after in @holders[token] {
         invariant @tallies.size == @new_lines.size and every line, tally in @tallies {
           earlier = (old @tallies)[line]
-          tally
-              <= earlier
-                + count_common(common[..done], @new_lines[line])
-                + Int(@holders[token][..at].has(line))
-            and (tally == 0 or earlier > 0)
+          added =
+            count_common(common[..done], @new_lines[line]) + Int(@holders[token][..at].has(line))
+          0 <= tally <= earlier + added and (tally == 0 or earlier > 0)
         }
 
         @tallies[after] += Int(@tallies[after] > 0)
@@ -398,7 +401,7 @@ fn Index.tally_common(edit self, common: [Size], found: [Match]) {
   for at, candidate in found {
     invariant @tallies.size == @new_lines.size and every line, tally in @tallies {
       earlier = (old @tallies)[line]
-      tally <= earlier + count_common(common, @new_lines[line]) and (tally == 0 or earlier > 0)
+      0 <= tally <= earlier + count_common(common, @new_lines[line]) and (tally == 0 or earlier > 0)
     }
 
     invariant every later in at..found.size {

@@ -3,7 +3,7 @@
 
 import ../pairing { Pairing }
 import ./equal { pair_by_kind }
-import ./numbering { number_items }
+import ./numbering { number_keys }
 import ./overlap { TokenSets }
 
 internal fn untangle(take pairing: Pairing, sets: TokenSets) -> Pairing {
@@ -38,7 +38,7 @@ fn trade_old_lines(take pairing: Pairing, old_lines: [List<Size>]) -> Pairing {
   if in_order == pairing.pairs().size { return pairing }
 
   var kinds = Map<List<Size>, Size>()
-  offered = number_items(old_lines, line => copy line, edit kinds)
+  offered = number_keys(old_lines, edit kinds)
   if kinds.size == old_lines.size { return pairing }
 
   // A new line that has no partner wants a kind that isn't offered.
