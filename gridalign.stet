@@ -7,6 +7,8 @@
 
 pub module
 
+part proofs/gridalign
+
 import ./comparison { describe }
 import ./fraction
 import ./grid
@@ -43,7 +45,9 @@ pub fn compare<T: Key + Copy + Owned>(
 
 // Is like `compare`, for cells that can't be a Map's key, such as floats, or that should be matched
 // loosely. Cells with equal keys count as shared when lines are paired. `is_same` decides whether a
-// paired cell was edited, and so what the patch holds, and should only accept an exact copy.
+// paired cell was edited, and so what the patch holds, and should accept exact copies and nothing
+// else. Lines whose keys are all equal may be compared each with each, so a key should tell most
+// lines apart.
 //
 //     compare_by(before, after, x => x.bits(), (x, y) => x.bits() == y.bits())
 //     compare_by(before, after, name => name.lower_ascii(), (a, b) => a == b)
@@ -77,6 +81,7 @@ pub fn compare_by<T: Copy + Owned, K: Key + Copy + Owned>(
   alignment = find_alignment(before, after, needed, key, is_same)
   changes = describe(before, after, alignment, is_same)
 
+  // The combined grid has each pair of columns, so its rows share what the alignment's do.
   prove every old_row, partner in alignment.rows.new_of {
     if partner is some(new_row) {
       needed <= changes.columns.count(column => {
@@ -99,6 +104,7 @@ pub fn compare_by<T: Copy + Owned, K: Key + Copy + Owned>(
   changes
 }
 
+// Returns the search's alignment, unless it overlooks that the grid is unchanged or only reordered.
 fn find_alignment<T: Copy + Owned, K: Key + Copy + Owned>(
   before: Grid<T>,
   after: Grid<T>,
@@ -124,6 +130,8 @@ fn find_alignment<T: Copy + Owned, K: Key + Copy + Owned>(
   rows = coded_rows(before, after, key)
   spec coded = rows
   found = align(rows, needed)
+
+  // Cells with the same code have the same key.
   prove every old_row, partner in found.rows.new_of {
     if partner is some(new_row) {
       coded.shared_by(old_row, new_row, found.columns.pairs())
@@ -134,27 +142,7 @@ fn find_alignment<T: Copy + Owned, K: Key + Copy + Owned>(
   }
 
   if found.only_moves(before, after, is_same) { return found }
-
-  reordering = find_reordering(before, after, key, is_same) else return found
-  reordering
-}
-
-// Whether every two paired rows share that many cells, in paired columns.
-spec fn rows_share<T: Owned, K: Key>(
-  needed: Int,
-  alignment: Alignment,
-  before: Grid<T>,
-  after: Grid<T>,
-  key: fn(T) -> K,
-  is_same: fn(T, T) -> Bool,
-) -> Bool {
-  every old_row, partner in alignment.rows.new_of {
-    if partner is some(new_row) {
-      needed <= alignment.columns.pairs().count(pair => {
-        is_shared(before, after, (old_row, pair.before), (new_row, pair.after), key, is_same)
-      })
-    }
-  }
+  find_reordering(before, after, key, is_same) else found
 }
 
 // Whether an old cell and a new one count as shared. Each is given by its row and its column.
@@ -169,19 +157,4 @@ spec fn is_shared<T: Owned, K: Key>(
   before.rows.get(was_at.0)?.get(was_at.1) is some(was)
     and after.rows.get(now_at.0)?.get(now_at.1) is some(now)
     and (is_same(was, now) or key(was) == key(now))
-}
-
-proof fn reordering_shares_all<T: Owned, K: Key>(
-  needed: Int,
-  alignment: Alignment,
-  before: Grid<T>,
-  after: Grid<T>,
-  key: fn(T) -> K,
-  is_same: fn(T, T) -> Bool,
-) {
-  require needed <= max(before.width(), after.width())
-
-  claim if alignment.is_reordering(before, after, is_same) {
-    rows_share(needed, alignment, before, after, key, is_same)
-  }
 }

@@ -53,6 +53,7 @@ internal fn Alignment.only_moves<T: Owned>(
   }))
 }
 
+// What `only_moves` tests, for claims to use.
 internal spec fn Alignment.is_reordering<T: Owned>(
   self,
   before: Grid<T>,
@@ -92,7 +93,6 @@ internal fn Pairing.by_position(old_count: Size, new_count: Size) -> Pairing {
 
   var pairing = Pairing(old_count, new_count)
   for at in 0..min(old_count, new_count) { pairing.add(at, at) }
-
   pairing
 }
 

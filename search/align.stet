@@ -198,12 +198,10 @@ fn Problem.pair_columns(self, rows: Pairing) -> Pairing {
 
   // A column that keeps its heading is the same column, even if all its numbers have changed.
   var landmarks = @columns.cell_tokens(pairs, code => @is_landmark[code])
-  spec unfiltered = landmarks
   taken = columns.pairs()
   for done, pair in taken {
     invariant landmarks.is_valid()
-      and landmarks.before.size == unfiltered.before.size
-      and landmarks.after.size == unfiltered.after.size
+      and columns.has_counts(landmarks.before.size, landmarks.after.size)
     invariant every cleared in taken[..done] {
       landmarks.before[cleared.before].is_empty() and landmarks.after[cleared.after].is_empty()
     }

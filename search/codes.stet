@@ -1,6 +1,8 @@
 // Replaces cells by numbers, so that the search needn't know their type, and turns lines of those
 // numbers into tokens.
 
+part proofs/codes
+
 import ../grid { Grid }
 import ../pairing { Pair, Pairing }
 import ./counts { add_counts }
@@ -98,17 +100,7 @@ fn encode<T: Owned, K: Key + Copy + Owned>(
 
   var lines = List<List<Size>>()
   for cells in grid.rows { lines.push(number_keys(cells.map(key), edit codes)) }
-
   lines
-}
-
-spec fn encodes<T: Owned, K: Key + Owned>(
-  line: [Size],
-  cells: [T],
-  key: fn(T) -> K,
-  codes: Map<K, Size>,
-) -> Bool {
-  line.size == cells.size and every at, code in line { codes.get(key(cells[at])) == code }
 }
 
 internal fn Axis.transposed(self) -> Axis {
@@ -304,26 +296,6 @@ fn Axis.add_tokens(
       first_token,
     )
   }
-}
-
-spec fn is_with(longer: [Size], tokens: [Size], last: Int) -> Bool {
-  longer.size == tokens.size + 1 and longer[..tokens.size] == tokens and longer[tokens.size] == last
-}
-
-proof fn common_after_adding(
-  a: [Size],
-  b: [Size],
-  new_a: [Size],
-  new_b: [Size],
-  x: Int,
-  y: Int,
-  first: Int,
-) {
-  require every token in a { token < first }, every token in b { token < first }
-  require new_a == a or (x >= first and is_with(new_a, a, x))
-  require new_b == b or (y >= first and is_with(new_b, b, y))
-
-  claim count_common(new_a, new_b) <= count_common(a, b) + Int(x == y and x >= first)
 }
 
 // Says for each code whether it occurs exactly once in each grid, as a heading or a name does.

@@ -1,6 +1,8 @@
 // Makes sure that grids which were only reordered are shown as that. The search sees only keys, so
 // under a loose key it can't tell a line's own copy from another line that's merely alike.
 
+part proofs/reordering
+
 import diff
 import ../grid { Grid }
 import ../pairing { Alignment, Pairing }
@@ -24,13 +26,11 @@ pub fn find_reordering<T: Owned + Copy, K: Key + Copy + Owned>(
   var found = List<Alignment>()
   if pair_copies(before.rows, after.rows, key, is_same) is some(rows) {
     moved = Alignment { ..in_place, rows }
-
     if moved.only_moves(before, after, is_same) { found.push(moved) }
   }
 
   if pair_copies(before.columns(), after.columns(), key, is_same) is some(columns) {
     moved = Alignment { ..in_place, columns }
-
     if moved.only_moves(before, after, is_same) { found.push(moved) }
   }
 
@@ -124,60 +124,6 @@ fn find_kinds<T: Owned, K: Key + Copy + Owned>(
   }
 
   (old_kinds, new_kinds)
-}
-
-spec fn are_kinds<T: Owned>(kinds: [Size], lines: [List<T>], old_lines: [List<T>]) -> Bool {
-  kinds.size == lines.size and every at, kind in kinds {
-    kind < old_lines.size
-      and identical(old_lines[kind], lines[at])
-      and every earlier in 0..kind { not identical(old_lines[earlier], lines[at]) }
-  }
-}
-
-// If each line has as many copies on one side as on the other, and no two are left apart, then all
-// are paired.
-proof fn pairs_every_copy<T: Exact>(
-  partners: [Size?],
-  other_partners: [Size?],
-  lines: [T],
-  others: [T],
-) {
-  require partners.size == lines.size, other_partners.size == others.size
-  require is_permutation(lines, others)
-  require every other, partner in other_partners {
-    if partner is some(at) {
-      at < lines.size and partners[at] == other and identical(lines[at], others[other])
-    }
-  }
-
-  require every at, line in lines {
-    every other, other_line in others {
-      partners[at] is not none
-        or other_partners[other] is not none
-        or not identical(line, other_line)
-    }
-  }
-
-  claim every at, partner in partners { partner is not none } by {
-    here = places_of(lines, lines[at])
-    there = places_of(others, lines[at])
-    permutation_count_of(lines, others, lines[at])
-    if partner is none {
-      pigeonhole(there, other => other_partners[other] else -1, here)
-    }
-  }
-}
-
-spec fn places_of<T: Exact>(lines: [T], line: T) -> [Int] {
-  claim result.size == lines.count_of(line) and result.all_distinct(at => at)
-  claim every at in result { 0 <= at < lines.size and identical(lines[at], line) }
-  claim every at, other in lines {
-    if identical(other, line) { result.has(at) }
-  }
-
-  last = lines.last() else return []
-  places_of(lines[..lines.size - 1], line)
-    + if identical(last, line) { [lines.size - 1] } else { [] }
 }
 
 // Whether only the rows were reordered, or only the columns.
