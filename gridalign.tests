@@ -53,6 +53,21 @@ test "a column that shares one common value by chance is replaced" {
   expect changes.columns == [:kept(0, 0), :kept(1, 1), :removed(2), :inserted(2)]
 }
 
+test "if no rows pair, columns are paired by their values and not by their places" {
+  swapped = compare(words("a 1 / b 2 / c 3"), words("2 a / 3 b / 1 c"), Fraction(1, 1))
+  expect swapped.columns == [:moved(1, 0), :kept(0, 1)] and paired(swapped.rows) == 0
+  expect paired(compare(words("a b"), words("x y")).columns) == 0
+}
+
+test "paired columns always have a value in common" (first: Sketch, second: Sketch, sixths: Few) {
+  (before, after) = (first.grid(), second.grid())
+  for column in compare(before, after, Fraction(sixths, 6)).columns {
+    if column is :kept(was, now) | :moved(was, now) {
+      expect before.rows.any(row => after.rows.any(other => row[was] == other[now]))
+    }
+  }
+}
+
 test "the rows tell apart columns that hold the same values" {
   changes = compare(words("a p y n / b q n y / c r y y"), words("c r y y / a p n y / b q y n"))
   expect changes.columns.map(column => column.before()) == [some(0), some(1), some(3), some(2)]

@@ -45,7 +45,11 @@ pub fn align(take rows: Axis, needed: Size) -> Alignment {
 
   best = outcomes.find_min_by(outcome => problem.rank(outcome))
     else panic("the best guess is always refined")
-  outcomes.swap_remove(best)
+  var found = outcomes.swap_remove(best)
+
+  // With no paired rows every outcome shares nothing, and the guess by position would win the tie.
+  if found.rows.pairs().is_empty() { found.columns = problem.columns_by_values() }
+  found
 }
 
 spec fn Problem.is_solved_by(self, alignment: Alignment) -> Bool {
@@ -70,13 +74,19 @@ fn Problem.guesses(self) -> List<Pairing> {
   claim result.size > 0 and every guess in result { @columns.is_paired_by(guess) }
 
   by_landmarks = pair_by_overlap(@rows.value_tokens(code => @is_landmark[code]), 1)
-  var guesses: List<Pairing> = [pair_by_overlap(@columns.value_tokens(_ => true), 1)]
+  var guesses: List<Pairing> = [@columns_by_values()]
   for rows in [by_landmarks, by_position(@rows)] {
     guesses.push_unique(pair_by_overlap(@columns.cell_tokens(rows.pairs(), _ => true), 1))
   }
 
   guesses.push_unique(by_position(@columns))
   guesses
+}
+
+fn Problem.columns_by_values(self) -> Pairing {
+  claim @columns.is_paired_by(result)
+
+  pair_by_overlap(@columns.value_tokens(_ => true), 1)
 }
 
 fn by_position(axis: Axis) -> Pairing { Pairing.by_position(axis.before.size, axis.after.size) }
