@@ -53,6 +53,30 @@ test "a column that shares one common value by chance is replaced" {
   expect changes.columns == [:kept(0, 0), :kept(1, 1), :removed(2), :inserted(2)]
 }
 
+test "a value that either grid repeats doesn't hold a column together" {
+  (once, twice) = (words("a p 0 / b q 1 / c r 2"), words("a p 0 / b q 0 / c r 3"))
+  (before, after) = each((once, twice), (twice, once))
+  expect paired(compare(before, after).columns) == 2
+}
+
+test "columns are paired if they agree in half of the paired rows, and not in fewer" {
+  (before, after) = ("a p 0 / b q 0 / c r 1 / d s 1", "a p 0 / b q 0 / c r 2 / d s 2")
+  expect paired(compare(words(before), words(after)).columns) == 3
+  expect paired(compare(words("{before} / e t 1"), words("{after} / e t 2")).columns) == 2
+}
+
+test "of alignments that leave as much unchanged, the one with the fewest moves wins" {
+  // Swapping the last two columns is the same as swapping two pairs of rows.
+  changes = compare(words("a a b / a b a / b a b / b b a"), words("a b a / a a b / b b a / b a b"))
+  expect changes.rows.all(row => row is :kept(_, _))
+  expect changes.columns.count(column => column is :moved(_, _)) == 1
+}
+
+test "one edited cell is a change" {
+  changes = compare(words("a b / c d"), words("a b / c x"), Fraction(1, 2))
+  expect edits(changes) == ["d>x"] and changes.has_changes()
+}
+
 test "if no rows pair, columns are paired by their values and not by their places" {
   swapped = compare(words("a 1 / b 2 / c 3"), words("2 a / 3 b / 1 c"), Fraction(1, 1))
   expect swapped.columns == [:moved(1, 0), :kept(0, 1)] and paired(swapped.rows) == 0
@@ -173,6 +197,17 @@ test "if moving rows or moving columns would do, it's whichever are fewer" {
   changes = compare_any_case("a a A / a A a / A a A / A A a", "a A a / a a A / A A a / A a A")
   expect changes.rows.all(row => row is :kept(_, _))
   expect changes.columns.count(column => column is :moved(_, _)) == 1
+
+  // This is the same sheet on its side.
+  turned = compare_any_case("a a A A / a A a A / A a A a", "a a A A / A a A a / a A a A")
+  expect turned.columns.all(column => column is :kept(_, _))
+  expect turned.rows.count(row => row is :moved(_, _)) == 1
+}
+
+test "an `is_same` that refuses even a copy still gives an exact patch" (first: Sketch, seed: u64) {
+  (before, after) = (first.grid(), shuffle_rows(first.grid(), seed))
+  changes = compare_by(before, after, cell => cell % 2, (a, b) => a == b and a > 1)
+  expect changes.patch.apply(before) == after
 }
 
 // With a modulus of 1, all cells have the same key.

@@ -29,6 +29,7 @@ test "any alignment gives a patch that works" (aligned: Aligned) {
 
 test "a grid of another size is refused" {
   expect sample().apply(words(each("a b / c d", "a / c / e"))) fails :wrong_size(3, 2)
+  expect "{PatchError.wrong_size(3, 2)}" == "the patch is for a grid of 3 by 2 cells"
 }
 
 test "a damaged patch is refused" {

@@ -23,6 +23,14 @@ test "and then position does" {
   expect partners("x y abc", "ab x y ac", 1) == [some(1), some(2), some(3)]
 }
 
+test "position allows for how far the lines above have shifted" {
+  expect partners("x abc", "p ab q x ac", 1) == [some(3), some(4)]
+}
+
+test "a line that loses its first choice doesn't get ahead of one with a rarer token" {
+  expect partners("ab az m m m z z z c", "abc mz", 1)[..3] == [some(0), none, some(1)]
+}
+
 // Each bit is a token. The check below compares every two lines, so there can't be many.
 type Lines = List<u8> where it.size <= 40
 

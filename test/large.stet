@@ -1,6 +1,6 @@
 // Compares large sheets with known changes, and checks that those changes are found.
 
-import gridalign { Grid, compare }
+import gridalign { Grid, compare, compare_by }
 import random
 
 // `values` is how many different ones each column has, where 0 makes a column of ids.
@@ -63,6 +63,25 @@ fn revise(case: Case, sheet: [List<Int>], edit rng: random.Rng) -> (List<List<In
   (rows, untouched)
 }
 
+// Shuffles the rows or the columns of a sheet in which many lines differ only in their signs, and
+// compares it under a key that ignores those.
+fn shows_only_moves(height: Size, width: Size, shuffles_rows: Bool) -> Bool {
+  var rng = random.new(1), order = List.filled_by(width, at => at)
+  sheet = List.filled_by(height, _ => List.filled_by(width, _ => rng.between(-5, 5)))
+  if not shuffles_rows { rng.shuffle(edit order) }
+  var revised = sheet.map(row => order.map(at => row[at]))
+  if shuffles_rows { rng.shuffle(edit revised) }
+
+  start = Clock.monotonic()
+  changes = compare_by(Grid.new(sheet), Grid.new(revised), cell => cell.abs(), (a, b) => a == b)
+  took = Clock.monotonic() - start
+  is_right = changes.cells.all(row => row.all(cell => cell is :same(_)))
+  Console.print(
+    "{if is_right { "ok" } else { "FAILED" }}: loose key, {height} by {width}, in {took}"
+  )
+  is_right
+}
+
 fn main() -> u8 {
   var failures = 0
   for case in cases() {
@@ -84,5 +103,7 @@ fn main() -> u8 {
     failures += Int(not is_right)
   }
 
+  failures += Int(not shows_only_moves(100_000, 4, true))
+  failures += Int(not shows_only_moves(4, 20_000, false))
   u8(failures)
 }
