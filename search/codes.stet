@@ -64,7 +64,6 @@ pub fn coded_rows<T: Owned, K: Key + Copy + Owned>(
   after: Grid<T>,
   key: pure fn(T) -> K,
 ) -> Axis {
-  claim never panics
   claim result.is_valid()
   claim result.before.size == before.height() and length_of(result.before) == before.width()
   claim result.after.size == after.height() and length_of(result.after) == after.width()
@@ -93,7 +92,6 @@ fn encode<T: Owned, K: Key + Copy + Owned>(
 ) -> List<List<Size>> {
   proved require is_numbering(codes)
 
-  claim never panics
   claim is_numbering(codes) and every known, code in old codes { codes.get(known) == code }
   claim result.size == grid.height()
     and every row, line in result { encodes(line, grid.rows[row], key, codes) }

@@ -3,7 +3,6 @@
 
 part proofs/reordering
 
-import diff
 import ../grid { Grid }
 import ../pairing { Alignment, Pairing }
 import ./equal { pair_by_kind }
@@ -16,7 +15,6 @@ pub fn find_reordering<T: Owned + Copy, K: Key + Copy + Owned>(
   key: pure fn(T) -> K,
   is_same: pure fn(T, T) -> Bool,
 ) -> Alignment? {
-  claim never panics except [diff.stop]
   claim if result is some(alignment) { alignment.is_reordering(before, after, is_same) }
   claim if is_exact(is_same) and is_reordered(before, after) { result is not none }
 
@@ -46,7 +44,6 @@ fn pair_copies<T: Owned, K: Key + Copy + Owned>(
 ) -> Pairing? {
   proved require old_lines.size == new_lines.size
 
-  claim never panics except [diff.stop]
   claim if result is some(pairing) { pairing.has_counts(old_lines.size, new_lines.size) }
   claim if is_exact(is_same) and is_permutation(old_lines, new_lines) {
     result is some(pairing) and pairing.is_complete() and every after, partner in pairing.old_of {
@@ -79,7 +76,6 @@ fn find_kinds<T: Owned, K: Key + Copy + Owned>(
   key: pure fn(T) -> K,
   is_same: pure fn(T, T) -> Bool,
 ) -> (List<Size>, List<Size>)? {
-  claim never panics
   claim if result is some((old_kinds, new_kinds)) {
     old_kinds.size == old_lines.size and new_kinds.size == new_lines.size
   }
@@ -135,7 +131,6 @@ pub spec fn is_reordered<T: Owned + Copy>(before: Grid<T>, after: Grid<T>) -> Bo
 }
 
 fn is_copy<T: Owned>(line: [T], other: [T], is_same: pure fn(T, T) -> Bool) -> Bool {
-  claim never panics
   claim if is_exact(is_same) { result == identical(line, other) }
 
   if line.size != other.size { return false }

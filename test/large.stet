@@ -63,17 +63,17 @@ fn revise(case: Case, sheet: [List<Int>], edit rng: random.Rng) -> (List<List<In
   (rows, untouched)
 }
 
-// Shuffles the rows or the columns of a sheet in which many lines differ only in their signs, and
-// compares it under a key that ignores those.
-fn shows_only_moves(height: Size, width: Size, shuffles_rows: Bool) -> Bool {
+// Shuffles the rows or the columns of a sheet in which many lines have the same keys but other
+// values, and says whether the comparison shows only moves.
+fn finds_reordering(height: Size, width: Size, shuffles_rows: Bool) -> Bool {
   var rng = random.new(1), order = List.filled_by(width, at => at)
-  sheet = List.filled_by(height, _ => List.filled_by(width, _ => rng.between(-5, 5)))
+  sheet = List.filled_by(height, _ => List.filled_by(width, _ => rng.below(12)))
   if not shuffles_rows { rng.shuffle(edit order) }
   var revised = sheet.map(row => order.map(at => row[at]))
   if shuffles_rows { rng.shuffle(edit revised) }
 
   start = Clock.monotonic()
-  changes = compare_by(Grid.new(sheet), Grid.new(revised), cell => cell.abs(), (a, b) => a == b)
+  changes = compare_by(Grid.new(sheet), Grid.new(revised), cell => cell / 2, (a, b) => a == b)
   took = Clock.monotonic() - start
   is_right = changes.cells.all(row => row.all(cell => cell is :same(_)))
   Console.print(
@@ -103,7 +103,7 @@ fn main() -> u8 {
     failures += Int(not is_right)
   }
 
-  failures += Int(not shows_only_moves(100_000, 4, true))
-  failures += Int(not shows_only_moves(4, 20_000, false))
+  failures += Int(not finds_reordering(100_000, 4, true))
+  failures += Int(not finds_reordering(4, 20_000, false))
   u8(failures)
 }
