@@ -2,7 +2,7 @@
 
 import unicode
 import ./grid { Grid }
-import ./lines { Line, has_each_line_once, lay_out }
+import ./lines { Line, are_kept_in_order, has_each_line_once, kept_lines_stay, lay_out }
 import ./pairing { Alignment }
 import ./patch { Patch, make_patch }
 
@@ -70,6 +70,13 @@ internal fn describe<T: Owned + Copy>(
   claim every column in result.columns { column.agrees_with(alignment.columns) }
   claim result.shows(before, after, is_same)
   claim result.patch.fits(before) and result.patch.makes(before, after, is_same)
+  claim are_kept_in_order(result.rows) and are_kept_in_order(result.columns)
+  claim if not result.has_changes() {
+    alignment.rows.is_in_place()
+      and alignment.columns.is_in_place()
+      and alignment.is_reordering(before, after, is_same)
+  }
+
   claim if alignment.is_reordering(before, after, is_same) { result.has_only_moves() }
   claim if alignment.rows.is_in_place()
       and alignment.columns.is_in_place()
@@ -79,6 +86,16 @@ internal fn describe<T: Owned + Copy>(
 
   rows = lay_out(alignment.rows)
   columns = lay_out(alignment.columns)
+  prove if every row in rows { row is :kept(_, _) } { alignment.rows.is_in_place() } by {
+    kept_lines_stay(rows, alignment.rows)
+  }
+
+  prove if every column in columns { column is :kept(_, _) } {
+    alignment.columns.is_in_place()
+  } by {
+    kept_lines_stay(columns, alignment.columns)
+  }
+
   cells = rows.map(row => columns.map(column => mark(before, after, row, column, is_same)))
   Comparison { rows, columns, cells, patch: make_patch(before, after, alignment, is_same) }
 }

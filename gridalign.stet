@@ -12,7 +12,7 @@ part proofs/gridalign
 import ./comparison { describe }
 import ./fraction
 import ./grid
-import ./lines { has_every_pair }
+import ./lines { are_kept_in_order, has_every_pair }
 import ./pairing { Alignment }
 import ./patch
 import ./search/align { align }
@@ -60,7 +60,8 @@ pub fn compare_by<T: Copy + Owned, K: Key + Copy + Owned>(
 ) -> Comparison<T> {
   claim result.patch.fits(before) and result.patch.makes(before, after, is_same)
   claim result.shows(before, after, is_same)
-  claim if is_exact(is_same) and identical(before.rows, after.rows) { not result.has_changes() }
+  claim are_kept_in_order(result.rows) and are_kept_in_order(result.columns)
+  claim if is_exact(is_same) { result.has_changes() != identical(before.rows, after.rows) }
   claim if is_exact(is_same) and is_reordered(before, after) { result.has_only_moves() }
   claim every row in result.rows {
     if row.before() is some(old_row) and row.after() is some(new_row) {

@@ -33,12 +33,21 @@ pub fn Line.after(self) -> Size? {
 internal fn lay_out(pairing: Pairing) -> List<Line> {
   claim every line in result { line.agrees_with(pairing) }
   claim has_each_line_once(result, pairing.new_of.size, pairing.old_of.size)
+  claim are_kept_in_order(result)
   claim if pairing.is_in_place() {
     every line in result { line is :kept(_, _) }
   }
 
   var is_kept = List.filled(pairing.new_of.size, false)
-  for pair in pairing.pairs_in_order() { is_kept[pair.before] = true }
+  run = pairing.pairs_in_order()
+  for pair in run {
+    invariant is_kept.size == pairing.new_of.size and every before, kept in is_kept {
+      not kept or any other in run { other.before == before }
+    }
+
+    is_kept[pair.before] = true
+  }
+
   prove if pairing.is_in_place() {
     every kept in is_kept { kept }
   }
@@ -75,6 +84,10 @@ internal fn lay_out(pairing: Pairing) -> List<Line> {
     })
   }
 
+  prove every line in lines {
+    if line is :kept(before, after) { run.has(Pair { before, after }) }
+  }
+
   // The sort is stable, so a removed line stays ahead of the new line with the same key.
   lines.sort_by_int(line => match line {
     :removed(before) => gaps[before]
@@ -91,6 +104,17 @@ internal spec fn Line.agrees_with(self, pairing: Pairing) -> Bool {
     and (if @after() is some(after) {
       after < pairing.old_of.size and pairing.old_of[after] == @before()
     })
+}
+
+// Whether the kept lines are in the same order in both grids.
+internal spec fn are_kept_in_order(lines: [Line]) -> Bool {
+  every line in lines {
+    every other in lines {
+      if line is :kept(before, after) and other is :kept(other_before, other_after) {
+        (before < other_before) == (after < other_after)
+      }
+    }
+  }
 }
 
 pub spec fn has_each_line_once(lines: [Line], old_count: Int, new_count: Int) -> Bool {

@@ -19,6 +19,11 @@ Pairing is Equal
 
 internal data Pair { before: Size, after: Size }
 
+// Whether it comes before the other in both grids.
+internal spec fn Pair.precedes(self, other: Pair) -> Bool {
+  @before < other.before and @after < other.after
+}
+
 internal data Alignment { rows: Pairing, columns: Pairing }
 
 // Whether the pairings have the sizes of these grids.
@@ -174,6 +179,10 @@ internal fn Pairing.pairs_in_order(self) -> List<Pair> {
   claim never panics
   claim terminates
   claim every pair in result { @has(pair) }
+  claim every at, pair in result {
+    every earlier in 0..at { result[earlier].precedes(pair) }
+  }
+
   claim if @is_in_place() {
     result.size == @old_of.size and every at, pair in result { pair.before == at }
   }
@@ -185,7 +194,7 @@ internal fn Pairing.pairs_in_order(self) -> List<Pair> {
   for at, pair in pairs {
     invariant previous.size == at and every end in ends { end < at }
     invariant every i, link in previous {
-      if link is some(earlier) { earlier < i }
+      if link is some(earlier) { earlier < i and pairs[earlier].precedes(pairs[i]) }
     }
 
     invariant if @is_in_place() {
@@ -205,6 +214,11 @@ internal fn Pairing.pairs_in_order(self) -> List<Pair> {
     invariant if @is_in_place() {
       run.size + (next else -1) + 1 == pairs.size
         and every i, pair in run { pair.before == pairs.size - 1 - i }
+    }
+
+    invariant every i, pair in run {
+      (if next is some(link) { pairs[link].precedes(pair) })
+        and every later in 0..i { pair.precedes(run[later]) }
     }
 
     decreases (next else -1) + 1

@@ -155,6 +155,12 @@ internal fn make_patch<T: Owned + Copy>(
 
   claim result.fits(before)
   claim result.makes(before, after, is_same)
+  claim every row, cells in after.rows {
+    every column in 0..cells.size {
+      if has_changed(before, after, alignment, row, column, is_same) { not result.edits.is_empty() }
+    }
+  }
+
   claim every change in result.edits {
     has_changed(before, after, alignment, change.row, change.column, is_same)
   }

@@ -87,6 +87,21 @@ pub fn compare_any_grids(
   compare_either_way(before, after, min_shared, is_loose)
 }
 
+// No difference goes unreported, and under a loose key the patch still carries every one.
+pub fn compare_for_changes(
+  before: Grid<Text>,
+  after: Grid<Text>,
+  min_shared: Fraction,
+  is_loose: Bool,
+) -> (Bool, Grid<Text>) {
+  claim succeeds
+    and result.0 == (before.rows != after.rows)
+    and identical(result.1.rows, after.rows)
+
+  changes = compare_either_way(before, after, min_shared, is_loose)
+  (changes.has_changes(), changes.patch.apply(before))
+}
+
 // A grid compared with itself shows no changes.
 pub fn compare_with_itself(
   grid: Grid<Text>,

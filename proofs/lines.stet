@@ -1,4 +1,4 @@
-// The lemmas that carry a count of pairs over to the lines that were laid out from them.
+// The lemmas that relate a pairing to the lines that were laid out from it.
 
 part of lines
 
@@ -24,16 +24,61 @@ internal proof fn has_every_pair(
   wanted = pairs.filter(pair => passes(pair.before, pair.after))
   places = passing.map(line => Int(line.after() else -1))
   prove every pair in wanted { places.has(pair.after) } by {
-    has_new_line(lines, pairing.new_of.size, pairing.old_of.size, pair.after)
+    has_line(lines, pairing.new_of.size, pairing.old_of.size, pair.after)
   }
 
   pigeonhole(wanted, pair => Int(pair.after), places)
 }
 
-proof fn has_new_line(lines: [Line], old_count: Int, new_count: Int, after: Int) {
-  require has_each_line_once(lines, old_count, new_count), 0 <= after < new_count
+// If every line is kept, none has changed its place.
+internal proof fn kept_lines_stay(lines: [Line], pairing: Pairing) {
+  require has_each_line_once(lines, pairing.new_of.size, pairing.old_of.size)
+  require every line in lines { line.agrees_with(pairing) and line is :kept(_, _) }
+  require are_kept_in_order(lines)
 
-  claim any line in lines { line.after() == after }
+  claim pairing.is_in_place()
 
-  count_range(lines, line => line.after() == after)
+  prove every before, partner in pairing.new_of {
+    partner is some(after) and lines.has(:kept(before, after))
+  } by {
+    has_line(lines, pairing.new_of.size, pairing.old_of.size, before)
+  }
+
+  prove every after, partner in pairing.old_of {
+    partner is some(before) and lines.has(:kept(before, after))
+  } by {
+    has_line(lines, pairing.new_of.size, pairing.old_of.size, after)
+  }
+
+  rising_is_no_lower(pairing.new_of)
+  rising_is_no_lower(pairing.old_of)
+  prove every before, partner in pairing.new_of { partner == before }
+  prove every after, partner in pairing.old_of { partner == after }
+  prove pairing.new_of.size == 0
+    or pairing.new_of[pairing.new_of.size - 1] == pairing.new_of.size - 1
+  prove pairing.old_of.size == 0
+    or pairing.old_of[pairing.old_of.size - 1] == pairing.old_of.size - 1
+}
+
+proof fn rising_is_no_lower(partners: [Size?]) {
+  require every at, partner in partners {
+    partner is some(index) and (at == 0 or (partners[at - 1] else index) < index)
+  }
+
+  claim every at, partner in partners { (partner else -1) >= at }
+}
+
+proof fn has_line(lines: [Line], old_count: Int, new_count: Int, index: Int) {
+  require has_each_line_once(lines, old_count, new_count)
+
+  claim if 0 <= index < old_count {
+    any line in lines { line.before() == index }
+  }
+
+  claim if 0 <= index < new_count {
+    any line in lines { line.after() == index }
+  }
+
+  count_range(lines, line => line.before() == index)
+  count_range(lines, line => line.after() == index)
 }
