@@ -86,6 +86,8 @@ internal fn describe<T: Owned + Copy>(
 
   rows = lay_out(alignment.rows)
   columns = lay_out(alignment.columns)
+
+  // Kept lines are in order, so if all are kept then none has changed its place.
   prove if every row in rows { row is :kept(_, _) } { alignment.rows.is_in_place() } by {
     kept_lines_stay(rows, alignment.rows)
   }

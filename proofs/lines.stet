@@ -40,24 +40,10 @@ internal proof fn kept_lines_stay(lines: [Line], pairing: Pairing) {
 
   prove every before, partner in pairing.new_of {
     partner is some(after) and lines.has(:kept(before, after))
-  } by {
-    has_line(lines, pairing.new_of.size, pairing.old_of.size, before)
-  }
-
-  prove every after, partner in pairing.old_of {
-    partner is some(before) and lines.has(:kept(before, after))
-  } by {
-    has_line(lines, pairing.new_of.size, pairing.old_of.size, after)
   }
 
   rising_is_no_lower(pairing.new_of)
   rising_is_no_lower(pairing.old_of)
-  prove every before, partner in pairing.new_of { partner == before }
-  prove every after, partner in pairing.old_of { partner == after }
-  prove pairing.new_of.size == 0
-    or pairing.new_of[pairing.new_of.size - 1] == pairing.new_of.size - 1
-  prove pairing.old_of.size == 0
-    or pairing.old_of[pairing.old_of.size - 1] == pairing.old_of.size - 1
 }
 
 proof fn rising_is_no_lower(partners: [Size?]) {

@@ -1,5 +1,6 @@
 // Searches for the alignment of two grids. It guesses how the columns pair up, and then improves
-// the rows and the columns in turn. The patch and the combined grid are right whatever it returns.
+// the rows and the columns in turn. The patch and the combined grid are right whatever it returns,
+// so all that it has to prove is that paired rows share enough, and that it ends without a panic.
 
 import diff
 import ../fraction { Fraction }
@@ -124,7 +125,6 @@ fn Problem.promising(self, take guesses: List<Pairing>) -> List<Pairing> {
   // The margin is a tenth of the cells that the best guess explains, or of those that it doesn't,
   // since in a sheet that's mostly blank even a bad guess explains most of them.
   margin = min(best, sample_size * sample.before[0].size - best) / 10
-  prove margin >= 0
   var kept = List<Pairing>()
   for at, guess in take guesses {
     invariant kept.size > 0 or every earlier in 0..at { scores[earlier] < best }

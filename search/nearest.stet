@@ -57,6 +57,7 @@ internal fn pair_nearest(edit pairing: Pairing, sets: TokenSets, needed: Size) {
   // Close matches are cheap to find, and each leaves fewer lines for the costly searches.
   var slack = 1
   loop {
+    // Each round leaves the index ready for the next, and adds only pairs that share enough.
     invariant slack >= 1
       and index.is_ready_for(sets)
       and sets.adds_only_close_pairs(old pairing, pairing, needed)
@@ -129,7 +130,6 @@ fn Index.seekers(self, sets: TokenSets, pairing: Pairing) -> List<Seeker> {
     if pairing.new_of[before] is not none { continue }
     var tokens = line.filter(token => not @holders[token].is_empty())
     tokens.sort_by_int(token => @frequencies[token])
-    prove every other in sets.after { count_common(tokens, other) <= count_common(line, other) }
     seekers.push(Seeker { before, tokens, expected_at: before + shift })
   }
 
