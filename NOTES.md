@@ -13,7 +13,7 @@
 3. Rows that share less than the fraction that I chose are never paired.
 4. The combined grid loses nothing and invents nothing: each old and each new row and column is in
    it once, with its own values.
-5. A grid compared with itself shows no changes.
+5. A grid compared with itself shows no changes, and grids that differ always show some.
 6. If I only reorder the rows, or only the columns, nothing is shown as inserted, removed or edited.
    That holds however loose a key I give `compare_by`.
 7. A patch from outside, whatever it holds, can't crash my program or fill its memory.
@@ -27,8 +27,8 @@
   all, columns are paired by the values that they hold.
 - The rows that share the most cells are paired first. A tie goes to the pair with the rarest shared
   value, and then to the nearest in position.
-- Of several alignments that are tried, the one that leaves the most cells unchanged wins, and then
-  the one with the most lines in order.
+- Of several alignments that are tried, the one that leaves the most cells with the same key wins,
+  and then the one with the most lines in order.
 - Lines whose keys are all equal are told apart by their exact values only if that explains the whole
   grid as a reordering of its rows, or of its columns. If either would do, it's the one with fewer
   moves. If anything else changed too, such lines are a tie, and may be shown as edited.

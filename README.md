@@ -50,23 +50,38 @@ is an edited cell.
 | `changes.cells[r][c]` | `:same(value)`, `:edited(before, after)`, `:inserted(value)`, `:removed(value)`, or `:absent` where an inserted line crosses a removed one. |
 | `changes.has_changes()` | Says whether the grids differ. |
 | `changes.format(show)` | Draws the combined grid as text. |
-| `changes.patch.apply(before)` | Returns the new grid. A patch is plain data, which you can send as JSON in a record of your own. It refuses a grid of the wrong size, but it can't tell another grid of the same size from the right one. |
+| `changes.patch.apply(before)` | Returns the new grid. A patch is plain data, which you can send as JSON in a record of your own. `apply` refuses a patch whose parts don't fit together, and a grid of the wrong size, but it can't tell another grid of the same size from the right one. |
 
 ## What's proved
-These are proved for `compare` on grids of Text, and the first and the third also for `compare_by` on
-grids of Int. Other cell types run the same code. The proofs cover the calls that return, and don't
-rule out a panic.
+These are proved for grids of Text of any size, both for `compare` and for `compare_by` with the loose
+key `lower_ascii` and `==`. Other cell types and keys run the same code, but aren't proved.
 - Applying the patch to the old grid succeeds, and gives exactly the new one.
 - A cell is marked as edited only if its row and its column are both paired and its value changed.
+- Paired rows share at least the chosen fraction of the wider row's cells, and at least one cell if
+  they have any. Under `compare_by`, cells with equal keys count as shared.
 - The combined grid has each old and each new row and column exactly once, and each of its cells has
-  the mark and the values that the two grids give it.
-- Paired rows share at least the chosen fraction of the wider row's cells.
+  the mark and the values that the two grids give it. The lines that are called kept are in the same
+  order in both grids.
+- `has_changes` is true exactly when the grids differ, so a grid compared with itself shows no changes.
+- If only the rows were reordered, or only the columns, nothing is shown as inserted, removed or
+  edited, and the patch edits no cell.
+- A comparison always ends, and doesn't panic. That leaves out two panics: one for more than 2^56
+  cells, and one inside Stet's `diff` library, which the proof couldn't rule out and no test reaches.
+- `apply` ends and doesn't panic, whatever the patch holds. The grid that it makes has at most the old
+  rows plus one for each of the patch's row steps, and likewise for columns.
+
+The proofs say nothing about running out of memory, or about how long a call takes. They take on trust
+that some of Stet's library code works as it says. If your `key` or `is_same` panics, so does the comparison, and
+the rules about unchanged and reordered grids need an `is_same` that accepts exact copies and nothing
+else. None of the rules above is left to a check at run time.
 
 ## What's only tested
-- That nothing panics, and that the search finds a good alignment. A grid compared with itself has no
-  changes, and one whose rows or columns were only reordered has only moves.
+- That the search finds a good alignment when something was inserted, removed or edited, or when both
+  rows and columns moved. That includes which columns are paired, and how ties are broken.
 - The order of the combined grid, and that as few lines as possible are called moved.
-- That the patch holds only what changed, and that a damaged one is refused.
+- That the patch is small, and which error a bad one gets.
+- `format`, and sending a patch as JSON. `format` may panic on a Comparison that you put together
+  yourself, if it has more `rows` than rows of `cells`.
 
 The search is a heuristic. If a sheet has no headings or names, few different values, and was shuffled
 both ways, it may report more changes than were made. The patch is still exact.
@@ -75,3 +90,7 @@ Related sheets take about 3 seconds for each million cells, and about 8 if they 
 values (test/large.stet goes up to 100,000 rows and 20,000 columns). The time grows with the square
 of the rows when most rows have no close match and no rare values: two unrelated sheets of 20,000 rows
 of ten digits take about 30 seconds.
+
+It also grows with the square of the number of different lines that `compare_by`'s key makes alike,
+since those can only be told apart by asking `is_same` of each two. With a key that sorts 100,000
+shuffled rows into just eight groups, that takes about 10 seconds.

@@ -74,7 +74,7 @@ fn compare_either_way(
 }
 
 // Any two grids can be compared. Two panics are left out: one for a count of cells that no memory
-// could hold, and the one that Stet's diff library keeps for its own bugs.
+// could hold, and one inside Stet's diff library, which this package can't prove unreachable.
 pub fn compare_any_grids(
   before: Grid<Text>,
   after: Grid<Text>,
