@@ -38,19 +38,7 @@ internal fn lay_out(pairing: Pairing) -> List<Line> {
     every line in result { line is :kept(_, _) }
   }
 
-  var is_kept = List.filled(pairing.new_of.size, false)
-  run = pairing.pairs_in_order()
-  for pair in run {
-    invariant is_kept.size == pairing.new_of.size and every before, kept in is_kept {
-      not kept or any other in run { other.before == before }
-    }
-
-    is_kept[pair.before] = true
-  }
-
-  prove if pairing.is_in_place() {
-    every kept in is_kept { kept }
-  }
+  is_kept = find_kept(pairing)
 
   // For each old line, the new index that follows the last kept line up to there.
   var gaps = List<Int>(), gap = 0
@@ -85,7 +73,7 @@ internal fn lay_out(pairing: Pairing) -> List<Line> {
   }
 
   prove every line in lines {
-    if line is :kept(before, after) { run.has(Pair { before, after }) }
+    if line is :kept(before, _) { is_kept[before] }
   }
 
   // The sort is stable, so a removed line stays ahead of the new line with the same key.
@@ -95,6 +83,34 @@ internal fn lay_out(pairing: Pairing) -> List<Line> {
   })
 
   lines
+}
+
+// Says for each old line whether it's paired, and needn't be called moved.
+fn find_kept(pairing: Pairing) -> List<Bool> {
+  claim result.size == pairing.new_of.size
+  claim if pairing.is_in_place() {
+    every is_kept in result { is_kept }
+  }
+
+  claim every before, is_kept in result {
+    every earlier in 0..before {
+      if is_kept and result[earlier] {
+        (pairing.new_of[earlier] else 0) < (pairing.new_of[before] else 0)
+      }
+    }
+  }
+
+  var is_kept = List.filled(pairing.new_of.size, false)
+  run = pairing.pairs_in_order()
+  for pair in run {
+    invariant is_kept.size == pairing.new_of.size and every before, kept in is_kept {
+      not kept or any other in run { other.before == before }
+    }
+
+    is_kept[pair.before] = true
+  }
+
+  is_kept
 }
 
 internal spec fn Line.agrees_with(self, pairing: Pairing) -> Bool {
