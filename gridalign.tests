@@ -83,6 +83,15 @@ test "if no rows pair, columns are paired by their values and not by their place
   expect paired(compare(words("a b"), words("x y")).columns) == 0
 }
 
+test "rows stay paired when most of the cells beside their names have changed" {
+  changes = compare(
+    words("a x y z / b x y z / c x y z / d x y z / e x y z / f x y z / g x y z"),
+    words("a x y z / b x - - / c x - - / d - y - / e - y - / f - - z / g - - z"),
+  )
+  expect changes.rows == List.filled_by(7, at => Line.kept(at, at))
+  expect edits(changes).size == 12
+}
+
 test "paired columns always have a value in common" (first: Sketch, second: Sketch, sixths: Few) {
   (before, after) = (first.grid(), second.grid())
   for column in compare(before, after, Fraction(sixths, 6)).columns {
