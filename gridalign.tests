@@ -1,5 +1,5 @@
 import random
-import ./helpers { Few, Sketch, TallSketch, shuffle_columns, shuffle_rows, words }
+import ./helpers { Few, Ledger, Sketch, TallSketch, shuffle_columns, shuffle_rows, words }
 
 fn edits(changes: Comparison<Text>) -> List<Text> {
   changes.cells.flatten()
@@ -90,6 +90,35 @@ test "rows stay paired when most of the cells beside their names have changed" {
   )
   expect changes.rows == List.filled_by(7, at => Line.kept(at, at))
   expect edits(changes).size == 12
+}
+
+// Judges the rows by the columns that the comparison itself shows as paired.
+fn expect_no_rows_left_apart<T: Key + Copy + Owned>(before: Grid<T>, after: Grid<T>, sixths: Few) {
+  changes = compare(before, after, Fraction(sixths, 6))
+  for old_row in changes.rows {
+    for new_row in changes.rows {
+      (:removed(was), :inserted(now)) = (old_row, new_row) else continue
+      shared = changes.columns.count(column => {
+        column is :kept(old_column, new_column) | :moved(old_column, new_column)
+          and before.rows[was][old_column] == after.rows[now][new_column]
+      })
+
+      expect shared == 0 or shared * 6 < sixths * max(before.width(), after.width())
+    }
+  }
+}
+
+test "a removed row and an inserted one never share enough to pair" (
+  first: Sketch,
+  second: Sketch,
+  sixths: Few,
+) {
+  expect_no_rows_left_apart(first.grid(), second.grid(), sixths)
+}
+
+test "nor do they in a sheet where many cells changed" (ledger: Ledger) {
+  (before, after) = ledger.versions()
+  expect_no_rows_left_apart(before, after, each(2, 3, 4))
 }
 
 test "paired columns always have a value in common" (first: Sketch, second: Sketch, sixths: Few) {

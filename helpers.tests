@@ -32,6 +32,26 @@ pub fn TallSketch.grid(self) -> Grid<Int> {
   Grid.new(rows) catch e { panic("{e}") }
 }
 
+// A sheet of named rows whose other values come in runs, so that none of them is a landmark.
+pub data Ledger { runs: Few, run_length: Few, width: Few, unchanged_eighths: Few, seed: u64 }
+
+// Returns the sheet, and a version of it in which cells were changed at random.
+pub fn Ledger.versions(self) -> (Grid<Text>, Grid<Text>) {
+  var rng = random.new(@seed)
+  rows: List<List<Text>> = List.filled_by((@runs + 1) * (@run_length + 2), row => {
+    ["row {row}"] + List.filled_by(@width, column => "{column}: {row % (@runs + 1)}")
+  })
+
+  var revised = rows
+  for edit cells in revised {
+    for column in 1..cells.size {
+      if rng.below(8) >= @unchanged_eighths { cells[column] = "changed" }
+    }
+  }
+
+  (Grid.new(rows), Grid.new(revised)) catch e { panic("{e}") }
+}
+
 pub fn shuffle_rows(grid: Grid<Int>, seed: u64) -> Grid<Int> {
   var rng = random.new(seed), rows = grid.rows
   rng.shuffle(edit rows)
