@@ -23,8 +23,10 @@
 - Rows with no cell in common are never paired, even at a fraction of 0. Grids with no columns have
   their rows paired in order.
 - Two columns are paired if they agree in at least half of the paired rows, or if in one of those
-  rows they share a value that occurs just once in each grid, such as a heading. If no rows pair at
-  all, columns are paired by the values that they hold.
+  rows they share a value that occurs just once in each grid, such as a heading. If that would leave
+  too few columns for any rows to pair, it's enough to agree in one row. If no rows pair even so,
+  columns are paired by the values that they hold.
+- A removed row and an inserted one never share enough, in the paired columns, to be a pair.
 - The rows that share the most cells are paired first. A tie goes to the pair with the rarest shared
   value, and then to the nearest in position.
 - Of several alignments that are tried, the one that leaves the most cells with the same key wins,

@@ -38,19 +38,16 @@ pub fn align(take rows: Axis, needed: Size) -> Alignment {
 
   problem = Problem(rows, needed)
   var outcomes = List<Alignment>()
-  for at, guess in problem.promising(problem.guesses()) {
-    invariant at == 0 or outcomes.size > 0
-
-    problem.refine(guess, edit outcomes)
+  for guess in problem.promising(problem.guesses()) { problem.refine(guess, edit outcomes) }
+  if outcomes.find_min_by(outcome => problem.rank(outcome)) is some(best) {
+    return outcomes.swap_remove(best)
   }
 
-  best = outcomes.find_min_by(outcome => problem.rank(outcome))
-    else panic("the best guess is always refined")
-  var found = outcomes.swap_remove(best)
-
-  // With no paired rows every outcome shares nothing, and the guess by position would win the tie.
-  if found.rows.pairs().is_empty() { found.columns = problem.columns_by_values() }
-  found
+  // No guess paired any rows, so there's nothing but their values to pair the columns by.
+  Alignment {
+    rows: Pairing(problem.rows.before.size, problem.rows.after.size),
+    columns: problem.columns_by_values(),
+  }
 }
 
 spec fn Problem.is_solved_by(self, alignment: Alignment) -> Bool {
@@ -153,28 +150,55 @@ fn spread_sample(lines: [List<Size>]) -> List<List<Size>> {
   List.filled_by(sample_size, at => lines[at * lines.size / sample_size])
 }
 
-// Adds what a guess settles on to the outcomes, unless it leads to one that's there already. The
-// rows are always paired last, so that they share enough in the columns that go with them.
+// Adds what a guess settles on to the outcomes, unless it pairs no rows or leads to one that's
+// there already. The rows are always paired last, so that they share enough in the columns that go
+// with them.
 fn Problem.refine(self, take guess: Pairing, edit outcomes: List<Alignment>) {
   proved require @columns.is_paired_by(guess)
     and every outcome in outcomes { @is_solved_by(outcome) }
 
-  claim outcomes.size > 0 and every outcome in outcomes { @is_solved_by(outcome) }
+  claim every outcome in outcomes { @is_solved_by(outcome) }
 
-  var columns = guess
-  for round in 1..=max_rounds {
+  var columns = guess, latest: Alignment? = none
+  for _ in 0..max_rounds {
     if outcomes.any(outcome => outcome.columns == columns) { return }
     rows = @pair_rows(columns)
 
-    // With no paired rows, nothing is known that could improve the columns.
-    next = if rows.pairs().is_empty() { columns } else { @pair_columns(rows) }
-    if next == columns or round == max_rounds {
-      outcomes.push(Alignment { rows, columns })
+    // Dropping the columns that seldom agree can leave too few for any rows to pair. Then we go
+    // back a round, and drop only those that never do.
+    if rows.pairs().is_empty() {
+      columns = @columns_that_ever_agree(latest else return)
+      outcomes.push(Alignment { rows: @pair_rows(columns), columns })
       return
     }
 
+    next = @pair_columns(rows)
+    latest = Alignment { rows, columns }
+    if next == columns { break }
     columns = next
   }
+
+  if latest is some(outcome) { outcomes.push(outcome) }
+}
+
+// Returns those of the paired columns that have equal cells in some pair of rows.
+fn Problem.columns_that_ever_agree(self, alignment: Alignment) -> Pairing {
+  proved require @is_solved_by(alignment)
+
+  claim @columns.is_paired_by(result)
+
+  (rows, pairs) = (alignment.rows.pairs(), alignment.columns.pairs())
+  var columns = Pairing(@columns.before.size, @columns.after.size)
+  for done, pair in pairs {
+    invariant @columns.is_paired_by(columns)
+    invariant every later in done..pairs.size {
+      columns.can_add(pairs[later].before, pairs[later].after)
+    }
+
+    if @rows.count_shared(rows, [pair]) > 0 { columns.add(pair.before, pair.after) }
+  }
+
+  columns
 }
 
 // Lower is better: the most cells that stay the same, and then the fewest moves.
