@@ -1,5 +1,5 @@
 import random
-import ./helpers { Few, Ledger, Sketch, TallSketch, shuffle_columns, shuffle_rows, words }
+import ./helpers { Few, Ledger, Sketch, Survey, TallSketch, shuffle_columns, shuffle_rows, words }
 
 fn edits(changes: Comparison<Text>) -> List<Text> {
   changes.cells.flatten()
@@ -276,6 +276,20 @@ test "a tall sheet of ticks is aligned by its names, though rows and columns are
   changes = if each(false, true) { compare(long, short) } else { compare(short, long) }
   expect paired(changes.rows) == 280 and paired(changes.columns) == 13
   expect changes.patch.edits.is_empty()
+}
+
+// Returns the headings that both grids have, but whose columns weren't paired with each other.
+fn lost_headings(before: Grid<Text>, after: Grid<Text>) -> List<Text> {
+  columns = compare(before, after).columns
+  before.rows[0].filter(heading => {
+    (was, now) = (before.rows[0].find(heading), after.rows[0].find(heading))
+    now is not none and not columns.any(column => column.before() == was and column.after() == now)
+  })
+}
+
+test "a tall survey with a renamed column keeps its other columns under their headings" {
+  (before, after) = Survey { height: 250, questions: 6, is_sorted: true, seed: 3 }.versions()
+  expect lost_headings(before, after) == []
 }
 
 test "removing or inserting a row moves no other" (sketch: Sketch, at: Few) {

@@ -52,6 +52,41 @@ pub fn Ledger.versions(self) -> (Grid<Text>, Grid<Text>) {
   (Grid.new(rows), Grid.new(revised)) catch e { panic("{e}") }
 }
 
+pub type Questions = Int where 6 <= it <= 10
+
+// A sheet of yes and no, in which nothing but the headings tells the columns apart.
+pub data Survey { height: TallHeight, questions: Questions, is_sorted: Bool, seed: u64 }
+
+// Returns the sheet and a revision of it. That has three answers changed, one row in twenty
+// replaced, a column called "added", and another that's now called "renamed".
+pub fn Survey.versions(self) -> (Grid<Text>, Grid<Text>) {
+  var rng = random.new(@seed)
+  headings: List<Text> = List.filled_by(@questions, column => "question {column}")
+  rows = List.filled_by(@height, _ => List.filled_by(@questions, _ => answer(edit rng)))
+
+  var revised = rows.filter(_ => rng.below(20) > 0)
+  while revised.size < @height {
+    revised.push(List.filled_by(@questions, _ => answer(edit rng)))
+  }
+
+  for _ in 0..3 {
+    revised[rng.below(@height)][rng.below(@questions)] = answer(edit rng)
+  }
+
+  if @is_sorted { revised.sort_by(row => row[0] == "yes") }
+
+  added_at = rng.below(@questions + 1)
+  for edit row in revised { row.insert(added_at, answer(edit rng)) }
+  var new_headings = headings
+  new_headings[rng.below(@questions)] = "renamed"
+  new_headings.insert(added_at, "added")
+  (Grid.new([headings] + rows), Grid.new([new_headings] + revised)) catch e { panic("{e}") }
+}
+
+fn answer(edit rng: random.Rng) -> Text {
+  if rng.below(2) == 0 { "no" } else { "yes" }
+}
+
 pub fn shuffle_rows(grid: Grid<Int>, seed: u64) -> Grid<Int> {
   var rng = random.new(seed), rows = grid.rows
   rng.shuffle(edit rows)
