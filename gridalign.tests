@@ -292,6 +292,11 @@ test "a tall survey with a renamed column keeps its other columns under their he
   expect lost_headings(before, after) == []
 }
 
+test "so does any survey" (survey: Survey) {
+  (before, after) = survey.versions()
+  expect lost_headings(before, after) == [] and lost_headings(after, before) == []
+}
+
 test "removing or inserting a row moves no other" (sketch: Sketch, at: Few) {
   long = sketch.grid()
   if at >= long.height() { return }
