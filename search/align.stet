@@ -117,16 +117,20 @@ fn Problem.promising(self, take guesses: List<Pairing>) -> List<Pairing> {
     score(sample, crossings, @needed)
   })
 
-  best = scores.max() else panic("there's always a guess")
+  leader = scores.find_max_by(shared => shared) else panic("there's always a guess")
+  (best, best_width) = (scores[leader], guesses[leader].pairs().size)
 
   // The margin is a tenth of the cells that the best guess explains, or of those that it doesn't,
   // since in a sheet that's mostly blank even a bad guess explains most of them.
   margin = min(best, sample_size * sample.before[0].size - best) / 10
   var kept = List<Pairing>()
   for at, guess in take guesses {
-    invariant kept.size > 0 or every earlier in 0..at { scores[earlier] < best }
+    invariant kept.size > 0 or at <= leader
 
-    if scores[at] >= best - margin { kept.push(guess) }
+    // A guess isn't marked down for columns that it leaves out, such as a renamed one, since
+    // refining may yet pair them.
+    left_out = max(best_width - guess.pairs().size, 0)
+    if scores[at] + left_out * sample_size >= best - margin { kept.push(guess) }
   }
 
   kept
