@@ -297,6 +297,15 @@ test "so does any survey" (survey: Survey) {
   expect lost_headings(before, after) == [] and lost_headings(after, before) == []
 }
 
+test "a column of ids isn't taken for a new one that numbers the rows" {
+  // The ids 3 and 6 are gone, so those two values now occur once in each grid, as headings do.
+  before = words("id q r / 1 n n / 2 y n / 3 y n / 4 n y / 5 n y / 6 n n / 7 n y / 8 y y")
+  after = words(
+    "no id q r / 1 1 n n / 2 4 n y / 3 5 n y / 4 7 n y / 5 9 n n / 6 10 n n / 7 2 y n / 8 8 y y"
+  )
+  expect lost_headings(before, after) == []
+}
+
 test "removing or inserting a row moves no other" (sketch: Sketch, at: Few) {
   long = sketch.grid()
   if at >= long.height() { return }
