@@ -54,21 +54,27 @@ pub fn Ledger.versions(self) -> (Grid<Text>, Grid<Text>) {
 
 pub type Questions = Int where 6 <= it <= 10
 
-// A sheet of yes and no, in which nothing but the headings tells the columns apart.
-pub data Survey { height: TallHeight, questions: Questions, is_sorted: Bool, seed: u64 }
+// A sheet of yes and no, in which only the headings tell those columns apart. A numbered one also
+// has a column of ids that count up from 1.
+pub data Survey {
+  height: TallHeight,
+  questions: Questions,
+  is_sorted: Bool,
+  is_numbered: Bool = false,
+  seed: u64,
+}
 
 // Returns the sheet and a revision of it. That has three answers changed, one row in twenty
-// replaced, a column called "added", and another that's now called "renamed".
+// replaced, a column that's now called "renamed", and a new one called "added". In a numbered
+// sheet, the new column counts the rows.
 pub fn Survey.versions(self) -> (Grid<Text>, Grid<Text>) {
   var rng = random.new(@seed)
-  headings: List<Text> = List.filled_by(@questions, column => "question {column}")
-  rows = List.filled_by(@height, _ => List.filled_by(@questions, _ => answer(edit rng)))
+  var headings: List<Text> = List.filled_by(@questions, column => "question {column}")
+  if @is_numbered { headings.push("id") }
+  rows = List.filled_by(@height, at => @response(at + 1, edit rng))
 
   var revised = rows.filter(_ => rng.below(20) > 0)
-  while revised.size < @height {
-    revised.push(List.filled_by(@questions, _ => answer(edit rng)))
-  }
-
+  for at in 0..@height - revised.size { revised.push(@response(@height + at + 1, edit rng)) }
   for _ in 0..3 {
     revised[rng.below(@height)][rng.below(@questions)] = answer(edit rng)
   }
@@ -76,11 +82,20 @@ pub fn Survey.versions(self) -> (Grid<Text>, Grid<Text>) {
   if @is_sorted { revised.sort_by(row => row[0] == "yes") }
 
   added_at = rng.below(@questions + 1)
-  for edit row in revised { row.insert(added_at, answer(edit rng)) }
+  for at, edit row in revised {
+    row.insert(added_at, if @is_numbered { "{at + 1}" } else { answer(edit rng) })
+  }
+
   var new_headings = headings
   new_headings[rng.below(@questions)] = "renamed"
   new_headings.insert(added_at, "added")
   (Grid.new([headings] + rows), Grid.new([new_headings] + revised)) catch e { panic("{e}") }
+}
+
+fn Survey.response(self, id: Int, edit rng: random.Rng) -> List<Text> {
+  var cells = List.filled_by(@questions, _ => answer(edit rng))
+  if @is_numbered { cells.push("{id}") }
+  cells
 }
 
 fn answer(edit rng: random.Rng) -> Text {
