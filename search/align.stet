@@ -77,6 +77,7 @@ fn Problem.guesses(self) -> List<Pairing> {
     guesses.push_unique(pair_by_overlap(@columns.cell_tokens(rows.pairs(), _ => true), 1))
   }
 
+  guesses.push_unique(@columns_by_headings())
   guesses.push_unique(by_position(@columns))
   guesses
 }
@@ -85,6 +86,15 @@ fn Problem.columns_by_values(self) -> Pairing {
   claim @columns.is_paired_by(result)
 
   pair_by_overlap(@columns.value_tokens(_ => true), 1)
+}
+
+// The first rows get a guess to themselves, since a value that occurs once in each grid by chance
+// counts for as much as a heading does among the other landmarks.
+fn Problem.columns_by_headings(self) -> Pairing {
+  claim @columns.is_paired_by(result)
+
+  first_rows = by_position(@rows).pairs().first_items(1)
+  pair_by_overlap(@columns.cell_tokens(first_rows, code => @is_landmark[code]), 1)
 }
 
 fn by_position(axis: Axis) -> Pairing { Pairing.by_position(axis.before.size, axis.after.size) }
