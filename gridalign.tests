@@ -315,6 +315,20 @@ test "removing or inserting a row moves no other" (sketch: Sketch, at: Few) {
   expect changes.patch.edits.is_empty()
 }
 
+// Returns a heading row, and rows of three answers that each have many copies.
+fn repetitive_rows(height: Size, choices: Size, seed: u64) -> List<List<Int>> {
+  var rng = random.new(seed)
+  headings: List<Int> = [-1, -2, -3]
+  [headings] + List.filled_by(height, _ => headings.map(_ => rng.below(choices)))
+}
+
+fn moved(lines: [Line]) -> Int { lines.count(line => line is :moved(_, _)) }
+
+test "removing 600 rows from 2,000 that repeat moves no other" {
+  rows = repetitive_rows(2000, 2, 1)
+  expect moved(compare(Grid.new(rows), Grid.new(rows[..700] + rows[1300..])).rows) == 0
+}
+
 test "a table has a line for the columns' marks only if there are any" {
   expect compare(words("a b"), words("a c")).format(word => word) == "     -  +\n  a  b  c\n"
   expect compare(words("a b"), words("a b")).format(word => word) == "  a  b\n"
