@@ -329,6 +329,27 @@ test "removing 600 rows from 2,000 that repeat moves no other" {
   expect moved(compare(Grid.new(rows), Grid.new(rows[..700] + rows[1300..])).rows) == 0
 }
 
+type LongHeight = Int where 1500 <= it <= 2500
+
+test "however many rows are removed or inserted, and wherever, no other moves" (
+  height: LongHeight,
+  block_eighths: Few,
+  scattered_eighths: Few,
+  variety: Few,
+  seed: u64,
+) {
+  var rng = random.new(seed)
+  rows = repetitive_rows(height, variety + 2, seed)
+  block = height * block_eighths / 8
+  start = rng.between(1, height - block)
+  left = (rows[1..start] + rows[start + block..]).filter(_ => rng.below(8) >= scattered_eighths)
+
+  // Rows that are like no other are added at the end, so that neither sheet is a part of the other.
+  fresh: List<List<Int>> = List.filled_by(each(0, 600), at => [at + 100, at + 100, at + 100])
+  (long, short) = (Grid.new(rows), Grid.new(rows[..1] + left + fresh))
+  expect moved(compare(long, short).rows) == 0 and moved(compare(short, long).rows) == 0
+}
+
 test "a table has a line for the columns' marks only if there are any" {
   expect compare(words("a b"), words("a c")).format(word => word) == "     -  +\n  a  b  c\n"
   expect compare(words("a b"), words("a b")).format(word => word) == "  a  b\n"
