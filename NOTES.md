@@ -34,8 +34,10 @@
 - Lines whose keys are all equal are told apart by their exact values only if that explains the whole
   grid as a reordering of its rows, or of its columns. If either would do, it's the one with fewer
   moves. If anything else changed too, such lines are a tie, and may be shown as edited.
-- As few lines as possible are called moved. The combined grid is in the new order, and a removed
-  line follows the last kept line that it used to follow.
+- As few lines as possible are called moved, so removing or inserting any number moves no other. The
+  exception is when lines repeat and many hundreds really moved: then more may be called moved.
+- The combined grid is in the new order, and a removed line follows the last kept line that it used
+  to follow.
 - A grid with no rows has no columns.
 - Refining stops after eight rounds if the pairings haven't settled. The rules above that must always
   hold still do.

@@ -2,7 +2,8 @@
 // it.
 
 import diff
-import ../pairing { Pairing }
+import ../pairing { Pair, Pairing }
+import ./in_order { longest_in_order }
 
 // Pairs lines of the same kind until one side has no more of it, with as many as it can in order.
 internal fn pair_by_kind(old_kinds: [Size], new_kinds: [Size]) -> Pairing {
@@ -13,19 +14,42 @@ internal fn pair_by_kind(old_kinds: [Size], new_kinds: [Size]) -> Pairing {
 
   claim leaves_none_apart(result, old_kinds, new_kinds, _ => true)
 
-  // An ordinary diff finds those that can be had in order. It promises the prover nothing, so its
-  // pairs are only taken as suggestions.
+  // The pairs in order promise the prover nothing, so they're only taken as suggestions.
   var pairing = Pairing(old_kinds.size, new_kinds.size)
-  for change in diff.items(old_kinds, new_kinds) {
-    if change is :same(before, after)
-        and pairing.can_add(before, after)
-        and old_kinds[before] == new_kinds[after] {
-      pairing.add(before, after)
+  for pair in kinds_in_order(old_kinds, new_kinds) {
+    if pairing.can_add(pair.before, pair.after)
+        and old_kinds[pair.before] == new_kinds[pair.after] {
+      pairing.add(pair.before, pair.after)
     }
   }
 
   pair_equal(edit pairing, old_kinds, new_kinds, _ => true)
   pairing
+}
+
+// Returns pairs of lines of the same kind that are in order. They're as many as there can be,
+// unless a great many lines moved.
+fn kinds_in_order(old_kinds: [Size], new_kinds: [Size]) -> List<Pair> {
+  claim never panics except [diff.stop]
+
+  // A line whose kind the other side lacks would only use up the search's steps.
+  (old_lines, new_lines) = (lines_among(old_kinds, new_kinds), lines_among(new_kinds, old_kinds))
+  if longest_in_order(old_lines.map(at => old_kinds[at]), new_lines.map(at => new_kinds[at]))
+      is some(pairs) {
+    return pairs.map(pair => Pair { before: old_lines[pair.before], after: new_lines[pair.after] })
+  }
+
+  diff.items(old_kinds, new_kinds).filter_map(change => if change is :same(before, after) {
+    Pair { before, after }
+  } else {
+    none
+  })
+}
+
+// Returns the lines whose kinds are among the others.
+fn lines_among(kinds: [Size], others: [Size]) -> List<Size> {
+  known = Set.of(others)
+  List.filled_by(kinds.size, at => Size(at)).filter(at => known.has(kinds[at]))
 }
 
 // Gives each unpaired old line the first unpaired new line that equals it, if `may_pair` accepts

@@ -1,0 +1,37 @@
+import random
+import ../helpers { Few }
+
+// The textbook table, which compares every two items.
+fn most_in_order(old_items: [Size], new_items: [Size]) -> Int {
+  var best = List.filled(old_items.size + 1, List.filled(new_items.size + 1, 0))
+  for i, old_item in old_items {
+    for j, new_item in new_items {
+      best[i + 1][j + 1] =
+        max(max(best[i][j + 1], best[i + 1][j]), best[i][j] + Int(old_item == new_item))
+    }
+  }
+
+  best[old_items.size][new_items.size]
+}
+
+// Lists this short never use up the steps.
+type Items = List<Few> where it.size <= 30
+
+test "it finds as many equal items in order as there are" (first: Items, second: Items) {
+  (old_items, new_items) = (first.map(item => Size(item)), second.map(item => Size(item)))
+  pairs = longest_in_order(old_items, new_items) else panic("it gave up")
+  expect pairs.size == most_in_order(old_items, new_items)
+  for at, pair in pairs {
+    expect old_items[pair.before] == new_items[pair.after]
+    expect at == 0 or (pairs[at - 1].before < pair.before and pairs[at - 1].after < pair.after)
+  }
+}
+
+test "it gives up on a long shuffle, but not on a large removal with a few moves" {
+  var rng = random.new(1)
+  items = List.filled_by(5000, _ => Size(rng.below(8)))
+  expect longest_in_order(items, items.reversed()) is none
+
+  fewer = items[20..1000] + items[3000..] + items[..20]
+  expect longest_in_order(items, fewer) is some(pairs) and pairs.size >= fewer.size - 20
+}
