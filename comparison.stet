@@ -137,7 +137,7 @@ internal spec fn Comparison.has_only_moves(self) -> Bool {
     and @patch.edits.is_empty()
 }
 
-// Whether every line of both grids is there once, and every cell is marked truthfully.
+// Whether every line of both grids is there once, no other is, and every cell is marked truthfully.
 internal spec fn Comparison.shows<T: Owned + Copy>(
   self,
   before: Grid<T>,
@@ -146,6 +146,8 @@ internal spec fn Comparison.shows<T: Owned + Copy>(
 ) -> Bool {
   has_each_line_once(@rows, before.height(), after.height())
     and has_each_line_once(@columns, before.width(), after.width())
+    and (every row in @rows { row.is_within(before.height(), after.height()) })
+    and (every column in @columns { column.is_within(before.width(), after.width()) })
     and @cells.size == @rows.size
     and every row, cells in @cells {
       cells.size == @columns.size and every column, cell in cells {

@@ -122,6 +122,10 @@ internal spec fn Line.agrees_with(self, pairing: Pairing) -> Bool {
     })
 }
 
+internal spec fn Line.is_within(self, old_count: Int, new_count: Int) -> Bool {
+  (@before() else -1) < old_count and (@after() else -1) < new_count
+}
+
 // Whether the kept lines are in the same order in both grids.
 internal spec fn are_kept_in_order(lines: [Line]) -> Bool {
   every line in lines {

@@ -4,6 +4,7 @@
 import diff
 import ./gridalign { Comparison, Fraction, Grid, Patch, compare, compare_by }
 import ./search/counts { add_counts }
+import ./steps { inserts_are_sources }
 
 // The patch turns the old grid into exactly the new one.
 pub fn patch_texts(before: Grid<Text>, after: Grid<Text>, min_shared: Fraction) -> Grid<Text> {
@@ -28,6 +29,18 @@ pub fn apply_any_patch(patch: Patch<Text>, before: Grid<Text>) -> Grid<Text> {
   claim if succeeds { result.height() <= before.height() + patch.rows.size }
   claim if succeeds { result.width() <= before.width() + patch.columns.size }
 
+  // Those two bounds multiply, so they'd let a short patch make a huge grid. But the patch has to
+  // spell out every cell of each line that it adds.
+  claim every step in patch.rows {
+    if succeeds and step is :insert(cells) { cells.size == result.width() }
+  }
+
+  claim every step in patch.columns {
+    if succeeds and step is :insert(cells) { cells.size == result.height() }
+  }
+
+  proof inserts_are_sources(patch.rows)
+  proof inserts_are_sources(patch.columns)
   patch.apply(before)
 }
 

@@ -86,6 +86,14 @@ proof fn starts_with_earlier_steps<T: Owned>(steps: [Step<T>], count: Int) {
   claim sources_of(steps[..count]).is_prefix_of(sources_of(steps))
 }
 
+internal proof fn inserts_are_sources<T: Owned>(steps: [Step<T>]) {
+  claim every step in steps {
+    if step is :insert(cells) {
+      any source in sources_of(steps) { source is :new_line(line) and line.size == cells.size }
+    }
+  }
+}
+
 internal spec fn Source.is_below(self, old_count: Int) -> Bool {
   if self is :old_line(index) { index < old_count }
 }
