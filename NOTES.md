@@ -6,6 +6,14 @@
   the rule holds for both rows. The price: if a sheet more than doubles in width, no rows pair at
   the default of one half, and the caller has to choose less. Counting only the paired columns would
   avoid that, but would pair rows that agree in one cell out of twenty.
+- **Should headings and ids outrank other cells?** A heading or an id counts as one cell, like any
+  other. So a row pairs with a stranger that shares more cells than its namesake does, and in a small
+  or narrow sheet of alike values, columns can pair across their headings. Checking that no stranger
+  shares more is also what makes heavily edited sheets slow (see README.md). Trusting such values
+  first would mend both, but would go wrong when rows are renumbered or headings swapped.
+- **Should a patch recognize its grid?** It only checks the size, so applying it twice, or to another
+  sheet of that size, gives a wrong grid and no error. A checksum would catch that, but would change
+  the patch's format, and need a hash of the cells that stays the same between programs.
 
 ## Rules that must always hold
 1. The patch turns my old grid into exactly my new one.
@@ -28,7 +36,8 @@
   columns are paired by the values that they hold.
 - A removed row and an inserted one never share enough, in the paired columns, to be a pair.
 - The rows that share the most cells are paired first. A tie goes to the pair with the rarest shared
-  value, and then to the nearest in position.
+  value, and then to the nearest in position. But rows that differ only in values that the other grid
+  lacks in those columns count as copies, and copies are paired so that the fewest move.
 - Of several alignments that are tried, the one that leaves the most cells with the same key wins,
   and then the one with the most lines in order.
 - Lines whose keys are all equal are told apart by their exact values only if that explains the whole

@@ -59,38 +59,56 @@ key `lower_ascii` and `==`. Other cell types and keys run the same code, but are
 - A cell is marked as edited only if its row and its column are both paired and its value changed.
 - Paired rows share at least the chosen fraction of the wider row's cells, and at least one cell if
   they have any. Under `compare_by`, cells with equal keys count as shared.
-- The combined grid has each old and each new row and column exactly once, and each of its cells has
-  the mark and the values that the two grids give it. The lines that are called kept are in the same
-  order in both grids.
+- The combined grid has each old and each new row and column exactly once, and no others. Each of its
+  cells has the mark and the values that the two grids give it. The lines that are called kept are in
+  the same order in both grids.
 - `has_changes` is true exactly when the grids differ, so a grid compared with itself shows no changes.
 - If only the rows were reordered, or only the columns, nothing is shown as inserted, removed or
   edited, and the patch edits no cell.
 - A comparison always ends, and doesn't panic. That leaves out two panics: one for more than 2^56
   cells, and one inside Stet's `diff` library, which the proof couldn't rule out and no test reaches.
 - `apply` ends and doesn't panic, whatever the patch holds. The grid that it makes has at most the old
-  rows plus one for each of the patch's row steps, and likewise for columns.
+  rows plus one for each of the patch's row steps, and likewise for columns. The patch has to hold
+  every cell of a line that it inserts, so a small one can't make a huge grid.
 
 The proofs say nothing about running out of memory, or about how long a call takes. They take on trust
-that some of Stet's library code works as it says. If your `key` or `is_same` panics, so does the comparison, and
-the rules about unchanged and reordered grids need an `is_same` that accepts exact copies and nothing
-else. None of the rules above is left to a check at run time.
+that some of Stet's library code works as it says. If your `key` or `is_same` panics, so does the
+comparison. The rules need an `is_same` that accepts exact copies and nothing else: a change that it
+lets through isn't shown, and may be missing from the patch. None of the rules above is left to a check
+at run time.
 
 ## What's only tested
 - That the search finds a good alignment when something was inserted, removed or edited, or when both
-  rows and columns moved. That includes which columns are paired, and how ties are broken.
-- The order of the combined grid, and that as few lines as possible are called moved.
+  rows and columns moved. That includes which columns are paired, how ties are broken, and that rows
+  which share enough aren't shown as removed and inserted.
+- The order of the combined grid, and that as few lines as possible are called moved (NOTES.md has
+  one exception).
 - That the patch is small, and which error a bad one gets.
 - `format`, and sending a patch as JSON. `format` may panic on a Comparison that you put together
   yourself, if it has more `rows` than rows of `cells`.
 
-The search is a heuristic. If a sheet has no headings or names, few different values, and was shuffled
-both ways, it may report more changes than were made. The patch is still exact.
+The search is a heuristic, and may report more changes than were made. That's likeliest when several
+columns hold the same few values and there are no headings or names, even if nothing was shuffled. It
+can happen with headings too, if the sheet is small or narrow. The patch is still exact.
 
-Related sheets take about 3 seconds for each million cells, and about 8 if they have few different
-values (test/large.stet goes up to 100,000 rows and 20,000 columns). The time grows with the square
-of the rows when most rows have no close match and no rare values: two unrelated sheets of 20,000 rows
-of ten digits take about 30 seconds.
+## Time and memory
+Sheets in which most rows are unchanged, or nearly so, take about 3 seconds for each million cells, and
+about 8 if they have few different values (test/large.stet goes up to 100,000 rows and 20,000 columns).
 
-It also grows with the square of the number of different lines that `compare_by`'s key makes alike,
+The time grows with the square of the rows when most rows have no close match and the columns have few
+different values, even if each row has an id. It can also grow with the square of the columns, when many
+of them hold the same few values.
+
+| Sheets | Seconds |
+|-|-|
+| 20,000 rows of ten digits, and an unrelated sheet | 30 |
+| 40,000 rows of an id and eleven ratings, with a fifth of the ratings changed | 20 |
+| 8,000 names with 30 blank columns, and the same sheet filled in with ticks | 10 |
+| 100 rows of 4,000 ticks, shuffled and with three edits | 5 |
+
+The time also grows with the square of the number of different lines that `compare_by`'s key makes alike,
 since those can only be told apart by asking `is_same` of each two. With a key that sorts 100,000
 shuffled rows into just eight groups, that takes about 10 seconds.
+
+The combined grid has a cell wherever one of its rows crosses one of its columns. So comparing 10,000
+rows with an unrelated sheet of 10,000 columns makes 100 million cells, however small both sheets are.
