@@ -92,6 +92,7 @@ internal fn describe<T: Owned + Copy>(
     kept_lines_stay(rows, alignment.rows)
   }
 
+  // The same goes for the columns.
   prove if every column in columns { column is :kept(_, _) } {
     alignment.columns.is_in_place()
   } by {

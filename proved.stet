@@ -39,7 +39,10 @@ pub fn apply_any_patch(patch: Patch<Text>, before: Grid<Text>) -> Grid<Text> {
     if succeeds and step is :insert(cells) { cells.size == result.height() }
   }
 
+  // `apply` checks the length of each new line, and each inserted row is one of those.
   proof inserts_are_sources(patch.rows)
+
+  // So is each inserted column.
   proof inserts_are_sources(patch.columns)
   patch.apply(before)
 }

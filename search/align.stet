@@ -204,7 +204,6 @@ fn Problem.columns_that_ever_agree(self, alignment: Alignment) -> Pairing {
   (rows, pairs) = (alignment.rows.pairs(), alignment.columns.pairs())
   var columns = Pairing(@columns.before.size, @columns.after.size)
   for done, pair in pairs {
-    invariant @columns.is_paired_by(columns)
     invariant every later in done..pairs.size {
       columns.can_add(pairs[later].before, pairs[later].after)
     }

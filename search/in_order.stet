@@ -76,7 +76,6 @@ fn Search.advance(edit self, diagonal: Size) {
   var path = furthest else return
   var length = 0
   while @short.get(path.in_short) is some(item) and @long.get(path.in_long) == item {
-    invariant 0 <= length <= path.in_short and length <= path.in_long
     decreases @short.size - path.in_short
 
     path.in_short += 1
