@@ -35,6 +35,31 @@ test "the fraction is of the wider row" {
   expect paired(compare(before, after, Fraction(2, 5)).rows) == 1
 }
 
+const narrow_stock = "figs 5 12 / yams 3 25 / kale 7 31"
+const wide_stock = "figs 5 12 a b c d / yams 3 26 e f g h / kale 8 32 i j k l"
+
+test "added columns don't count against a row" {
+  changes = compare(words(narrow_stock), words(wide_stock))
+  expect changes.columns[..3] == [:kept(0, 0), :kept(1, 1), :kept(2, 2)]
+  expect changes.columns[3..] == [:inserted(3), :inserted(4), :inserted(5), :inserted(6)]
+  expect changes.rows == [:kept(0, 0), :kept(1, 1), :removed(2), :inserted(2)]
+  expect edits(changes) == ["25>26"]
+}
+
+test "nor do removed columns" {
+  changes = compare(words(wide_stock), words(narrow_stock))
+  expect changes.columns[..3] == [:kept(0, 0), :kept(1, 1), :kept(2, 2)]
+  expect changes.columns[3..] == [:removed(3), :removed(4), :removed(5), :removed(6)]
+  expect changes.rows == [:kept(0, 0), :kept(1, 1), :removed(2), :inserted(2)]
+  expect edits(changes) == ["26>25"]
+}
+
+test "at a fraction of 1, a row has to keep all of the narrower row's cells" {
+  changes = compare(words(narrow_stock), words(wide_stock), Fraction(1, 1))
+  expect changes.rows == [:kept(0, 0), :removed(1), :removed(2), :inserted(1), :inserted(2)]
+  expect edits(changes).is_empty()
+}
+
 test "rows with nothing in common aren't paired even at a fraction of 0" {
   expect paired(compare(words("p q / a b"), words("p q / x y"), Fraction(0, 1)).rows) == 1
 }
