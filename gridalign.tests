@@ -128,7 +128,7 @@ fn expect_no_rows_left_apart<T: Key + Copy + Owned>(before: Grid<T>, after: Grid
           and before.rows[was][old_column] == after.rows[now][new_column]
       })
 
-      expect shared == 0 or shared * 6 < sixths * max(before.width(), after.width())
+      expect shared == 0 or shared * 6 < sixths * min(before.width(), after.width())
     }
   }
 }
@@ -144,6 +144,29 @@ test "a removed row and an inserted one never share enough to pair" (
 test "nor do they in a sheet where many cells changed" (ledger: Ledger) {
   (before, after) = ledger.versions()
   expect_no_rows_left_apart(before, after, each(2, 3, 4))
+}
+
+test "however many columns come or go, a row is paired just if enough of its own cells stay" (
+  extra_width: Few,
+  added_at: List<Few>,
+  changed: Few,
+  sixths: Few,
+) {
+  // No value occurs twice, and only the last row is edited.
+  width = extra_width + 1
+  rows = List.filled_by(3, row => List.filled_by(width, column => "{row}, {column}"))
+  var revised = rows
+  shared = max(width - changed, 0)
+  for column in shared..width { revised[2][column] = "changed {column}" }
+  for row, edit cells in revised {
+    for added, at in added_at { cells.insert(min(at, cells.size), "added {row}, {added}") }
+  }
+
+  (narrow, wide) = (Grid.new(rows), Grid.new(revised))
+  (before, after) = each((narrow, wide), (wide, narrow))
+  lines = compare(before, after, Fraction(sixths, 6)).rows
+  expect lines[..2] == [:kept(0, 0), :kept(1, 1)]
+  expect lines.has(:kept(2, 2)) == (shared > 0 and shared * 6 >= sixths * width)
 }
 
 test "paired columns always have a value in common" (first: Sketch, second: Sketch, sixths: Few) {
