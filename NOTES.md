@@ -1,11 +1,6 @@
 # Notes
 
 ## Open questions about the spec
-- **A fraction of which cells?** When columns come and go, two rows have different numbers of cells.
-  We take the fraction of the wider row, and count as shared only equal cells in paired columns, so
-  the rule holds for both rows. The price: if a sheet more than doubles in width, no rows pair at
-  the default of one half, and the caller has to choose less. Counting only the paired columns would
-  avoid that, but would pair rows that agree in one cell out of twenty.
 - **Should headings and ids outrank other cells?** A heading or an id counts as one cell, like any
   other. So a row pairs with a stranger that shares more cells than its namesake does, and in a small
   or narrow sheet of alike values, columns can pair across their headings. Checking that no stranger
@@ -18,7 +13,7 @@
 ## Rules that must always hold
 1. The patch turns my old grid into exactly my new one.
 2. A cell is shown as edited only when its row and its column are both paired, and it really changed.
-3. Rows that share less than the fraction that I chose are never paired.
+3. Rows that share less than my chosen fraction of the narrower row's cells are never paired.
 4. The combined grid loses nothing and invents nothing: each old and each new row and column is in
    it once, with its own values.
 5. A grid compared with itself shows no changes, and grids that differ always show some.

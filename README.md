@@ -44,7 +44,7 @@ is an edited cell.
 | Call | What it does |
 |-|-|
 | `Grid.new(rows)` | Makes a grid. It fails with `Ragged` if the rows differ in length. |
-| `compare(before, after, min_shared)` | Compares grids of any type that can be a Map's key. Two rows pair only if they share `min_shared` of the wider row's cells. That's `Fraction(1, 2)` unless you say otherwise, so choose less if most columns are new. |
+| `compare(before, after, min_shared)` | Compares grids of any type that can be a Map's key. Two rows pair only if they share `min_shared` of the narrower row's cells, in paired columns, so columns that were only added or only removed don't count against a row. That's `Fraction(1, 2)` unless you say otherwise. |
 | `compare_by(before, after, key, is_same, min_shared)` | Compares grids of any other type. Lines are paired by the cells' keys, which may be loose, and `is_same` says whether a cell is unchanged, so it should be exact. For floats, pass `x => x.bits()` and `(x, y) => x.bits() == y.bits()`. |
 | `changes.rows`, `changes.columns` | The lines of the combined grid, each `:kept(before, after)`, `:moved(before, after)`, `:inserted(after)` or `:removed(before)`. Indexes start at 0. |
 | `changes.cells[r][c]` | `:same(value)`, `:edited(before, after)`, `:inserted(value)`, `:removed(value)`, or `:absent` where an inserted line crosses a removed one. |
@@ -57,8 +57,8 @@ These are proved for grids of Text of any size, both for `compare` and for `comp
 key `lower_ascii` and `==`. Other cell types and keys run the same code, but aren't proved.
 - Applying the patch to the old grid succeeds, and gives exactly the new one.
 - A cell is marked as edited only if its row and its column are both paired and its value changed.
-- Paired rows share at least the chosen fraction of the wider row's cells, and at least one cell if
-  they have any. Under `compare_by`, cells with equal keys count as shared.
+- Paired rows share at least the chosen fraction of the narrower row's cells, and at least one cell if
+  either has any. Under `compare_by`, cells with equal keys count as shared.
 - The combined grid has each old and each new row and column exactly once, and no others. Each of its
   cells has the mark and the values that the two grids give it. The lines that are called kept are in
   the same order in both grids.

@@ -34,7 +34,7 @@ pub type PatchError = patch.PatchError
 pub const default_min_shared: fraction.Fraction = Fraction { numerator: 1, denominator: 2 }
 
 // Aligns two grids, and returns the combined grid and the patch. Two rows are paired only if they
-// have equal cells in at least `min_shared` of the wider grid's columns, and in at least one.
+// have equal cells in at least `min_shared` of the narrower grid's columns, and in at least one.
 pub fn compare<T: Key + Copy + Owned>(
   before: Grid<T>,
   after: Grid<T>,
@@ -71,14 +71,14 @@ pub fn compare_by<T: Copy + Owned, K: Key + Copy + Owned>(
           and is_shared(before, after, (old_row, old_column), (new_row, new_column), key, is_same)
       })
 
-      shared * min_shared.denominator >= max(before.width(), after.width()) * min_shared.numerator
+      shared * min_shared.denominator >= min(before.width(), after.width()) * min_shared.numerator
         and (shared > 0 or result.columns.is_empty())
     }
   }
 
-  // Rows with nothing in common stay apart even at a fraction of 0, unless they have no cells.
-  width = max(before.width(), after.width())
-  needed = max(min_shared.least_of(width), min(width, 1))
+  // Rows with nothing in common stay apart even at a fraction of 0, unless neither has any cells.
+  (narrower, wider) = (min(before.width(), after.width()), max(before.width(), after.width()))
+  needed = max(min_shared.least_of(narrower), min(wider, 1))
   alignment = find_alignment(before, after, needed, key, is_same)
   changes = describe(before, after, alignment, is_same)
 

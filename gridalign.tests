@@ -27,12 +27,12 @@ test "a row is paired at exactly the chosen fraction, and not below it" {
   expect compare(before, after, Fraction(67, 100)).rows == [:kept(0, 0), :removed(1), :inserted(1)]
 }
 
-test "the fraction is of the wider row" {
-  (narrow, wide) = (words("a b"), words("a b c d e"))
+test "the fraction is of the narrower row" {
+  (narrow, wide) = (words("a b x"), words("a b c d e"))
   (before, after) = each((narrow, wide), (wide, narrow))
-  expect paired(compare(before, after).rows) == 0
-  expect paired(compare(before, after).columns) == 2
-  expect paired(compare(before, after, Fraction(2, 5)).rows) == 1
+  expect paired(compare(before, after, Fraction(3, 4)).rows) == 0
+  expect paired(compare(before, after, Fraction(3, 4)).columns) == 2
+  expect paired(compare(before, after, Fraction(2, 3)).rows) == 1
 }
 
 const narrow_stock = "figs 5 12 / yams 3 25 / kale 7 31"
@@ -219,7 +219,7 @@ test "any two grids are patched exactly, and no paired rows share too little" (
   for at, row in changes.rows {
     if row is :inserted(_) | :removed(_) { continue }
     same = changes.cells[at].count(cell => cell is :same(_))
-    expect same * 6 >= sixths * before.width() and same * 6 >= sixths * after.width()
+    expect same * 6 >= sixths * min(before.width(), after.width())
   }
 }
 

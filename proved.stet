@@ -71,7 +71,7 @@ pub fn compare_texts(
           and was[old_column] == now[new_column]
       })
 
-      shared * min_shared.denominator >= max(was.size, now.size) * min_shared.numerator
+      shared * min_shared.denominator >= min(was.size, now.size) * min_shared.numerator
     }
   }
 

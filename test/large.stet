@@ -52,7 +52,7 @@ fn revise(case: Case, sheet: [List<Int>], edit rng: random.Rng) -> (List<List<In
     } else {
       var shared = 0
       for column, cell in row { shared += Int(cell == sheet[at][column]) }
-      if shared * 2 >= row.size + 1 { untouched += shared }
+      if shared * 2 >= row.size { untouched += shared }
     }
 
     row.insert(1, -1 - rng.below(100))
