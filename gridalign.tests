@@ -290,6 +290,25 @@ test "if moving rows or moving columns would do, it's whichever are fewer" {
   expect turned.rows.count(row => row is :moved(_, _)) == 1
 }
 
+test "removing or inserting a row that differs from another only in case edits nothing" {
+  (long, short) = ("Ann Leeds / ann Leeds / Bob York", "ann Leeds / Bob York")
+  (shrunk, grown) = (compare_any_case(long, short), compare_any_case(short, long))
+  expect shrunk.rows == [:removed(0), :kept(1, 0), :kept(2, 1)] and edits(shrunk).is_empty()
+  expect grown.rows == [:inserted(0), :kept(0, 1), :kept(1, 2)] and edits(grown).is_empty()
+}
+
+test "a row pairs with its exact copy, though that's a move and another row was edited" {
+  changes = compare_any_case("Ann Leeds / ann Leeds / Bob York", "ann Leeds / Ann Leeds / Bob Hull")
+  expect changes.rows == [:moved(1, 0), :kept(0, 1), :kept(2, 2)]
+  expect edits(changes) == ["York>Hull"]
+}
+
+test "removing a column that differs from another only in case edits nothing" {
+  changes = compare_any_case("Ann ann 1 / Bob bob 2", "ann 1 / bob 2")
+  expect changes.columns == [:removed(0), :kept(1, 0), :kept(2, 1)]
+  expect changes.rows == [:kept(0, 0), :kept(1, 1)] and edits(changes).is_empty()
+}
+
 test "an `is_same` that refuses even a copy still gives an exact patch" (first: Sketch, seed: u64) {
   (before, after) = (first.grid(), shuffle_rows(first.grid(), seed))
   changes = compare_by(before, after, cell => cell % 2, (a, b) => a == b and a > 1)
