@@ -1,5 +1,7 @@
 import random
-import ./helpers { Few, Ledger, Sketch, Survey, TallSketch, shuffle_columns, shuffle_rows, words }
+import ./helpers {
+  Few, Ledger, LookAlikes, Sketch, Survey, TallSketch, shuffle_columns, shuffle_rows, words,
+}
 
 fn edits(changes: Comparison<Text>) -> List<Text> {
   changes.cells.flatten()
@@ -307,6 +309,44 @@ test "removing a column that differs from another only in case edits nothing" {
   changes = compare_any_case("Ann ann 1 / Bob bob 2", "ann 1 / bob 2")
   expect changes.columns == [:removed(0), :kept(1, 0), :kept(2, 1)]
   expect changes.rows == [:kept(0, 0), :kept(1, 1)] and edits(changes).is_empty()
+}
+
+// Expects that if an old line and a new one are the same in the paired lines that cross them, at
+// least one of the two is paired with an exact copy.
+fn expect_copies_paired(
+  lines: [Line],
+  crossing: [Line],
+  old_lines: [List<Int>],
+  new_lines: [List<Int>],
+) {
+  places = crossing.filter_map(line => (try line.before(), try line.after()))
+  was = old_lines.map(cells => places.map(place => cells[place.0]))
+  now = new_lines.map(cells => places.map(place => cells[place.1]))
+  changed = lines.filter(line => {
+    not (line is :kept(before, after) | :moved(before, after) and was[before] == now[after])
+  })
+
+  lost = changed.filter_map(line => copy was[try line.before()])
+  gained = changed.filter_map(line => copy now[try line.after()])
+  expect lost.filter(cells => gained.has(cells)) == []
+}
+
+test "whatever else changed, no line is parted from its exact copy" (sheet: LookAlikes) {
+  (first, second) = sheet.versions()
+  (before, after) = each((first, second), (second, first))
+  changes = compare_by(before, after, cell => cell / 10, (a, b) => a == b)
+  expect changes.patch.apply(before) == after
+  if paired(changes.rows) == 0 { return }
+  expect_copies_paired(changes.rows, changes.columns, before.rows, after.rows)
+  expect_copies_paired(changes.columns, changes.rows, before.columns(), after.columns())
+}
+
+test "nor is one in unrelated grids" (first: Sketch, second: Sketch, sixths: Few) {
+  (before, after, modulus) = (first.grid(), second.grid(), each(1, 2, 3))
+  changes = compare_by(before, after, cell => cell % modulus, (a, b) => a == b, Fraction(sixths, 6))
+  if paired(changes.rows) == 0 { return }
+  expect_copies_paired(changes.rows, changes.columns, before.rows, after.rows)
+  expect_copies_paired(changes.columns, changes.rows, before.columns(), after.columns())
 }
 
 test "an `is_same` that refuses even a copy still gives an exact patch" (first: Sketch, seed: u64) {

@@ -102,6 +102,49 @@ fn answer(edit rng: random.Rng) -> Text {
   if rng.below(2) == 0 { "no" } else { "yes" }
 }
 
+// A sheet in which some rows and columns have the same keys as others, if a cell's key is its tens.
+pub data LookAlikes { extra_rows: Few, extra_columns: Few, changes: Few, seed: u64 }
+
+// Returns the sheet, and a version of it in which lines were removed, repeated, moved and edited.
+pub fn LookAlikes.versions(self) -> (Grid<Int>, Grid<Int>) {
+  var rng = random.new(@seed)
+  columns = four_with_repeats(@extra_columns, edit rng)
+  rows = four_with_repeats(@extra_rows * 2, edit rng).map(row => {
+    columns.map(column => row * 100 + column * 10 + Int(rng.below(5) == 0))
+  })
+
+  var revised = rows
+  for _ in 0..@changes {
+    (height, width) = (revised.size, revised[0].size)
+    (row, other_row) = (rng.below(height), rng.below(height))
+    (column, other_column) = (rng.below(width), rng.below(width))
+    match rng.below(8) {
+      0 if height > 1 => { _ = revised.remove(row) }
+      1 if width > 1 => {
+        for edit cells in revised { _ = cells.remove(column) }
+      }
+      2 => revised.insert(other_row, revised[row])
+      3 => {
+        for edit cells in revised { cells.insert(other_column, cells[column]) }
+      }
+      4 => revised.swap(row, other_row)
+      5 => {
+        for edit cells in revised { cells.swap(column, other_column) }
+      }
+      6 => revised[row][column] += 1
+      else => revised[row][column] += 1000
+    }
+  }
+
+  (Grid.new(rows), Grid.new(revised)) catch e { panic("{e}") }
+}
+
+fn four_with_repeats(repeats: Size, edit rng: random.Rng) -> List<Int> {
+  var numbers = List.filled_by(4 + repeats, at => if at < 4 { at } else { rng.below(4) })
+  rng.shuffle(edit numbers)
+  numbers
+}
+
 pub fn shuffle_rows(grid: Grid<Int>, seed: u64) -> Grid<Int> {
   var rng = random.new(seed), rows = grid.rows
   rng.shuffle(edit rows)
