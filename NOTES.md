@@ -35,13 +35,13 @@
   lacks in those columns count as copies, and copies are paired so that the fewest move.
 - Of several alignments that are tried, the one that leaves the most cells with the same key wins,
   and then the one with the most lines in order.
-- Lines whose keys are all equal are told apart by their exact values only if that explains the whole
-  grid as a reordering of its rows, or of its columns. If either would do, it's the one with fewer
-  moves. If anything else changed too, such lines are a tie, and may be shown as edited.
-- As few lines as possible are called moved, so removing or inserting any number moves no other. The
-  exception is when lines repeat and many hundreds really moved: then more may be called moved.
+- If a reordering of the rows would explain the whole grid, and so would one of the columns, it's the
+  one with fewer moves.
+- As few lines as possible are called moved, so removing or inserting any number moves no other. More
+  may be called moved when lines repeat and many hundreds really moved, or when lines with equal keys
+  both repeat and were edited.
 - The combined grid is in the new order, and a removed line follows the last kept line that it used
   to follow.
 - A grid with no rows has no columns.
 - Refining stops after eight rounds if the pairings haven't settled. The rules above that must always
-  hold still do.
+  hold still do, but a column may then be left apart from its exact copy.

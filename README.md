@@ -52,6 +52,13 @@ is an edited cell.
 | `changes.format(show)` | Draws the combined grid as text. |
 | `changes.patch.apply(before)` | Returns the new grid. A patch is plain data, which you can send as JSON in a record of your own. `apply` refuses a patch whose parts don't fit together, and a grid of the wrong size, but it can't tell another grid of the same size from the right one. |
 
+## Loose keys
+Among rows whose keys are equal in every paired column, those that are exactly the same in those columns
+are paired with each other first, even if that means a move. The same goes for columns, over the paired
+rows. Where each choice depends on the other, they take turns: first rows with equal keys trade partners,
+and then columns do. If any columns traded, the rows are paired afresh and it starts again, up to eight
+times. The rows always have the last turn.
+
 ## What's proved
 These are proved for grids of Text of any size, both for `compare` and for `compare_by` with the loose
 key `lower_ascii` and `==`. Other cell types and keys run the same code, but aren't proved.
@@ -79,8 +86,9 @@ at run time.
 
 ## What's only tested
 - That the search finds a good alignment when something was inserted, removed or edited, or when both
-  rows and columns moved. That includes which columns are paired, how ties are broken, and that rows
-  which share enough aren't shown as removed and inserted.
+  rows and columns moved. That includes which columns are paired, how ties are broken, that exact
+  copies are paired first under a loose key, and that rows which share enough aren't shown as removed
+  and inserted.
 - The order of the combined grid, and that as few lines as possible are called moved (NOTES.md has
   one exception).
 - That the patch is small, and which error a bad one gets.

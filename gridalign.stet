@@ -17,6 +17,7 @@ import ./pairing { Alignment }
 import ./patch
 import ./search/align { align }
 import ./search/codes { coded_rows }
+import ./search/copies { prefer_copies }
 import ./search/reordering { find_reordering, is_exact, is_reordered }
 import ./steps
 
@@ -105,7 +106,8 @@ pub fn compare_by<T: Copy + Owned, K: Key + Copy + Owned>(
   changes
 }
 
-// Returns the search's alignment, unless it overlooks that the grid is unchanged or only reordered.
+// Returns the search's alignment with its ties given to exact copies, unless it overlooks that the
+// grid is unchanged or only reordered.
 fn find_alignment<T: Copy + Owned, K: Key + Copy + Owned>(
   before: Grid<T>,
   after: Grid<T>,
@@ -129,21 +131,22 @@ fn find_alignment<T: Copy + Owned, K: Key + Copy + Owned>(
   if in_place.only_moves(before, after, is_same) { return in_place }
 
   rows = coded_rows(before, after, key)
-  spec coded = rows
   found = align(rows, needed)
+  proof reordering_shares_all(needed, found, before, after, key, is_same)
+  if found.only_moves(before, after, is_same) { return found }
+  if find_reordering(before, after, key, is_same) is some(reordering) { return reordering }
+  best = prefer_copies(found, before, after, rows, needed, is_same)
 
   // Cells with the same code have the same key.
-  prove every old_row, partner in found.rows.new_of {
+  prove every old_row, partner in best.rows.new_of {
     if partner is some(new_row) {
-      coded.shared_by(old_row, new_row, found.columns.pairs())
-        <= found.columns.pairs().count(pair => {
-          is_shared(before, after, (old_row, pair.before), (new_row, pair.after), key, is_same)
-        })
+      rows.shared_by(old_row, new_row, best.columns.pairs()) <= best.columns.pairs().count(pair => {
+        is_shared(before, after, (old_row, pair.before), (new_row, pair.after), key, is_same)
+      })
     }
   }
 
-  if found.only_moves(before, after, is_same) { return found }
-  find_reordering(before, after, key, is_same) else found
+  best
 }
 
 // Whether an old cell and a new one count as shared. Each is given by its row and its column.

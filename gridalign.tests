@@ -341,12 +341,38 @@ test "whatever else changed, no line is parted from its exact copy" (sheet: Look
   expect_copies_paired(changes.columns, changes.rows, before.columns(), after.columns())
 }
 
-test "nor is one in unrelated grids" (first: Sketch, second: Sketch, sixths: Few) {
+// In such grids of few values the pairings may never settle, and then the rows have the last word.
+test "nor is a row in unrelated grids" (first: Sketch, second: Sketch, sixths: Few) {
   (before, after, modulus) = (first.grid(), second.grid(), each(1, 2, 3))
   changes = compare_by(before, after, cell => cell % modulus, (a, b) => a == b, Fraction(sixths, 6))
   if paired(changes.rows) == 0 { return }
   expect_copies_paired(changes.rows, changes.columns, before.rows, after.rows)
-  expect_copies_paired(changes.columns, changes.rows, before.columns(), after.columns())
+}
+
+test "removing or inserting look-alike rows moves and edits no other" (sheet: LookAlikes) {
+  var rng = random.new(sheet.seed)
+  long = sheet.versions().0
+  short = Grid.new(long.rows.filter(_ => rng.below(3) > 0))
+  (before, after) = each((long, short), (short, long))
+  changes = compare_by(before, after, cell => cell / 10, (a, b) => a == b)
+  expect changes.rows.count(row => row is :kept(_, _)) == short.height()
+  expect changes.patch.edits.is_empty()
+}
+
+test "a row that gives way to an exact copy takes the partner that's left" {
+  changes = compare_any_case("Ann Leeds / ann Leeds / Bob York", "ann Leeds / Ann Hull / Bob York")
+  expect paired(changes.rows) == 3 and edits(changes) == ["Leeds>Hull"]
+}
+
+test "look-alikes that have no exact copy are paired so that the fewest move" {
+  changes = compare_any_case("ANN x / Ann x / ann x", "ann x / aNN x / anN x")
+  expect changes.rows == [:moved(2, 0), :kept(0, 1), :kept(1, 2)]
+}
+
+test "look-alike rows and look-alike columns are both told apart" {
+  changes = compare_any_case("Ann ann 1 / Bob bob 2 / CY CY 3 / cy cy 3", "ann 1 / bob 2 / cy 3")
+  expect changes.rows == [:kept(0, 0), :kept(1, 1), :removed(2), :kept(3, 2)]
+  expect changes.columns == [:removed(0), :kept(1, 0), :kept(2, 1)]
 }
 
 test "an `is_same` that refuses even a copy still gives an exact patch" (first: Sketch, seed: u64) {

@@ -117,6 +117,17 @@ internal fn Pairing.add(edit self, before: Size, after: Size) {
   @old_of[after] = before
 }
 
+// Pairs two lines that may have partners. If both do, those are paired with each other.
+internal fn Pairing.join(edit self, before: Size, after: Size) {
+  require before < @new_of.size, after < @old_of.size
+
+  (other_before, other_after) = (@old_of[after], @new_of[before])
+  if other_before is some(line) { @new_of[line] = other_after }
+  if other_after is some(line) { @old_of[line] = other_before }
+  @new_of[before] = after
+  @old_of[after] = before
+}
+
 // Swaps the old grid and the new.
 internal fn Pairing.mirrored(take self) -> Pairing {
   Pairing { new_of: take @old_of, old_of: take @new_of }

@@ -10,7 +10,7 @@ import ./counts { add_counts }
 import ./overlap { pair_by_overlap }
 
 // The pairings usually settle in a round or two, but two of them can also take turns forever.
-const max_rounds = 8
+internal const max_rounds = 8
 
 // Columns are paired if they agree in this much of the paired rows, or on a landmark.
 const min_shared_by_columns = Fraction { numerator: 1, denominator: 2 }

@@ -67,7 +67,7 @@ internal fn pair_by_overlap(take sets: TokenSets, needed: Size) -> Pairing {
   // Twins have the same tokens, so neither could do better, and they're paired without a search.
   pair_equal(edit pairing, sets.before, sets.after, line => line.size >= needed)
   pair_nearest(edit pairing, sets, max(needed, 1))
-  untangle(pairing, sets)
+  untangle(pairing, sets.before, sets.after)
 }
 
 // A token that only one side has can't be shared. Without those, most edited lines become twins.

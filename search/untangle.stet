@@ -4,27 +4,30 @@
 import ../pairing { Pairing }
 import ./equal { pair_by_kind }
 import ./numbering { number_keys }
-import ./overlap { TokenSets }
 
-internal fn untangle(take pairing: Pairing, sets: TokenSets) -> Pairing {
-  proved require pairing.has_counts(sets.before.size, sets.after.size)
+internal fn untangle<K: Key + Copy + Owned>(
+  take pairing: Pairing,
+  old_lines: [K],
+  new_lines: [K],
+) -> Pairing {
+  proved require pairing.has_counts(old_lines.size, new_lines.size)
 
-  claim result.has_counts(sets.before.size, sets.after.size)
+  claim result.has_counts(old_lines.size, new_lines.size)
   claim every before, partner in result.new_of {
     if partner is some(after) {
       any pair_before, pair_partner in (old pairing).new_of {
         pair_partner is some(pair_after)
-          and sets.before[pair_before] == sets.before[before]
-          and sets.after[pair_after] == sets.after[after]
+          and old_lines[pair_before] == old_lines[before]
+          and new_lines[pair_after] == new_lines[after]
       }
     }
   }
 
-  trade_old_lines(trade_old_lines(pairing, sets.before).mirrored(), sets.after).mirrored()
+  trade_old_lines(trade_old_lines(pairing, old_lines).mirrored(), new_lines).mirrored()
 }
 
 // Each paired new line wants any old line of its partner's kind.
-fn trade_old_lines(take pairing: Pairing, old_lines: [List<Size>]) -> Pairing {
+fn trade_old_lines<K: Key + Copy + Owned>(take pairing: Pairing, old_lines: [K]) -> Pairing {
   proved require pairing.new_of.size == old_lines.size
 
   claim result.has_counts(old_lines.size, (old pairing).old_of.size)
@@ -37,7 +40,7 @@ fn trade_old_lines(take pairing: Pairing, old_lines: [List<Size>]) -> Pairing {
   in_order = pairing.pairs_in_order().size
   if in_order == pairing.pairs().size { return pairing }
 
-  var kinds = Map<List<Size>, Size>()
+  var kinds = Map<K, Size>()
   offered = number_keys(old_lines, edit kinds)
   if kinds.size == old_lines.size { return pairing }
 

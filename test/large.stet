@@ -82,6 +82,31 @@ fn finds_reordering(height: Size, width: Size, shuffles_rows: Bool) -> Bool {
   is_right
 }
 
+// Takes out every eleventh line of a sheet, each of which has the same keys as the line after it,
+// and says whether the comparison shows only that.
+fn finds_removed_look_alikes(count: Size, length: Size, are_rows: Bool) -> Bool {
+  var rng = random.new(1), long = List<List<Int>>(), short = List<List<Int>>()
+  for at in 0..count {
+    line = List.filled_by(length, _ => rng.below(100_000) * 2)
+    if at % 10 == 0 { long.push(line.map(cell => cell + 1)) }
+    long.push(line)
+    short.push(line)
+  }
+
+  if not are_rows {
+    long = List.filled_by(length, at => long.map(line => line[at]))
+    short = List.filled_by(length, at => short.map(line => line[at]))
+  }
+
+  start = Clock.monotonic()
+  changes = compare_by(Grid.new(long), Grid.new(short), cell => cell / 2, (a, b) => a == b)
+  took = Clock.monotonic() - start
+  is_right = changes.patch.edits.is_empty()
+    and (changes.rows + changes.columns).count(line => line is :kept(_, _)) == count + length
+  Console.print("{if is_right { "ok" } else { "FAILED" }}: look-alikes among {count}, in {took}")
+  is_right
+}
+
 fn main() -> u8 {
   var failures = 0
   for case in cases() {
@@ -105,5 +130,7 @@ fn main() -> u8 {
 
   failures += Int(not finds_reordering(100_000, 4, true))
   failures += Int(not finds_reordering(4, 20_000, false))
+  failures += Int(not finds_removed_look_alikes(100_000, 10, true))
+  failures += Int(not finds_removed_look_alikes(20_000, 20, false))
   u8(failures)
 }

@@ -1,0 +1,204 @@
+// The search sees only keys, so lines whose keys are all equal are a tie to it. This breaks such
+// ties, by having those lines trade partners until exact copies are paired with each other.
+
+part proofs/copies
+
+import ../grid { Grid }
+import ../pairing { Alignment, Pair, Pairing }
+import ./align { max_rounds }
+import ./codes { Axis }
+import ./equal { pair_equal }
+import ./numbering { number_keys }
+import ./overlap { pair_by_overlap }
+import ./untangle { untangle }
+
+// Where the paired lines cross them, lines of one group have equal keys, and lines that have the
+// same variant too are exact copies.
+data Kind { group: Size, variant: Size? }
+
+// Which rows are copies depends on the paired columns, and the other way around, so they take
+// turns. The rows go first and last.
+pub fn prefer_copies<T: Owned + Copy>(
+  take found: Alignment,
+  before: Grid<T>,
+  after: Grid<T>,
+  codes: Axis,
+  needed: Size,
+  is_same: pure fn(T, T) -> Bool,
+) -> Alignment {
+  proved require codes.is_valid() and has_shape(codes, before.rows, after.rows)
+  proved require found.is_for(before, after)
+    and codes.has_only_close_pairs(found.rows, found.columns.pairs(), needed)
+
+  claim result.is_for(before, after)
+    and codes.has_only_close_pairs(result.rows, result.columns.pairs(), needed)
+
+  if not has_loose_match(found, before, after, codes, is_same) { return found }
+
+  (old_columns, new_columns, column_codes) = (before.columns(), after.columns(), codes.transposed())
+  var rows = found.rows, columns = found.columns
+  rows = trade_for_copies(rows, before.rows, after.rows, codes, columns.pairs(), is_same)
+  for _ in 0..max_rounds {
+    invariant columns.has_counts(before.width(), after.width())
+      and codes.has_only_close_pairs(rows, columns.pairs(), needed)
+
+    next = trade_for_copies(columns, old_columns, new_columns, column_codes, rows.pairs(), is_same)
+    if next == columns { break }
+
+    // Columns that traded may differ in the unpaired rows, so more of those may share enough now.
+    columns = next
+    rows = pair_by_overlap(codes.cell_tokens(columns.pairs(), _ => true), needed)
+    rows = trade_for_copies(rows, before.rows, after.rows, codes, columns.pairs(), is_same)
+  }
+
+  Alignment { rows, columns }
+}
+
+// Whether some paired cells have equal keys but aren't the same, which an exact key rules out.
+fn has_loose_match<T: Owned>(
+  alignment: Alignment,
+  before: Grid<T>,
+  after: Grid<T>,
+  codes: Axis,
+  is_same: pure fn(T, T) -> Bool,
+) -> Bool {
+  proved require alignment.is_for(before, after) and has_shape(codes, before.rows, after.rows)
+
+  columns = alignment.columns.pairs()
+  for row in alignment.rows.pairs() {
+    (was, now) = (before.rows[row.before], after.rows[row.after])
+    for column in columns {
+      if codes.before[row.before][column.before] == codes.after[row.after][column.after]
+          and not is_same(was[column.before], now[column.after]) {
+        return true
+      }
+    }
+  }
+
+  false
+}
+
+// Pairs as many lines with exact copies as it can, by trades within their groups.
+fn trade_for_copies<T: Owned>(
+  take pairing: Pairing,
+  old_lines: [List<T>],
+  new_lines: [List<T>],
+  codes: Axis,
+  crossings: [Pair],
+  is_same: pure fn(T, T) -> Bool,
+) -> Pairing {
+  proved require has_shape(codes, old_lines, new_lines) and codes.is_crossed_by(crossings)
+  proved require codes.is_paired_by(pairing)
+
+  claim codes.is_paired_by(result)
+  claim every before, partner in result.new_of {
+    if partner is some(after) {
+      any pair_before, pair_partner in (old pairing).new_of {
+        pair_partner is some(pair_after)
+          and codes.shared_by(before, after, crossings)
+            >= codes.shared_by(pair_before, pair_after, crossings)
+      }
+    }
+  }
+
+  (old_kinds, new_kinds) = sort_into_kinds(old_lines, new_lines, codes, crossings, is_same)
+  trade_by_kind(pairing, old_kinds, new_kinds)
+}
+
+// A line's variant is the first old line that it's a copy of, if there is one.
+fn sort_into_kinds<T: Owned>(
+  old_lines: [List<T>],
+  new_lines: [List<T>],
+  codes: Axis,
+  crossings: [Pair],
+  is_same: pure fn(T, T) -> Bool,
+) -> (List<Kind>, List<Kind>) {
+  proved require has_shape(codes, old_lines, new_lines) and codes.is_crossed_by(crossings)
+
+  claim are_grouped(result.0, codes.before, crossings, at => at.before)
+  claim are_grouped(result.1, codes.after, crossings, at => at.after)
+
+  old_keys = codes.before.map(line => crossings.map(at => line[at.before]))
+  new_keys = codes.after.map(line => crossings.map(at => line[at.after]))
+  var groups = Map<List<Size>, Size>()
+  old_groups = number_keys(old_keys, edit groups)
+  new_groups = number_keys(new_keys, edit groups)
+
+  var firsts = List.filled(groups.size, List<Size>()), old_kinds = List<Kind>()
+  for line, group in old_groups {
+    invariant firsts.size == groups.size and every alike in firsts {
+      every first in alike { first < line }
+    }
+
+    invariant old_kinds.size == line
+      and every at, kind in old_kinds { kind.group == old_groups[at] }
+
+    variant = Size(
+      firsts[group].first_where(first => crossings.all(at => {
+        is_same(old_lines[first][at.before], old_lines[line][at.before])
+      })) else line
+    )
+    if variant == line { firsts[group].push(line) }
+    old_kinds.push(Kind { group, variant })
+  }
+
+  var new_kinds = List<Kind>()
+  for line, group in new_groups {
+    variant = firsts[group].first_where(first => crossings.all(at => {
+      is_same(old_lines[first][at.before], new_lines[line][at.after])
+    }))
+
+    new_kinds.push(Kind { group, variant })
+  }
+
+  (old_kinds, new_kinds)
+}
+
+fn trade_by_kind(take pairing: Pairing, old_kinds: [Kind], new_kinds: [Kind]) -> Pairing {
+  proved require pairing.has_counts(old_kinds.size, new_kinds.size)
+
+  claim pairs_same_groups(result, old pairing, old_kinds, new_kinds)
+
+  // Copies that are paired already stay together.
+  var copies = Pairing(old_kinds.size, new_kinds.size)
+  for before, partner in pairing.new_of {
+    if partner is some(after) and old_kinds[before] == new_kinds[after] {
+      copies.add(before, after)
+    }
+  }
+
+  pair_equal(edit copies, old_kinds, new_kinds, _ => true)
+  apart = copies.pairs().filter(pair => pairing.new_of[pair.before] != pair.after)
+  if apart.is_empty() { return pairing }
+
+  for pair in apart {
+    invariant pairs_same_groups(pairing, old pairing, old_kinds, new_kinds)
+
+    // The partners that they leave get each other. If one of those is of this group, the other
+    // shares as much as it did.
+    group = old_kinds[pair.before].group
+    if (pairing.new_of[pair.before] is some(after) and new_kinds[after].group == group)
+        or (pairing.old_of[pair.after] is some(before) and old_kinds[before].group == group) {
+      pairing.join(pair.before, pair.after)
+    }
+  }
+
+  // The trades took no account of order. So copies trade again among themselves, and then the rest.
+  untangled = untangle(pairing, old_kinds, new_kinds)
+  old_rest = pin_copies(untangled.new_of, old_kinds, new_kinds)
+  new_rest = pin_copies(untangled.old_of, new_kinds, old_kinds)
+  untangle(untangled, old_rest, new_rest)
+}
+
+// Gives each line that's paired with a copy a kind of its own, and the rest of its group one kind.
+fn pin_copies(partners: [Size?], kinds: [Kind], other_kinds: [Kind]) -> List<Kind> {
+  proved require partners.size == kinds.size
+    and every partner in partners { (partner else -1) < other_kinds.size }
+
+  claim result.size == kinds.size and every line, kind in result { kind.group == kinds[line].group }
+
+  List.filled_by(kinds.size, line => {
+    has_copy = partners[line] is some(other) and other_kinds[other] == kinds[line]
+    Kind { group: kinds[line].group, variant: if has_copy { Size(line) } else { none } }
+  })
+}
