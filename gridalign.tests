@@ -487,3 +487,8 @@ test "a table has a line for the columns' marks only if there are any" {
   expect compare(words("a b"), words("a c")).format(word => word) == "     -  +\n  a  b  c\n"
   expect compare(words("a b"), words("a b")).format(word => word) == "  a  b\n"
 }
+
+test "a patch refuses a copy of its grid whose rows were reversed" {
+  patch = compare(words(narrow_stock), words("figs 5 14 / yams 3 25")).patch
+  expect patch.apply(words("kale 7 31 / yams 3 25 / figs 5 12")) fails _
+}
