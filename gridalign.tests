@@ -492,3 +492,39 @@ test "a patch refuses a copy of its grid whose rows were reversed" {
   patch = compare(words(narrow_stock), words("figs 5 14 / yams 3 25")).patch
   expect patch.apply(words("kale 7 31 / yams 3 25 / figs 5 12")) fails _
 }
+
+// Returns the cells that are shown as edited or removed, and that have another value in this grid.
+fn cells_at_risk(changes: Comparison<Int>, given: Grid<Int>) -> List<(Size, Size)> {
+  var places = List<(Size, Size)>()
+  for at, cells in changes.cells {
+    row = changes.rows[at].before() else continue
+    for across, cell in cells {
+      column = changes.columns[across].before() else continue
+      if cell is :edited(was, _) | :removed(was) and given.rows[row][column] != was {
+        places.push((row, column))
+      }
+    }
+  }
+
+  places
+}
+
+test "a patch is refused just if it would overwrite or remove another value than its own" (
+  sheet: LookAlikes,
+  changed: Few,
+  seed: u64,
+) {
+  (before, after) = sheet.versions()
+  var rng = random.new(seed), rows = before.rows
+  for _ in 0..changed {
+    rows[rng.below(before.height())][rng.below(before.width())] += 1
+  }
+
+  given = Grid.new(rows)
+
+  changes = compare(before, after)
+  match cells_at_risk(changes, given).min() {
+    some(_) => expect changes.patch.apply(given) fails _
+    none => expect changes.patch.apply(given).height() == after.height()
+  }
+}
