@@ -1,17 +1,14 @@
 # Notes
 
 ## Open questions about the spec
-- **Should headings and ids outrank other cells?** A heading or an id counts as one cell, like any
-  other. So a row pairs with a stranger that shares more cells than its namesake does, and in a small
-  or narrow sheet of alike values, columns can pair across their headings. Checking that no stranger
-  shares more is also what makes heavily edited sheets slow (see README.md). Trusting such values
-  first would mend both, but would go wrong when rows are renumbered or headings swapped.
-- **Should a patch recognize its grid?** It only checks the size, so applying it twice, or to another
-  sheet of that size, gives a wrong grid and no error. A checksum would catch that, but would change
-  the patch's format, and need a hash of the cells that stays the same between programs.
+- **What if `is_same` refuses a copy, as `==` does a NaN's?** A patch has to apply to its own grid, and
+  to refuse any other value, but such an `is_same` can't tell the two apart. So `apply_by` lets one value
+  that isn't the same as itself pass for another. That's right for floats, but under `==` a record that
+  holds a NaN passes for any other that does. An exact `is_same`, such as one by bits, has no such gap.
 
 ## Rules that must always hold
-1. The patch turns my old grid into exactly my new one.
+1. The patch turns my old grid into exactly my new one, and never overwrites or removes a value other
+   than the one that it was made for.
 2. A cell is shown as edited only when its row and its column are both paired, and it really changed.
 3. Rows that share less than my chosen fraction of the narrower row's cells are never paired.
 4. The combined grid loses nothing and invents nothing: each old and each new row and column is in
@@ -22,7 +19,10 @@
 7. A patch from outside, whatever it holds, can't crash my program or fill its memory.
 
 ## Other rules
-- A patch that copies an old row or column twice is refused as damaged. No comparison makes one.
+- A patch is refused as damaged if it copies an old row or column twice, edits a cell of one that it
+  inserts, or doesn't hold just the cells of those that it removes. No comparison makes such a patch.
+- A heading or an id counts as one cell, like any other. So a row pairs with a stranger that shares more
+  cells than its namesake does.
 - Rows with no cell in common are never paired, even at a fraction of 0. Grids with no columns have
   their rows paired in order.
 - Two columns are paired if they agree in at least half of the paired rows, or if in one of those

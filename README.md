@@ -50,7 +50,19 @@ is an edited cell.
 | `changes.cells[r][c]` | `:same(value)`, `:edited(before, after)`, `:inserted(value)`, `:removed(value)`, or `:absent` where an inserted line crosses a removed one. |
 | `changes.has_changes()` | Says whether the grids differ. |
 | `changes.format(show)` | Draws the combined grid as text. |
-| `changes.patch.apply(before)` | Returns the new grid. A patch is plain data, which you can send as JSON in a record of your own. `apply` refuses a patch whose parts don't fit together, and a grid of the wrong size, but it can't tell another grid of the same size from the right one. |
+| `changes.patch.apply(before)` | Returns the new grid, for cells that `compare` takes. A patch is plain data, which you can send as JSON in a record of your own. |
+| `changes.patch.apply_by(before, is_same)` | Does the same for any other cells. Pass the `is_same` that you compared with. |
+
+## Applying a patch
+A patch holds the old value of each cell that it edits, and of each cell in a row or column that it
+removes. Applying it fails with the first of these that's true:
+1. `:wrong_size(height, width)`: it was made for a grid of that size, and this one has another.
+2. `:damaged`: its parts don't fit together.
+3. `:wrong_cell(row, column)`: the grid has another value in one of those cells. This names the first,
+   by row and then column of the given grid, counted from 0.
+
+Cells that the patch only keeps or moves aren't checked, and there's no checksum. So it accepts any grid
+that differs only in those, and a patch that only inserts or moves lines accepts any grid of its size.
 
 ## Loose keys
 Among rows whose keys are equal in every paired column, those that are exactly the same in those columns
@@ -63,6 +75,8 @@ times. The rows always have the last turn.
 These are proved for grids of Text of any size, both for `compare` and for `compare_by` with the loose
 key `lower_ascii` and `==`. Other cell types and keys run the same code, but aren't proved.
 - Applying the patch to the old grid succeeds, and gives exactly the new one.
+- A patch never overwrites or removes a value other than the one that it was made for: if it accepts
+  another grid, each value that differs from the old grid's is still in the result.
 - A cell is marked as edited only if its row and its column are both paired and its value changed.
 - Paired rows share at least the chosen fraction of the narrower row's cells, and at least one cell if
   either has any. Under `compare_by`, cells with equal keys count as shared.
@@ -80,9 +94,9 @@ key `lower_ascii` and `==`. Other cell types and keys run the same code, but are
 
 The proofs say nothing about running out of memory, or about how long a call takes. They take on trust
 that some of Stet's library code works as it says. If your `key` or `is_same` panics, so does the
-comparison. The rules need an `is_same` that accepts exact copies and nothing else: a change that it
-lets through isn't shown, and may be missing from the patch. None of the rules above is left to a check
-at run time.
+call that you gave it to. The rules need an `is_same` that accepts exact copies and nothing else: a change
+that it lets through isn't shown, may be missing from the patch, and isn't refused by `apply_by`. None of
+the rules above is left to a check of the answer at run time.
 
 ## What's only tested
 - That the search finds a good alignment when something was inserted, removed or edited, or when both
@@ -90,8 +104,8 @@ at run time.
   copies are paired first under a loose key, and that rows which share enough aren't shown as removed
   and inserted.
 - The order of the combined grid, and that as few lines as possible are called moved (NOTES.md has
-  one exception).
-- That the patch is small, and which error a bad one gets.
+  the exceptions).
+- That the patch is small, which error a bad patch or a wrong grid gets, and which cell that names.
 - `format`, and sending a patch as JSON. `format` may panic on a Comparison that you put together
   yourself, if it has more `rows` than rows of `cells`.
 

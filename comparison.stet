@@ -70,6 +70,7 @@ internal fn describe<T: Owned + Copy>(
   claim every column in result.columns { column.agrees_with(alignment.columns) }
   claim result.shows(before, after, is_same)
   claim result.patch.fits(before) and result.patch.makes(before, after, is_same)
+  claim result.patch.recognizes(before, is_same)
   claim are_kept_in_order(result.rows) and are_kept_in_order(result.columns)
   claim if not result.has_changes() {
     alignment.rows.is_in_place()

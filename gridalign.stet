@@ -60,6 +60,7 @@ pub fn compare_by<T: Copy + Owned, K: Key + Copy + Owned>(
   min_shared: Fraction = default_min_shared,
 ) -> Comparison<T> {
   claim result.patch.fits(before) and result.patch.makes(before, after, is_same)
+  claim result.patch.recognizes(before, is_same)
   claim result.shows(before, after, is_same)
   claim are_kept_in_order(result.rows) and are_kept_in_order(result.columns)
   claim if is_exact(is_same) { result.has_changes() != identical(before.rows, after.rows) }

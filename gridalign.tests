@@ -200,7 +200,7 @@ test "floats are patched bit for bit" {
   )
   patch = compare_by(before, after, x => x.bits(), (x, y) => x.bits() == y.bits()).patch
   expect patch.edits.size == 1
-  expect patch.apply(before).rows.flatten().map(x => x.bits())
+  expect patch.apply_by(before, (x, y) => x.bits() == y.bits()).rows.flatten().map(x => x.bits())
     == after.rows.flatten().map(x => x.bits())
 }
 
@@ -379,6 +379,7 @@ test "an `is_same` that refuses even a copy still gives an exact patch" (first: 
   (before, after) = (first.grid(), shuffle_rows(first.grid(), seed))
   changes = compare_by(before, after, cell => cell % 2, (a, b) => a == b and a > 1)
   expect changes.patch.apply(before) == after
+  expect changes.patch.apply_by(before, (a, b) => a == b and a > 1) == after
 }
 
 // With a modulus of 1, all cells have the same key.
@@ -490,7 +491,7 @@ test "a table has a line for the columns' marks only if there are any" {
 
 test "a patch refuses a copy of its grid whose rows were reversed" {
   patch = compare(words(narrow_stock), words("figs 5 14 / yams 3 25")).patch
-  expect patch.apply(words("kale 7 31 / yams 3 25 / figs 5 12")) fails _
+  expect patch.apply(words("kale 7 31 / yams 3 25 / figs 5 12")) fails :wrong_cell(0, 2)
 }
 
 // Returns the cells that are shown as edited or removed, and that have another value in this grid.
@@ -524,7 +525,8 @@ test "a patch is refused just if it would overwrite or remove another value than
 
   changes = compare(before, after)
   match cells_at_risk(changes, given).min() {
-    some(_) => expect changes.patch.apply(given) fails _
+    some(first) =>
+      expect changes.patch.apply(given) fails :wrong_cell(row, column) and (row, column) == first
     none => expect changes.patch.apply(given).height() == after.height()
   }
 }

@@ -1,11 +1,15 @@
 // A patch, which rebuilds the new grid from the old one.
 
+part proofs/patch
+
 import ./grid { Grid }
 import ./pairing { Alignment }
-import ./steps { Source, Step, compress, expand, has_no_repeats, sources_of, stays_below }
+import ./steps {
+  Source, Step, compress, expand, find_removed, has_no_repeats, left_out, sources_of, stays_below,
+}
 
-// A cell's new value. The row and the column are those of the new grid.
-pub data Edit<T: Owned> { row: Size, column: Size, value: T }
+// A cell's old value and its new one. The row and the column are those of the new grid.
+pub data Edit<T: Owned> { row: Size, column: Size, old_value: T, value: T }
 
 // The steps build the new grid's rows and columns, and then the edits are made. A patch is plain
 // data, so that it can be saved or sent, and `apply` trusts none of it.
@@ -15,28 +19,47 @@ pub data Patch<T: Owned> {
   rows: List<Step<T>>,
   columns: List<Step<T>>,
   edits: List<Edit<T>>,
+  // All the old cells of each line that no step copies, in the old grid's order.
+  removed_rows: List<List<T>>,
+  removed_columns: List<List<T>>,
 }
 
-// `:wrong_size` holds the size of the grid that the patch was made for.
-pub type PatchError = wrong_size(height: Size, width: Size) | damaged
+// `:wrong_size` holds the size of the grid that the patch was made for. `:wrong_cell` names the
+// first cell of the given grid that the patch would edit or remove, but that has another value.
+pub type PatchError =
+  | wrong_size(height: Size, width: Size)
+  | damaged
+  | wrong_cell(row: Size, column: Size)
 
 PatchError is Shown {
   fn text(self) -> Text {
     match self {
       :wrong_size(height, width) => "the patch is for a grid of {height} by {width} cells"
       :damaged => "the patch is damaged: its parts don't fit together"
+      :wrong_cell(row, column) => "the patch is for another value at row {row}, column {column}"
     }
   }
 }
 
-// Returns the new grid. A patch finds cells by position, so it can't tell the grid that it was made
-// for from another of the same size.
-pub fn Patch.apply<T: Owned + Copy>(self, before: Grid<T>) -> Grid<T> fails PatchError {
+// Returns the new grid. Each cell that the patch edits or removes has to have the value that it was
+// made for. Cells that it only keeps or moves aren't checked.
+pub fn Patch.apply<T: Key + Copy + Owned>(self, before: Grid<T>) -> Grid<T> fails PatchError {
+  claim never panics
+
+  @apply_by(before, (a, b) => a == b)
+}
+
+// Is like `apply`, for cells that `compare` doesn't take. Pass the `is_same` that you compared
+// with.
+pub fn Patch.apply_by<T: Owned + Copy>(
+  self,
+  before: Grid<T>,
+  is_same: pure fn(T, T) -> Bool,
+) -> Grid<T> fails PatchError {
   spec row_sources = sources_of(@rows)
   spec column_sources = sources_of(@columns)
 
-  claim never panics
-  claim succeeds == @fits(before)
+  claim succeeds == (@fits(before) and @recognizes(before, is_same))
   claim if succeeds { result.rows.size == row_sources.size }
   claim if succeeds { row_sources.size <= before.height() + @rows.size }
   claim if succeeds { column_sources.size <= before.width() + @columns.size }
@@ -62,9 +85,15 @@ pub fn Patch.apply<T: Owned + Copy>(self, before: Grid<T>) -> Grid<T> fails Patc
   columns = expand(@columns, @old_width) else fail :damaged
   if not rows.all(row => row.has_length(columns.size)) { fail :damaged }
   if not columns.all(column => column.has_length(rows.size)) { fail :damaged }
-  if @edits.any(change => change.row >= rows.size or change.column >= columns.size) {
-    fail :damaged
-  }
+  if not @edits.all(change => change.has_old_cell(rows, columns)) { fail :damaged }
+
+  (gone_rows, gone_columns) = (find_removed(rows, @old_height), find_removed(columns, @old_width))
+  if not has_size(@removed_rows, gone_rows.size, @old_width) { fail :damaged }
+  if not has_size(@removed_columns, gone_columns.size, @old_height) { fail :damaged }
+
+  var wrong = @wrongly_edited(before, rows, columns, is_same)
+  wrong.append(@wrongly_removed(before, gone_rows, gone_columns, is_same))
+  if wrong.min() is some((row, column)) { fail :wrong_cell(row, column) }
 
   var cells = List.filled_by(rows.size, row => {
     List.filled_by(columns.size, column => unedited_cell(before, rows, columns, row, column))
@@ -73,6 +102,77 @@ pub fn Patch.apply<T: Owned + Copy>(self, before: Grid<T>) -> Grid<T> fails Patc
   make_edits(edit cells, @edits)
   prove every row in cells { row.size == columns.size }
   Grid.new(cells) catch _ { panic("every row was built with one cell for each column") }
+}
+
+// An edit of an inserted line would have no old value to check.
+fn Edit.has_old_cell(self, rows: [Source<T>], columns: [Source<T>]) -> Bool {
+  rows.get(@row) is some(:old_line(_)) and columns.get(@column) is some(:old_line(_))
+}
+
+fn has_size<T: Owned>(lines: [List<T>], count: Size, length: Size) -> Bool {
+  lines.size == count and lines.all(cells => cells.size == length)
+}
+
+// Returns the row and the column of each cell that's to be edited, but has another value.
+fn Patch.wrongly_edited(
+  self,
+  before: Grid<T>,
+  rows: [Source<T>],
+  columns: [Source<T>],
+  is_same: pure fn(T, T) -> Bool,
+) -> List<(Size, Size)> {
+  proved require every row in rows { row.is_below(before.height()) }
+  proved require every column in columns { column.is_below(before.width()) }
+
+  claim result.is_empty()
+    == every change in @edits { change.recognizes(before, rows, columns, is_same) }
+
+  var wrong = List<(Size, Size)>()
+  for change in @edits {
+    if (rows[change.row], columns[change.column]) is (:old_line(row), :old_line(column))
+        and not is_expected(change.old_value, before.rows[row][column], is_same) {
+      wrong.push((row, column))
+    }
+  }
+
+  wrong
+}
+
+// Does the same for the cells of the removed lines, whose indexes are given.
+fn Patch.wrongly_removed(
+  self,
+  before: Grid<T>,
+  rows: [Size],
+  columns: [Size],
+  is_same: pure fn(T, T) -> Bool,
+) -> List<(Size, Size)> {
+  proved require has_size(@removed_rows, rows.size, before.width())
+    and every row in rows { row < before.height() }
+  proved require has_size(@removed_columns, columns.size, before.height())
+    and every column in columns { column < before.width() }
+
+  claim result.is_empty() == @recognizes_removed(before, rows, columns, is_same)
+
+  var wrong = List<(Size, Size)>()
+  for at, row in rows {
+    for column, value in @removed_rows[at] {
+      if not is_expected(value, before.rows[row][column], is_same) { wrong.push((row, column)) }
+    }
+  }
+
+  for at, column in columns {
+    for row, value in @removed_columns[at] {
+      if not is_expected(value, before.rows[row][column], is_same) { wrong.push((row, column)) }
+    }
+  }
+
+  wrong
+}
+
+// A patch has to apply to its own grid even if `is_same` refuses a copy, as `==` does a NaN's. So
+// one value that isn't the same as itself passes for another.
+fn is_expected<T: Owned>(expected: T, found: T, is_same: pure fn(T, T) -> Bool) -> Bool {
+  is_same(expected, found) or not (is_same(expected, expected) or is_same(found, found))
 }
 
 fn unedited_cell<T: Owned + Copy>(
@@ -141,7 +241,14 @@ internal spec fn Patch.fits(self, before: Grid<T>) -> Bool {
     and (every column in columns {
       if column is :new_line(cells) { cells.size == rows.size }
     })
-    and every change in @edits { change.row < rows.size and change.column < columns.size }
+    and (every change in @edits {
+      rows.get(change.row) is some(:old_line(_))
+        and columns.get(change.column) is some(:old_line(_))
+    })
+    and @removed_rows.size == left_out(rows, @old_height).size
+    and @removed_columns.size == left_out(columns, @old_width).size
+    and (every cells in @removed_rows { cells.size == @old_width })
+    and every cells in @removed_columns { cells.size == @old_height }
 }
 
 // Any alignment gives a correct patch, and a good one gives a small patch.
@@ -154,6 +261,7 @@ internal fn make_patch<T: Owned + Copy>(
   require alignment.is_for(before, after)
 
   claim result.fits(before)
+  claim result.recognizes(before, is_same)
   claim result.makes(before, after, is_same)
   claim every row, cells in after.rows {
     every column in 0..cells.size {
@@ -183,6 +291,9 @@ internal fn make_patch<T: Owned + Copy>(
     rows: compress(row_sources, before.height()),
     columns: compress(column_sources, before.width()),
     edits: find_edits(before, after, alignment, is_same),
+    removed_rows: find_removed(row_sources, before.height()).map(row => before.rows[row]),
+    removed_columns: find_removed(column_sources, before.width())
+      .map(column => before.rows.map(cells => cells[column])),
   }
 }
 
@@ -195,6 +306,12 @@ fn find_edits<T: Owned + Copy>(
   require alignment.is_for(before, after)
 
   claim every change in result { change.is_found_in(after) }
+  claim every change in result {
+    alignment.rows.old_of.get(change.row) is some(some(row))
+      and alignment.columns.old_of.get(change.column) is some(some(column))
+      and identical(change.old_value, before.rows[row][column])
+  }
+
   claim every change in result {
     has_changed(before, after, alignment, change.row, change.column, is_same)
   }
@@ -209,23 +326,24 @@ fn find_edits<T: Owned + Copy>(
 
   var edits = List<Edit<T>>()
   for row, cells in after.rows {
+    old_row = alignment.rows.old_of[row] else continue
     for column, value in cells {
-      if has_changed(before, after, alignment, row, column, is_same) {
-        edits.push(Edit { row, column, value })
-      }
+      old_column = alignment.columns.old_of[column] else continue
+      old_value = before.rows[old_row][old_column]
+      if not is_same(old_value, value) { edits.push(Edit { row, column, old_value, value }) }
     }
   }
 
   edits
 }
 
-fn has_changed<T: Owned>(
+spec fn has_changed<T: Owned>(
   before: Grid<T>,
   after: Grid<T>,
   alignment: Alignment,
   row: Int,
   column: Int,
-  is_same: pure fn(T, T) -> Bool,
+  is_same: fn(T, T) -> Bool,
 ) -> Bool {
   alignment.rows.old_of[row] is some(old_row)
     and alignment.columns.old_of[column] is some(old_column)

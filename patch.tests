@@ -12,13 +12,15 @@ fn sample() -> Patch<Text> {
   )
 }
 
-test "a patch holds only what's new" {
+test "a patch holds only what's new, and what it overwrites or removes" {
   expect sample() == Patch<Text> {
     old_height: 3,
     old_width: 2,
     rows: [:copy_old(0, 2), :insert(["p", "q", "r"])],
     columns: [:copy_old(0, 2), :insert(["x", "y", "r"])],
-    edits: [Edit { row: 1, column: 1, value: "D" }],
+    edits: [Edit { row: 1, column: 1, old_value: "d", value: "D" }],
+    removed_rows: [["e", "f"]],
+    removed_columns: [],
   }
 }
 
@@ -34,17 +36,39 @@ test "a grid of another size is refused" {
 
 test "a damaged patch is refused" {
   var patch = sample()
-  match each(0..6) {
+  match each(0..13) {
     0 => patch.rows[0] = :copy_old(2, 4)
     1 => patch.columns[0] = :copy_old(1, 3)
     2 => patch.rows[1] = :insert(["p"])
     3 => patch.columns[1] = :insert(["x"])
     4 => patch.edits[0].row = 3
-    else => patch.edits[0].column = 3
+    5 => patch.edits[0].column = 3
+    6 => patch.edits[0].row = 2
+    7 => patch.edits[0].column = 2
+    8 => patch.removed_rows.clear()
+    9 => patch.removed_rows[0] = ["e"]
+    10 => patch.removed_rows[0].push("g")
+    11 => patch.removed_rows.push(["c", "d"])
+    else => patch.removed_columns.push(["b", "d", "f"])
   }
 
   expect patch.apply(words("a b / c d / e f")) fails :damaged
+
+  // A wrong size is reported before that, and a wrong cell after it.
+  expect patch.apply(words("a b / c d")) fails :wrong_size(3, 2)
+  expect patch.apply(words("a b / c X / X X")) fails :damaged
 }
+
+test "a patch can't remove a column without holding all of its cells" {
+  before = words("a b / c d")
+  alignment = Alignment.by_position(before, words("a / c"))
+  var patch = make_patch(before, words("a / c"), alignment, (a, b) => a == b)
+  expect patch.removed_columns == [["b", "d"]]
+  if each(false, true) { patch.removed_columns.clear() } else { patch.removed_columns[0] = ["b"] }
+  expect patch.apply(before) fails :damaged
+}
+
+expect "{PatchError.wrong_cell(0, 2)}" == "the patch is for another value at row 0, column 2"
 
 test "no patch can cause a panic" (patch: Patch<Int>, sketch: Sketch) {
   before = sketch.grid()
@@ -52,6 +76,7 @@ test "no patch can cause a panic" (patch: Patch<Int>, sketch: Sketch) {
     before
   ) catch e {
     expect e is :damaged
+      or (e is :wrong_cell(row, column) and row < before.height() and column < before.width())
   }
 }
 
@@ -60,6 +85,15 @@ test "a small patch can't fill the memory by copying the same lines again and ag
   again = List.filled(10, Step<Int>.copy_old(0, 100))
   once = again[..1]
   (rows, columns) = each((again[..], once), (once, again[..]), (again[..], again[..]))
-  patch = Patch<Int> { old_height: 100, old_width: 100, rows, columns, edits: [] }
+  patch = Patch<Int> {
+    old_height: 100,
+    old_width: 100,
+    rows,
+    columns,
+    edits: [],
+    removed_rows: [],
+    removed_columns: [],
+  }
+
   expect patch.apply(before) fails :damaged
 }

@@ -3,6 +3,7 @@
 
 import diff
 import ./gridalign { Comparison, Fraction, Grid, Patch, compare, compare_by }
+import ./patch { spares_difference }
 import ./search/counts { add_counts }
 import ./steps { inserts_are_sources }
 
@@ -19,6 +20,42 @@ pub fn patch_numbers(before: Grid<Int>, after: Grid<Int>, min_shared: Fraction) 
 
   compare_by(before, after, number => max(number, 0), (a, b) => a == b, min_shared).patch
     .apply(before)
+}
+
+// A patch never overwrites or removes a value other than the one that it was made for. So if it
+// accepts another grid, whatever that has in place of an old value is still there afterward.
+pub fn patch_another_grid(
+  before: Grid<Text>,
+  after: Grid<Text>,
+  given: Grid<Text>,
+  min_shared: Fraction,
+  is_loose: Bool,
+) -> Grid<Text> {
+  claim if succeeds {
+    given.height() == before.height() and given.width() == before.width()
+  }
+
+  claim every row, cells in given.rows {
+    every column, cell in cells {
+      if succeeds and before.rows.get(row)?.get(column) != cell {
+        any new_cells in result.rows { new_cells.has(cell) }
+      }
+    }
+  }
+
+  patch = compare_either_way(before, after, min_shared, is_loose).patch
+  patched = patch.apply(given)
+
+  // The patch accepts its own grid too, so it can't touch a cell in which the two differ.
+  prove every row in 0..given.height() {
+    every column in 0..given.width() {
+      before.rows[row][column] == given.rows[row][column] or patch.spares(row, column)
+    }
+  } by {
+    spares_difference(patch, before, given, row, column)
+  }
+
+  patched
 }
 
 // A patch from outside, whatever it holds, can't crash or hang the program that applies it. Nor can

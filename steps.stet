@@ -80,6 +80,44 @@ internal fn expand<T: Owned + Copy>(steps: [Step<T>], old_count: Size) -> List<S
   sources
 }
 
+// Returns the old lines that aren't copied, in order.
+internal fn find_removed<T: Owned>(sources: [Source<T>], old_count: Size) -> List<Size> {
+  proved require every source in sources { source.is_below(old_count) }
+
+  claim never panics
+  claim identical(result, left_out(sources, old_count))
+
+  var is_copied = List.filled(old_count, false)
+  for at, source in sources {
+    invariant is_copied.size == old_count and every index, is_done in is_copied {
+      is_done == any earlier in sources[..at] { earlier.copies(index) }
+    }
+
+    if source is :old_line(index) { is_copied[index] = true }
+  }
+
+  var removed = List<Size>()
+  for index in 0..old_count {
+    invariant identical(removed, left_out(sources, index))
+
+    if not is_copied[index] { removed.push(index) }
+  }
+
+  removed
+}
+
+internal spec fn left_out<T: Owned>(sources: [Source<T>], old_count: Size) -> [Size] {
+  claim every index in result { index < old_count }
+  claim every index in 0..old_count {
+    result.has(index) or any source in sources { source.copies(index) }
+  }
+
+  if old_count == 0 { return [] }
+  last = Size(old_count - 1)
+  is_copied = any source in sources { source.copies(last) }
+  if is_copied { left_out(sources, last) } else { left_out(sources, last) + [last] }
+}
+
 proof fn starts_with_earlier_steps<T: Owned>(steps: [Step<T>], count: Int) {
   require 0 <= count <= steps.size
 
@@ -98,7 +136,9 @@ internal spec fn Source.is_below(self, old_count: Int) -> Bool {
   if self is :old_line(index) { index < old_count }
 }
 
-spec fn Source.copies(self, index: Int) -> Bool { self is :old_line(copied) and copied == index }
+internal spec fn Source.copies(self, index: Int) -> Bool {
+  self is :old_line(copied) and copied == index
+}
 
 internal spec fn has_no_repeats<T: Owned>(sources: [Source<T>]) -> Bool {
   every at, source in sources {
