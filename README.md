@@ -130,7 +130,8 @@ of them hold the same few values.
 
 The time also grows with the square of the number of different lines that `compare_by`'s key makes alike,
 since those can only be told apart by asking `is_same` of each two. With a key that sorts 100,000
-shuffled rows into just eight groups, that takes about 10 seconds.
+rows into just eight groups, that takes about 10 seconds if they were only shuffled, and about 30 if even
+one cell was edited and kept its key.
 
 The combined grid has a cell wherever one of its rows crosses one of its columns. So comparing 10,000
 rows with an unrelated sheet of 10,000 columns makes 100 million cells, however small both sheets are.
