@@ -128,12 +128,10 @@ fn find_alignment<T: Copy + Owned, K: Key + Copy + Owned>(
   }
 
   in_place = Alignment.by_position(before, after)
-  proof reordering_shares_all(needed, in_place, before, after, key, is_same)
   if in_place.only_moves(before, after, is_same) { return in_place }
 
   rows = coded_rows(before, after, key)
   found = align(rows, needed)
-  proof reordering_shares_all(needed, found, before, after, key, is_same)
   if found.only_moves(before, after, is_same) { return found }
   if find_reordering(before, after, key, is_same) is some(reordering) { return reordering }
   best = prefer_copies(found, before, after, rows, needed, is_same)

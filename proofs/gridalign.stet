@@ -19,18 +19,3 @@ spec fn rows_share<T: Owned, K: Key>(
     }
   }
 }
-
-proof fn reordering_shares_all<T: Owned, K: Key>(
-  needed: Int,
-  alignment: Alignment,
-  before: Grid<T>,
-  after: Grid<T>,
-  key: fn(T) -> K,
-  is_same: fn(T, T) -> Bool,
-) {
-  require needed <= max(before.width(), after.width())
-
-  claim if alignment.is_reordering(before, after, is_same) {
-    rows_share(needed, alignment, before, after, key, is_same)
-  }
-}

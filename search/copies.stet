@@ -39,6 +39,7 @@ pub fn prefer_copies<T: Owned + Copy>(
   var rows = found.rows, columns = found.columns
   rows = trade_for_copies(rows, before.rows, after.rows, codes, columns.pairs(), is_same)
   for _ in 0..max_rounds {
+    // Each round ends with rows that share enough in the columns that go with them.
     invariant columns.has_counts(before.width(), after.width())
       and codes.has_only_close_pairs(rows, columns.pairs(), needed)
 
