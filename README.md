@@ -69,14 +69,14 @@ Among rows whose keys are equal in every paired column, those that are exactly t
 are paired with each other first, even if that means a move. The same goes for columns, over the paired
 rows. Where each choice depends on the other, they take turns: first rows with equal keys trade partners,
 and then columns do. If any columns traded, the rows are paired afresh and it starts again, up to eight
-times. The rows always have the last turn.
+times. The rows always have the last turn, which can now and then leave a column apart from its copy.
 
 ## What's proved
 These are proved for grids of Text of any size, both for `compare` and for `compare_by` with the loose
 key `lower_ascii` and `==`. Other cell types and keys run the same code, but aren't proved.
 - Applying the patch to the old grid succeeds, and gives exactly the new one.
-- A patch never overwrites or removes a value other than the one that it was made for: if it accepts
-  another grid, each value that differs from the old grid's is still in the result.
+- A patch loses no value that it wasn't made for: if it accepts another grid, each value that differs
+  from the old grid's is still somewhere in the result.
 - A cell is marked as edited only if its row and its column are both paired and its value changed.
 - Paired rows share at least the chosen fraction of the narrower row's cells, and at least one cell if
   either has any. Under `compare_by`, cells with equal keys count as shared.
@@ -105,7 +105,8 @@ the rules above is left to a check of the answer at run time.
   and inserted.
 - The order of the combined grid, and that as few lines as possible are called moved (NOTES.md has
   the exceptions).
-- That the patch is small, which error a bad patch or a wrong grid gets, and which cell that names.
+- That the patch is small, just which other grids it refuses, which error a bad patch or a wrong grid
+  gets, and which cell that names.
 - `format`, and sending a patch as JSON. `format` may panic on a Comparison that you put together
   yourself, if it has more `rows` than rows of `cells`.
 
