@@ -64,6 +64,11 @@ removes. Applying it fails with the first of these that's true:
 Cells that the patch only keeps or moves aren't checked, and there's no checksum. So it accepts any grid
 that differs only in those, and a patch that only inserts or moves lines accepts any grid of its size.
 
+There's one limit. An `is_same` that refuses a copy, as `==` does a NaN's, can't tell a patch's own value
+from another such. So `apply_by` lets one value that isn't the same as itself pass for another. That's
+right for floats, but under `==` a record that holds a NaN passes for any other that does. An exact
+`is_same`, such as one by bits, has no such gap.
+
 ## Loose keys
 Among rows whose keys are equal in every paired column, those that are exactly the same in those columns
 are paired with each other first, even if that means a move. The same goes for columns, over the paired
