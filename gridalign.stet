@@ -18,7 +18,9 @@ import ./patch
 import ./search/align { align }
 import ./search/codes { coded_rows }
 import ./search/copies { prefer_copies }
+import ./search/headings { heading_rows }
 import ./search/reordering { find_reordering, is_exact, is_reordered }
+import ./search/terms { Terms }
 import ./steps
 
 pub type Grid<T: Owned> = grid.Grid<T>
@@ -36,12 +38,15 @@ pub const default_min_shared: fraction.Fraction = Fraction { numerator: 1, denom
 
 // Aligns two grids, and returns the combined grid and the patch. Two rows are paired only if they
 // have equal cells in at least `min_shared` of the narrower grid's columns, and in at least one.
+//
+// With `has_headings`, the first rows are always paired with each other.
 pub fn compare<T: Key + Copy + Owned>(
   before: Grid<T>,
   after: Grid<T>,
   min_shared: Fraction = default_min_shared,
+  has_headings: Bool = false,
 ) -> Comparison<T> {
-  compare_by(before, after, cell => cell, (a, b) => a == b, min_shared)
+  compare_by(before, after, cell => cell, (a, b) => a == b, min_shared, has_headings)
 }
 
 // Is like `compare`, for cells that can't be a Map's key, such as floats, or that should be matched
@@ -58,15 +63,21 @@ pub fn compare_by<T: Copy + Owned, K: Key + Copy + Owned>(
   key: pure fn(T) -> K,
   is_same: pure fn(T, T) -> Bool,
   min_shared: Fraction = default_min_shared,
+  has_headings: Bool = false,
 ) -> Comparison<T> {
   claim result.patch.fits(before) and result.patch.makes(before, after, is_same)
   claim result.patch.recognizes(before, is_same)
   claim result.shows(before, after, is_same)
   claim are_kept_in_order(result.rows) and are_kept_in_order(result.columns)
   claim if is_exact(is_same) { result.has_changes() != identical(before.rows, after.rows) }
-  claim if is_exact(is_same) and is_reordered(before, after) { result.has_only_moves() }
+  claim if is_exact(is_same) and is_reordered(before, after, has_headings) {
+    result.has_only_moves()
+  }
+
   claim every row in result.rows {
-    if row.before() is some(old_row) and row.after() is some(new_row) {
+    if row.before() is some(old_row)
+        and row.after() is some(new_row)
+        and not (has_headings and old_row == 0) {
       shared = result.columns.count(column => {
         column.before() is some(old_column)
           and column.after() is some(new_column)
@@ -81,7 +92,7 @@ pub fn compare_by<T: Copy + Owned, K: Key + Copy + Owned>(
   // Rows with nothing in common stay apart even at a fraction of 0, unless neither has any cells.
   (narrower, wider) = (min(before.width(), after.width()), max(before.width(), after.width()))
   needed = max(min_shared.least_of(narrower), min(wider, 1))
-  alignment = find_alignment(before, after, needed, key, is_same)
+  alignment = find_alignment(before, after, needed, key, is_same, has_headings)
   changes = describe(before, after, alignment, is_same)
 
   // The combined grid has each pair of columns, so its rows share what the alignment's do.
@@ -115,6 +126,7 @@ fn find_alignment<T: Copy + Owned, K: Key + Copy + Owned>(
   needed: Size,
   key: pure fn(T) -> K,
   is_same: pure fn(T, T) -> Bool,
+  has_headings: Bool,
 ) -> Alignment {
   proved require needed <= max(before.width(), after.width())
 
@@ -123,7 +135,7 @@ fn find_alignment<T: Copy + Owned, K: Key + Copy + Owned>(
     result.rows.is_in_place() and result.columns.is_in_place()
   }
 
-  claim if is_exact(is_same) and is_reordered(before, after) {
+  claim if is_exact(is_same) and is_reordered(before, after, has_headings) {
     result.is_reordering(before, after, is_same)
   }
 
@@ -131,10 +143,14 @@ fn find_alignment<T: Copy + Owned, K: Key + Copy + Owned>(
   if in_place.only_moves(before, after, is_same) { return in_place }
 
   rows = coded_rows(before, after, key)
-  found = align(rows, needed)
+  terms = Terms { pins: heading_rows(rows, has_headings), needed }
+  found = align(rows, terms)
   if found.only_moves(before, after, is_same) { return found }
-  if find_reordering(before, after, key, is_same) is some(reordering) { return reordering }
-  best = prefer_copies(found, before, after, rows, needed, is_same)
+  if find_reordering(before, after, key, is_same, has_headings) is some(reordering) {
+    return reordering
+  }
+
+  best = prefer_copies(found, before, after, rows, terms, is_same)
 
   // Cells with the same code have the same key.
   prove every old_row, partner in best.rows.new_of {

@@ -1,14 +1,8 @@
 import random
 import ./helpers {
-  Few, Ledger, LookAlikes, Sketch, Survey, TallSketch, shuffle_columns, shuffle_rows, words,
+  Few, Ledger, LookAlikes, Sketch, Survey, TallSketch, edits, paired, shuffle_columns, shuffle_rows,
+  words,
 }
-
-fn edits(changes: Comparison<Text>) -> List<Text> {
-  changes.cells.flatten()
-    .filter_map(cell => if cell is :edited(was, now) { "{was}>{now}" } else { none })
-}
-
-fn paired(lines: [Line]) -> Int { lines.count(line => line is :kept(_, _) | :moved(_, _)) }
 
 test "an added column, a renamed one, sorted rows and three fixed numbers" {
   before = words("item qty price / pear 4 30 / fig 7 25 / apple 9 12 / plum 2 18 / yam 5 40")

@@ -1,5 +1,7 @@
 import random
+import ./comparison { Comparison }
 import ./grid { Grid }
+import ./lines { Line }
 import ./pairing { Alignment, Pairing }
 
 // Reads a grid of words, with a / between rows.
@@ -7,6 +9,13 @@ pub fn words(text: Str) -> Grid<Text> {
   rows: List<List<Text>> = text.split('/').map(row => row.words().map(word => copy word))
   Grid.new(rows) catch e { panic("{e}") }
 }
+
+pub fn edits(changes: Comparison<Text>) -> List<Text> {
+  changes.cells.flatten()
+    .filter_map(cell => if cell is :edited(was, now) { "{was}>{now}" } else { none })
+}
+
+pub fn paired(lines: [Line]) -> Int { lines.count(line => line is :kept(_, _) | :moved(_, _)) }
 
 pub type Few = Int where 0 <= it <= 6
 

@@ -128,6 +128,16 @@ internal fn Pairing.join(edit self, before: Size, after: Size) {
   @old_of[after] = before
 }
 
+// Returns those of the pairs that pass a test.
+internal fn Pairing.filter(self, passes: fn(Pair) -> Bool) -> Pairing {
+  var kept = Pairing(@new_of.size, @old_of.size)
+  for before, partner in @new_of {
+    if partner is some(after) and passes(Pair { before, after }) { kept.add(before, after) }
+  }
+
+  kept
+}
+
 // Swaps the old grid and the new.
 internal fn Pairing.mirrored(take self) -> Pairing {
   Pairing { new_of: take @old_of, old_of: take @new_of }
@@ -135,6 +145,9 @@ internal fn Pairing.mirrored(take self) -> Pairing {
 
 // Whether both grids still have an unpaired line.
 internal fn Pairing.has_room(self) -> Bool { @new_of.has(none) and @old_of.has(none) }
+
+// Whether no line has a partner.
+internal fn Pairing.is_empty(self) -> Bool { @new_of.all(partner => partner is none) }
 
 // Whether every line has a partner.
 internal fn Pairing.is_complete(self) -> Bool { not @new_of.has(none) and not @old_of.has(none) }

@@ -8,6 +8,7 @@ import ../pairing { Alignment, Pair, Pairing }
 import ./codes { Axis, length_of }
 import ./counts { add_counts }
 import ./overlap { pair_by_overlap }
+import ./terms { Terms }
 
 // The pairings usually settle in a round or two, but two of them can also take turns forever.
 internal const max_rounds = 8
@@ -22,47 +23,44 @@ type Problem {
   rows: Axis,
   columns: Axis,
   is_landmark: List<Bool>,
-  // How many cells two rows have to share.
-  needed: Size,
+  // Which rows may pair.
+  terms: Terms,
 }
   claim @rows.is_valid() and @columns.is_valid() and @columns.is_transpose_of(@rows)
-  claim @is_landmark.size == @rows.code_count
+  claim @is_landmark.size == @rows.code_count and @rows.is_paired_by(@terms.pins)
 
-pub fn align(take rows: Axis, needed: Size) -> Alignment {
-  proved require rows.is_valid()
+pub fn align(take rows: Axis, terms: Terms) -> Alignment {
+  proved require rows.is_valid() and rows.is_paired_by(terms.pins)
 
   claim never panics except [add_counts, diff.stop]
   claim terminates
-  claim (old rows).has_only_close_pairs(result.rows, result.columns.pairs(), needed)
+  claim (old rows).has_only_close_pairs(result.rows, result.columns.pairs(), terms)
   claim result.columns.has_counts(length_of((old rows).before), length_of((old rows).after))
 
-  problem = Problem(rows, needed)
+  problem = Problem(rows, terms)
   var outcomes = List<Alignment>()
   for guess in problem.promising(problem.guesses()) { problem.refine(guess, edit outcomes) }
   if outcomes.find_min_by(outcome => problem.rank(outcome)) is some(best) {
     return outcomes.swap_remove(best)
   }
 
-  // No guess paired any rows, so there's nothing but their values to pair the columns by.
-  Alignment {
-    rows: Pairing(problem.rows.before.size, problem.rows.after.size),
-    columns: problem.columns_by_values(),
-  }
+  // No guess paired any data rows, so there's nothing but their values to pair the columns by.
+  Alignment { rows: terms.pins, columns: problem.columns_by_values() }
 }
 
 spec fn Problem.is_solved_by(self, alignment: Alignment) -> Bool {
-  @rows.has_only_close_pairs(alignment.rows, alignment.columns.pairs(), @needed)
+  @rows.has_only_close_pairs(alignment.rows, alignment.columns.pairs(), @terms)
     and @columns.is_paired_by(alignment.columns)
 }
 
-fn Problem.new(take rows: Axis, needed: Size) -> Problem {
-  proved require rows.is_valid()
+fn Problem.new(take rows: Axis, terms: Terms) -> Problem {
+  proved require rows.is_valid() and rows.is_paired_by(terms.pins)
 
-  claim result.rows == old rows and result.needed == needed
+  claim result.rows == old rows and result.terms == terms
 
   columns = rows.transposed()
   is_landmark = rows.landmarks()
-  Problem { rows, columns, is_landmark, needed }
+  Problem { rows, columns, is_landmark, terms }
 }
 
 // Returns ways to pair the columns, with the most trusted first. Values alone can't tell apart
@@ -124,7 +122,7 @@ fn Problem.promising(self, take guesses: List<Pairing>) -> List<Pairing> {
       guess.pairs()
     }
 
-    score(sample, crossings, @needed)
+    score(sample, crossings, @terms.needed)
   })
 
   leader = scores.find_max_by(shared => shared) else panic("there's always a guess")
@@ -164,7 +162,7 @@ fn spread_sample(lines: [List<Size>]) -> List<List<Size>> {
   List.filled_by(sample_size, at => lines[at * lines.size / sample_size])
 }
 
-// Adds what a guess settles on to the outcomes, unless it pairs no rows or leads to one that's
+// Adds what a guess settles on to the outcomes, unless it pairs no data rows or leads to one that's
 // there already. The rows are always paired last, so that they share enough in the columns that go
 // with them.
 fn Problem.refine(self, take guess: Pairing, edit outcomes: List<Alignment>) {
@@ -180,7 +178,7 @@ fn Problem.refine(self, take guess: Pairing, edit outcomes: List<Alignment>) {
 
     // Dropping the columns that seldom agree can leave too few for any rows to pair. Then we go
     // back a round, and drop only those that never do.
-    if rows.pairs().is_empty() {
+    if not @terms.has_data_pair(rows) {
       columns = @columns_that_ever_agree(latest else return)
       outcomes.push(Alignment { rows: @pair_rows(columns), columns })
       return
@@ -201,17 +199,8 @@ fn Problem.columns_that_ever_agree(self, alignment: Alignment) -> Pairing {
 
   claim @columns.is_paired_by(result)
 
-  (rows, pairs) = (alignment.rows.pairs(), alignment.columns.pairs())
-  var columns = Pairing(@columns.before.size, @columns.after.size)
-  for done, pair in pairs {
-    invariant every later in done..pairs.size {
-      columns.can_add(pairs[later].before, pairs[later].after)
-    }
-
-    if @rows.count_shared(rows, [pair]) > 0 { columns.add(pair.before, pair.after) }
-  }
-
-  columns
+  rows = alignment.rows.pairs()
+  alignment.columns.filter(pair => @rows.count_shared(rows, [pair]) > 0)
 }
 
 // Lower is better: the most cells that stay the same, and then the fewest moves.
@@ -225,9 +214,9 @@ fn Problem.rank(self, alignment: Alignment) -> (Int, Int) {
 fn Problem.pair_rows(self, columns: Pairing) -> Pairing {
   proved require @columns.is_paired_by(columns)
 
-  claim @rows.has_only_close_pairs(result, columns.pairs(), @needed)
+  claim @rows.has_only_close_pairs(result, columns.pairs(), @terms)
 
-  pair_by_overlap(@rows.cell_tokens(columns.pairs(), _ => true), @needed)
+  @rows.pair_lines(columns.pairs(), @terms)
 }
 
 fn Problem.pair_columns(self, rows: Pairing) -> Pairing {

@@ -2,12 +2,16 @@ import ../grid { Grid }
 import ../helpers { Few, Sketch, TallSketch, shuffle_columns, shuffle_rows }
 import ./codes { coded_rows }
 
+fn plain_terms(before: Grid<Int>, after: Grid<Int>, needed: Size) -> Terms {
+  Terms { pins: Pairing(before.height(), after.height()), needed }
+}
+
 // Expects the search itself to pair every line, with no cell changed, and to move none of them if
 // the grid is as it was.
 fn expect_reorderings_found(before: Grid<Int>, seed: u64, least: Few) {
   needed = min(max(least, 1), before.width())
   for after in [before, shuffle_rows(before, seed), shuffle_columns(before, seed)] {
-    found = align(coded_rows(before, after, cell => cell), needed)
+    found = align(coded_rows(before, after, cell => cell), plain_terms(before, after, needed))
     (rows, columns) = (found.rows.pairs(), found.columns.pairs())
     expect rows.size == before.height() and columns.size == before.width()
     expect rows.all(row => columns.all(column => {
@@ -34,7 +38,7 @@ test "sampling drops the bad guess and keeps the good one, whichever grid is tal
   (old_count, new_count) = each((101, 101), (150, 101), (101, 150))
   before = Grid.new(rows[..old_count])
   after = Grid.new(rows[..new_count].map(row => row[1..] + row[..1]))
-  problem = Problem(coded_rows(before, after, cell => cell), 2)
+  problem = Problem(coded_rows(before, after, cell => cell), plain_terms(before, after, 2))
 
   var rotated = Pairing(4, 4)
   for column in 0..4 { rotated.add((column + 1) % 4, column) }

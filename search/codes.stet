@@ -7,7 +7,10 @@ import ../grid { Grid }
 import ../pairing { Pair, Pairing }
 import ./counts { add_counts }
 import ./numbering { is_numbering, number_keys }
-import ./overlap { TokenSets, are_token_sets, count_common, count_tokens, is_rising }
+import ./overlap {
+  TokenSets, are_token_sets, count_common, count_tokens, is_rising, pair_by_overlap,
+}
+import ./terms { Terms, pair_on_terms }
 
 // The rows of both grids, or their columns. Equal cells have the same code, below `code_count`.
 pub data Axis { before: List<List<Size>>, after: List<List<Size>>, code_count: Size }
@@ -47,15 +50,18 @@ pub spec fn Axis.shared_by(self, before: Int, after: Int, crossings: [Pair]) -> 
   })
 }
 
-// Whether the pairing is for these lines, and each pair shares enough cells.
+// Whether the pairing is for these lines, and each pair is pinned or shares enough cells.
 pub spec fn Axis.has_only_close_pairs(
   self,
   pairing: Pairing,
   crossings: [Pair],
-  needed: Int,
+  terms: Terms,
 ) -> Bool {
   @is_paired_by(pairing) and every before, partner in pairing.new_of {
-    if partner is some(after) { @shared_by(before, after, crossings) >= needed }
+    if partner is some(after) {
+      terms.pins.new_of.get(before) == some(partner)
+        or @shared_by(before, after, crossings) >= terms.needed
+    }
   }
 }
 
@@ -196,6 +202,20 @@ internal fn Axis.cell_tokens(self, crossings: [Pair], counts: fn(Size) -> Bool) 
   }
 
   sets
+}
+
+// Pairs the lines by the cells that they share at the crossings.
+internal fn Axis.pair_lines(self, crossings: [Pair], terms: Terms) -> Pairing {
+  proved require @is_valid() and @is_crossed_by(crossings) and @is_paired_by(terms.pins)
+
+  claim @has_only_close_pairs(result, crossings, terms)
+
+  sets = @cell_tokens(crossings, _ => true)
+  if terms.pins.is_empty() {
+    pair_by_overlap(sets, terms.needed)
+  } else {
+    pair_on_terms(sets, terms)
+  }
 }
 
 // Whether no two lines have more tokens in common than they have cells.

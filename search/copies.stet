@@ -8,8 +8,8 @@ import ../pairing { Alignment, Pair, Pairing }
 import ./align { max_rounds }
 import ./codes { Axis }
 import ./equal { pair_equal }
-import ./numbering { number_keys }
-import ./overlap { pair_by_overlap }
+import ./numbering { number_both, number_keys }
+import ./terms { Terms, pair_on_terms }
 import ./untangle { untangle }
 
 // Where the paired lines cross them, lines of one group have equal keys, and lines that have the
@@ -23,33 +23,37 @@ pub fn prefer_copies<T: Owned + Copy>(
   before: Grid<T>,
   after: Grid<T>,
   codes: Axis,
-  needed: Size,
+  terms: Terms,
   is_same: pure fn(T, T) -> Bool,
 ) -> Alignment {
   proved require codes.is_valid() and has_shape(codes, before.rows, after.rows)
   proved require found.is_for(before, after)
-    and codes.has_only_close_pairs(found.rows, found.columns.pairs(), needed)
+    and codes.is_paired_by(terms.pins)
+    and codes.has_only_close_pairs(found.rows, found.columns.pairs(), terms)
 
   claim result.is_for(before, after)
-    and codes.has_only_close_pairs(result.rows, result.columns.pairs(), needed)
+    and codes.has_only_close_pairs(result.rows, result.columns.pairs(), terms)
 
   if not has_loose_match(found, before, after, codes, is_same) { return found }
 
   (old_columns, new_columns, column_codes) = (before.columns(), after.columns(), codes.transposed())
   var rows = found.rows, columns = found.columns
-  rows = trade_for_copies(rows, before.rows, after.rows, codes, columns.pairs(), is_same)
+  rows = pair_copied_rows(rows, before, after, codes, columns.pairs(), terms, is_same)
+
+  // Columns that were paired by their values aren't parted for the sake of their headings.
+  if not terms.has_data_pair(rows) { return Alignment { rows, columns } }
   for _ in 0..max_rounds {
     // Each round ends with rows that share enough in the columns that go with them.
     invariant columns.has_counts(before.width(), after.width())
-      and codes.has_only_close_pairs(rows, columns.pairs(), needed)
+      and codes.has_only_close_pairs(rows, columns.pairs(), terms)
 
     next = trade_for_copies(columns, old_columns, new_columns, column_codes, rows.pairs(), is_same)
     if next == columns { break }
 
     // Columns that traded may differ in the unpaired rows, so more of those may share enough now.
     columns = next
-    rows = pair_by_overlap(codes.cell_tokens(columns.pairs(), _ => true), needed)
-    rows = trade_for_copies(rows, before.rows, after.rows, codes, columns.pairs(), is_same)
+    rows = codes.pair_lines(columns.pairs(), terms)
+    rows = pair_copied_rows(rows, before, after, codes, columns.pairs(), terms, is_same)
   }
 
   Alignment { rows, columns }
@@ -77,6 +81,31 @@ fn has_loose_match<T: Owned>(
   }
 
   false
+}
+
+// Gives rows their exact copies. Where the terms differ from row to row, a trade could break them,
+// so the rows are paired afresh.
+fn pair_copied_rows<T: Owned>(
+  take rows: Pairing,
+  before: Grid<T>,
+  after: Grid<T>,
+  codes: Axis,
+  columns: [Pair],
+  terms: Terms,
+  is_same: pure fn(T, T) -> Bool,
+) -> Pairing {
+  proved require codes.is_valid() and has_shape(codes, before.rows, after.rows)
+  proved require codes.is_crossed_by(columns) and codes.is_paired_by(terms.pins)
+  proved require codes.has_only_close_pairs(rows, columns, terms)
+
+  claim codes.has_only_close_pairs(result, columns, terms)
+
+  if terms.pins.is_empty() {
+    return trade_for_copies(rows, before.rows, after.rows, codes, columns, is_same)
+  }
+
+  (old_kinds, new_kinds) = sort_into_kinds(before.rows, after.rows, codes, columns, is_same)
+  pair_on_terms(codes.cell_tokens(columns, _ => true), terms, number_both(old_kinds, new_kinds))
 }
 
 // Pairs as many lines with exact copies as it can, by trades within their groups.

@@ -1,5 +1,8 @@
 // Replaces keys by numbers, which are equal just where the keys are.
 
+// A number for each old line and each new one.
+internal data Labels { before: List<Size>, after: List<Size> }
+
 // Keys are numbered as they're met, after those that `codes` has already.
 internal fn number_keys<K: Key + Copy + Owned>(keys: [K], edit codes: Map<K, Size>) -> List<Size> {
   proved require is_numbering(codes)
@@ -16,4 +19,11 @@ internal spec fn is_numbering<K: Key + Owned>(codes: Map<K, Size>) -> Bool {
     code < codes.size
       and every other_key, other_code in codes { code != other_code or key == other_key }
   }
+}
+
+// Numbers the keys of both sides together.
+internal fn number_both<K: Key + Copy + Owned>(old_keys: [K], new_keys: [K]) -> Labels {
+  var codes = Map<K, Size>()
+  before = number_keys(old_keys, edit codes)
+  Labels { before, after: number_keys(new_keys, edit codes) }
 }

@@ -71,7 +71,7 @@ internal fn pair_by_overlap(take sets: TokenSets, needed: Size) -> Pairing {
 }
 
 // A token that only one side has can't be shared. Without those, most edited lines become twins.
-fn TokenSets.drop_one_sided_tokens(edit self) {
+internal fn TokenSets.drop_one_sided_tokens(edit self) {
   proved require @is_valid()
 
   claim never panics except [add_counts]

@@ -8,22 +8,24 @@ import ../pairing { Alignment, Pairing }
 import ./equal { pair_by_kind }
 
 // Returns an alignment that only moves the rows, or only the columns, if there is one. If either
-// would do, it's the one that leaves more lines in order.
+// would do, it's the one that leaves more lines in order. Heading rows stay where they are.
 pub fn find_reordering<T: Owned + Copy, K: Key + Copy + Owned>(
   before: Grid<T>,
   after: Grid<T>,
   key: pure fn(T) -> K,
   is_same: pure fn(T, T) -> Bool,
+  has_headings: Bool,
 ) -> Alignment? {
   claim if result is some(alignment) { alignment.is_reordering(before, after, is_same) }
-  claim if is_exact(is_same) and is_reordered(before, after) { result is not none }
+  claim if is_exact(is_same) and is_reordered(before, after, has_headings) { result is not none }
 
   if before.height() != after.height() or before.width() != after.width() { return none }
 
   in_place = Alignment.by_position(before, after)
   var found = List<Alignment>()
   if pair_copies(before.rows, after.rows, key, is_same) is some(rows) {
-    moved = Alignment { ..in_place, rows }
+    var moved = Alignment { ..in_place, rows }
+    if has_headings and before.height() > 0 { moved.rows.join(0, 0) }
     if moved.only_moves(before, after, is_same) { found.push(moved) }
   }
 
@@ -122,11 +124,16 @@ fn find_kinds<T: Owned, K: Key + Copy + Owned>(
   (old_kinds, new_kinds)
 }
 
-// Whether only the rows were reordered, or only the columns.
-pub spec fn is_reordered<T: Owned + Copy>(before: Grid<T>, after: Grid<T>) -> Bool {
+// Whether only the data rows were reordered, or only the columns.
+pub spec fn is_reordered<T: Owned + Copy>(
+  before: Grid<T>,
+  after: Grid<T>,
+  has_headings: Bool,
+) -> Bool {
   before.height() == after.height()
     and before.width() == after.width()
-    and (is_permutation(before.rows, after.rows)
+    and ((is_permutation(before.rows, after.rows)
+        and (not has_headings or identical(before.rows.first(), after.rows.first())))
       or is_permutation(before.columns(), after.columns()))
 }
 

@@ -1,0 +1,115 @@
+// Pairs lines by how much they overlap, as overlap.stet does, but around some that are pinned to
+// each other beforehand.
+
+import ../pairing { Pairing }
+import ./equal { pair_by_kind }
+import ./nearest { pair_nearest }
+import ./numbering { Labels, number_both }
+import ./overlap { TokenSets }
+import ./untangle { untangle }
+
+// The `pins` are paired whatever they share. Any other two lines have to share `needed` tokens.
+pub data Terms { pins: Pairing, needed: Size }
+
+// Whether some pair owes itself to what its lines share.
+internal fn Terms.has_data_pair(self, pairing: Pairing) -> Bool {
+  pairing.pairs().any(pair => @pins.new_of[pair.before] is none)
+}
+
+// Lines with the same `tokens` are twins, and twins with the same `label` are exact copies. A line
+// is content if a twin would share enough with it.
+data Profile { tokens: Size, label: Size? = none, is_content: Bool }
+
+// A line that's held has no other like it, so it neither finds a new partner nor trades its own.
+// It's known by the old line of its pair.
+type Role = held(Size) | free(Profile)
+
+// Pairs the lines that share the most first. If there are `labels`, a tie goes to exact copies.
+internal fn pair_on_terms(take sets: TokenSets, terms: Terms, labels: Labels? = none) -> Pairing {
+  proved require sets.is_valid() and terms.pins.has_counts(sets.before.size, sets.after.size)
+
+  sets.drop_one_sided_tokens()
+  numbers = number_both(sets.before, sets.after)
+  old_twins = profiles(sets.before, numbers.before, terms.needed)
+  new_twins = profiles(sets.after, numbers.after, terms.needed)
+  known = labels else {
+    pairing = add_rest(terms.pins, sets, terms, old_twins, new_twins)
+    return untangle_around(terms.pins, pairing, old_twins, new_twins)
+  }
+
+  (old_copies, new_copies) = (labeled(old_twins, known.before), labeled(new_twins, known.after))
+  copies = add_alike(terms.pins, old_copies, new_copies)
+  var pairing = add_rest(copies, sets, terms, old_twins, new_twins)
+
+  // Exact copies trade among themselves, and then the lines that have none do.
+  pairing = untangle_around(terms.pins, pairing, old_copies, new_copies)
+  settled = pairing.filter(pair => {
+    terms.pins.new_of[pair.before] is not none
+      or known.before[pair.before] == known.after[pair.after]
+  })
+
+  untangle_around(settled, pairing, old_twins, new_twins)
+}
+
+fn profiles(lines: [List<Size>], numbers: [Size], needed: Size) -> List<Profile> {
+  List.filled_by(lines.size, at => Profile {
+    tokens: numbers[at],
+    is_content: lines[at].size >= needed,
+  })
+}
+
+fn labeled(twins: [Profile], labels: [Size]) -> List<Profile> {
+  List.filled_by(twins.size, at => Profile { ..twins[at], label: labels[at] })
+}
+
+// Twins couldn't do better than each other, so they're paired without a search.
+fn add_rest(
+  take pairing: Pairing,
+  sets: TokenSets,
+  terms: Terms,
+  old_twins: [Profile],
+  new_twins: [Profile],
+) -> Pairing {
+  pairing = add_alike(pairing, old_twins, new_twins)
+  pair_nearest(edit pairing, sets, max(terms.needed, 1))
+  pairing
+}
+
+// Pairs lines that are alike and have no partners, with as many as it can in order. The pairs that
+// there are already show what that order is.
+fn add_alike(take pairing: Pairing, old_lines: [Profile], new_lines: [Profile]) -> Pairing {
+  old_roles = List.filled_by(old_lines.size, at => {
+    if pairing.new_of[at] is none and old_lines[at].is_content {
+      Role.free(old_lines[at])
+    } else {
+      Role.held(at)
+    }
+  })
+
+  kinds = number_both(old_roles, new_roles(pairing, new_lines))
+  for pair in pair_by_kind(kinds.before, kinds.after).pairs() {
+    if pairing.can_add(pair.before, pair.after) { pairing.add(pair.before, pair.after) }
+  }
+
+  pairing
+}
+
+// Has lines with the same profile trade partners so that fewer move, apart from those in `held`.
+fn untangle_around(
+  held: Pairing,
+  take pairing: Pairing,
+  old_lines: [Profile],
+  new_lines: [Profile],
+) -> Pairing {
+  old_roles = List.filled_by(old_lines.size, at => {
+    if held.new_of[at] is none { Role.free(old_lines[at]) } else { Role.held(at) }
+  })
+
+  untangle(pairing, old_roles, new_roles(held, new_lines))
+}
+
+fn new_roles(held: Pairing, new_lines: [Profile]) -> List<Role> {
+  List.filled_by(new_lines.size, at => {
+    if held.old_of[at] is some(before) { Role.held(before) } else { Role.free(new_lines[at]) }
+  })
+}

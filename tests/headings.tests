@@ -1,0 +1,105 @@
+import gridalign { Comparison, Fraction, Grid, Line, compare, compare_by }
+import ../helpers { Few, Sketch, edits, paired, shuffle_columns, shuffle_rows, words }
+
+fn with_headings(
+  before: Str,
+  after: Str,
+  min_shared: Fraction = Fraction(1, 2),
+) -> Comparison<Text> {
+  changes = compare(words(before), words(after), min_shared, has_headings: true)
+  expect changes.patch.apply(words(before)) == words(after)
+  changes
+}
+
+fn all_kept(count: Size) -> List<Line> { List.filled_by(count, at => Line.kept(at, at)) }
+
+const old_prices = "item qty price / figs 5 12 / yams 3 25"
+const new_prices = "ITEM QTY price / figs 5 13 / yams 3 26"
+
+test "the heading rows are paired however little they share" {
+  changes = with_headings(old_prices, new_prices)
+  expect changes.rows == all_kept(3) and changes.columns == all_kept(3)
+  expect edits(changes) == ["item>ITEM", "qty>QTY", "12>13", "25>26"]
+}
+
+test "if no data rows pair, renamed columns go by their values" {
+  changes = with_headings(old_prices, new_prices, Fraction(1, 1))
+  expect changes.rows == [:kept(0, 0), :removed(1), :removed(2), :inserted(1), :inserted(2)]
+  expect changes.columns == all_kept(3) and edits(changes) == ["item>ITEM", "qty>QTY"]
+}
+
+test "and still do under a loose key, though the headings alone look swapped" {
+  (before, after) = (words("k n N / a 1 2"), words("k N n / b 1 2"))
+  changes = compare_by(
+    before,
+    after,
+    word => word.lower_ascii(),
+    (a, b) => a == b,
+    Fraction(1, 1),
+    has_headings: true,
+  )
+  expect changes.columns == all_kept(3) and edits(changes) == ["n>N", "N>n"]
+}
+
+test "a heading row never pairs with a data row" {
+  expect with_headings("a b / 1 2", "1 2 / a b").rows == [:kept(0, 0), :removed(1), :inserted(1)]
+}
+
+test "if a grid has no rows, the other's heading row comes or goes with the rest" {
+  (full, empty) = (words("a b / 1 2"), Grid<Text>.new([]))
+  expect compare(full, empty, has_headings: true).rows == [:removed(0), :removed(1)]
+  expect compare(empty, full, has_headings: true).rows == [:inserted(0), :inserted(1)]
+}
+
+test "a data row that repeats the headings can be moved, but they can't" {
+  changes = with_headings("a b / 1 2 / 3 4 / a b", "a b / a b / 1 2 / 3 4")
+  expect changes.rows == [:kept(0, 0), :moved(3, 1), :kept(1, 2), :kept(2, 3)]
+}
+
+test "under a loose key, a data row pairs with its exact copy and a heading row doesn't" {
+  (before, after) = (words("a b / A b / x y / X y"), words("A b / a b / X y"))
+  changes =
+    compare_by(before, after, word => word.lower_ascii(), (a, b) => a == b, has_headings: true)
+  expect changes.rows == [:kept(0, 0), :kept(1, 1), :removed(2), :kept(3, 2)]
+}
+
+test "in any two grids the heading rows are kept, and the patch is exact" (
+  first: Sketch,
+  second: Sketch,
+  sixths: Few,
+  seed: u64,
+) {
+  before = first.grid()
+  (after, modulus) = (each(second.grid(), shuffle_rows(before, seed)), each(1, 2, 7))
+  changes = compare_by(
+    before,
+    after,
+    cell => cell % modulus,
+    (a, b) => a == b,
+    Fraction(sixths, 6),
+    has_headings: true,
+  )
+  expect changes.rows.has(:kept(0, 0)) == (before.height() > 0 and after.height() > 0)
+  expect changes.patch.apply(before) == after and changes.has_changes() == (before != after)
+}
+
+test "reordering only the data rows, or only the columns, shows nothing but moves" (
+  sketch: Sketch,
+  sixths: Few,
+  seed: u64,
+) {
+  before = sketch.grid()
+  if before.height() == 0 { return }
+  sorted = Grid.new(before.rows[..1] + shuffle_rows(Grid.new(before.rows[1..]), seed).rows)
+  (after, modulus) = (each(sorted, shuffle_columns(before, seed)), each(1, 2, 7))
+  changes = compare_by(
+    before,
+    after,
+    cell => cell % modulus,
+    (a, b) => a == b,
+    Fraction(sixths, 6),
+    has_headings: true,
+  )
+  expect changes.rows[0] == :kept(0, 0) and paired(changes.rows) == before.height()
+  expect changes.cells.flatten().all(cell => cell is :same(_))
+}
