@@ -18,7 +18,7 @@ import ./patch
 import ./search/align { align }
 import ./search/codes { coded_rows }
 import ./search/copies { prefer_copies }
-import ./search/headings { heading_rows }
+import ./search/headings { heading_rows, named_columns }
 import ./search/reordering { find_reordering, is_exact, is_reordered }
 import ./search/terms { Terms }
 import ./steps
@@ -39,7 +39,8 @@ pub const default_min_shared: fraction.Fraction = Fraction { numerator: 1, denom
 // Aligns two grids, and returns the combined grid and the patch. Two rows are paired only if they
 // have equal cells in at least `min_shared` of the narrower grid's columns, and in at least one.
 //
-// With `has_headings`, the first rows are always paired with each other.
+// With `has_headings`, the first rows are always paired with each other, and so are the two
+// columns of a heading that occurs just once in each.
 pub fn compare<T: Key + Copy + Owned>(
   before: Grid<T>,
   after: Grid<T>,
@@ -144,7 +145,7 @@ fn find_alignment<T: Copy + Owned, K: Key + Copy + Owned>(
 
   rows = coded_rows(before, after, key)
   terms = Terms { pins: heading_rows(rows, has_headings), needed }
-  found = align(rows, terms)
+  found = align(rows, terms, named_columns(rows, has_headings))
   if found.only_moves(before, after, is_same) { return found }
   if find_reordering(before, after, key, is_same, has_headings) is some(reordering) {
     return reordering

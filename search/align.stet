@@ -7,8 +7,9 @@ import ../fraction { Fraction }
 import ../pairing { Alignment, Pair, Pairing }
 import ./codes { Axis, length_of }
 import ./counts { add_counts }
-import ./overlap { pair_by_overlap }
-import ./terms { Terms }
+import ./equal { pair_equal }
+import ./overlap { TokenSets, pair_by_overlap }
+import ./terms { Terms, pair_on_terms }
 
 // The pairings usually settle in a round or two, but two of them can also take turns forever.
 internal const max_rounds = 8
@@ -25,19 +26,23 @@ type Problem {
   is_landmark: List<Bool>,
   // Which rows may pair.
   terms: Terms,
+  // The columns that their headings pair.
+  named: Pairing,
 }
   claim @rows.is_valid() and @columns.is_valid() and @columns.is_transpose_of(@rows)
-  claim @is_landmark.size == @rows.code_count and @rows.is_paired_by(@terms.pins)
+  claim @is_landmark.size == @rows.code_count
+  claim @rows.is_paired_by(@terms.pins) and @columns.is_paired_by(@named)
 
-pub fn align(take rows: Axis, terms: Terms) -> Alignment {
+pub fn align(take rows: Axis, terms: Terms, named: Pairing) -> Alignment {
   proved require rows.is_valid() and rows.is_paired_by(terms.pins)
+  proved require named.has_counts(length_of(rows.before), length_of(rows.after))
 
   claim never panics except [add_counts, diff.stop]
   claim terminates
   claim (old rows).has_only_close_pairs(result.rows, result.columns.pairs(), terms)
   claim result.columns.has_counts(length_of((old rows).before), length_of((old rows).after))
 
-  problem = Problem(rows, terms)
+  problem = Problem(rows, terms, named)
   var outcomes = List<Alignment>()
   for guess in problem.promising(problem.guesses()) { problem.refine(guess, edit outcomes) }
   if outcomes.find_min_by(outcome => problem.rank(outcome)) is some(best) {
@@ -53,14 +58,15 @@ spec fn Problem.is_solved_by(self, alignment: Alignment) -> Bool {
     and @columns.is_paired_by(alignment.columns)
 }
 
-fn Problem.new(take rows: Axis, terms: Terms) -> Problem {
+fn Problem.new(take rows: Axis, terms: Terms, named: Pairing) -> Problem {
   proved require rows.is_valid() and rows.is_paired_by(terms.pins)
+  proved require named.has_counts(length_of(rows.before), length_of(rows.after))
 
-  claim result.rows == old rows and result.terms == terms
+  claim result.rows == old rows and result.terms == terms and result.named == named
 
   columns = rows.transposed()
   is_landmark = rows.landmarks()
-  Problem { rows, columns, is_landmark, terms }
+  Problem { rows, columns, is_landmark, terms, named }
 }
 
 // Returns ways to pair the columns, with the most trusted first. Values alone can't tell apart
@@ -72,18 +78,18 @@ fn Problem.guesses(self) -> List<Pairing> {
   by_landmarks = pair_by_overlap(@rows.value_tokens(code => @is_landmark[code]), 1)
   var guesses: List<Pairing> = [@columns_by_values()]
   for rows in [by_landmarks, by_position(@rows)] {
-    guesses.push_unique(pair_by_overlap(@columns.cell_tokens(rows.pairs(), _ => true), 1))
+    guesses.push_unique(@columns_by_tokens(@columns.cell_tokens(rows.pairs(), _ => true)))
   }
 
   guesses.push_unique(@columns_by_headings())
-  guesses.push_unique(by_position(@columns))
+  guesses.push_unique(@columns_by_position())
   guesses
 }
 
 fn Problem.columns_by_values(self) -> Pairing {
   claim @columns.is_paired_by(result)
 
-  pair_by_overlap(@columns.value_tokens(_ => true), 1)
+  @columns_by_tokens(@columns.value_tokens(_ => true))
 }
 
 // The first rows get a guess to themselves, since a value that occurs once in each grid by chance
@@ -92,7 +98,26 @@ fn Problem.columns_by_headings(self) -> Pairing {
   claim @columns.is_paired_by(result)
 
   first_rows = by_position(@rows).pairs().first_items(1)
-  pair_by_overlap(@columns.cell_tokens(first_rows, code => @is_landmark[code]), 1)
+  @columns_by_tokens(@columns.cell_tokens(first_rows, code => @is_landmark[code]))
+}
+
+// Pairs the named columns, and any others that have a token in common.
+fn Problem.columns_by_tokens(self, take sets: TokenSets) -> Pairing {
+  proved require sets.is_valid() and @named.has_counts(sets.before.size, sets.after.size)
+
+  claim @columns.is_paired_by(result)
+
+  if @named.is_empty() { return pair_by_overlap(sets, 1) }
+  pair_on_terms(sets, Terms { pins: @named, needed: 1 })
+}
+
+// Pairs the named columns, and the others in order.
+fn Problem.columns_by_position(self) -> Pairing {
+  claim @columns.is_paired_by(result)
+
+  var columns = @named
+  pair_equal(edit columns, @columns.before.map(_ => 0), @columns.after.map(_ => 0), _ => true)
+  columns
 }
 
 fn by_position(axis: Axis) -> Pairing { Pairing.by_position(axis.before.size, axis.after.size) }
@@ -226,10 +251,11 @@ fn Problem.pair_columns(self, rows: Pairing) -> Pairing {
   claim @columns.is_paired_by(result)
 
   pairs = rows.pairs()
-  var columns = pair_by_overlap(
-    @columns.cell_tokens(pairs, _ => true),
-    min_shared_by_columns.least_of(pairs.size),
-  )
+  var columns = @columns.pair_lines(pairs, Terms {
+    pins: @named,
+    needed: min_shared_by_columns.least_of(pairs.size),
+  })
+
   if not columns.has_room() { return columns }
 
   // A column that keeps its heading is the same column, even if all its numbers have changed.

@@ -103,3 +103,73 @@ test "reordering only the data rows, or only the columns, shows nothing but move
   expect changes.rows[0] == :kept(0, 0) and paired(changes.rows) == before.height()
   expect changes.cells.flatten().all(cell => cell is :same(_))
 }
+
+test "a heading that occurs once pairs its columns, whatever their data" {
+  before = "name town in out / Ann Leeds 1 2 / Bob York 3 4"
+  after = "name town in out / Ann Leeds 2 1 / Bob York 4 3"
+  changes = with_headings(before, after)
+  expect changes.rows == all_kept(3) and changes.columns == all_kept(4)
+  expect edits(changes) == ["1>2", "2>1", "3>4", "4>3"]
+
+  plain = compare(words(before), words(after))
+  expect plain.columns == [:kept(0, 0), :kept(1, 1), :moved(3, 2), :kept(2, 3)]
+  expect edits(plain) == ["out>in", "in>out"]
+}
+
+test "even if no data rows pair" {
+  changes = with_headings("a b / 1 2 / 3 4", "a b / 2 1 / 4 3")
+  expect changes.columns == all_kept(2) and paired(changes.rows) == 1
+}
+
+test "columns with a repeated heading go by their data" {
+  changes = with_headings("id n n / p 1 2 / q 3 4", "id n n / p 2 1 / q 4 3")
+  expect changes.columns == [:kept(0, 0), :moved(2, 1), :kept(1, 2)]
+  expect changes.rows == all_kept(3) and edits(changes).is_empty()
+}
+
+test "of several equal columns, the one that went is known by the named ones around it" {
+  changes = with_headings("a n b n c / 1 0 2 0 3", "b n c / 2 0 4")
+  expect changes.columns == [:removed(0), :removed(1), :kept(2, 0), :kept(3, 1), :kept(4, 2)]
+}
+
+test "under a loose key, headings are matched by key" {
+  (before, after) = (words("Name Qty / figs 5 / yams 3"), words("qty name / 6 figs / 4 yams"))
+  changes =
+    compare_by(before, after, word => word.lower_ascii(), (a, b) => a == b, has_headings: true)
+  expect changes.rows == all_kept(3) and changes.columns == [:moved(1, 0), :kept(0, 1)]
+  expect edits(changes) == ["Qty>qty", "Name>name", "5>6", "3>4"]
+}
+
+test "and counted by key" {
+  (before, after) = (words("id n N / p 1 2 / q 3 4"), words("id n N / p 2 1 / q 4 3"))
+  changes =
+    compare_by(before, after, word => word.lower_ascii(), (a, b) => a == b, has_headings: true)
+  expect edits(changes) == ["N>n", "n>N"]
+}
+
+test "in any two grids, the columns of a heading that occurs once in each are paired" (
+  first: Sketch,
+  second: Sketch,
+  sixths: Few,
+  seed: u64,
+) {
+  before = first.grid()
+  (after, modulus) = (each(second.grid(), shuffle_rows(before, seed)), each(3, 7))
+  changes = compare_by(
+    before,
+    after,
+    cell => cell % modulus,
+    (a, b) => a == b,
+    Fraction(sixths, 6),
+    has_headings: true,
+  )
+  was = (before.rows.first() else return).map(cell => cell % modulus)
+  now = (after.rows.first() else return).map(cell => cell % modulus)
+  for key in 0..modulus {
+    if was.count(other => other == key) == 1 and now.count(other => other == key) == 1 {
+      expect changes.columns.any(
+        column => column.before() == was.find(key) and column.after() == now.find(key)
+      )
+    }
+  }
+}
