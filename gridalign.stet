@@ -19,6 +19,7 @@ import ./search/align { align }
 import ./search/codes { coded_rows }
 import ./search/copies { prefer_copies }
 import ./search/headings { heading_rows, named_columns }
+import ./search/quotas { needed_by, quota_of }
 import ./search/reordering { find_reordering, is_exact, is_reordered }
 import ./search/terms { Terms }
 import ./steps
@@ -90,10 +91,8 @@ pub fn compare_by<T: Copy + Owned, K: Key + Copy + Owned>(
     }
   }
 
-  // Rows with nothing in common stay apart even at a fraction of 0, unless neither has any cells.
-  (narrower, wider) = (min(before.width(), after.width()), max(before.width(), after.width()))
-  needed = max(min_shared.least_of(narrower), min(wider, 1))
-  alignment = find_alignment(before, after, needed, key, is_same, has_headings)
+  spec needed = needed_by(quota_of(before.width(), min_shared), quota_of(after.width(), min_shared))
+  alignment = find_alignment(before, after, min_shared, key, is_same, has_headings)
   changes = describe(before, after, alignment, is_same)
 
   // The combined grid has each pair of columns, so its rows share what the alignment's do.
@@ -124,12 +123,12 @@ pub fn compare_by<T: Copy + Owned, K: Key + Copy + Owned>(
 fn find_alignment<T: Copy + Owned, K: Key + Copy + Owned>(
   before: Grid<T>,
   after: Grid<T>,
-  needed: Size,
+  min_shared: Fraction,
   key: pure fn(T) -> K,
   is_same: pure fn(T, T) -> Bool,
   has_headings: Bool,
 ) -> Alignment {
-  proved require needed <= max(before.width(), after.width())
+  spec needed = needed_by(quota_of(before.width(), min_shared), quota_of(after.width(), min_shared))
 
   claim result.is_for(before, after) and rows_share(needed, result, before, after, key, is_same)
   claim if is_exact(is_same) and identical(before.rows, after.rows) {
@@ -144,7 +143,7 @@ fn find_alignment<T: Copy + Owned, K: Key + Copy + Owned>(
   if in_place.only_moves(before, after, is_same) { return in_place }
 
   rows = coded_rows(before, after, key)
-  terms = Terms { pins: heading_rows(rows, has_headings), needed }
+  terms = Terms { pins: heading_rows(rows, has_headings), quotas: rows.quotas(min_shared) }
   found = align(rows, terms, named_columns(rows, has_headings))
   if found.only_moves(before, after, is_same) { return found }
   if find_reordering(before, after, key, is_same, has_headings) is some(reordering) {

@@ -9,6 +9,7 @@ import ./codes { Axis, length_of }
 import ./counts { add_counts }
 import ./equal { pair_equal }
 import ./overlap { TokenSets, pair_by_overlap }
+import ./quotas { Quotas }
 import ./terms { Terms, pair_on_terms }
 
 // The pairings usually settle in a round or two, but two of them can also take turns forever.
@@ -49,8 +50,17 @@ pub fn align(take rows: Axis, terms: Terms, named: Pairing) -> Alignment {
     return outcomes.swap_remove(best)
   }
 
-  // No guess paired any data rows, so there's nothing but their values to pair the columns by.
-  Alignment { rows: terms.pins, columns: problem.columns_by_values() }
+  problem.last_resort()
+}
+
+// If no guess pairs any data rows that have something in common, there's nothing but their values
+// to pair the columns by.
+fn Problem.last_resort(self) -> Alignment {
+  claim @is_solved_by(result)
+
+  // These are the heading rows, and those with nothing to share.
+  rows = @pair_rows(Pairing(@columns.before.size, @columns.after.size))
+  Alignment { rows, columns: @columns_by_values() }
 }
 
 spec fn Problem.is_solved_by(self, alignment: Alignment) -> Bool {
@@ -108,7 +118,10 @@ fn Problem.columns_by_tokens(self, take sets: TokenSets) -> Pairing {
   claim @columns.is_paired_by(result)
 
   if @named.is_empty() { return pair_by_overlap(sets, 1) }
-  pair_on_terms(sets, Terms { pins: @named, needed: 1 })
+  pair_on_terms(sets, Terms {
+    pins: @named,
+    quotas: Quotas.flat(sets.before.size, sets.after.size, 1),
+  })
 }
 
 // Pairs the named columns, and the others in order.
@@ -140,6 +153,12 @@ fn Problem.promising(self, take guesses: List<Pairing>) -> List<Pairing> {
     code_count: @rows.code_count,
   }
 
+  quotas = Quotas {
+    before: spread_sample(if is_mirrored { @terms.quotas.after } else { @terms.quotas.before }),
+    after: if is_mirrored { @terms.quotas.before } else { @terms.quotas.after },
+  }
+
+  terms = Terms { pins: Pairing(sample.before.size, sample.after.size), quotas }
   scores = guesses.map(guess => {
     crossings = if is_mirrored {
       guess.pairs().map(pair => Pair { before: pair.after, after: pair.before })
@@ -147,7 +166,7 @@ fn Problem.promising(self, take guesses: List<Pairing>) -> List<Pairing> {
       guess.pairs()
     }
 
-    score(sample, crossings, @terms.needed)
+    score(sample, crossings, terms)
   })
 
   leader = scores.find_max_by(shared => shared) else panic("there's always a guess")
@@ -170,16 +189,15 @@ fn Problem.promising(self, take guesses: List<Pairing>) -> List<Pairing> {
 }
 
 // Counts the cells that the sample's rows share with the best partners that they can find.
-fn score(sample: Axis, crossings: [Pair], needed: Size) -> Size {
+fn score(sample: Axis, crossings: [Pair], terms: Terms) -> Size {
   proved require sample.is_valid() and sample.is_crossed_by(crossings)
 
   claim result <= sample.before.size * crossings.size
 
-  rows = pair_by_overlap(sample.cell_tokens(crossings, _ => true), needed)
-  sample.count_shared(rows.pairs(), crossings)
+  sample.count_shared(sample.pair_lines(crossings, terms).pairs(), crossings)
 }
 
-fn spread_sample(lines: [List<Size>]) -> List<List<Size>> {
+fn spread_sample<T: Equal + Copy + Owned>(lines: [T]) -> List<T> {
   proved require lines.size > 0
 
   claim result.size == sample_size and every line in result { lines.has(line) }
@@ -253,7 +271,11 @@ fn Problem.pair_columns(self, rows: Pairing) -> Pairing {
   pairs = rows.pairs()
   var columns = @columns.pair_lines(pairs, Terms {
     pins: @named,
-    needed: min_shared_by_columns.least_of(pairs.size),
+    quotas: Quotas.flat(
+      @columns.before.size,
+      @columns.after.size,
+      min_shared_by_columns.least_of(pairs.size),
+    ),
   })
 
   if not columns.has_room() { return columns }

@@ -3,7 +3,10 @@ import ../helpers { Few, Sketch, TallSketch, shuffle_columns, shuffle_rows }
 import ./codes { coded_rows }
 
 fn plain_terms(before: Grid<Int>, after: Grid<Int>, needed: Size) -> Terms {
-  Terms { pins: Pairing(before.height(), after.height()), needed }
+  Terms {
+    pins: Pairing(before.height(), after.height()),
+    quotas: Quotas.flat(before.height(), after.height(), needed),
+  }
 }
 
 // Expects the search itself to pair every line, with no cell changed, and to move none of them if

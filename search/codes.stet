@@ -3,6 +3,7 @@
 
 part proofs/codes
 
+import ../fraction { Fraction }
 import ../grid { Grid }
 import ../pairing { Pair, Pairing }
 import ./counts { add_counts }
@@ -10,6 +11,7 @@ import ./numbering { is_numbering, number_keys }
 import ./overlap {
   TokenSets, are_token_sets, count_common, count_tokens, is_rising, pair_by_overlap,
 }
+import ./quotas { Quotas, quota_of }
 import ./terms { Terms, pair_on_terms }
 
 // The rows of both grids, or their columns. Equal cells have the same code, below `code_count`.
@@ -60,7 +62,7 @@ pub spec fn Axis.has_only_close_pairs(
   @is_paired_by(pairing) and every before, partner in pairing.new_of {
     if partner is some(after) {
       terms.pins.new_of.get(before) == some(partner)
-        or @shared_by(before, after, crossings) >= terms.needed
+        or @shared_by(before, after, crossings) >= terms.quotas.needed(before, after)
     }
   }
 }
@@ -211,10 +213,23 @@ internal fn Axis.pair_lines(self, crossings: [Pair], terms: Terms) -> Pairing {
   claim @has_only_close_pairs(result, crossings, terms)
 
   sets = @cell_tokens(crossings, _ => true)
-  if terms.pins.is_empty() {
-    pair_by_overlap(sets, terms.needed)
+  if @plain_need(terms) is some(needed) {
+    pair_by_overlap(sets, needed)
   } else {
     pair_on_terms(sets, terms)
+  }
+}
+
+// Returns what any two lines have to share, if there's no more to pairing them than that.
+internal fn Axis.plain_need(self, terms: Terms) -> Size? {
+  if terms.pins.is_empty() { terms.quotas.flat_need() } else { none }
+}
+
+// Returns the quotas that a fraction sets for these lines.
+pub fn Axis.quotas(self, min_shared: Fraction) -> Quotas {
+  Quotas {
+    before: @before.map(line => quota_of(line.size, min_shared)),
+    after: @after.map(line => quota_of(line.size, min_shared)),
   }
 }
 

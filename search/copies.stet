@@ -100,7 +100,7 @@ fn pair_copied_rows<T: Owned>(
 
   claim codes.has_only_close_pairs(result, columns, terms)
 
-  if terms.pins.is_empty() {
+  if codes.plain_need(terms) is not none {
     return trade_for_copies(rows, before.rows, after.rows, codes, columns, is_same)
   }
 

@@ -9,6 +9,7 @@ part proofs/nearest
 import ../pairing { Pairing }
 import ./counts { add_counts }
 import ./overlap { TokenSets, are_token_sets, count_common, count_tokens, is_rising }
+import ./quotas { Quotas }
 
 // `frequency` is how many lines have the rarest token that the two share, and `distance` is
 // how far the new line is from where the old one's neighbors suggest.
@@ -24,10 +25,11 @@ fn Match.rank(self) -> (Int, Int, Int, Size, Size) {
 type Position = Int where -(1 << 58) <= it <= 1 << 58
 
 // An old line that has no partner yet, with its tokens from the rarest to the commonest.
-data Seeker { before: Size, tokens: List<Size>, expected_at: Position }
+data Seeker { before: Size, tokens: List<Size>, quota: Size, expected_at: Position }
 
 type Index {
   new_lines: [List<Size>],
+  new_quotas: [Size],
   // For each token, the new lines that have it. Those that get paired are dropped as they're met.
   holders: List<List<Size>>,
   frequencies: List<Int>,
@@ -40,18 +42,19 @@ type Index {
   claim every is_wanted in @is_wanted { not is_wanted }
   claim are_holders(@holders, @new_lines, @new_lines.size)
 
-// Adds pairs of unpaired lines that share at least `needed` tokens, best first.
-internal fn pair_nearest(edit pairing: Pairing, sets: TokenSets, needed: Size) {
-  require needed >= 1
+// Adds pairs of unpaired lines that share a token, and as many as their quotas ask, best first.
+internal fn pair_nearest(edit pairing: Pairing, sets: TokenSets, quotas: Quotas) {
+  proved require quotas.has_counts(sets.before.size, sets.after.size)
   proved require sets.is_valid() and pairing.has_counts(sets.before.size, sets.after.size)
 
   claim never panics except [add_counts]
   claim terminates
-  claim sets.adds_only_close_pairs(old pairing, pairing, needed)
+  claim sets.adds_only_close_pairs(old pairing, pairing, quotas)
 
   if not pairing.has_room() { return }
-  var index = Index(sets, pairing)
-  var seekers = index.seekers(sets, pairing)
+  lowest = (quotas.before + quotas.after).filter(quota => quota > 0).min() else return
+  var index = Index(sets, quotas, pairing)
+  var seekers = index.seekers(sets, quotas, pairing)
   most = seekers.map(seeker => seeker.tokens.size).max() else return
 
   // Close matches are cheap to find, and each leaves fewer lines for the costly searches.
@@ -60,22 +63,22 @@ internal fn pair_nearest(edit pairing: Pairing, sets: TokenSets, needed: Size) {
     // Each round leaves the index ready for the next, and adds only pairs that share enough.
     invariant slack >= 1
       and index.is_ready_for(sets)
-      and sets.adds_only_close_pairs(old pairing, pairing, needed)
+      and sets.adds_only_close_pairs(old pairing, pairing, quotas)
 
     // The seekers that are left still have no partners.
     invariant are_seekers(seekers, sets) and are_unpaired(seekers, pairing)
     decreases max(most - slack, 0)
 
-    floor = max(most - slack, needed)
-    index.pair_down_to(floor, seekers, edit pairing, proof_only(sets))
-    if floor == needed { return }
+    floor = max(most - slack, lowest)
+    index.pair_down_to(floor, seekers, edit pairing, proof_only(sets), proof_only(quotas))
+    if floor == lowest { return }
     seekers.retain(seeker => pairing.new_of[seeker.before] is none)
     slack *= 4
   }
 }
 
-fn Index.new(sets: TokenSets, pairing: Pairing) -> Index {
-  from sets
+fn Index.new(sets: TokenSets, quotas: Quotas, pairing: Pairing) -> Index {
+  from sets, quotas
   proved require sets.is_valid() and pairing.has_counts(sets.before.size, sets.after.size)
 
   claim never panics except [add_counts]
@@ -99,6 +102,7 @@ fn Index.new(sets: TokenSets, pairing: Pairing) -> Index {
   in_after = count_tokens(sets.after, sets.token_count)
   Index {
     new_lines: sets.after,
+    new_quotas: quotas.after,
     holders,
     frequencies: List.filled_by(sets.token_count, token => in_before[token] + in_after[token]),
     is_wanted: List.filled(sets.token_count, false),
@@ -106,7 +110,7 @@ fn Index.new(sets: TokenSets, pairing: Pairing) -> Index {
   }
 }
 
-fn Index.seekers(self, sets: TokenSets, pairing: Pairing) -> List<Seeker> {
+fn Index.seekers(self, sets: TokenSets, quotas: Quotas, pairing: Pairing) -> List<Seeker> {
   proved require sets.is_valid()
     and @is_ready_for(sets)
     and pairing.has_counts(sets.before.size, sets.after.size)
@@ -130,7 +134,12 @@ fn Index.seekers(self, sets: TokenSets, pairing: Pairing) -> List<Seeker> {
     if pairing.new_of[before] is not none { continue }
     var tokens = line.filter(token => not @holders[token].is_empty())
     tokens.sort_by_int(token => @frequencies[token])
-    seekers.push(Seeker { before, tokens, expected_at: before + shift })
+    seekers.push(Seeker {
+      before,
+      tokens,
+      quota: quotas.before[before],
+      expected_at: before + shift,
+    })
   }
 
   seekers
@@ -142,6 +151,7 @@ fn Index.pair_down_to(
   seekers: [Seeker],
   edit pairing: Pairing,
   sets: ProofOnly<TokenSets>,
+  quotas: ProofOnly<Quotas>,
 ) {
   proved require floor >= 1
     and @is_ready_for(sets)
@@ -150,7 +160,7 @@ fn Index.pair_down_to(
 
   claim never panics
   claim terminates
-  claim @is_ready_for(sets) and sets.adds_only_close_pairs(old pairing, pairing, floor)
+  claim @is_ready_for(sets) and sets.adds_only_close_pairs(old pairing, pairing, quotas)
 
   var queue = Heap<(Match, Size)>()
   for at, seeker in seekers {
@@ -164,7 +174,7 @@ fn Index.pair_down_to(
 
   while queue.pop(comes_first) is some((wanted, at)) {
     invariant @is_ready_for(sets) and are_offers(queue.items(), seekers, sets, floor)
-    invariant sets.adds_only_close_pairs(old pairing, pairing, floor)
+    invariant sets.adds_only_close_pairs(old pairing, pairing, quotas)
     invariant every other, seeker in seekers {
       queue.items().count(offer => offer.1 == other) <= Int(pairing.new_of[seeker.before] is none)
     }
@@ -193,7 +203,8 @@ fn Index.pair_down_to(
 
 fn comes_first(a: (Match, Size), b: (Match, Size)) -> Bool { a.0.rank() < b.0.rank() }
 
-// Returns the best unpaired new line that shares at least `floor` tokens with the seeker.
+// Returns the best unpaired new line that shares at least `floor` tokens with the seeker, and as
+// many as the lower of their quotas.
 fn Index.best_match(edit self, seeker: Seeker, floor: Int, pairing: Pairing) -> Match? {
   proved require floor >= 1 and pairing.old_of.size == @new_lines.size
   proved require (every token in seeker.tokens { token < @holders.size })
@@ -231,7 +242,9 @@ fn Index.best_match(edit self, seeker: Seeker, floor: Int, pairing: Pairing) -> 
     found[at].shared = replace(edit @tallies[found[at].after], 0)
   }
 
-  found.retain(candidate => candidate.shared >= floor)
+  found.retain(
+    candidate => candidate.shared >= max(floor, min(seeker.quota, @new_quotas[candidate.after]))
+  )
   try found.min_by(candidate => candidate.rank())
 }
 

@@ -5,6 +5,7 @@ import ../pairing { Pairing }
 import ./counts { add_counts }
 import ./equal { pair_equal }
 import ./nearest { pair_nearest }
+import ./quotas { Quotas }
 import ./untangle { untangle }
 
 internal data TokenSets { before: List<List<Size>>, after: List<List<Size>>, token_count: Size }
@@ -36,12 +37,12 @@ internal spec fn TokenSets.adds_only_close_pairs(
   self,
   earlier: Pairing,
   pairing: Pairing,
-  needed: Int,
+  quotas: Quotas,
 ) -> Bool {
   pairing.has_counts(@before.size, @after.size) and every before, partner in pairing.new_of {
     if partner is some(after) {
       earlier.new_of.get(before) == some(partner)
-        or count_common(@before[before], @after[after]) >= needed
+        or count_common(@before[before], @after[after]) >= quotas.needed(before, after)
     }
   }
 }
@@ -66,7 +67,7 @@ internal fn pair_by_overlap(take sets: TokenSets, needed: Size) -> Pairing {
 
   // Twins have the same tokens, so neither could do better, and they're paired without a search.
   pair_equal(edit pairing, sets.before, sets.after, line => line.size >= needed)
-  pair_nearest(edit pairing, sets, max(needed, 1))
+  pair_nearest(edit pairing, sets, Quotas.flat(sets.before.size, sets.after.size, max(needed, 1)))
   untangle(pairing, sets.before, sets.after)
 }
 

@@ -1,24 +1,33 @@
 // Pairs lines by how much they overlap, as overlap.stet does, but around some that are pinned to
-// each other beforehand.
+// each other beforehand, and with a quota for each line.
 
 import ../pairing { Pairing }
 import ./equal { pair_by_kind }
 import ./nearest { pair_nearest }
 import ./numbering { Labels, number_both }
 import ./overlap { TokenSets }
+import ./quotas { Quotas }
 import ./untangle { untangle }
 
-// The `pins` are paired whatever they share. Any other two lines have to share `needed` tokens.
-pub data Terms { pins: Pairing, needed: Size }
+// The `pins` are paired whatever they share. Any other two lines have to meet their quotas.
+pub data Terms { pins: Pairing, quotas: Quotas }
+
+pub spec fn Terms.has_counts(self, old_count: Size, new_count: Size) -> Bool {
+  @pins.has_counts(old_count, new_count) and @quotas.has_counts(old_count, new_count)
+}
 
 // Whether some pair owes itself to what its lines share.
 internal fn Terms.has_data_pair(self, pairing: Pairing) -> Bool {
-  pairing.pairs().any(pair => @pins.new_of[pair.before] is none)
+  pairing.pairs().any(pair => @pins.new_of[pair.before] is none and @quotas.before[pair.before] > 0)
 }
 
 // Lines with the same `tokens` are twins, and twins with the same `label` are exact copies. A line
-// is content if a twin would share enough with it.
-data Profile { tokens: Size, label: Size? = none, is_content: Bool }
+// is content if a twin would meet its quota.
+data Profile { tokens: Size, label: Size? = none, quota: Size, is_content: Bool }
+
+// Leaves out what only says whether two alike lines may pair. A line with nothing to share is only
+// like another such.
+fn Profile.likeness(self) -> Profile { Profile { ..self, quota: min(@quota, 1), is_content: true } }
 
 // A line that's held has no other like it, so it neither finds a new partner nor trades its own.
 // It's known by the old line of its pair.
@@ -26,12 +35,12 @@ type Role = held(Size) | free(Profile)
 
 // Pairs the lines that share the most first. If there are `labels`, a tie goes to exact copies.
 internal fn pair_on_terms(take sets: TokenSets, terms: Terms, labels: Labels? = none) -> Pairing {
-  proved require sets.is_valid() and terms.pins.has_counts(sets.before.size, sets.after.size)
+  proved require sets.is_valid() and terms.has_counts(sets.before.size, sets.after.size)
 
   sets.drop_one_sided_tokens()
   numbers = number_both(sets.before, sets.after)
-  old_twins = profiles(sets.before, numbers.before, terms.needed)
-  new_twins = profiles(sets.after, numbers.after, terms.needed)
+  old_twins = profiles(sets.before, numbers.before, terms.quotas.before)
+  new_twins = profiles(sets.after, numbers.after, terms.quotas.after)
   known = labels else {
     pairing = add_rest(terms.pins, sets, terms, old_twins, new_twins)
     return untangle_around(terms.pins, pairing, old_twins, new_twins)
@@ -51,10 +60,11 @@ internal fn pair_on_terms(take sets: TokenSets, terms: Terms, labels: Labels? = 
   untangle_around(settled, pairing, old_twins, new_twins)
 }
 
-fn profiles(lines: [List<Size>], numbers: [Size], needed: Size) -> List<Profile> {
+fn profiles(lines: [List<Size>], numbers: [Size], quotas: [Size]) -> List<Profile> {
   List.filled_by(lines.size, at => Profile {
     tokens: numbers[at],
-    is_content: lines[at].size >= needed,
+    quota: quotas[at],
+    is_content: lines[at].size >= quotas[at],
   })
 }
 
@@ -71,22 +81,31 @@ fn add_rest(
   new_twins: [Profile],
 ) -> Pairing {
   pairing = add_alike(pairing, old_twins, new_twins)
-  pair_nearest(edit pairing, sets, max(terms.needed, 1))
+  pair_nearest(edit pairing, sets, terms.quotas)
   pairing
 }
 
-// Pairs lines that are alike and have no partners, with as many as it can in order. The pairs that
-// there are already show what that order is.
+// Pairs lines that are alike and have no partners, if either is content.
 fn add_alike(take pairing: Pairing, old_lines: [Profile], new_lines: [Profile]) -> Pairing {
+  halfway = add_in_order(pairing, old_lines, new_lines)
+  add_in_order(halfway.mirrored(), new_lines, old_lines).mirrored()
+}
+
+// Adds as many as it can in order, and the pairs that there are already show what that order is. An
+// old line that isn't content sits out if it might meet a new one that isn't either.
+fn add_in_order(take pairing: Pairing, old_lines: [Profile], new_lines: [Profile]) -> Pairing {
+  var wanting = Set<Profile>()
+  for after, line in new_lines {
+    if pairing.old_of[after] is none and not line.is_content { wanting.add(line.likeness()) }
+  }
+
   old_roles = List.filled_by(old_lines.size, at => {
-    if pairing.new_of[at] is none and old_lines[at].is_content {
-      Role.free(old_lines[at])
-    } else {
-      Role.held(at)
-    }
+    line = old_lines[at]
+    is_free = pairing.new_of[at] is none and (line.is_content or not wanting.has(line.likeness()))
+    if is_free { Role.free(line.likeness()) } else { Role.held(at) }
   })
 
-  kinds = number_both(old_roles, new_roles(pairing, new_lines))
+  kinds = number_both(old_roles, new_roles(pairing, new_lines.map(line => line.likeness())))
   for pair in pair_by_kind(kinds.before, kinds.after).pairs() {
     if pairing.can_add(pair.before, pair.after) { pairing.add(pair.before, pair.after) }
   }
