@@ -37,18 +37,25 @@ pub type PatchError = patch.PatchError
 
 pub const default_min_shared: fraction.Fraction = Fraction { numerator: 1, denominator: 2 }
 
+// What `is_blank` is unless you give one.
+pub fn never_blank<T>(_cell: T) -> Bool { false }
+
 // Aligns two grids, and returns the combined grid and the patch. Two rows are paired only if they
 // have equal cells in at least `min_shared` of the narrower grid's columns, and in at least one.
 //
 // With `has_headings`, the first rows are always paired with each other, and so are the two
 // columns of a heading that occurs just once in each.
+//
+// Cells that `is_blank` accepts are never counted as shared, and the fraction is then of the filled
+// cells of the row that has fewer. A change to or from a blank is still an edit.
 pub fn compare<T: Key + Copy + Owned>(
   before: Grid<T>,
   after: Grid<T>,
   min_shared: Fraction = default_min_shared,
   has_headings: Bool = false,
+  is_blank: pure fn(T) -> Bool = never_blank,
 ) -> Comparison<T> {
-  compare_by(before, after, cell => cell, (a, b) => a == b, min_shared, has_headings)
+  compare_by(before, after, cell => cell, (a, b) => a == b, min_shared, has_headings, is_blank)
 }
 
 // Is like `compare`, for cells that can't be a Map's key, such as floats, or that should be matched
@@ -66,6 +73,7 @@ pub fn compare_by<T: Copy + Owned, K: Key + Copy + Owned>(
   is_same: pure fn(T, T) -> Bool,
   min_shared: Fraction = default_min_shared,
   has_headings: Bool = false,
+  is_blank: pure fn(T) -> Bool = never_blank,
 ) -> Comparison<T> {
   claim result.patch.fits(before) and result.patch.makes(before, after, is_same)
   claim result.patch.recognizes(before, is_same)
@@ -92,7 +100,7 @@ pub fn compare_by<T: Copy + Owned, K: Key + Copy + Owned>(
   }
 
   spec needed = needed_by(quota_of(before.width(), min_shared), quota_of(after.width(), min_shared))
-  alignment = find_alignment(before, after, min_shared, key, is_same, has_headings)
+  alignment = find_alignment(before, after, min_shared, key, is_same, has_headings, is_blank)
   changes = describe(before, after, alignment, is_same)
 
   // The combined grid has each pair of columns, so its rows share what the alignment's do.
@@ -127,6 +135,7 @@ fn find_alignment<T: Copy + Owned, K: Key + Copy + Owned>(
   key: pure fn(T) -> K,
   is_same: pure fn(T, T) -> Bool,
   has_headings: Bool,
+  is_blank: pure fn(T) -> Bool,
 ) -> Alignment {
   spec needed = needed_by(quota_of(before.width(), min_shared), quota_of(after.width(), min_shared))
 
@@ -142,7 +151,7 @@ fn find_alignment<T: Copy + Owned, K: Key + Copy + Owned>(
   in_place = Alignment.by_position(before, after)
   if in_place.only_moves(before, after, is_same) { return in_place }
 
-  rows = coded_rows(before, after, key)
+  rows = coded_rows(before, after, key, is_blank)
   terms = Terms { pins: heading_rows(rows, has_headings), quotas: rows.quotas(min_shared) }
   found = align(rows, terms, named_columns(rows, has_headings))
   if found.only_moves(before, after, is_same) { return found }

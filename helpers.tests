@@ -17,6 +17,8 @@ pub fn edits(changes: Comparison<Text>) -> List<Text> {
 
 pub fn paired(lines: [Line]) -> Int { lines.count(line => line is :kept(_, _) | :moved(_, _)) }
 
+pub fn all_kept(count: Size) -> List<Line> { List.filled_by(count, at => Line.kept(at, at)) }
+
 pub type Few = Int where 0 <= it <= 6
 
 // A small grid of few values, so that generated ones have ties and duplicates.

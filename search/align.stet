@@ -151,6 +151,7 @@ fn Problem.promising(self, take guesses: List<Pairing>) -> List<Pairing> {
     before: spread_sample(if is_mirrored { @rows.after } else { @rows.before }),
     after: if is_mirrored { @rows.before } else { @rows.after },
     code_count: @rows.code_count,
+    first_blank: @rows.first_blank,
   }
 
   quotas = Quotas {

@@ -15,7 +15,7 @@ fn expect_reorderings_found(before: Grid<Int>, seed: u64, least: Few) {
   needed = min(max(least, 1), before.width())
   for after in [before, shuffle_rows(before, seed), shuffle_columns(before, seed)] {
     found = align(
-      coded_rows(before, after, cell => cell),
+      coded_rows(before, after, cell => cell, _ => false),
       plain_terms(before, after, needed),
       Pairing(before.width(), after.width()),
     )
@@ -45,8 +45,11 @@ test "sampling drops the bad guess and keeps the good one, whichever grid is tal
   (old_count, new_count) = each((101, 101), (150, 101), (101, 150))
   before = Grid.new(rows[..old_count])
   after = Grid.new(rows[..new_count].map(row => row[1..] + row[..1]))
-  problem =
-    Problem(coded_rows(before, after, cell => cell), plain_terms(before, after, 2), Pairing(4, 4))
+  problem = Problem(
+    coded_rows(before, after, cell => cell, _ => false),
+    plain_terms(before, after, 2),
+    Pairing(4, 4),
+  )
 
   var rotated = Pairing(4, 4)
   for column in 0..4 { rotated.add((column + 1) % 4, column) }

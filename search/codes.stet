@@ -15,7 +15,15 @@ import ./quotas { Quotas, quota_of }
 import ./terms { Terms, pair_on_terms }
 
 // The rows of both grids, or their columns. Equal cells have the same code, below `code_count`.
-pub data Axis { before: List<List<Size>>, after: List<List<Size>>, code_count: Size }
+// Filled cells have those below `first_blank`, and only they are ever shared.
+pub data Axis {
+  before: List<List<Size>>,
+  after: List<List<Size>>,
+  code_count: Size,
+  first_blank: Size,
+}
+
+internal fn Axis.has_blanks(self) -> Bool { @first_blank < @code_count }
 
 pub spec fn Axis.is_valid(self) -> Bool {
   are_coded(@before, @code_count) and are_coded(@after, @code_count)
@@ -48,6 +56,7 @@ internal spec fn Axis.is_crossed_by(self, crossings: [Pair]) -> Bool {
 pub spec fn Axis.shared_by(self, before: Int, after: Int, crossings: [Pair]) -> Int {
   crossings.count(crossing => {
     @before.get(before)?.get(crossing.before) is some(code)
+      and code < @first_blank
       and @after.get(after)?.get(crossing.after) == code
   })
 }
@@ -71,6 +80,7 @@ pub fn coded_rows<T: Owned, K: Key + Copy + Owned>(
   before: Grid<T>,
   after: Grid<T>,
   key: pure fn(T) -> K,
+  is_blank: pure fn(T) -> Bool,
 ) -> Axis {
   claim result.is_valid()
   claim result.before.size == before.height() and length_of(result.before) == before.width()
@@ -88,9 +98,32 @@ pub fn coded_rows<T: Owned, K: Key + Copy + Owned>(
   }
 
   var codes = Map<K, Size>()
-  old_rows = encode(before, key, edit codes)
-  new_rows = encode(after, key, edit codes)
-  Axis { before: old_rows, after: new_rows, code_count: codes.size }
+  var old_rows = encode(before, key, edit codes), new_rows = encode(after, key, edit codes)
+  first_blank = Size(codes.size)
+  if not before.rows.any(cells => cells.any(is_blank))
+      and not after.rows.any(cells => cells.any(is_blank)) {
+    return Axis { before: old_rows, after: new_rows, code_count: first_blank, first_blank }
+  }
+
+  // A blank may have the same key as a filled cell, so each key gets a second code for its blanks.
+  code_count = add_counts(first_blank, first_blank)
+  Axis {
+    before: raise_blanks(old_rows, before, first_blank, is_blank),
+    after: raise_blanks(new_rows, after, first_blank, is_blank),
+    code_count,
+    first_blank,
+  }
+}
+
+fn raise_blanks<T: Owned>(
+  lines: [List<Size>],
+  grid: Grid<T>,
+  first_blank: Size,
+  is_blank: pure fn(T) -> Bool,
+) -> List<List<Size>> {
+  List.filled_by(lines.size, row => List.filled_by(lines[row].size, column => {
+    Size(lines[row][column] + if is_blank(grid.rows[row][column]) { first_blank } else { 0 })
+  }))
 }
 
 fn encode<T: Owned, K: Key + Copy + Owned>(
@@ -115,12 +148,18 @@ internal fn Axis.transposed(self) -> Axis {
   claim never panics
   claim result.is_valid() and result.is_transpose_of(self)
 
-  Axis { before: transpose(@before), after: transpose(@after), code_count: @code_count }
+  Axis {
+    before: transpose(@before),
+    after: transpose(@after),
+    code_count: @code_count,
+    first_blank: @first_blank,
+  }
 }
 
 // Whether the sizes are those of the other axis. Lines with no cells have no lines that cross them.
 internal spec fn Axis.is_transpose_of(self, other: Axis) -> Bool {
   @code_count == other.code_count
+    and @first_blank == other.first_blank
     and @before.size == length_of(other.before)
     and @after.size == length_of(other.after)
     and (every line in @before { line.size == other.before.size })
@@ -132,9 +171,9 @@ fn transpose(lines: [List<Size>]) -> List<List<Size>> {
   List.filled_by(first.size, at => lines.map(line => line[at]))
 }
 
-// Two lines share a token for each value that both have and `counts` accepts, wherever it stands in
-// them. A line's second 7 is another token than its first, so repeats count as often as both lines
-// have them.
+// Two lines share a token for each filled value that both have and `counts` accepts, wherever it
+// stands in them. A line's second 7 is another token than its first, so repeats count as often as
+// both lines have them.
 internal fn Axis.value_tokens(self, counts: fn(Size) -> Bool) -> TokenSets {
   proved require @is_valid()
 
@@ -153,8 +192,18 @@ internal fn Axis.value_tokens(self, counts: fn(Size) -> Bool) -> TokenSets {
   // Every token is below `total`. The spare ones make it plain to the prover that they're in range.
   token_count = add_counts(total, max(@before.first()?.size else 0, @after.first()?.size else 0))
   TokenSets {
-    before: @before.map(line => number_repeats(line.filter(counts), first_tokens)),
-    after: @after.map(line => number_repeats(line.filter(counts), first_tokens)),
+    before: @before.map(
+      line => number_repeats(
+        line.filter(code => code < @first_blank and counts(code)),
+        first_tokens,
+      )
+    ),
+    after: @after.map(
+      line => number_repeats(
+        line.filter(code => code < @first_blank and counts(code)),
+        first_tokens,
+      )
+    ),
     token_count,
   }
 }
@@ -182,7 +231,7 @@ fn number_repeats(line: [Size], first_tokens: [Size]) -> List<Size> {
 }
 
 // Two lines share a token for each of the crossing pairs in which they have the same value, if it's
-// one that `counts` accepts.
+// filled and `counts` accepts it.
 internal fn Axis.cell_tokens(self, crossings: [Pair], counts: fn(Size) -> Bool) -> TokenSets {
   proved require @is_valid() and @is_crossed_by(crossings)
 
@@ -222,14 +271,14 @@ internal fn Axis.pair_lines(self, crossings: [Pair], terms: Terms) -> Pairing {
 
 // Returns what any two lines have to share, if there's no more to pairing them than that.
 internal fn Axis.plain_need(self, terms: Terms) -> Size? {
-  if terms.pins.is_empty() { terms.quotas.flat_need() } else { none }
+  if terms.pins.is_empty() and not @has_blanks() { terms.quotas.flat_need() } else { none }
 }
 
-// Returns the quotas that a fraction sets for these lines.
+// Returns the quotas that a fraction of their filled cells sets for these lines.
 pub fn Axis.quotas(self, min_shared: Fraction) -> Quotas {
   Quotas {
-    before: @before.map(line => quota_of(line.size, min_shared)),
-    after: @after.map(line => quota_of(line.size, min_shared)),
+    before: @before.map(line => quota_of(line.count(code => code < @first_blank), min_shared)),
+    after: @after.map(line => quota_of(line.count(code => code < @first_blank), min_shared)),
   }
 }
 
@@ -288,7 +337,7 @@ fn Axis.add_tokens(
     }
 
     code = line[crossing.before]
-    if not counts(code) { continue }
+    if code >= @first_blank or not counts(code) { continue }
     if latest_tokens[code] < first_token {
       latest_tokens[code] = sets.token_count
       sets.token_count = add_counts(sets.token_count, 1)
@@ -343,7 +392,7 @@ internal fn Axis.landmarks(self) -> List<Bool> {
   List.filled_by(@code_count, code => in_before[code] == 1 and in_after[code] == 1)
 }
 
-// Counts the cells that are equal where a pair of these lines meets a crossing pair.
+// Counts the filled cells that are equal where a pair of these lines meets a crossing pair.
 internal fn Axis.count_shared(self, pairs: [Pair], crossings: [Pair]) -> Size {
   proved require @is_crossed_by(crossings)
   proved require every pair in pairs { pair.before < @before.size and pair.after < @after.size }
@@ -356,8 +405,9 @@ internal fn Axis.count_shared(self, pairs: [Pair], crossings: [Pair]) -> Size {
     invariant total <= at * crossings.size
 
     (line, other) = (@before[pair.before], @after[pair.after])
-    total =
-      add_counts(total, crossings.count(crossing => line[crossing.before] == other[crossing.after]))
+    total = add_counts(total, crossings.count(crossing => {
+      line[crossing.before] < @first_blank and line[crossing.before] == other[crossing.after]
+    }))
   }
 
   total

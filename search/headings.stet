@@ -12,7 +12,7 @@ pub fn heading_rows(rows: Axis, has_headings: Bool) -> Pairing {
   pins
 }
 
-// Pairs the two columns of each heading that occurs just once in each heading row.
+// Pairs the two columns of each filled heading that occurs just once in each heading row.
 pub fn named_columns(rows: Axis, has_headings: Bool) -> Pairing {
   proved require rows.is_valid()
 
@@ -27,7 +27,7 @@ pub fn named_columns(rows: Axis, has_headings: Bool) -> Pairing {
     edit pins,
     old_headings,
     new_headings,
-    code => in_before[code] == 1 and in_after[code] == 1,
+    code => code < rows.first_blank and in_before[code] == 1 and in_after[code] == 1,
   )
   pins
 }

@@ -1,5 +1,5 @@
-import gridalign { Comparison, Fraction, Grid, Line, compare, compare_by }
-import ../helpers { Few, Sketch, edits, paired, shuffle_columns, shuffle_rows, words }
+import gridalign { Comparison, Fraction, Grid, compare, compare_by }
+import ../helpers { Few, Sketch, all_kept, edits, paired, shuffle_columns, shuffle_rows, words }
 
 fn with_headings(
   before: Str,
@@ -10,8 +10,6 @@ fn with_headings(
   expect changes.patch.apply(words(before)) == words(after)
   changes
 }
-
-fn all_kept(count: Size) -> List<Line> { List.filled_by(count, at => Line.kept(at, at)) }
 
 const old_prices = "item qty price / figs 5 12 / yams 3 25"
 const new_prices = "ITEM QTY price / figs 5 13 / yams 3 26"

@@ -1,0 +1,162 @@
+import gridalign { Comparison, Fraction, Grid, Line, compare, compare_by }
+import random
+import ../helpers { Few, Sketch, all_kept, edits, paired, shuffle_columns, shuffle_rows, words }
+
+fn is_gap(word: Text) -> Bool { word == "_" or word == "-" }
+
+fn with_blanks(
+  before: Str,
+  after: Str,
+  min_shared: Fraction = Fraction { numerator: 1, denominator: 2 },
+  has_headings: Bool = false,
+) -> Comparison<Text> {
+  changes = compare(words(before), words(after), min_shared, has_headings, is_gap)
+  expect changes.patch.apply(words(before)) == words(after)
+  changes
+}
+
+test "shared blanks don't make two people one" {
+  before = "id name a b c d / P1 Ann _ _ x _ / P2 Bob _ x _ _"
+  after = "id name a b c d / P1 Ann _ _ x _ / N3 Cy _ x _ _"
+  changes = with_blanks(before, after, has_headings: true)
+  expect changes.rows == [:kept(0, 0), :kept(1, 1), :removed(2), :inserted(2)]
+  expect changes.columns == all_kept(6) and edits(changes).is_empty()
+  expect edits(compare(words(before), words(after), has_headings: true)) == ["P2>N3", "Bob>Cy"]
+}
+
+test "filling or clearing cells doesn't count against a row, but each is an edit that's checked" {
+  before = "id name a b c / P1 Ann _ _ _ / P2 Bob x _ _"
+  changes = with_blanks(
+    before,
+    "id name a b c / P1 Ann x x x / P2 Bob _ - _",
+    Fraction(1, 1),
+    has_headings: true,
+  )
+  expect changes.rows == all_kept(3) and changes.columns == all_kept(5)
+  expect edits(changes) == ["_>x", "_>x", "_>x", "x>_", "_>-"]
+  expect changes.patch.apply(
+    words("id name a b c / P1 Ann _ - _ / P2 Bob x _ _")
+  ) fails :wrong_cell(1, 3)
+}
+
+test "filled cells are counted over the whole row, and not just in the paired columns" {
+  before = "id p q / a 1 2 / b 3 _"
+  changes = with_blanks(before, "id r s / a 5 6 / b 7 8", has_headings: true)
+  expect changes.rows == [:kept(0, 0), :removed(1), :inserted(1), :kept(2, 2)]
+}
+
+test "a blank isn't shared with a filled cell that has its key" {
+  (before, after) = (words("p q / a _ / b x"), words("p q / c x / d _"))
+  changes = compare_by(
+    before,
+    after,
+    word => if is_gap(word) { "x" } else { copy word },
+    (a, b) => a == b,
+    is_blank: is_gap,
+  )
+  expect changes.rows == [:kept(0, 0), :removed(1), :kept(2, 1), :inserted(2)]
+}
+
+test "a blank heading names no column" {
+  changes = with_blanks("id _ n / a 1 5 / b 2 6", "id _ m / a 5 1 / b 6 2", has_headings: true)
+  expect changes.columns == [:kept(0, 0), :moved(2, 1), :kept(1, 2)]
+}
+
+// Two drawn grids, in which 0 and 1 are blank. The key is the cell's remainder by the modulus.
+data Drawn {
+  first: Sketch,
+  second: Sketch,
+  changes: Few?,
+  sixths: Few,
+  has_headings: Bool,
+  modulus: Modulus,
+  seed: u64,
+}
+
+type Modulus = Int where 1 <= it <= 7
+
+// The second grid is unrelated to the first, or else a revision of it with some `changes`.
+fn Drawn.versions(self) -> (Grid<Int>, Grid<Int>) {
+  before = @first.grid()
+  count = @changes else return (before, @second.grid())
+  var rng = random.new(@seed), rows = before.rows
+  for _ in 0..count {
+    if rows.is_empty() or rows[0].is_empty() { break }
+    (row, column) = (rng.below(rows.size), rng.below(rows[0].size))
+    match rng.below(6) {
+      0 => { _ = rows.remove(row) }
+      1 => rows.insert(rng.below(rows.size), rows[row])
+      2 => {
+        for edit cells in rows { _ = cells.remove(column) }
+      }
+      3 => {
+        for edit cells in rows { cells.insert(column, rng.below(4)) }
+      }
+      else => rows[row][column] = rng.below(4)
+    }
+  }
+
+  (before, Grid.new(rows))
+}
+
+fn Drawn.compare(self, before: Grid<Int>, after: Grid<Int>) -> Comparison<Int> {
+  compare_by(
+    before,
+    after,
+    cell => cell % @modulus,
+    (a, b) => a == b,
+    Fraction(@sixths, 6),
+    @has_headings,
+    cell => cell < 2,
+  )
+}
+
+fn pairs_in(lines: [Line]) -> List<(Size, Size)> {
+  lines.filter_map(line => (try line.before(), try line.after()))
+}
+
+fn filled(cells: [Int]) -> Int { cells.count(cell => cell >= 2) }
+
+// Says from the ticket's words how early two rows should be paired, or none if they mustn't be.
+fn Drawn.merit(self, was: [Int], now: [Int], columns: [(Size, Size)]) -> Int? {
+  shared = columns.count(
+    ((a, b)) => was[a] >= 2 and now[b] >= 2 and was[a] % @modulus == now[b] % @modulus
+  )
+  if shared == 0 and filled(was) + filled(now) > 0 { return none }
+  if shared * 6 < @sixths * min(filled(was), filled(now)) { return none }
+  shared
+}
+
+test "data rows pair only if they may, and the best of those that may go first" (drawn: Drawn) {
+  (before, after) = drawn.versions()
+  changes = drawn.compare(before, after)
+  expect changes.patch.apply(before) == after and changes.has_changes() == (before != after)
+
+  (first, columns) = (Int(drawn.has_headings), pairs_in(changes.columns))
+  var old_best = List.filled(before.height(), -1), new_best = List.filled(after.height(), -1)
+  for (was, now) in pairs_in(changes.rows) {
+    expect (was < first) == (now < first)
+    if was < first { continue }
+    merit = drawn.merit(before.rows[was], after.rows[now], columns) else -1
+    expect merit >= 0
+    old_best[was] = merit
+    new_best[now] = merit
+  }
+
+  for was in first..before.height() {
+    for now in first..after.height() {
+      expect (drawn.merit(before.rows[was], after.rows[now], columns) else -1)
+        <= max(old_best[was], new_best[now])
+    }
+  }
+}
+
+test "reordering only the data rows, or only the columns, shows nothing but moves" (drawn: Drawn) {
+  before = drawn.first.grid()
+  first = min(Int(drawn.has_headings), before.height())
+  sorted =
+    Grid.new(before.rows[..first] + shuffle_rows(Grid.new(before.rows[first..]), drawn.seed).rows)
+  changes = drawn.compare(before, each(sorted, shuffle_columns(before, drawn.seed)))
+  expect paired(changes.rows) == before.height() and paired(changes.columns) == before.width()
+  expect changes.patch.edits.is_empty()
+}
