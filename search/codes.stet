@@ -7,7 +7,7 @@ import ../fraction { Fraction }
 import ../grid { Grid }
 import ../pairing { Pair, Pairing }
 import ./counts { add_counts }
-import ./numbering { is_numbering, number_keys }
+import ./numbering { is_numbering, number_both, number_keys }
 import ./overlap {
   TokenSets, are_token_sets, count_common, count_tokens, is_rising, pair_by_overlap,
 }
@@ -262,11 +262,16 @@ internal fn Axis.pair_lines(self, crossings: [Pair], terms: Terms) -> Pairing {
   claim @has_only_close_pairs(result, crossings, terms)
 
   sets = @cell_tokens(crossings, _ => true)
-  if @plain_need(terms) is some(needed) {
-    pair_by_overlap(sets, needed)
-  } else {
-    pair_on_terms(sets, terms)
-  }
+  if @plain_need(terms) is some(needed) { return pair_by_overlap(sets, needed) }
+  if not @has_blanks() { return pair_on_terms(sets, terms) }
+
+  // Blanks make no tokens, so it takes the codes to tell which twins are exact copies.
+  labels = number_both(
+    @before.map(line => crossings.map(at => line[at.before])),
+    @after.map(line => crossings.map(at => line[at.after])),
+  )
+
+  pair_on_terms(sets, terms, labels)
 }
 
 // Returns what any two lines have to share, if there's no more to pairing them than that.

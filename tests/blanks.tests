@@ -62,6 +62,24 @@ test "a blank heading names no column" {
   expect changes.columns == [:kept(0, 0), :moved(2, 1), :kept(1, 2)]
 }
 
+test "a row that's exactly the same comes before one that was filled in" {
+  changes = with_blanks("id a / P1 _", "id a / P1 x / P1 _", has_headings: true)
+  expect changes.rows == [:kept(0, 0), :inserted(1), :kept(1, 2)] and edits(changes).is_empty()
+}
+
+test "and before one with another kind of blank, even if the two kinds have one key" {
+  (before, after, is_loose) = (words("id a / P1 _"), words("id a / P1 - / P1 _"), each(false, true))
+  changes = compare_by(
+    before,
+    after,
+    word => if is_loose and word == "-" { "_" } else { copy word },
+    (a, b) => a == b,
+    has_headings: true,
+    is_blank: is_gap,
+  )
+  expect changes.rows == [:kept(0, 0), :inserted(1), :kept(1, 2)]
+}
+
 // Two drawn grids, in which 0 and 1 are blank. The key is the cell's remainder by the modulus.
 data Drawn {
   first: Sketch,
@@ -124,7 +142,7 @@ fn Drawn.merit(self, was: [Int], now: [Int], columns: [(Size, Size)]) -> Int? {
   )
   if shared == 0 and filled(was) + filled(now) > 0 { return none }
   if shared * 6 < @sixths * min(filled(was), filled(now)) { return none }
-  shared
+  2 * shared + Int(columns.all(((a, b)) => was[a] == now[b]))
 }
 
 test "data rows pair only if they may, and the best of those that may go first" (drawn: Drawn) {
