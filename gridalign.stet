@@ -16,6 +16,7 @@ import ./lines { are_kept_in_order, has_every_pair }
 import ./pairing { Alignment }
 import ./patch
 import ./search/align { align }
+import ./search/blanks { part_blank_columns }
 import ./search/codes { coded_rows }
 import ./search/copies { prefer_copies }
 import ./search/headings { heading_rows, named_columns }
@@ -153,13 +154,15 @@ fn find_alignment<T: Copy + Owned, K: Key + Copy + Owned>(
 
   rows = coded_rows(before, after, key, is_blank)
   terms = Terms { pins: heading_rows(rows, has_headings), quotas: rows.quotas(min_shared) }
-  found = align(rows, terms, named_columns(rows, has_headings))
+  named = named_columns(rows, has_headings)
+  found = align(rows, terms, named)
   if found.only_moves(before, after, is_same) { return found }
   if find_reordering(before, after, key, is_same, has_headings) is some(reordering) {
     return reordering
   }
 
-  best = prefer_copies(found, before, after, rows, terms, is_same)
+  traded = prefer_copies(found, before, after, rows, terms, is_same)
+  best = part_blank_columns(traded, before, after, rows, terms, named, is_same)
 
   // Cells with the same code have the same key.
   prove every old_row, partner in best.rows.new_of {

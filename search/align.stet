@@ -15,7 +15,8 @@ import ./terms { Terms, pair_on_terms }
 // The pairings usually settle in a round or two, but two of them can also take turns forever.
 internal const max_rounds = 8
 
-// Columns are paired if they agree in this much of the paired rows, or on a landmark.
+// Columns are paired if they agree on a landmark, or in this much of the emptier one's filled cells
+// in the paired rows.
 const min_shared_by_columns = Fraction { numerator: 1, denominator: 2 }
 
 // How many rows a guess is tried on, before it's given all of them.
@@ -60,7 +61,18 @@ fn Problem.last_resort(self) -> Alignment {
 
   // These are the heading rows, and those with nothing to share.
   rows = @pair_rows(Pairing(@columns.before.size, @columns.after.size))
-  Alignment { rows, columns: @columns_by_values() }
+  by_values = @columns_by_values()
+  if not @rows.has_blanks() { return Alignment { rows, columns: by_values } }
+
+  // The rest go by those rows if any is a data row. If not, it's the wholly blank ones that pair.
+  quotas = if rows == @terms.pins {
+    @columns.quotas(min_shared_by_columns)
+  } else {
+    @columns.quotas_at(rows.pairs(), min_shared_by_columns)
+  }
+
+  columns = @columns.pair_lines(rows.pairs(), Terms { pins: by_values, quotas })
+  Alignment { rows: @pair_rows(columns), columns }
 }
 
 spec fn Problem.is_solved_by(self, alignment: Alignment) -> Bool {
@@ -237,14 +249,19 @@ fn Problem.refine(self, take guess: Pairing, edit outcomes: List<Alignment>) {
   if latest is some(outcome) { outcomes.push(outcome) }
 }
 
-// Returns those of the paired columns that have equal cells in some pair of rows.
+// Returns those of the paired columns that share a cell in some pair of rows, or are both blank in
+// all.
 fn Problem.columns_that_ever_agree(self, alignment: Alignment) -> Pairing {
   proved require @is_solved_by(alignment)
 
   claim @columns.is_paired_by(result)
 
   rows = alignment.rows.pairs()
-  alignment.columns.filter(pair => @rows.count_shared(rows, [pair]) > 0)
+  alignment.columns.filter(pair => {
+    @named.new_of[pair.before] is not none
+      or @rows.count_shared(rows, [pair]) > 0
+      or @rows.are_blank_at(rows, pair) == (true, true)
+  })
 }
 
 // Lower is better: the most cells that stay the same, and then the fewest moves.
@@ -270,15 +287,8 @@ fn Problem.pair_columns(self, rows: Pairing) -> Pairing {
   claim @columns.is_paired_by(result)
 
   pairs = rows.pairs()
-  var columns = @columns.pair_lines(pairs, Terms {
-    pins: @named,
-    quotas: Quotas.flat(
-      @columns.before.size,
-      @columns.after.size,
-      min_shared_by_columns.least_of(pairs.size),
-    ),
-  })
-
+  quotas = @columns.quotas_at(pairs, min_shared_by_columns)
+  var columns = @columns.pair_lines(pairs, Terms { pins: @named, quotas })
   if not columns.has_room() { return columns }
 
   // A column that keeps its heading is the same column, even if all its numbers have changed.

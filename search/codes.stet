@@ -287,6 +287,20 @@ pub fn Axis.quotas(self, min_shared: Fraction) -> Quotas {
   }
 }
 
+// Is like `quotas`, but counts only the cells at the crossings.
+internal fn Axis.quotas_at(self, crossings: [Pair], min_shared: Fraction) -> Quotas {
+  proved require @is_crossed_by(crossings)
+
+  Quotas {
+    before: @before.map(
+      line => quota_of(crossings.count(at => line[at.before] < @first_blank), min_shared)
+    ),
+    after: @after.map(
+      line => quota_of(crossings.count(at => line[at.after] < @first_blank), min_shared)
+    ),
+  }
+}
+
 // Whether no two lines have more tokens in common than they have cells.
 internal spec fn Axis.bounds_common(self, sets: TokenSets, crossings: [Pair]) -> Bool {
   sets.before.size == @before.size
@@ -416,4 +430,16 @@ internal fn Axis.count_shared(self, pairs: [Pair], crossings: [Pair]) -> Size {
   }
 
   total
+}
+
+// Says whether a crossing's old line is blank wherever these pairs meet it, and whether its new one
+// is.
+internal fn Axis.are_blank_at(self, pairs: [Pair], crossing: Pair) -> (Bool, Bool) {
+  proved require @is_crossed_by([crossing])
+  proved require every pair in pairs { pair.before < @before.size and pair.after < @after.size }
+
+  (
+    pairs.all(pair => @before[pair.before][crossing.before] >= @first_blank),
+    pairs.all(pair => @after[pair.after][crossing.after] >= @first_blank),
+  )
 }

@@ -85,7 +85,7 @@ fn has_loose_match<T: Owned>(
 
 // Gives rows their exact copies. Where the terms differ from row to row, a trade could break them,
 // so the rows are paired afresh.
-fn pair_copied_rows<T: Owned>(
+internal fn pair_copied_rows<T: Owned>(
   take rows: Pairing,
   before: Grid<T>,
   after: Grid<T>,

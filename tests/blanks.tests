@@ -80,6 +80,65 @@ test "and before one with another kind of blank, even if the two kinds have one 
   expect changes.rows == [:kept(0, 0), :inserted(1), :kept(1, 2)]
 }
 
+test "columns that agree only in their blanks are replaced" {
+  changes = with_blanks(
+    "id name paid / P1 Ann x / P2 Bob _ / P3 Cy _ / P4 Di _ / P5 Ed _",
+    "id name late / P1 Ann _ / P2 Bob _ / P3 Cy _ / P4 Di _ / P5 Ed x",
+    has_headings: true,
+  )
+  expect changes.columns == [:kept(0, 0), :kept(1, 1), :removed(2), :inserted(2)]
+  expect changes.rows == all_kept(6) and edits(changes).is_empty()
+}
+
+test "columns are paired if they agree in half of the emptier one's filled cells, and not in fewer" {
+  (before, after) =
+    ("a p x / b q x / c r _ / d s _ / e t _", "a p x / b q y / c r y / d s y / e t y")
+  expect paired(with_blanks(before, after).columns) == 3
+  expect paired(with_blanks("{before} / f u x", "{after} / f u y").columns) == 2
+}
+
+test "a column that's blank in every paired row pairs only with another such" {
+  expect paired(with_blanks("a 1 _ / b 2 _", "a 1 x / b 2 _").columns) == 2
+  expect with_blanks("a 1 _ / b 2 _ / c 3 x", "a 1 _ / b 2 - / d 4 y").columns == all_kept(3)
+}
+
+test "of several blank columns, the exact copy is kept" {
+  changes = with_blanks("a _ - / b _ -", "a - / b -")
+  expect changes.columns == [:kept(0, 0), :removed(1), :kept(2, 1)]
+}
+
+test "a wholly blank row pairs with another, and with nothing else" {
+  changes = with_blanks(
+    "Ann 1 _ / _ _ _ / Bob 2 _ / _ _ _",
+    "Ann 1 _ / _ _ _ / Bob 2 _ / Cy 3 _",
+    each(Fraction(1, 2), Fraction(0, 1)),
+  )
+  expect changes.rows == [:kept(0, 0), :kept(1, 1), :kept(2, 2), :removed(3), :inserted(3)]
+  expect changes.columns == all_kept(3) and edits(changes).is_empty()
+}
+
+test "if only blank rows pair, columns still go by their values" {
+  changes = with_blanks("a 1 _ / _ _ _ / b 2 _", "2 a _ / _ _ _ / 1 b _", Fraction(1, 1))
+  expect changes.columns == [:moved(1, 0), :kept(0, 1), :kept(2, 2)] and paired(changes.rows) == 1
+}
+
+test "if no data rows pair, a column with a blank heading goes by its values, among others such" {
+  changes = with_blanks(
+    "n _ _ _ _ / 1 a b c _",
+    "n _ h _ _ / 2 a b d _",
+    Fraction(1, 1),
+    has_headings: true,
+  )
+  expect pairs_in(changes.columns) == [(0, 0), (1, 1), (4, 4)] and paired(changes.rows) == 1
+}
+
+test "a blank column isn't left with a filled one when the rows change partners at the end" {
+  (before, after) = (Grid<Int>.new([[6, 6, 0], [0, 3, 0]]), Grid<Int>.new([[0, 6, 0]]))
+  changes =
+    compare_by(before, after, cell => cell % 3, (a, b) => a == b, is_blank: cell => cell == 0)
+  expect not (changes.rows.has(:kept(0, 0)) and changes.columns.has(:kept(0, 0)))
+}
+
 // Two drawn grids, in which 0 and 1 are blank. The key is the cell's remainder by the modulus.
 data Drawn {
   first: Sketch,
@@ -177,4 +236,26 @@ test "reordering only the data rows, or only the columns, shows nothing but move
   changes = drawn.compare(before, each(sorted, shuffle_columns(before, drawn.seed)))
   expect paired(changes.rows) == before.height() and paired(changes.columns) == before.width()
   expect changes.patch.edits.is_empty()
+}
+
+test "a column that's blank in every paired row never pairs with one that isn't" (drawn: Drawn) {
+  (before, after) = drawn.versions()
+  changes = drawn.compare(before, after)
+  rows = pairs_in(changes.rows)
+  for (was, now) in pairs_in(changes.columns) {
+    expect rows.all(row => before.rows[row.0][was] < 2)
+      == rows.all(row => after.rows[row.1][now] < 2)
+  }
+}
+
+test "removing or inserting rows moves and edits no other" (drawn: Drawn) {
+  var rng = random.new(drawn.seed)
+  long = drawn.first.grid()
+  first = min(Int(drawn.has_headings), long.height())
+  short = Grid.new(long.rows[..first] + long.rows[first..].filter(_ => rng.below(3) > 0))
+  changes = if each(false, true) { drawn.compare(long, short) } else { drawn.compare(short, long) }
+  expect changes.rows.count(row => row is :kept(_, _)) == short.height()
+
+  // With no filled data row left, the columns go by their values, and exact copies have no say.
+  if short.rows[first..].any(cells => filled(cells) > 0) { expect changes.patch.edits.is_empty() }
 }

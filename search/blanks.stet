@@ -1,0 +1,38 @@
+// A column that's blank in every paired row pairs only with another such. The search keeps that
+// rule when it pairs the columns, but the rows have the last turn, and may then be other ones.
+
+import ../grid { Grid }
+import ../pairing { Alignment, Pairing }
+import ./codes { Axis }
+import ./copies { has_shape, pair_copied_rows }
+import ./terms { Terms }
+
+// Parts the columns that break the rule, and pairs the rows again, until none does.
+pub fn part_blank_columns<T: Owned>(
+  take found: Alignment,
+  before: Grid<T>,
+  after: Grid<T>,
+  codes: Axis,
+  terms: Terms,
+  named: Pairing,
+  is_same: pure fn(T, T) -> Bool,
+) -> Alignment {
+  if not codes.has_blanks() { return found }
+
+  // Each round but the last parts some columns, so there can't be more rounds than this.
+  var rows = found.rows, columns = found.columns
+  for _ in 0..before.width() {
+    pairs = rows.pairs()
+    next = columns.filter(column => {
+      (was_blank, is_blank) = codes.are_blank_at(pairs, column)
+      was_blank == is_blank or named.new_of[column.before] is not none
+    })
+
+    if next == columns { break }
+    columns = next
+    rows = codes.pair_lines(columns.pairs(), terms)
+    rows = pair_copied_rows(rows, before, after, codes, columns.pairs(), terms, is_same)
+  }
+
+  Alignment { rows, columns }
+}
