@@ -7,7 +7,7 @@ import ../fraction { Fraction }
 import ../grid { Grid }
 import ../pairing { Pair, Pairing }
 import ./counts { add_counts }
-import ./numbering { is_numbering, number_both, number_keys }
+import ./numbering { Labels, is_numbering, number_both, number_keys }
 import ./overlap {
   TokenSets, are_token_sets, count_common, count_tokens, is_rising, pair_by_overlap,
 }
@@ -266,12 +266,17 @@ internal fn Axis.pair_lines(self, crossings: [Pair], terms: Terms) -> Pairing {
   if not @has_blanks() { return pair_on_terms(sets, terms) }
 
   // Blanks make no tokens, so it takes the codes to tell which twins are exact copies.
-  labels = number_both(
+  pair_on_terms(sets, terms, [@labels(crossings)])
+}
+
+// Gives two lines the same label if they have the same codes at the crossings.
+internal fn Axis.labels(self, crossings: [Pair]) -> Labels {
+  proved require @is_crossed_by(crossings)
+
+  number_both(
     @before.map(line => crossings.map(at => line[at.before])),
     @after.map(line => crossings.map(at => line[at.after])),
   )
-
-  pair_on_terms(sets, terms, labels)
 }
 
 // Returns what any two lines have to share, if there's no more to pairing them than that.

@@ -105,7 +105,8 @@ internal fn pair_copied_rows<T: Owned>(
   }
 
   (old_kinds, new_kinds) = sort_into_kinds(before.rows, after.rows, codes, columns, is_same)
-  pair_on_terms(codes.cell_tokens(columns, _ => true), terms, number_both(old_kinds, new_kinds))
+  labels = [number_both(old_kinds, new_kinds), codes.labels(columns)]
+  pair_on_terms(codes.cell_tokens(columns, _ => true), terms, labels)
 }
 
 // Pairs as many lines with exact copies as it can, by trades within their groups.

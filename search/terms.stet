@@ -21,8 +21,7 @@ internal fn Terms.has_data_pair(self, pairing: Pairing) -> Bool {
   pairing.pairs().any(pair => @pins.new_of[pair.before] is none and @quotas.before[pair.before] > 0)
 }
 
-// Lines with the same `tokens` are twins, and twins with the same `label` are exact copies. A line
-// is content if a twin would meet its quota.
+// Lines with the same `tokens` are twins. A line is content if a twin would meet its quota.
 data Profile { tokens: Size, label: Size? = none, quota: Size, is_content: Bool }
 
 // Leaves out what only says whether two alike lines may pair. A line with nothing to share is only
@@ -33,31 +32,40 @@ fn Profile.likeness(self) -> Profile { Profile { ..self, quota: min(@quota, 1), 
 // It's known by the old line of its pair.
 type Role = held(Size) | free(Profile)
 
-// Pairs the lines that share the most first. If there are `labels`, a tie goes to exact copies.
-internal fn pair_on_terms(take sets: TokenSets, terms: Terms, labels: Labels? = none) -> Pairing {
+// Pairs the lines that share the most first. A tie goes to lines that have the same label in one of
+// the `labels`, which go from the strictest to the loosest.
+internal fn pair_on_terms(take sets: TokenSets, terms: Terms, labels: [Labels] = []) -> Pairing {
   proved require sets.is_valid() and terms.has_counts(sets.before.size, sets.after.size)
 
   sets.drop_one_sided_tokens()
   numbers = number_both(sets.before, sets.after)
   old_twins = profiles(sets.before, numbers.before, terms.quotas.before)
   new_twins = profiles(sets.after, numbers.after, terms.quotas.after)
-  known = labels else {
-    pairing = add_rest(terms.pins, sets, terms, old_twins, new_twins)
-    return untangle_around(terms.pins, pairing, old_twins, new_twins)
+
+  // Twins couldn't do better than each other, so they're paired without a search.
+  var pairing = terms.pins
+  for level in labels {
+    pairing = add_alike(pairing, labeled(old_twins, level.before), labeled(new_twins, level.after))
   }
 
-  (old_copies, new_copies) = (labeled(old_twins, known.before), labeled(new_twins, known.after))
-  copies = add_alike(terms.pins, old_copies, new_copies)
-  var pairing = add_rest(copies, sets, terms, old_twins, new_twins)
+  pairing = add_alike(pairing, old_twins, new_twins)
+  pair_nearest(edit pairing, sets, terms.quotas)
 
-  // Exact copies trade among themselves, and then the lines that have none do.
-  pairing = untangle_around(terms.pins, pairing, old_copies, new_copies)
-  settled = pairing.filter(pair => {
-    terms.pins.new_of[pair.before] is not none
-      or known.before[pair.before] == known.after[pair.after]
-  })
+  // Lines with the same label trade among themselves, and then those that are paired so stay put.
+  var held = terms.pins
+  for level in labels {
+    pairing = untangle_around(
+      held,
+      pairing,
+      labeled(old_twins, level.before),
+      labeled(new_twins, level.after),
+    )
+    held = pairing.filter(pair => {
+      held.new_of[pair.before] is not none or level.before[pair.before] == level.after[pair.after]
+    })
+  }
 
-  untangle_around(settled, pairing, old_twins, new_twins)
+  untangle_around(held, pairing, old_twins, new_twins)
 }
 
 fn profiles(lines: [List<Size>], numbers: [Size], quotas: [Size]) -> List<Profile> {
@@ -70,19 +78,6 @@ fn profiles(lines: [List<Size>], numbers: [Size], quotas: [Size]) -> List<Profil
 
 fn labeled(twins: [Profile], labels: [Size]) -> List<Profile> {
   List.filled_by(twins.size, at => Profile { ..twins[at], label: labels[at] })
-}
-
-// Twins couldn't do better than each other, so they're paired without a search.
-fn add_rest(
-  take pairing: Pairing,
-  sets: TokenSets,
-  terms: Terms,
-  old_twins: [Profile],
-  new_twins: [Profile],
-) -> Pairing {
-  pairing = add_alike(pairing, old_twins, new_twins)
-  pair_nearest(edit pairing, sets, terms.quotas)
-  pairing
 }
 
 // Pairs lines that are alike and have no partners, if either is content.

@@ -35,7 +35,7 @@ test "pins hold, and no two lines are left apart that may pair and would both do
   pairing = pair_on_terms(
     TokenSets { before: was, after: now, token_count },
     Terms { pins, quotas },
-    labels,
+    [labels],
   )
 
   // Each two lines that may pair have a merit, which is higher if they should go first.

@@ -80,6 +80,19 @@ test "and before one with another kind of blank, even if the two kinds have one 
   expect changes.rows == [:kept(0, 0), :inserted(1), :kept(1, 2)]
 }
 
+test "under a loose key, a row with the same keys comes before one that was filled in" {
+  (before, after) = (words("id a / p1 _"), words("id a / P1 x / P1 _"))
+  changes = compare_by(
+    before,
+    after,
+    word => word.lower_ascii(),
+    (a, b) => a == b,
+    has_headings: true,
+    is_blank: is_gap,
+  )
+  expect changes.rows == [:kept(0, 0), :inserted(1), :kept(1, 2)] and edits(changes) == ["p1>P1"]
+}
+
 test "columns that agree only in their blanks are replaced" {
   changes = with_blanks(
     "id name paid / P1 Ann x / P2 Bob _ / P3 Cy _ / P4 Di _ / P5 Ed _",
@@ -133,10 +146,18 @@ test "if no data rows pair, a column with a blank heading goes by its values, am
 }
 
 test "a blank column isn't left with a filled one when the rows change partners at the end" {
-  (before, after) = (Grid<Int>.new([[6, 6, 0], [0, 3, 0]]), Grid<Int>.new([[0, 6, 0]]))
-  changes =
-    compare_by(before, after, cell => cell % 3, (a, b) => a == b, is_blank: cell => cell == 0)
-  expect not (changes.rows.has(:kept(0, 0)) and changes.columns.has(:kept(0, 0)))
+  before = Grid<Int>.new([[1, 0, 3], [0, 4, 0]])
+  after = Grid<Int>.new([[0, 3, 3, 0], [4, 2, 3, 4], [4, 0, 0, 1]])
+  changes = compare_by(
+    before,
+    after,
+    cell => cell % 2,
+    (a, b) => a == b,
+    Fraction(1, 6),
+    is_blank: cell => cell < 2,
+  )
+  expect paired(changes.rows) == 2
+  expect_blank_columns_together(changes, before, after)
 }
 
 // Two drawn grids, in which 0 and 1 are blank. The key is the cell's remainder by the modulus.
@@ -238,14 +259,17 @@ test "reordering only the data rows, or only the columns, shows nothing but move
   expect changes.patch.edits.is_empty()
 }
 
-test "a column that's blank in every paired row never pairs with one that isn't" (drawn: Drawn) {
-  (before, after) = drawn.versions()
-  changes = drawn.compare(before, after)
+fn expect_blank_columns_together(changes: Comparison<Int>, before: Grid<Int>, after: Grid<Int>) {
   rows = pairs_in(changes.rows)
   for (was, now) in pairs_in(changes.columns) {
     expect rows.all(row => before.rows[row.0][was] < 2)
       == rows.all(row => after.rows[row.1][now] < 2)
   }
+}
+
+test "a column that's blank in every paired row never pairs with one that isn't" (drawn: Drawn) {
+  (before, after) = drawn.versions()
+  expect_blank_columns_together(drawn.compare(before, after), before, after)
 }
 
 test "removing or inserting rows moves and edits no other" (drawn: Drawn) {
