@@ -100,7 +100,7 @@ fn Problem.guesses(self) -> List<Pairing> {
   by_landmarks = pair_by_overlap(@rows.value_tokens(code => @is_landmark[code]), 1)
   var guesses: List<Pairing> = [@columns_by_values()]
   for rows in [by_landmarks, by_position(@rows)] {
-    guesses.push_unique(@columns_by_tokens(@columns.cell_tokens(rows.pairs(), _ => true)))
+    guesses.push_unique(pair_around(@named, @columns.cell_tokens(rows.pairs(), _ => true)))
   }
 
   guesses.push_unique(@columns_by_headings())
@@ -111,7 +111,7 @@ fn Problem.guesses(self) -> List<Pairing> {
 fn Problem.columns_by_values(self) -> Pairing {
   claim @columns.is_paired_by(result)
 
-  @columns_by_tokens(@columns.value_tokens(_ => true))
+  pair_around(@named, @columns.value_tokens(_ => true))
 }
 
 // The first rows get a guess to themselves, since a value that occurs once in each grid by chance
@@ -120,20 +120,15 @@ fn Problem.columns_by_headings(self) -> Pairing {
   claim @columns.is_paired_by(result)
 
   first_rows = by_position(@rows).pairs().first_items(1)
-  @columns_by_tokens(@columns.cell_tokens(first_rows, code => @is_landmark[code]))
+  pair_around(@named, @columns.cell_tokens(first_rows, code => @is_landmark[code]))
 }
 
-// Pairs the named columns, and any others that have a token in common.
-fn Problem.columns_by_tokens(self, take sets: TokenSets) -> Pairing {
-  proved require sets.is_valid() and @named.has_counts(sets.before.size, sets.after.size)
+// Keeps the pins, and pairs any other lines that have a token in common.
+fn pair_around(pins: Pairing, take sets: TokenSets) -> Pairing {
+  proved require sets.is_valid() and pins.has_counts(sets.before.size, sets.after.size)
 
-  claim @columns.is_paired_by(result)
-
-  if @named.is_empty() { return pair_by_overlap(sets, 1) }
-  pair_on_terms(sets, Terms {
-    pins: @named,
-    quotas: Quotas.flat(sets.before.size, sets.after.size, 1),
-  })
+  if pins.is_empty() { return pair_by_overlap(sets, 1) }
+  pair_on_terms(sets, Terms { pins, quotas: Quotas.flat(sets.before.size, sets.after.size, 1) })
 }
 
 // Pairs the named columns, and the others in order.
@@ -156,6 +151,7 @@ fn Problem.promising(self, take guesses: List<Pairing>) -> List<Pairing> {
   claim result.size > 0 and every guess in result { @columns.is_paired_by(guess) }
 
   if guesses.size == 1 or min(@rows.before.size, @rows.after.size) <= sample_size { return guesses }
+  if @rows.has_blanks() { guesses = @completed(guesses) }
 
   // The sample goes on the old side, since it's old lines that search.
   is_mirrored = @rows.before.size > @rows.after.size
@@ -172,18 +168,18 @@ fn Problem.promising(self, take guesses: List<Pairing>) -> List<Pairing> {
   }
 
   terms = Terms { pins: Pairing(sample.before.size, sample.after.size), quotas }
-  scores = guesses.map(guess => {
+  trials = guesses.map(guess => {
     crossings = if is_mirrored {
       guess.pairs().map(pair => Pair { before: pair.after, after: pair.before })
     } else {
       guess.pairs()
     }
 
-    score(sample, crossings, terms)
+    try_on(sample, crossings, terms)
   })
 
-  leader = scores.find_max_by(shared => shared) else panic("there's always a guess")
-  (best, best_width) = (scores[leader], guesses[leader].pairs().size)
+  leader = trials.find_max_by(trial => trial.shared) else panic("there's always a guess")
+  (best, best_reach) = (trials[leader].shared, trials[leader].reach)
 
   // The margin is a tenth of the cells that the best guess explains, or of those that it doesn't,
   // since in a sheet that's mostly blank even a bad guess explains most of them.
@@ -194,20 +190,45 @@ fn Problem.promising(self, take guesses: List<Pairing>) -> List<Pairing> {
 
     // A guess isn't marked down for columns that it leaves out, such as a renamed one, since
     // refining may yet pair them.
-    left_out = max(best_width - guess.pairs().size, 0)
-    if scores[at] + left_out * sample_size >= best - margin { kept.push(guess) }
+    left_out = max(best_reach - trials[at].reach, 0)
+    if trials[at].shared + left_out >= best - margin { kept.push(guess) }
   }
 
   kept
 }
 
-// Counts the cells that the sample's rows share with the best partners that they can find.
-fn score(sample: Axis, crossings: [Pair], terms: Terms) -> Size {
+// Adds to each guess the columns that it leaves out and that share a landmark. In a mostly blank
+// sheet a few ticks are enough for rows to pair, so a guess without the names would compare every
+// two rows.
+fn Problem.completed(self, guesses: [Pairing]) -> List<Pairing> {
+  proved require guesses.size > 0 and every guess in guesses { @columns.is_paired_by(guess) }
+
+  claim result.size > 0 and every guess in result { @columns.is_paired_by(guess) }
+
+  names = @columns.value_tokens(code => @is_landmark[code])
+  var completed = List<Pairing>()
+  for guess in guesses { completed.push_unique(pair_around(guess, names)) }
+  completed
+}
+
+// How many cells the sample's rows share with the best partners that they can find, and how many
+// filled ones they have in the paired columns.
+data Trial { shared: Size, reach: Size }
+
+fn try_on(sample: Axis, crossings: [Pair], terms: Terms) -> Trial {
   proved require sample.is_valid() and sample.is_crossed_by(crossings)
 
-  claim result <= sample.before.size * crossings.size
+  claim result.shared <= sample.before.size * crossings.size
 
-  sample.count_shared(sample.pair_lines(crossings, terms).pairs(), crossings)
+  var reach: Size = 0
+  for line in sample.before {
+    reach = add_counts(reach, crossings.count(at => line[at.before] < sample.first_blank))
+  }
+
+  Trial {
+    shared: sample.count_shared(sample.pair_lines(crossings, terms).pairs(), crossings),
+    reach,
+  }
 }
 
 fn spread_sample<T: Equal + Copy + Owned>(lines: [T]) -> List<T> {

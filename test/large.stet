@@ -107,6 +107,47 @@ fn finds_removed_look_alikes(count: Size, length: Size, are_rows: Bool) -> Bool 
   is_right
 }
 
+// Two cells say who it is, and one in five of the other eight has a tick. A 0 is blank.
+fn person(id: Int, edit rng: random.Rng) -> List<Int> {
+  [id * 2, id * 2 + 1] + List.filled_by(8, _ => Int(rng.below(5) == 0))
+}
+
+// Replaces a tenth of the people in a mostly blank register, and says whether all who stayed are
+// paired with themselves. If it's `reworked`, it's also shuffled, most headings are renamed, and
+// the first column trades places with another.
+fn finds_those_who_stayed(height: Size, is_reworked: Bool) -> Bool {
+  var rng = random.new(1)
+  headings = List.filled_by(10, column => -1 - column)
+  people = List.filled_by(height, at => person(at + 1, edit rng))
+  var revised = List.filled_by(height, at => if at % 10 == 3 {
+    person(height + at, edit rng)
+  } else {
+    people[at]
+  })
+
+  if is_reworked { rng.shuffle(edit revised) }
+  revised.insert(0, headings.map(heading => if is_reworked and heading > -8 {
+    heading - 10
+  } else {
+    heading
+  }))
+
+  if is_reworked {
+    for edit row in revised { row.swap(0, 5) }
+  }
+
+  (before, after) = (Grid.new([headings] + people), Grid.new(revised))
+  start = Clock.monotonic()
+  changes = compare(before, after, has_headings: true, is_blank: cell => cell == 0)
+  took = Clock.monotonic() - start
+  unchanged = changes.cells[1..].count(row => row.all(cell => cell is :same(_)))
+  is_right = unchanged == height - height / 10
+    and changes.columns.size == 10
+    and changes.patch.apply(before) == after
+  Console.print("{if is_right { "ok" } else { "FAILED" }}: register of {height}, in {took}")
+  is_right
+}
+
 fn main() -> u8 {
   var failures = 0
   for case in cases() {
@@ -132,5 +173,7 @@ fn main() -> u8 {
   failures += Int(not finds_reordering(4, 20_000, false))
   failures += Int(not finds_removed_look_alikes(100_000, 10, true))
   failures += Int(not finds_removed_look_alikes(20_000, 20, false))
+  failures += Int(not finds_those_who_stayed(100_000, false))
+  failures += Int(not finds_those_who_stayed(100_000, true))
   u8(failures)
 }

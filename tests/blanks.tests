@@ -1,6 +1,8 @@
 import gridalign { Comparison, Fraction, Grid, Line, compare, compare_by }
 import random
-import ../helpers { Few, Sketch, all_kept, edits, paired, shuffle_columns, shuffle_rows, words }
+import ../helpers {
+  Few, Sketch, Survey, all_kept, edits, paired, shuffle_columns, shuffle_rows, words,
+}
 
 fn is_gap(word: Text) -> Bool { word == "_" or word == "-" }
 
@@ -159,6 +161,45 @@ test "a blank column isn't left with a filled one when the rows change partners 
   expect paired(changes.rows) == 2
   expect_blank_columns_together(changes, before, after)
 }
+
+test "a tall blank form that was filled in keeps everyone" {
+  var rng = random.new(1)
+  headings: List<Text> = List.filled_by(8, column => "h{column}")
+  form: List<List<Text>> = List.filled_by(200, row => ["p{row}"] + List.filled(7, "_"))
+  var done: List<List<Text>> = form.map(row => row[..1] + List.filled_by(7, _ => "{rng.below(3)}"))
+  rng.shuffle(edit done)
+  changes = compare(
+    Grid.new([headings] + form),
+    Grid.new([headings] + done),
+    has_headings: each(false, true),
+    is_blank: is_gap,
+  )
+  expect paired(changes.rows) == 201 and changes.columns == all_kept(8)
+}
+
+fn expect_columns_under_headings(survey: Survey) {
+  (before, after) = survey.versions()
+  has_headings = each(false, true)
+  columns = pairs_in(
+    compare(before, after, has_headings: has_headings, is_blank: cell => cell == "no").columns
+  )
+  for was, heading in before.rows[0] {
+    // Unless headings count for more than a cell, the ids may share more with the new row numbers.
+    if heading == "id" and not has_headings { continue }
+    if after.rows[0].find(heading) is some(now) { expect columns.has((was, now)) }
+  }
+}
+
+test "a tall survey whose noes are blank keeps its columns under their headings" {
+  expect_columns_under_headings(Survey {
+    height: 128,
+    questions: 7,
+    is_sorted: true,
+    seed: 18446744073709551615,
+  })
+}
+
+test "so does any survey" (survey: Survey) { expect_columns_under_headings(survey) }
 
 // Two drawn grids, in which 0 and 1 are blank. The key is the cell's remainder by the modulus.
 data Drawn {
