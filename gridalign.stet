@@ -13,14 +13,14 @@ import ./comparison { describe }
 import ./fraction
 import ./grid
 import ./lines { are_kept_in_order, has_every_pair }
-import ./pairing { Alignment }
+import ./pairing { Alignment, Pair, Pairing }
 import ./patch
 import ./search/align { align }
 import ./search/blanks { part_blank_columns }
-import ./search/codes { coded_rows }
+import ./search/codes { Axis, coded_rows }
 import ./search/copies { prefer_copies }
 import ./search/headings { heading_rows, named_columns }
-import ./search/quotas { needed_by, quota_of }
+import ./search/quotas { is_quota_for }
 import ./search/reordering { find_reordering, is_exact, is_reordered }
 import ./search/terms { Terms }
 import ./steps
@@ -85,33 +85,77 @@ pub fn compare_by<T: Copy + Owned, K: Key + Copy + Owned>(
     result.has_only_moves()
   }
 
+  claim if has_headings and before.height() > 0 and after.height() > 0 {
+    every row in result.rows { (row.before() == 0) == (row.after() == 0) }
+  }
+
+  claim every column in result.columns {
+    every new_column in 0..after.width() {
+      if has_headings
+          and is_exact(is_same)
+          and column.before() is some(old_column)
+          and have_one_name(before, after, old_column, new_column, key, is_blank) {
+        column.after() == new_column
+      }
+    }
+  }
+
   claim every row in result.rows {
-    if row.before() is some(old_row)
+    if keeps_blanks(is_same, is_blank)
+        and row.before() is some(old_row)
         and row.after() is some(new_row)
         and not (has_headings and old_row == 0) {
       shared = result.columns.count(column => {
         column.before() is some(old_column)
           and column.after() is some(new_column)
-          and is_shared(before, after, (old_row, old_column), (new_row, new_column), key, is_same)
+          and is_shared(
+            before,
+            after,
+            (old_row, old_column),
+            (new_row, new_column),
+            key,
+            is_same,
+            is_blank,
+          )
       })
 
-      shared * min_shared.denominator >= min(before.width(), after.width()) * min_shared.numerator
-        and (shared > 0 or result.columns.is_empty())
+      is_enough(
+        shared,
+        filled_in(before, old_row, is_blank),
+        filled_in(after, new_row, is_blank),
+        min_shared,
+      )
     }
   }
 
-  spec needed = needed_by(quota_of(before.width(), min_shared), quota_of(after.width(), min_shared))
   alignment = find_alignment(before, after, min_shared, key, is_same, has_headings, is_blank)
   changes = describe(before, after, alignment, is_same)
 
   // The combined grid has each pair of columns, so its rows share what the alignment's do.
   prove every old_row, partner in alignment.rows.new_of {
-    if partner is some(new_row) {
-      needed <= changes.columns.count(column => {
+    if partner is some(new_row)
+        and keeps_blanks(is_same, is_blank)
+        and not (has_headings and old_row == 0) {
+      shared = changes.columns.count(column => {
         column.before() is some(old_column)
           and column.after() is some(new_column)
-          and is_shared(before, after, (old_row, old_column), (new_row, new_column), key, is_same)
+          and is_shared(
+            before,
+            after,
+            (old_row, old_column),
+            (new_row, new_column),
+            key,
+            is_same,
+            is_blank,
+          )
       })
+
+      is_enough(
+        shared,
+        filled_in(before, old_row, is_blank),
+        filled_in(after, new_row, is_blank),
+        min_shared,
+      )
     }
   } by {
     has_every_pair(
@@ -119,7 +163,15 @@ pub fn compare_by<T: Copy + Owned, K: Key + Copy + Owned>(
       alignment.columns,
       alignment.columns.pairs(),
       (old_column, new_column) => {
-        is_shared(before, after, (old_row, old_column), (partner else 0, new_column), key, is_same)
+        is_shared(
+          before,
+          after,
+          (old_row, old_column),
+          (partner else 0, new_column),
+          key,
+          is_same,
+          is_blank,
+        )
       },
     )
   }
@@ -138,9 +190,19 @@ fn find_alignment<T: Copy + Owned, K: Key + Copy + Owned>(
   has_headings: Bool,
   is_blank: pure fn(T) -> Bool,
 ) -> Alignment {
-  spec needed = needed_by(quota_of(before.width(), min_shared), quota_of(after.width(), min_shared))
+  claim result.is_for(before, after)
+  claim if keeps_blanks(is_same, is_blank) {
+    rows_share(result, before, after, min_shared, has_headings, key, is_same, is_blank)
+  }
 
-  claim result.is_for(before, after) and rows_share(needed, result, before, after, key, is_same)
+  claim if has_headings and before.height() > 0 and after.height() > 0 {
+    result.rows.new_of[0] == 0
+  }
+
+  claim if has_headings and is_exact(is_same) {
+    pairs_names(result.columns, before, after, key, is_blank)
+  }
+
   claim if is_exact(is_same) and identical(before.rows, after.rows) {
     result.rows.is_in_place() and result.columns.is_in_place()
   }
@@ -150,29 +212,27 @@ fn find_alignment<T: Copy + Owned, K: Key + Copy + Owned>(
   }
 
   in_place = Alignment.by_position(before, after)
+  proof moves_share_all(in_place, before, after, min_shared, has_headings, key, is_same, is_blank)
   if in_place.only_moves(before, after, is_same) { return in_place }
 
   rows = coded_rows(before, after, key, is_blank)
   terms = Terms { pins: heading_rows(rows, has_headings), quotas: rows.quotas(min_shared) }
   named = named_columns(rows, has_headings)
   found = align(rows, terms, named)
+  proof moves_share_all(found, before, after, min_shared, has_headings, key, is_same, is_blank)
   if found.only_moves(before, after, is_same) { return found }
   if find_reordering(before, after, key, is_same, has_headings) is some(reordering) {
+    proof moves_share_all(
+      reordering, before, after, min_shared, has_headings, key, is_same, is_blank,
+    )
     return reordering
   }
 
-  traded = prefer_copies(found, before, after, rows, terms, is_same)
+  traded = prefer_copies(found, before, after, rows, terms, named, is_same)
   best = part_blank_columns(traded, before, after, rows, terms, named, is_same)
-
-  // Cells with the same code have the same key.
-  prove every old_row, partner in best.rows.new_of {
-    if partner is some(new_row) {
-      rows.shared_by(old_row, new_row, best.columns.pairs()) <= best.columns.pairs().count(pair => {
-        is_shared(before, after, (old_row, pair.before), (new_row, pair.after), key, is_same)
-      })
-    }
-  }
-
+  proof codes_share_cells(
+    best, rows, terms, before, after, min_shared, has_headings, key, is_same, is_blank,
+  )
   best
 }
 
@@ -184,8 +244,57 @@ spec fn is_shared<T: Owned, K: Key>(
   now_at: (Int, Int),
   key: fn(T) -> K,
   is_same: fn(T, T) -> Bool,
+  is_blank: fn(T) -> Bool,
 ) -> Bool {
   before.rows.get(was_at.0)?.get(was_at.1) is some(was)
     and after.rows.get(now_at.0)?.get(now_at.1) is some(now)
+    and not is_blank(was)
+    and not is_blank(now)
     and (is_same(was, now) or key(was) == key(now))
+}
+
+spec fn filled_in<T: Owned>(grid: Grid<T>, row: Int, is_blank: fn(T) -> Bool) -> Int {
+  cells = grid.rows.get(row) else return 0
+  cells.count(cell => not is_blank(cell))
+}
+
+// Whether two rows with these numbers of filled cells share enough of them to be paired.
+spec fn is_enough(shared: Int, was_filled: Int, now_filled: Int, min_shared: Fraction) -> Bool {
+  shared * min_shared.denominator >= min(was_filled, now_filled) * min_shared.numerator
+    and (shared > 0 or was_filled + now_filled == 0)
+}
+
+// Whether `is_same` never takes a blank for a filled cell, as an exact one doesn't.
+spec fn keeps_blanks<T: Owned>(is_same: fn(T, T) -> Bool, is_blank: fn(T) -> Bool) -> Bool {
+  every a: T {
+    every b: T { not is_same(a, b) or is_blank(a) == is_blank(b) }
+  }
+}
+
+// Whether an old column and a new one have filled headings with the same key, and no other column
+// does.
+spec fn have_one_name<T: Owned, K: Key>(
+  before: Grid<T>,
+  after: Grid<T>,
+  old_column: Int,
+  new_column: Int,
+  key: fn(T) -> K,
+  is_blank: fn(T) -> Bool,
+) -> Bool {
+  before.rows.first() is some(was)
+    and after.rows.first() is some(now)
+    and is_name(was, old_column, key, is_blank)
+    and is_name(now, new_column, key, is_blank)
+    and key(was[old_column]) == key(now[new_column])
+}
+
+spec fn is_name<T: Owned, K: Key>(
+  headings: [T],
+  at: Int,
+  key: fn(T) -> K,
+  is_blank: fn(T) -> Bool,
+) -> Bool {
+  0 <= at < headings.size and not is_blank(headings[at]) and every other, heading in headings {
+    other == at or is_blank(heading) or key(heading) != key(headings[at])
+  }
 }

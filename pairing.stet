@@ -128,14 +128,35 @@ internal fn Pairing.join(edit self, before: Size, after: Size) {
   @old_of[after] = before
 }
 
-// Returns those of the pairs that pass a test.
-internal fn Pairing.filter(self, passes: fn(Pair) -> Bool) -> Pairing {
-  var kept = Pairing(@new_of.size, @old_of.size)
-  for before, partner in @new_of {
-    if partner is some(after) and passes(Pair { before, after }) { kept.add(before, after) }
-  }
+// Joins each pair of the pins.
+internal fn Pairing.pin(edit self, pins: Pairing) {
+  proved require @has_counts(pins.new_of.size, pins.old_of.size)
 
-  kept
+  claim @includes(pins)
+
+  for before, partner in pins.new_of {
+    invariant @has_counts(pins.new_of.size, pins.old_of.size)
+    invariant every at in 0..before { pins.new_of[at] is none or @new_of[at] == pins.new_of[at] }
+
+    if partner is some(after) { @join(before, after) }
+  }
+}
+
+// Parts these pairs, apart from any that are pinned.
+internal fn Pairing.remove(edit self, parted: [Pair], pins: Pairing) {
+  proved require @includes(pins) and every pair in parted { pair.before < @new_of.size }
+
+  claim never panics
+  claim (old self).includes(self) and @includes(pins)
+
+  for pair in parted {
+    invariant (old self).includes(self) and @includes(pins)
+
+    if pins.new_of[pair.before] is none and @new_of[pair.before] is some(after) {
+      @new_of[pair.before] = none
+      @old_of[after] = none
+    }
+  }
 }
 
 // Swaps the old grid and the new.
@@ -164,6 +185,12 @@ internal spec fn Pairing.has(self, pair: Pair) -> Bool {
     and @old_of[pair.after] == pair.before
     and pair.before < @new_of.size
     and @new_of[pair.before] == pair.after
+}
+
+// Whether it's for the same lines as the other, and has all of its pairs.
+internal spec fn Pairing.includes(self, other: Pairing) -> Bool {
+  @has_counts(other.new_of.size, other.old_of.size)
+    and every before, partner in other.new_of { partner is none or @new_of[before] == partner }
 }
 
 // Returns the pairs in their new order.

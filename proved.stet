@@ -7,6 +7,13 @@ import ./patch { spares_difference }
 import ./search/counts { add_counts }
 import ./steps { inserts_are_sources }
 
+// How two grids are compared: by `compare` or under a loose key, and with or without the options.
+pub data Way { is_loose: Bool, options: Options? }
+
+// The blank cells are those that `blanks` lists, so under the loose key one may have a filled
+// cell's key.
+pub data Options { has_headings: Bool, blanks: List<Text> }
+
 // The patch turns the old grid into exactly the new one.
 pub fn patch_texts(before: Grid<Text>, after: Grid<Text>, min_shared: Fraction) -> Grid<Text> {
   claim succeeds and identical(result.rows, after.rows)
@@ -29,7 +36,7 @@ pub fn patch_another_grid(
   after: Grid<Text>,
   given: Grid<Text>,
   min_shared: Fraction,
-  is_loose: Bool,
+  way: Way,
 ) -> Grid<Text> {
   claim if succeeds {
     given.height() == before.height() and given.width() == before.width()
@@ -43,7 +50,7 @@ pub fn patch_another_grid(
     }
   }
 
-  patch = compare_either_way(before, after, min_shared, is_loose).patch
+  patch = compare_either_way(before, after, min_shared, way).patch
   patched = patch.apply(given)
 
   // The patch accepts its own grid too, so it can't touch a cell in which the two differ.
@@ -115,14 +122,119 @@ pub fn compare_texts(
   compare(before, after, min_shared)
 }
 
-// The rest is proved both for `compare` and for a loose key.
-fn compare_either_way(
+// With headings, the heading rows pair with each other and nothing else, and so do the two columns
+// of a heading that's filled and occurs once in each.
+pub fn compare_with_headings(
   before: Grid<Text>,
   after: Grid<Text>,
   min_shared: Fraction,
   is_loose: Bool,
+  blanks: [Text],
 ) -> Comparison<Text> {
-  if not is_loose { return compare(before, after, min_shared) }
+  proved require before.height() > 0 and after.height() > 0
+
+  spec was = before.rows[0]
+  spec now = after.rows[0]
+
+  claim every row in result.rows { (row.before() == 0) == (row.after() == 0) }
+  claim every column in result.columns {
+    every new_column, heading in now {
+      if column.before() is some(old_column)
+          and is_only_one(was, old_column, heading, is_loose, blanks)
+          and is_only_one(now, new_column, heading, is_loose, blanks) {
+        column.after() == new_column
+      }
+    }
+  }
+
+  compare_with_options(before, after, min_shared, is_loose, true, blanks)
+}
+
+// Whether the only filled heading that matches this one is at that place.
+spec fn is_only_one(
+  headings: [Text],
+  place: Int,
+  heading: Text,
+  is_loose: Bool,
+  blanks: [Text],
+) -> Bool {
+  0 <= place < headings.size and every at, other in headings {
+    (at == place) == (not blanks.has(other) and is_match(other, heading, is_loose))
+  }
+}
+
+spec fn is_match(was: Text, now: Text, is_loose: Bool) -> Bool {
+  was == now or (is_loose and was.lower_ascii() == now.lower_ascii())
+}
+
+// With blanks, data rows that share less than the fraction of the emptier row's filled cells are
+// never paired, and nor are those that share none, unless both are wholly blank.
+pub fn compare_with_blanks(
+  before: Grid<Text>,
+  after: Grid<Text>,
+  min_shared: Fraction,
+  is_loose: Bool,
+  has_headings: Bool,
+  blanks: [Text],
+) -> Comparison<Text> {
+  claim every row in result.rows {
+    if row is :kept(old_row, new_row) | :moved(old_row, new_row)
+        and (old_row > 0 or not has_headings) {
+      (was, now) = (before.rows[old_row], after.rows[new_row])
+      shared = result.columns.count(column => {
+        column is :kept(old_column, new_column) | :moved(old_column, new_column)
+          and not blanks.has(was[old_column])
+          and not blanks.has(now[new_column])
+          and is_match(was[old_column], now[new_column], is_loose)
+      })
+
+      (was_filled, now_filled) =
+        (was.count(cell => not blanks.has(cell)), now.count(cell => not blanks.has(cell)))
+      shared * min_shared.denominator >= min(was_filled, now_filled) * min_shared.numerator
+        and (shared > 0 or was_filled + now_filled == 0)
+    }
+  }
+
+  compare_with_options(before, after, min_shared, is_loose, has_headings, blanks)
+}
+
+fn compare_with_options(
+  before: Grid<Text>,
+  after: Grid<Text>,
+  min_shared: Fraction,
+  is_loose: Bool,
+  has_headings: Bool,
+  blanks: [Text],
+) -> Comparison<Text> {
+  if not is_loose {
+    return compare(before, after, min_shared, has_headings, cell => blanks.has(cell))
+  }
+
+  compare_by(
+    before,
+    after,
+    name => name.lower_ascii(),
+    (a, b) => a == b,
+    min_shared,
+    has_headings,
+    cell => blanks.has(cell),
+  )
+}
+
+// The rest is proved for every way to compare.
+fn compare_either_way(
+  before: Grid<Text>,
+  after: Grid<Text>,
+  min_shared: Fraction,
+  way: Way,
+) -> Comparison<Text> {
+  if way.options is some(options) {
+    return compare_with_options(
+      before, after, min_shared, way.is_loose, options.has_headings, options.blanks,
+    )
+  }
+
+  if not way.is_loose { return compare(before, after, min_shared) }
   compare_by(before, after, name => name.lower_ascii(), (a, b) => a == b, min_shared)
 }
 
@@ -132,12 +244,12 @@ pub fn compare_any_grids(
   before: Grid<Text>,
   after: Grid<Text>,
   min_shared: Fraction,
-  is_loose: Bool,
+  way: Way,
 ) -> Comparison<Text> {
   claim never panics except [add_counts, diff.stop]
   claim terminates
 
-  compare_either_way(before, after, min_shared, is_loose)
+  compare_either_way(before, after, min_shared, way)
 }
 
 // No difference goes unreported, and under a loose key the patch still carries every one.
@@ -145,38 +257,39 @@ pub fn compare_for_changes(
   before: Grid<Text>,
   after: Grid<Text>,
   min_shared: Fraction,
-  is_loose: Bool,
+  way: Way,
 ) -> (Bool, Grid<Text>) {
   claim succeeds
     and result.0 == (before.rows != after.rows)
     and identical(result.1.rows, after.rows)
 
-  changes = compare_either_way(before, after, min_shared, is_loose)
+  changes = compare_either_way(before, after, min_shared, way)
   (changes.has_changes(), changes.patch.apply(before))
 }
 
 // A grid compared with itself shows no changes.
-pub fn compare_with_itself(
-  grid: Grid<Text>,
-  min_shared: Fraction,
-  is_loose: Bool,
-) -> Comparison<Text> {
+pub fn compare_with_itself(grid: Grid<Text>, min_shared: Fraction, way: Way) -> Comparison<Text> {
   claim not result.has_changes() and shows_only_moves(result)
   claim every line in result.rows + result.columns { line is :kept(_, _) }
 
-  compare_either_way(grid, grid, min_shared, is_loose)
+  compare_either_way(grid, grid, min_shared, way)
 }
 
-// If only the rows were reordered, nothing is shown as inserted, removed or edited.
+// If only the data rows were reordered, nothing is shown as inserted, removed or edited.
 pub fn compare_reordered_rows(
   before: Grid<Text>,
   after: Grid<Text>,
   min_shared: Fraction,
-  is_loose: Bool,
+  way: Way,
 ) -> Comparison<Text> {
-  claim if is_permutation(before.rows, after.rows) { shows_only_moves(result) }
+  spec has_headings = way.options?.has_headings else false
 
-  compare_either_way(before, after, min_shared, is_loose)
+  claim if is_permutation(before.rows, after.rows)
+      and (not has_headings or before.rows.first() == after.rows.first()) {
+    shows_only_moves(result)
+  }
+
+  compare_either_way(before, after, min_shared, way)
 }
 
 // Nor if only the columns were. `order` lists the old columns as the new grid has them.
@@ -185,7 +298,7 @@ pub fn compare_reordered_columns(
   after: Grid<Text>,
   order: [Int],
   min_shared: Fraction,
-  is_loose: Bool,
+  way: Way,
 ) -> Comparison<Text> {
   proved require is_permutation(range_list(0, before.width()), order)
   proved require every column in order { 0 <= column < before.width() }
@@ -202,7 +315,7 @@ pub fn compare_reordered_columns(
   prove identical(old_columns, places.map(at => old_columns.get(at) else []))
   prove identical(after.columns(), order.map(at => old_columns.get(at) else []))
   proof permutation_map(places, order, at => old_columns.get(at) else [])
-  compare_either_way(before, after, min_shared, is_loose)
+  compare_either_way(before, after, min_shared, way)
 }
 
 spec fn shows_only_moves(changes: Comparison<Text>) -> Bool {

@@ -33,16 +33,16 @@ type Problem {
 }
   claim @rows.is_valid() and @columns.is_valid() and @columns.is_transpose_of(@rows)
   claim @is_landmark.size == @rows.code_count
-  claim @rows.is_paired_by(@terms.pins) and @columns.is_paired_by(@named)
+  claim @rows.is_bound_by(@terms) and @columns.is_paired_by(@named)
 
 pub fn align(take rows: Axis, terms: Terms, named: Pairing) -> Alignment {
-  proved require rows.is_valid() and rows.is_paired_by(terms.pins)
+  proved require rows.is_valid() and rows.is_bound_by(terms)
   proved require named.has_counts(length_of(rows.before), length_of(rows.after))
 
   claim never panics except [add_counts, diff.stop]
   claim terminates
   claim (old rows).has_only_close_pairs(result.rows, result.columns.pairs(), terms)
-  claim result.columns.has_counts(length_of((old rows).before), length_of((old rows).after))
+  claim result.columns.includes(named)
 
   problem = Problem(rows, terms, named)
   var outcomes = List<Alignment>()
@@ -77,11 +77,11 @@ fn Problem.last_resort(self) -> Alignment {
 
 spec fn Problem.is_solved_by(self, alignment: Alignment) -> Bool {
   @rows.has_only_close_pairs(alignment.rows, alignment.columns.pairs(), @terms)
-    and @columns.is_paired_by(alignment.columns)
+    and alignment.columns.includes(@named)
 }
 
 fn Problem.new(take rows: Axis, terms: Terms, named: Pairing) -> Problem {
-  proved require rows.is_valid() and rows.is_paired_by(terms.pins)
+  proved require rows.is_valid() and rows.is_bound_by(terms)
   proved require named.has_counts(length_of(rows.before), length_of(rows.after))
 
   claim result.rows == old rows and result.terms == terms and result.named == named
@@ -95,7 +95,7 @@ fn Problem.new(take rows: Axis, terms: Terms, named: Pairing) -> Problem {
 // columns that hold much the same ones, such as several of yes and no, and refining a guess can't
 // mend one that's far off.
 fn Problem.guesses(self) -> List<Pairing> {
-  claim result.size > 0 and every guess in result { @columns.is_paired_by(guess) }
+  claim result.size > 0 and every guess in result { guess.includes(@named) }
 
   by_landmarks = pair_by_overlap(@rows.value_tokens(code => @is_landmark[code]), 1)
   var guesses: List<Pairing> = [@columns_by_values()]
@@ -109,7 +109,7 @@ fn Problem.guesses(self) -> List<Pairing> {
 }
 
 fn Problem.columns_by_values(self) -> Pairing {
-  claim @columns.is_paired_by(result)
+  claim result.includes(@named)
 
   pair_around(@named, @columns.value_tokens(_ => true))
 }
@@ -117,7 +117,7 @@ fn Problem.columns_by_values(self) -> Pairing {
 // The first rows get a guess to themselves, since a value that occurs once in each grid by chance
 // counts for as much as a heading does among the other landmarks.
 fn Problem.columns_by_headings(self) -> Pairing {
-  claim @columns.is_paired_by(result)
+  claim result.includes(@named)
 
   first_rows = by_position(@rows).pairs().first_items(1)
   pair_around(@named, @columns.cell_tokens(first_rows, code => @is_landmark[code]))
@@ -127,13 +127,15 @@ fn Problem.columns_by_headings(self) -> Pairing {
 fn pair_around(pins: Pairing, take sets: TokenSets) -> Pairing {
   proved require sets.is_valid() and pins.has_counts(sets.before.size, sets.after.size)
 
+  claim result.includes(pins)
+
   if pins.is_empty() { return pair_by_overlap(sets, 1) }
   pair_on_terms(sets, Terms { pins, quotas: Quotas.flat(sets.before.size, sets.after.size, 1) })
 }
 
 // Pairs the named columns, and the others in order.
 fn Problem.columns_by_position(self) -> Pairing {
-  claim @columns.is_paired_by(result)
+  claim result.includes(@named)
 
   var columns = @named
   pair_equal(edit columns, @columns.before.map(_ => 0), @columns.after.map(_ => 0), _ => true)
@@ -146,9 +148,9 @@ fn by_position(axis: Axis) -> Pairing { Pairing.by_position(axis.before.size, ax
 // tall grids the guesses are tried on a sample, and those that do much worse than the best are
 // dropped. The sample is of the shorter grid, whose rows are likelier to have partners.
 fn Problem.promising(self, take guesses: List<Pairing>) -> List<Pairing> {
-  proved require guesses.size > 0 and every guess in guesses { @columns.is_paired_by(guess) }
+  proved require guesses.size > 0 and every guess in guesses { guess.includes(@named) }
 
-  claim result.size > 0 and every guess in result { @columns.is_paired_by(guess) }
+  claim result.size > 0 and every guess in result { guess.includes(@named) }
 
   if guesses.size == 1 or min(@rows.before.size, @rows.after.size) <= sample_size { return guesses }
   if @rows.has_blanks() { guesses = @completed(guesses) }
@@ -201,9 +203,9 @@ fn Problem.promising(self, take guesses: List<Pairing>) -> List<Pairing> {
 // sheet a few ticks are enough for rows to pair, so a guess without the names would compare every
 // two rows.
 fn Problem.completed(self, guesses: [Pairing]) -> List<Pairing> {
-  proved require guesses.size > 0 and every guess in guesses { @columns.is_paired_by(guess) }
+  proved require guesses.size > 0 and every guess in guesses { guess.includes(@named) }
 
-  claim result.size > 0 and every guess in result { @columns.is_paired_by(guess) }
+  claim result.size > 0 and every guess in result { guess.includes(@named) }
 
   names = @columns.value_tokens(code => @is_landmark[code])
   var completed = List<Pairing>()
@@ -216,7 +218,7 @@ fn Problem.completed(self, guesses: [Pairing]) -> List<Pairing> {
 data Trial { shared: Size, reach: Size }
 
 fn try_on(sample: Axis, crossings: [Pair], terms: Terms) -> Trial {
-  proved require sample.is_valid() and sample.is_crossed_by(crossings)
+  proved require sample.is_valid() and sample.is_crossed_by(crossings) and sample.is_bound_by(terms)
 
   claim result.shared <= sample.before.size * crossings.size
 
@@ -243,8 +245,7 @@ fn spread_sample<T: Equal + Copy + Owned>(lines: [T]) -> List<T> {
 // there already. The rows are always paired last, so that they share enough in the columns that go
 // with them.
 fn Problem.refine(self, take guess: Pairing, edit outcomes: List<Alignment>) {
-  proved require @columns.is_paired_by(guess)
-    and every outcome in outcomes { @is_solved_by(outcome) }
+  proved require guess.includes(@named) and every outcome in outcomes { @is_solved_by(outcome) }
 
   claim every outcome in outcomes { @is_solved_by(outcome) }
 
@@ -275,14 +276,21 @@ fn Problem.refine(self, take guess: Pairing, edit outcomes: List<Alignment>) {
 fn Problem.columns_that_ever_agree(self, alignment: Alignment) -> Pairing {
   proved require @is_solved_by(alignment)
 
-  claim @columns.is_paired_by(result)
+  claim result.includes(@named)
 
   rows = alignment.rows.pairs()
-  alignment.columns.filter(pair => {
-    @named.new_of[pair.before] is not none
-      or @rows.count_shared(rows, [pair]) > 0
-      or @rows.are_blank_at(rows, pair) == (true, true)
-  })
+  var apart = List<Pair>()
+  for pair in alignment.columns.pairs() {
+    invariant every other in apart { other.before < @columns.before.size }
+
+    if @rows.count_shared(rows, [pair]) == 0 and @rows.are_blank_at(rows, pair) != (true, true) {
+      apart.push(pair)
+    }
+  }
+
+  var columns = alignment.columns
+  columns.remove(apart, @named)
+  columns
 }
 
 // Lower is better: the most cells that stay the same, and then the fewest moves.
@@ -305,7 +313,7 @@ fn Problem.pair_columns(self, rows: Pairing) -> Pairing {
   proved require @rows.is_paired_by(rows)
 
   claim never panics except [add_counts, diff.stop]
-  claim @columns.is_paired_by(result)
+  claim result.includes(@named)
 
   pairs = rows.pairs()
   quotas = @columns.quotas_at(pairs, min_shared_by_columns)
@@ -328,7 +336,7 @@ fn Problem.pair_columns(self, rows: Pairing) -> Pairing {
 
   extra = pair_by_overlap(landmarks, 1).pairs()
   for done, pair in extra {
-    invariant @columns.is_paired_by(columns)
+    invariant columns.includes(@named)
     invariant every later in done..extra.size {
       columns.can_add(extra[later].before, extra[later].after)
     }

@@ -17,19 +17,31 @@ pub fn part_blank_columns<T: Owned>(
   named: Pairing,
   is_same: pure fn(T, T) -> Bool,
 ) -> Alignment {
+  proved require codes.is_valid() and has_shape(codes, before.rows, after.rows)
+  proved require found.is_for(before, after)
+    and found.columns.includes(named)
+    and codes.is_bound_by(terms)
+    and codes.has_only_close_pairs(found.rows, found.columns.pairs(), terms)
+
+  claim result.is_for(before, after)
+    and result.columns.includes(named)
+    and codes.has_only_close_pairs(result.rows, result.columns.pairs(), terms)
+
   if not codes.has_blanks() { return found }
 
   // Each round but the last parts some columns, so there can't be more rounds than this.
   var rows = found.rows, columns = found.columns
   for _ in 0..before.width() {
+    invariant columns.includes(named) and codes.has_only_close_pairs(rows, columns.pairs(), terms)
+
     pairs = rows.pairs()
-    next = columns.filter(column => {
+    mismatched = columns.pairs().filter(column => {
       (was_blank, is_blank) = codes.are_blank_at(pairs, column)
-      was_blank == is_blank or named.new_of[column.before] is not none
+      was_blank != is_blank
     })
 
-    if next == columns { break }
-    columns = next
+    if mismatched.is_empty() { break }
+    columns.remove(mismatched, named)
     rows = codes.pair_lines(columns.pairs(), terms)
     rows = pair_copied_rows(rows, before, after, codes, columns.pairs(), terms, is_same)
   }

@@ -11,7 +11,7 @@ import ./numbering { Labels, is_numbering, number_both, number_keys }
 import ./overlap {
   TokenSets, are_token_sets, count_common, count_tokens, is_rising, pair_by_overlap,
 }
-import ./quotas { Quotas, quota_of }
+import ./quotas { Quotas, is_quota_for, quota_of }
 import ./terms { Terms, pair_on_terms }
 
 // The rows of both grids, or their columns. Equal cells have the same code, below `code_count`.
@@ -44,6 +44,10 @@ pub spec fn Axis.is_paired_by(self, pairing: Pairing) -> Bool {
   pairing.has_counts(@before.size, @after.size)
 }
 
+pub spec fn Axis.is_bound_by(self, terms: Terms) -> Bool {
+  terms.has_counts(@before.size, @after.size)
+}
+
 // Whether each pair names a place in the old lines and one in the new lines.
 internal spec fn Axis.is_crossed_by(self, crossings: [Pair]) -> Bool {
   every crossing in crossings {
@@ -61,19 +65,21 @@ pub spec fn Axis.shared_by(self, before: Int, after: Int, crossings: [Pair]) -> 
   })
 }
 
-// Whether the pairing is for these lines, and each pair is pinned or shares enough cells.
+// Whether the pairing is for these lines and has the pins, and each other pair shares enough cells.
 pub spec fn Axis.has_only_close_pairs(
   self,
   pairing: Pairing,
   crossings: [Pair],
   terms: Terms,
 ) -> Bool {
-  @is_paired_by(pairing) and every before, partner in pairing.new_of {
-    if partner is some(after) {
-      terms.pins.new_of.get(before) == some(partner)
-        or @shared_by(before, after, crossings) >= terms.quotas.needed(before, after)
+  @is_paired_by(pairing)
+    and pairing.includes(terms.pins)
+    and every before, partner in pairing.new_of {
+      if partner is some(after) {
+        terms.pins.new_of.get(before) == some(partner)
+          or @shared_by(before, after, crossings) >= terms.quotas.needed(before, after)
+      }
     }
-  }
 }
 
 pub fn coded_rows<T: Owned, K: Key + Copy + Owned>(
@@ -85,17 +91,7 @@ pub fn coded_rows<T: Owned, K: Key + Copy + Owned>(
   claim result.is_valid()
   claim result.before.size == before.height() and length_of(result.before) == before.width()
   claim result.after.size == after.height() and length_of(result.after) == after.width()
-  claim every old_row, old_codes in result.before {
-    every old_column, old_code in old_codes {
-      every new_row, new_codes in result.after {
-        every new_column, new_code in new_codes {
-          if old_code == new_code {
-            key(before.rows[old_row][old_column]) == key(after.rows[new_row][new_column])
-          }
-        }
-      }
-    }
-  }
+  claim result.stands_for(before, after, key, is_blank)
 
   var codes = Map<K, Size>()
   var old_rows = encode(before, key, edit codes), new_rows = encode(after, key, edit codes)
@@ -115,12 +111,60 @@ pub fn coded_rows<T: Owned, K: Key + Copy + Owned>(
   }
 }
 
+// Whether the codes say which cells are blank, and which filled ones have the same key.
+pub spec fn Axis.stands_for<T: Owned, K: Key>(
+  self,
+  before: Grid<T>,
+  after: Grid<T>,
+  key: fn(T) -> K,
+  is_blank: fn(T) -> Bool,
+) -> Bool {
+  marks_blanks(@before, before, @first_blank, is_blank)
+    and marks_blanks(@after, after, @first_blank, is_blank)
+    and every old_row, old_codes in @before {
+      every old_column, old_code in old_codes {
+        every new_row, new_codes in @after {
+          every new_column, new_code in new_codes {
+            if old_code < @first_blank and new_code < @first_blank {
+              (old_code == new_code)
+                == (key(before.rows[old_row][old_column]) == key(after.rows[new_row][new_column]))
+            }
+          }
+        }
+      }
+    }
+}
+
+// Whether the codes from `first_blank` up are those of the blank cells.
+spec fn marks_blanks<T: Owned>(
+  lines: [List<Size>],
+  grid: Grid<T>,
+  first_blank: Int,
+  is_blank: fn(T) -> Bool,
+) -> Bool {
+  lines.size == grid.height() and every row, line in lines {
+    line.size == grid.rows[row].size
+      and every column, code in line { (code >= first_blank) == is_blank(grid.rows[row][column]) }
+  }
+}
+
 fn raise_blanks<T: Owned>(
   lines: [List<Size>],
   grid: Grid<T>,
   first_blank: Size,
   is_blank: pure fn(T) -> Bool,
 ) -> List<List<Size>> {
+  proved require 2 * first_blank <= 1 << 56 and lines.size == grid.height()
+  proved require every row, line in lines {
+    line.size == grid.rows[row].size and every code in line { code < first_blank }
+  }
+
+  claim result.size == lines.size and every row, line in result {
+    line.size == lines[row].size and every column, code in line {
+      code == lines[row][column] + if is_blank(grid.rows[row][column]) { first_blank } else { 0 }
+    }
+  }
+
   List.filled_by(lines.size, row => List.filled_by(lines[row].size, column => {
     Size(lines[row][column] + if is_blank(grid.rows[row][column]) { first_blank } else { 0 })
   }))
@@ -257,7 +301,7 @@ internal fn Axis.cell_tokens(self, crossings: [Pair], counts: fn(Size) -> Bool) 
 
 // Pairs the lines by the cells that they share at the crossings.
 internal fn Axis.pair_lines(self, crossings: [Pair], terms: Terms) -> Pairing {
-  proved require @is_valid() and @is_crossed_by(crossings) and @is_paired_by(terms.pins)
+  proved require @is_valid() and @is_crossed_by(crossings) and @is_bound_by(terms)
 
   claim @has_only_close_pairs(result, crossings, terms)
 
@@ -273,6 +317,8 @@ internal fn Axis.pair_lines(self, crossings: [Pair], terms: Terms) -> Pairing {
 internal fn Axis.labels(self, crossings: [Pair]) -> Labels {
   proved require @is_crossed_by(crossings)
 
+  claim result.has_counts(@before.size, @after.size)
+
   number_both(
     @before.map(line => crossings.map(at => line[at.before])),
     @after.map(line => crossings.map(at => line[at.after])),
@@ -286,15 +332,31 @@ internal fn Axis.plain_need(self, terms: Terms) -> Size? {
 
 // Returns the quotas that a fraction of their filled cells sets for these lines.
 pub fn Axis.quotas(self, min_shared: Fraction) -> Quotas {
+  claim never panics
+  claim @has_quotas(result, min_shared)
+
   Quotas {
     before: @before.map(line => quota_of(line.count(code => code < @first_blank), min_shared)),
     after: @after.map(line => quota_of(line.count(code => code < @first_blank), min_shared)),
   }
 }
 
+pub spec fn Axis.has_quotas(self, quotas: Quotas, min_shared: Fraction) -> Bool {
+  quotas.has_counts(@before.size, @after.size)
+    and (every at, line in @before {
+      is_quota_for(quotas.before[at], line.count(code => code < @first_blank), min_shared)
+    })
+    and every at, line in @after {
+      is_quota_for(quotas.after[at], line.count(code => code < @first_blank), min_shared)
+    }
+}
+
 // Is like `quotas`, but counts only the cells at the crossings.
 internal fn Axis.quotas_at(self, crossings: [Pair], min_shared: Fraction) -> Quotas {
   proved require @is_crossed_by(crossings)
+
+  claim never panics
+  claim result.has_counts(@before.size, @after.size)
 
   Quotas {
     before: @before.map(
@@ -338,8 +400,10 @@ fn Axis.add_tokens(
   claim every before, line in sets.before {
     every after, other in sets.after {
       count_common(line, other)
-        <= count_common((old sets).before[before], (old sets).after[after])
-          + Int(@before[before][crossing.before] == @after[after][crossing.after])
+        <= count_common((old sets).before[before], (old sets).after[after]) + Int(
+          @before[before][crossing.before] == @after[after][crossing.after]
+            and @before[before][crossing.before] < @first_blank
+        )
     }
   }
 
@@ -351,6 +415,7 @@ fn Axis.add_tokens(
       and sets.before.size == @before.size
     invariant latest_tokens.size == @code_count and every code, token in latest_tokens {
       token < sets.token_count
+        and (token < first_token or code < @first_blank)
         and every other in 0..code { token < first_token or latest_tokens[other] != token }
     }
 
@@ -388,8 +453,10 @@ fn Axis.add_tokens(
   prove every before, line in sets.before {
     every after, other in sets.after {
       count_common(line, other)
-        <= count_common((old sets).before[before], (old sets).after[after])
-          + Int(@before[before][crossing.before] == @after[after][crossing.after])
+        <= count_common((old sets).before[before], (old sets).after[after]) + Int(
+          @before[before][crossing.before] == @after[after][crossing.after]
+            and @before[before][crossing.before] < @first_blank
+        )
     }
   } by {
     common_after_adding(
@@ -442,6 +509,8 @@ internal fn Axis.count_shared(self, pairs: [Pair], crossings: [Pair]) -> Size {
 internal fn Axis.are_blank_at(self, pairs: [Pair], crossing: Pair) -> (Bool, Bool) {
   proved require @is_crossed_by([crossing])
   proved require every pair in pairs { pair.before < @before.size and pair.after < @after.size }
+
+  claim never panics
 
   (
     pairs.all(pair => @before[pair.before][crossing.before] >= @first_blank),

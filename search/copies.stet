@@ -24,14 +24,17 @@ pub fn prefer_copies<T: Owned + Copy>(
   after: Grid<T>,
   codes: Axis,
   terms: Terms,
+  named: Pairing,
   is_same: pure fn(T, T) -> Bool,
 ) -> Alignment {
   proved require codes.is_valid() and has_shape(codes, before.rows, after.rows)
   proved require found.is_for(before, after)
-    and codes.is_paired_by(terms.pins)
+    and found.columns.includes(named)
+    and codes.is_bound_by(terms)
     and codes.has_only_close_pairs(found.rows, found.columns.pairs(), terms)
 
   claim result.is_for(before, after)
+    and result.columns.includes(named)
     and codes.has_only_close_pairs(result.rows, result.columns.pairs(), terms)
 
   if not has_loose_match(found, before, after, codes, is_same) { return found }
@@ -44,10 +47,14 @@ pub fn prefer_copies<T: Owned + Copy>(
   if not terms.has_data_pair(rows) { return Alignment { rows, columns } }
   for _ in 0..max_rounds {
     // Each round ends with rows that share enough in the columns that go with them.
-    invariant columns.has_counts(before.width(), after.width())
-      and codes.has_only_close_pairs(rows, columns.pairs(), terms)
+    invariant columns.includes(named) and codes.has_only_close_pairs(rows, columns.pairs(), terms)
 
-    next = trade_for_copies(columns, old_columns, new_columns, column_codes, rows.pairs(), is_same)
+    var next =
+      trade_for_copies(columns, old_columns, new_columns, column_codes, rows.pairs(), is_same)
+
+    // A named column has no look-alike to trade with, and pinning it again makes that plain to the
+    // prover.
+    next.pin(named)
     if next == columns { break }
 
     // Columns that traded may differ in the unpaired rows, so more of those may share enough now.
@@ -95,7 +102,7 @@ internal fn pair_copied_rows<T: Owned>(
   is_same: pure fn(T, T) -> Bool,
 ) -> Pairing {
   proved require codes.is_valid() and has_shape(codes, before.rows, after.rows)
-  proved require codes.is_crossed_by(columns) and codes.is_paired_by(terms.pins)
+  proved require codes.is_crossed_by(columns) and codes.is_bound_by(terms)
   proved require codes.has_only_close_pairs(rows, columns, terms)
 
   claim codes.has_only_close_pairs(result, columns, terms)

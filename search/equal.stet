@@ -71,7 +71,7 @@ internal fn pair_equal<K: Key + Copy + Owned>(
         and may_pair(new_items[after]))
   }
 
-  claim leaves_none_apart(pairing, old_items, new_items, may_pair)
+  claim pairing.includes(old pairing) and leaves_none_apart(pairing, old_items, new_items, may_pair)
 
   var waiting = Map<K, List<Size>>()
   for after, item in reverse new_items {
@@ -83,7 +83,7 @@ internal fn pair_equal<K: Key + Copy + Owned>(
   }
 
   for before, item in old_items {
-    invariant pairing.has_counts(old_items.size, new_items.size)
+    invariant pairing.has_counts(old_items.size, new_items.size) and pairing.includes(old pairing)
     invariant lists_unpaired(waiting, pairing, new_items, 0, may_pair)
     invariant every at, partner in pairing.new_of {
       partner == (old pairing).new_of[at]

@@ -1,12 +1,16 @@
 // Finds the lines that headings pair, whatever the data is.
 
 import ../pairing { Pairing }
-import ./codes { Axis }
+import ./codes { Axis, length_of }
 import ./equal { pair_equal }
-import ./overlap { count_tokens }
+import ./numbering { is_alone }
 
 // Pairs the first rows if they hold headings, and no others.
 pub fn heading_rows(rows: Axis, has_headings: Bool) -> Pairing {
+  claim rows.is_paired_by(result) and every before, partner in result.new_of {
+    partner == if has_headings and before == 0 and rows.after.size > 0 { some(0) } else { none }
+  }
+
   var pins = Pairing(rows.before.size, rows.after.size)
   if has_headings and pins.can_add(0, 0) { pins.add(0, 0) }
   pins
@@ -14,20 +18,47 @@ pub fn heading_rows(rows: Axis, has_headings: Bool) -> Pairing {
 
 // Pairs the two columns of each filled heading that occurs just once in each heading row.
 pub fn named_columns(rows: Axis, has_headings: Bool) -> Pairing {
-  proved require rows.is_valid()
+  claim result.has_counts(length_of(rows.before), length_of(rows.after))
+  claim if has_headings and rows.before.first() is some(was) and rows.after.first() is some(now) {
+    every before, code in was {
+      every after, other in now {
+        if code == other
+            and code < rows.first_blank
+            and is_alone(was, before)
+            and is_alone(now, after) {
+          result.new_of[before] == after
+        }
+      }
+    }
+  }
 
   old_headings = rows.before.first() else return Pairing(0, rows.after.first()?.size else 0)
   new_headings = rows.after.first() else return Pairing(old_headings.size, 0)
   var pins = Pairing(old_headings.size, new_headings.size)
   if not has_headings { return pins }
 
-  in_before = count_tokens([old_headings], rows.code_count)
-  in_after = count_tokens([new_headings], rows.code_count)
-  pair_equal(
-    edit pins,
-    old_headings,
-    new_headings,
-    code => code < rows.first_blank and in_before[code] == 1 and in_after[code] == 1,
-  )
+  (old_repeats, new_repeats) = (repeats_in(old_headings), repeats_in(new_headings))
+  pair_equal(edit pins, old_headings, new_headings, code => {
+    code < rows.first_blank and not old_repeats.has(code) and not new_repeats.has(code)
+  })
+
   pins
+}
+
+// Returns the codes that occur more than once.
+fn repeats_in(headings: [Size]) -> Set<Size> {
+  claim every at, code in headings { not (result.has(code) and is_alone(headings, at)) }
+
+  var seen = Set<Size>(), repeats = Set<Size>()
+  for done, code in headings {
+    invariant every known in seen {
+      any earlier in 0..done { headings[earlier] == known }
+    }
+
+    invariant every at, other in headings { not (repeats.has(other) and is_alone(headings, at)) }
+
+    if seen.has(code) { repeats.add(code) } else { seen.add(code) }
+  }
+
+  repeats
 }

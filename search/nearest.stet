@@ -38,6 +38,7 @@ type Index {
   tallies: List<Int>,
 }
   claim are_token_sets(@new_lines, @holders.size) and @tallies.size == @new_lines.size
+  claim @new_quotas.size == @new_lines.size
   claim @frequencies.size == @holders.size and @is_wanted.size == @holders.size
   claim every is_wanted in @is_wanted { not is_wanted }
   claim are_holders(@holders, @new_lines, @new_lines.size)
@@ -62,11 +63,11 @@ internal fn pair_nearest(edit pairing: Pairing, sets: TokenSets, quotas: Quotas)
   loop {
     // Each round leaves the index ready for the next, and adds only pairs that share enough.
     invariant slack >= 1
-      and index.is_ready_for(sets)
+      and index.is_ready_for(sets, quotas)
       and sets.adds_only_close_pairs(old pairing, pairing, quotas)
 
     // The seekers that are left still have no partners.
-    invariant are_seekers(seekers, sets) and are_unpaired(seekers, pairing)
+    invariant are_seekers(seekers, sets, quotas) and are_unpaired(seekers, pairing)
     decreases max(most - slack, 0)
 
     floor = max(most - slack, lowest)
@@ -79,10 +80,11 @@ internal fn pair_nearest(edit pairing: Pairing, sets: TokenSets, quotas: Quotas)
 
 fn Index.new(sets: TokenSets, quotas: Quotas, pairing: Pairing) -> Index {
   from sets, quotas
+  proved require quotas.has_counts(sets.before.size, sets.after.size)
   proved require sets.is_valid() and pairing.has_counts(sets.before.size, sets.after.size)
 
   claim never panics except [add_counts]
-  claim result.is_ready_for(sets)
+  claim result.is_ready_for(sets, quotas)
 
   var holders = List.filled(sets.token_count, List<Size>())
   for after, line in sets.after {
@@ -112,11 +114,11 @@ fn Index.new(sets: TokenSets, quotas: Quotas, pairing: Pairing) -> Index {
 
 fn Index.seekers(self, sets: TokenSets, quotas: Quotas, pairing: Pairing) -> List<Seeker> {
   proved require sets.is_valid()
-    and @is_ready_for(sets)
+    and @is_ready_for(sets, quotas)
     and pairing.has_counts(sets.before.size, sets.after.size)
 
   claim never panics
-  claim are_seekers(result, sets) and are_unpaired(result, pairing)
+  claim are_seekers(result, sets, quotas) and are_unpaired(result, pairing)
 
   var shifts = List<Int?>.filled(sets.before.size, none)
   for pair in pairing.pairs_in_order() {
@@ -154,17 +156,18 @@ fn Index.pair_down_to(
   quotas: ProofOnly<Quotas>,
 ) {
   proved require floor >= 1
-    and @is_ready_for(sets)
+    and @is_ready_for(sets, quotas)
     and pairing.has_counts(sets.before.size, sets.after.size)
-  proved require are_seekers(seekers, sets) and are_unpaired(seekers, pairing)
+  proved require are_seekers(seekers, sets, quotas) and are_unpaired(seekers, pairing)
 
   claim never panics
   claim terminates
-  claim @is_ready_for(sets) and sets.adds_only_close_pairs(old pairing, pairing, quotas)
+  claim @is_ready_for(sets, quotas) and sets.adds_only_close_pairs(old pairing, pairing, quotas)
 
   var queue = Heap<(Match, Size)>()
   for at, seeker in seekers {
-    invariant @is_ready_for(sets) and are_offers(queue.items(), seekers, sets, floor)
+    invariant @is_ready_for(sets, quotas)
+      and are_offers(queue.items(), seekers, sets, quotas, floor)
     invariant every other in 0..seekers.size {
       queue.items().count(offer => offer.1 == other) <= Int(other < at)
     }
@@ -173,7 +176,8 @@ fn Index.pair_down_to(
   }
 
   while queue.pop(comes_first) is some((wanted, at)) {
-    invariant @is_ready_for(sets) and are_offers(queue.items(), seekers, sets, floor)
+    invariant @is_ready_for(sets, quotas)
+      and are_offers(queue.items(), seekers, sets, quotas, floor)
     invariant sets.adds_only_close_pairs(old pairing, pairing, quotas)
     invariant every other, seeker in seekers {
       queue.items().count(offer => offer.1 == other) <= Int(pairing.new_of[seeker.before] is none)
@@ -212,9 +216,10 @@ fn Index.best_match(edit self, seeker: Seeker, floor: Int, pairing: Pairing) -> 
 
   claim never panics
   claim identical(@new_lines, old @new_lines) and @holders.size == (old @holders).size
+  claim identical(@new_quotas, old @new_quotas)
   claim every tally in @tallies { tally == 0 }
   claim if result is some(best) {
-    best.suits(seeker, @new_lines, floor) and pairing.old_of[best.after] is none
+    best.suits(seeker, @new_lines, @new_quotas, floor) and pairing.old_of[best.after] is none
   }
 
   if seeker.tokens.size < floor { return none }
@@ -256,6 +261,7 @@ fn Index.tally_rare(edit self, seeker: Seeker, rare: [Size], pairing: Pairing) -
 
   claim never panics
   claim identical(@new_lines, old @new_lines) and @holders.size == (old @holders).size
+  claim identical(@new_quotas, old @new_quotas)
   claim lists_tallied(result, @tallies) and are_fresh(result, seeker, pairing)
   claim every after, tally in @tallies { 0 <= tally <= count_common(rare, @new_lines[after]) }
 
@@ -305,6 +311,7 @@ fn Index.tally_common(edit self, common: [Size], found: [Match]) {
 
   claim never panics
   claim identical(@new_lines, old @new_lines) and @holders.size == (old @holders).size
+  claim identical(@new_quotas, old @new_quotas)
   claim every after, tally in @tallies {
     earlier = (old @tallies)[after]
     0 <= tally <= earlier + count_common(common, @new_lines[after]) and (tally == 0 or earlier > 0)

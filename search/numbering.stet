@@ -23,7 +23,36 @@ internal spec fn is_numbering<K: Key + Owned>(codes: Map<K, Size>) -> Bool {
 
 // Numbers the keys of both sides together.
 internal fn number_both<K: Key + Copy + Owned>(old_keys: [K], new_keys: [K]) -> Labels {
+  claim never panics
+  claim result.before.size == old_keys.size and result.after.size == new_keys.size
+  claim tells_apart(result.before, old_keys, result.before, old_keys)
+  claim tells_apart(result.before, old_keys, result.after, new_keys)
+  claim tells_apart(result.after, new_keys, result.after, new_keys)
+
   var codes = Map<K, Size>()
   before = number_keys(old_keys, edit codes)
   Labels { before, after: number_keys(new_keys, edit codes) }
+}
+
+// Whether keys of the two lists that have the same number are equal.
+spec fn tells_apart<K: Key>(
+  numbers: [Size],
+  keys: [K],
+  other_numbers: [Size],
+  others: [K],
+) -> Bool {
+  numbers.size == keys.size and other_numbers.size == others.size and every at, number in numbers {
+    every other, other_number in other_numbers {
+      number != other_number or keys[at] == others[other]
+    }
+  }
+}
+
+internal spec fn Labels.has_counts(self, old_count: Int, new_count: Int) -> Bool {
+  @before.size == old_count and @after.size == new_count
+}
+
+// Whether no other item equals this one.
+pub spec fn is_alone<K: Key>(items: [K], at: Int) -> Bool {
+  0 <= at < items.size and every other, item in items { other == at or item != items[at] }
 }

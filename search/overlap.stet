@@ -31,20 +31,22 @@ internal spec fn count_common(line: [Size], other: [Size]) -> Int {
   line.count(token => other.has(token))
 }
 
-// Whether the pairing is for these lines, and each pair that it adds to the earlier one shares
-// enough.
+// Whether the pairing is for these lines and has the earlier one's pairs, and each that it adds
+// shares enough.
 internal spec fn TokenSets.adds_only_close_pairs(
   self,
   earlier: Pairing,
   pairing: Pairing,
   quotas: Quotas,
 ) -> Bool {
-  pairing.has_counts(@before.size, @after.size) and every before, partner in pairing.new_of {
-    if partner is some(after) {
-      earlier.new_of.get(before) == some(partner)
-        or count_common(@before[before], @after[after]) >= quotas.needed(before, after)
+  pairing.has_counts(@before.size, @after.size)
+    and pairing.includes(earlier)
+    and every before, partner in pairing.new_of {
+      if partner is some(after) {
+        earlier.new_of.get(before) == some(partner)
+          or count_common(@before[before], @after[after]) >= quotas.needed(before, after)
+      }
     }
-  }
 }
 
 // Whether the pairing is for these lines, and each pair shares enough.

@@ -6,6 +6,8 @@ pub data Quotas { before: List<Size>, after: List<Size> }
 
 // Returns the quota of a line that has this many cells to share. It's 0 only if there are none.
 pub fn quota_of(cells: Size, min_shared: Fraction) -> Size {
+  claim is_quota_for(result, cells, min_shared)
+
   max(min_shared.least_of(cells), min(cells, 1))
 }
 
@@ -28,10 +30,21 @@ pub spec fn Quotas.needed(self, before: Int, after: Int) -> Int {
 
 // Returns what any two lines have to share, if each grid's lines all have one quota.
 internal fn Quotas.flat_need(self) -> Size? {
+  claim if result is some(needed) {
+    every before in 0..@before.size {
+      every after in 0..@after.size { @needed(before, after) == needed }
+    }
+  }
+
   (old_quota, new_quota) = (@before.first() else 0, @after.first() else 0)
   if @before.any(quota => quota != old_quota) or @after.any(quota => quota != new_quota) {
     return none
   }
 
   needed_by(old_quota, new_quota)
+}
+
+// Whether sharing that many cells would be enough for a line, and it has that many.
+pub spec fn is_quota_for(quota: Int, cells: Int, min_shared: Fraction) -> Bool {
+  quota * min_shared.denominator >= cells * min_shared.numerator and min(cells, 1) <= quota <= cells
 }

@@ -17,6 +17,10 @@ pub fn find_reordering<T: Owned + Copy, K: Key + Copy + Owned>(
   has_headings: Bool,
 ) -> Alignment? {
   claim if result is some(alignment) { alignment.is_reordering(before, after, is_same) }
+  claim if result is some(alignment) and has_headings and before.height() > 0 {
+    alignment.rows.new_of[0] == 0
+  }
+
   claim if is_exact(is_same) and is_reordered(before, after, has_headings) { result is not none }
 
   if before.height() != after.height() or before.width() != after.width() { return none }

@@ -1,11 +1,15 @@
 // Pairs lines by how much they overlap, as overlap.stet does, but around some that are pinned to
 // each other beforehand, and with a quota for each line.
 
+part proofs/terms
+
+import diff
 import ../pairing { Pairing }
+import ./counts { add_counts }
 import ./equal { pair_by_kind }
 import ./nearest { pair_nearest }
-import ./numbering { Labels, number_both }
-import ./overlap { TokenSets }
+import ./numbering { Labels, is_alone, number_both }
+import ./overlap { TokenSets, count_common }
 import ./quotas { Quotas }
 import ./untangle { untangle }
 
@@ -18,6 +22,8 @@ pub spec fn Terms.has_counts(self, old_count: Size, new_count: Size) -> Bool {
 
 // Whether some pair owes itself to what its lines share.
 internal fn Terms.has_data_pair(self, pairing: Pairing) -> Bool {
+  proved require @has_counts(pairing.new_of.size, pairing.old_of.size)
+
   pairing.pairs().any(pair => @pins.new_of[pair.before] is none and @quotas.before[pair.before] > 0)
 }
 
@@ -36,15 +42,23 @@ type Role = held(Size) | free(Profile)
 // the `labels`, which go from the strictest to the loosest.
 internal fn pair_on_terms(take sets: TokenSets, terms: Terms, labels: [Labels] = []) -> Pairing {
   proved require sets.is_valid() and terms.has_counts(sets.before.size, sets.after.size)
+  proved require every level in labels { level.has_counts(sets.before.size, sets.after.size) }
+
+  claim never panics except [add_counts, diff.stop]
+  claim terminates
+  claim (old sets).adds_only_close_pairs(terms.pins, result, terms.quotas)
 
   sets.drop_one_sided_tokens()
   numbers = number_both(sets.before, sets.after)
   old_twins = profiles(sets.before, numbers.before, terms.quotas.before)
   new_twins = profiles(sets.after, numbers.after, terms.quotas.after)
+  prove are_profiles(old_twins, new_twins, sets, terms.quotas)
 
   // Twins couldn't do better than each other, so they're paired without a search.
   var pairing = terms.pins
   for level in labels {
+    invariant sets.adds_only_close_pairs(terms.pins, pairing, terms.quotas)
+
     pairing = add_alike(pairing, labeled(old_twins, level.before), labeled(new_twins, level.after))
   }
 
@@ -54,21 +68,30 @@ internal fn pair_on_terms(take sets: TokenSets, terms: Terms, labels: [Labels] =
   // Lines with the same label trade among themselves, and then those that are paired so stay put.
   var held = terms.pins
   for level in labels {
+    invariant sets.adds_only_close_pairs(terms.pins, pairing, terms.quotas)
+    invariant held.includes(terms.pins) and pairing.includes(held)
+
     pairing = untangle_around(
       held,
       pairing,
       labeled(old_twins, level.before),
       labeled(new_twins, level.after),
     )
-    held = pairing.filter(pair => {
-      held.new_of[pair.before] is not none or level.before[pair.before] == level.after[pair.after]
-    })
+    unlike = pairing.pairs().filter(pair => level.before[pair.before] != level.after[pair.after])
+    var settled = pairing
+    settled.remove(unlike, held)
+    held = settled
   }
 
   untangle_around(held, pairing, old_twins, new_twins)
 }
 
 fn profiles(lines: [List<Size>], numbers: [Size], quotas: [Size]) -> List<Profile> {
+  proved require numbers.size == lines.size and quotas.size == lines.size
+
+  claim have_quotas(result, lines, quotas)
+    and every at, line in result { line.tokens == numbers[at] }
+
   List.filled_by(lines.size, at => Profile {
     tokens: numbers[at],
     quota: quotas[at],
@@ -77,11 +100,20 @@ fn profiles(lines: [List<Size>], numbers: [Size], quotas: [Size]) -> List<Profil
 }
 
 fn labeled(twins: [Profile], labels: [Size]) -> List<Profile> {
+  proved require labels.size == twins.size
+
+  claim result.size == twins.size
+    and every at, line in result { line == Profile { ..twins[at], label: labels[at] } }
+
   List.filled_by(twins.size, at => Profile { ..twins[at], label: labels[at] })
 }
 
 // Pairs lines that are alike and have no partners, if either is content.
 fn add_alike(take pairing: Pairing, old_lines: [Profile], new_lines: [Profile]) -> Pairing {
+  proved require pairing.has_counts(old_lines.size, new_lines.size)
+
+  claim adds_only_twins(old pairing, result, old_lines, new_lines)
+
   halfway = add_in_order(pairing, old_lines, new_lines)
   add_in_order(halfway.mirrored(), new_lines, old_lines).mirrored()
 }
@@ -89,8 +121,18 @@ fn add_alike(take pairing: Pairing, old_lines: [Profile], new_lines: [Profile]) 
 // Adds as many as it can in order, and the pairs that there are already show what that order is. An
 // old line that isn't content sits out if it might meet a new one that isn't either.
 fn add_in_order(take pairing: Pairing, old_lines: [Profile], new_lines: [Profile]) -> Pairing {
+  proved require pairing.has_counts(old_lines.size, new_lines.size)
+
+  claim adds_only_twins(old pairing, result, old_lines, new_lines)
+
   var wanting = Set<Profile>()
   for after, line in new_lines {
+    invariant every at in 0..after {
+      pairing.old_of[at] is not none
+        or new_lines[at].is_content
+        or wanting.has(new_lines[at].likeness())
+    }
+
     if pairing.old_of[after] is none and not line.is_content { wanting.add(line.likeness()) }
   }
 
@@ -102,6 +144,8 @@ fn add_in_order(take pairing: Pairing, old_lines: [Profile], new_lines: [Profile
 
   kinds = number_both(old_roles, new_roles(pairing, new_lines.map(line => line.likeness())))
   for pair in pair_by_kind(kinds.before, kinds.after).pairs() {
+    invariant adds_only_twins(old pairing, pairing, old_lines, new_lines)
+
     if pairing.can_add(pair.before, pair.after) { pairing.add(pair.before, pair.after) }
   }
 
@@ -115,14 +159,30 @@ fn untangle_around(
   old_lines: [Profile],
   new_lines: [Profile],
 ) -> Pairing {
+  proved require pairing.has_counts(old_lines.size, new_lines.size) and pairing.includes(held)
+
+  claim only_trades(held, old pairing, result, old_lines, new_lines)
+
   old_roles = List.filled_by(old_lines.size, at => {
     if held.new_of[at] is none { Role.free(old_lines[at]) } else { Role.held(at) }
   })
+
+  spec roles = new_roles(held, new_lines)
+  prove every before, partner in held.new_of {
+    if partner is some(after) { is_alone(old_roles, before) and is_alone(roles, after) }
+  }
 
   untangle(pairing, old_roles, new_roles(held, new_lines))
 }
 
 fn new_roles(held: Pairing, new_lines: [Profile]) -> List<Role> {
+  proved require held.old_of.size == new_lines.size
+
+  claim result.size == new_lines.size and every at, role in result {
+    role
+      == if held.old_of[at] is some(before) { Role.held(before) } else { Role.free(new_lines[at]) }
+  }
+
   List.filled_by(new_lines.size, at => {
     if held.old_of[at] is some(before) { Role.held(before) } else { Role.free(new_lines[at]) }
   })

@@ -3,7 +3,7 @@
 
 import ../pairing { Pairing }
 import ./equal { pair_by_kind }
-import ./numbering { number_keys }
+import ./numbering { is_alone, number_keys }
 
 internal fn untangle<K: Key + Copy + Owned>(
   take pairing: Pairing,
@@ -23,6 +23,12 @@ internal fn untangle<K: Key + Copy + Owned>(
     }
   }
 
+  claim every before, partner in (old pairing).new_of {
+    if partner is some(after) and is_alone(old_lines, before) and is_alone(new_lines, after) {
+      result.new_of[before] == after
+    }
+  }
+
   trade_old_lines(trade_old_lines(pairing, old_lines).mirrored(), new_lines).mirrored()
 }
 
@@ -35,6 +41,10 @@ fn trade_old_lines<K: Key + Copy + Owned>(take pairing: Pairing, old_lines: [K])
     if partner is some(before) {
       (old pairing).old_of[after] is some(earlier) and old_lines[earlier] == old_lines[before]
     }
+  }
+
+  claim every before, partner in (old pairing).new_of {
+    if partner is some(after) and is_alone(old_lines, before) { result.old_of[after] == before }
   }
 
   in_order = pairing.pairs_in_order().size

@@ -12,24 +12,28 @@ spec fn are_holders(holders: [List<Size>], new_lines: [List<Size>], end: Int) ->
 }
 
 // Whether it's the index of these lines, and no search is under way.
-spec fn Index.is_ready_for(self, sets: TokenSets) -> Bool {
+spec fn Index.is_ready_for(self, sets: TokenSets, quotas: Quotas) -> Bool {
   identical(@new_lines, sets.after)
+    and identical(@new_quotas, quotas.after)
+    and quotas.has_counts(sets.before.size, sets.after.size)
     and @holders.size == sets.token_count
     and every tally in @tallies { tally == 0 }
 }
 
 // Whether the seeker is an old line, with no tokens but its own.
-spec fn Seeker.is_from(self, sets: TokenSets) -> Bool {
+spec fn Seeker.is_from(self, sets: TokenSets, quotas: Quotas) -> Bool {
   @before < sets.before.size
+    and quotas.before.get(@before) == @quota
     and (every token in @tokens { token < sets.token_count })
     and every other in sets.after {
       count_common(@tokens, other) <= count_common(sets.before[@before], other)
     }
 }
 
-spec fn are_seekers(seekers: [Seeker], sets: TokenSets) -> Bool {
+spec fn are_seekers(seekers: [Seeker], sets: TokenSets, quotas: Quotas) -> Bool {
   every at, seeker in seekers {
-    seeker.is_from(sets) and every earlier in 0..at { seekers[earlier].before < seeker.before }
+    seeker.is_from(sets, quotas)
+      and every earlier in 0..at { seekers[earlier].before < seeker.before }
   }
 }
 
@@ -42,17 +46,26 @@ spec fn are_offers(
   offers: [(Match, Size)],
   seekers: [Seeker],
   sets: TokenSets,
+  quotas: Quotas,
   floor: Int,
 ) -> Bool {
   every offer in offers {
-    offer.1 < seekers.size and offer.0.suits(seekers[offer.1], sets.after, floor)
+    offer.1 < seekers.size and offer.0.suits(seekers[offer.1], sets.after, quotas.after, floor)
   }
 }
 
-spec fn Match.suits(self, seeker: Seeker, new_lines: [List<Size>], floor: Int) -> Bool {
+spec fn Match.suits(
+  self,
+  seeker: Seeker,
+  new_lines: [List<Size>],
+  new_quotas: [Size],
+  floor: Int,
+) -> Bool {
   @before == seeker.before
     and @after < new_lines.size
-    and count_common(seeker.tokens, new_lines[@after]) >= floor
+    and @after < new_quotas.size
+    and count_common(seeker.tokens, new_lines[@after])
+      >= max(floor, min(seeker.quota, new_quotas[@after]))
 }
 
 // Whether `found` has each line that has a tally, once, and no other.
