@@ -247,9 +247,11 @@ fn Index.best_match(edit self, seeker: Seeker, floor: Int, pairing: Pairing) -> 
     found[at].shared = replace(edit @tallies[found[at].after], 0)
   }
 
-  found.retain(
-    candidate => candidate.shared >= max(floor, min(seeker.quota, @new_quotas[candidate.after]))
-  )
+  found.retain(candidate => {
+    candidate.shared >= floor
+      and (candidate.shared >= seeker.quota or candidate.shared >= @new_quotas[candidate.after])
+  })
+
   try found.min_by(candidate => candidate.rank())
 }
 
