@@ -43,7 +43,7 @@
 - A removed row and an inserted one never share enough, in the paired columns, to be a pair.
 - The rows that share the most cells are paired first. A tie goes to a pair that's exactly the same in
   the paired columns, blanks included, then to the pair with the rarest shared value, and then to the
-  nearest in position. But rows that differ only in blanks, or in values that the other grid lacks in
+  nearest in position. But rows that differ only in blanks and in values that the other grid lacks in
   those columns, count as copies, and copies are paired so that the fewest move. Columns go likewise.
 - Of several alignments that are tried, the one that leaves the most filled cells with the same key
   wins, and then the one with the most lines in order.
@@ -51,9 +51,10 @@
   one with fewer moves.
 - As few lines as possible are called moved, so removing or inserting any number moves no other. More
   may be called moved when lines repeat and many hundreds really moved, or when lines with equal keys
-  both repeat and were edited.
+  both repeat and were edited. With blanks, so may they when repeated lines were edited or differ in how
+  many cells are filled outside the paired lines.
 - The combined grid is in the new order, and a removed line follows the last kept line that it used
   to follow.
 - A grid with no rows has no columns.
 - Refining stops after eight rounds if the pairings haven't settled. The rules above that must always
-  hold still do, but a column may then be left apart from its exact copy.
+  hold still do, but a column may then be left apart from its exact copy or its best partner.

@@ -38,20 +38,65 @@ fn main() {
 
 true
 ```
-demo/main.stet does the same with CSV. A heading is just a cell in the first row, so a renamed column
-is an edited cell.
+demo/main.stet does the same with CSV. A renamed column is an edited cell in the first row.
 
 | Call | What it does |
 |-|-|
 | `Grid.new(rows)` | Makes a grid. It fails with `Ragged` if the rows differ in length. |
-| `compare(before, after, min_shared)` | Compares grids of any type that can be a Map's key. Two rows pair only if they share `min_shared` of the narrower row's cells, in paired columns, so columns that were only added or only removed don't count against a row. That's `Fraction(1, 2)` unless you say otherwise. |
-| `compare_by(before, after, key, is_same, min_shared)` | Compares grids of any other type. Lines are paired by the cells' keys, which may be loose, and `is_same` says whether a cell is unchanged, so it should be exact. For floats, pass `x => x.bits()` and `(x, y) => x.bits() == y.bits()`. |
+| `compare(before, after, min_shared, has_headings, is_blank)` | Compares grids of any type that can be a Map's key. Two rows pair only if they share `min_shared` of the narrower row's cells, in paired columns, so columns that were only added or only removed don't count against a row. That's `Fraction(1, 2)` unless you say otherwise. The last two are options, which are described below. |
+| `compare_by(before, after, key, is_same, min_shared, has_headings, is_blank)` | Compares grids of any other type. Lines are paired by the cells' keys, which may be loose, and `is_same` says whether a cell is unchanged, so it should be exact. For floats, pass `x => x.bits()` and `(x, y) => x.bits() == y.bits()`. |
 | `changes.rows`, `changes.columns` | The lines of the combined grid, each `:kept(before, after)`, `:moved(before, after)`, `:inserted(after)` or `:removed(before)`. Indexes start at 0. |
 | `changes.cells[r][c]` | `:same(value)`, `:edited(before, after)`, `:inserted(value)`, `:removed(value)`, or `:absent` where an inserted line crosses a removed one. |
 | `changes.has_changes()` | Says whether the grids differ. |
 | `changes.format(show)` | Draws the combined grid as text. |
 | `changes.patch.apply(before)` | Returns the new grid, for cells that `compare` takes. A patch is plain data, which you can send as JSON in a record of your own. |
 | `changes.patch.apply_by(before, is_same)` | Does the same for any other cells. Pass the `is_same` that you compared with. |
+
+## Headings and blanks
+Unless you say otherwise, a heading or an empty cell is a cell like any other, and either can mislead the
+comparison. `compare` and `compare_by` take two options for that, alone or together.
+
+```stet
+before = Grid<Text>.new([
+  ["id", "name", "mon", "tue", "wed"],
+  ["P1", "Ann", "", "", ""],
+  ["P2", "Bob", "x", "", ""],
+])
+
+after = Grid<Text>.new([
+  ["ID", "NAME", "mon", "tue", "wed"],
+  ["P1", "Ann", "x", "x", "x"],
+  ["N3", "Cy", "x", "", ""],
+])
+
+changes = gridalign.compare(before, after, has_headings: true, is_blank: cell => cell.is_empty())
+Console.print(changes.format(cell => cell))
+```
+```text
+   id -> ID  name -> NAME  mon    tue    wed
+   P1        Ann            -> x   -> x   -> x
+-  P2        Bob           x
++  N3        Cy            x
+```
+`has_headings: true` says that the first row of each grid holds headings, and the rest are data.
+- The two heading rows are always kept as a pair, however little they share.
+- A heading that occurs just once in each heading row pairs its two columns, whatever their data. Under a
+  loose key, headings are matched and counted by key.
+- The other columns are paired as usual, and their heading counts as one cell. If no data rows pair, they
+  go by their values.
+
+`is_blank` says which cells are blank. The others are filled.
+- A blank is never counted as shared, whatever its key, and a blank heading names no column.
+- `min_shared` is a fraction of the filled cells of the row that has fewer, so only filling cells in, or
+  only clearing them, doesn't count against a row. At one half, a row with just a name and one tick may
+  still pair with a stranger who has that tick. A higher fraction keeps those apart.
+- Rows with no filled cell in common never pair, unless both are wholly blank.
+- The rows that share the most filled cells pair first, and one that's exactly the same in the paired
+  columns comes before any other.
+- Columns go likewise, over the paired rows, and have to agree in half of the filled cells of the one that
+  has fewer. A column that's blank in every paired row pairs only with another such.
+- Only the pairing is affected. Filling a cell, clearing it, or changing one kind of blank to another is an
+  edit, which the patch carries and checks.
 
 ## Applying a patch
 A patch holds the old value of each cell that it edits, and of each cell in a row or column that it
@@ -75,21 +120,27 @@ are paired with each other first, even if that means a move. The same goes for c
 rows. Where each choice depends on the other, they take turns: first rows with equal keys trade partners,
 and then columns do. If any columns traded, the rows are paired afresh and it starts again, up to eight
 times. The rows always have the last turn, which can now and then leave a column apart from its copy.
+With either option, the rows are paired afresh with exact copies first, and don't trade. Columns don't
+trade if no data rows with filled cells are paired.
 
 ## What's proved
 These are proved for grids of Text of any size, both for `compare` and for `compare_by` with the loose
-key `lower_ascii` and `==`. Other cell types and keys run the same code, but aren't proved.
+key `lower_ascii` and `==`, with or without headings, and with no test for blanks or one that accepts any
+given list of texts. Other cell types, keys and tests run the same code, but aren't proved.
 - Applying the patch to the old grid succeeds, and gives exactly the new one.
 - A patch loses no value that it wasn't made for: if it accepts another grid, each value that differs
   from the old grid's is still somewhere in the result.
 - A cell is marked as edited only if its row and its column are both paired and its value changed.
 - Paired rows share at least the chosen fraction of the narrower row's cells, and at least one cell if
-  either has any. Under `compare_by`, cells with equal keys count as shared.
+  either has any. Under `compare_by`, cells with equal keys count as shared. With blanks, that's all said
+  of filled cells, and the fraction is of the row that has fewer. With headings, it's said of data rows.
+- With headings, if both grids have rows, the heading rows are paired with each other and nothing else. So
+  are the two columns of a heading that's filled and occurs once in each.
 - The combined grid has each old and each new row and column exactly once, and no others. Each of its
   cells has the mark and the values that the two grids give it. The lines that are called kept are in
   the same order in both grids.
 - `has_changes` is true exactly when the grids differ, so a grid compared with itself shows no changes.
-- If only the rows were reordered, or only the columns, nothing is shown as inserted, removed or
+- If only the data rows were reordered, or only the columns, nothing is shown as inserted, removed or
   edited, and the patch edits no cell.
 - A comparison always ends, and doesn't panic. That leaves out two panics: one for more than 2^56
   cells, and one inside Stet's `diff` library, which the proof couldn't rule out and no test reaches.
@@ -98,8 +149,8 @@ key `lower_ascii` and `==`. Other cell types and keys run the same code, but are
   every cell of a line that it inserts, so a small one can't make a huge grid.
 
 The proofs say nothing about running out of memory, or about how long a call takes. They take on trust
-that some of Stet's library code works as it says. If your `key` or `is_same` panics, so does the
-call that you gave it to. The rules need an `is_same` that accepts exact copies and nothing else: a change
+that some of Stet's library code works as it says. If your `key`, `is_same` or `is_blank` panics, so
+does the call that you gave it to. The rules need an `is_same` that accepts exact copies and nothing else: a change
 that it lets through isn't shown, may be missing from the patch, and isn't refused by `apply_by`. None of
 the rules above is left to a check of the answer at run time.
 
@@ -108,6 +159,8 @@ the rules above is left to a check of the answer at run time.
   rows and columns moved. That includes which columns are paired, how ties are broken, that exact
   copies are paired first under a loose key, and that rows which share enough aren't shown as removed
   and inserted.
+- That the heading rows are called kept and not moved. With blanks, that exact copies are paired first,
+  that wholly blank rows do pair, and every rule for columns that no heading names.
 - The order of the combined grid, and that as few lines as possible are called moved (NOTES.md has
   the exceptions).
 - That the patch is small, just which other grids it refuses, which error a bad patch or a wrong grid
@@ -123,6 +176,9 @@ can happen with headings too, if the sheet is small or narrow. The patch is stil
 Sheets in which most rows are unchanged, or nearly so, take about 3 seconds for each million cells, and
 about 8 if they have few different values (test/large.stet goes up to 100,000 rows and 20,000 columns).
 
+With both options, a mostly blank sheet of 100,000 named rows and ten columns, in which a tenth of the people
+were replaced, takes about a second. It takes 3 to 6 if it was also shuffled and most headings were renamed.
+
 The time grows with the square of the rows when most rows have no close match and the columns have few
 different values, even if each row has an id. It can also grow with the square of the columns, when many
 of them hold the same few values.
@@ -131,7 +187,8 @@ of them hold the same few values.
 |-|-|
 | 20,000 rows of ten digits, and an unrelated sheet | 30 |
 | 40,000 rows of an id and eleven ratings, with a fifth of the ratings changed | 20 |
-| 8,000 names with 30 blank columns, and the same sheet filled in with ticks | 10 |
+| 8,000 names with 30 blank columns, and the same sheet filled in with ticks, without `is_blank` | 10 |
+| With both options, 100,000 names with nine columns that are 30% ticks, and 40,000 ticks changed | 20 |
 | 100 rows of 4,000 ticks, shuffled and with three edits | 5 |
 
 The time also grows with the square of the number of different lines that `compare_by`'s key makes alike,

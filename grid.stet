@@ -1,4 +1,4 @@
-// A rectangle of cells. A heading is just a cell in the first row.
+// A rectangle of cells. Headings, if there are any, are its first row.
 
 pub type Grid<T: Owned> { pub readonly rows: List<List<T>> }
   claim every row in @rows { row.size == @rows[0].size }

@@ -74,3 +74,11 @@ test "an empty grid can be filled, and a full one emptied" {
   expect compare(full, empty).cells == [[:removed(1), :removed(2)]]
   expect compare(full, empty).patch.apply(full) == empty
 }
+
+test "both options work for cells of the caller's own type" {
+  before = Grid<Value>.new([[:label("a"), :label("b"), :label("c")], [:number(1), :blank, :blank]])
+  after =
+    Grid<Value>.new([[:label("A"), :label("b"), :label("c")], [:number(1), :number(2), :number(3)]])
+  changes = compare(before, after, has_headings: true, is_blank: cell => cell is :blank)
+  expect changes.rows == [:kept(0, 0), :kept(1, 1)] and changes.patch.edits.size == 3
+}
