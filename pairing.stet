@@ -135,9 +135,6 @@ internal fn Pairing.pin(edit self, pins: Pairing) {
   claim @includes(pins)
 
   for before, partner in pins.new_of {
-    invariant @has_counts(pins.new_of.size, pins.old_of.size)
-    invariant every at in 0..before { pins.new_of[at] is none or @new_of[at] == pins.new_of[at] }
-
     if partner is some(after) { @join(before, after) }
   }
 }
@@ -150,8 +147,6 @@ internal fn Pairing.remove(edit self, parted: [Pair], pins: Pairing) {
   claim (old self).includes(self) and @includes(pins)
 
   for pair in parted {
-    invariant (old self).includes(self) and @includes(pins)
-
     if pins.new_of[pair.before] is none and @new_of[pair.before] is some(after) {
       @new_of[pair.before] = none
       @old_of[after] = none

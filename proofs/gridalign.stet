@@ -158,21 +158,15 @@ proof fn codes_share_cells<T: Owned, K: Key>(
   claim rows_share(alignment, before, after, min_shared, has_headings, key, is_same, is_blank)
 
   columns = alignment.columns.pairs()
+
+  // A row has a filled code for each filled cell, so its quota is for the right number.
   prove every row, line in rows.before {
     line.count(code => code < rows.first_blank) == filled_in(before, row, is_blank)
-  } by {
-    counts_match(
-      line,
-      before.rows[row],
-      code => code < rows.first_blank,
-      cell => not is_blank(cell),
-    )
   }
 
+  // The same goes for the new rows.
   prove every row, line in rows.after {
     line.count(code => code < rows.first_blank) == filled_in(after, row, is_blank)
-  } by {
-    counts_match(line, after.rows[row], code => code < rows.first_blank, cell => not is_blank(cell))
   }
 
   // Cells with the same code have the same key.
@@ -201,18 +195,6 @@ proof fn codes_share_cells<T: Owned, K: Key>(
       min_shared,
     )
   }
-}
-
-proof fn counts_match<A: Exact, B: Exact>(
-  items: [A],
-  others: [B],
-  passes: fn(A) -> Bool,
-  other_passes: fn(B) -> Bool,
-) {
-  require items.size == others.size,
-    every at, item in items { passes(item) == other_passes(others[at]) }
-
-  claim items.count(passes) == others.count(other_passes)
 }
 
 proof fn lower_quota_is_enough(

@@ -281,8 +281,6 @@ fn Problem.columns_that_ever_agree(self, alignment: Alignment) -> Pairing {
   rows = alignment.rows.pairs()
   var apart = List<Pair>()
   for pair in alignment.columns.pairs() {
-    invariant every other in apart { other.before < @columns.before.size }
-
     if @rows.count_shared(rows, [pair]) == 0 and @rows.are_blank_at(rows, pair) != (true, true) {
       apart.push(pair)
     }

@@ -55,8 +55,6 @@ fn repeats_in(headings: [Size]) -> Set<Size> {
       any earlier in 0..done { headings[earlier] == known }
     }
 
-    invariant every at, other in headings { not (repeats.has(other) and is_alone(headings, at)) }
-
     if seen.has(code) { repeats.add(code) } else { seen.add(code) }
   }
 

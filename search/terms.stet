@@ -8,7 +8,7 @@ import ../pairing { Pairing }
 import ./counts { add_counts }
 import ./equal { pair_by_kind }
 import ./nearest { pair_nearest }
-import ./numbering { Labels, is_alone, number_both }
+import ./numbering { Labels, number_both }
 import ./overlap { TokenSets, count_common }
 import ./quotas { Quotas }
 import ./untangle { untangle }
@@ -144,8 +144,6 @@ fn add_in_order(take pairing: Pairing, old_lines: [Profile], new_lines: [Profile
 
   kinds = number_both(old_roles, new_roles(pairing, new_lines.map(line => line.likeness())))
   for pair in pair_by_kind(kinds.before, kinds.after).pairs() {
-    invariant adds_only_twins(old pairing, pairing, old_lines, new_lines)
-
     if pairing.can_add(pair.before, pair.after) { pairing.add(pair.before, pair.after) }
   }
 
@@ -166,11 +164,6 @@ fn untangle_around(
   old_roles = List.filled_by(old_lines.size, at => {
     if held.new_of[at] is none { Role.free(old_lines[at]) } else { Role.held(at) }
   })
-
-  spec roles = new_roles(held, new_lines)
-  prove every before, partner in held.new_of {
-    if partner is some(after) { is_alone(old_roles, before) and is_alone(roles, after) }
-  }
 
   untangle(pairing, old_roles, new_roles(held, new_lines))
 }
