@@ -1,11 +1,10 @@
 # Notes
 
 ## Open questions about the spec
-- **With both options, may a column with a blank heading pair with one that has a heading, when no data
-  rows pair?** Columns then go by their values, but one that's blank in every paired row pairs only with
-  another such, and the heading row is the only paired one. I kept both rules, so those two stay apart.
-- **Do wholly blank rows count as rows that pair, when no others do?** They say nothing about the columns,
-  so I took it that they don't. Columns go by their values first, and only the rest go by those rows.
+- **Should a patch that was written by hand, and that disagrees with itself, be undone?** `apply` takes one
+  that gives a cell two values (by two edits, or where an inserted row crosses an inserted column), or that
+  leaves columns but no rows. No comparison makes one. Its reverse refuses the new grid. Keeping just the
+  value that won would mend that, but then reversing twice wouldn't always do what the first patch did.
 
 ## Rules that must always hold
 1. The patch turns my old grid into exactly my new one, and never overwrites or removes a value other
@@ -19,13 +18,19 @@
 5. A grid compared with itself shows no changes, and grids that differ always show some.
 6. If I only reorder the rows, or only the columns, nothing is shown as inserted, removed or edited.
    That holds however loose a key I give `compare_by`. With headings, it's for the data rows.
-7. A patch from outside, whatever it holds, can't crash my program or fill its memory.
+7. A patch from outside, whatever it holds, can't crash my program or fill its memory, whether I apply it
+   or reverse it.
 8. With headings, the heading rows pair with each other and nothing else, and so do the two columns of
    a heading that's filled and occurs once in each.
+9. The reverse of a comparison's patch turns my new grid into exactly my old one, whatever options I
+   compared with. It needs only the patch, even one that I saved before there were reverses, and reversing
+   twice gives a patch that does what the first one did.
 
 ## Other rules
 - A patch is refused as damaged if it copies an old row or column twice, edits a cell of one that it
   inserts, or doesn't hold just the cells of those that it removes. No comparison makes such a patch.
+- A damaged patch has no reverse, and nor does one that would make more than 2^56 rows or columns, which no
+  grid can have. Asking for it fails as damaged.
 - An id counts as one cell, like any other. So a row pairs with a stranger that shares more cells than
   its namesake does. A heading counts as one cell too, unless I say that I have headings and it occurs
   once in each heading row.
@@ -40,6 +45,10 @@
 - With blanks, that half is of the filled cells of the column that has fewer in the paired rows. A column
   that's blank in all of those pairs only with another such. If no data rows pair, wholly blank columns
   pair with each other.
+- With both options and no data rows paired, a column with a blank heading stays apart from one with a
+  filled heading.
+- Wholly blank rows don't count as rows that pair when no others do. Columns go by their values first, and
+  only the rest go by those rows.
 - A removed row and an inserted one never share enough, in the paired columns, to be a pair.
 - The rows that share the most cells are paired first. A tie goes to a pair that's exactly the same in
   the paired columns, blanks included, then to the pair with the rarest shared value, and then to the
