@@ -1,11 +1,13 @@
-// A patch, which rebuilds the new grid from the old one.
+// A patch, which rebuilds the new grid from the old one, and can be reversed.
 
 part proofs/patch
 
 import ./grid { Grid }
 import ./pairing { Alignment }
+import ./placed { place }
 import ./steps {
-  Source, Step, compress, expand, find_removed, has_no_repeats, left_out, sources_of, stays_below,
+  Source, Step, compress, expand, find_removed, has_no_repeats, inserted_lines, left_out,
+  sources_of, stays_below,
 }
 
 // A cell's old value and its new one. The row and the column are those of the new grid.
@@ -104,13 +106,51 @@ pub fn Patch.apply_by<T: Owned + Copy>(
   Grid.new(cells) catch _ { panic("every row was built with one cell for each column") }
 }
 
+// Returns the patch that undoes this one, by turning the new grid into the old. It only fails with
+// `:damaged`.
+pub fn Patch.reversed<T: Owned + Copy>(self) -> Patch<T> fails PatchError {
+  rows = place(@rows, @old_height) else fail :damaged
+  columns = place(@columns, @old_width) else fail :damaged
+
+  (new_rows, new_columns) = (inserted_lines(@rows), inserted_lines(@columns))
+  if not (all_have_length(new_rows, columns.new_count)
+      and all_have_length(new_columns, rows.new_count)
+      and all_have_length(@removed_rows, @old_width)
+      and all_have_length(@removed_columns, @old_height)) {
+    fail :damaged
+  }
+
+  var edits = List<Edit<T>>()
+  for change in @edits {
+    row = rows.old_line(change.row) else fail :damaged
+    column = columns.old_line(change.column) else fail :damaged
+    edits.push(Edit { row, column, old_value: change.value, value: change.old_value })
+  }
+
+  row_steps = rows.reversed(@removed_rows) else fail :damaged
+  column_steps = columns.reversed(@removed_columns) else fail :damaged
+  Patch {
+    old_height: rows.new_count,
+    old_width: columns.new_count,
+    rows: row_steps,
+    columns: column_steps,
+    edits,
+    removed_rows: new_rows,
+    removed_columns: new_columns,
+  }
+}
+
 // An edit of an inserted line would have no old value to check.
 fn Edit.has_old_cell(self, rows: [Source<T>], columns: [Source<T>]) -> Bool {
   rows.get(@row) is some(:old_line(_)) and columns.get(@column) is some(:old_line(_))
 }
 
 fn has_size<T: Owned>(lines: [List<T>], count: Size, length: Size) -> Bool {
-  lines.size == count and lines.all(cells => cells.size == length)
+  lines.size == count and all_have_length(lines, length)
+}
+
+fn all_have_length<T: Owned>(lines: [List<T>], length: Size) -> Bool {
+  lines.all(cells => cells.size == length)
 }
 
 // Returns the row and the column of each cell that's to be edited, but has another value.

@@ -34,7 +34,7 @@ test "a grid of another size is refused" {
   expect "{PatchError.wrong_size(3, 2)}" == "the patch is for a grid of 3 by 2 cells"
 }
 
-test "a damaged patch is refused" {
+test "a damaged patch is refused, and has no reverse" {
   var patch = sample()
   match each(0..13) {
     0 => patch.rows[0] = :copy_old(2, 4)
@@ -53,6 +53,7 @@ test "a damaged patch is refused" {
   }
 
   expect patch.apply(words("a b / c d / e f")) fails :damaged
+  expect patch.reversed() fails :damaged
 
   // A wrong size is reported before that, and a wrong cell after it.
   expect patch.apply(words("a b / c d")) fails :wrong_size(3, 2)
@@ -66,6 +67,7 @@ test "a patch can't remove a column without holding all of its cells" {
   expect patch.removed_columns == [["b", "d"]]
   if each(false, true) { patch.removed_columns.clear() } else { patch.removed_columns[0] = ["b"] }
   expect patch.apply(before) fails :damaged
+  expect patch.reversed() fails :damaged
 }
 
 expect "{PatchError.wrong_cell(0, 2)}" == "the patch is for another value at row 0, column 2"
@@ -96,4 +98,17 @@ test "a small patch can't fill the memory by copying the same lines again and ag
   }
 
   expect patch.apply(before) fails :damaged
+  expect patch.reversed() fails :damaged
+}
+
+test "the reverse is the patch that the same alignment gives from the new grid to the old" (
+  aligned: Aligned,
+) {
+  (before, after, alignment) = (aligned.before.grid(), aligned.after.grid(), aligned.alignment())
+  patch = make_patch(before, after, alignment, (a, b) => a == b)
+  mirrored = Alignment { rows: alignment.rows.mirrored(), columns: alignment.columns.mirrored() }
+  var undo = patch.reversed()
+  expect undo.apply(after) == before and undo.reversed() == patch
+  undo.edits.sort_by(change => (change.row, change.column))
+  expect undo == make_patch(after, before, mirrored, (a, b) => a == b)
 }

@@ -80,6 +80,11 @@ internal fn expand<T: Owned + Copy>(steps: [Step<T>], old_count: Size) -> List<S
   sources
 }
 
+// Returns the cells of each line that's inserted, in order.
+internal fn inserted_lines<T: Owned + Copy>(steps: [Step<T>]) -> List<List<T>> {
+  steps.filter_map(step => if step is :insert(cells) { copy cells } else { none })
+}
+
 // Returns the old lines that aren't copied, in order.
 internal fn find_removed<T: Owned>(sources: [Source<T>], old_count: Size) -> List<Size> {
   proved require every source in sources { source.is_below(old_count) }
