@@ -1,4 +1,4 @@
-import ./helpers { Aligned, Sketch, pairing_of, words }
+import ./helpers { Aligned, Few, Sketch, pairing_of, words }
 
 fn sample() -> Patch<Text> {
   make_patch(
@@ -111,4 +111,84 @@ test "the reverse is the patch that the same alignment gives from the new grid t
   expect undo.apply(after) == before and undo.reversed() == patch
   undo.edits.sort_by(change => (change.row, change.column))
   expect undo == make_patch(after, before, mirrored, (a, b) => a == b)
+}
+
+test "a small patch that says it's for a huge grid is reversed without filling the memory" {
+  (half, whole) = (Size(1 << 55), Size(1 << 56))
+  swap: List<Step<Int>> = [:copy_old(half, whole), :copy_old(0, half)]
+  var patch = Patch<Int> {
+    old_height: whole,
+    old_width: whole,
+    rows: swap,
+    columns: swap,
+    edits: [Edit { row: 1, column: half + 2, old_value: 3, value: 4 }],
+    removed_rows: [],
+    removed_columns: [],
+  }
+
+  expect patch.reversed()
+    == Patch { ..patch, edits: [Edit { row: half + 1, column: 2, old_value: 4, value: 3 }] }
+
+  // Now it leaves out half of the lines, and doesn't hold them.
+  patch.edits.clear()
+  if each(false, true) { patch.rows.pop() } else { patch.columns.pop() }
+  expect patch.reversed() fails :damaged
+}
+
+test "no patch can cause a panic when it's reversed" (patch: Patch<Int>) {
+  _ = patch.reversed() catch e { expect e is :damaged }
+}
+
+// Makes a change that no comparison would, though `apply` accepts some of them.
+fn tamper(edit patch: Patch<Int>, how: Few, a: Few, b: Few) {
+  edit steps = if b % 2 == 0 { patch.rows } else { patch.columns }
+  match how {
+    0 => steps.insert(min(a, steps.size), :copy_old(a, b))
+    1 if a < steps.size => { _ = steps.remove(a) }
+    2 if a < steps.size => steps[a] = :insert(List.filled(b, 9))
+    3 if a < steps.size => steps.swap(0, a)
+    4 if a < patch.removed_rows.size => patch.removed_rows[a] = List.filled(b, 9)
+    5 => patch.removed_columns.grow_to(a, List.filled(b, 9))
+    else => patch.edits.push(Edit { row: a, column: b, old_value: 0, value: 9 })
+  }
+}
+
+test "a patch that was tampered with has a reverse unless damaged, and that gives no wrong grid" (
+  aligned: Aligned,
+  how: Few,
+  a: Few,
+  b: Few,
+) {
+  before = aligned.before.grid()
+  var patch = make_patch(before, aligned.after.grid(), aligned.alignment(), (x, y) => x == y)
+  tamper(edit patch, how, a, b)
+  undo = patch.reversed() catch :damaged {
+    expect patch.apply(before) fails :damaged
+    return
+  }
+
+  expect undo.reversed() == patch
+  after = patch.apply(before) catch :wrong_cell(_, _) { return }
+
+  // The next test shows the patches whose reverse is refused.
+  undone = undo.apply(after) catch :wrong_cell(_, _) | :wrong_size(0, _) { return }
+  expect undone == before
+}
+
+test "the reverse of a patch that disagrees with itself refuses the new grid" {
+  before = words("a b / c d / e f")
+  var twice = sample(), crossed = sample()
+  twice.edits.push(Edit { row: 1, column: 1, old_value: "d", value: "X" })
+  expect twice.reversed().apply(twice.apply(before)) fails :wrong_cell(1, 1)
+  crossed.columns[1] = :insert(["x", "y", "X"])
+  expect crossed.reversed().apply(crossed.apply(before)) fails :wrong_cell(2, 2)
+  rowless = Patch {
+    ..sample(),
+    rows: [],
+    columns: [:copy_old(0, 2)],
+    edits: [],
+    removed_rows: before.rows,
+  }
+
+  expect rowless.reversed().apply(rowless.apply(before)) fails :wrong_size(0, 2)
 }

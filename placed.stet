@@ -38,26 +38,29 @@ internal fn PlacedSteps.old_line(self, new_line: Size) -> Size? {
 // Returns the steps that rebuild the old lines from the new. It's none if a line is copied twice,
 // or if there isn't just one of `removed` for each line that's left out.
 internal fn PlacedSteps.reversed<T: Owned + Copy>(self, removed: [List<T>]) -> List<Step<T>>? {
-  // The new lines that each run of old ones became, by its first old line.
-  var runs = Map<Size, (Size, Size)>()
+  var runs = List<Run>()
   for at, step in @steps {
-    :copy_old(start, end) = step else continue
-    if runs.has(start) { return none }
-    runs[start] = (@places[at], @places[at] + end - start)
+    if step is :copy_old(start, end) { runs.push(Run { start, end, place: @places[at] }) }
   }
 
-  var steps = List<Step<T>>(), line: Size = 0, restored: Size = 0
+  runs.sort_by_int(run => run.start)
+
+  var steps = List<Step<T>>(), line: Size = 0, next: Size = 0, restored: Size = 0
   while line < @old_count {
-    if runs.swap_remove(line) is some((start, end)) {
-      steps.push(:copy_old(start, end))
-      line += end - start
+    if runs.get(next) is some(run) and run.start == line {
+      steps.push(:copy_old(run.place, run.place + run.end - run.start))
+      line = run.end
+      next += 1
     } else {
       steps.push(:insert(try removed.get(restored)))
-      restored += 1
       line += 1
+      restored += 1
     }
   }
 
   // A run that's left over starts inside another.
-  if runs.is_empty() and restored == removed.size { steps } else { none }
+  if next == runs.size and restored == removed.size { steps } else { none }
 }
+
+// The old lines in start..end, and the new line that the first of them became.
+data Run { start: Size, end: Size, place: Size }

@@ -1,4 +1,4 @@
-// Compares large sheets with known changes, and checks that those changes are found.
+// Compares large sheets with known changes, and checks that those are found and can be undone.
 
 import gridalign { Grid, compare, compare_by }
 import random
@@ -148,6 +148,29 @@ fn finds_those_who_stayed(height: Size, is_reworked: Bool) -> Bool {
   is_right
 }
 
+// Sorts a sheet of named rows by another column and fixes one number, and says whether that's
+// undone within seconds.
+fn undoes_sorting(height: Size) -> Bool {
+  var rng = random.new(1)
+  sheet: List<List<Text>> =
+    List.filled_by(height, at => ["name {at}"] + List.filled_by(5, _ => "{rng.below(10_000)}"))
+  var revised = sheet.sorted_by(row => row[2])
+  revised[height / 2][4] = "10000"
+  (before, after) = (Grid.new(sheet), Grid.new(revised))
+  patch = compare(before, after).patch
+
+  start = Clock.monotonic()
+  undo = patch.reversed()
+  reversed_at = Clock.monotonic()
+  undone = undo.apply(after)
+  (reversing, applying) = (reversed_at - start, Clock.monotonic() - reversed_at)
+  is_right = undone == before and undo.edits.size == 1 and reversing + applying < 5s
+  Console.print(
+    "{if is_right { "ok" } else { "FAILED" }}: undo, reversed in {reversing}, applied in {applying}"
+  )
+  is_right
+}
+
 fn main() -> u8 {
   var failures = 0
   for case in cases() {
@@ -162,7 +185,9 @@ fn main() -> u8 {
 
     // The alignment has to explain the new sheet at least as well as the real changes do.
     same = changes.cells.sum(row => row.count(cell => cell is :same(_)))
-    is_right = same >= untouched and changes.patch.apply(before) == after
+    is_right = same >= untouched
+      and changes.patch.apply(before) == after
+      and changes.patch.reversed().apply(after) == before
     Console.print(
       "{if is_right { "ok" } else { "FAILED" }}: {case.name}, {same} same of {untouched}, in {took}"
     )
@@ -175,5 +200,6 @@ fn main() -> u8 {
   failures += Int(not finds_removed_look_alikes(20_000, 20, false))
   failures += Int(not finds_those_who_stayed(100_000, false))
   failures += Int(not finds_those_who_stayed(100_000, true))
+  failures += Int(not undoes_sorting(100_000))
   u8(failures)
 }
