@@ -82,7 +82,14 @@ internal fn expand<T: Owned + Copy>(steps: [Step<T>], old_count: Size) -> List<S
 
 // Returns the cells of each line that's inserted, in order.
 internal fn inserted_lines<T: Owned + Copy>(steps: [Step<T>]) -> List<List<T>> {
+  claim identical(result, inserts_of(steps))
+
   steps.filter_map(step => if step is :insert(cells) { copy cells } else { none })
+}
+
+internal spec fn inserts_of<T: Owned + Copy>(steps: [Step<T>]) -> [List<T>] {
+  last = steps.last() else return []
+  inserts_of(steps[..steps.size - 1]) + if last is :insert(cells) { [cells] } else { [] }
 }
 
 // Returns the old lines that aren't copied, in order.
@@ -123,7 +130,7 @@ internal spec fn left_out<T: Owned>(sources: [Source<T>], old_count: Size) -> [S
   if is_copied { left_out(sources, last) } else { left_out(sources, last) + [last] }
 }
 
-proof fn starts_with_earlier_steps<T: Owned>(steps: [Step<T>], count: Int) {
+internal proof fn starts_with_earlier_steps<T: Owned>(steps: [Step<T>], count: Int) {
   require 0 <= count <= steps.size
 
   claim sources_of(steps[..count]).is_prefix_of(sources_of(steps))
