@@ -4,10 +4,10 @@ part proofs/patch
 
 import ./grid { Grid }
 import ./pairing { Alignment }
-import ./placed { place }
+import ./placed { place, undoes, undoing_is_whole }
 import ./steps {
-  Source, Step, compress, expand, find_removed, has_no_repeats, inserted_lines, left_out,
-  sources_of, stays_below,
+  Source, Step, compress, expand, find_removed, has_no_repeats, inserted_lines, inserts_have_length,
+  left_out, sources_of, stays_below,
 }
 
 // A cell's old value and its new one. The row and the column are those of the new grid.
@@ -109,10 +109,22 @@ pub fn Patch.apply_by<T: Owned + Copy>(
 // Returns the patch that undoes this one, by turning the new grid into the old. It only fails with
 // `:damaged`.
 pub fn Patch.reversed<T: Owned + Copy>(self) -> Patch<T> fails PatchError {
+  claim never panics
+  claim terminates
+  claim succeeds
+    == (@is_whole() and max(sources_of(@rows).size, sources_of(@columns).size) <= 1 << 56)
+  claim if succeeds { result.is_whole() and result.is_reverse_of(self) }
+  claim if succeeds {
+    result.rows.size <= @rows.size + @removed_rows.size
+      and result.columns.size <= @columns.size + @removed_columns.size
+  }
+
   rows = place(@rows, @old_height) else fail :damaged
   columns = place(@columns, @old_width) else fail :damaged
 
   (new_rows, new_columns) = (inserted_lines(@rows), inserted_lines(@columns))
+  proof inserts_have_length(@rows, columns.new_count)
+  proof inserts_have_length(@columns, rows.new_count)
   if not (all_have_length(new_rows, columns.new_count)
       and all_have_length(new_columns, rows.new_count)
       and all_have_length(@removed_rows, @old_width)
@@ -121,7 +133,11 @@ pub fn Patch.reversed<T: Owned + Copy>(self) -> Patch<T> fails PatchError {
   }
 
   var edits = List<Edit<T>>()
-  for change in @edits {
+  for at, change in @edits {
+    invariant edits.size == at and every i, undo in edits {
+      undo.is_reverse_of(@edits[i], sources_of(@rows), sources_of(@columns))
+    }
+
     row = rows.old_line(change.row) else fail :damaged
     column = columns.old_line(change.column) else fail :damaged
     edits.push(Edit { row, column, old_value: change.value, value: change.old_value })
@@ -129,6 +145,13 @@ pub fn Patch.reversed<T: Owned + Copy>(self) -> Patch<T> fails PatchError {
 
   row_steps = rows.reversed(@removed_rows) else fail :damaged
   column_steps = columns.reversed(@removed_columns) else fail :damaged
+  proof undoing_is_whole(sources_of(row_steps), sources_of(@rows), @removed_rows, @old_width)
+  proof undoing_is_whole(
+    sources_of(column_steps),
+    sources_of(@columns),
+    @removed_columns,
+    @old_height,
+  )
   Patch {
     old_height: rows.new_count,
     old_width: columns.new_count,
@@ -267,11 +290,14 @@ spec fn Edit.is_at(self, row: Int, column: Int) -> Bool { @row == row and @colum
 
 // Whether the patch is whole, and was made for a grid of this size.
 internal spec fn Patch.fits(self, before: Grid<T>) -> Bool {
+  before.height() == @old_height and before.width() == @old_width and @is_whole()
+}
+
+// Whether its parts fit together, so that it isn't damaged.
+internal spec fn Patch.is_whole(self) -> Bool {
   rows = sources_of(@rows)
   columns = sources_of(@columns)
-  before.height() == @old_height
-    and before.width() == @old_width
-    and stays_below(@rows, @old_height)
+  stays_below(@rows, @old_height)
     and stays_below(@columns, @old_width)
     and has_no_repeats(rows)
     and has_no_repeats(columns)
@@ -289,6 +315,37 @@ internal spec fn Patch.fits(self, before: Grid<T>) -> Bool {
     and @removed_columns.size == left_out(columns, @old_width).size
     and (every cells in @removed_rows { cells.size == @old_width })
     and every cells in @removed_columns { cells.size == @old_height }
+}
+
+// Whether each of the two puts back the lines that the other removes, and undoes its moves and
+// edits.
+spec fn Patch.is_reverse_of(self, other: Patch<T>) -> Bool {
+  rows = sources_of(@rows)
+  columns = sources_of(@columns)
+  other_rows = sources_of(other.rows)
+  other_columns = sources_of(other.columns)
+  @old_height == other_rows.size
+    and @old_width == other_columns.size
+    and other.old_height == rows.size
+    and other.old_width == columns.size
+    and undoes(rows, other_rows, other.removed_rows)
+    and undoes(columns, other_columns, other.removed_columns)
+    and undoes(other_rows, rows, @removed_rows)
+    and undoes(other_columns, columns, @removed_columns)
+    and @edits.size == other.edits.size
+    and every at, undo in @edits {
+      undo.is_reverse_of(other.edits[at], other_rows, other_columns)
+    }
+}
+
+// The rows and the columns are those of the other edit's patch.
+spec fn Edit.is_reverse_of(self, other: Edit<T>, rows: [Source<T>], columns: [Source<T>]) -> Bool {
+  other.row < rows.size
+    and other.column < columns.size
+    and rows[other.row].copies(@row)
+    and columns[other.column].copies(@column)
+    and identical(@old_value, other.value)
+    and identical(@value, other.old_value)
 }
 
 // Any alignment gives a correct patch, and a good one gives a small patch.
@@ -398,7 +455,8 @@ fn source_of<T: Owned>(partner: Size?, cells: pure fn() -> List<T>) -> Source<T>
   if partner is some(index) { :old_line(index) } else { :new_line(cells()) }
 }
 
-// Whether every edit writes the new grid's value, and every other cell is right without an edit.
+// Whether every edit writes the new grid's value, and every other cell is right without an edit. An
+// inserted column has to be right even where an inserted row hides it, since the reverse checks it.
 internal spec fn Patch.makes<T: Owned + Copy>(
   self,
   before: Grid<T>,
@@ -410,6 +468,7 @@ internal spec fn Patch.makes<T: Owned + Copy>(
   rows.size == after.height()
     and columns.size == after.width()
     and (every change in @edits { change.is_found_in(after) })
+    and has_new_columns(after, columns)
     and every row, cells in after.rows {
       every column, cell in cells {
         unedited = unedited_cell(before, rows, columns, row, column)
@@ -418,4 +477,13 @@ internal spec fn Patch.makes<T: Owned + Copy>(
           or @edits.any(change => change.is_at(row, column))
       }
     }
+}
+
+spec fn has_new_columns<T: Owned>(after: Grid<T>, columns: [Source<T>]) -> Bool {
+  columns.size == after.width() and every column, source in columns {
+    if source is :new_line(cells) {
+      cells.size == after.height()
+        and every row, cell in cells { identical(cell, after.rows[row][column]) }
+    }
+  }
 }

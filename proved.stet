@@ -3,7 +3,7 @@
 
 import diff
 import ./gridalign { Comparison, Fraction, Grid, Patch, compare, compare_by }
-import ./patch { spares_difference }
+import ./patch { reverse_goes_back, spares_difference }
 import ./search/counts { add_counts }
 import ./steps { inserts_are_sources }
 
@@ -89,6 +89,78 @@ pub fn apply_any_patch(patch: Patch<Text>, before: Grid<Text>) -> Grid<Text> {
   // So is each inserted column.
   proof inserts_are_sources(patch.columns)
   patch.apply(before)
+}
+
+// The reverse of a comparison's patch turns the new grid into exactly the old one, and the reverse
+// of that turns the old grid into the new.
+pub fn undo_and_redo(
+  before: Grid<Text>,
+  after: Grid<Text>,
+  min_shared: Fraction,
+  way: Way,
+) -> (Grid<Text>, Grid<Text>) {
+  claim succeeds and identical(result.0.rows, before.rows) and identical(result.1.rows, after.rows)
+
+  patch = compare_either_way(before, after, min_shared, way).patch
+  undo = patch.reversed()
+  proof reverse_goes_back(patch, undo, before, after)
+  redo = undo.reversed()
+  proof reverse_goes_back(undo, redo, after, before)
+  (undo.apply(after), redo.apply(before))
+}
+
+// An undo loses no later change: if the reverse accepts a grid that has changed since, each changed
+// value is still there afterward.
+pub fn undo_another_grid(
+  before: Grid<Text>,
+  after: Grid<Text>,
+  given: Grid<Text>,
+  min_shared: Fraction,
+  way: Way,
+) -> Grid<Text> {
+  claim if succeeds {
+    given.height() == after.height() and given.width() == after.width()
+  }
+
+  claim every row, cells in given.rows {
+    every column, cell in cells {
+      if succeeds and after.rows.get(row)?.get(column) != cell {
+        any old_cells in result.rows { old_cells.has(cell) }
+      }
+    }
+  }
+
+  patch = compare_either_way(before, after, min_shared, way).patch
+  undo = patch.reversed()
+  proof reverse_goes_back(patch, undo, before, after)
+  undone = undo.apply(given)
+  prove every row in 0..given.height() {
+    every column in 0..given.width() {
+      after.rows[row][column] == given.rows[row][column] or undo.spares(row, column)
+    }
+  } by {
+    spares_difference(undo, after, given, row, column)
+  }
+
+  undone
+}
+
+// A patch from outside can't crash or hang the program that reverses it either, and its reverse has
+// no more steps than it has steps and removed lines, whatever size of grid it names.
+pub fn reverse_any_patch(patch: Patch<Text>) -> Patch<Text> {
+  claim never panics
+  claim terminates
+  claim if succeeds {
+    result.rows.size <= patch.rows.size + patch.removed_rows.size
+  }
+
+  claim if succeeds {
+    result.columns.size <= patch.columns.size + patch.removed_columns.size
+  }
+
+  claim if succeeds { result.edits.size == patch.edits.size }
+
+  patch.reversed()
 }
 
 // The spec's other two rules, in its own words and with none of the code's helpers.

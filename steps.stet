@@ -144,6 +144,13 @@ internal proof fn inserts_are_sources<T: Owned>(steps: [Step<T>]) {
   }
 }
 
+internal proof fn inserts_have_length<T: Owned + Copy>(steps: [Step<T>], length: Size) {
+  claim (every cells in inserts_of(steps) { cells.size == length })
+    == every source in sources_of(steps) {
+      if source is :new_line(cells) { cells.size == length }
+    }
+}
+
 internal spec fn Source.is_below(self, old_count: Int) -> Bool {
   if self is :old_line(index) { index < old_count }
 }

@@ -1,4 +1,5 @@
-// The terms and lemmas that show that a patch destroys only the values that it was made for.
+// The terms and lemmas that show that a patch destroys only the values that it was made for, and
+// that its reverse undoes it.
 
 part of patch
 
@@ -81,6 +82,130 @@ internal spec fn Patch.spares(self, old_row: Int, old_column: Int) -> Bool {
   any row, row_source in sources_of(@rows) {
     row_source.copies(old_row) and any column, column_source in sources_of(@columns) {
       column_source.copies(old_column) and not @edits.any(change => change.is_at(row, column))
+    }
+  }
+}
+
+// If a patch was made for two grids, its reverse is as if made for them the other way round.
+internal proof fn reverse_goes_back(
+  patch: Patch<Text>,
+  undo: Patch<Text>,
+  before: Grid<Text>,
+  after: Grid<Text>,
+) {
+  require patch.fits(before), patch.recognizes(before, (a, b) => a == b)
+  require patch.makes(before, after, (a, b) => a == b)
+  require undo.is_whole(), undo.is_reverse_of(patch)
+
+  claim undo.fits(after) and undo.recognizes(after, (a, b) => a == b)
+  claim undo.makes(after, before, (a, b) => a == b)
+
+  reverse_recognizes(patch, undo, before, after)
+  rows = sources_of(undo.rows)
+  columns = sources_of(undo.columns)
+  prove every row, source in rows {
+    source is :old_line(_) or left_out(sources_of(patch.rows), patch.old_height).has(row)
+  }
+
+  prove every column, source in columns {
+    source is :old_line(_) or left_out(sources_of(patch.columns), patch.old_width).has(column)
+  }
+
+  prove has_new_columns(before, columns)
+  prove every at, change in undo.edits { change.is_found_in(before) } by {
+    prove patch.edits[at].recognizes(
+      before,
+      sources_of(patch.rows),
+      sources_of(patch.columns),
+      (a, b) => a == b,
+    )
+  }
+
+  prove every row, cells in before.rows {
+    every column, cell in cells {
+      unedited_cell(after, rows, columns, row, column) == cell
+        or undo.edits.any(change => change.is_at(row, column))
+    }
+  } by {
+    cell_comes_back(patch, undo, before, after, row, column)
+  }
+}
+
+proof fn reverse_recognizes(
+  patch: Patch<Text>,
+  undo: Patch<Text>,
+  before: Grid<Text>,
+  after: Grid<Text>,
+) {
+  require patch.fits(before), patch.makes(before, after, (a, b) => a == b)
+  require undo.is_whole(), undo.is_reverse_of(patch)
+
+  claim undo.recognizes(after, (a, b) => a == b)
+
+  rows = sources_of(patch.rows)
+  columns = sources_of(patch.columns)
+  prove every at, row in left_out(sources_of(undo.rows), undo.old_height) {
+    every column, value in undo.removed_rows[at] {
+      holds(after, row, column, value, (a, b) => a == b)
+    }
+  } by {
+    prove rows[row] is :new_line(cells) and identical(cells, undo.removed_rows[at])
+    prove not patch.edits.any(change => change.is_at(row, column))
+    prove unedited_cell(before, rows, columns, row, column) == after.rows[row][column]
+  }
+
+  prove every at, column in left_out(sources_of(undo.columns), undo.old_width) {
+    every row, value in undo.removed_columns[at] {
+      holds(after, row, column, value, (a, b) => a == b)
+    }
+  }
+
+  prove every at, change in undo.edits {
+    change.recognizes(after, sources_of(undo.rows), sources_of(undo.columns), (a, b) => a == b)
+  } by {
+    prove patch.edits[at].is_found_in(after)
+  }
+}
+
+proof fn cell_comes_back(
+  patch: Patch<Text>,
+  undo: Patch<Text>,
+  before: Grid<Text>,
+  after: Grid<Text>,
+  row: Int,
+  column: Int,
+) {
+  require patch.fits(before), patch.recognizes(before, (a, b) => a == b)
+  require patch.makes(before, after, (a, b) => a == b)
+  require undo.fits(after), undo.is_reverse_of(patch)
+  require 0 <= row < before.height(), 0 <= column < before.width()
+
+  spec rows = sources_of(undo.rows)
+  spec columns = sources_of(undo.columns)
+
+  claim unedited_cell(after, rows, columns, row, column) == before.rows[row][column]
+    or undo.edits.any(change => change.is_at(row, column))
+
+  match (rows[row], columns[column]) {
+    (:new_line(_), _) => {
+      prove left_out(sources_of(patch.rows), patch.old_height).has(row)
+    }
+    (_, :new_line(_)) => {
+      prove left_out(sources_of(patch.columns), patch.old_width).has(column)
+    }
+    (:old_line(new_row), :old_line(new_column)) => {
+      prove unedited_cell(
+        before,
+        sources_of(patch.rows),
+        sources_of(patch.columns),
+        new_row,
+        new_column,
+      ) == before.rows[row][column]
+      if patch.edits.find_where(change => change.is_at(new_row, new_column)) is some(at) {
+        prove undo.edits[at].is_at(row, column)
+      } else {
+        prove after.rows[new_row][new_column] == before.rows[row][column]
+      }
     }
   }
 }

@@ -126,3 +126,23 @@ proof fn inserts_are_left_out<T: Owned + Copy>(steps: [Step<T>], back: [Source<T
     prove sources_of(steps)[sources_of(earlier).size] is :new_line(_)
   }
 }
+
+// Steps that undo others copy no line twice, and insert nothing but the removed lines.
+internal proof fn undoing_is_whole<T: Owned>(
+  back: [Source<T>],
+  sources: [Source<T>],
+  removed: [List<T>],
+  length: Size,
+) {
+  require undoes(back, sources, removed), leads_back(sources, back)
+  require every cells in removed { cells.size == length }
+
+  claim has_no_repeats(back)
+  claim every source in back {
+    if source is :new_line(cells) { cells.size == length }
+  }
+
+  prove every line, source in back {
+    source is :old_line(_) or left_out(sources, back.size).has(line)
+  }
+}
