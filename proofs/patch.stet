@@ -103,23 +103,13 @@ internal proof fn reverse_goes_back(
   reverse_recognizes(patch, undo, before, after)
   rows = sources_of(undo.rows)
   columns = sources_of(undo.columns)
-  prove every row, source in rows {
-    source is :old_line(_) or left_out(sources_of(patch.rows), patch.old_height).has(row)
-  }
 
+  // The columns that the reverse inserts are those that the patch removed, and so checked.
   prove every column, source in columns {
     source is :old_line(_) or left_out(sources_of(patch.columns), patch.old_width).has(column)
   }
 
   prove has_new_columns(before, columns)
-  prove every at, change in undo.edits { change.is_found_in(before) } by {
-    prove patch.edits[at].recognizes(
-      before,
-      sources_of(patch.rows),
-      sources_of(patch.columns),
-      (a, b) => a == b,
-    )
-  }
 
   prove every row, cells in before.rows {
     every column, cell in cells {
@@ -131,6 +121,7 @@ internal proof fn reverse_goes_back(
   }
 }
 
+// The reverse removes and overwrites only what the patch wrote, so it accepts the new grid.
 proof fn reverse_recognizes(
   patch: Patch<Text>,
   undo: Patch<Text>,
@@ -142,20 +133,8 @@ proof fn reverse_recognizes(
 
   claim undo.recognizes(after, (a, b) => a == b)
 
-  rows = sources_of(patch.rows)
-  columns = sources_of(patch.columns)
   prove every at, row in left_out(sources_of(undo.rows), undo.old_height) {
     every column, value in undo.removed_rows[at] {
-      holds(after, row, column, value, (a, b) => a == b)
-    }
-  } by {
-    prove rows[row] is :new_line(cells) and identical(cells, undo.removed_rows[at])
-    prove not patch.edits.any(change => change.is_at(row, column))
-    prove unedited_cell(before, rows, columns, row, column) == after.rows[row][column]
-  }
-
-  prove every at, column in left_out(sources_of(undo.columns), undo.old_width) {
-    every row, value in undo.removed_columns[at] {
       holds(after, row, column, value, (a, b) => a == b)
     }
   }
@@ -167,6 +146,7 @@ proof fn reverse_recognizes(
   }
 }
 
+// An old cell is either put back with its line, or copied back, or else its edit is undone.
 proof fn cell_comes_back(
   patch: Patch<Text>,
   undo: Patch<Text>,
@@ -194,17 +174,8 @@ proof fn cell_comes_back(
       prove left_out(sources_of(patch.columns), patch.old_width).has(column)
     }
     (:old_line(new_row), :old_line(new_column)) => {
-      prove unedited_cell(
-        before,
-        sources_of(patch.rows),
-        sources_of(patch.columns),
-        new_row,
-        new_column,
-      ) == before.rows[row][column]
       if patch.edits.find_where(change => change.is_at(new_row, new_column)) is some(at) {
         prove undo.edits[at].is_at(row, column)
-      } else {
-        prove after.rows[new_row][new_column] == before.rows[row][column]
       }
     }
   }

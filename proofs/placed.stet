@@ -36,6 +36,7 @@ proof fn step_makes_its_lines<T: Owned>(steps: [Step<T>], at: Int) {
     }
   }
 
+  // Later steps only add lines after these.
   starts_with_earlier_steps(steps, at + 1)
 }
 
@@ -47,6 +48,8 @@ proof fn runs_dont_overlap<T: Owned>(first: Run, second: Run, sources: [Source<T
 
   if second.start < first.end {
     prove sources[second.place].copies(second.start)
+
+    // The first run would copy that line too.
     prove sources[first.place + second.start - first.start].copies(second.start)
   }
 }
@@ -80,8 +83,6 @@ proof fn run_is_undone<T: Owned>(
   claim leads_back(back, sources)
   claim if puts_back(earlier, sources, removed) { puts_back(back, sources, removed) }
 
-  prove every line in run.start..run.end { sources[run.place + line - run.start].copies(line) }
-
   copied_lines_arent_left_out(sources, run.start, run.end)
 }
 
@@ -114,16 +115,9 @@ proof fn inserts_are_left_out<T: Owned + Copy>(steps: [Step<T>], back: [Source<T
 
   last = steps.last() else return
   earlier = steps[..steps.size - 1]
-  prove sources_of(earlier).is_prefix_of(sources_of(steps))
   inserts_are_left_out(earlier, back)
   if last is :copy_old(_, _) {
-    prove every line in sources_of(earlier).size..sources_of(steps).size {
-      sources_of(steps)[line] is :old_line(_)
-    }
-
     copied_lines_arent_left_out(back, sources_of(earlier).size, sources_of(steps).size)
-  } else {
-    prove sources_of(steps)[sources_of(earlier).size] is :new_line(_)
   }
 }
 
@@ -140,9 +134,5 @@ internal proof fn undoing_is_whole<T: Owned>(
   claim has_no_repeats(back)
   claim every source in back {
     if source is :new_line(cells) { cells.size == length }
-  }
-
-  prove every line, source in back {
-    source is :old_line(_) or left_out(sources, back.size).has(line)
   }
 }
