@@ -1,7 +1,7 @@
 # gridalign
 Compares two tables that have no keys. It pairs their columns and their rows by what they hold, and
 tells inserted, removed and moved lines from edited cells. You get one combined grid that's marked
-with the changes, and a patch that turns the old grid into the new one.
+with the changes, and a patch that turns the old grid into the new one. Its reverse undoes that.
 
 Add it to a program with `stet add PATH/TO/gridalign local/gridalign`.
 
@@ -51,6 +51,7 @@ demo/main.stet does the same with CSV. A renamed column is an edited cell in the
 | `changes.format(show)` | Draws the combined grid as text. |
 | `changes.patch.apply(before)` | Returns the new grid, for cells that `compare` takes. A patch is plain data, which you can send as JSON in a record of your own. |
 | `changes.patch.apply_by(before, is_same)` | Does the same for any other cells. Pass the `is_same` that you compared with. |
+| `changes.patch.reversed()` | Returns the patch that turns the new grid into the old one, for cells of any type. |
 
 ## Headings and blanks
 Unless you say otherwise, a heading or an empty cell is a cell like any other, and either can mislead the
@@ -114,6 +115,35 @@ from another such. So `apply_by` lets one value that isn't the same as itself pa
 right for floats, but under `==` a record that holds a NaN passes for any other that does. An exact
 `is_same`, such as one by bits, has no such gap.
 
+## Undoing a patch
+`reversed` needs only the patch, and neither grid, so it also works on one that you saved long ago.
+
+```stet
+before = Grid<Text>.new([["figs", "5", "12"], ["yams", "3", "25"]])
+after = Grid<Text>.new([["figs", "5", "14"], ["kale", "7", "31"]])
+patch = gridalign.compare(before, after).patch
+
+undo = patch.reversed()
+Console.print("{undo.apply(after) == before}")
+
+// The figs have since gone to aisle 6. The patch didn't touch that cell, so it stays.
+latest = Grid<Text>.new([["figs", "6", "14"], ["kale", "7", "31"]])
+for row in undo.apply(latest).rows { Console.print(row.join(" ")) }
+```
+```text
+true
+figs 6 12
+yams 3 25
+```
+The reverse takes out the rows and columns that were inserted, puts back those that were removed, returns
+moved ones to their places, and gives edited cells their old values. It's an ordinary patch, which you can
+save, send, apply or reverse again, and reversing twice gives the first patch back. So it checks a grid as
+above: that has to have the new grid's size, and the new value in each cell that was edited or inserted.
+
+`reversed` fails with `:damaged` if the patch's parts don't fit together, which is never so of a
+comparison's. If you write a patch by hand, and it gives one cell two values or leaves columns but no rows,
+its reverse refuses the new grid.
+
 ## Loose keys
 Among rows whose keys are equal in every paired column, those that are exactly the same in those columns
 are paired with each other first, even if that means a move. The same goes for columns, over the paired
@@ -130,6 +160,10 @@ given list of texts. Other cell types, keys and tests run the same code, but are
 - Applying the patch to the old grid succeeds, and gives exactly the new one.
 - A patch loses no value that it wasn't made for: if it accepts another grid, each value that differs
   from the old grid's is still somewhere in the result.
+- The patch can be reversed. Applying its reverse to the new grid succeeds, and gives exactly the old one,
+  and the reverse of that turns the old grid into the new.
+- An undo loses no later change: if the reverse accepts another grid, each value that differs from the new
+  grid's is still somewhere in the result.
 - A cell is marked as edited only if its row and its column are both paired and its value changed.
 - Paired rows share at least the chosen fraction of the narrower row's cells, and at least one cell if
   either has any. Under `compare_by`, cells with equal keys count as shared. With blanks, that's all said
@@ -147,6 +181,8 @@ given list of texts. Other cell types, keys and tests run the same code, but are
 - `apply` ends and doesn't panic, whatever the patch holds. The grid that it makes has at most the old
   rows plus one for each of the patch's row steps, and likewise for columns. The patch has to hold
   every cell of a line that it inserts, so a small one can't make a huge grid.
+- `reversed` ends and doesn't panic either, whatever the patch holds. The reverse has as many edits as the
+  patch, and at most one step for each of its steps and removed lines, whatever size of grid it names.
 
 The proofs say nothing about running out of memory, or about how long a call takes. They take on trust
 that some of Stet's library code works as it says. If your `key`, `is_same` or `is_blank` panics, so
@@ -164,7 +200,8 @@ the rules above is left to a check of the answer at run time.
 - The order of the combined grid, and that as few lines as possible are called moved (NOTES.md has
   the exceptions).
 - That the patch is small, just which other grids it refuses, which error a bad patch or a wrong grid
-  gets, and which cell that names.
+  gets, and which cell that names. That goes for a reverse too, and so does just where a later change ends up.
+- That reversing twice gives the very same patch, and what the reverse of a hand-written patch does to a grid.
 - `format`, and sending a patch as JSON. `format` may panic on a Comparison that you put together
   yourself, if it has more `rows` than rows of `cells`.
 
@@ -179,9 +216,12 @@ about 8 if they have few different values (test/large.stet goes up to 100,000 ro
 With both options, a mostly blank sheet of 100,000 named rows and ten columns, in which a tenth of the people
 were replaced, takes about a second. It takes 3 to 6 if it was also shuffled and most headings were renamed.
 
-The time grows with the square of the rows when most rows have no close match and the columns have few
-different values, even if each row has an id. It can also grow with the square of the columns, when many
-of them hold the same few values.
+Reversing a patch takes about as long as applying it, or less. For a sheet of 100,000 rows and six columns
+that was sorted, each takes a few hundredths of a second.
+
+The time to compare grows with the square of the rows when most rows have no close match and the columns
+have few different values, even if each row has an id. It can also grow with the square of the columns, when
+many of them hold the same few values.
 
 | Sheets | Seconds |
 |-|-|

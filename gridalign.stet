@@ -4,6 +4,7 @@
 //     for row in changes.rows { … }          // kept, moved, inserted or removed
 //     for cells in changes.cells { … }       // same, edited, inserted, removed or absent
 //     rebuilt = changes.patch.apply(before)  // equal to `after`
+//     undo = changes.patch.reversed()        // turns `after` into `before`
 
 pub module
 

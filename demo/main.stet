@@ -1,5 +1,5 @@
-// Compares two versions of a stock sheet, prints the changes, and rebuilds the new one by the
-// patch.
+// Compares two versions of a stock sheet, prints the changes, rebuilds the new one by the patch,
+// and undoes that.
 
 import csv
 import gridalign { Grid }
@@ -31,4 +31,7 @@ fn main() {
 
   rebuilt = changes.patch.apply(before)
   Console.print("The patch gives the new sheet: {rebuilt == after}")
+
+  undone = changes.patch.reversed().apply(rebuilt)
+  Console.print("Its reverse gives the old one: {undone == before}")
 }

@@ -14,5 +14,6 @@ test "the demo prints the marked sheet" {
     +  limes    MX      4      60        0.40
        yams     GH      3      25        1.80 -> 1.95
     The patch gives the new sheet: true
+    Its reverse gives the old one: true
     """
 }
