@@ -158,16 +158,15 @@ These are proved for grids of Text of any size, both for `compare` and for `comp
 key `lower_ascii` and `==`, with or without headings, and with no test for blanks or one that accepts any
 given list of texts. Other cell types, keys and tests run the same code, but aren't proved.
 - Applying the patch to the old grid succeeds, and gives exactly the new one.
-- A patch loses no value that it wasn't made for: if it accepts another grid, each value that differs
-  from the old grid's is still somewhere in the result.
 - The patch can be reversed. Applying its reverse to the new grid succeeds, and gives exactly the old one,
   and the reverse of that turns the old grid into the new.
-- An undo loses no later change: if the reverse accepts another grid, each value that differs from the new
-  grid's is still somewhere in the result.
+- If the patch or its reverse accepts another grid than the one that it was made for, each value in which
+  the two differ, place by place, is still somewhere in the result. That doesn't make the result right. If
+  you've sorted the sheet since, it may still be accepted, and values may be written into the wrong rows.
 - A cell is marked as edited only if its row and its column are both paired and its value changed.
 - Paired rows share at least the chosen fraction of the narrower row's cells, and at least one cell if
-  either has any. Under `compare_by`, cells with equal keys count as shared. With blanks, that's all said
-  of filled cells, and the fraction is of the row that has fewer. With headings, it's said of data rows.
+  either has any. Under `compare_by`, cells with equal keys count as shared. With blanks, only filled cells
+  count, and the fraction is of the row that has fewer of them. With headings, the heading rows are exempt.
 - With headings, if both grids have rows, the heading rows are paired with each other and nothing else. So
   are the two columns of a heading that's filled and occurs once in each.
 - The combined grid has each old and each new row and column exactly once, and no others. Each of its
@@ -178,9 +177,9 @@ given list of texts. Other cell types, keys and tests run the same code, but are
   edited, and the patch edits no cell.
 - A comparison always ends, and doesn't panic. That leaves out two panics: one for more than 2^56
   cells, and one inside Stet's `diff` library, which the proof couldn't rule out and no test reaches.
-- `apply` ends and doesn't panic, whatever the patch holds. The grid that it makes has at most the old
-  rows plus one for each of the patch's row steps, and likewise for columns. The patch has to hold
-  every cell of a line that it inserts, so a small one can't make a huge grid.
+- `apply` ends and doesn't panic, whatever the patch holds. A patch lists steps, each of which copies some
+  old lines or inserts a new one. The grid grows by at most one row or column for each step, and the patch
+  has to hold every cell of a line that it inserts, so a small one can't make a huge grid.
 - `reversed` ends and doesn't panic either, whatever the patch holds. The reverse has as many edits as the
   patch, and at most one step for each of its steps and removed lines, whatever size of grid it names.
 
