@@ -63,3 +63,59 @@ README.md or NOTES.md allows each of these, but each could hurt a user.
 I checked each sentence against its claims. "An undo loses no later change" and "A patch loses no value that it wasn't
 made for" promised more than the claims do, as the first question shows, so README.md now gives that limit. The rest
 hold.
+
+## 2027-01-07, a second review, of 6205a25
+The code is the same as in the review above, whose bugs are still open. That one looked mostly at patches and time, so I
+looked at whether the combined grid shows the change that was really made. I called the library from a program that
+isn't committed, with and without the options, at fractions from 0 to 1.
+- 52,000 revisions with a known answer, of sheets with up to about 1,200 rows. They had ids, notes, near copies of columns,
+  subtotals, repeated heading rows and groups of rows of one size.
+- 120,000 small sheets whose rows repeat, and some of up to 20,000 rows, against an exact count of the fewest moves.
+- 60,000 small revisions against the rules for the best partner, exact copies and the combined grid's order, which all
+  held. In 30,000 more, lines were only removed or only inserted. Those were all right with no options. With blanks or a
+  loose key, 571 showed more than that. Most that I read were question 4 above, or the limit in README.md's "Loose keys".
+- 1,048,576 rows with the spec's own changes (13 to 16 seconds, and 2 GB), 16,000 columns, 200,000 rows of floats with
+  NaN and -0.0, doubled rows and columns, blank padding, and a transposed sheet.
+
+I found no lost data and no panic, and each patch and reverse that I checked was exact. The three bugs are wrong
+reports, given with no warning. Cells are Text, and there are no options unless I name one.
+
+### Bugs
+**1. Every unchanged row of a quarterly report is shown as removed and inserted, if it has just 100 shops.**
+- Input: headings `shop quarter sales costs stock`, and four rows, Q1 to Q4, for each of the shops S1 to S100. The
+  figures are random, from 1 to 9,999, but all of Q4's are still 0. The new sheet has Q4's figures filled in, and a new
+  column `fees` after `quarter`, with 0 in every row. So `S1 Q1 2202 9326 1034` becomes `S1 Q1 0 2202 9326 1034`.
+- Right: one column inserted, five kept, and the heading row and the 300 rows of Q1 to Q3 kept. They lost no cell, and
+  README.md says that added columns don't count against a row. With 99 or 101 shops, that's the answer. README.md's
+  warning of a poor alignment is mainly for small or narrow sheets, and those with few values and no headings or names.
+- Seen: those 301 rows are all removed and inserted. `sales` is paired with `fees`, and `costs` and `stock` are removed
+  and inserted. Only the Q4 rows, whose figures all changed, are kept, and no cell is edited. That's so in 20 draws of 20.
+- Of 20 to 419 shops, it happens at 100, 200, 300 and 400. It does at 1,000 too, and with twelve months in place of
+  the quarters. With `has_headings: true` it's right.
+- I also drew 5,000 sheets of 100 groups, and changed each group's last row and some columns. At least 16 lost over half of
+  their unchanged cells, mostly where that row was a subtotal, and at a fraction of 3/4 or 1. With 101 groups, none did.
+
+**2. Trimming a log and adding 50 rows shows 900 untouched rows as moved.**
+- Input: headings over 10,000 rows, each a random one of 200 different rows, such as an item and its price. The new
+  sheet drops the first 9,000 rows, keeps the last 1,000 in order, and has 50 more such rows at its end.
+- Right: the 1,000 are kept, and at most the 50 are called moved, as copies of dropped rows. NOTES.md says that
+  "removing or inserting any number moves no other", and its exception is for when "many hundreds really moved". If
+  only 20 rows are added, 20 are moved.
+- Seen: 897 to 922 rows moved in each of 20 draws, with or without `has_headings`. Dropping 5,000 and adding 100 shows
+  about 4,450 moved. With 2,000 rows, dropping 1,000 and adding 100 shows 850 or more in 8 draws of 20.
+
+**3. Removing one row and inserting another can move a third, even in four rows.**
+- Input: `tea 2 / bun 3 / tea 2 / bun 3` against `bun 3 / bun 3 / tea 2 / bun 3`.
+- Right: the first row is removed, one is inserted, and the other three are kept, by the same rule of NOTES.md. None
+  of its exceptions applies, and the last three rows haven't even changed places.
+- Seen: the third row is removed, the first is moved, and the last is inserted. It's the same under a heading row, unless
+  `has_headings` is set. About one in 20 drawn sheets of 30 such rows, with three removed and three inserted, had one
+  move too many.
+
+### For the owner to decide
+**The taller the sheet, the more people who left are shown as edited into people who joined.** Take 20,000 rows of
+`id name city status qty price`, with a unique id and name, 30 cities, two statuses, 100 quantities and 10,000 prices.
+Drop the first half, and add 10,000 new people. With or without both options, 5,838 of those who left are paired with a
+stranger, which makes 17,514 edits. It's 139 of 1,000 at 2,000 rows, and none at 200. Each pair shares three cells of six by
+chance, so your rules call for it, and at `Fraction(2, 3)` there are none. But README.md warns of strangers only for rows
+with a name and one tick. Should it say that a tall sheet needs a higher fraction?
