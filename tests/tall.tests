@@ -1,0 +1,53 @@
+// The search tries its guesses on a sample of a tall sheet's rows. That mustn't change its answer.
+
+import gridalign { Grid, Line, compare }
+import random
+
+// Returns a report with a row for each shop and period, in which the figures of the `late` period
+// are still 0, and a version of it that has those figures and a new column of zeros.
+fn shop_reports(
+  shops: Size,
+  periods: Size,
+  late: Size,
+  fees_at: Size,
+  seed: u64,
+) -> (Grid<Text>, Grid<Text>) {
+  var rng = random.new(seed)
+  var before: List<List<Text>> = [["shop", "period", "sales", "costs", "stock"]], after = before
+  for shop in 0..shops {
+    for period in 0..periods {
+      labels: List<Text> = ["S{shop + 1}", "Q{period + 1}"]
+      figures: List<Text> = List.filled_by(3, _ => "{rng.between(1, 9999)}")
+      before.push(labels + if period == late { List<Text>.filled(3, "0") } else { figures })
+      after.push(labels + figures)
+    }
+  }
+
+  for at, edit row in after {
+    row.insert(fees_at, if at == 0 { "fees" } else { "0" })
+  }
+
+  (Grid.new(before), Grid.new(after))
+}
+
+fn kept(lines: [Line]) -> Int { lines.count(line => line is :kept(_, _)) }
+
+test "filling in the last period and adding a column keeps the other rows of a report" {
+  (shops, periods, unchanged) = each(
+    (99, 4, 298),
+    (100, 4, 301),
+    (101, 4, 304),
+    (200, 4, 601),
+    (1000, 4, 3001),
+    (100, 12, 1101),
+  )
+  (before, after) = shop_reports(shops, periods, periods - 1, 2, 1)
+  changes = compare(before, after)
+  expect changes.columns
+    == [:kept(0, 0), :kept(1, 1), :inserted(2), :kept(2, 3), :kept(3, 4), :kept(4, 5)]
+  expect kept(changes.rows) == unchanged
+  expect changes.rows.count(row => row is :removed(_)) == shops
+  expect changes.rows.count(row => row is :inserted(_)) == shops
+  expect changes.patch.edits.is_empty()
+  expect changes.patch.apply(before) == after and changes.patch.reversed().apply(after) == before
+}
