@@ -2,13 +2,14 @@
 
 import gridalign { Grid, Line, compare }
 import random
+import ../helpers { Few }
 
-// Returns a report with a row for each shop and period, in which the figures of the `late` period
+// Returns a report with a row for each shop and period, in which the figures of the `late` periods
 // are still 0, and a version of it that has those figures and a new column of zeros.
 fn shop_reports(
   shops: Size,
   periods: Size,
-  late: Size,
+  late: [Int],
   fees_at: Size,
   seed: u64,
 ) -> (Grid<Text>, Grid<Text>) {
@@ -18,7 +19,7 @@ fn shop_reports(
     for period in 0..periods {
       labels: List<Text> = ["S{shop + 1}", "Q{period + 1}"]
       figures: List<Text> = List.filled_by(3, _ => "{rng.between(1, 9999)}")
-      before.push(labels + if period == late { List<Text>.filled(3, "0") } else { figures })
+      before.push(labels + if late.has(period) { List<Text>.filled(3, "0") } else { figures })
       after.push(labels + figures)
     }
   }
@@ -41,7 +42,7 @@ test "filling in the last period and adding a column keeps the other rows of a r
     (1000, 4, 3001),
     (100, 12, 1101),
   )
-  (before, after) = shop_reports(shops, periods, periods - 1, 2, 1)
+  (before, after) = shop_reports(shops, periods, [periods - 1], 2, 1)
   changes = compare(before, after)
   expect changes.columns
     == [:kept(0, 0), :kept(1, 1), :inserted(2), :kept(2, 3), :kept(3, 4), :kept(4, 5)]
@@ -50,4 +51,26 @@ test "filling in the last period and adding a column keeps the other rows of a r
   expect changes.rows.count(row => row is :inserted(_)) == shops
   expect changes.patch.edits.is_empty()
   expect changes.patch.apply(before) == after and changes.patch.reversed().apply(after) == before
+}
+
+type Shops = Int where 20 <= it <= 300
+
+// A sample that favors some place in a group would fail at round heights.
+test "a report's unchanged rows are found at any height, whichever rows of each group changed" (
+  drawn_shops: Shops,
+  extra_periods: Few,
+  seed: u64,
+) {
+  var rng = random.new(seed)
+  (shops, periods) = (each(drawn_shops, drawn_shops.round_up(50)), extra_periods + 3)
+
+  // If most periods were late, a column of their zeros would rightly pair with the fees.
+  late_count = rng.between(1, (periods - 1) / 2)
+  late = rng.sample(List.filled_by(periods, period => period), late_count)
+  fees_at = rng.between(2, 4)
+  (draft, final) = shop_reports(shops, periods, late, fees_at, seed)
+  (before, after) = each((draft, final), (final, draft))
+  changes = compare(before, after)
+  expect kept(changes.rows) == 1 + shops * (periods - late_count)
+  expect kept(changes.columns) == 5 and changes.patch.edits.is_empty()
 }
