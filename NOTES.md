@@ -56,6 +56,8 @@
   those columns, count as copies, and copies are paired so that the fewest move. Columns go likewise.
 - Of several alignments that are tried, the one that leaves the most filled cells with the same key
   wins, and then the one with the most lines in order.
+- Whether my unchanged rows and columns are found doesn't depend on my sheet's height, or on its rows
+  coming in groups of one size, except that a taller sheet has more strangers to share cells by chance.
 - If a reordering of the rows would explain the whole grid, and so would one of the columns, it's the
   one with fewer moves.
 - As few lines as possible are called moved, so removing or inserting any number moves no other. More

@@ -10,6 +10,7 @@ import ./counts { add_counts }
 import ./equal { pair_equal }
 import ./overlap { TokenSets, pair_by_overlap }
 import ./quotas { Quotas }
+import ./sample { Standing, try_on_sample }
 import ./terms { Terms, pair_on_terms }
 
 // The pairings usually settle in a round or two, but two of them can also take turns forever.
@@ -19,8 +20,8 @@ internal const max_rounds = 8
 // in the paired rows.
 const min_shared_by_columns = Fraction { numerator: 1, denominator: 2 }
 
-// How many rows a guess is tried on, before it's given all of them.
-const sample_size = 100
+// How many rows a guess is tried on at first, before it's given all of them.
+const first_sample_size = 100
 
 type Problem {
   rows: Axis,
@@ -146,57 +147,42 @@ fn by_position(axis: Axis) -> Pairing { Pairing.by_position(axis.before.size, ax
 
 // Under a bad guess no row has a close match, and looking for one can compare every two rows. So on
 // tall grids the guesses are tried on a sample, and those that do much worse than the best are
-// dropped. The sample is of the shorter grid, whose rows are likelier to have partners.
+// dropped. If one may have done so by bad luck, it's tried again on a larger sample.
 fn Problem.promising(self, take guesses: List<Pairing>) -> List<Pairing> {
   proved require guesses.size > 0 and every guess in guesses { guess.includes(@named) }
 
   claim result.size > 0 and every guess in result { guess.includes(@named) }
 
-  if guesses.size == 1 or min(@rows.before.size, @rows.after.size) <= sample_size { return guesses }
+  height = min(@rows.before.size, @rows.after.size)
+  if guesses.size == 1 or height <= first_sample_size { return guesses }
   if @rows.has_blanks() { guesses = @completed(guesses) }
 
-  // The sample goes on the old side, since it's old lines that search.
-  is_mirrored = @rows.before.size > @rows.after.size
-  sample = Axis {
-    before: spread_sample(if is_mirrored { @rows.after } else { @rows.before }),
-    after: if is_mirrored { @rows.before } else { @rows.after },
-    code_count: @rows.code_count,
-    first_blank: @rows.first_blank,
-  }
+  var size = first_sample_size
+  while size < height {
+    invariant size > 0 and guesses.size > 0 and every guess in guesses { guess.includes(@named) }
 
-  quotas = Quotas {
-    before: spread_sample(if is_mirrored { @terms.quotas.after } else { @terms.quotas.before }),
-    after: if is_mirrored { @terms.quotas.before } else { @terms.quotas.after },
-  }
+    trials = try_on_sample(@rows, @terms.quotas, size, guesses)
+    leader = trials.find_max_by(trial => trial.shared()) else panic("there's always a guess")
+    var kept = List<Pairing>(), is_settled = true
+    for at, guess in take guesses {
+      invariant kept.size > 0 or at <= leader
 
-  terms = Terms { pins: Pairing(sample.before.size, sample.after.size), quotas }
-  trials = guesses.map(guess => {
-    crossings = if is_mirrored {
-      guess.pairs().map(pair => Pair { before: pair.after, after: pair.before })
-    } else {
-      guess.pairs()
+      match if at == leader { Standing.close } else { trials[at].standing(trials[leader]) } {
+        :close => kept.push(guess)
+        :unsure => {
+          kept.push(guess)
+          is_settled = false
+        }
+        :behind => {}
+      }
     }
 
-    try_on(sample, crossings, terms)
-  })
-
-  leader = trials.find_max_by(trial => trial.shared) else panic("there's always a guess")
-  (best, best_reach) = (trials[leader].shared, trials[leader].reach)
-
-  // The margin is a tenth of the cells that the best guess explains, or of those that it doesn't,
-  // since in a sheet that's mostly blank even a bad guess explains most of them.
-  margin = min(best, sample_size * sample.before[0].size - best) / 10
-  var kept = List<Pairing>()
-  for at, guess in take guesses {
-    invariant kept.size > 0 or at <= leader
-
-    // A guess isn't marked down for columns that it leaves out, such as a renamed one, since
-    // refining may yet pair them.
-    left_out = max(best_reach - trials[at].reach, 0)
-    if trials[at].shared + left_out >= best - margin { kept.push(guess) }
+    guesses = kept
+    if is_settled { break }
+    size *= 4
   }
 
-  kept
+  guesses
 }
 
 // Adds to each guess the columns that it leaves out and that share a landmark. In a mostly blank
@@ -211,34 +197,6 @@ fn Problem.completed(self, guesses: [Pairing]) -> List<Pairing> {
   var completed = List<Pairing>()
   for guess in guesses { completed.push_unique(pair_around(guess, names)) }
   completed
-}
-
-// How many cells the sample's rows share with the best partners that they can find, and how many
-// filled ones they have in the paired columns.
-data Trial { shared: Size, reach: Size }
-
-fn try_on(sample: Axis, crossings: [Pair], terms: Terms) -> Trial {
-  proved require sample.is_valid() and sample.is_crossed_by(crossings) and sample.is_bound_by(terms)
-
-  claim result.shared <= sample.before.size * crossings.size
-
-  var reach: Size = 0
-  for line in sample.before {
-    reach = add_counts(reach, crossings.count(at => line[at.before] < sample.first_blank))
-  }
-
-  Trial {
-    shared: sample.count_shared(sample.pair_lines(crossings, terms).pairs(), crossings),
-    reach,
-  }
-}
-
-fn spread_sample<T: Equal + Copy + Owned>(lines: [T]) -> List<T> {
-  proved require lines.size > 0
-
-  claim result.size == sample_size and every line in result { lines.has(line) }
-
-  List.filled_by(sample_size, at => lines[at * lines.size / sample_size])
 }
 
 // Adds what a guess settles on to the outcomes, unless it pairs no data rows or leads to one that's

@@ -55,8 +55,3 @@ test "sampling drops the bad guess and keeps the good one, whichever grid is tal
   for column in 0..4 { rotated.add((column + 1) % 4, column) }
   expect problem.promising([by_position(problem.columns), rotated]) == [rotated]
 }
-
-test "the sample comes from the whole height of the grid" {
-  lines = List.filled_by(1000, row => List.filled(1, Size(row)))
-  expect spread_sample(lines) == List.filled_by(100, at => lines[at * 10])
-}

@@ -1,0 +1,107 @@
+// Tries ways to pair the columns on a sample of the rows, which is far quicker than on all of them.
+
+import random
+import ../pairing { Pair, Pairing }
+import ./codes { Axis, length_of }
+import ./quotas { Quotas }
+import ./terms { Terms }
+
+// How many cells a row shares with the best partner that it can find, and how many filled ones it
+// has in the paired columns.
+data Score { shared: Size, reach: Size }
+
+// How a guess did on each of the sample's rows, which are `width` cells wide.
+internal type Trial { scores: List<Score>, width: Size }
+
+// A guess that's `unsure` did much worse than the best, but perhaps only on this sample.
+internal type Standing = close | unsure | behind
+
+// Returns a trial of each guess. The sample is of the shorter grid, whose rows are likelier to have
+// partners.
+internal fn try_on_sample(
+  rows: Axis,
+  quotas: Quotas,
+  size: Size,
+  guesses: [Pairing],
+) -> List<Trial> {
+  proved require rows.is_valid() and quotas.has_counts(rows.before.size, rows.after.size)
+  proved require every guess in guesses {
+    guess.has_counts(length_of(rows.before), length_of(rows.after))
+  }
+
+  claim result.size == guesses.size
+
+  // The sample goes on the old side, since it's old lines that search.
+  is_mirrored = rows.before.size > rows.after.size
+  picks = pick(size, min(rows.before.size, rows.after.size))
+  sample = Axis {
+    before: picks.map(at => if is_mirrored { rows.after[at] } else { rows.before[at] }),
+    after: if is_mirrored { rows.before } else { rows.after },
+    code_count: rows.code_count,
+    first_blank: rows.first_blank,
+  }
+
+  terms = Terms {
+    pins: Pairing(sample.before.size, sample.after.size),
+    quotas: Quotas {
+      before: picks.map(at => if is_mirrored { quotas.after[at] } else { quotas.before[at] }),
+      after: if is_mirrored { quotas.before } else { quotas.after },
+    },
+  }
+
+  guesses.map(guess => {
+    try_on(sample, if is_mirrored { guess.mirrored().pairs() } else { guess.pairs() }, terms)
+  })
+}
+
+// Picks rows at random, since evenly spaced ones may all have the same place in their groups. The
+// seed is fixed, so that the same grids always get the same answer.
+fn pick(count: Size, height: Size) -> List<Size> {
+  claim every at in result { at < height }
+
+  var rng = random.new(0)
+  rng.sample(List.filled_by(height, at => Size(at)), count).sorted()
+}
+
+fn try_on(sample: Axis, crossings: [Pair], terms: Terms) -> Trial {
+  proved require sample.is_valid() and sample.is_crossed_by(crossings) and sample.is_bound_by(terms)
+
+  partners = sample.pair_lines(crossings, terms).new_of
+  scores = List.filled_by(sample.before.size, before => Score {
+    shared: if partners[before] is some(after) {
+      sample.count_shared([Pair { before, after }], crossings)
+    } else {
+      0
+    },
+    reach: crossings.count(at => sample.before[before][at.before] < sample.first_blank),
+  })
+
+  Trial { scores, width: sample.before.first()?.size else 0 }
+}
+
+internal fn Trial.shared(self) -> F64 { @scores.sum(score => F64(score.shared)) }
+
+fn Trial.reach(self) -> F64 { @scores.sum(score => F64(score.reach)) }
+
+internal fn Trial.standing(self, leader: Trial) -> Standing {
+  proved require @scores.size == leader.scores.size
+
+  // The margin is a tenth of the cells that the best guess explains, or of those that it doesn't,
+  // since in a sheet that's mostly blank even a bad guess explains most of them.
+  best = leader.shared()
+  margin = min(best, F64(@scores.size) * F64(@width) - best) / 10.0
+
+  // A guess isn't marked down for columns that it leaves out, such as a renamed one, since refining
+  // may yet pair them.
+  gap = best - @shared() - max(leader.reach() - @reach(), 0.0)
+  if gap <= margin { return :close }
+
+  // If the two were as good as each other, each row would be as likely to favor either, and this
+  // would be the gap's variance. It takes three standard deviations to rule that out.
+  var variance = 0.0
+  for at, score in @scores {
+    variance += F64(leader.scores[at].shared - score.shared).powi(2)
+  }
+
+  if gap > 3.0 * variance.sqrt() { :behind } else { :unsure }
+}
