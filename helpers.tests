@@ -19,6 +19,19 @@ pub fn paired(lines: [Line]) -> Int { lines.count(line => line is :kept(_, _) | 
 
 pub fn all_kept(count: Size) -> List<Line> { List.filled_by(count, at => Line.kept(at, at)) }
 
+// Counts the items that two lists have in the same order, by the textbook table of every two.
+pub fn most_in_order<T: Equal>(old_items: [T], new_items: [T]) -> Int {
+  var best = List.filled(old_items.size + 1, List.filled(new_items.size + 1, 0))
+  for i, old_item in old_items {
+    for j, new_item in new_items {
+      best[i + 1][j + 1] =
+        max(max(best[i][j + 1], best[i + 1][j]), best[i][j] + Int(old_item == new_item))
+    }
+  }
+
+  best[old_items.size][new_items.size]
+}
+
 pub type Few = Int where 0 <= it <= 6
 
 // A small grid of few values, so that generated ones have ties and duplicates.

@@ -1,18 +1,5 @@
 import random
-import ../helpers { Few }
-
-// The textbook table, which compares every two items.
-fn most_in_order(old_items: [Size], new_items: [Size]) -> Int {
-  var best = List.filled(old_items.size + 1, List.filled(new_items.size + 1, 0))
-  for i, old_item in old_items {
-    for j, new_item in new_items {
-      best[i + 1][j + 1] =
-        max(max(best[i][j + 1], best[i + 1][j]), best[i][j] + Int(old_item == new_item))
-    }
-  }
-
-  best[old_items.size][new_items.size]
-}
+import ../helpers { Few, most_in_order }
 
 // Lists this short never use up the steps.
 type Items = List<Few> where it.size <= 30

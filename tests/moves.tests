@@ -1,7 +1,8 @@
 // Removing some lines and inserting others moves none of the rest, even when lines repeat.
 
-import gridalign { Comparison, Grid, Line, compare }
-import ../helpers { all_kept, words }
+import gridalign { Comparison, Grid, Line, compare, compare_by }
+import random
+import ../helpers { Few, all_kept, most_in_order, words }
 
 // How many lines are kept, moved, removed and inserted.
 fn tally(lines: [Line]) -> (Int, Int, Int, Int) {
@@ -37,4 +38,57 @@ test "nor does removing one column and inserting another" {
   changes = compare_unedited(words("tea bun tea bun / 2 3 2 3"), words("bun bun tea bun / 3 3 2 3"))
   expect changes.rows == all_kept(2)
   expect tally(changes.columns) == (3, 0, 1, 1) and changes.columns.has(:removed(0))
+}
+
+// Lines of a few cells that repeat, some of which are removed while others are inserted.
+data Repeats { count: Count, extra_cells: Few, extra_values: Few, changes: Few, seed: u64 }
+type Count = Int where 1 <= it <= 40
+
+// Each place in a line has its own hundred values, so that the lines which cross are told apart.
+fn Repeats.line(self, edit rng: random.Rng) -> List<Int> {
+  List.filled_by(@extra_cells % 3 + 1, at => at * 100 + rng.between(1, @extra_values + 2))
+}
+
+fn Repeats.versions(self) -> (List<List<Int>>, List<List<Int>>) {
+  var rng = random.new(@seed)
+  lines = List.filled_by(@count, _ => @line(edit rng))
+  var revised = lines
+  for _ in 0..@changes {
+    revised.insert(rng.below(revised.size + 1), @line(edit rng))
+    _ = revised.remove(rng.below(revised.size))
+  }
+
+  (lines, revised)
+}
+
+fn grid_of(lines: [List<Int>], are_rows: Bool) -> Grid<Int> {
+  if are_rows { return Grid.new(copy lines) }
+  Grid.new(List.filled_by(lines[0].size, at => lines.map(line => line[at])))
+}
+
+test "as many lines are kept as the two sheets have in the same order, under any options" (
+  sheet: Repeats,
+) {
+  (old_lines, new_lines) = sheet.versions()
+  (are_rows, has_headings) = each((true, false), (true, true), (false, false))
+  (looseness, has_blanks) = (each(1, 2), each(false, true))
+  headings = if has_headings { [old_lines[0].map(cell => cell + 50)] } else { List<List<Int>>() }
+  changes = compare_by(
+    grid_of(headings + old_lines, are_rows),
+    grid_of(headings + new_lines, are_rows),
+    cell => cell / looseness,
+    (a, b) => a == b,
+    has_headings: has_headings,
+    is_blank: cell => has_blanks and cell % 100 == 1,
+  )
+
+  // With a line that crosses them left out, these may rightly be paired in some other way.
+  (lines, crossing) = if are_rows {
+    (changes.rows, changes.columns)
+  } else {
+    (changes.columns, changes.rows)
+  }
+
+  if crossing != all_kept(old_lines[0].size) { return }
+  expect tally(lines).0 >= headings.size + most_in_order(old_lines, new_lines)
 }
