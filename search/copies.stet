@@ -7,7 +7,7 @@ import ../grid { Grid }
 import ../pairing { Alignment, Pair, Pairing }
 import ./align { max_rounds }
 import ./codes { Axis }
-import ./equal { pair_equal }
+import ./equal { pair_equal_in_order }
 import ./numbering { number_both, number_keys }
 import ./terms { Terms, pair_on_terms }
 import ./untangle { untangle }
@@ -197,19 +197,11 @@ fn trade_by_kind(take pairing: Pairing, old_kinds: [Kind], new_kinds: [Kind]) ->
 
   claim pairs_same_groups(result, old pairing, old_kinds, new_kinds)
 
-  // Copies that are paired already stay together.
-  var copies = Pairing(old_kinds.size, new_kinds.size)
-  for before, partner in pairing.new_of {
-    if partner is some(after) and old_kinds[before] == new_kinds[after] {
-      copies.add(before, after)
-    }
-  }
+  copies = pair_equal_in_order(old_kinds, new_kinds, _ => true).pairs()
+  paired = pairing.pairs().count(pair => old_kinds[pair.before] == new_kinds[pair.after])
+  if paired == copies.size { return pairing }
 
-  pair_equal(edit copies, old_kinds, new_kinds, _ => true)
-  apart = copies.pairs().filter(pair => pairing.new_of[pair.before] != pair.after)
-  if apart.is_empty() { return pairing }
-
-  for pair in apart {
+  for pair in copies {
     invariant pairs_same_groups(pairing, old pairing, old_kinds, new_kinds)
 
     // The partners that they leave get each other. If one of those is of this group, the other
@@ -221,7 +213,8 @@ fn trade_by_kind(take pairing: Pairing, old_kinds: [Kind], new_kinds: [Kind]) ->
     }
   }
 
-  // The trades took no account of order. So copies trade again among themselves, and then the rest.
+  // The trades took no account of the other lines' order. So copies trade again among themselves,
+  // and then the rest.
   untangled = untangle(pairing, old_kinds, new_kinds)
   old_rest = pin_copies(untangled.new_of, old_kinds, new_kinds)
   new_rest = pin_copies(untangled.old_of, new_kinds, old_kinds)

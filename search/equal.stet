@@ -4,6 +4,31 @@
 import diff
 import ../pairing { Pair, Pairing }
 import ./in_order { longest_in_order }
+import ./numbering { number_keys }
+
+// Pairs equal lines that `may_pair` accepts, with as many as it can in order. Pairing them first
+// come, first served and then trading partners won't do, since a trade changes only one side.
+internal fn pair_equal_in_order<K: Key + Copy + Owned>(
+  old_items: [K],
+  new_items: [K],
+  may_pair: pure fn(K) -> Bool,
+) -> Pairing {
+  claim result.has_counts(old_items.size, new_items.size)
+  claim every before, partner in result.new_of {
+    if partner is some(after) {
+      old_items[before] == new_items[after] and may_pair(new_items[after])
+    }
+  }
+
+  var kinds = Map<K, Size>()
+  offered = number_keys(old_items, edit kinds)
+  unoffered = Size(kinds.size)
+  pair_by_kind(offered, new_items.map(item => if may_pair(item) {
+    kinds.get(item) else unoffered
+  } else {
+    unoffered
+  }))
+}
 
 // Pairs lines of the same kind until one side has no more of it, with as many as it can in order.
 internal fn pair_by_kind(old_kinds: [Size], new_kinds: [Size]) -> Pairing {

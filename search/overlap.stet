@@ -3,7 +3,7 @@
 
 import ../pairing { Pairing }
 import ./counts { add_counts }
-import ./equal { pair_equal }
+import ./equal { pair_equal_in_order }
 import ./nearest { pair_nearest }
 import ./quotas { Quotas }
 import ./untangle { untangle }
@@ -65,12 +65,12 @@ internal fn pair_by_overlap(take sets: TokenSets, needed: Size) -> Pairing {
   claim (old sets).has_only_close_pairs(result, needed)
 
   sets.drop_one_sided_tokens()
-  var pairing = Pairing(sets.before.size, sets.after.size)
 
   // Twins have the same tokens, so neither could do better, and they're paired without a search.
-  pair_equal(edit pairing, sets.before, sets.after, line => line.size >= needed)
+  twins = pair_equal_in_order(sets.before, sets.after, line => line.size >= needed)
+  var pairing = twins
   pair_nearest(edit pairing, sets, Quotas.flat(sets.before.size, sets.after.size, max(needed, 1)))
-  untangle(pairing, sets.before, sets.after)
+  if pairing == twins { pairing } else { untangle(pairing, sets.before, sets.after) }
 }
 
 // A token that only one side has can't be shared. Without those, most edited lines become twins.

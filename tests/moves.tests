@@ -66,9 +66,7 @@ fn grid_of(lines: [List<Int>], are_rows: Bool) -> Grid<Int> {
   Grid.new(List.filled_by(lines[0].size, at => lines.map(line => line[at])))
 }
 
-test "as many lines are kept as the two sheets have in the same order, under any options" (
-  sheet: Repeats,
-) {
+fn expect_most_kept(sheet: Repeats) {
   (old_lines, new_lines) = sheet.versions()
   (are_rows, has_headings) = each((true, false), (true, true), (false, false))
   (looseness, has_blanks) = (each(1, 2), each(false, true))
@@ -91,4 +89,14 @@ test "as many lines are kept as the two sheets have in the same order, under any
 
   if crossing != all_kept(old_lines[0].size) { return }
   expect tally(lines).0 >= headings.size + most_in_order(old_lines, new_lines)
+}
+
+test "as many lines are kept as the two sheets have in the same order, under any options" (
+  sheet: Repeats,
+) {
+  expect_most_kept(sheet)
+}
+
+test "even when exact copies have to trade partners under a loose key" {
+  expect_most_kept(Repeats { count: 13, extra_cells: 0, extra_values: 2, changes: 1, seed: 13 })
 }
