@@ -40,6 +40,23 @@ test "nor does removing one column and inserting another" {
   expect tally(changes.columns) == (3, 0, 1, 1) and changes.columns.has(:removed(0))
 }
 
+fn log_entry(edit rng: random.Rng) -> List<Text> {
+  item = rng.below(200)
+  ["item{item}", "{item}.50"]
+}
+
+test "trimming a log and adding to it moves none of the rows that were left alone" {
+  var rng = random.new(1)
+  (dropped, added) = each((9000, 50), (5000, 100))
+  headings: List<List<Text>> = [["item", "price"]]
+  log = List.filled_by(10_000, _ => log_entry(edit rng))
+  latest = log[dropped..] + List.filled_by(added, _ => log_entry(edit rng))
+  (long, short) = (Grid.new(headings + log), Grid.new(headings + latest))
+  (before, after) = each((long, short), (short, long))
+  (kept, moved, _, _) = tally(compare_unedited(before, after, each(false, true)).rows)
+  expect kept >= 10_001 - dropped and moved <= added
+}
+
 // Lines of a few cells that repeat, some of which are removed while others are inserted.
 data Repeats { count: Count, extra_cells: Few, extra_values: Few, changes: Few, seed: u64 }
 type Count = Int where 1 <= it <= 40
