@@ -117,3 +117,38 @@ test "as many lines are kept as the two sheets have in the same order, under any
 test "even when exact copies have to trade partners under a loose key" {
   expect_most_kept(Repeats { count: 13, extra_cells: 0, extra_values: 2, changes: 1, seed: 13 })
 }
+
+// A long log from which a block of rows and some scattered ones are removed, and to which others
+// are added likewise. The added ones may favor other entries than the rest.
+data LongLog { variety: Few, block: Few, scattered: Few, added: Few, is_skewed: Bool, seed: u64 }
+
+// Returns the log, its revision, and how many rows were left alone.
+fn LongLog.versions(self, height: Size) -> (List<Int>, List<Int>, Int) {
+  var rng = random.new(@seed)
+  kinds = [2, 3, 8, 30, 200, 1000, height][@variety]
+  log = List.filled_by(height, _ => rng.below(kinds))
+  block = height * @block / 7
+  start = rng.below(height - block)
+  left = (log[..start] + log[start + block..]).filter(_ => rng.below(8) >= @scattered)
+
+  (added, added_kinds) =
+    ([1, 10, 50, 200, 500, 1500, height][@added], kinds / (1 + Int(@is_skewed)))
+  var gaps = List.filled(left.size + 1, 0), revised = List<Int>()
+  gaps[rng.below(gaps.size)] = added / 2
+  for _ in added / 2..added { gaps[rng.below(gaps.size)] += 1 }
+  for at, gap in gaps {
+    for _ in 0..gap { revised.push(rng.below(added_kinds)) }
+    if at < left.size { revised.push(left[at]) }
+  }
+
+  (log, revised, left.size)
+}
+
+test "however many rows are removed from a long log and added to it, the others are kept" (
+  log: LongLog,
+) {
+  (entries, revised, untouched) = log.versions(4000)
+  (first, second) = (grid_of([entries], false), grid_of([revised], false))
+  (before, after) = each((first, second), (second, first))
+  expect tally(compare(before, after).rows).0 >= untouched
+}
