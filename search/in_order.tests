@@ -16,9 +16,9 @@ test "it finds as many equal items in order as there are" (first: Items, second:
 
 test "it gives up on a long shuffle, but not on a large removal with a few moves" {
   var rng = random.new(1)
-  items = List.filled_by(5000, _ => Size(rng.below(8)))
+  items = List.filled_by(30_000, _ => Size(rng.below(8)))
   expect longest_in_order(items, items.reversed()) is none
 
-  fewer = items[20..1000] + items[3000..] + items[..20]
+  fewer = items[20..1000] + items[28_000..] + items[..20]
   expect longest_in_order(items, fewer) is some(pairs) and pairs.size >= fewer.size - 20
 }
