@@ -25,6 +25,7 @@ internal fn try_on_sample(
   guesses: [Pairing],
 ) -> List<Trial> {
   proved require rows.is_valid() and quotas.has_counts(rows.before.size, rows.after.size)
+  proved require 0 < size <= min(rows.before.size, rows.after.size)
   proved require every guess in guesses {
     guess.has_counts(length_of(rows.before), length_of(rows.after))
   }
@@ -54,13 +55,16 @@ internal fn try_on_sample(
   })
 }
 
-// Picks rows at random, since evenly spaced ones may all have the same place in their groups. The
-// seed is fixed, so that the same grids always get the same answer.
+// Picks the first row, since headings may be all that tells two guesses apart, and the others at
+// random, since evenly spaced ones may all have the same place in their groups. The seed is fixed,
+// so that the same grids always get the same answer.
 fn pick(count: Size, height: Size) -> List<Size> {
+  proved require 0 < count <= height
+
   claim every at in result { at < height }
 
   var rng = random.new(0)
-  rng.sample(List.filled_by(height, at => Size(at)), count).sorted()
+  [0] + rng.sample(List.filled_by(height - 1, at => Size(at + 1)), count - 1).sorted()
 }
 
 fn try_on(sample: Axis, crossings: [Pair], terms: Terms) -> Trial {
@@ -96,11 +100,11 @@ internal fn Trial.standing(self, leader: Trial) -> Standing {
   gap = best - @shared() - max(leader.reach() - @reach(), 0.0)
   if gap <= margin { return :close }
 
-  // If the two were as good as each other, each row would be as likely to favor either, and this
-  // would be the gap's variance. It takes three standard deviations to rule that out.
+  // If the two were as good as each other, each random row would be as likely to favor either, and
+  // this would be the gap's variance. It takes three standard deviations to rule that out.
   var variance = 0.0
-  for at, score in @scores {
-    variance += F64(leader.scores[at].shared - score.shared).powi(2)
+  for at in 1..@scores.size {
+    variance += F64(leader.scores[at].shared - @scores[at].shared).powi(2)
   }
 
   if gap > 3.0 * variance.sqrt() { :behind } else { :unsure }

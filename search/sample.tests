@@ -19,5 +19,10 @@ test "a guess is behind only if the sample is large enough to show it" {
   expect trial_of(51, 49, 100).standing(trial_of(0, 51, 100)) == :close
   expect trial_of(60, 40, 100).standing(trial_of(0, 60, 100)) == :unsure
   expect trial_of(240, 160, 400).standing(trial_of(0, 240, 400)) == :behind
-  expect trial_of(0, 0, 100).standing(trial_of(0, 2, 100)) == :unsure
+  expect trial_of(0, 0, 100).standing(trial_of(1, 2, 100)) == :unsure
+}
+
+test "the headings decide between guesses that both explain all the other rows" {
+  expect pick(100, 1000)[0] == 0
+  expect trial_of(1, 99, 100).standing(trial_of(0, 100, 100)) == :behind
 }
