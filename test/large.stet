@@ -171,6 +171,30 @@ fn undoes_sorting(height: Size) -> Bool {
   is_right
 }
 
+// Drops the oldest rows of a log, and some scattered ones, while as many are added. It says whether
+// the rest are kept, though the added ones are copies of the dropped and far too many to search
+// for.
+fn keeps_rolling_log(entries: Size, dropped: Size, scattered_tenths: Size) -> Bool {
+  var rng = random.new(1), revised = List<List<Int>>(), untouched = 0
+  log = List.filled_by(100_000, _ => fresh_row([entries], 0, edit rng))
+  for row in log[dropped..] {
+    if rng.below(10) < scattered_tenths { revised.push(fresh_row([entries], 0, edit rng)) }
+    if rng.below(10) < scattered_tenths { continue }
+    revised.push(row)
+    untouched += 1
+  }
+
+  for _ in 0..dropped { revised.push(fresh_row([entries], 0, edit rng)) }
+  start = Clock.monotonic()
+  kept = compare(Grid.new(log), Grid.new(revised)).rows.count(row => row is :kept(_, _))
+  took = Clock.monotonic() - start
+  is_right = kept >= untouched
+  Console.print(
+    "{if is_right { "ok" } else { "FAILED" }}: rolling log, {kept} kept of {untouched}, in {took}"
+  )
+  is_right
+}
+
 fn main() -> u8 {
   var failures = 0
   for case in cases() {
@@ -201,5 +225,11 @@ fn main() -> u8 {
   failures += Int(not finds_those_who_stayed(100_000, false))
   failures += Int(not finds_those_who_stayed(100_000, true))
   failures += Int(not undoes_sorting(100_000))
+  for entries in [2, 8, 200, 20_000] {
+    for (dropped, scattered_tenths) in [(30_000, 0), (30_000, 1), (0, 3)] {
+      failures += Int(not keeps_rolling_log(entries, dropped, scattered_tenths))
+    }
+  }
+
   u8(failures)
 }
