@@ -60,10 +60,10 @@
   coming in groups of one size, except that a taller sheet has more strangers to share cells by chance.
 - If a reordering of the rows would explain the whole grid, and so would one of the columns, it's the
   one with fewer moves.
-- As few lines as possible are called moved, so removing or inserting any number moves no other. More
-  may be called moved when lines repeat and many hundreds really moved, or when lines with equal keys
-  both repeat and were edited. With blanks, so may they when repeated lines were edited or differ in how
-  many cells are filled outside the paired lines.
+- As few lines as possible are called moved, so removing and inserting any number moves no other. An
+  inserted copy of a removed line counts as that line, moved. More may be called moved when lines repeat
+  and over 10,000 moved, or when lines with equal keys both repeat and were edited. With blanks, so may
+  they when repeated lines were edited or differ in how many cells are filled outside the paired lines.
 - The combined grid is in the new order, and a removed line follows the last kept line that it used
   to follow.
 - A grid with no rows has no columns.

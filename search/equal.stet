@@ -3,8 +3,9 @@
 
 import diff
 import ../pairing { Pair, Pairing }
-import ./in_order { longest_in_order }
-import ./numbering { number_keys }
+import ./in_order { are_within, longest_in_order }
+import ./numbering { number_keys, repeats_in }
+import ./runs { starts_of_unique_runs }
 
 // Pairs equal lines that `may_pair` accepts, with as many as it can in order. Pairing them first
 // come, first served and then trading partners won't do, since a trade changes only one side.
@@ -57,13 +58,45 @@ internal fn pair_by_kind(old_kinds: [Size], new_kinds: [Size]) -> Pairing {
 fn kinds_in_order(old_kinds: [Size], new_kinds: [Size]) -> List<Pair> {
   claim never panics except [diff.stop]
 
-  // A line whose kind the other side lacks would only use up the search's steps.
-  (old_lines, new_lines) = (lines_among(old_kinds, new_kinds), lines_among(new_kinds, old_kinds))
-  if longest_in_order(old_lines.map(at => old_kinds[at]), new_lines.map(at => new_kinds[at]))
-      is some(pairs) {
-    return pairs.map(pair => Pair { before: old_lines[pair.before], after: new_lines[pair.after] })
+  // If no line has a choice of partners, there's nothing to search for.
+  if repeats_in(old_kinds).is_empty() and repeats_in(new_kinds).is_empty() { return [] }
+  if most_in_order(old_kinds, new_kinds) is some(pairs) { return pairs }
+
+  // A diff loses its way after a large removal, and runs mislead if they match only by chance.
+  (by_runs, by_diff) = (same_between_runs(old_kinds, new_kinds), same_by_diff(old_kinds, new_kinds))
+  if by_runs.size > by_diff.size { by_runs } else { by_diff }
+}
+
+// The runs that stayed whole cut the lists into stretches, which are searched one by one.
+fn same_between_runs(old_kinds: [Size], new_kinds: [Size]) -> List<Pair> {
+  claim never panics except [diff.stop]
+
+  end = Pair { before: old_kinds.size, after: new_kinds.size }
+  var pairs = List<Pair>(), start = Pair { before: 0, after: 0 }
+  for cut in starts_of_unique_runs(old_kinds, new_kinds) + [end] {
+    (was, now) = (old_kinds[start.before..cut.before], new_kinds[start.after..cut.after])
+    for pair in most_in_order(was, now) else same_by_diff(was, now) {
+      pairs.push(Pair { before: start.before + pair.before, after: start.after + pair.after })
+    }
+
+    start = cut
   }
 
+  pairs
+}
+
+fn most_in_order(old_kinds: [Size], new_kinds: [Size]) -> List<Pair>? {
+  claim never panics
+  claim if result is some(pairs) { are_within(pairs, old_kinds.size, new_kinds.size) }
+
+  // A line whose kind the other side lacks would only slow the search.
+  (old_lines, new_lines) = (lines_among(old_kinds, new_kinds), lines_among(new_kinds, old_kinds))
+  pairs =
+    try longest_in_order(old_lines.map(at => old_kinds[at]), new_lines.map(at => new_kinds[at]))
+  pairs.map(pair => Pair { before: old_lines[pair.before], after: new_lines[pair.after] })
+}
+
+fn same_by_diff(old_kinds: [Size], new_kinds: [Size]) -> List<Pair> {
   diff.items(old_kinds, new_kinds).filter_map(change => if change is :same(before, after) {
     Pair { before, after }
   } else {

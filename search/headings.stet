@@ -3,7 +3,7 @@
 import ../pairing { Pairing }
 import ./codes { Axis, length_of }
 import ./equal { pair_equal }
-import ./numbering { is_alone }
+import ./numbering { is_alone, repeats_in }
 
 // Pairs the first rows if they hold headings, and no others.
 pub fn heading_rows(rows: Axis, has_headings: Bool) -> Pairing {
@@ -43,20 +43,4 @@ pub fn named_columns(rows: Axis, has_headings: Bool) -> Pairing {
   })
 
   pins
-}
-
-// Returns the codes that occur more than once.
-fn repeats_in(headings: [Size]) -> Set<Size> {
-  claim every at, code in headings { not (result.has(code) and is_alone(headings, at)) }
-
-  var seen = Set<Size>(), repeats = Set<Size>()
-  for done, code in headings {
-    invariant every known in seen {
-      any earlier in 0..done { headings[earlier] == known }
-    }
-
-    if seen.has(code) { repeats.add(code) } else { seen.add(code) }
-  }
-
-  repeats
 }

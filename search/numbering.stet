@@ -56,3 +56,19 @@ internal spec fn Labels.has_counts(self, old_count: Int, new_count: Int) -> Bool
 pub spec fn is_alone<K: Key>(items: [K], at: Int) -> Bool {
   0 <= at < items.size and every other, item in items { other == at or item != items[at] }
 }
+
+// Returns the codes that occur more than once.
+internal fn repeats_in(codes: [Size]) -> Set<Size> {
+  claim every at, code in codes { not (result.has(code) and is_alone(codes, at)) }
+
+  var seen = Set<Size>(), repeats = Set<Size>()
+  for done, code in codes {
+    invariant every known in seen {
+      any earlier in 0..done { codes[earlier] == known }
+    }
+
+    if seen.has(code) { repeats.add(code) } else { seen.add(code) }
+  }
+
+  repeats
+}
