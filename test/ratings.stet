@@ -1,0 +1,112 @@
+// Times the comparison of tall sheets of ratings, in which nearly every row has a close match but
+// shares each of its ratings with a fifth of the others.
+
+import gridalign { Comparison, Grid, Line, compare }
+import random
+
+const height = 100_000
+
+// Comparing every two rows would take several times as long.
+const time_limit = 10s
+
+// A column's heading, and then its cells.
+type Column = List<Text>
+
+fn ratings(heading: Str, edit rng: random.Rng) -> Column {
+  List.filled_by(height + 1, at => if at == 0 { copy heading } else { "{rng.between(1, 5)}" })
+}
+
+fn numbered(heading: Str, prefix: Str) -> Column {
+  List.filled_by(height + 1, at => if at == 0 { copy heading } else { "{prefix}{at}" })
+}
+
+fn months(count: Size, edit rng: random.Rng) -> List<Column> {
+  List.filled_by(count, month => ratings("m{month}", edit rng))
+}
+
+fn sheet(columns: [Column]) -> Grid<Text> {
+  Grid.new(List.filled_by(columns[0].size, row => columns.map(column => column[row])))
+}
+
+// Says whether the comparison is quick and right, and its patch and the reverse are exact.
+fn passes(
+  name: Str,
+  before: Grid<Text>,
+  after: Grid<Text>,
+  has_headings: Bool,
+  is_expected: fn(Comparison<Text>) -> Bool,
+) -> Bool {
+  start = Clock.monotonic()
+  changes = compare(before, after, has_headings: has_headings)
+  took = Clock.monotonic() - start
+  is_right = took < time_limit
+    and is_expected(changes)
+    and changes.patch.apply(before) == after
+    and changes.patch.reversed().apply(after) == before
+  Console.print("{if is_right { "ok" } else { "FAILED" }}: {name}, in {took}")
+  is_right
+}
+
+fn are_kept(lines: [Line]) -> Bool { lines.all(line => line is :kept(_, _)) }
+
+// Whether one column was removed and one inserted, and nothing else changed.
+fn only_swaps_column(changes: Comparison<Text>, removed: Size, inserted: Size) -> Bool {
+  others = changes.columns.filter(line => line != :removed(removed) and line != :inserted(inserted))
+  others.size == changes.columns.size - 2
+    and are_kept(others + changes.rows)
+    and changes.patch.edits.is_empty()
+}
+
+fn refreshes_column(has_headings: Bool) -> Bool {
+  var rng = random.new(1)
+  columns = [numbered("name", "p")] + months(10, edit rng)
+  redrawn = ratings("m9", edit rng)
+  var differing = 0
+  for at, cell in redrawn { differing += Int(cell != columns[10][at]) }
+  passes(
+    "one column refreshed",
+    sheet(columns),
+    sheet(columns[..10] + [redrawn]),
+    has_headings,
+    changes => {
+      are_kept(changes.rows + changes.columns) and changes.patch.edits.size == differing
+    },
+  )
+}
+
+fn rolls_report() -> Bool {
+  var rng = random.new(1)
+  (names, all) = (numbered("name", "p"), months(13, edit rng))
+  passes(
+    "report rolled on",
+    sheet([names] + all[..12]),
+    sheet([names] + all[1..]),
+    true,
+    changes => { only_swaps_column(changes, 1, 12) },
+  )
+}
+
+fn numbers_rows(at: Size, has_headings: Bool) -> Bool {
+  var rng = random.new(1)
+  columns = ["a", "b", "c", "d", "e"].map(heading => ratings(heading, edit rng))
+  revised = columns[..at] + [numbered("no", "")] + columns[at..4]
+  passes(
+    "column dropped and rows numbered",
+    sheet(columns),
+    sheet(revised),
+    has_headings,
+    changes => { only_swaps_column(changes, 4, at) },
+  )
+}
+
+fn main() -> u8 {
+  results = [
+    refreshes_column(false),
+    refreshes_column(true),
+    rolls_report(),
+    numbers_rows(2, false),
+    numbers_rows(0, true),
+  ]
+
+  u8(results.count(is_right => not is_right))
+}
