@@ -6,9 +6,6 @@ import random
 
 const height = 100_000
 
-// Comparing every two rows would take several times as long.
-const time_limit = 10s
-
 // A column's heading, and then its cells.
 type Column = List<Text>
 
@@ -34,10 +31,11 @@ fn passes(
   before: Grid<Text>,
   after: Grid<Text>,
   has_headings: Bool,
+  time_limit: Duration,
   is_expected: fn(Comparison<Text>) -> Bool,
 ) -> Bool {
   start = Clock.monotonic()
-  changes = compare(before, after, has_headings: has_headings)
+  changes = compare(before, after, has_headings: has_headings, is_blank: cell => cell.is_empty())
   took = Clock.monotonic() - start
   is_right = took < time_limit
     and is_expected(changes)
@@ -68,6 +66,7 @@ fn refreshes_column(has_headings: Bool) -> Bool {
     sheet(columns),
     sheet(columns[..10] + [redrawn]),
     has_headings,
+    10s,
     changes => {
       are_kept(changes.rows + changes.columns) and changes.patch.edits.size == differing
     },
@@ -82,6 +81,7 @@ fn rolls_report() -> Bool {
     sheet([names] + all[..12]),
     sheet([names] + all[1..]),
     true,
+    10s,
     changes => { only_swaps_column(changes, 1, 12) },
   )
 }
@@ -95,12 +95,58 @@ fn numbers_rows(at: Size, has_headings: Bool) -> Bool {
     sheet(columns),
     sheet(revised),
     has_headings,
+    10s,
     changes => { only_swaps_column(changes, 4, at) },
   )
 }
 
+// How the cells of the columns that stay were changed, which is by at most one in each row.
+type Edits = no_cell | one_column | any_cell | renumbered
+
+// A revision in which the first `dropped` of twelve ratings are gone, and as many new ones are
+// added.
+data Revision { is_named: Bool, dropped: Size, edits: Edits, has_blanks: Bool, has_headings: Bool }
+
+fn Revision.draw(edit rng: random.Rng) -> Revision {
+  Revision {
+    is_named: rng.chance(0.5),
+    dropped: rng.below(4),
+    edits: Edits.all[rng.below(4)],
+    has_blanks: rng.chance(0.3),
+    has_headings: rng.chance(0.5),
+  }
+}
+
+fn Revision.is_quick(self, edit rng: random.Rng) -> Bool {
+  var all = months(12 + @dropped, edit rng), labels = List<Column>()
+  for edit column in all {
+    for edit cell in column[1..] {
+      if @has_blanks and rng.chance(0.1) { cell = "" }
+    }
+  }
+
+  if @is_named { labels.push(numbered("name", "p")) }
+  if @edits == :renumbered { labels.push(numbered("no", "no ")) }
+  var columns = labels + all[@dropped..]
+  for row in 1..=height {
+    match @edits {
+      :no_cell => {}
+      :one_column => columns[labels.size][row] = "{rng.between(1, 5)}"
+      :any_cell => columns[labels.size + rng.below(12 - @dropped)][row] = "{rng.between(1, 5)}"
+      :renumbered => columns[labels.size - 1][row] = "no {row + 1}"
+    }
+  }
+
+  // The columns that stay have to be found, though some rows may go to a stranger who shares more.
+  stayed =
+    List.filled_by(12 - @dropped, at => Line.kept(labels.size + @dropped + at, labels.size + at))
+  passes("{self}", sheet(labels + all[..12]), sheet(columns), @has_headings, 30s, changes => {
+    stayed.all(column => changes.columns.has(column))
+  })
+}
+
 fn main() -> u8 {
-  results = [
+  var results: List<Bool> = [
     refreshes_column(false),
     refreshes_column(true),
     rolls_report(),
@@ -108,5 +154,7 @@ fn main() -> u8 {
     numbers_rows(0, true),
   ]
 
+  var rng = random.new(1)
+  for _ in 0..10 { results.push(Revision.draw(edit rng).is_quick(edit rng)) }
   u8(results.count(is_right => not is_right))
 }
