@@ -55,7 +55,9 @@
   nearest in position. But rows that differ only in blanks and in values that the other grid lacks in
   those columns, count as copies, and copies are paired so that the fewest move. Columns go likewise.
 - Of several alignments that are tried, the one that leaves the most filled cells with the same key
-  wins, and then the one with the most lines in order.
+  wins, and then the one with the most lines in order. In a sheet of over 100 rows, one that leaves many
+  rows with no close match isn't tried if another pairs half of the columns, tells most rows apart by them,
+  and has nine rows in ten differ in at most one cell.
 - Whether my unchanged rows and columns are found doesn't depend on my sheet's height, or on its rows
   coming in groups of one size, except that a taller sheet has more strangers to share cells by chance.
 - If a reordering of the rows would explain the whole grid, and so would one of the columns, it's the

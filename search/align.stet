@@ -9,8 +9,8 @@ import ./codes { Axis, length_of }
 import ./counts { add_counts }
 import ./equal { pair_equal }
 import ./overlap { TokenSets, pair_by_overlap }
-import ./quotas { Quotas }
-import ./sample { Standing, try_on_sample }
+import ./quotas { Quotas, needed_by }
+import ./sample { try_on_sample }
 import ./terms { Terms, pair_on_terms }
 
 // The pairings usually settle in a round or two, but two of them can also take turns forever.
@@ -46,8 +46,16 @@ pub fn align(take rows: Axis, terms: Terms, named: Pairing) -> Alignment {
   claim result.columns.includes(named)
 
   problem = Problem(rows, terms, named)
+  row_guesses = problem.row_guesses()
+  guesses = problem.promising(problem.guesses(row_guesses))
   var outcomes = List<Alignment>()
-  for guess in problem.promising(problem.guesses()) { problem.refine(guess, edit outcomes) }
+  trimmed = problem.trimmed(guesses.slow, row_guesses + guesses.sampled_rows)
+  for guess in guesses.quick + trimmed { problem.refine(guess, edit outcomes) }
+
+  if guesses.slow.size > 0 and not outcomes.any(outcome => problem.is_conclusive(outcome)) {
+    for guess in guesses.slow { problem.refine(guess, edit outcomes) }
+  }
+
   if outcomes.find_min_by(outcome => problem.rank(outcome)) is some(best) {
     return outcomes.swap_remove(best)
   }
@@ -92,15 +100,23 @@ fn Problem.new(take rows: Axis, terms: Terms, named: Pairing) -> Problem {
   Problem { rows, columns, is_landmark, terms, named }
 }
 
+// Returns ways to pair the rows that don't depend on the columns.
+fn Problem.row_guesses(self) -> List<Pairing> {
+  claim every rows in result { @rows.is_paired_by(rows) }
+
+  [pair_by_overlap(@rows.value_tokens(code => @is_landmark[code]), 1), by_position(@rows)]
+}
+
 // Returns ways to pair the columns, with the most trusted first. Values alone can't tell apart
 // columns that hold much the same ones, such as several of yes and no, and refining a guess can't
 // mend one that's far off.
-fn Problem.guesses(self) -> List<Pairing> {
+fn Problem.guesses(self, row_guesses: [Pairing]) -> List<Pairing> {
+  proved require every rows in row_guesses { @rows.is_paired_by(rows) }
+
   claim result.size > 0 and every guess in result { guess.includes(@named) }
 
-  by_landmarks = pair_by_overlap(@rows.value_tokens(code => @is_landmark[code]), 1)
   var guesses: List<Pairing> = [@columns_by_values()]
-  for rows in [by_landmarks, by_position(@rows)] {
+  for rows in row_guesses {
     guesses.push_unique(pair_around(@named, @columns.cell_tokens(rows.pairs(), _ => true)))
   }
 
@@ -145,44 +161,119 @@ fn Problem.columns_by_position(self) -> Pairing {
 
 fn by_position(axis: Axis) -> Pairing { Pairing.by_position(axis.before.size, axis.after.size) }
 
+// A guess is slow if many rows have no close match under it. `sampled_rows` has how each of those
+// paired the sample.
+data Guesses {
+  quick: List<Pairing> = [],
+  slow: List<Pairing> = [],
+  sampled_rows: List<Pairing> = [],
+}
+
+spec fn Problem.is_guessed_by(self, guesses: Guesses) -> Bool {
+  (every guess in guesses.quick { guess.includes(@named) })
+    and (every guess in guesses.slow { guess.includes(@named) })
+    and every rows in guesses.sampled_rows { @rows.is_paired_by(rows) }
+}
+
 // Under a bad guess no row has a close match, and looking for one can compare every two rows. So on
 // tall grids the guesses are tried on a sample, and those that do much worse than the best are
 // dropped. If one may have done so by bad luck, it's tried again on a larger sample.
-fn Problem.promising(self, take guesses: List<Pairing>) -> List<Pairing> {
-  proved require guesses.size > 0 and every guess in guesses { guess.includes(@named) }
+fn Problem.promising(self, take guesses: List<Pairing>) -> Guesses {
+  proved require every guess in guesses { guess.includes(@named) }
 
-  claim result.size > 0 and every guess in result { guess.includes(@named) }
+  claim @is_guessed_by(result)
 
   height = min(@rows.before.size, @rows.after.size)
-  if guesses.size == 1 or height <= first_sample_size { return guesses }
+  if guesses.size == 1 or height <= first_sample_size { return Guesses { quick: guesses } }
   if @rows.has_blanks() { guesses = @completed(guesses) }
 
   var size = first_sample_size
-  while size < height {
-    invariant size > 0 and guesses.size > 0 and every guess in guesses { guess.includes(@named) }
+  loop {
+    invariant 0 < size < height and every guess in guesses { guess.includes(@named) }
+    decreases height - size
 
     trials = try_on_sample(@rows, @terms.quotas, size, guesses)
-    leader = trials.find_max_by(trial => trial.shared()) else panic("there's always a guess")
-    var kept = List<Pairing>(), is_settled = true
+    leader = trials.max_by(trial => trial.shared()) else return Guesses {}
+    var kept = Guesses {}, is_sure = true
     for at, guess in take guesses {
-      invariant kept.size > 0 or at <= leader
+      invariant @is_guessed_by(kept)
 
-      match if at == leader { Standing.close } else { trials[at].standing(trials[leader]) } {
-        :close => kept.push(guess)
-        :unsure => {
-          kept.push(guess)
-          is_settled = false
-        }
-        :behind => {}
+      standing = trials[at].standing(leader)
+      if standing == :behind { continue }
+      if standing == :unsure { is_sure = false }
+      if trials[at].is_slow() {
+        kept.slow.push(guess)
+        kept.sampled_rows.push(trials[at].rows)
+      } else {
+        kept.quick.push(guess)
       }
     }
 
-    guesses = kept
-    if is_settled { break }
+    if is_sure or size * 4 >= height { return kept }
+    guesses = kept.quick + kept.slow
     size *= 4
   }
+}
 
-  guesses
+// A guess may be slow only because it pairs columns with their replacements. So this drops the
+// columns that seldom agree in some guess at the rows, and returns the guesses which that makes
+// quick.
+fn Problem.trimmed(self, guesses: [Pairing], row_guesses: [Pairing]) -> List<Pairing> {
+  proved require every guess in guesses { guess.includes(@named) }
+  proved require every rows in row_guesses { @rows.is_paired_by(rows) }
+
+  claim every guess in result { guess.includes(@named) }
+
+  if guesses.is_empty() { return [] }
+  var trimmed = List<Pairing>()
+  for rows in row_guesses {
+    pairs = rows.pairs()
+    quotas = @columns.quotas_at(pairs, min_shared_by_columns)
+    for guess in guesses {
+      var columns = guess
+      columns.remove(
+        guess.pairs().filter(pair => {
+          @rows.count_shared(pairs, [pair])
+            < needed_by(quotas.before[pair.before], quotas.after[pair.after])
+        }),
+        @named,
+      )
+
+      if columns != guess and @pairs_half(columns) { trimmed.push_unique(columns) }
+    }
+  }
+
+  if trimmed.is_empty() { return [] }
+  var quick = List<Pairing>()
+  for at, trial in try_on_sample(@rows, @terms.quotas, first_sample_size, trimmed) {
+    if not trial.is_slow() { quick.push(trimmed[at]) }
+  }
+
+  quick
+}
+
+fn Problem.pairs_half(self, columns: Pairing) -> Bool {
+  columns.pairs().size * 2 >= min(@columns.before.size, @columns.after.size)
+}
+
+// Whether nearly every row has a close match, in half of the columns or more. Those have to tell
+// most rows apart, or else the matches might be chance. A slow guess that shares more than such an
+// alignment does so by chance, as strangers do in a tall sheet.
+fn Problem.is_conclusive(self, alignment: Alignment) -> Bool {
+  proved require @rows.is_paired_by(alignment.rows) and @columns.is_paired_by(alignment.columns)
+
+  if not @pairs_half(alignment.columns) { return false }
+  (height, crossings) = (min(@rows.before.size, @rows.after.size), alignment.columns.pairs())
+  var close = 0, different = Set<List<Size>>()
+  for pair in alignment.rows.pairs() {
+    (was, now) = (@rows.before[pair.before], @rows.after[pair.after])
+    if crossings.count(at => was[at.before] != now[at.after]) <= 1 {
+      close += 1
+      different.add(crossings.map(at => was[at.before]))
+    }
+  }
+
+  close * 10 >= height * 9 and different.size * 2 >= height
 }
 
 // Adds to each guess the columns that it leaves out and that share a landmark. In a mostly blank

@@ -53,5 +53,5 @@ test "sampling drops the bad guess and keeps the good one, whichever grid is tal
 
   var rotated = Pairing(4, 4)
   for column in 0..4 { rotated.add((column + 1) % 4, column) }
-  expect problem.promising([by_position(problem.columns), rotated]) == [rotated]
+  expect problem.promising([by_position(problem.columns), rotated]) == Guesses { quick: [rotated] }
 }

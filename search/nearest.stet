@@ -2,14 +2,20 @@
 //
 // An old line looks up its tokens in an index of the new lines, rarest first. A new line that its
 // first n tokens don't find can share only the remaining ones, so the search can usually stop
-// before it reaches a common token.
+// before it reaches a common token. If it can't, it first looks for a line that lacks only one or
+// two of the common tokens, among the groups of lines that have several.
 
 part proofs/nearest
 
 import ../pairing { Pairing }
 import ./counts { add_counts }
+import ./groups { Branch, Groups, few_lines, has_sorted }
 import ./overlap { TokenSets, are_token_sets, count_common, count_tokens, is_rising }
 import ./quotas { Quotas }
+
+// How many of its common tokens a line may lack, and still be found by its groups. Each one more
+// takes several times as many groups.
+const max_misses = 2
 
 // `frequency` is how many lines have the rarest token that the two share, and `distance` is
 // how far the new line is from where the old one's neighbors suggest.
@@ -33,6 +39,7 @@ type Index {
   // For each token, the new lines that have it. Those that get paired are dropped as they're met.
   holders: List<List<Size>>,
   frequencies: List<Int>,
+  groups: Groups,
   // Scratch space for each token and each new line, which a search leaves as it found it.
   is_wanted: List<Bool>,
   tallies: List<Int>,
@@ -107,6 +114,7 @@ fn Index.new(sets: TokenSets, quotas: Quotas, pairing: Pairing) -> Index {
     new_quotas: quotas.after,
     holders,
     frequencies: List.filled_by(sets.token_count, token => in_before[token] + in_after[token]),
+    groups: Groups(pairing),
     is_wanted: List.filled(sets.token_count, false),
     tallies: List.filled(sets.after.size, 0),
   }
@@ -226,6 +234,7 @@ fn Index.best_match(edit self, seeker: Seeker, floor: Int, pairing: Pairing) -> 
 
   // A line that has none of the rare tokens can't reach the floor with the common ones.
   rare = seeker.tokens[..seeker.tokens.size - floor + 1]
+  if @near_match(seeker, floor, rare, pairing) is :best(best) { return best }
   common = seeker.tokens[rare.size..]
   var found = @tally_rare(seeker, rare, pairing)
   if found.is_empty() { return none }
@@ -247,12 +256,97 @@ fn Index.best_match(edit self, seeker: Seeker, floor: Int, pairing: Pairing) -> 
     found[at].shared = replace(edit @tallies[found[at].after], 0)
   }
 
-  found.retain(candidate => {
-    candidate.shared >= floor
-      and (candidate.shared >= seeker.quota or candidate.shared >= @new_quotas[candidate.after])
-  })
-
+  found.retain(candidate => @is_enough(candidate, seeker, floor))
   try found.min_by(candidate => candidate.rank())
+}
+
+fn Index.is_enough(self, candidate: Match, seeker: Seeker, floor: Int) -> Bool {
+  proved require candidate.after < @new_quotas.size
+
+  candidate.shared >= floor
+    and (candidate.shared >= seeker.quota or candidate.shared >= @new_quotas[candidate.after])
+}
+
+// The best match, which may be none, unless it would take the full search to be sure.
+type Finding = best(Match?) | unsure
+
+// Looks among the lines that have one of the seeker's scarce tokens, and then among those that lack
+// none of its others, or one, or two. It stops as soon as no line that's left could be better.
+fn Index.near_match(
+  edit self,
+  seeker: Seeker,
+  floor: Int,
+  rare: [Size],
+  pairing: Pairing,
+) -> Finding {
+  // Reading a line takes much longer than tallying it, so this is worth trying only on a few.
+  typical = seeker.tokens.sum(token => i128(@holders[token].size)) / seeker.tokens.size
+  var budget = min(rare.sum(token => i128(@holders[token].size)), typical) / 8
+  if budget == 0 { return :unsure }
+
+  scarce = seeker.tokens.filter(token => @holders[token].size <= few_lines)
+  var lines = scarce.flat_map(token => copy @holders[token])
+  var common = seeker.tokens.filter(token => @holders[token].size > few_lines)
+  rarest = common.first().map(token => @frequencies[token]) else 0
+
+  // Seekers pass through the same groups if they take the columns in the same order.
+  common.sort_by(token => (@frequencies[token].bit_width() / 2, token))
+
+  var best: Match? = none, branches: List<Branch> = [Branch {}]
+  for misses in 0..=max_misses + 1 {
+    budget -= lines.size
+    if budget < 0 { break }
+    for after in lines {
+      found = @match_with(seeker, after, best?.shared else floor, pairing) else continue
+      if best is not some(rival) or found.rank() < rival.rank() { best = found }
+    }
+
+    // This is the most that any other line could share.
+    most = common.size - misses
+    if most < floor
+        or (best is some(found) and (-found.shared, found.frequency) < (-most, rarest)) {
+      return :best(best)
+    }
+
+    if misses > max_misses { break }
+    lines.clear()
+    for branch in replace(edit branches, []) {
+      group = @groups.follow(branch, common, @holders, pairing, edit branches)
+
+      // The lines of a large group share the same tokens, so only their places and quotas differ.
+      if @groups.lines_in(group).size > few_lines and most >= seeker.quota {
+        lines.append(@groups.around(group, seeker.expected_at, pairing))
+      } else {
+        lines.extend(@groups.lines_in(group))
+      }
+
+      if lines.size > budget { return :unsure }
+    }
+  }
+
+  :unsure
+}
+
+// Returns the match with a new line, if that's unpaired and shares enough.
+fn Index.match_with(self, seeker: Seeker, after: Size, floor: Int, pairing: Pairing) -> Match? {
+  if pairing.old_of.get(after) is not some(none) { return none }
+  line = @new_lines[after]
+  var shared = 0
+  for done, token in seeker.tokens {
+    if shared + seeker.tokens.size - done < floor { return none }
+    shared += Int(has_sorted(line, token))
+  }
+
+  rarest = try seeker.tokens.first_where(token => has_sorted(line, token))
+  found = Match {
+    before: seeker.before,
+    after,
+    shared,
+    frequency: @frequencies[rarest],
+    distance: (after - seeker.expected_at).abs(),
+  }
+
+  if @is_enough(found, seeker, floor) { found } else { none }
 }
 
 // Tallies the rare tokens that each unpaired new line has, and returns the lines that have any.

@@ -10,8 +10,8 @@ import ./terms { Terms }
 // has in the paired columns.
 data Score { shared: Size, reach: Size }
 
-// How a guess did on each of the sample's rows, which are `width` cells wide.
-internal type Trial { scores: List<Score>, width: Size }
+// How a guess paired the sample's rows, which are `width` cells wide, and how it did on each.
+internal type Trial { internal readonly rows: Pairing, scores: List<Score>, width: Size }
 
 // A guess that's `unsure` did much worse than the best, but perhaps only on this sample.
 internal type Standing = close | unsure | behind
@@ -25,7 +25,7 @@ internal fn try_on_sample(
   guesses: [Pairing],
 ) -> List<Trial> {
   proved require rows.is_valid() and quotas.has_counts(rows.before.size, rows.after.size)
-  proved require 0 < size <= min(rows.before.size, rows.after.size)
+  proved require size > 0
   proved require every guess in guesses {
     guess.has_counts(length_of(rows.before), length_of(rows.after))
   }
@@ -34,7 +34,8 @@ internal fn try_on_sample(
 
   // The sample goes on the old side, since it's old lines that search.
   is_mirrored = rows.before.size > rows.after.size
-  picks = pick(size, min(rows.before.size, rows.after.size))
+  height = min(rows.before.size, rows.after.size)
+  picks = pick(size, height)
   sample = Axis {
     before: picks.map(at => if is_mirrored { rows.after[at] } else { rows.before[at] }),
     after: if is_mirrored { rows.before } else { rows.after },
@@ -51,7 +52,15 @@ internal fn try_on_sample(
   }
 
   guesses.map(guess => {
-    try_on(sample, if is_mirrored { guess.mirrored().pairs() } else { guess.pairs() }, terms)
+    crossings = if is_mirrored { guess.mirrored().pairs() } else { guess.pairs() }
+    pairing = sample.pair_lines(crossings, terms)
+    var whole = Pairing(height, sample.after.size)
+    for pair in pairing.pairs() { whole.join(picks[pair.before], pair.after) }
+    Trial {
+      rows: if is_mirrored { whole.mirrored() } else { whole },
+      scores: scores_of(sample, pairing, crossings),
+      width: sample.before.first()?.size else 0,
+    }
   })
 }
 
@@ -59,31 +68,37 @@ internal fn try_on_sample(
 // random, since evenly spaced ones may all have the same place in their groups. The seed is fixed,
 // so that the same grids always get the same answer.
 fn pick(count: Size, height: Size) -> List<Size> {
-  proved require 0 < count <= height
+  proved require count > 0
 
   claim every at in result { at < height }
 
+  if height == 0 { return [] }
   var rng = random.new(0)
   [0] + rng.sample(List.filled_by(height - 1, at => Size(at + 1)), count - 1).sorted()
 }
 
-fn try_on(sample: Axis, crossings: [Pair], terms: Terms) -> Trial {
-  proved require sample.is_valid() and sample.is_crossed_by(crossings) and sample.is_bound_by(terms)
+fn scores_of(sample: Axis, pairing: Pairing, crossings: [Pair]) -> List<Score> {
+  proved require sample.is_crossed_by(crossings) and sample.is_paired_by(pairing)
 
-  partners = sample.pair_lines(crossings, terms).new_of
-  scores = List.filled_by(sample.before.size, before => Score {
-    shared: if partners[before] is some(after) {
+  claim result.size == sample.before.size
+
+  List.filled_by(sample.before.size, before => Score {
+    shared: if pairing.new_of[before] is some(after) {
       sample.count_shared([Pair { before, after }], crossings)
     } else {
       0
     },
     reach: crossings.count(at => sample.before[before][at.before] < sample.first_blank),
   })
-
-  Trial { scores, width: sample.before.first()?.size else 0 }
 }
 
 internal fn Trial.shared(self) -> F64 { @scores.sum(score => F64(score.shared)) }
+
+// Whether over a third of the rows have no close match, which is one that lacks at most one cell.
+// Searching for their partners may compare every two rows.
+internal fn Trial.is_slow(self) -> Bool {
+  @scores.count(score => score.reach - score.shared > 1) * 3 > @scores.size
+}
 
 fn Trial.reach(self) -> F64 { @scores.sum(score => F64(score.reach)) }
 

@@ -12,7 +12,7 @@ fn trial_of(first: Size, count: Size, size: Size) -> Trial {
     Score { shared: if first <= at < first + count { 5 } else { 0 }, reach: 5 }
   })
 
-  Trial { scores, width: 5 }
+  Trial { rows: Pairing(size, size), scores, width: 5 }
 }
 
 test "a guess is behind only if the sample is large enough to show it" {

@@ -74,3 +74,19 @@ test "a report's unchanged rows are found at any height, whichever rows of each 
   expect kept(changes.rows) == 1 + shops * (periods - late_count)
   expect kept(changes.columns) == 5 and changes.patch.edits.is_empty()
 }
+
+test "a named report that's rolled on by several months keeps every row, however tall it is" (
+  extra_months: Few,
+  seed: u64,
+) {
+  var rng = random.new(seed)
+  (height, months) = (each(300, 2000), extra_months % 3 + 3)
+
+  // Under the guess that the dropped months became the new ones, strangers share the most cells.
+  rows = List.filled_by(height, at => [10 + at] + List.filled_by(12 + months, _ => rng.below(3)))
+  before = Grid.new(rows.map(row => row[..13].list()))
+  after = Grid.new(rows.map(row => row[..1] + row[1 + months..]))
+  changes = compare(before, after)
+  expect kept(changes.rows) == height and kept(changes.columns) == 13 - months
+  expect changes.patch.edits.is_empty()
+}
