@@ -10,7 +10,7 @@ import ./counts { add_counts }
 import ./equal { pair_equal }
 import ./overlap { TokenSets, pair_by_overlap }
 import ./quotas { Quotas, needed_by }
-import ./sample { try_on_sample }
+import ./sample { sample_size, try_on_sample }
 import ./terms { Terms, pair_on_terms }
 
 // The pairings usually settle in a round or two, but two of them can also take turns forever.
@@ -19,9 +19,6 @@ internal const max_rounds = 8
 // Columns are paired if they agree on a landmark, or in this much of the emptier one's filled cells
 // in the paired rows.
 const min_shared_by_columns = Fraction { numerator: 1, denominator: 2 }
-
-// How many rows a guess is tried on at first, before it's given all of them.
-const first_sample_size = 100
 
 type Problem {
   rows: Axis,
@@ -177,42 +174,40 @@ spec fn Problem.is_guessed_by(self, guesses: Guesses) -> Bool {
 
 // Under a bad guess no row has a close match, and looking for one can compare every two rows. So on
 // tall grids the guesses are tried on a sample, and those that do much worse than the best are
-// dropped. If one may have done so by bad luck, it's tried again on a larger sample.
+// dropped.
 fn Problem.promising(self, take guesses: List<Pairing>) -> Guesses {
   proved require every guess in guesses { guess.includes(@named) }
 
   claim @is_guessed_by(result)
 
   height = min(@rows.before.size, @rows.after.size)
-  if guesses.size == 1 or height <= first_sample_size { return Guesses { quick: guesses } }
+  if guesses.size == 1 or height <= sample_size { return Guesses { quick: guesses } }
   if @rows.has_blanks() { guesses = @completed(guesses) }
 
-  var size = first_sample_size
-  loop {
-    invariant 0 < size < height and every guess in guesses { guess.includes(@named) }
-    decreases height - size
+  trials = try_on_sample(@rows, @terms.quotas, guesses)
+  leader = trials.find_max_by(trial => trial.shared()) else return Guesses {}
 
-    trials = try_on_sample(@rows, @terms.quotas, size, guesses)
-    leader = trials.max_by(trial => trial.shared()) else return Guesses {}
-    var kept = Guesses {}, is_sure = true
-    for at, guess in take guesses {
-      invariant @is_guessed_by(kept)
+  // A sample can be unlucky, but unchanged rows are quick to count in the whole grid. So the guess
+  // that finds the most of those stays, unless they're nothing beside what the leader explains.
+  unchanged = guesses.map(guess => F64(@rows.count_unchanged(guess.pairs())))
+  enough = max(unchanged[leader], trials[leader].shared() / F64(sample_size) * F64(height) / 10.0)
+  most = unchanged.find_max_by(cells => cells) else leader
 
-      standing = trials[at].standing(leader)
-      if standing == :behind { continue }
-      if standing == :unsure { is_sure = false }
-      if trials[at].is_slow() {
-        kept.slow.push(guess)
-        kept.sampled_rows.push(trials[at].rows)
-      } else {
-        kept.quick.push(guess)
-      }
+  var kept = Guesses {}
+  for at, guess in take guesses {
+    invariant @is_guessed_by(kept)
+
+    is_spared = at == most and unchanged[at] > enough
+    if trials[at].is_behind(trials[leader]) and not is_spared { continue }
+    if trials[at].is_slow() {
+      kept.slow.push(guess)
+      kept.sampled_rows.push(trials[at].rows)
+    } else {
+      kept.quick.push(guess)
     }
-
-    if is_sure or size * 4 >= height { return kept }
-    guesses = kept.quick + kept.slow
-    size *= 4
   }
+
+  kept
 }
 
 // A guess may be slow only because it pairs columns with their replacements. So this drops the
@@ -245,7 +240,7 @@ fn Problem.trimmed(self, guesses: [Pairing], row_guesses: [Pairing]) -> List<Pai
 
   if trimmed.is_empty() { return [] }
   var quick = List<Pairing>()
-  for at, trial in try_on_sample(@rows, @terms.quotas, first_sample_size, trimmed) {
+  for at, trial in try_on_sample(@rows, @terms.quotas, trimmed) {
     if not trial.is_slow() { quick.push(trimmed[at]) }
   }
 

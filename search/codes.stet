@@ -7,6 +7,7 @@ import ../fraction { Fraction }
 import ../grid { Grid }
 import ../pairing { Pair, Pairing }
 import ./counts { add_counts }
+import ./equal { pair_equal }
 import ./numbering { Labels, is_numbering, number_both, number_keys }
 import ./overlap {
   TokenSets, are_token_sets, count_common, count_tokens, is_rising, pair_by_overlap,
@@ -502,6 +503,18 @@ internal fn Axis.count_shared(self, pairs: [Pair], crossings: [Pair]) -> Size {
   }
 
   total
+}
+
+// Counts the filled cells at the crossings of those lines that have an exact copy there.
+internal fn Axis.count_unchanged(self, crossings: [Pair]) -> Size {
+  proved require @is_crossed_by(crossings)
+
+  claim never panics except [add_counts]
+
+  labels = @labels(crossings)
+  var copies = Pairing(@before.size, @after.size)
+  pair_equal(edit copies, labels.before, labels.after, _ => true)
+  @count_shared(copies.pairs(), crossings)
 }
 
 // Says whether a crossing's old line is blank wherever these pairs meet it, and whether its new one

@@ -6,6 +6,9 @@ import ./codes { Axis, length_of }
 import ./quotas { Quotas }
 import ./terms { Terms }
 
+// How many rows a guess is tried on, before it's given all of them.
+internal const sample_size = 100
+
 // How many cells a row shares with the best partner that it can find, and how many filled ones it
 // has in the paired columns.
 data Score { shared: Size, reach: Size }
@@ -13,19 +16,10 @@ data Score { shared: Size, reach: Size }
 // How a guess paired the sample's rows, which are `width` cells wide, and how it did on each.
 internal type Trial { internal readonly rows: Pairing, scores: List<Score>, width: Size }
 
-// A guess that's `unsure` did much worse than the best, but perhaps only on this sample.
-internal type Standing = close | unsure | behind
-
 // Returns a trial of each guess. The sample is of the shorter grid, whose rows are likelier to have
 // partners.
-internal fn try_on_sample(
-  rows: Axis,
-  quotas: Quotas,
-  size: Size,
-  guesses: [Pairing],
-) -> List<Trial> {
+internal fn try_on_sample(rows: Axis, quotas: Quotas, guesses: [Pairing]) -> List<Trial> {
   proved require rows.is_valid() and quotas.has_counts(rows.before.size, rows.after.size)
-  proved require size > 0
   proved require every guess in guesses {
     guess.has_counts(length_of(rows.before), length_of(rows.after))
   }
@@ -35,7 +29,7 @@ internal fn try_on_sample(
   // The sample goes on the old side, since it's old lines that search.
   is_mirrored = rows.before.size > rows.after.size
   height = min(rows.before.size, rows.after.size)
-  picks = pick(size, height)
+  picks = pick(height)
   sample = Axis {
     before: picks.map(at => if is_mirrored { rows.after[at] } else { rows.before[at] }),
     after: if is_mirrored { rows.before } else { rows.after },
@@ -67,14 +61,12 @@ internal fn try_on_sample(
 // Picks the first row, since headings may be all that tells two guesses apart, and the others at
 // random, since evenly spaced ones may all have the same place in their groups. The seed is fixed,
 // so that the same grids always get the same answer.
-fn pick(count: Size, height: Size) -> List<Size> {
-  proved require count > 0
-
+fn pick(height: Size) -> List<Size> {
   claim every at in result { at < height }
 
   if height == 0 { return [] }
   var rng = random.new(0)
-  [0] + rng.sample(List.filled_by(height - 1, at => Size(at + 1)), count - 1).sorted()
+  [0] + rng.sample(List.filled_by(height - 1, at => Size(at + 1)), sample_size - 1).sorted()
 }
 
 fn scores_of(sample: Axis, pairing: Pairing, crossings: [Pair]) -> List<Score> {
@@ -102,9 +94,8 @@ internal fn Trial.is_slow(self) -> Bool {
 
 fn Trial.reach(self) -> F64 { @scores.sum(score => F64(score.reach)) }
 
-internal fn Trial.standing(self, leader: Trial) -> Standing {
-  proved require @scores.size == leader.scores.size
-
+// Whether the guess did much worse than the best one.
+internal fn Trial.is_behind(self, leader: Trial) -> Bool {
   // The margin is a tenth of the cells that the best guess explains, or of those that it doesn't,
   // since in a sheet that's mostly blank even a bad guess explains most of them.
   best = leader.shared()
@@ -112,15 +103,5 @@ internal fn Trial.standing(self, leader: Trial) -> Standing {
 
   // A guess isn't marked down for columns that it leaves out, such as a renamed one, since refining
   // may yet pair them.
-  gap = best - @shared() - max(leader.reach() - @reach(), 0.0)
-  if gap <= margin { return :close }
-
-  // If the two were as good as each other, each random row would be as likely to favor either, and
-  // this would be the gap's variance. It takes three standard deviations to rule that out.
-  var variance = 0.0
-  for at in 1..@scores.size {
-    variance += F64(leader.scores[at].shared - @scores[at].shared).powi(2)
-  }
-
-  if gap > 3.0 * variance.sqrt() { :behind } else { :unsure }
+  @shared() + max(leader.reach() - @reach(), 0.0) < best - margin
 }

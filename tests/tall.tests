@@ -90,3 +90,25 @@ test "a named report that's rolled on by several months keeps every row, however
   expect kept(changes.rows) == height and kept(changes.columns) == 13 - months
   expect changes.patch.edits.is_empty()
 }
+
+test "a few unchanged rows are found among many that were replaced, though a sample would miss them" (
+  seed: u64,
+) {
+  var rng = random.new(seed), before = List<List<Int>>(), after = List<List<Int>>()
+  (height, first_late) = (1500, rng.below(150))
+  for at in 0..height {
+    row = List.filled_by(5, column => (at + 1) * 10 + column)
+    if at % 150 == first_late {
+      before.push(row[..2] + [0, 0, 0])
+    } else if at % 150 == (first_late + 1) % 150 {
+      before.push(row)
+    } else {
+      before.push(row.map(cell => -cell))
+    }
+
+    after.push(row[..2] + [0] + row[2..])
+  }
+
+  changes = compare(Grid.new(before), Grid.new(after))
+  expect kept(changes.rows) == 10 and kept(changes.columns) == 5
+}
