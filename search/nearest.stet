@@ -17,6 +17,9 @@ import ./quotas { Quotas }
 // takes several times as many groups.
 const max_misses = 2
 
+// Groups take longer to make than a search does, so it takes this many seekers to repay them.
+const min_seekers_for_groups = 200
+
 // `frequency` is how many lines have the rarest token that the two share, and `distance` is
 // how far the new line is from where the old one's neighbors suggest.
 data Match { before: Size, after: Size, shared: Size, frequency: Int, distance: Int }
@@ -40,6 +43,7 @@ type Index {
   holders: List<List<Size>>,
   frequencies: List<Int>,
   groups: Groups,
+  seeker_count: Size,
   // Scratch space for each token and each new line, which a search leaves as it found it.
   is_wanted: List<Bool>,
   tallies: List<Int>,
@@ -115,6 +119,7 @@ fn Index.new(sets: TokenSets, quotas: Quotas, pairing: Pairing) -> Index {
     holders,
     frequencies: List.filled_by(sets.token_count, token => in_before[token] + in_after[token]),
     groups: Groups(pairing),
+    seeker_count: pairing.new_of.count(partner => partner is none),
     is_wanted: List.filled(sets.token_count, false),
     tallies: List.filled(sets.after.size, 0),
   }
@@ -279,12 +284,14 @@ fn Index.near_match(
   rare: [Size],
   pairing: Pairing,
 ) -> Finding {
+  if @seeker_count < min_seekers_for_groups { return :unsure }
+
   // Reading a line takes much longer than tallying it, so this is worth trying only on a few.
   typical = seeker.tokens.sum(token => i128(@holders[token].size)) / seeker.tokens.size
   var budget = min(rare.sum(token => i128(@holders[token].size)), typical) / 8
-  if budget == 0 { return :unsure }
-
   scarce = seeker.tokens.filter(token => @holders[token].size <= few_lines)
+  if scarce.sum(token => i128(@holders[token].size)) >= budget { return :unsure }
+
   var lines = scarce.flat_map(token => copy @holders[token])
   var common = seeker.tokens.filter(token => @holders[token].size > few_lines)
   rarest = common.first().map(token => @frequencies[token]) else 0
@@ -295,7 +302,6 @@ fn Index.near_match(
   var best: Match? = none, branches: List<Branch> = [Branch {}]
   for misses in 0..=max_misses + 1 {
     budget -= lines.size
-    if budget < 0 { break }
     for after in lines {
       found = @match_with(seeker, after, best?.shared else floor, pairing) else continue
       if best is not some(rival) or found.rank() < rival.rank() { best = found }

@@ -41,7 +41,7 @@ test "a search finds the best of all the lines, while more and more of them are 
 ) {
   var rng = random.new(drawn.seed)
   sets = TokenSets {
-    before: List.filled_by(60, _ => drawn.line(edit rng)),
+    before: List.filled_by(line_count, _ => drawn.line(edit rng)),
     after: List.filled_by(line_count, _ => drawn.line(edit rng)),
     token_count: 100 + line_count,
   }
@@ -52,8 +52,8 @@ test "a search finds the best of all the lines, while more and more of them are 
   }
 
   var pairing = Pairing(line_count, line_count)
-  var index = Index(sets, quotas, Pairing(sets.before.size, line_count))
-  for seeker in index.seekers(sets, quotas, Pairing(sets.before.size, line_count)) {
+  var index = Index(sets, quotas, pairing)
+  for seeker in index.seekers(sets, quotas, pairing)[..60] {
     floor = rng.between(1, seeker.tokens.size + 1)
     expected = best_of_all(index, seeker, floor, pairing)
     expect index.best_match(seeker, floor, pairing) == expected
