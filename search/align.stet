@@ -46,11 +46,9 @@ pub fn align(take rows: Axis, terms: Terms, named: Pairing) -> Alignment {
   row_guesses = problem.row_guesses()
   guesses = problem.promising(problem.guesses(row_guesses))
   var outcomes = List<Alignment>()
-  trimmed = problem.trimmed(guesses.slow, row_guesses + guesses.sampled_rows)
-  for guess in guesses.quick + trimmed { problem.refine(guess, edit outcomes) }
-
-  if guesses.slow.size > 0 and not outcomes.any(outcome => problem.is_conclusive(outcome)) {
-    for guess in guesses.slow { problem.refine(guess, edit outcomes) }
+  for guess in guesses.quick { problem.refine(guess, edit outcomes) }
+  if guesses.slow.size > 0 {
+    problem.refine_slow(guesses.slow, row_guesses + guesses.sampled_rows, edit outcomes)
   }
 
   if outcomes.find_min_by(outcome => problem.rank(outcome)) is some(best) {
@@ -176,7 +174,7 @@ spec fn Problem.is_guessed_by(self, guesses: Guesses) -> Bool {
 // tall grids the guesses are tried on a sample, and those that do much worse than the best are
 // dropped.
 fn Problem.promising(self, take guesses: List<Pairing>) -> Guesses {
-  proved require every guess in guesses { guess.includes(@named) }
+  proved require guesses.size > 0 and every guess in guesses { guess.includes(@named) }
 
   claim @is_guessed_by(result)
 
@@ -185,7 +183,7 @@ fn Problem.promising(self, take guesses: List<Pairing>) -> Guesses {
   if @rows.has_blanks() { guesses = @completed(guesses) }
 
   trials = try_on_sample(@rows, @terms.quotas, guesses)
-  leader = trials.find_max_by(trial => trial.shared()) else return Guesses {}
+  leader = trials.find_max_by(trial => trial.shared()) else panic("there's always a guess")
 
   // A sample can be unlucky, but unchanged rows are quick to count in the whole grid. So the guess
   // that finds the most of those stays, unless they're nothing beside what the leader explains.
@@ -210,41 +208,55 @@ fn Problem.promising(self, take guesses: List<Pairing>) -> Guesses {
   kept
 }
 
-// A guess may be slow only because it pairs columns with their replacements. So this drops the
-// columns that seldom agree in some guess at the rows, and returns the guesses which that makes
-// quick.
-fn Problem.trimmed(self, guesses: [Pairing], row_guesses: [Pairing]) -> List<Pairing> {
+// A guess may be slow only because it pairs columns with their replacements. So each is first tried
+// without the columns that seldom agree in some guess at the rows, if that makes it quick. The slow
+// guesses themselves are tried only if that leaves the answer in doubt.
+fn Problem.refine_slow(
+  self,
+  guesses: [Pairing],
+  row_guesses: [Pairing],
+  edit outcomes: List<Alignment>,
+) {
   proved require every guess in guesses { guess.includes(@named) }
   proved require every rows in row_guesses { @rows.is_paired_by(rows) }
+  proved require every outcome in outcomes { @is_solved_by(outcome) }
 
-  claim every guess in result { guess.includes(@named) }
+  claim every outcome in outcomes { @is_solved_by(outcome) }
 
-  if guesses.is_empty() { return [] }
   var trimmed = List<Pairing>()
   for rows in row_guesses {
-    pairs = rows.pairs()
-    quotas = @columns.quotas_at(pairs, min_shared_by_columns)
-    for guess in guesses {
-      var columns = guess
-      columns.remove(
-        guess.pairs().filter(pair => {
-          @rows.count_shared(pairs, [pair])
-            < needed_by(quotas.before[pair.before], quotas.after[pair.after])
-        }),
-        @named,
-      )
+    invariant every guess in trimmed { guess.includes(@named) }
 
+    for guess in guesses {
+      invariant every columns in trimmed { columns.includes(@named) }
+
+      var columns = guess
+      columns.remove(@seldom_agreeing(guess, rows), @named)
       if columns != guess and @pairs_half(columns) { trimmed.push_unique(columns) }
     }
   }
 
-  if trimmed.is_empty() { return [] }
-  var quick = List<Pairing>()
-  for at, trial in try_on_sample(@rows, @terms.quotas, trimmed) {
-    if not trial.is_slow() { quick.push(trimmed[at]) }
+  trials = try_on_sample(@rows, @terms.quotas, trimmed)
+  for at, guess in trimmed {
+    if not trials[at].is_slow() { @refine(guess, edit outcomes) }
   }
 
-  quick
+  if outcomes.any(outcome => @is_conclusive(outcome)) { return }
+  for guess in guesses { @refine(guess, edit outcomes) }
+}
+
+// Returns the paired columns that agree in too few of these rows.
+fn Problem.seldom_agreeing(self, columns: Pairing, rows: Pairing) -> List<Pair> {
+  proved require @columns.is_paired_by(columns) and @rows.is_paired_by(rows)
+
+  claim every pair in result { columns.has(pair) }
+
+  pairs = rows.pairs()
+  quotas = @columns.quotas_at(pairs, min_shared_by_columns)
+  columns.pairs().filter(pair => {
+    @rows.count_shared(pairs, [pair])
+      < needed_by(quotas.before[pair.before], quotas.after[pair.after])
+  })
 }
 
 fn Problem.pairs_half(self, columns: Pairing) -> Bool {

@@ -29,6 +29,8 @@ internal fn longest_in_band(old_items: [Size], new_items: [Size], least: Size) -
   ]
 
   while pieces.pop() is some(piece) {
+    decreases pieces.sum(waiting => max(2 * waiting.old_size() - 1, 1))
+
     if piece.old_size() <= max(piece.least, 1) {
       piece.pair_greedily(was, now, edit pairs)
       continue

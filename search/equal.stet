@@ -71,15 +71,15 @@ fn kinds_in_order(old_kinds: [Size], new_kinds: [Size]) -> List<Pair> {
 fn same_between_runs(old_kinds: [Size], new_kinds: [Size]) -> List<Pair> {
   claim never panics except [diff.stop]
 
-  end = Pair { before: old_kinds.size, after: new_kinds.size }
-  var pairs = List<Pair>(), start = Pair { before: 0, after: 0 }
-  for cut in starts_of_unique_runs(old_kinds, new_kinds) + [end] {
-    (was, now) = (old_kinds[start.before..cut.before], new_kinds[start.after..cut.after])
+  cuts = starts_of_unique_runs(old_kinds, new_kinds)
+  var pairs = List<Pair>()
+  for at in 0..=cuts.size {
+    start = if at == 0 { Pair { before: 0, after: 0 } } else { cuts[at - 1] }
+    end = cuts.get(at) else Pair { before: old_kinds.size, after: new_kinds.size }
+    (was, now) = (old_kinds[start.before..end.before], new_kinds[start.after..end.after])
     for pair in most_in_order(was, now) else same_by_diff(was, now) {
       pairs.push(Pair { before: start.before + pair.before, after: start.after + pair.after })
     }
-
-    start = cut
   }
 
   pairs
@@ -97,10 +97,12 @@ fn most_in_order(old_kinds: [Size], new_kinds: [Size]) -> List<Pair>? {
 }
 
 fn same_by_diff(old_kinds: [Size], new_kinds: [Size]) -> List<Pair> {
-  diff.items(old_kinds, new_kinds).filter_map(change => if change is :same(before, after) {
-    Pair { before, after }
-  } else {
-    none
+  claim are_within(result, old_kinds.size, new_kinds.size)
+
+  // The library promises the prover nothing about its indexes.
+  diff.items(old_kinds, new_kinds).filter_map(change => {
+    :same(before, after) = change else return none
+    if before < old_kinds.size and after < new_kinds.size { Pair { before, after } } else { none }
   })
 }
 

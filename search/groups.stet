@@ -21,8 +21,10 @@ internal fn Groups.new(pairing: Pairing) -> Groups {
   Groups { lines: [all.filter(line => is_free(line, pairing))], parts: Map() }
 }
 
-internal spec fn Groups.has_branches(self, branches: [Branch], token_count: Int) -> Bool {
-  every branch in branches { branch.group < @lines.size and branch.next <= token_count }
+internal spec fn Groups.count(self) -> Int { @lines.size }
+
+internal spec fn are_branches(branches: [Branch], group_count: Int, token_count: Int) -> Bool {
+  every branch in branches { branch.group < group_count and branch.next <= token_count }
 }
 
 // Narrows a branch's group until it's small, or its lines have all the tokens that are left. It
@@ -35,18 +37,30 @@ internal fn Groups.follow(
   pairing: Pairing,
   edit branches: List<Branch>,
 ) -> Size {
+  proved require branch.group < @count() and branch.next <= tokens.size
+  proved require are_branches(branches, @count(), tokens.size)
+  proved require every token in tokens { token < holders.size }
+
+  claim never panics
+  claim result < @count() and @count() >= (old self).count()
+  claim are_branches(branches, @count(), tokens.size)
+
   var group = branch.group
 
   // The whole group serves any search that misses here, but that's too much to go through for the
   // sake of a few lines.
   if branch.next > 0 {
     missed = tokens[branch.next - 1]
-    if @lines[@part(group, missed, true, holders, pairing)].size * 2 > @lines[group].size {
+    holding = @part(group, missed, true, holders, pairing)
+    if @lines[holding].size * 2 > @lines[group].size {
       group = @part(group, missed, false, holders, pairing)
     }
   }
 
   for at in branch.next..tokens.size {
+    invariant group < @count() and @count() >= (old self).count()
+    invariant are_branches(branches, @count(), tokens.size)
+
     if @lines[group].size <= few_lines { break }
     narrower = @part(group, tokens[at], true, holders, pairing)
     if narrower != group { branches.push(Branch { group, next: at + 1 }) }
@@ -56,6 +70,7 @@ internal fn Groups.follow(
   group
 }
 
+// Returns the group of those lines in another that have the token, or of those that don't.
 fn Groups.part(
   edit self,
   group: Size,
@@ -64,6 +79,11 @@ fn Groups.part(
   holders: [List<Size>],
   pairing: Pairing,
 ) -> Size {
+  proved require group < @count() and token < holders.size
+
+  claim never panics
+  claim result < @count() and @count() >= (old self).count()
+
   if @parts.get((group, token, has_token)) is some(known) { return known }
 
   (lines, others) = (@lines[group][..], holders[token][..])
@@ -83,10 +103,19 @@ fn Groups.part(
   part
 }
 
-internal fn Groups.lines_in(self, group: Size) -> [Size] { @lines[group] }
+internal fn Groups.lines_in(self, group: Size) -> [Size] {
+  proved require group < @count()
+
+  @lines[group]
+}
 
 // Returns the group's last unpaired line before a position, and its first from there on.
 internal fn Groups.around(edit self, group: Size, position: Int, pairing: Pairing) -> List<Size> {
+  proved require group < @count()
+
+  claim never panics
+  claim @count() == (old self).count()
+
   edit lines = @lines[group]
   at = lines.partition_point(line => line < position)
   start = lines[..at].find_last_where(line => is_free(line, pairing)) else 0

@@ -9,7 +9,7 @@ part proofs/nearest
 
 import ../pairing { Pairing }
 import ./counts { add_counts }
-import ./groups { Branch, Groups, few_lines, has_sorted }
+import ./groups { Branch, Groups, are_branches, few_lines, has_sorted }
 import ./overlap { TokenSets, are_token_sets, count_common, count_tokens, is_rising }
 import ./quotas { Quotas }
 
@@ -52,6 +52,7 @@ type Index {
   claim @new_quotas.size == @new_lines.size
   claim @frequencies.size == @holders.size and @is_wanted.size == @holders.size
   claim every is_wanted in @is_wanted { not is_wanted }
+  claim every frequency in @frequencies { frequency >= 0 }
   claim are_holders(@holders, @new_lines, @new_lines.size)
 
 // Adds pairs of unpaired lines that share a token, and as many as their quotas ask, best first.
@@ -261,15 +262,13 @@ fn Index.best_match(edit self, seeker: Seeker, floor: Int, pairing: Pairing) -> 
     found[at].shared = replace(edit @tallies[found[at].after], 0)
   }
 
-  found.retain(candidate => @is_enough(candidate, seeker, floor))
+  prove every candidate in found { candidate.after < @new_quotas.size }
+  found.retain(candidate => {
+    candidate.shared >= floor
+      and (candidate.shared >= seeker.quota or candidate.shared >= @new_quotas[candidate.after])
+  })
+
   try found.min_by(candidate => candidate.rank())
-}
-
-fn Index.is_enough(self, candidate: Match, seeker: Seeker, floor: Int) -> Bool {
-  proved require candidate.after < @new_quotas.size
-
-  candidate.shared >= floor
-    and (candidate.shared >= seeker.quota or candidate.shared >= @new_quotas[candidate.after])
 }
 
 // The best match, which may be none, unless it would take the full search to be sure.
@@ -284,15 +283,24 @@ fn Index.near_match(
   rare: [Size],
   pairing: Pairing,
 ) -> Finding {
+  proved require 1 <= floor <= seeker.tokens.size and pairing.old_of.size == @new_lines.size
+  proved require (every token in seeker.tokens { token < @holders.size })
+    and every token in rare { token < @holders.size }
+
+  claim never panics
+  claim identical(self, Index { ..old self, groups: @groups })
+  claim if result is :best(some(best)) { @is_offer(best, seeker, floor, pairing) }
+
   if @seeker_count < min_seekers_for_groups { return :unsure }
 
   // Reading a line takes much longer than tallying it, so this is worth trying only on a few.
   typical = seeker.tokens.sum(token => i128(@holders[token].size)) / seeker.tokens.size
   var budget = min(rare.sum(token => i128(@holders[token].size)), typical) / 8
   scarce = seeker.tokens.filter(token => @holders[token].size <= few_lines)
-  if scarce.sum(token => i128(@holders[token].size)) >= budget { return :unsure }
+  var lines = List<Size>()
+  for token in scarce { lines.extend(@holders[token]) }
+  if lines.size >= budget { return :unsure }
 
-  var lines = scarce.flat_map(token => copy @holders[token])
   var common = seeker.tokens.filter(token => @holders[token].size > few_lines)
   rarest = common.first().map(token => @frequencies[token]) else 0
 
@@ -300,9 +308,16 @@ fn Index.near_match(
   common.sort_by(token => (@frequencies[token].bit_width() / 2, token))
 
   var best: Match? = none, branches: List<Branch> = [Branch {}]
-  for misses in 0..=max_misses + 1 {
+  for misses in 0..max_misses + 2 {
+    invariant identical(self, Index { ..old self, groups: @groups })
+    invariant are_branches(branches, @groups.count(), common.size)
+      and lines.size <= budget <= 1 << 110
+    invariant if best is some(found) { @is_offer(found, seeker, floor, pairing) }
+
     budget -= lines.size
     for after in lines {
+      invariant if best is some(found) { @is_offer(found, seeker, floor, pairing) }
+
       found = @match_with(seeker, after, best?.shared else floor, pairing) else continue
       if best is not some(rival) or found.rank() < rival.rank() { best = found }
     }
@@ -316,7 +331,12 @@ fn Index.near_match(
 
     if misses > max_misses { break }
     lines.clear()
-    for branch in replace(edit branches, []) {
+    followed = replace(edit branches, [])
+    for branch in followed {
+      invariant identical(self, Index { ..old self, groups: @groups })
+      invariant are_branches(followed, @groups.count(), common.size)
+        and are_branches(branches, @groups.count(), common.size)
+
       group = @groups.follow(branch, common, @holders, pairing, edit branches)
 
       // The lines of a large group share the same tokens, so only their places and quotas differ.
@@ -335,10 +355,18 @@ fn Index.near_match(
 
 // Returns the match with a new line, if that's unpaired and shares enough.
 fn Index.match_with(self, seeker: Seeker, after: Size, floor: Int, pairing: Pairing) -> Match? {
+  proved require pairing.old_of.size == @new_lines.size
+  proved require every token in seeker.tokens { token < @holders.size }
+
+  claim never panics
+  claim if result is some(found) { @is_offer(found, seeker, floor, pairing) }
+
   if pairing.old_of.get(after) is not some(none) { return none }
   line = @new_lines[after]
   var shared = 0
   for done, token in seeker.tokens {
+    invariant 0 <= shared <= count_common(seeker.tokens[..done], line)
+
     if shared + seeker.tokens.size - done < floor { return none }
     shared += Int(has_sorted(line, token))
   }
@@ -352,7 +380,7 @@ fn Index.match_with(self, seeker: Seeker, after: Size, floor: Int, pairing: Pair
     distance: (after - seeker.expected_at).abs(),
   }
 
-  if @is_enough(found, seeker, floor) { found } else { none }
+  if shared >= max(floor, min(seeker.quota, @new_quotas[after])) { found } else { none }
 }
 
 // Tallies the rare tokens that each unpaired new line has, and returns the lines that have any.

@@ -14,6 +14,7 @@ const max_doublings = 6
 internal fn starts_of_unique_runs(old_items: [Size], new_items: [Size]) -> List<Pair> {
   claim never panics
   claim are_within(result, old_items.size, new_items.size)
+  claim every at in 1..result.size { result[at - 1].precedes(result[at]) }
 
   // Each item stands for the run that begins with it. Runs grow until most of the old ones differ.
   var runs = number_both(old_items, new_items)

@@ -24,7 +24,7 @@ internal fn try_on_sample(rows: Axis, quotas: Quotas, guesses: [Pairing]) -> Lis
     guess.has_counts(length_of(rows.before), length_of(rows.after))
   }
 
-  claim result.size == guesses.size
+  claim result.size == guesses.size and every trial in result { rows.is_paired_by(trial.rows) }
 
   // The sample goes on the old side, since it's old lines that search.
   is_mirrored = rows.before.size > rows.after.size

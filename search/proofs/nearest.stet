@@ -68,6 +68,13 @@ spec fn Match.suits(
       >= max(floor, min(seeker.quota, new_quotas[@after]))
 }
 
+// Whether the match is with an unpaired line that shares enough, and says that it does.
+spec fn Index.is_offer(self, found: Match, seeker: Seeker, floor: Int, pairing: Pairing) -> Bool {
+  found.suits(seeker, @new_lines, @new_quotas, floor)
+    and found.shared >= floor
+    and pairing.old_of.get(found.after) is some(none)
+}
+
 // Whether `found` has each line that has a tally, once, and no other.
 spec fn lists_tallied(found: [Match], tallies: [Int]) -> Bool {
   found.all_distinct(candidate => candidate.after)
