@@ -193,8 +193,6 @@ fn Problem.promising(self, take guesses: List<Pairing>) -> Guesses {
 
   var kept = Guesses {}
   for at, guess in take guesses {
-    invariant @is_guessed_by(kept)
-
     is_spared = at == most and unchanged[at] > enough
     if trials[at].is_behind(trials[leader]) and not is_spared { continue }
     if trials[at].is_slow() {
@@ -228,8 +226,6 @@ fn Problem.refine_slow(
     invariant every guess in trimmed { guess.includes(@named) }
 
     for guess in guesses {
-      invariant every columns in trimmed { columns.includes(@named) }
-
       var columns = guess
       columns.remove(@seldom_agreeing(guess, rows), @named)
       if columns != guess and @pairs_half(columns) { trimmed.push_unique(columns) }

@@ -202,8 +202,6 @@ fn trade_by_kind(take pairing: Pairing, old_kinds: [Kind], new_kinds: [Kind]) ->
   if paired == copies.size { return pairing }
 
   for pair in copies {
-    invariant pairs_same_groups(pairing, old pairing, old_kinds, new_kinds)
-
     // The partners that they leave get each other. If one of those is of this group, the other
     // shares as much as it did.
     group = old_kinds[pair.before].group

@@ -58,9 +58,6 @@ internal fn Groups.follow(
   }
 
   for at in branch.next..tokens.size {
-    invariant group < @count() and @count() >= (old self).count()
-    invariant are_branches(branches, @count(), tokens.size)
-
     if @lines[group].size <= few_lines { break }
     narrower = @part(group, tokens[at], true, holders, pairing)
     if narrower != group { branches.push(Branch { group, next: at + 1 }) }

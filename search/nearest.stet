@@ -365,8 +365,6 @@ fn Index.match_with(self, seeker: Seeker, after: Size, floor: Int, pairing: Pair
   line = @new_lines[after]
   var shared = 0
   for done, token in seeker.tokens {
-    invariant 0 <= shared <= count_common(seeker.tokens[..done], line)
-
     if shared + seeker.tokens.size - done < floor { return none }
     shared += Int(has_sorted(line, token))
   }

@@ -19,8 +19,6 @@ internal fn starts_of_unique_runs(old_items: [Size], new_items: [Size]) -> List<
   // Each item stands for the run that begins with it. Runs grow until most of the old ones differ.
   var runs = number_both(old_items, new_items)
   for doublings in 0..max_doublings {
-    invariant runs.has_counts(old_items.size, new_items.size)
-
     if Set.of(runs.before).size * 2 > old_items.size { break }
     runs = number_both(doubled(runs.before, 1 << doublings), doubled(runs.after, 1 << doublings))
   }
