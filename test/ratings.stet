@@ -100,6 +100,25 @@ fn numbers_rows(at: Size, has_headings: Bool) -> Bool {
   )
 }
 
+// Every other row is empty, so an evenly spaced sample could meet only those.
+fn adds_column_when_double_spaced() -> Bool {
+  var rng = random.new(1), columns = months(12, edit rng) + [numbered("name", "p")]
+  for edit column in columns {
+    for row in 0..=height by 2 { column[row] = "-" }
+  }
+
+  passes(
+    "column added, double spaced",
+    sheet(columns[1..]),
+    sheet(columns),
+    false,
+    10s,
+    changes => {
+      changes.columns[0] == :inserted(0) and are_kept(changes.columns[1..] + changes.rows)
+    },
+  )
+}
+
 // How the cells of the columns that stay were changed, which is by at most one in each row.
 type Edits = no_cell | one_column | any_cell | renumbered
 
@@ -152,6 +171,7 @@ fn main() -> u8 {
     rolls_report(),
     numbers_rows(2, false),
     numbers_rows(0, true),
+    adds_column_when_double_spaced(),
   ]
 
   var rng = random.new(1)
