@@ -156,8 +156,8 @@ fn Problem.columns_by_position(self) -> Pairing {
 
 fn by_position(axis: Axis) -> Pairing { Pairing.by_position(axis.before.size, axis.after.size) }
 
-// A guess is slow if many rows have no close match under it. `sampled_rows` has how each of those
-// paired the sample.
+// A guess is slow if many rows have no close match under it, or only a stranger. `sampled_rows` has
+// how each of those paired the sample.
 data Guesses {
   quick: List<Pairing> = [],
   slow: List<Pairing> = [],
@@ -182,7 +182,7 @@ fn Problem.promising(self, take guesses: List<Pairing>) -> Guesses {
   if guesses.size == 1 or height <= sample_size { return Guesses { quick: guesses } }
   if @rows.has_blanks() { guesses = @completed(guesses) }
 
-  trials = try_on_sample(@rows, @terms.quotas, guesses)
+  trials = try_on_sample(@rows, @terms.quotas, @is_landmark, guesses)
   leader = trials.find_max_by(trial => trial.shared()) else panic("there's always a guess")
 
   // A sample can be unlucky, but unchanged rows are quick to count in the whole grid. So the guess
@@ -232,9 +232,13 @@ fn Problem.refine_slow(
     }
   }
 
-  trials = try_on_sample(@rows, @terms.quotas, trimmed)
+  trials = try_on_sample(@rows, @terms.quotas, @is_landmark, trimmed)
   for at, guess in trimmed {
-    if not trials[at].is_slow() { @refine(guess, edit outcomes) }
+    // There's nothing to learn from a part of what's been found already.
+    is_known = outcomes.any(
+      outcome => guess.pairs().all(pair => outcome.columns.new_of[pair.before] == pair.after)
+    )
+    if not is_known and not trials[at].is_slow() { @refine(guess, edit outcomes) }
   }
 
   if outcomes.any(outcome => @is_conclusive(outcome)) { return }

@@ -10,16 +10,23 @@ import ./terms { Terms }
 internal const sample_size = 100
 
 // How many cells a row shares with the best partner that it can find, and how many filled ones it
-// has in the paired columns.
-data Score { shared: Size, reach: Size }
+// has in the paired columns. The partner is a stranger if the row has landmarks there, such as its
+// name, and they share none.
+data Score { shared: Size, reach: Size, is_with_stranger: Bool }
 
 // How a guess paired the sample's rows, which are `width` cells wide, and how it did on each.
 internal type Trial { internal readonly rows: Pairing, scores: List<Score>, width: Size }
 
 // Returns a trial of each guess. The sample is of the shorter grid, whose rows are likelier to have
 // partners.
-internal fn try_on_sample(rows: Axis, quotas: Quotas, guesses: [Pairing]) -> List<Trial> {
+internal fn try_on_sample(
+  rows: Axis,
+  quotas: Quotas,
+  is_landmark: [Bool],
+  guesses: [Pairing],
+) -> List<Trial> {
   proved require rows.is_valid() and quotas.has_counts(rows.before.size, rows.after.size)
+  proved require is_landmark.size == rows.code_count
   proved require every guess in guesses {
     guess.has_counts(length_of(rows.before), length_of(rows.after))
   }
@@ -52,7 +59,10 @@ internal fn try_on_sample(rows: Axis, quotas: Quotas, guesses: [Pairing]) -> Lis
     for pair in pairing.pairs() { whole.join(picks[pair.before], pair.after) }
     Trial {
       rows: if is_mirrored { whole.mirrored() } else { whole },
-      scores: scores_of(sample, pairing, crossings),
+      scores: List.filled_by(
+        picks.size,
+        at => score_of(sample, at, pairing, crossings, is_landmark),
+      ),
       width: sample.before.first()?.size else 0,
     }
   })
@@ -69,27 +79,37 @@ fn pick(height: Size) -> List<Size> {
   [0] + rng.sample(List.filled_by(height - 1, at => Size(at + 1)), sample_size - 1).sorted()
 }
 
-fn scores_of(sample: Axis, pairing: Pairing, crossings: [Pair]) -> List<Score> {
-  proved require sample.is_crossed_by(crossings) and sample.is_paired_by(pairing)
+fn score_of(
+  sample: Axis,
+  before: Size,
+  pairing: Pairing,
+  crossings: [Pair],
+  is_landmark: [Bool],
+) -> Score {
+  proved require sample.is_valid()
+    and sample.is_crossed_by(crossings)
+    and sample.is_paired_by(pairing)
+  proved require before < sample.before.size and is_landmark.size == sample.code_count
 
-  claim result.size == sample.before.size
-
-  List.filled_by(sample.before.size, before => Score {
-    shared: if pairing.new_of[before] is some(after) {
-      sample.count_shared([Pair { before, after }], crossings)
-    } else {
-      0
-    },
-    reach: crossings.count(at => sample.before[before][at.before] < sample.first_blank),
-  })
+  line = sample.before[before]
+  filled = crossings.filter(at => line[at.before] < sample.first_blank)
+  after = pairing.new_of[before]
+    else return Score { shared: 0, reach: filled.size, is_with_stranger: false }
+  (pair, landmarks) = (Pair { before, after }, filled.filter(at => is_landmark[line[at.before]]))
+  Score {
+    shared: sample.count_shared([pair], filled),
+    reach: filled.size,
+    is_with_stranger: landmarks.size > 0 and sample.count_shared([pair], landmarks) == 0,
+  }
 }
 
 internal fn Trial.shared(self) -> F64 { @scores.sum(score => F64(score.shared)) }
 
-// Whether over a third of the rows have no close match, which is one that lacks at most one cell.
-// Searching for their partners may compare every two rows.
+// Whether over a third of the rows have no close match, which lacks at most one cell and isn't a
+// stranger. Searching for their partners may compare every two rows.
 internal fn Trial.is_slow(self) -> Bool {
-  @scores.count(score => score.reach - score.shared > 1) * 3 > @scores.size
+  @scores.count(score => score.reach - score.shared > 1 or score.is_with_stranger) * 3
+    > @scores.size
 }
 
 fn Trial.reach(self) -> F64 { @scores.sum(score => F64(score.reach)) }

@@ -91,6 +91,19 @@ test "a named report that's rolled on by several months keeps every row, however
   expect changes.patch.edits.is_empty()
 }
 
+test "with headings, so does a narrow one, where a stranger has every rating of most rows" (
+  seed: u64,
+) {
+  var rng = random.new(seed)
+  (height, months) = (2000, rng.between(2, 3))
+  rows = [List.filled_by(7 + months, column => -1 - column)]
+    + List.filled_by(height, at => [10 + at] + List.filled_by(6 + months, _ => rng.below(3)))
+  before = Grid.new(rows.map(row => row[..7].list()))
+  after = Grid.new(rows.map(row => row[..1] + row[1 + months..]))
+  changes = compare(before, after, has_headings: true)
+  expect kept(changes.rows) == 1 + height and changes.patch.edits.is_empty()
+}
+
 test "a few unchanged rows are found among many that were replaced, though a sample would miss them" (
   seed: u64,
 ) {
