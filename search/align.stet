@@ -47,7 +47,7 @@ pub fn align(take rows: Axis, terms: Terms, named: Pairing) -> Alignment {
   guesses = problem.promising(problem.guesses(row_guesses))
   var outcomes = List<Alignment>()
   for guess in guesses.quick { problem.refine(guess, edit outcomes) }
-  if guesses.slow.size > 0 {
+  if guesses.slow.size > 0 and not outcomes.any(outcome => problem.is_conclusive(outcome)) {
     problem.refine_slow(guesses.slow, row_guesses + guesses.sampled_rows, edit outcomes)
   }
 
@@ -156,8 +156,8 @@ fn Problem.columns_by_position(self) -> Pairing {
 
 fn by_position(axis: Axis) -> Pairing { Pairing.by_position(axis.before.size, axis.after.size) }
 
-// A guess is slow if many rows have no close match under it, or only a stranger. `sampled_rows` has
-// how each of those paired the sample.
+// A guess counts as slow if many rows have no close match under it, or only a stranger.
+// `sampled_rows` has how each of those paired the sample.
 data Guesses {
   quick: List<Pairing> = [],
   slow: List<Pairing> = [],
@@ -195,7 +195,7 @@ fn Problem.promising(self, take guesses: List<Pairing>) -> Guesses {
   for at, guess in take guesses {
     is_spared = at == most and unchanged[at] > enough
     if trials[at].is_behind(trials[leader]) and not is_spared { continue }
-    if trials[at].is_slow() {
+    if trials[at].is_slow() or trials[at].favors_strangers() {
       kept.slow.push(guess)
       kept.sampled_rows.push(trials[at].rows)
     } else {
@@ -236,7 +236,8 @@ fn Problem.refine_slow(
   for at, guess in trimmed {
     // There's nothing to learn from a part of what's been found already.
     is_known = outcomes.any(
-      outcome => guess.pairs().all(pair => outcome.columns.new_of[pair.before] == pair.after)
+      outcome => guess.pairs()
+        .all(pair => outcome.columns.new_of.get(pair.before) == some(some(pair.after)))
     )
     if not is_known and not trials[at].is_slow() { @refine(guess, edit outcomes) }
   }

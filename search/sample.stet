@@ -105,11 +105,15 @@ fn score_of(
 
 internal fn Trial.shared(self) -> F64 { @scores.sum(score => F64(score.shared)) }
 
-// Whether over a third of the rows have no close match, which lacks at most one cell and isn't a
-// stranger. Searching for their partners may compare every two rows.
+// Whether over a third of the rows have no close match, which is one that lacks at most one cell.
+// Searching for their partners may compare every two rows.
 internal fn Trial.is_slow(self) -> Bool {
-  @scores.count(score => score.reach - score.shared > 1 or score.is_with_stranger) * 3
-    > @scores.size
+  @scores.count(score => score.reach - score.shared > 1) * 3 > @scores.size
+}
+
+// Whether over a tenth of the rows were paired with strangers.
+internal fn Trial.favors_strangers(self) -> Bool {
+  @scores.count(score => score.is_with_stranger) * 10 > @scores.size
 }
 
 fn Trial.reach(self) -> F64 { @scores.sum(score => F64(score.reach)) }
