@@ -1,10 +1,11 @@
 # Notes
 
 ## Open questions about the spec
-- **Should a patch that was written by hand, and that disagrees with itself, be undone?** `apply` takes one
-  that gives a cell two values (by two edits, or where an inserted row crosses an inserted column), or that
-  leaves columns but no rows. No comparison makes one. Its reverse refuses the new grid. Keeping just the
-  value that won would mend that, but then reversing twice wouldn't always do what the first patch did.
+- **Should a replaced column still pair with its replacement when they agree only by chance?** Two columns of
+  yes and no agree in half of their rows anyway, and in a tall sheet strangers may share more ratings than a
+  row's real partner does. The rules for columns and ties then pair them, so a taller sheet can get a worse
+  answer, and take over a minute for 100,000 rows. Those rules were to stay, so here they outrank the ones below
+  about height and time.
 
 ## Rules that must always hold
 1. The patch turns my old grid into exactly my new one, and never overwrites or removes a value other
@@ -29,6 +30,9 @@
 ## Other rules
 - A patch is refused as damaged if it copies an old row or column twice, edits a cell of one that it
   inserts, or doesn't hold just the cells of those that it removes. No comparison makes such a patch.
+- A patch that was written by hand and disagrees with itself is still applied, and its reverse refuses the
+  new grid. That's one that gives a cell two values (by two edits, or where an inserted row crosses an
+  inserted column), or that leaves columns but no rows. No comparison makes one.
 - A damaged patch has no reverse, and nor does one that would make more than 2^56 rows or columns, which no
   grid can have. Asking for it fails as damaged.
 - An id counts as one cell, like any other. So a row pairs with a stranger that shares more cells than
@@ -56,10 +60,12 @@
   those columns, count as copies, and copies are paired so that the fewest move. Columns go likewise.
 - Of several alignments that are tried, the one that leaves the most filled cells with the same key
   wins, and then the one with the most lines in order. In a sheet of over 100 rows, one that leaves many
-  rows with no close match isn't tried if another pairs half of the columns, tells most rows apart by them,
-  and has nine rows in ten differ in at most one cell.
+  rows with no close match, or only a stranger, isn't tried if another pairs half of the columns, tells most
+  rows apart by them, and has nine rows in ten differ in at most one cell.
 - Whether my unchanged rows and columns are found doesn't depend on my sheet's height, or on its rows
   coming in groups of one size, except that a taller sheet has more strangers to share cells by chance.
+- When nearly every row is unchanged in the columns that stay, or differs in one cell, the time grows with
+  the cells and not with the square of the rows. README.md has the times, and the exceptions.
 - If a reordering of the rows would explain the whole grid, and so would one of the columns, it's the
   one with fewer moves.
 - As few lines as possible are called moved, so removing and inserting any number moves no other. An

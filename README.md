@@ -140,6 +140,9 @@ moved ones to their places, and gives edited cells their old values. It's an ord
 save, send, apply or reverse again, and reversing twice gives the first patch back. So it checks a grid as
 above: that has to have the new grid's size, and the new value in each cell that was edited or inserted.
 
+**Don't undo on a sheet that has since been sorted.** A patch goes by position and has no checksum, so the
+undo may write into the wrong rows with no error. Put the rows back in their earlier order first.
+
 `reversed` fails with `:damaged` if the patch's parts don't fit together, which is never so of a
 comparison's. If you write a patch by hand, and it gives one cell two values or leaves columns but no rows,
 its reverse refuses the new grid.
@@ -152,6 +155,17 @@ and then columns do. If any columns traded, the rows are paired afresh and it st
 times. The rows always have the last turn, which can now and then leave a column apart from its copy.
 With either option, the rows are paired afresh with exact copies first, and don't trade. Columns don't
 trade if no data rows with filled cells are paired.
+
+## Limits
+- Renumbering the rows of a narrow sheet can show one person as edited into another, since a number counts
+  for as much as a name. Leave the column of numbers out of both grids.
+- In a sheet with no names, a replaced column may pair with its replacement, and then shows false moves. With
+  names it still may, if it has very few values or you don't set `has_headings`. Add a column of names or
+  ids, or leave the replaced column out of one grid.
+- With blanks, a wholly blank row that gains a filled cell is removed and inserted, even if the cell is in a
+  new column. To keep such a row, give it a name or an id in both grids.
+- A tall sheet may need a higher fraction, since strangers share cells by chance. If people who left are
+  shown as edited into people who joined, try `Fraction(2, 3)` or more.
 
 ## What's proved
 These are proved for grids of Text of any size, both for `compare` and for `compare_by` with the loose
@@ -193,7 +207,7 @@ the rules above is left to a check of the answer at run time.
 - That the search finds a good alignment when something was inserted, removed or edited, or when both
   rows and columns moved. That includes which columns are paired, how ties are broken, that exact
   copies are paired first under a loose key, and that rows which share enough aren't shown as removed
-  and inserted.
+  and inserted. So is that a sheet's height and the size of its groups don't change what's found.
 - That the heading rows are called kept and not moved. With blanks, that exact copies are paired first,
   that wholly blank rows do pair, and every rule for columns that no heading names.
 - The order of the combined grid, and that as few lines as possible are called moved (NOTES.md has
@@ -209,26 +223,37 @@ columns hold the same few values and there are no headings or names, even if not
 can happen with headings too, if the sheet is small or narrow. The patch is still exact.
 
 ## Time and memory
-Sheets in which most rows are unchanged, or nearly so, take about 3 seconds for each million cells, and
-about 8 if they have few different values (test/large.stet goes up to 100,000 rows and 20,000 columns).
+Sheets in which most rows are unchanged, or differ in one cell, take about 3 seconds for each million cells,
+and up to about 8 if they have few different values (test/large.stet goes up to 100,000 rows and 20,000
+columns). On 100,000 rows, refreshing one of ten ratings or rolling a twelve-month report on takes a second or
+two, and dropping one of five ratings while numbering the rows takes about 3 (test/ratings.stet).
 
 With both options, a mostly blank sheet of 100,000 named rows and ten columns, in which a tenth of the people
-were replaced, takes about a second. It takes 3 to 6 if it was also shuffled and most headings were renamed.
+were replaced, takes a second or two. It takes 3 to 6 if it was also shuffled and most headings were renamed.
 
 Reversing a patch takes about as long as applying it, or less. For a sheet of 100,000 rows and six columns
 that was sorted, each takes a few hundredths of a second.
 
 The time to compare grows with the square of the rows when most rows have no close match and the columns
-have few different values, even if each row has an id. It can also grow with the square of the columns, when
-many of them hold the same few values.
+have few different values. A match is close enough if it lacks two cells, or three when the rows have ids. The
+time can also grow with the square of the columns, when many of them hold the same few values.
+
+Three kinds of sheet are slower than their cells suggest, though each row has a close match. In the first,
+columns of few values were replaced, and strangers share as much as a row's real partner. The second has many
+blanks and a fraction near 1. In the third, a great many rows that repeat were removed and some were added,
+and finding the fewest moves takes time that grows with the rows removed times the rows left.
 
 | Sheets | Seconds |
 |-|-|
-| 20,000 rows of ten digits, and an unrelated sheet | 30 |
-| 40,000 rows of an id and eleven ratings, with a fifth of the ratings changed | 20 |
-| 8,000 names with 30 blank columns, and the same sheet filled in with ticks, without `is_blank` | 10 |
-| With both options, 100,000 names with nine columns that are 30% ticks, and 40,000 ticks changed | 20 |
-| 100 rows of 4,000 ticks, shuffled and with three edits | 5 |
+| 20,000 rows of ten digits, and an unrelated sheet | 15 |
+| 40,000 rows of an id and eleven ratings, with a fifth of the ratings changed | 2 |
+| 8,000 names with 30 blank columns, and the same sheet filled in with ticks, without `is_blank` | 15 |
+| With both options, 100,000 names with nine columns that are 30% ticks, and 40,000 ticks changed | 1 |
+| 100 rows of 4,000 ticks, shuffled and with three edits | 5 to 15 |
+| 100,000 rows of nine ratings and no names, with two columns replaced and an edit in each row | 25 |
+| With `has_headings`, 100,000 shuffled names with 16 columns of yes and no, five of them replaced | 80 |
+| With blanks and a fraction of 1, 100,000 rows of twelve ratings that are half blank, with an edit in each | 25 |
+| A log of a million rows that repeat, with the first half dropped and 100 added | 10 |
 
 The time also grows with the square of the number of different lines that `compare_by`'s key makes alike,
 since those can only be told apart by asking `is_same` of each two. With a key that sorts 100,000
