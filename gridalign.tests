@@ -1,7 +1,7 @@
 import random
 import ./helpers {
-  Few, Ledger, LookAlikes, Sketch, Survey, TallSketch, edits, paired, shuffle_columns, shuffle_rows,
-  words,
+  Few, Ledger, LookAlikes, Sketch, Survey, TallSketch, all_kept, edits, paired, shuffle_columns,
+  shuffle_rows, words,
 }
 
 test "an added column, a renamed one, sorted rows and three fixed numbers" {
@@ -184,6 +184,22 @@ test "a name counts for more than a common value, when they tie" {
   changes =
     compare(words("ann y n / bo y y / cy y y"), words("dee y n / ann n n / bo y y / cy y y"))
   expect changes.rows == [:inserted(0), :kept(0, 1), :kept(1, 2), :kept(2, 3)]
+}
+
+test "but a stranger who shares more cells comes before a namesake" {
+  changes =
+    compare(words("Ann a b c d / Bob p q r s"), words("Ann a b x y / Cy a b c d / Bob p q r s"))
+  expect changes.columns == all_kept(5)
+  expect changes.rows == [:inserted(0), :kept(0, 1), :kept(1, 2)] and edits(changes) == ["Ann>Cy"]
+}
+
+test "rows with no cells are paired in order, and never with rows that have some" {
+  (three, two) = (Grid<Text>.new([[], [], []]), Grid<Text>.new([[], []]))
+  expect compare(three, two).rows == [:kept(0, 0), :kept(1, 1), :removed(2)]
+
+  filled = compare(two, words("a / b"))
+  expect filled.rows == [:removed(0), :removed(1), :inserted(0), :inserted(1)]
+  expect filled.columns == [:inserted(0)]
 }
 
 test "floats are patched bit for bit" {
@@ -481,6 +497,18 @@ test "however many rows are removed or inserted, and wherever, no other moves" (
 test "a table has a line for the columns' marks only if there are any" {
   expect compare(words("a b"), words("a c")).format(word => word) == "     -  +\n  a  b  c\n"
   expect compare(words("a b"), words("a b")).format(word => word) == "  a  b\n"
+}
+
+test "a table marks moved, removed and inserted lines, and leaves a gap where the last two cross" {
+  changes = compare(words("a b c d / e f g h / i j k l"), words("c a b X / g e f Y / P Q R S"))
+  expect changes.format(word => word) == """
+       >        -  +
+       c  a  b  d  X
+       g  e  f  h  Y
+    -  k  i  j  l
+    +  P  Q  R     S
+
+    """
 }
 
 test "a patch refuses a copy of its grid whose rows were reversed" {

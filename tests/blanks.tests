@@ -132,6 +132,18 @@ test "a wholly blank row pairs with another, and with nothing else" {
   expect changes.columns == all_kept(3) and edits(changes).is_empty()
 }
 
+test "so one that gains a cell in a new column is removed and inserted" {
+  (before, after) = ("name town / Ann Leeds / _ _", "name town paid / Ann Leeds y / _ _ n")
+  changes = with_blanks(before, after, has_headings: true)
+  expect changes.rows == [:kept(0, 0), :kept(1, 1), :removed(2), :inserted(2)]
+
+  without_blanks = compare(words(before), words(after), has_headings: true)
+  expect without_blanks.rows == all_kept(3)
+  for either in [changes, without_blanks] {
+    expect either.columns == [:kept(0, 0), :kept(1, 1), :inserted(2)] and edits(either).is_empty()
+  }
+}
+
 test "if only blank rows pair, columns still go by their values" {
   changes = with_blanks("a 1 _ / _ _ _ / b 2 _", "2 a _ / _ _ _ / 1 b _", Fraction(1, 1))
   expect changes.columns == [:moved(1, 0), :kept(0, 1), :kept(2, 2)] and paired(changes.rows) == 1

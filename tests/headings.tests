@@ -1,4 +1,4 @@
-import gridalign { Comparison, Fraction, Grid, compare, compare_by }
+import gridalign { Comparison, Fraction, Grid, Line, compare, compare_by }
 import ../helpers { Few, Sketch, all_kept, edits, paired, shuffle_columns, shuffle_rows, words }
 
 fn with_headings(
@@ -123,6 +123,37 @@ test "columns with a repeated heading go by their data" {
   changes = with_headings("id n n / p 1 2 / q 3 4", "id n n / p 2 1 / q 4 3")
   expect changes.columns == [:kept(0, 0), :moved(2, 1), :kept(1, 2)]
   expect changes.rows == all_kept(3) and edits(changes).is_empty()
+}
+
+test "so does the one that's left of two with the same heading" {
+  changes = with_headings("id n n / p 1 2 / q 3 4", "id n / p 2 / q 4")
+  expect changes.columns == [:kept(0, 0), :removed(1), :kept(2, 1)]
+  expect changes.rows == all_kept(3) and edits(changes).is_empty()
+}
+
+test "a renamed column has to agree in half of the rows, and the heading row is one of them" {
+  before = "name town paid / Ann Leeds y / Bob York n / Cy Hull y / Di Bath n"
+  after = "name town late / Ann Leeds y / Bob York n / Cy Hull y / Di Bath y"
+  renamed = with_headings(before, after)
+  expect renamed.rows == all_kept(5) and renamed.columns == all_kept(3)
+  expect edits(renamed) == ["paid>late", "n>y"] and renamed.cells[4][2] == :edited("n", "y")
+
+  replaced = with_headings(before, after.replace("Hull y", "Hull n"))
+  expect replaced.columns == [:kept(0, 0), :kept(1, 1), :removed(2), :inserted(2)]
+  expect replaced.rows == all_kept(5) and edits(replaced).is_empty()
+}
+
+test "renumbering a narrow sheet edits one person into another, unless the numbers are left out" {
+  numbered = with_headings(
+    "no name paid / 1 Ann yes / 2 Bob yes / 3 Cy yes",
+    "no name paid / 1 Bob yes / 2 Cy yes",
+  )
+  expect numbered.rows == all_kept(3) + [Line.removed(3)]
+  expect edits(numbered) == ["Ann>Bob", "Bob>Cy"]
+
+  plain = with_headings("name paid / Ann yes / Bob yes / Cy yes", "name paid / Bob yes / Cy yes")
+  expect plain.rows == [:kept(0, 0), :removed(1), :kept(2, 1), :kept(3, 2)]
+  expect edits(plain).is_empty()
 }
 
 test "of several equal columns, the one that went is known by the named ones around it" {

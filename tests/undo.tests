@@ -51,6 +51,13 @@ test "a later change to a cell that's only kept or moved survives the undo" {
     == words(january.replace("12", "13"))
 }
 
+test "an undo on a sheet that has since been sorted writes into the wrong rows, with no error" {
+  before = words("name qty price / figs 5 12 / yams 3 25")
+  undo = compare(before, words("name qty / figs 5 / yams 3")).patch.reversed()
+  expect undo.apply(words("name qty / yams 3 / figs 5"))
+    == words("name qty price / yams 3 12 / figs 5 25")
+}
+
 test "a row and a column are taken out, and others are put back" {
   (before, after) = (words("a b c / d e f / g h i"), words("a b X / d e Y / P Q Z"))
   changes = compare(before, after)
