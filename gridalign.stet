@@ -17,11 +17,13 @@ import ./lines { are_kept_in_order, has_every_pair }
 import ./pairing { Alignment, Pair, Pairing }
 import ./patch
 import ./search/align { align }
+import ./search/axis { Axis }
 import ./search/blanks { part_blank_columns }
-import ./search/codes { Axis, coded_rows }
+import ./search/codes { coded_rows, stands_for }
 import ./search/copies { prefer_copies }
 import ./search/headings { heading_rows, named_columns }
-import ./search/quotas { is_quota_for }
+import ./search/matching { meets_terms }
+import ./search/quotas { Quotas, is_quota_for }
 import ./search/reordering { find_reordering, is_exact, is_reordered }
 import ./search/terms { Terms }
 import ./steps
@@ -217,7 +219,7 @@ fn find_alignment<T: Copy + Owned, K: Key + Copy + Owned>(
   if in_place.only_moves(before, after, is_same) { return in_place }
 
   rows = coded_rows(before, after, key, is_blank)
-  terms = Terms { pins: heading_rows(rows, has_headings), quotas: rows.quotas(min_shared) }
+  terms = Terms { pins: heading_rows(rows, has_headings), quotas: Quotas.of(rows, min_shared) }
   named = named_columns(rows, has_headings)
   found = align(rows, terms, named)
   proof moves_share_all(found, before, after, min_shared, has_headings, key, is_same, is_blank)

@@ -150,10 +150,10 @@ proof fn codes_share_cells<T: Owned, K: Key>(
   is_same: fn(T, T) -> Bool,
   is_blank: fn(T) -> Bool,
 ) {
-  require alignment.is_for(before, after), rows.stands_for(before, after, key, is_blank)
-  require rows.is_bound_by(terms), rows.has_quotas(terms.quotas, min_shared)
+  require alignment.is_for(before, after), stands_for(rows, before, after, key, is_blank)
+  require terms.are_for(rows), terms.quotas.are_for(rows, min_shared)
   require every row, partner in terms.pins.new_of { partner is none or (has_headings and row == 0) }
-  require rows.has_only_close_pairs(alignment.rows, alignment.columns.pairs(), terms)
+  require meets_terms(rows, alignment.rows, alignment.columns.pairs(), terms)
 
   claim rows_share(alignment, before, after, min_shared, has_headings, key, is_same, is_blank)
 

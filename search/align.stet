@@ -5,13 +5,15 @@
 import diff
 import ../fraction { Fraction }
 import ../pairing { Alignment, Pair, Pairing }
-import ./codes { Axis, length_of }
+import ./axis { Axis, length_of }
 import ./counts { add_counts }
 import ./equal { pair_equal }
-import ./overlap { TokenSets, pair_by_overlap }
+import ./matching { meets_terms, pair_lines }
+import ./overlap { pair_by_overlap }
 import ./quotas { Quotas, needed_by }
 import ./sample { sample_size, try_on_sample }
 import ./terms { Terms, pair_on_terms }
+import ./tokens { TokenSets, cell_tokens, value_tokens }
 
 // The pairings usually settle in a round or two, but two of them can also take turns forever.
 internal const max_rounds = 8
@@ -31,15 +33,15 @@ type Problem {
 }
   claim @rows.is_valid() and @columns.is_valid() and @columns.is_transpose_of(@rows)
   claim @is_landmark.size == @rows.code_count
-  claim @rows.is_bound_by(@terms) and @columns.is_paired_by(@named)
+  claim @terms.are_for(@rows) and @columns.is_paired_by(@named)
 
 pub fn align(take rows: Axis, terms: Terms, named: Pairing) -> Alignment {
-  proved require rows.is_valid() and rows.is_bound_by(terms)
+  proved require rows.is_valid() and terms.are_for(rows)
   proved require named.has_counts(length_of(rows.before), length_of(rows.after))
 
   claim never panics except [add_counts, diff.stop]
   claim terminates
-  claim (old rows).has_only_close_pairs(result.rows, result.columns.pairs(), terms)
+  claim meets_terms(old rows, result.rows, result.columns.pairs(), terms)
   claim result.columns.includes(named)
 
   problem = Problem(rows, terms, named)
@@ -70,22 +72,22 @@ fn Problem.last_resort(self) -> Alignment {
 
   // The rest go by those rows if any is a data row. If not, it's the wholly blank ones that pair.
   quotas = if rows == @terms.pins {
-    @columns.quotas(min_shared_by_columns)
+    Quotas.of(@columns, min_shared_by_columns)
   } else {
-    @columns.quotas_at(rows.pairs(), min_shared_by_columns)
+    Quotas.at_crossings(@columns, rows.pairs(), min_shared_by_columns)
   }
 
-  columns = @columns.pair_lines(rows.pairs(), Terms { pins: by_values, quotas })
+  columns = pair_lines(@columns, rows.pairs(), Terms { pins: by_values, quotas })
   Alignment { rows: @pair_rows(columns), columns }
 }
 
 spec fn Problem.is_solved_by(self, alignment: Alignment) -> Bool {
-  @rows.has_only_close_pairs(alignment.rows, alignment.columns.pairs(), @terms)
+  meets_terms(@rows, alignment.rows, alignment.columns.pairs(), @terms)
     and alignment.columns.includes(@named)
 }
 
 fn Problem.new(take rows: Axis, terms: Terms, named: Pairing) -> Problem {
-  proved require rows.is_valid() and rows.is_bound_by(terms)
+  proved require rows.is_valid() and terms.are_for(rows)
   proved require named.has_counts(length_of(rows.before), length_of(rows.after))
 
   claim result.rows == old rows and result.terms == terms and result.named == named
@@ -99,7 +101,7 @@ fn Problem.new(take rows: Axis, terms: Terms, named: Pairing) -> Problem {
 fn Problem.row_guesses(self) -> List<Pairing> {
   claim every rows in result { @rows.is_paired_by(rows) }
 
-  [pair_by_overlap(@rows.value_tokens(code => @is_landmark[code]), 1), by_position(@rows)]
+  [pair_by_overlap(value_tokens(@rows, code => @is_landmark[code]), 1), by_position(@rows)]
 }
 
 // Returns ways to pair the columns, with the most trusted first. Values alone can't tell apart
@@ -112,7 +114,7 @@ fn Problem.guesses(self, row_guesses: [Pairing]) -> List<Pairing> {
 
   var guesses: List<Pairing> = [@columns_by_values()]
   for rows in row_guesses {
-    guesses.push_unique(pair_around(@named, @columns.cell_tokens(rows.pairs(), _ => true)))
+    guesses.push_unique(pair_around(@named, cell_tokens(@columns, rows.pairs(), _ => true)))
   }
 
   guesses.push_unique(@columns_by_headings())
@@ -123,7 +125,7 @@ fn Problem.guesses(self, row_guesses: [Pairing]) -> List<Pairing> {
 fn Problem.columns_by_values(self) -> Pairing {
   claim result.includes(@named)
 
-  pair_around(@named, @columns.value_tokens(_ => true))
+  pair_around(@named, value_tokens(@columns, _ => true))
 }
 
 // The first rows get a guess to themselves, since a value that occurs once in each grid by chance
@@ -132,7 +134,7 @@ fn Problem.columns_by_headings(self) -> Pairing {
   claim result.includes(@named)
 
   first_rows = by_position(@rows).pairs().first_items(1)
-  pair_around(@named, @columns.cell_tokens(first_rows, code => @is_landmark[code]))
+  pair_around(@named, cell_tokens(@columns, first_rows, code => @is_landmark[code]))
 }
 
 // Keeps the pins, and pairs any other lines that have a token in common.
@@ -187,7 +189,7 @@ fn Problem.promising(self, take guesses: List<Pairing>) -> Guesses {
 
   // A sample can be unlucky, but unchanged rows are quick to count in the whole grid. So the guess
   // that finds the most of those stays, unless they're nothing beside what the leader explains.
-  unchanged = guesses.map(guess => F64(@rows.count_unchanged(guess.pairs())))
+  unchanged = guesses.map(guess => F64(count_unchanged(@rows, guess.pairs())))
   enough = max(unchanged[leader], trials[leader].shared() / F64(sample_size) * F64(height) / 10.0)
   most = unchanged.find_max_by(cells => cells) else leader
 
@@ -204,6 +206,18 @@ fn Problem.promising(self, take guesses: List<Pairing>) -> Guesses {
   }
 
   kept
+}
+
+// Counts the filled cells at the crossings of those lines that have an exact copy there.
+fn count_unchanged(axis: Axis, crossings: [Pair]) -> Size {
+  proved require axis.is_crossed_by(crossings)
+
+  claim never panics except [add_counts]
+
+  labels = axis.labels(crossings)
+  var copies = Pairing(axis.before.size, axis.after.size)
+  pair_equal(edit copies, labels.before, labels.after, _ => true)
+  axis.count_shared(copies.pairs(), crossings)
 }
 
 // A guess may be slow only because it pairs columns with their replacements. So each is first tried
@@ -253,7 +267,7 @@ fn Problem.seldom_agreeing(self, columns: Pairing, rows: Pairing) -> List<Pair> 
   claim every pair in result { columns.has(pair) }
 
   pairs = rows.pairs()
-  quotas = @columns.quotas_at(pairs, min_shared_by_columns)
+  quotas = Quotas.at_crossings(@columns, pairs, min_shared_by_columns)
   columns.pairs().filter(pair => {
     @rows.count_shared(pairs, [pair])
       < needed_by(quotas.before[pair.before], quotas.after[pair.after])
@@ -292,7 +306,7 @@ fn Problem.completed(self, guesses: [Pairing]) -> List<Pairing> {
 
   claim result.size > 0 and every guess in result { guess.includes(@named) }
 
-  names = @columns.value_tokens(code => @is_landmark[code])
+  names = value_tokens(@columns, code => @is_landmark[code])
   var completed = List<Pairing>()
   for guess in guesses { completed.push_unique(pair_around(guess, names)) }
   completed
@@ -359,9 +373,9 @@ fn Problem.rank(self, alignment: Alignment) -> (Int, Int) {
 fn Problem.pair_rows(self, columns: Pairing) -> Pairing {
   proved require @columns.is_paired_by(columns)
 
-  claim @rows.has_only_close_pairs(result, columns.pairs(), @terms)
+  claim meets_terms(@rows, result, columns.pairs(), @terms)
 
-  @rows.pair_lines(columns.pairs(), @terms)
+  pair_lines(@rows, columns.pairs(), @terms)
 }
 
 fn Problem.pair_columns(self, rows: Pairing) -> Pairing {
@@ -371,12 +385,12 @@ fn Problem.pair_columns(self, rows: Pairing) -> Pairing {
   claim result.includes(@named)
 
   pairs = rows.pairs()
-  quotas = @columns.quotas_at(pairs, min_shared_by_columns)
-  var columns = @columns.pair_lines(pairs, Terms { pins: @named, quotas })
+  quotas = Quotas.at_crossings(@columns, pairs, min_shared_by_columns)
+  var columns = pair_lines(@columns, pairs, Terms { pins: @named, quotas })
   if not columns.has_room() { return columns }
 
   // A column that keeps its heading is the same column, even if all its numbers have changed.
-  var landmarks = @columns.cell_tokens(pairs, code => @is_landmark[code])
+  var landmarks = cell_tokens(@columns, pairs, code => @is_landmark[code])
   taken = columns.pairs()
   for done, pair in taken {
     invariant landmarks.is_valid()

@@ -3,8 +3,9 @@
 
 import ../grid { Grid }
 import ../pairing { Alignment, Pairing }
-import ./codes { Axis }
+import ./axis { Axis }
 import ./copies { has_shape, pair_copied_rows }
+import ./matching { meets_terms, pair_lines }
 import ./terms { Terms }
 
 // Parts the columns that break the rule, and pairs the rows again, until none does.
@@ -20,19 +21,19 @@ pub fn part_blank_columns<T: Owned>(
   proved require codes.is_valid() and has_shape(codes, before.rows, after.rows)
   proved require found.is_for(before, after)
     and found.columns.includes(named)
-    and codes.is_bound_by(terms)
-    and codes.has_only_close_pairs(found.rows, found.columns.pairs(), terms)
+    and terms.are_for(codes)
+    and meets_terms(codes, found.rows, found.columns.pairs(), terms)
 
   claim result.is_for(before, after)
     and result.columns.includes(named)
-    and codes.has_only_close_pairs(result.rows, result.columns.pairs(), terms)
+    and meets_terms(codes, result.rows, result.columns.pairs(), terms)
 
   if not codes.has_blanks() { return found }
 
   // Each round but the last parts some columns, so there can't be more rounds than this.
   var rows = found.rows, columns = found.columns
   for _ in 0..before.width() {
-    invariant columns.includes(named) and codes.has_only_close_pairs(rows, columns.pairs(), terms)
+    invariant columns.includes(named) and meets_terms(codes, rows, columns.pairs(), terms)
 
     pairs = rows.pairs()
     mismatched = columns.pairs().filter(column => {
@@ -42,7 +43,7 @@ pub fn part_blank_columns<T: Owned>(
 
     if mismatched.is_empty() { break }
     columns.remove(mismatched, named)
-    rows = codes.pair_lines(columns.pairs(), terms)
+    rows = pair_lines(codes, columns.pairs(), terms)
     rows = pair_copied_rows(rows, before, after, codes, columns.pairs(), terms, is_same)
   }
 

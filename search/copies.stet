@@ -6,10 +6,12 @@ part proofs/copies
 import ../grid { Grid }
 import ../pairing { Alignment, Pair, Pairing }
 import ./align { max_rounds }
-import ./codes { Axis }
+import ./axis { Axis }
 import ./equal { pair_equal_in_order }
+import ./matching { meets_terms, pair_lines, plain_need }
 import ./numbering { number_both, number_keys }
 import ./terms { Terms, pair_on_terms }
+import ./tokens { cell_tokens }
 import ./untangle { untangle }
 
 // Where the paired lines cross them, lines of one group have equal keys, and lines that have the
@@ -30,12 +32,12 @@ pub fn prefer_copies<T: Owned + Copy>(
   proved require codes.is_valid() and has_shape(codes, before.rows, after.rows)
   proved require found.is_for(before, after)
     and found.columns.includes(named)
-    and codes.is_bound_by(terms)
-    and codes.has_only_close_pairs(found.rows, found.columns.pairs(), terms)
+    and terms.are_for(codes)
+    and meets_terms(codes, found.rows, found.columns.pairs(), terms)
 
   claim result.is_for(before, after)
     and result.columns.includes(named)
-    and codes.has_only_close_pairs(result.rows, result.columns.pairs(), terms)
+    and meets_terms(codes, result.rows, result.columns.pairs(), terms)
 
   if not has_loose_match(found, before, after, codes, is_same) { return found }
 
@@ -47,7 +49,7 @@ pub fn prefer_copies<T: Owned + Copy>(
   if not terms.has_data_pair(rows) { return Alignment { rows, columns } }
   for _ in 0..max_rounds {
     // Each round ends with rows that share enough in the columns that go with them.
-    invariant columns.includes(named) and codes.has_only_close_pairs(rows, columns.pairs(), terms)
+    invariant columns.includes(named) and meets_terms(codes, rows, columns.pairs(), terms)
 
     var next =
       trade_for_copies(columns, old_columns, new_columns, column_codes, rows.pairs(), is_same)
@@ -59,7 +61,7 @@ pub fn prefer_copies<T: Owned + Copy>(
 
     // Columns that traded may differ in the unpaired rows, so more of those may share enough now.
     columns = next
-    rows = codes.pair_lines(columns.pairs(), terms)
+    rows = pair_lines(codes, columns.pairs(), terms)
     rows = pair_copied_rows(rows, before, after, codes, columns.pairs(), terms, is_same)
   }
 
@@ -102,18 +104,18 @@ internal fn pair_copied_rows<T: Owned>(
   is_same: pure fn(T, T) -> Bool,
 ) -> Pairing {
   proved require codes.is_valid() and has_shape(codes, before.rows, after.rows)
-  proved require codes.is_crossed_by(columns) and codes.is_bound_by(terms)
-  proved require codes.has_only_close_pairs(rows, columns, terms)
+  proved require codes.is_crossed_by(columns) and terms.are_for(codes)
+  proved require meets_terms(codes, rows, columns, terms)
 
-  claim codes.has_only_close_pairs(result, columns, terms)
+  claim meets_terms(codes, result, columns, terms)
 
-  if codes.plain_need(terms) is not none {
+  if plain_need(codes, terms) is not none {
     return trade_for_copies(rows, before.rows, after.rows, codes, columns, is_same)
   }
 
   (old_kinds, new_kinds) = sort_into_kinds(before.rows, after.rows, codes, columns, is_same)
   labels = [number_both(old_kinds, new_kinds), codes.labels(columns)]
-  pair_on_terms(codes.cell_tokens(columns, _ => true), terms, labels)
+  pair_on_terms(cell_tokens(codes, columns, _ => true), terms, labels)
 }
 
 // Pairs as many lines with exact copies as it can, by trades within their groups.

@@ -1,7 +1,7 @@
 // Finds the lines that headings pair, whatever the data is.
 
 import ../pairing { Pairing }
-import ./codes { Axis, length_of }
+import ./axis { Axis, length_of }
 import ./equal { pair_equal }
 import ./numbering { is_alone, repeats_in }
 

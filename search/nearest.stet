@@ -8,10 +8,10 @@
 part proofs/nearest
 
 import ../pairing { Pairing }
-import ./counts { add_counts }
+import ./counts { add_counts, count_each }
 import ./groups { Branch, Groups, are_branches, few_lines, has_sorted }
-import ./overlap { TokenSets, are_token_sets, count_common, count_tokens, is_rising }
 import ./quotas { Quotas }
+import ./tokens { TokenSets, are_token_sets, count_common, is_rising }
 
 // How many of its common tokens a line may lack, and still be found by its groups. Each one more
 // takes several times as many groups.
@@ -62,7 +62,7 @@ internal fn pair_nearest(edit pairing: Pairing, sets: TokenSets, quotas: Quotas)
 
   claim never panics except [add_counts]
   claim terminates
-  claim sets.adds_only_close_pairs(old pairing, pairing, quotas)
+  claim sets.meets_quotas(old pairing, pairing, quotas)
 
   if not pairing.has_room() { return }
   lowest = (quotas.before + quotas.after).filter(quota => quota > 0).min() else return
@@ -76,7 +76,7 @@ internal fn pair_nearest(edit pairing: Pairing, sets: TokenSets, quotas: Quotas)
     // Each round leaves the index ready for the next, and adds only pairs that share enough.
     invariant slack >= 1
       and index.is_ready_for(sets, quotas)
-      and sets.adds_only_close_pairs(old pairing, pairing, quotas)
+      and sets.meets_quotas(old pairing, pairing, quotas)
 
     // The seekers that are left still have no partners.
     invariant are_seekers(seekers, sets, quotas) and are_unpaired(seekers, pairing)
@@ -112,8 +112,8 @@ fn Index.new(sets: TokenSets, quotas: Quotas, pairing: Pairing) -> Index {
     }
   }
 
-  in_before = count_tokens(sets.before, sets.token_count)
-  in_after = count_tokens(sets.after, sets.token_count)
+  in_before = count_each(sets.before, sets.token_count)
+  in_after = count_each(sets.after, sets.token_count)
   Index {
     new_lines: sets.after,
     new_quotas: quotas.after,
@@ -176,7 +176,7 @@ fn Index.pair_down_to(
 
   claim never panics
   claim terminates
-  claim @is_ready_for(sets, quotas) and sets.adds_only_close_pairs(old pairing, pairing, quotas)
+  claim @is_ready_for(sets, quotas) and sets.meets_quotas(old pairing, pairing, quotas)
 
   var queue = Heap<(Match, Size)>()
   for at, seeker in seekers {
@@ -192,7 +192,7 @@ fn Index.pair_down_to(
   while queue.pop(comes_first) is some((wanted, at)) {
     invariant @is_ready_for(sets, quotas)
       and are_offers(queue.items(), seekers, sets, quotas, floor)
-    invariant sets.adds_only_close_pairs(old pairing, pairing, quotas)
+    invariant sets.meets_quotas(old pairing, pairing, quotas)
     invariant every other, seeker in seekers {
       queue.items().count(offer => offer.1 == other) <= Int(pairing.new_of[seeker.before] is none)
     }

@@ -1,11 +1,55 @@
 // Says how much two lines have to share. Each line has a quota, and the lower of the two applies.
 
 import ../fraction { Fraction }
+import ../pairing { Pair }
+import ./axis { Axis }
 
 pub data Quotas { before: List<Size>, after: List<Size> }
 
+// Returns the quotas that a fraction of their filled cells sets for these lines.
+pub fn Quotas.of(axis: Axis, min_shared: Fraction) -> Quotas {
+  claim never panics
+  claim result.are_for(axis, min_shared)
+
+  Quotas {
+    before: axis.before.map(
+      line => quota_of(line.count(code => code < axis.first_blank), min_shared)
+    ),
+    after: axis.after.map(
+      line => quota_of(line.count(code => code < axis.first_blank), min_shared)
+    ),
+  }
+}
+
+pub spec fn Quotas.are_for(self, axis: Axis, min_shared: Fraction) -> Bool {
+  @has_counts(axis.before.size, axis.after.size)
+    and (every at, line in axis.before {
+      is_quota_for(@before[at], line.count(code => code < axis.first_blank), min_shared)
+    })
+    and every at, line in axis.after {
+      is_quota_for(@after[at], line.count(code => code < axis.first_blank), min_shared)
+    }
+}
+
+// Is like `of`, but counts only the cells at the crossings.
+internal fn Quotas.at_crossings(axis: Axis, crossings: [Pair], min_shared: Fraction) -> Quotas {
+  proved require axis.is_crossed_by(crossings)
+
+  claim never panics
+  claim result.has_counts(axis.before.size, axis.after.size)
+
+  Quotas {
+    before: axis.before.map(
+      line => quota_of(crossings.count(at => line[at.before] < axis.first_blank), min_shared)
+    ),
+    after: axis.after.map(
+      line => quota_of(crossings.count(at => line[at.after] < axis.first_blank), min_shared)
+    ),
+  }
+}
+
 // Returns the quota of a line that has this many cells to share. It's 0 only if there are none.
-pub fn quota_of(cells: Size, min_shared: Fraction) -> Size {
+fn quota_of(cells: Size, min_shared: Fraction) -> Size {
   claim is_quota_for(result, cells, min_shared)
 
   max(min_shared.least_of(cells), min(cells, 1))

@@ -2,7 +2,8 @@
 
 import random
 import ../pairing { Pair, Pairing }
-import ./codes { Axis, length_of }
+import ./axis { Axis, length_of }
+import ./matching { pair_lines }
 import ./quotas { Quotas }
 import ./terms { Terms }
 
@@ -54,7 +55,7 @@ internal fn try_on_sample(
 
   guesses.map(guess => {
     crossings = if is_mirrored { guess.mirrored().pairs() } else { guess.pairs() }
-    pairing = sample.pair_lines(crossings, terms)
+    pairing = pair_lines(sample, crossings, terms)
     var whole = Pairing(height, sample.after.size)
     for pair in pairing.pairs() { whole.join(picks[pair.before], pair.after) }
     Trial {

@@ -5,12 +5,13 @@ part proofs/terms
 
 import diff
 import ../pairing { Pairing }
+import ./axis { Axis }
 import ./counts { add_counts }
 import ./equal { pair_by_kind }
 import ./nearest { pair_nearest }
 import ./numbering { Labels, number_both }
-import ./overlap { TokenSets, count_common }
 import ./quotas { Quotas }
+import ./tokens { TokenSets, count_common }
 import ./untangle { untangle }
 
 // The `pins` are paired whatever they share. Any other two lines have to meet their quotas.
@@ -18,6 +19,10 @@ pub data Terms { pins: Pairing, quotas: Quotas }
 
 pub spec fn Terms.has_counts(self, old_count: Size, new_count: Size) -> Bool {
   @pins.has_counts(old_count, new_count) and @quotas.has_counts(old_count, new_count)
+}
+
+pub spec fn Terms.are_for(self, axis: Axis) -> Bool {
+  @has_counts(axis.before.size, axis.after.size)
 }
 
 // Whether some pair owes itself to what its lines share.
@@ -46,7 +51,7 @@ internal fn pair_on_terms(take sets: TokenSets, terms: Terms, labels: [Labels] =
 
   claim never panics except [add_counts, diff.stop]
   claim terminates
-  claim (old sets).adds_only_close_pairs(terms.pins, result, terms.quotas)
+  claim (old sets).meets_quotas(terms.pins, result, terms.quotas)
 
   sets.drop_one_sided_tokens()
   numbers = number_both(sets.before, sets.after)
@@ -57,7 +62,7 @@ internal fn pair_on_terms(take sets: TokenSets, terms: Terms, labels: [Labels] =
   // Twins couldn't do better than each other, so they're paired without a search.
   var pairing = terms.pins
   for level in labels {
-    invariant sets.adds_only_close_pairs(terms.pins, pairing, terms.quotas)
+    invariant sets.meets_quotas(terms.pins, pairing, terms.quotas)
 
     pairing = add_alike(pairing, labeled(old_twins, level.before), labeled(new_twins, level.after))
   }
@@ -68,7 +73,7 @@ internal fn pair_on_terms(take sets: TokenSets, terms: Terms, labels: [Labels] =
   // Lines with the same label trade among themselves, and then those that are paired so stay put.
   var held = terms.pins
   for level in labels {
-    invariant sets.adds_only_close_pairs(terms.pins, pairing, terms.quotas)
+    invariant sets.meets_quotas(terms.pins, pairing, terms.quotas)
     invariant held.includes(terms.pins) and pairing.includes(held)
 
     pairing = untangle_around(

@@ -1,14 +1,16 @@
-// The terms and lemmas that show that codes and tokens stand for the cells.
+// The terms and lemmas that show that tokens never overstate what two lines share.
 
-part of codes
+part of tokens
 
-spec fn encodes<T: Owned, K: Key + Owned>(
-  line: [Size],
-  cells: [T],
-  key: fn(T) -> K,
-  codes: Map<K, Size>,
-) -> Bool {
-  line.size == cells.size and every at, code in line { codes.get(key(cells[at])) == code }
+// Whether no two lines have more tokens in common than they have cells.
+spec fn bounds_common(axis: Axis, sets: TokenSets, crossings: [Pair]) -> Bool {
+  sets.before.size == axis.before.size
+    and sets.after.size == axis.after.size
+    and every before, line in sets.before {
+      every after, other in sets.after {
+        count_common(line, other) <= axis.shared_by(before, after, crossings)
+      }
+    }
 }
 
 // Whether `longer` is `tokens` with one more at the end.
