@@ -8,12 +8,11 @@ import ../pairing { Alignment, Pair, Pairing }
 import ./axis { Axis, length_of }
 import ./counts { add_counts }
 import ./equal { pair_equal }
-import ./matching { meets_terms, pair_lines }
-import ./overlap { pair_by_overlap }
+import ./matching { meets_terms, pair_any_shared, pair_around, pair_lines }
 import ./quotas { Quotas, needed_by }
 import ./sample { sample_size, try_on_sample }
-import ./terms { Terms, pair_on_terms }
-import ./tokens { TokenSets, cell_tokens, value_tokens }
+import ./terms { Terms }
+import ./tokens { cell_tokens, value_tokens }
 
 // The pairings usually settle in a round or two, but two of them can also take turns forever.
 internal const max_rounds = 8
@@ -101,7 +100,7 @@ fn Problem.new(take rows: Axis, terms: Terms, named: Pairing) -> Problem {
 fn Problem.row_guesses(self) -> List<Pairing> {
   claim every rows in result { @rows.is_paired_by(rows) }
 
-  [pair_by_overlap(value_tokens(@rows, code => @is_landmark[code]), 1), by_position(@rows)]
+  [pair_any_shared(value_tokens(@rows, code => @is_landmark[code])), by_position(@rows)]
 }
 
 // Returns ways to pair the columns, with the most trusted first. Values alone can't tell apart
@@ -135,16 +134,6 @@ fn Problem.columns_by_headings(self) -> Pairing {
 
   first_rows = by_position(@rows).pairs().first_items(1)
   pair_around(@named, cell_tokens(@columns, first_rows, code => @is_landmark[code]))
-}
-
-// Keeps the pins, and pairs any other lines that have a token in common.
-fn pair_around(pins: Pairing, take sets: TokenSets) -> Pairing {
-  proved require sets.is_valid() and pins.has_counts(sets.before.size, sets.after.size)
-
-  claim result.includes(pins)
-
-  if pins.is_empty() { return pair_by_overlap(sets, 1) }
-  pair_on_terms(sets, Terms { pins, quotas: Quotas.flat(sets.before.size, sets.after.size, 1) })
 }
 
 // Pairs the named columns, and the others in order.
@@ -403,7 +392,7 @@ fn Problem.pair_columns(self, rows: Pairing) -> Pairing {
     landmarks.after[pair.after].clear()
   }
 
-  extra = pair_by_overlap(landmarks, 1).pairs()
+  extra = pair_any_shared(landmarks).pairs()
   for done, pair in extra {
     invariant columns.includes(@named)
     invariant every later in done..extra.size {

@@ -8,9 +8,9 @@ import ../pairing { Alignment, Pair, Pairing }
 import ./align { max_rounds }
 import ./axis { Axis }
 import ./equal { pair_equal_in_order }
-import ./matching { meets_terms, pair_lines, plain_need }
+import ./matching { meets_terms, pair_lines, pair_tokens }
 import ./numbering { number_both, number_keys }
-import ./terms { Terms, pair_on_terms }
+import ./terms { Terms }
 import ./tokens { cell_tokens }
 import ./untangle { untangle }
 
@@ -109,13 +109,13 @@ internal fn pair_copied_rows<T: Owned>(
 
   claim meets_terms(codes, result, columns, terms)
 
-  if plain_need(codes, terms) is not none {
+  if terms.flat_need() is not none and not codes.has_blanks() {
     return trade_for_copies(rows, before.rows, after.rows, codes, columns, is_same)
   }
 
   (old_kinds, new_kinds) = sort_into_kinds(before.rows, after.rows, codes, columns, is_same)
   labels = [number_both(old_kinds, new_kinds), codes.labels(columns)]
-  pair_on_terms(cell_tokens(codes, columns, _ => true), terms, labels)
+  pair_tokens(cell_tokens(codes, columns, _ => true), terms, labels)
 }
 
 // Pairs as many lines with exact copies as it can, by trades within their groups.

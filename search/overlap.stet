@@ -1,5 +1,5 @@
-// Pairs lines by how much they overlap. Each line is a set of tokens, and the caller decides what a
-// token stands for, so this serves for both rows and columns.
+// Pairs lines by how much they overlap, when none is pinned and any two have to share the same
+// number of tokens. matching.stet says when this is used, and when terms.stet is.
 
 import ../pairing { Pairing }
 import ./equal { pair_equal_in_order }

@@ -1,5 +1,5 @@
-// Pairs lines by how much they overlap, as overlap.stet does, but around some that are pinned to
-// each other beforehand, and with a quota for each line.
+// Pairs lines by how much they overlap, around some that are pinned to each other beforehand, and
+// with a quota for each line. matching.stet says when this is used, and when overlap.stet is.
 
 part proofs/terms
 
@@ -23,6 +23,11 @@ pub spec fn Terms.has_counts(self, old_count: Size, new_count: Size) -> Bool {
 
 pub spec fn Terms.are_for(self, axis: Axis) -> Bool {
   @has_counts(axis.before.size, axis.after.size)
+}
+
+// Returns what any two lines have to share, if there's no more to the terms than that.
+internal fn Terms.flat_need(self) -> Size? {
+  if @pins.is_empty() { @quotas.flat_need() } else { none }
 }
 
 // Whether some pair owes itself to what its lines share.
