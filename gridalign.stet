@@ -23,6 +23,7 @@ import ./search/codes { coded_rows, stands_for }
 import ./search/copies { prefer_copies }
 import ./search/headings { heading_rows, named_columns }
 import ./search/matching { meets_terms }
+import ./search/problem { Problem }
 import ./search/quotas { Quotas, is_quota_for }
 import ./search/reordering { find_reordering, is_exact, is_reordered }
 import ./search/terms { Terms }
@@ -221,7 +222,8 @@ fn find_alignment<T: Copy + Owned, K: Key + Copy + Owned>(
   rows = coded_rows(before, after, key, is_blank)
   terms = Terms { pins: heading_rows(rows, has_headings), quotas: Quotas.of(rows, min_shared) }
   named = named_columns(rows, has_headings)
-  found = align(rows, terms, named)
+  problem = Problem(rows, terms, named)
+  found = align(problem)
   proof moves_share_all(found, before, after, min_shared, has_headings, key, is_same, is_blank)
   if found.only_moves(before, after, is_same) { return found }
   if find_reordering(before, after, key, is_same, has_headings) is some(reordering) {
@@ -231,10 +233,11 @@ fn find_alignment<T: Copy + Owned, K: Key + Copy + Owned>(
     return reordering
   }
 
-  traded = prefer_copies(found, before, after, rows, terms, named, is_same)
-  best = part_blank_columns(traded, before, after, rows, terms, named, is_same)
+  traded = prefer_copies(found, problem, before, after, is_same)
+  best = part_blank_columns(traded, problem, before, after, is_same)
   proof codes_share_cells(
-    best, rows, terms, before, after, min_shared, has_headings, key, is_same, is_blank,
+    best, problem.rows, problem.terms, before, after, min_shared, has_headings, key, is_same,
+    is_blank,
   )
   best
 }

@@ -15,9 +15,11 @@ fn expect_reorderings_found(before: Grid<Int>, seed: u64, least: Few) {
   needed = min(max(least, 1), before.width())
   for after in [before, shuffle_rows(before, seed), shuffle_columns(before, seed)] {
     found = align(
-      coded_rows(before, after, cell => cell, _ => false),
-      plain_terms(before, after, needed),
-      Pairing(before.width(), after.width()),
+      Problem(
+        coded_rows(before, after, cell => cell, _ => false),
+        plain_terms(before, after, needed),
+        Pairing(before.width(), after.width()),
+      )
     )
     (rows, columns) = (found.rows.pairs(), found.columns.pairs())
     expect rows.size == before.height() and columns.size == before.width()
@@ -53,5 +55,5 @@ test "sampling drops the bad guess and keeps the good one, whichever grid is tal
 
   var rotated = Pairing(4, 4)
   for column in 0..4 { rotated.add((column + 1) % 4, column) }
-  expect problem.promising([by_position(problem.columns), rotated]) == Guesses { quick: [rotated] }
+  expect promising(problem, [Pairing.by_position(4, 4), rotated]) == Guesses { quick: [rotated] }
 }

@@ -5,12 +5,11 @@ part proofs/copies
 
 import ../grid { Grid }
 import ../pairing { Alignment, Pair, Pairing }
-import ./align { max_rounds }
 import ./axis { Axis }
 import ./equal { pair_equal_in_order }
-import ./matching { meets_terms, pair_lines, pair_tokens }
+import ./matching { meets_terms, pair_tokens }
 import ./numbering { number_both, number_keys }
-import ./terms { Terms }
+import ./problem { Problem, max_rounds }
 import ./tokens { cell_tokens }
 import ./untangle { untangle }
 
@@ -22,47 +21,39 @@ data Kind { group: Size, variant: Size? }
 // turns. The rows go first and last.
 pub fn prefer_copies<T: Owned + Copy>(
   take found: Alignment,
+  problem: Problem,
   before: Grid<T>,
   after: Grid<T>,
-  codes: Axis,
-  terms: Terms,
-  named: Pairing,
   is_same: pure fn(T, T) -> Bool,
 ) -> Alignment {
-  proved require codes.is_valid() and has_shape(codes, before.rows, after.rows)
-  proved require found.is_for(before, after)
-    and found.columns.includes(named)
-    and terms.are_for(codes)
-    and meets_terms(codes, found.rows, found.columns.pairs(), terms)
+  proved require has_shape(problem.rows, before.rows, after.rows)
+  proved require found.is_for(before, after) and problem.is_solved_by(found)
 
-  claim result.is_for(before, after)
-    and result.columns.includes(named)
-    and meets_terms(codes, result.rows, result.columns.pairs(), terms)
+  claim result.is_for(before, after) and problem.is_solved_by(result)
 
-  if not has_loose_match(found, before, after, codes, is_same) { return found }
+  if not has_loose_match(found, before, after, problem.rows, is_same) { return found }
 
-  (old_columns, new_columns, column_codes) = (before.columns(), after.columns(), codes.transposed())
-  var rows = found.rows, columns = found.columns
-  rows = pair_copied_rows(rows, before, after, codes, columns.pairs(), terms, is_same)
+  (old_columns, new_columns) = (before.columns(), after.columns())
+  var columns = found.columns
+  var rows = pair_rows_with_copies(problem, columns, before, after, is_same, some(found.rows))
 
   // Columns that were paired by their values aren't parted for the sake of their headings.
-  if not terms.has_data_pair(rows) { return Alignment { rows, columns } }
+  if not problem.terms.has_data_pair(rows) { return Alignment { rows, columns } }
   for _ in 0..max_rounds {
     // Each round ends with rows that share enough in the columns that go with them.
-    invariant columns.includes(named) and meets_terms(codes, rows, columns.pairs(), terms)
+    invariant problem.is_solved_by(Alignment { rows, columns })
 
     var next =
-      trade_for_copies(columns, old_columns, new_columns, column_codes, rows.pairs(), is_same)
+      trade_for_copies(columns, old_columns, new_columns, problem.columns, rows.pairs(), is_same)
 
     // A named column has no look-alike to trade with, and pinning it again makes that plain to the
     // prover.
-    next.pin(named)
+    next.pin(problem.named)
     if next == columns { break }
 
     // Columns that traded may differ in the unpaired rows, so more of those may share enough now.
     columns = next
-    rows = pair_lines(codes, columns.pairs(), terms)
-    rows = pair_copied_rows(rows, before, after, codes, columns.pairs(), terms, is_same)
+    rows = pair_rows_with_copies(problem, columns, before, after, is_same)
   }
 
   Alignment { rows, columns }
@@ -92,30 +83,36 @@ fn has_loose_match<T: Owned>(
   false
 }
 
-// Gives rows their exact copies. Where the terms differ from row to row, a trade could break them,
-// so the rows are paired afresh.
-internal fn pair_copied_rows<T: Owned>(
-  take rows: Pairing,
+// Is like `problem.pair_rows`, but gives rows their exact copies. A caller that has paired the rows
+// by their keys already can pass those as `by_keys`, to save doing so again.
+internal fn pair_rows_with_copies<T: Owned>(
+  problem: Problem,
+  columns: Pairing,
   before: Grid<T>,
   after: Grid<T>,
-  codes: Axis,
-  columns: [Pair],
-  terms: Terms,
   is_same: pure fn(T, T) -> Bool,
+  take by_keys: Pairing? = none,
 ) -> Pairing {
-  proved require codes.is_valid() and has_shape(codes, before.rows, after.rows)
-  proved require codes.is_crossed_by(columns) and terms.are_for(codes)
-  proved require meets_terms(codes, rows, columns, terms)
-
-  claim meets_terms(codes, result, columns, terms)
-
-  if terms.flat_need() is not none and not codes.has_blanks() {
-    return trade_for_copies(rows, before.rows, after.rows, codes, columns, is_same)
+  proved require has_shape(problem.rows, before.rows, after.rows)
+  proved require problem.columns.is_paired_by(columns)
+  proved require if by_keys is some(rows) {
+    meets_terms(problem.rows, rows, columns.pairs(), problem.terms)
   }
 
-  (old_kinds, new_kinds) = sort_into_kinds(before.rows, after.rows, codes, columns, is_same)
-  labels = [number_both(old_kinds, new_kinds), codes.labels(columns)]
-  pair_tokens(cell_tokens(codes, columns, _ => true), terms, labels)
+  claim meets_terms(problem.rows, result, columns.pairs(), problem.terms)
+
+  // If the same terms hold for all rows, no trade can break them.
+  crossings = columns.pairs()
+  if problem.terms.flat_need() is not none and not problem.rows.has_blanks() {
+    rows = by_keys else problem.pair_rows(columns)
+    return trade_for_copies(rows, before.rows, after.rows, problem.rows, crossings, is_same)
+  }
+
+  // Otherwise the rows are paired afresh, with exact copies first and then those with equal keys.
+  (old_kinds, new_kinds) =
+    sort_into_kinds(before.rows, after.rows, problem.rows, crossings, is_same)
+  labels = [number_both(old_kinds, new_kinds), problem.rows.labels(crossings)]
+  pair_tokens(cell_tokens(problem.rows, crossings, _ => true), problem.terms, labels)
 }
 
 // Pairs as many lines with exact copies as it can, by trades within their groups.
