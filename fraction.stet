@@ -16,3 +16,17 @@ internal fn Fraction.least_of(self, total: Size) -> Size {
 
   Size((i128(total) * @numerator + @denominator - 1) / @denominator)
 }
+
+// Whether `count` is at least this fraction of `total`.
+internal fn Fraction.is_met_by(self, count: Size, total: Size) -> Bool {
+  i128(count) * @denominator >= i128(total) * @numerator
+}
+
+// Whether `count` is more than this fraction of `total`.
+internal fn Fraction.is_exceeded_by(self, count: Size, total: Size) -> Bool {
+  i128(count) * @denominator > i128(total) * @numerator
+}
+
+internal fn Fraction.times(self, amount: F64) -> F64 {
+  amount * F64(@numerator) / F64(@denominator)
+}

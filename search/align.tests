@@ -55,5 +55,6 @@ test "sampling drops the bad guess and keeps the good one, whichever grid is tal
 
   var rotated = Pairing(4, 4)
   for column in 0..4 { rotated.add((column + 1) % 4, column) }
-  expect promising(problem, [Pairing.by_position(4, 4), rotated]) == Guesses { quick: [rotated] }
+  trials = contenders(problem, try_on_sample(problem, [Pairing.by_position(4, 4), rotated]))
+  expect trials.map(trial => trial.guess) == [rotated] and not is_doubtful(trials[0])
 }

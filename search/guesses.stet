@@ -3,6 +3,7 @@
 import ../pairing { Pair, Pairing }
 import ./axis { Axis }
 import ./equal { pair_equal }
+import ./judging { pairs_enough_columns }
 import ./matching { pair_any_shared, pair_around }
 import ./problem { Problem, min_shared_by_columns }
 import ./quotas { Quotas, needed_by }
@@ -86,8 +87,32 @@ internal fn completed(problem: Problem, guesses: [Pairing]) -> List<Pairing> {
   completed
 }
 
+// Returns each guess without the columns that seldom agree in some guess at the rows, if that takes
+// any out and leaves enough.
+internal fn trimmed(problem: Problem, guesses: [Pairing], row_guesses: [Pairing]) -> List<Pairing> {
+  proved require every guess in guesses { guess.includes(problem.named) }
+  proved require every rows in row_guesses { problem.rows.is_paired_by(rows) }
+
+  claim every guess in result { guess.includes(problem.named) }
+
+  var shorter = List<Pairing>()
+  for rows in row_guesses {
+    invariant every guess in shorter { guess.includes(problem.named) }
+
+    for guess in guesses {
+      var columns = guess
+      columns.remove(seldom_agreeing(problem, guess, rows), problem.named)
+      if columns != guess and pairs_enough_columns(problem, columns) {
+        shorter.push_unique(columns)
+      }
+    }
+  }
+
+  shorter
+}
+
 // Returns the paired columns that agree in too few of these rows.
-internal fn seldom_agreeing(problem: Problem, columns: Pairing, rows: Pairing) -> List<Pair> {
+fn seldom_agreeing(problem: Problem, columns: Pairing, rows: Pairing) -> List<Pair> {
   proved require problem.columns.is_paired_by(columns) and problem.rows.is_paired_by(rows)
 
   claim every pair in result { columns.has(pair) }

@@ -49,6 +49,9 @@ pub spec fn Problem.is_solved_by(self, alignment: Alignment) -> Bool {
     and alignment.columns.includes(@named)
 }
 
+// The height of the shorter grid, which is the most rows that can pair.
+internal fn Problem.height(self) -> Size { min(@rows.before.size, @rows.after.size) }
+
 internal fn Problem.pair_rows(self, columns: Pairing) -> Pairing {
   proved require @columns.is_paired_by(columns)
 

@@ -2,8 +2,9 @@
 
 import random
 import ../pairing { Pair, Pairing }
-import ./axis { Axis, length_of }
+import ./axis { Axis }
 import ./matching { pair_lines }
+import ./problem { Problem }
 import ./quotas { Quotas }
 import ./terms { Terms }
 
@@ -13,30 +14,31 @@ internal const sample_size = 100
 // How many cells a row shares with the best partner that it can find, and how many filled ones it
 // has in the paired columns. The partner is a stranger if the row has landmarks there, such as its
 // name, and they share none.
-data Score { shared: Size, reach: Size, is_with_stranger: Bool }
+internal data Score { shared: Size, reach: Size, is_with_stranger: Bool }
 
-// How a guess paired the sample's rows, which are `width` cells wide, and how it did on each.
-internal type Trial { internal readonly rows: Pairing, scores: List<Score>, width: Size }
+// A guess at the columns, how it paired the sample's rows, and how it did on each of those. They're
+// `width` cells wide.
+internal data Trial { guess: Pairing, rows: Pairing, scores: List<Score>, width: Size }
+
+internal spec fn are_trials(trials: [Trial], problem: Problem) -> Bool {
+  every trial in trials {
+    trial.guess.includes(problem.named) and problem.rows.is_paired_by(trial.rows)
+  }
+}
 
 // Returns a trial of each guess. The sample is of the shorter grid, whose rows are likelier to have
 // partners.
-internal fn try_on_sample(
-  rows: Axis,
-  quotas: Quotas,
-  is_landmark: [Bool],
-  guesses: [Pairing],
-) -> List<Trial> {
-  proved require rows.is_valid() and quotas.has_counts(rows.before.size, rows.after.size)
-  proved require is_landmark.size == rows.code_count
-  proved require every guess in guesses {
-    guess.has_counts(length_of(rows.before), length_of(rows.after))
-  }
+internal fn try_on_sample(problem: Problem, guesses: [Pairing]) -> List<Trial> {
+  proved require every guess in guesses { guess.includes(problem.named) }
 
-  claim result.size == guesses.size and every trial in result { rows.is_paired_by(trial.rows) }
+  claim result.size == guesses.size and are_trials(result, problem)
+
+  rows = problem.rows
+  quotas = problem.terms.quotas
+  height = problem.height()
 
   // The sample goes on the old side, since it's old lines that search.
   is_mirrored = rows.before.size > rows.after.size
-  height = min(rows.before.size, rows.after.size)
   picks = pick(height)
   sample = Axis {
     before: picks.map(at => if is_mirrored { rows.after[at] } else { rows.before[at] }),
@@ -59,10 +61,11 @@ internal fn try_on_sample(
     var whole = Pairing(height, sample.after.size)
     for pair in pairing.pairs() { whole.join(picks[pair.before], pair.after) }
     Trial {
+      guess,
       rows: if is_mirrored { whole.mirrored() } else { whole },
       scores: List.filled_by(
         picks.size,
-        at => score_of(sample, at, pairing, crossings, is_landmark),
+        at => score_of(sample, at, pairing, crossings, problem.is_landmark),
       ),
       width: sample.before.first()?.size else 0,
     }
@@ -106,27 +109,4 @@ fn score_of(
 
 internal fn Trial.shared(self) -> F64 { @scores.sum(score => F64(score.shared)) }
 
-// Whether over a third of the rows have no close match, which is one that lacks at most one cell.
-// Searching for their partners may compare every two rows.
-internal fn Trial.is_slow(self) -> Bool {
-  @scores.count(score => score.reach - score.shared > 1) * 3 > @scores.size
-}
-
-// Whether over a tenth of the rows were paired with strangers.
-internal fn Trial.favors_strangers(self) -> Bool {
-  @scores.count(score => score.is_with_stranger) * 10 > @scores.size
-}
-
-fn Trial.reach(self) -> F64 { @scores.sum(score => F64(score.reach)) }
-
-// Whether the guess did much worse than the best one.
-internal fn Trial.is_behind(self, leader: Trial) -> Bool {
-  // The margin is a tenth of the cells that the best guess explains, or of those that it doesn't,
-  // since in a sheet that's mostly blank even a bad guess explains most of them.
-  best = leader.shared()
-  margin = min(best, F64(@scores.size) * F64(@width) - best) / 10.0
-
-  // A guess isn't marked down for columns that it leaves out, such as a renamed one, since refining
-  // may yet pair them.
-  @shared() + max(leader.reach() - @reach(), 0.0) < best - margin
-}
+internal fn Trial.reach(self) -> F64 { @scores.sum(score => F64(score.reach)) }
