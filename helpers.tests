@@ -2,7 +2,7 @@ import random
 import ./comparison { Comparison }
 import ./grid { Grid }
 import ./lines { Line }
-import ./pairing { Alignment, Pairing }
+import ./pairing { Alignment, Pair, Pairing }
 
 // Reads a grid of words, with a / between rows.
 pub fn words(text: Str) -> Grid<Text> {
@@ -20,7 +20,7 @@ pub fn paired(lines: [Line]) -> Int { lines.count(line => line is :kept(_, _) | 
 pub fn all_kept(count: Size) -> List<Line> { List.filled_by(count, at => Line.kept(at, at)) }
 
 // Counts the items that two lists have in the same order, by the textbook table of every two.
-pub fn most_in_order<T: Equal>(old_items: [T], new_items: [T]) -> Int {
+pub fn textbook_subsequence_size<T: Equal>(old_items: [T], new_items: [T]) -> Int {
   var best = List.filled(old_items.size + 1, List.filled(new_items.size + 1, 0))
   for i, old_item in old_items {
     for j, new_item in new_items {
@@ -30,6 +30,15 @@ pub fn most_in_order<T: Equal>(old_items: [T], new_items: [T]) -> Int {
   }
 
   best[old_items.size][new_items.size]
+}
+
+// Expects the pairs to be of equal items, in order, and as many as there can be.
+pub fn expect_longest_subsequence(pairs: [Pair], old_items: [Size], new_items: [Size]) {
+  expect pairs.size == textbook_subsequence_size(old_items, new_items)
+  for at, pair in pairs {
+    expect old_items[pair.before] == new_items[pair.after]
+    expect at == 0 or (pairs[at - 1].before < pair.before and pairs[at - 1].after < pair.after)
+  }
 }
 
 pub type Few = Int where 0 <= it <= 6

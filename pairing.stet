@@ -24,6 +24,10 @@ internal spec fn Pair.precedes(self, other: Pair) -> Bool {
   @before < other.before and @after < other.after
 }
 
+internal spec fn are_within(pairs: [Pair], old_count: Int, new_count: Int) -> Bool {
+  every pair in pairs { pair.before < old_count and pair.after < new_count }
+}
+
 internal data Alignment { rows: Pairing, columns: Pairing }
 
 // Whether the pairings have the sizes of these grids.

@@ -6,9 +6,9 @@ part proofs/copies
 import ../grid { Grid }
 import ../pairing { Alignment, Pair, Pairing }
 import ./axis { Axis }
-import ./equal { pair_equal_in_order }
 import ./matching { meets_terms, pair_tokens }
 import ./numbering { number_both, number_keys }
+import ./order/in_order { pair_equal_in_order }
 import ./problem { Problem, max_rounds }
 import ./tokens { cell_tokens }
 import ./untangle { untangle }

@@ -1,6 +1,7 @@
-// Replaces keys by numbers, which are equal just where the keys are.
+// Replaces keys by numbers, which are equal just where the keys are. A cell's number is called its
+// code, and a line's is called its label.
 
-// A number for each old line and each new one.
+// A label for each old line and each new one.
 internal data Labels { before: List<Size>, after: List<Size> }
 
 // Keys are numbered as they're met, after those that `codes` has already.

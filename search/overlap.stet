@@ -2,8 +2,8 @@
 // number of tokens. matching.stet says when this is used, and when terms.stet is.
 
 import ../pairing { Pairing }
-import ./equal { pair_equal_in_order }
 import ./nearest { pair_nearest }
+import ./order/in_order { pair_equal_in_order }
 import ./quotas { Quotas }
 import ./tokens { TokenSets }
 import ./untangle { untangle }

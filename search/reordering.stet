@@ -5,7 +5,7 @@ part proofs/reordering
 
 import ../grid { Grid }
 import ../pairing { Alignment, Pairing }
-import ./equal { pair_by_kind }
+import ./order/in_order { pair_by_label }
 
 // Returns an alignment that only moves the rows, or only the columns, if there is one. If either
 // would do, it's the one that leaves more lines in order. Heading rows stay where they are.
@@ -65,7 +65,7 @@ fn pair_copies<T: Owned, K: Key + Copy + Owned>(
   }
 
   (old_kinds, new_kinds) = try find_kinds(old_lines, new_lines, key, is_same)
-  pairing = pair_by_kind(old_kinds, new_kinds)
+  pairing = pair_by_label(old_kinds, new_kinds)
   prove if is_exact(is_same) and is_permutation(old_lines, new_lines) { pairing.is_complete() } by {
     pairs_every_copy(pairing.new_of, pairing.old_of, old_lines, new_lines)
     pairs_every_copy(pairing.old_of, pairing.new_of, new_lines, old_lines)

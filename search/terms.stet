@@ -7,9 +7,9 @@ import diff
 import ../pairing { Pairing }
 import ./axis { Axis }
 import ./counts { add_counts }
-import ./equal { pair_by_kind }
 import ./nearest { pair_nearest }
 import ./numbering { Labels, number_both }
+import ./order/in_order { pair_by_label }
 import ./quotas { Quotas }
 import ./tokens { TokenSets, count_common }
 import ./untangle { untangle }
@@ -37,7 +37,8 @@ internal fn Terms.has_data_pair(self, pairing: Pairing) -> Bool {
   pairing.pairs().any(pair => @pins.new_of[pair.before] is none and @quotas.before[pair.before] > 0)
 }
 
-// Lines with the same `tokens` are twins. A line is content if a twin would meet its quota.
+// `tokens` is a label for the line's tokens, so lines that have the same one are twins. A line is
+// content if a twin would meet its quota.
 data Profile { tokens: Size, label: Size? = none, quota: Size, is_content: Bool }
 
 // Leaves out what only says whether two alike lines may pair. A line with nothing to share is only
@@ -59,9 +60,9 @@ internal fn pair_on_terms(take sets: TokenSets, terms: Terms, labels: [Labels] =
   claim (old sets).meets_quotas(terms.pins, result, terms.quotas)
 
   sets.drop_one_sided_tokens()
-  numbers = number_both(sets.before, sets.after)
-  old_twins = profiles(sets.before, numbers.before, terms.quotas.before)
-  new_twins = profiles(sets.after, numbers.after, terms.quotas.after)
+  by_tokens = number_both(sets.before, sets.after)
+  old_twins = profiles(sets.before, by_tokens.before, terms.quotas.before)
+  new_twins = profiles(sets.after, by_tokens.after, terms.quotas.after)
   prove are_profiles(old_twins, new_twins, sets, terms.quotas)
 
   // Twins couldn't do better than each other, so they're paired without a search.
@@ -96,14 +97,14 @@ internal fn pair_on_terms(take sets: TokenSets, terms: Terms, labels: [Labels] =
   untangle_around(held, pairing, old_twins, new_twins)
 }
 
-fn profiles(lines: [List<Size>], numbers: [Size], quotas: [Size]) -> List<Profile> {
-  proved require numbers.size == lines.size and quotas.size == lines.size
+fn profiles(lines: [List<Size>], token_labels: [Size], quotas: [Size]) -> List<Profile> {
+  proved require token_labels.size == lines.size and quotas.size == lines.size
 
   claim have_quotas(result, lines, quotas)
-    and every at, line in result { line.tokens == numbers[at] }
+    and every at, line in result { line.tokens == token_labels[at] }
 
   List.filled_by(lines.size, at => Profile {
-    tokens: numbers[at],
+    tokens: token_labels[at],
     quota: quotas[at],
     is_content: lines[at].size >= quotas[at],
   })
@@ -152,8 +153,8 @@ fn add_in_order(take pairing: Pairing, old_lines: [Profile], new_lines: [Profile
     if is_free { Role.free(line.likeness()) } else { Role.held(at) }
   })
 
-  kinds = number_both(old_roles, new_roles(pairing, new_lines.map(line => line.likeness())))
-  for pair in pair_by_kind(kinds.before, kinds.after).pairs() {
+  roles = number_both(old_roles, new_roles(pairing, new_lines.map(line => line.likeness())))
+  for pair in pair_by_label(roles.before, roles.after).pairs() {
     if pairing.can_add(pair.before, pair.after) { pairing.add(pair.before, pair.after) }
   }
 

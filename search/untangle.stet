@@ -2,8 +2,8 @@
 // trades them so that fewer lines seem to have moved.
 
 import ../pairing { Pairing }
-import ./equal { pair_by_kind }
 import ./numbering { is_alone, number_keys }
+import ./order/in_order { pair_by_label }
 
 internal fn untangle<K: Key + Copy + Owned>(
   take pairing: Pairing,
@@ -32,7 +32,7 @@ internal fn untangle<K: Key + Copy + Owned>(
   trade_old_lines(trade_old_lines(pairing, old_lines).mirrored(), new_lines).mirrored()
 }
 
-// Each paired new line wants any old line of its partner's kind.
+// Each paired new line wants any old line with its partner's label.
 fn trade_old_lines<K: Key + Copy + Owned>(take pairing: Pairing, old_lines: [K]) -> Pairing {
   proved require pairing.new_of.size == old_lines.size
 
@@ -50,14 +50,14 @@ fn trade_old_lines<K: Key + Copy + Owned>(take pairing: Pairing, old_lines: [K])
   in_order = pairing.pairs_in_order().size
   if in_order == pairing.pairs().size { return pairing }
 
-  var kinds = Map<K, Size>()
-  offered = number_keys(old_lines, edit kinds)
-  if kinds.size == old_lines.size { return pairing }
+  var labels = Map<K, Size>()
+  offered = number_keys(old_lines, edit labels)
+  if labels.size == old_lines.size { return pairing }
 
-  // A new line that has no partner wants a kind that isn't offered.
+  // A new line that has no partner wants a label that isn't offered.
   wanted =
-    pairing.old_of.map(partner => if partner is some(at) { offered[at] } else { Size(kinds.size) })
-  traded = pair_by_kind(offered, wanted)
+    pairing.old_of.map(partner => if partner is some(at) { offered[at] } else { Size(labels.size) })
+  traded = pair_by_label(offered, wanted)
 
   // A long diff isn't always the shortest.
   if traded.pairs_in_order().size > in_order { traded } else { pairing }

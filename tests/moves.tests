@@ -2,7 +2,7 @@
 
 import gridalign { Comparison, Grid, Line, compare, compare_by }
 import random
-import ../helpers { Few, all_kept, most_in_order, words }
+import ../helpers { Few, all_kept, textbook_subsequence_size, words }
 
 // How many lines are kept, moved, removed and inserted.
 fn tally(lines: [Line]) -> (Int, Int, Int, Int) {
@@ -105,7 +105,7 @@ fn expect_most_kept(sheet: Repeats) {
   }
 
   if crossing != all_kept(old_lines[0].size) { return }
-  expect tally(lines).0 >= headings.size + most_in_order(old_lines, new_lines)
+  expect tally(lines).0 >= headings.size + textbook_subsequence_size(old_lines, new_lines)
 }
 
 test "as many lines are kept as the two sheets have in the same order, under any options" (

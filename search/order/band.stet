@@ -4,9 +4,8 @@
 // others do), and only in the band that the answer can lie in. It keeps just one row of the table,
 // and finds the pairs by splitting the lists in halves (as Hirschberg does).
 
-import ../pairing { Pair }
-import ./in_order { are_within }
-import ./numbering { number_keys }
+import ../../pairing { Pair, are_within }
+import ../numbering { number_keys }
 
 // Parts of both lists, which should have at least `least` items in the same order.
 data Piece { old_start: Size, old_end: Size, new_start: Size, new_end: Size, least: Size }
@@ -15,15 +14,15 @@ data Piece { old_start: Size, old_end: Size, new_start: Size, new_end: Size, lea
 // Returns a largest set of pairs of equal items that are in the same order in both lists, or none
 // if there are fewer than `least`. The higher that is, the narrower the band. It gives up soonest
 // if the old list is the shorter.
-internal fn longest_in_band(old_items: [Size], new_items: [Size], least: Size) -> List<Pair>? {
+internal fn subsequence_by_band(old_items: [Size], new_items: [Size], least: Size) -> List<Pair>? {
   claim never panics
   claim terminates
   claim if result is some(pairs) { are_within(pairs, old_items.size, new_items.size) }
 
-  var kinds = Map<Size, Size>()
-  was = number_keys(old_items, edit kinds)
-  now = number_keys(new_items, edit kinds)
-  var masks = List.filled(kinds.size, u64(0)), pairs = List<Pair>()
+  var labels = Map<Size, Size>()
+  was = number_keys(old_items, edit labels)
+  now = number_keys(new_items, edit labels)
+  var masks = List.filled(labels.size, u64(0)), pairs = List<Pair>()
   var pieces: List<Piece> = [
     Piece { old_start: 0, old_end: was.size, new_start: 0, new_end: now.size, least },
   ]
@@ -63,8 +62,8 @@ fn Piece.pair_greedily(self, was: [Size], now: [Size], edit pairs: List<Pair>) {
 // if those are too few.
 fn Piece.split(self, was: [Size], now: [Size], edit masks: [u64]) -> (Piece, Piece)? {
   proved require @old_end <= was.size and @new_end <= now.size
-  proved require (every kind in was { kind < masks.size })
-    and every kind in now { kind < masks.size }
+  proved require (every label in was { label < masks.size })
+    and every label in now { label < masks.size }
 
   (middle, others) = ((@old_start + @old_end) / 2, now[@new_start..@new_end])
   band = Band { behind: @old_size() - @least, ahead: others.size - @least }
@@ -92,11 +91,11 @@ fn Piece.split(self, was: [Size], now: [Size], edit masks: [u64]) -> (Piece, Pie
 data Band { behind: Int, ahead: Int }
 
 // Returns how many old items are in order with the first n new ones, for each n. It returns none as
-// soon as too many have been passed over. `masks` is scratch space, with a 0 for each kind.
+// soon as too many have been passed over. `masks` is scratch space, with a 0 for each label.
 fn Band.last_row(self, was: [Size], now: [Size], edit masks: [u64]) -> List<Size>? {
   proved require @behind.abs() <= 1 << 56 and @ahead.abs() <= 1 << 56
-  proved require (every kind in was { kind < masks.size })
-    and every kind in now { kind < masks.size }
+  proved require (every label in was { label < masks.size })
+    and every label in now { label < masks.size }
 
   claim if result is some(row) { row.size == now.size + 1 }
 
@@ -104,7 +103,7 @@ fn Band.last_row(self, was: [Size], now: [Size], edit masks: [u64]) -> List<Size
   var carries = List.filled(now.size, false), passed = 0
   for start in 0..was.size by 64 {
     block = was[start..min(start + 64, was.size)]
-    for bit, kind in block { masks[kind] |= u64(1) << bit }
+    for bit, label in block { masks[label] |= u64(1) << bit }
 
     var column = u64.max_value()
     for at in max(start - @behind, 0)..min(start + 64 + @ahead, now.size) {
@@ -114,7 +113,7 @@ fn Band.last_row(self, was: [Size], now: [Size], edit masks: [u64]) -> List<Size
       column = u64.wrap(sum) | (column ^ matches)
     }
 
-    for kind in block { masks[kind] = 0 }
+    for label in block { masks[label] = 0 }
     passed += block.size - (~column).count_ones()
     if passed > @behind { return none }
   }

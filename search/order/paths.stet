@@ -1,15 +1,8 @@
 // Finds the most items that two lists have in the same order, by the O(NP) method of Wu, Manber,
 // Myers and Miller. It's quick when few of the shorter list's items have to be passed over, however
 // many of the longer list's do. An ordinary diff pays for both, and so gives up on a large removal.
-// When many are passed over, band.stet takes over.
 
-import ../pairing { Pair, Pairing }
-import ./band { longest_in_band }
-import ./equal { pair_equal }
-
-// The most items in order are found if no more than this many equal ones have to be out of order.
-// Finding them for a shuffle would take time that grows with the square of the items.
-const max_moves = 10_000
+import ../../pairing { Pair, are_within }
 
 // How many steps the search may take for each item, which bounds its time and its memory.
 const steps_per_item = 32
@@ -27,33 +20,12 @@ type Search { short: [Size], long: [Size], paths: List<Path?>, runs: List<Run>, 
   claim every run in @runs { run.short_end <= @short.size and run.long_end <= @long.size }
 
 // Returns a largest set of pairs of equal items that are in the same order in both lists, or none
-// if that would leave too many moves, as a long shuffle does.
-internal fn longest_in_order(old_items: [Size], new_items: [Size]) -> List<Pair>? {
+// if it runs out of steps.
+internal fn subsequence_by_paths(short: [Size], long: [Size]) -> List<Pair>? {
+  proved require short.size <= long.size
+
   claim never panics
   claim terminates
-  claim if result is some(pairs) { are_within(pairs, old_items.size, new_items.size) }
-
-  if old_items.size <= new_items.size { return pair_short_with_long(old_items, new_items) }
-  pairs = try pair_short_with_long(new_items, old_items)
-  pairs.map(pair => Pair { before: pair.after, after: pair.before })
-}
-
-fn pair_short_with_long(short: [Size], long: [Size]) -> List<Pair>? {
-  proved require short.size <= long.size
-
-  claim if result is some(pairs) { are_within(pairs, short.size, long.size) }
-
-  if pair_passing_few(short, long) is some(pairs) { return pairs }
-
-  var equal = Pairing(short.size, long.size)
-  pair_equal(edit equal, short, long, _ => true)
-  longest_in_band(short, long, max(equal.pairs().size - max_moves, 0))
-}
-
-// Returns none if it runs out of steps.
-fn pair_passing_few(short: [Size], long: [Size]) -> List<Pair>? {
-  proved require short.size <= long.size
-
   claim if result is some(pairs) { are_within(pairs, short.size, long.size) }
 
   var search = Search {
@@ -136,8 +108,4 @@ fn Search.pairs_on(self, path: Path) -> List<Pair> {
   }
 
   pairs.reversed()
-}
-
-internal spec fn are_within(pairs: [Pair], old_count: Int, new_count: Int) -> Bool {
-  every pair in pairs { pair.before < old_count and pair.after < new_count }
 }
