@@ -7,15 +7,16 @@ import ../grid { Grid }
 import ../pairing { Alignment, Pair, Pairing }
 import ./axis { Axis }
 import ./matching { meets_terms, pair_tokens }
-import ./numbering { number_both, number_keys }
+import ./numbering { Labels, number_both }
 import ./order/in_order { pair_equal_in_order }
+import ./originals { Originals }
 import ./problem { Problem, max_rounds }
 import ./tokens { cell_tokens }
 import ./untangle { untangle }
 
-// Where the paired lines cross them, lines of one group have equal keys, and lines that have the
-// same variant too are exact copies.
-data Kind { group: Size, variant: Size? }
+// Where the paired lines cross them, lines with the same label have equal keys, and those that have
+// the same original too are exact copies.
+data Identity { label: Size, original: Size? }
 
 // Which rows are copies depends on the paired columns, and the other way around, so they take
 // turns. The rows go first and last.
@@ -84,18 +85,18 @@ fn has_loose_match<T: Owned>(
 }
 
 // Is like `problem.pair_rows`, but gives rows their exact copies. A caller that has paired the rows
-// by their keys already can pass those as `by_keys`, to save doing so again.
+// by their keys already can pass those as `paired`, to save doing so again.
 internal fn pair_rows_with_copies<T: Owned>(
   problem: Problem,
   columns: Pairing,
   before: Grid<T>,
   after: Grid<T>,
   is_same: pure fn(T, T) -> Bool,
-  take by_keys: Pairing? = none,
+  take paired: Pairing? = none,
 ) -> Pairing {
   proved require has_shape(problem.rows, before.rows, after.rows)
   proved require problem.columns.is_paired_by(columns)
-  proved require if by_keys is some(rows) {
+  proved require if paired is some(rows) {
     meets_terms(problem.rows, rows, columns.pairs(), problem.terms)
   }
 
@@ -104,18 +105,23 @@ internal fn pair_rows_with_copies<T: Owned>(
   // If the same terms hold for all rows, no trade can break them.
   crossings = columns.pairs()
   if problem.terms.flat_need() is not none and not problem.rows.has_blanks() {
-    rows = by_keys else problem.pair_rows(columns)
+    rows = paired else problem.pair_rows(columns)
     return trade_for_copies(rows, before.rows, after.rows, problem.rows, crossings, is_same)
   }
 
   // Otherwise the rows are paired afresh, with exact copies first and then those with equal keys.
-  (old_kinds, new_kinds) =
-    sort_into_kinds(before.rows, after.rows, problem.rows, crossings, is_same)
-  labels = [number_both(old_kinds, new_kinds), problem.rows.labels(crossings)]
+  (old_identities, new_identities) =
+    identify(before.rows, after.rows, problem.rows, crossings, is_same)
+  by_key = Labels {
+    before: old_identities.map(identity => identity.label),
+    after: new_identities.map(identity => identity.label),
+  }
+
+  labels = [number_both(old_identities, new_identities), by_key]
   pair_tokens(cell_tokens(problem.rows, crossings, _ => true), problem.terms, labels)
 }
 
-// Pairs as many lines with exact copies as it can, by trades within their groups.
+// Pairs as many lines with exact copies as it can, by trades among those with equal keys.
 fn trade_for_copies<T: Owned>(
   take pairing: Pairing,
   old_lines: [List<T>],
@@ -138,95 +144,93 @@ fn trade_for_copies<T: Owned>(
     }
   }
 
-  (old_kinds, new_kinds) = sort_into_kinds(old_lines, new_lines, codes, crossings, is_same)
-  trade_by_kind(pairing, old_kinds, new_kinds)
+  (old_identities, new_identities) = identify(old_lines, new_lines, codes, crossings, is_same)
+  trade_by_identity(pairing, old_identities, new_identities)
 }
 
-// A line's variant is the first old line that it's a copy of, if there is one.
-fn sort_into_kinds<T: Owned>(
+fn identify<T: Owned>(
   old_lines: [List<T>],
   new_lines: [List<T>],
   codes: Axis,
   crossings: [Pair],
   is_same: pure fn(T, T) -> Bool,
-) -> (List<Kind>, List<Kind>) {
+) -> (List<Identity>, List<Identity>) {
   proved require has_shape(codes, old_lines, new_lines) and codes.is_crossed_by(crossings)
 
-  claim are_grouped(result.0, codes.before, crossings, at => at.before)
-  claim are_grouped(result.1, codes.after, crossings, at => at.after)
+  claim are_labeled(result.0, codes.before, crossings, at => at.before)
+  claim are_labeled(result.1, codes.after, crossings, at => at.after)
 
-  old_keys = codes.before.map(line => crossings.map(at => line[at.before]))
-  new_keys = codes.after.map(line => crossings.map(at => line[at.after]))
-  var groups = Map<List<Size>, Size>()
-  old_groups = number_keys(old_keys, edit groups)
-  new_groups = number_keys(new_keys, edit groups)
+  labels = codes.labels(crossings)
+  originals = Originals<Size>.new(
+    old_lines.size,
+    line => labels.before[line],
+    (first, line) => {
+      crossings.all(at => is_same(old_lines[first][at.before], old_lines[line][at.before]))
+    },
+  )
 
-  var firsts = List.filled(groups.size, List<Size>()), old_kinds = List<Kind>()
-  for line, group in old_groups {
-    invariant firsts.size == groups.size and every alike in firsts {
-      every first in alike { first < line }
-    }
+  old_identities = List.filled_by(old_lines.size, line => {
+    Identity { label: labels.before[line], original: originals.of_old[line] }
+  })
 
-    invariant old_kinds.size == line
-      and every at, kind in old_kinds { kind.group == old_groups[at] }
+  new_identities = List.filled_by(new_lines.size, line => {
+    original = originals.find(labels.after[line], first => {
+      crossings.all(at => is_same(old_lines[first][at.before], new_lines[line][at.after]))
+    })
 
-    variant = Size(
-      firsts[group].first_where(first => crossings.all(at => {
-        is_same(old_lines[first][at.before], old_lines[line][at.before])
-      })) else line
-    )
-    if variant == line { firsts[group].push(line) }
-    old_kinds.push(Kind { group, variant })
-  }
+    Identity { label: labels.after[line], original }
+  })
 
-  var new_kinds = List<Kind>()
-  for line, group in new_groups {
-    variant = firsts[group].first_where(first => crossings.all(at => {
-      is_same(old_lines[first][at.before], new_lines[line][at.after])
-    }))
-
-    new_kinds.push(Kind { group, variant })
-  }
-
-  (old_kinds, new_kinds)
+  (old_identities, new_identities)
 }
 
-fn trade_by_kind(take pairing: Pairing, old_kinds: [Kind], new_kinds: [Kind]) -> Pairing {
-  proved require pairing.has_counts(old_kinds.size, new_kinds.size)
+fn trade_by_identity(
+  take pairing: Pairing,
+  old_identities: [Identity],
+  new_identities: [Identity],
+) -> Pairing {
+  proved require pairing.has_counts(old_identities.size, new_identities.size)
 
-  claim pairs_same_groups(result, old pairing, old_kinds, new_kinds)
+  claim pairs_same_labels(result, old pairing, old_identities, new_identities)
 
-  copies = pair_equal_in_order(old_kinds, new_kinds, _ => true).pairs()
-  paired = pairing.pairs().count(pair => old_kinds[pair.before] == new_kinds[pair.after])
-  if paired == copies.size { return pairing }
+  copies = pair_equal_in_order(old_identities, new_identities, _ => true).pairs()
+  already_paired =
+    pairing.pairs().count(pair => old_identities[pair.before] == new_identities[pair.after])
+  if already_paired == copies.size { return pairing }
 
   for pair in copies {
-    // The partners that they leave get each other. If one of those is of this group, the other
+    // The partners that they leave get each other. If one of those has this label, the other
     // shares as much as it did.
-    group = old_kinds[pair.before].group
-    if (pairing.new_of[pair.before] is some(after) and new_kinds[after].group == group)
-        or (pairing.old_of[pair.after] is some(before) and old_kinds[before].group == group) {
+    label = old_identities[pair.before].label
+    if (pairing.new_of[pair.before] is some(after) and new_identities[after].label == label)
+        or (pairing.old_of[pair.after] is some(before) and old_identities[before].label == label) {
       pairing.join(pair.before, pair.after)
     }
   }
 
   // The trades took no account of the other lines' order. So copies trade again among themselves,
   // and then the rest.
-  untangled = untangle(pairing, old_kinds, new_kinds)
-  old_rest = pin_copies(untangled.new_of, old_kinds, new_kinds)
-  new_rest = pin_copies(untangled.old_of, new_kinds, old_kinds)
+  untangled = untangle(pairing, old_identities, new_identities)
+  old_rest = pin_copies(untangled.new_of, old_identities, new_identities)
+  new_rest = pin_copies(untangled.old_of, new_identities, old_identities)
   untangle(untangled, old_rest, new_rest)
 }
 
-// Gives each line that's paired with a copy a kind of its own, and the rest of its group one kind.
-fn pin_copies(partners: [Size?], kinds: [Kind], other_kinds: [Kind]) -> List<Kind> {
-  proved require partners.size == kinds.size
-    and every partner in partners { (partner else -1) < other_kinds.size }
+// Makes each line that's paired with a copy its own original, so that it can't trade. The rest get
+// none, so that any with the same label can.
+fn pin_copies(
+  partners: [Size?],
+  identities: [Identity],
+  other_identities: [Identity],
+) -> List<Identity> {
+  proved require partners.size == identities.size
+    and every partner in partners { (partner else -1) < other_identities.size }
 
-  claim result.size == kinds.size and every line, kind in result { kind.group == kinds[line].group }
+  claim result.size == identities.size
+    and every line, identity in result { identity.label == identities[line].label }
 
-  List.filled_by(kinds.size, line => {
-    has_copy = partners[line] is some(other) and other_kinds[other] == kinds[line]
-    Kind { group: kinds[line].group, variant: if has_copy { Size(line) } else { none } }
+  List.filled_by(identities.size, line => {
+    has_copy = partners[line] is some(other) and other_identities[other] == identities[line]
+    Identity { label: identities[line].label, original: if has_copy { Size(line) } else { none } }
   })
 }

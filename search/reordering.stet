@@ -5,7 +5,9 @@ part proofs/reordering
 
 import ../grid { Grid }
 import ../pairing { Alignment, Pairing }
+import ./numbering { Labels }
 import ./order/in_order { pair_by_label }
+import ./originals { Originals }
 
 // Returns an alignment that only moves the rows, or only the columns, if there is one. If either
 // would do, it's the one that leaves more lines in order. Heading rows stay where they are.
@@ -64,8 +66,8 @@ fn pair_copies<T: Owned, K: Key + Copy + Owned>(
     break
   }
 
-  (old_kinds, new_kinds) = try find_kinds(old_lines, new_lines, key, is_same)
-  pairing = pair_by_label(old_kinds, new_kinds)
+  labels = try label_by_originals(old_lines, new_lines, key, is_same)
+  pairing = pair_by_label(labels.before, labels.after)
   prove if is_exact(is_same) and is_permutation(old_lines, new_lines) { pairing.is_complete() } by {
     pairs_every_copy(pairing.new_of, pairing.old_of, old_lines, new_lines)
     pairs_every_copy(pairing.old_of, pairing.new_of, new_lines, old_lines)
@@ -74,58 +76,39 @@ fn pair_copies<T: Owned, K: Key + Copy + Owned>(
   pairing
 }
 
-// Returns the kind of each old and each new line, which is the index of the first old line that
-// it's a copy of. It returns none if a new line has no such old one.
-fn find_kinds<T: Owned, K: Key + Copy + Owned>(
+// Labels each old and each new line by its original. It returns none as soon as a new line has
+// none.
+fn label_by_originals<T: Owned, K: Key + Copy + Owned>(
   old_lines: [List<T>],
   new_lines: [List<T>],
   key: pure fn(T) -> K,
   is_same: pure fn(T, T) -> Bool,
-) -> (List<Size>, List<Size>)? {
-  claim if result is some((old_kinds, new_kinds)) {
-    old_kinds.size == old_lines.size and new_kinds.size == new_lines.size
-  }
-
-  claim if is_exact(is_same) and result is some((old_kinds, new_kinds)) {
-    are_kinds(old_kinds, old_lines, old_lines) and are_kinds(new_kinds, new_lines, old_lines)
+) -> Labels? {
+  claim if result is some(labels) { labels.has_counts(old_lines.size, new_lines.size) }
+  claim if is_exact(is_same) and result is some(labels) {
+    are_originals(labels.before, old_lines, old_lines)
+      and are_originals(labels.after, new_lines, old_lines)
   }
 
   claim if is_exact(is_same) and is_permutation(old_lines, new_lines) { result is not none }
 
-  // Only lines with the same keys have to be compared.
-  var firsts = Map<List<K>, List<Size>>(), old_kinds = List<Size>()
-  for at, line in old_lines {
-    invariant old_kinds.size == at and every _, alike in firsts {
-      every first in alike { first < at }
-    }
+  originals = Originals<List<K>>.new(
+    old_lines.size,
+    at => old_lines[at].map(key),
+    (first, at) => is_copy(old_lines[first], old_lines[at], is_same),
+  )
 
-    invariant if is_exact(is_same) { are_kinds(old_kinds, old_lines[..at], old_lines) }
-    invariant every _, alike in firsts {
-      every first in alike { old_kinds[first] == first }
-    }
-
-    invariant if is_exact(is_same) {
-      every i, kind in old_kinds {
-        firsts.get(old_lines[i].map(key)) is some(alike) and alike.has(kind)
-      }
-    }
-
-    edit alike = firsts.get_or_insert(line.map(key), [])
-    kind = Size(alike.first_where(first => is_copy(old_lines[first], line, is_same)) else at)
-    if kind == at { alike.push(at) }
-    old_kinds.push(kind)
-  }
-
-  var new_kinds = List<Size>()
+  var of_new = List<Size>()
   for at, line in new_lines {
-    invariant new_kinds.size == at
-    invariant if is_exact(is_same) { are_kinds(new_kinds, new_lines[..at], old_lines) }
+    invariant of_new.size == at
+    invariant if is_exact(is_same) { are_originals(of_new, new_lines[..at], old_lines) }
 
-    alike = try firsts.get(line.map(key))
-    new_kinds.push(try alike.first_where(first => is_copy(old_lines[first], line, is_same)))
+    of_new.push(
+      try originals.find(line.map(key), first => is_copy(old_lines[first], line, is_same))
+    )
   }
 
-  (old_kinds, new_kinds)
+  Labels { before: originals.of_old, after: of_new }
 }
 
 // Whether only the data rows were reordered, or only the columns.

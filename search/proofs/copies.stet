@@ -14,37 +14,37 @@ internal spec fn has_shape<T: Owned>(
     and every at, line in new_lines { codes.after[at].size == line.size }
 }
 
-// Whether lines of one group have the same codes at the crossings.
-spec fn are_grouped(
-  kinds: [Kind],
+// Whether lines with the same label have the same codes at the crossings.
+spec fn are_labeled(
+  identities: [Identity],
   lines: [List<Size>],
   crossings: [Pair],
   place: fn(Pair) -> Size,
 ) -> Bool {
-  kinds.size == lines.size and every line, kind in kinds {
-    every other, other_kind in kinds {
-      if kind.group == other_kind.group {
+  identities.size == lines.size and every line, identity in identities {
+    every other, other_identity in identities {
+      if identity.label == other_identity.label {
         every at in crossings { lines[line].get(place(at)) == lines[other].get(place(at)) }
       }
     }
   }
 }
 
-// Whether each pair is of the same two groups as some earlier pair.
-spec fn pairs_same_groups(
+// Whether each pair has the same two labels as some earlier pair.
+spec fn pairs_same_labels(
   pairing: Pairing,
   earlier: Pairing,
-  old_kinds: [Kind],
-  new_kinds: [Kind],
+  old_identities: [Identity],
+  new_identities: [Identity],
 ) -> Bool {
-  pairing.has_counts(old_kinds.size, new_kinds.size)
-    and earlier.has_counts(old_kinds.size, new_kinds.size)
+  pairing.has_counts(old_identities.size, new_identities.size)
+    and earlier.has_counts(old_identities.size, new_identities.size)
     and every before, partner in pairing.new_of {
       if partner is some(after) {
         any pair_before, pair_partner in earlier.new_of {
           pair_partner is some(pair_after)
-            and old_kinds[pair_before].group == old_kinds[before].group
-            and new_kinds[pair_after].group == new_kinds[after].group
+            and old_identities[pair_before].label == old_identities[before].label
+            and new_identities[pair_after].label == new_identities[after].label
         }
       }
     }

@@ -2,11 +2,12 @@
 
 part of reordering
 
-spec fn are_kinds<T: Owned>(kinds: [Size], lines: [List<T>], old_lines: [List<T>]) -> Bool {
-  kinds.size == lines.size and every at, kind in kinds {
-    kind < old_lines.size
-      and identical(old_lines[kind], lines[at])
-      and every earlier in 0..kind { not identical(old_lines[earlier], lines[at]) }
+// Whether each line's original is the first old line that's identical to it.
+spec fn are_originals<T: Owned>(originals: [Size], lines: [List<T>], old_lines: [List<T>]) -> Bool {
+  originals.size == lines.size and every at, original in originals {
+    original < old_lines.size
+      and identical(old_lines[original], lines[at])
+      and every earlier in 0..original { not identical(old_lines[earlier], lines[at]) }
   }
 }
 
