@@ -1,24 +1,16 @@
-// Finds the closest match for each line that has no twin, without comparing every two lines.
+// Finds the best match for each line that has no twin, without comparing every two lines.
 //
 // An old line looks up its tokens in an index of the new lines, rarest first. A new line that its
 // first n tokens don't find can share only the remaining ones, so the search can usually stop
-// before it reaches a common token. If it can't, it first looks for a line that lacks only one or
-// two of the common tokens, among the groups of lines that have several.
+// before it reaches a common token. If it can't, it first tries the shortcut in shortcut.stet.
 
-part proofs/nearest
+part shortcut, proofs/nearest
 
 import ../pairing { Pairing }
 import ./counts { add_counts, count_each }
 import ./groups { Branch, Groups, are_branches, few_lines, has_sorted }
 import ./quotas { Quotas }
 import ./tokens { TokenSets, are_token_sets, count_common, is_rising }
-
-// How many of its common tokens a line may lack, and still be found by its groups. Each one more
-// takes several times as many groups.
-const max_misses = 2
-
-// Groups take longer to make than a search does, so it takes this many seekers to repay them.
-const min_seekers_for_groups = 200
 
 // `frequency` is how many lines have the rarest token that the two share, and `distance` is
 // how far the new line is from where the old one's neighbors suggest.
@@ -70,7 +62,8 @@ internal fn pair_nearest(edit pairing: Pairing, sets: TokenSets, quotas: Quotas)
   var seekers = index.seekers(sets, quotas, pairing)
   most = seekers.map(seeker => seeker.tokens.size).max() else return
 
-  // Close matches are cheap to find, and each leaves fewer lines for the costly searches.
+  // Matches that lack few tokens are cheap to find, and each leaves fewer lines for the costly
+  // searches.
   var slack = 1
   loop {
     // Each round leaves the index ready for the next, and adds only pairs that share enough.
@@ -269,116 +262,6 @@ fn Index.best_match(edit self, seeker: Seeker, floor: Int, pairing: Pairing) -> 
   })
 
   try found.min_by(candidate => candidate.rank())
-}
-
-// The best match, which may be none, unless it would take the full search to be sure.
-type Finding = best(Match?) | unsure
-
-// Looks among the lines that have one of the seeker's scarce tokens, and then among those that lack
-// none of its others, or one, or two. It stops as soon as no line that's left could be better.
-fn Index.near_match(
-  edit self,
-  seeker: Seeker,
-  floor: Int,
-  rare: [Size],
-  pairing: Pairing,
-) -> Finding {
-  proved require 1 <= floor <= seeker.tokens.size and pairing.old_of.size == @new_lines.size
-  proved require (every token in seeker.tokens { token < @holders.size })
-    and every token in rare { token < @holders.size }
-
-  claim never panics
-  claim identical(self, Index { ..old self, groups: @groups })
-  claim if result is :best(some(best)) { @is_offer(best, seeker, floor, pairing) }
-
-  if @seeker_count < min_seekers_for_groups { return :unsure }
-
-  // Reading a line takes much longer than tallying it, so this is worth trying only on a few.
-  typical = seeker.tokens.sum(token => i128(@holders[token].size)) / seeker.tokens.size
-  var budget = min(rare.sum(token => i128(@holders[token].size)), typical) / 8
-  scarce = seeker.tokens.filter(token => @holders[token].size <= few_lines)
-  var lines = List<Size>()
-  for token in scarce { lines.extend(@holders[token]) }
-  if lines.size >= budget { return :unsure }
-
-  var common = seeker.tokens.filter(token => @holders[token].size > few_lines)
-  rarest = common.first().map(token => @frequencies[token]) else 0
-
-  // Seekers pass through the same groups if they take the columns in the same order.
-  common.sort_by(token => (@frequencies[token].bit_width() / 2, token))
-
-  var best: Match? = none, branches: List<Branch> = [Branch {}]
-  for misses in 0..max_misses + 2 {
-    invariant identical(self, Index { ..old self, groups: @groups })
-    invariant are_branches(branches, @groups.count(), common.size)
-      and lines.size <= budget <= 1 << 110
-    invariant if best is some(found) { @is_offer(found, seeker, floor, pairing) }
-
-    budget -= lines.size
-    for after in lines {
-      invariant if best is some(found) { @is_offer(found, seeker, floor, pairing) }
-
-      found = @match_with(seeker, after, best?.shared else floor, pairing) else continue
-      if best is not some(rival) or found.rank() < rival.rank() { best = found }
-    }
-
-    // This is the most that any other line could share.
-    most = common.size - misses
-    if most < floor
-        or (best is some(found) and (-found.shared, found.frequency) < (-most, rarest)) {
-      return :best(best)
-    }
-
-    if misses > max_misses { break }
-    lines.clear()
-    followed = replace(edit branches, [])
-    for branch in followed {
-      invariant identical(self, Index { ..old self, groups: @groups })
-      invariant are_branches(followed, @groups.count(), common.size)
-        and are_branches(branches, @groups.count(), common.size)
-
-      group = @groups.follow(branch, common, @holders, pairing, edit branches)
-
-      // The lines of a large group share the same tokens, so only their places and quotas differ.
-      if @groups.lines_in(group).size > few_lines and most >= seeker.quota {
-        lines.append(@groups.around(group, seeker.expected_at, pairing))
-      } else {
-        lines.extend(@groups.lines_in(group))
-      }
-
-      if lines.size > budget { return :unsure }
-    }
-  }
-
-  :unsure
-}
-
-// Returns the match with a new line, if that's unpaired and shares enough.
-fn Index.match_with(self, seeker: Seeker, after: Size, floor: Int, pairing: Pairing) -> Match? {
-  proved require pairing.old_of.size == @new_lines.size
-  proved require every token in seeker.tokens { token < @holders.size }
-
-  claim never panics
-  claim if result is some(found) { @is_offer(found, seeker, floor, pairing) }
-
-  if pairing.old_of.get(after) is not some(none) { return none }
-  line = @new_lines[after]
-  var shared = 0
-  for done, token in seeker.tokens {
-    if shared + seeker.tokens.size - done < floor { return none }
-    shared += Int(has_sorted(line, token))
-  }
-
-  rarest = try seeker.tokens.first_where(token => has_sorted(line, token))
-  found = Match {
-    before: seeker.before,
-    after,
-    shared,
-    frequency: @frequencies[rarest],
-    distance: (after - seeker.expected_at).abs(),
-  }
-
-  if shared >= max(floor, min(seeker.quota, @new_quotas[after])) { found } else { none }
 }
 
 // Tallies the rare tokens that each unpaired new line has, and returns the lines that have any.
