@@ -5,6 +5,9 @@
 //     for cells in changes.cells { … }       // same, edited, inserted, removed or absent
 //     rebuilt = changes.patch.apply(before)  // equal to `after`
 //     undo = changes.patch.reversed()        // turns `after` into `before`
+//
+// The claims on `compare_by` are the package's promises for any cells, and proved.stet restates
+// them for text, in the order of the rules in NOTES.md.
 
 pub module
 
@@ -13,7 +16,7 @@ part proofs/gridalign
 import ./comparison { describe }
 import ./fraction
 import ./grid
-import ./lines { are_kept_in_order, has_every_pair }
+import ./lines { are_kept_in_order, has_each_line_once, has_every_pair }
 import ./pairing { Alignment, Pair, Pairing }
 import ./patch
 import ./search/align { align }
@@ -80,15 +83,33 @@ pub fn compare_by<T: Copy + Owned, K: Key + Copy + Owned>(
   has_headings: Bool = false,
   is_blank: pure fn(T) -> Bool = never_blank,
 ) -> Comparison<T> {
+  // The patch turns the old grid into the new one, and holds the values that it overwrites.
   claim result.patch.fits(before) and result.patch.makes(before, after, is_same)
   claim result.patch.recognizes(before, is_same)
+
+  // Paired data rows share enough.
+  claim every row in result.rows {
+    if keeps_blanks(is_same, is_blank)
+        and row.before() is some(old_row)
+        and row.after() is some(new_row)
+        and not (has_headings and old_row == 0) {
+      share_enough(
+        before, after, old_row, new_row, result.columns, min_shared, key, is_same, is_blank,
+      )
+    }
+  }
+
+  // The combined grid has every line once, and marks each line and cell truthfully.
   claim result.shows(before, after, is_same)
   claim are_kept_in_order(result.rows) and are_kept_in_order(result.columns)
+
+  // It shows changes just if the grids differ, and shows a reordering as only moves.
   claim if is_exact(is_same) { result.has_changes() != identical(before.rows, after.rows) }
   claim if is_exact(is_same) and is_reordered(before, after, has_headings) {
     result.has_only_moves()
   }
 
+  // The heading rows are paired, and so are the two columns of a heading that occurs once in each.
   claim if has_headings and before.height() > 0 and after.height() > 0 {
     every row in result.rows { (row.before() == 0) == (row.after() == 0) }
   }
@@ -104,142 +125,46 @@ pub fn compare_by<T: Copy + Owned, K: Key + Copy + Owned>(
     }
   }
 
-  claim every row in result.rows {
-    if keeps_blanks(is_same, is_blank)
-        and row.before() is some(old_row)
-        and row.after() is some(new_row)
-        and not (has_headings and old_row == 0) {
-      shared = result.columns.count(column => {
-        column.before() is some(old_column)
-          and column.after() is some(new_column)
-          and is_shared(
-            before,
-            after,
-            (old_row, old_column),
-            (new_row, new_column),
-            key,
-            is_same,
-            is_blank,
-          )
-      })
-
-      is_enough(
-        shared,
-        filled_in(before, old_row, is_blank),
-        filled_in(after, new_row, is_blank),
-        min_shared,
-      )
-    }
-  }
-
   alignment = find_alignment(before, after, min_shared, key, is_same, has_headings, is_blank)
   changes = describe(before, after, alignment, is_same)
-
-  // The combined grid has each pair of columns, so its rows share what the alignment's do.
-  prove every old_row, partner in alignment.rows.new_of {
-    if partner is some(new_row)
-        and keeps_blanks(is_same, is_blank)
-        and not (has_headings and old_row == 0) {
-      shared = changes.columns.count(column => {
-        column.before() is some(old_column)
-          and column.after() is some(new_column)
-          and is_shared(
-            before,
-            after,
-            (old_row, old_column),
-            (new_row, new_column),
-            key,
-            is_same,
-            is_blank,
-          )
-      })
-
-      is_enough(
-        shared,
-        filled_in(before, old_row, is_blank),
-        filled_in(after, new_row, is_blank),
-        min_shared,
-      )
-    }
-  } by {
-    has_every_pair(
-      changes.columns,
-      alignment.columns,
-      alignment.columns.pairs(),
-      (old_column, new_column) => {
-        is_shared(
-          before,
-          after,
-          (old_row, old_column),
-          (partner else 0, new_column),
-          key,
-          is_same,
-          is_blank,
-        )
-      },
-    )
-  }
-
+  proof lines_share_as_paired(
+    changes.columns, alignment, before, after, min_shared, has_headings, key, is_same, is_blank,
+  )
   changes
 }
 
-// Returns the search's alignment with its ties given to exact copies, unless it overlooks that the
-// grid is unchanged or only reordered.
-fn find_alignment<T: Copy + Owned, K: Key + Copy + Owned>(
+// Whether an old row and a new one share enough cells, in the columns that are shown as paired.
+spec fn share_enough<T: Owned, K: Key>(
   before: Grid<T>,
   after: Grid<T>,
+  old_row: Int,
+  new_row: Int,
+  columns: [Line],
   min_shared: Fraction,
-  key: pure fn(T) -> K,
-  is_same: pure fn(T, T) -> Bool,
-  has_headings: Bool,
-  is_blank: pure fn(T) -> Bool,
-) -> Alignment {
-  claim result.is_for(before, after)
-  claim if keeps_blanks(is_same, is_blank) {
-    rows_share(result, before, after, min_shared, has_headings, key, is_same, is_blank)
-  }
+  key: fn(T) -> K,
+  is_same: fn(T, T) -> Bool,
+  is_blank: fn(T) -> Bool,
+) -> Bool {
+  shared = columns.count(column => {
+    column.before() is some(old_column)
+      and column.after() is some(new_column)
+      and is_shared(
+        before,
+        after,
+        (old_row, old_column),
+        (new_row, new_column),
+        key,
+        is_same,
+        is_blank,
+      )
+  })
 
-  claim if has_headings and before.height() > 0 and after.height() > 0 {
-    result.rows.new_of[0] == 0
-  }
-
-  claim if has_headings and is_exact(is_same) {
-    pairs_names(result.columns, before, after, key, is_blank)
-  }
-
-  claim if is_exact(is_same) and identical(before.rows, after.rows) {
-    result.rows.is_in_place() and result.columns.is_in_place()
-  }
-
-  claim if is_exact(is_same) and is_reordered(before, after, has_headings) {
-    result.is_reordering(before, after, is_same)
-  }
-
-  in_place = Alignment.by_position(before, after)
-  proof moves_share_all(in_place, before, after, min_shared, has_headings, key, is_same, is_blank)
-  if in_place.only_moves(before, after, is_same) { return in_place }
-
-  rows = coded_rows(before, after, key, is_blank)
-  terms = Terms { pins: heading_rows(rows, has_headings), quotas: Quotas.of(rows, min_shared) }
-  named = named_columns(rows, has_headings)
-  problem = Problem(rows, terms, named)
-  found = align(problem)
-  proof moves_share_all(found, before, after, min_shared, has_headings, key, is_same, is_blank)
-  if found.only_moves(before, after, is_same) { return found }
-  if find_reordering(before, after, key, is_same, has_headings) is some(reordering) {
-    proof moves_share_all(
-      reordering, before, after, min_shared, has_headings, key, is_same, is_blank,
-    )
-    return reordering
-  }
-
-  traded = prefer_copies(found, problem, before, after, is_same)
-  best = part_blank_columns(traded, problem, before, after, is_same)
-  proof codes_share_cells(
-    best, problem.rows, problem.terms, before, after, min_shared, has_headings, key, is_same,
-    is_blank,
+  is_enough(
+    shared,
+    filled_in(before, old_row, is_blank),
+    filled_in(after, new_row, is_blank),
+    min_shared,
   )
-  best
 }
 
 // Whether an old cell and a new one count as shared. Each is given by its row and its column.
@@ -303,4 +228,63 @@ spec fn is_name<T: Owned, K: Key>(
   0 <= at < headings.size and not is_blank(headings[at]) and every other, heading in headings {
     other == at or is_blank(heading) or key(heading) != key(headings[at])
   }
+}
+
+// Returns the search's alignment with its ties given to exact copies, unless it overlooks that the
+// grid is unchanged or only reordered.
+fn find_alignment<T: Copy + Owned, K: Key + Copy + Owned>(
+  before: Grid<T>,
+  after: Grid<T>,
+  min_shared: Fraction,
+  key: pure fn(T) -> K,
+  is_same: pure fn(T, T) -> Bool,
+  has_headings: Bool,
+  is_blank: pure fn(T) -> Bool,
+) -> Alignment {
+  claim result.is_for(before, after)
+  claim if keeps_blanks(is_same, is_blank) {
+    rows_share(result, before, after, min_shared, has_headings, key, is_same, is_blank)
+  }
+
+  claim if has_headings and before.height() > 0 and after.height() > 0 {
+    result.rows.new_of[0] == 0
+  }
+
+  claim if has_headings and is_exact(is_same) {
+    pairs_names(result.columns, before, after, key, is_blank)
+  }
+
+  claim if is_exact(is_same) and identical(before.rows, after.rows) {
+    result.rows.is_in_place() and result.columns.is_in_place()
+  }
+
+  claim if is_exact(is_same) and is_reordered(before, after, has_headings) {
+    result.is_reordering(before, after, is_same)
+  }
+
+  in_place = Alignment.by_position(before, after)
+  proof moves_share_all(in_place, before, after, min_shared, has_headings, key, is_same, is_blank)
+  if in_place.only_moves(before, after, is_same) { return in_place }
+
+  rows = coded_rows(before, after, key, is_blank)
+  terms = Terms { pins: heading_rows(rows, has_headings), quotas: Quotas.of(rows, min_shared) }
+  named = named_columns(rows, has_headings)
+  problem = Problem(rows, terms, named)
+  found = align(problem)
+  proof moves_share_all(found, before, after, min_shared, has_headings, key, is_same, is_blank)
+  if found.only_moves(before, after, is_same) { return found }
+  if find_reordering(before, after, key, is_same, has_headings) is some(reordering) {
+    proof moves_share_all(
+      reordering, before, after, min_shared, has_headings, key, is_same, is_blank,
+    )
+    return reordering
+  }
+
+  traded = prefer_copies(found, problem, before, after, is_same)
+  best = part_blank_columns(traded, problem, before, after, is_same)
+  proof codes_share_cells(
+    best, problem.rows, problem.terms, before, after, min_shared, has_headings, key, is_same,
+    is_blank,
+  )
+  best
 }

@@ -1,3 +1,6 @@
+// States the rules that must always hold, in a user's terms and in the order that NOTES.md numbers
+// them. The claims use none of the code's helpers, so that one slip can't change both.
+//
 // This file is only here for its proofs, and the package's users can't import it. Generic code is
 // proved for the types that it's given here.
 
@@ -14,14 +17,19 @@ pub data Way { is_loose: Bool, options: Options? }
 // cell's key.
 pub data Options { has_headings: Bool, blanks: List<Text> }
 
-// The patch turns the old grid into exactly the new one.
-pub fn patch_texts(before: Grid<Text>, after: Grid<Text>, min_shared: Fraction) -> Grid<Text> {
+// Rule 1. The patch turns the old grid into exactly the new one.
+pub fn patch_old_grid(
+  before: Grid<Text>,
+  after: Grid<Text>,
+  min_shared: Fraction,
+  way: Way,
+) -> Grid<Text> {
   claim succeeds and identical(result.rows, after.rows)
 
-  compare(before, after, min_shared).patch.apply(before)
+  compare_either_way(before, after, min_shared, way).patch.apply(before)
 }
 
-// So it does with a key that makes different cells alike.
+// So it does for numbers, under a key that makes different ones alike.
 pub fn patch_numbers(before: Grid<Int>, after: Grid<Int>, min_shared: Fraction) -> Grid<Int> {
   claim succeeds and identical(result.rows, after.rows)
 
@@ -65,109 +73,13 @@ pub fn patch_another_grid(
   patched
 }
 
-// A patch from outside, whatever it holds, can't crash or hang the program that applies it. Nor can
-// it make a grid that's out of proportion to the old one and the patch itself.
-pub fn apply_any_patch(patch: Patch<Text>, before: Grid<Text>) -> Grid<Text> {
-  claim never panics
-  claim terminates
-  claim if succeeds { result.height() <= before.height() + patch.rows.size }
-  claim if succeeds { result.width() <= before.width() + patch.columns.size }
-
-  // Those two bounds multiply, so they'd let a short patch make a huge grid. But the patch has to
-  // spell out every cell of each line that it adds.
-  claim every step in patch.rows {
-    if succeeds and step is :insert(cells) { cells.size == result.width() }
-  }
-
-  claim every step in patch.columns {
-    if succeeds and step is :insert(cells) { cells.size == result.height() }
-  }
-
-  // `apply` checks the length of each new line, and each inserted row is one of those.
-  proof inserts_are_sources(patch.rows)
-
-  // So is each inserted column.
-  proof inserts_are_sources(patch.columns)
-  patch.apply(before)
-}
-
-// The reverse of a comparison's patch turns the new grid into exactly the old one, and the reverse
-// of that turns the old grid into the new.
-pub fn undo_and_redo(
+// Rule 2. A cell is shown as edited only when its row and its column are both paired, and it really
+// changed.
+pub fn compare_for_edits(
   before: Grid<Text>,
   after: Grid<Text>,
   min_shared: Fraction,
   way: Way,
-) -> (Grid<Text>, Grid<Text>) {
-  claim succeeds and identical(result.0.rows, before.rows) and identical(result.1.rows, after.rows)
-
-  patch = compare_either_way(before, after, min_shared, way).patch
-  undo = patch.reversed()
-  proof reverse_goes_back(patch, undo, before, after)
-  redo = undo.reversed()
-  proof reverse_goes_back(undo, redo, after, before)
-  (undo.apply(after), redo.apply(before))
-}
-
-// An undo loses no later change: if the reverse accepts a grid that has changed since, each changed
-// value is still there afterward.
-pub fn undo_another_grid(
-  before: Grid<Text>,
-  after: Grid<Text>,
-  given: Grid<Text>,
-  min_shared: Fraction,
-  way: Way,
-) -> Grid<Text> {
-  claim if succeeds {
-    given.height() == after.height() and given.width() == after.width()
-  }
-
-  claim every row, cells in given.rows {
-    every column, cell in cells {
-      if succeeds and after.rows.get(row)?.get(column) != cell {
-        any old_cells in result.rows { old_cells.has(cell) }
-      }
-    }
-  }
-
-  patch = compare_either_way(before, after, min_shared, way).patch
-  undo = patch.reversed()
-  proof reverse_goes_back(patch, undo, before, after)
-  undone = undo.apply(given)
-  prove every row in 0..given.height() {
-    every column in 0..given.width() {
-      after.rows[row][column] == given.rows[row][column] or undo.spares(row, column)
-    }
-  } by {
-    spares_difference(undo, after, given, row, column)
-  }
-
-  undone
-}
-
-// A patch from outside can't crash or hang the program that reverses it either, and its reverse has
-// no more steps than it has steps and removed lines, whatever size of grid it names.
-pub fn reverse_any_patch(patch: Patch<Text>) -> Patch<Text> {
-  claim never panics
-  claim terminates
-  claim if succeeds {
-    result.rows.size <= patch.rows.size + patch.removed_rows.size
-  }
-
-  claim if succeeds {
-    result.columns.size <= patch.columns.size + patch.removed_columns.size
-  }
-
-  claim if succeeds { result.edits.size == patch.edits.size }
-
-  patch.reversed()
-}
-
-// The spec's other two rules, in its own words and with none of the code's helpers.
-pub fn compare_texts(
-  before: Grid<Text>,
-  after: Grid<Text>,
-  min_shared: Fraction,
 ) -> Comparison<Text> {
   claim every row, cells in result.cells {
     every column, cell in cells {
@@ -179,6 +91,15 @@ pub fn compare_texts(
     }
   }
 
+  compare_either_way(before, after, min_shared, way)
+}
+
+// Rule 3. Rows that share less than the fraction of the narrower row's cells are never paired.
+pub fn compare_with_fraction(
+  before: Grid<Text>,
+  after: Grid<Text>,
+  min_shared: Fraction,
+) -> Comparison<Text> {
   claim every row in result.rows {
     if row is :kept(old_row, new_row) | :moved(old_row, new_row) {
       (was, now) = (before.rows[old_row], after.rows[new_row])
@@ -192,51 +113,6 @@ pub fn compare_texts(
   }
 
   compare(before, after, min_shared)
-}
-
-// With headings, the heading rows pair with each other and nothing else, and so do the two columns
-// of a heading that's filled and occurs once in each.
-pub fn compare_with_headings(
-  before: Grid<Text>,
-  after: Grid<Text>,
-  min_shared: Fraction,
-  is_loose: Bool,
-  blanks: [Text],
-) -> Comparison<Text> {
-  proved require before.height() > 0 and after.height() > 0
-
-  spec was = before.rows[0]
-  spec now = after.rows[0]
-
-  claim every row in result.rows { (row.before() == 0) == (row.after() == 0) }
-  claim every column in result.columns {
-    every new_column, heading in now {
-      if column.before() is some(old_column)
-          and is_only_one(was, old_column, heading, is_loose, blanks)
-          and is_only_one(now, new_column, heading, is_loose, blanks) {
-        column.after() == new_column
-      }
-    }
-  }
-
-  compare_with_options(before, after, min_shared, is_loose, true, blanks)
-}
-
-// Whether the only filled heading that matches this one is at that place.
-spec fn is_only_one(
-  headings: [Text],
-  place: Int,
-  heading: Text,
-  is_loose: Bool,
-  blanks: [Text],
-) -> Bool {
-  0 <= place < headings.size and every at, other in headings {
-    (at == place) == (not blanks.has(other) and is_match(other, heading, is_loose))
-  }
-}
-
-spec fn is_match(was: Text, now: Text, is_loose: Bool) -> Bool {
-  was == now or (is_loose and was.lower_ascii() == now.lower_ascii())
 }
 
 // With blanks, data rows that share less than the fraction of the emptier row's filled cells are
@@ -270,76 +146,10 @@ pub fn compare_with_blanks(
   compare_with_options(before, after, min_shared, is_loose, has_headings, blanks)
 }
 
-fn compare_with_options(
-  before: Grid<Text>,
-  after: Grid<Text>,
-  min_shared: Fraction,
-  is_loose: Bool,
-  has_headings: Bool,
-  blanks: [Text],
-) -> Comparison<Text> {
-  if not is_loose {
-    return compare(before, after, min_shared, has_headings, cell => blanks.has(cell))
-  }
+// Rule 4, that the combined grid loses nothing and invents nothing, isn't restated here. It's the
+// claim `result.shows(…)` on `compare_by`, which is proved for each call in this file.
 
-  compare_by(
-    before,
-    after,
-    name => name.lower_ascii(),
-    (a, b) => a == b,
-    min_shared,
-    has_headings,
-    cell => blanks.has(cell),
-  )
-}
-
-// The rest is proved for every way to compare.
-fn compare_either_way(
-  before: Grid<Text>,
-  after: Grid<Text>,
-  min_shared: Fraction,
-  way: Way,
-) -> Comparison<Text> {
-  if way.options is some(options) {
-    return compare_with_options(
-      before, after, min_shared, way.is_loose, options.has_headings, options.blanks,
-    )
-  }
-
-  if not way.is_loose { return compare(before, after, min_shared) }
-  compare_by(before, after, name => name.lower_ascii(), (a, b) => a == b, min_shared)
-}
-
-// Any two grids can be compared. Two panics are left out: one for a count of cells that no memory
-// could hold, and one inside Stet's diff library, which this package can't prove unreachable.
-pub fn compare_any_grids(
-  before: Grid<Text>,
-  after: Grid<Text>,
-  min_shared: Fraction,
-  way: Way,
-) -> Comparison<Text> {
-  claim never panics except [add_counts, diff.stop]
-  claim terminates
-
-  compare_either_way(before, after, min_shared, way)
-}
-
-// No difference goes unreported, and under a loose key the patch still carries every one.
-pub fn compare_for_changes(
-  before: Grid<Text>,
-  after: Grid<Text>,
-  min_shared: Fraction,
-  way: Way,
-) -> (Bool, Grid<Text>) {
-  claim succeeds
-    and result.0 == (before.rows != after.rows)
-    and identical(result.1.rows, after.rows)
-
-  changes = compare_either_way(before, after, min_shared, way)
-  (changes.has_changes(), changes.patch.apply(before))
-}
-
-// A grid compared with itself shows no changes.
+// Rule 5. A grid compared with itself shows no changes.
 pub fn compare_with_itself(grid: Grid<Text>, min_shared: Fraction, way: Way) -> Comparison<Text> {
   claim not result.has_changes() and shows_only_moves(result)
   claim every line in result.rows + result.columns { line is :kept(_, _) }
@@ -347,7 +157,19 @@ pub fn compare_with_itself(grid: Grid<Text>, min_shared: Fraction, way: Way) -> 
   compare_either_way(grid, grid, min_shared, way)
 }
 
-// If only the data rows were reordered, nothing is shown as inserted, removed or edited.
+// Grids that differ always show some.
+pub fn compare_for_changes(
+  before: Grid<Text>,
+  after: Grid<Text>,
+  min_shared: Fraction,
+  way: Way,
+) -> Bool {
+  claim result == (before.rows != after.rows)
+
+  compare_either_way(before, after, min_shared, way).has_changes()
+}
+
+// Rule 6. If only the data rows were reordered, nothing is shown as inserted, removed or edited.
 pub fn compare_reordered_rows(
   before: Grid<Text>,
   after: Grid<Text>,
@@ -396,4 +218,202 @@ spec fn shows_only_moves(changes: Comparison<Text>) -> Bool {
       every cell in cells { cell is :same(_) }
     })
     and changes.patch.edits.is_empty()
+}
+
+// Rule 7. A patch from outside, whatever it holds, can't crash or hang the program that applies it.
+// Nor can it make a grid that's out of proportion to the old one and the patch itself.
+pub fn apply_any_patch(patch: Patch<Text>, before: Grid<Text>) -> Grid<Text> {
+  claim never panics
+  claim terminates
+  claim if succeeds { result.height() <= before.height() + patch.rows.size }
+  claim if succeeds { result.width() <= before.width() + patch.columns.size }
+
+  // Those two bounds multiply, so they'd let a short patch make a huge grid. But the patch has to
+  // spell out every cell of each line that it adds.
+  claim every step in patch.rows {
+    if succeeds and step is :insert(cells) { cells.size == result.width() }
+  }
+
+  claim every step in patch.columns {
+    if succeeds and step is :insert(cells) { cells.size == result.height() }
+  }
+
+  // `apply` checks the length of each new line, and each inserted row is one of those.
+  proof inserts_are_sources(patch.rows)
+
+  // So is each inserted column.
+  proof inserts_are_sources(patch.columns)
+  patch.apply(before)
+}
+
+// A patch from outside can't crash or hang the program that reverses it either, and its reverse has
+// no more steps than it has steps and removed lines, whatever size of grid it names.
+pub fn reverse_any_patch(patch: Patch<Text>) -> Patch<Text> {
+  claim never panics
+  claim terminates
+  claim if succeeds {
+    result.rows.size <= patch.rows.size + patch.removed_rows.size
+  }
+
+  claim if succeeds {
+    result.columns.size <= patch.columns.size + patch.removed_columns.size
+  }
+
+  claim if succeeds { result.edits.size == patch.edits.size }
+
+  patch.reversed()
+}
+
+// Rule 8. With headings, the heading rows pair with each other and nothing else, and so do the two
+// columns of a heading that's filled and occurs once in each.
+pub fn compare_with_headings(
+  before: Grid<Text>,
+  after: Grid<Text>,
+  min_shared: Fraction,
+  is_loose: Bool,
+  blanks: [Text],
+) -> Comparison<Text> {
+  proved require before.height() > 0 and after.height() > 0
+
+  spec was = before.rows[0]
+  spec now = after.rows[0]
+
+  claim every row in result.rows { (row.before() == 0) == (row.after() == 0) }
+  claim every column in result.columns {
+    every new_column, heading in now {
+      if column.before() is some(old_column)
+          and is_only_one(was, old_column, heading, is_loose, blanks)
+          and is_only_one(now, new_column, heading, is_loose, blanks) {
+        column.after() == new_column
+      }
+    }
+  }
+
+  compare_with_options(before, after, min_shared, is_loose, true, blanks)
+}
+
+// Whether the only filled heading that matches this one is at that place.
+spec fn is_only_one(
+  headings: [Text],
+  place: Int,
+  heading: Text,
+  is_loose: Bool,
+  blanks: [Text],
+) -> Bool {
+  0 <= place < headings.size and every at, other in headings {
+    (at == place) == (not blanks.has(other) and is_match(other, heading, is_loose))
+  }
+}
+
+spec fn is_match(was: Text, now: Text, is_loose: Bool) -> Bool {
+  was == now or (is_loose and was.lower_ascii() == now.lower_ascii())
+}
+
+// Rule 9. The reverse of a comparison's patch turns the new grid into exactly the old one, and the
+// reverse of that turns the old grid into the new.
+pub fn undo_and_redo(
+  before: Grid<Text>,
+  after: Grid<Text>,
+  min_shared: Fraction,
+  way: Way,
+) -> (Grid<Text>, Grid<Text>) {
+  claim succeeds and identical(result.0.rows, before.rows) and identical(result.1.rows, after.rows)
+
+  patch = compare_either_way(before, after, min_shared, way).patch
+  undo = patch.reversed()
+  proof reverse_goes_back(patch, undo, before, after)
+  redo = undo.reversed()
+  proof reverse_goes_back(undo, redo, after, before)
+  (undo.apply(after), redo.apply(before))
+}
+
+// If the reverse accepts a grid that has changed since, each changed value is still somewhere in
+// the result.
+pub fn undo_another_grid(
+  before: Grid<Text>,
+  after: Grid<Text>,
+  given: Grid<Text>,
+  min_shared: Fraction,
+  way: Way,
+) -> Grid<Text> {
+  claim if succeeds {
+    given.height() == after.height() and given.width() == after.width()
+  }
+
+  claim every row, cells in given.rows {
+    every column, cell in cells {
+      if succeeds and after.rows.get(row)?.get(column) != cell {
+        any old_cells in result.rows { old_cells.has(cell) }
+      }
+    }
+  }
+
+  patch = compare_either_way(before, after, min_shared, way).patch
+  undo = patch.reversed()
+  proof reverse_goes_back(patch, undo, before, after)
+  undone = undo.apply(given)
+  prove every row in 0..given.height() {
+    every column in 0..given.width() {
+      after.rows[row][column] == given.rows[row][column] or undo.spares(row, column)
+    }
+  } by {
+    spares_difference(undo, after, given, row, column)
+  }
+
+  undone
+}
+
+// Besides those rules, any two grids can be compared. Two panics are left out: one for a count of
+// cells that no memory could hold, and one inside Stet's diff library, which this package can't
+// prove unreachable.
+pub fn compare_any_grids(
+  before: Grid<Text>,
+  after: Grid<Text>,
+  min_shared: Fraction,
+  way: Way,
+) -> Comparison<Text> {
+  claim never panics except [add_counts, diff.stop]
+  claim terminates
+
+  compare_either_way(before, after, min_shared, way)
+}
+
+// A claim that goes through this is proved for every way to compare.
+fn compare_either_way(
+  before: Grid<Text>,
+  after: Grid<Text>,
+  min_shared: Fraction,
+  way: Way,
+) -> Comparison<Text> {
+  if way.options is some(options) {
+    return compare_with_options(
+      before, after, min_shared, way.is_loose, options.has_headings, options.blanks,
+    )
+  }
+
+  if not way.is_loose { return compare(before, after, min_shared) }
+  compare_by(before, after, name => name.lower_ascii(), (a, b) => a == b, min_shared)
+}
+
+fn compare_with_options(
+  before: Grid<Text>,
+  after: Grid<Text>,
+  min_shared: Fraction,
+  is_loose: Bool,
+  has_headings: Bool,
+  blanks: [Text],
+) -> Comparison<Text> {
+  if not is_loose {
+    return compare(before, after, min_shared, has_headings, cell => blanks.has(cell))
+  }
+
+  compare_by(
+    before,
+    after,
+    name => name.lower_ascii(),
+    (a, b) => a == b,
+    min_shared,
+    has_headings,
+    cell => blanks.has(cell),
+  )
 }

@@ -67,6 +67,51 @@ spec fn pairs_names<T: Owned, K: Key>(
   }
 }
 
+// The combined grid has each pair of columns, so its rows share what the alignment's do.
+proof fn lines_share_as_paired<T: Owned, K: Key>(
+  columns: [Line],
+  alignment: Alignment,
+  before: Grid<T>,
+  after: Grid<T>,
+  min_shared: Fraction,
+  has_headings: Bool,
+  key: fn(T) -> K,
+  is_same: fn(T, T) -> Bool,
+  is_blank: fn(T) -> Bool,
+) {
+  require alignment.is_for(before, after),
+    has_each_line_once(columns, before.width(), after.width())
+  require every column in columns { column.agrees_with(alignment.columns) }
+  require if keeps_blanks(is_same, is_blank) {
+    rows_share(alignment, before, after, min_shared, has_headings, key, is_same, is_blank)
+  }
+
+  claim every old_row, partner in alignment.rows.new_of {
+    if partner is some(new_row)
+        and keeps_blanks(is_same, is_blank)
+        and not (has_headings and old_row == 0) {
+      share_enough(before, after, old_row, new_row, columns, min_shared, key, is_same, is_blank)
+    }
+  } by {
+    has_every_pair(
+      columns,
+      alignment.columns,
+      alignment.columns.pairs(),
+      (old_column, new_column) => {
+        is_shared(
+          before,
+          after,
+          (old_row, old_column),
+          (partner else 0, new_column),
+          key,
+          is_same,
+          is_blank,
+        )
+      },
+    )
+  }
+}
+
 // Rows that were only moved share all of their filled cells.
 proof fn moves_share_all<T: Owned, K: Key>(
   alignment: Alignment,
