@@ -161,13 +161,14 @@ fn identify<T: Owned>(
   claim are_labeled(result.1, codes.after, crossings, at => at.after)
 
   labels = codes.labels(crossings)
-  originals = Originals<Size>.new(
-    old_lines.size,
-    line => labels.before[line],
-    (first, line) => {
+  var originals = Originals<Size>.new()
+  for line, label in labels.before {
+    invariant originals.of_old.size == line
+
+    originals.add(label, first => {
       crossings.all(at => is_same(old_lines[first][at.before], old_lines[line][at.before]))
-    },
-  )
+    })
+  }
 
   old_identities = List.filled_by(old_lines.size, line => {
     Identity { label: labels.before[line], original: originals.of_old[line] }

@@ -1,60 +1,36 @@
 // Finds a line's original, which is the first old line that it's an exact copy of. Copies have the
 // same key, so a line is compared only with the originals that have its key.
 
-// `of_old` has the original of each old line, which is the line itself if no earlier one will do.
+// `of_old` has the original of each old line so far, and `by_key` lists those that are their own.
 internal type Originals<K: Key + Owned> {
-  internal readonly of_old: List<Size>,
-  by_key: Map<K, List<Size>>,
+  internal readonly of_old: List<Size> = [],
+  internal readonly by_key: Map<K, List<Size>> = Map(),
 }
-
-// `is_copy` is given an original and a later line.
-internal fn Originals.new<K: Key + Copy + Owned>(
-  old_count: Size,
-  key_of: pure fn(Size) -> K,
-  is_copy: pure fn(Size, Size) -> Bool,
-) -> Originals<K> {
-  claim result.of_old.size == old_count and result.are_for(key_of, is_copy)
-
-  var originals = Originals<K> { of_old: [], by_key: Map() }
-  for line in 0..old_count {
-    invariant originals.of_old.size == line and originals.are_for(key_of, is_copy)
-
-    edit alike = originals.by_key.get_or_insert(key_of(line), [])
-    original = Size(alike.first_where(first => is_copy(first, line)) else line)
-    if original == line { alike.push(line) }
-    originals.of_old.push(original)
+  claim every _, alike in @by_key {
+    every first in alike { first < @of_old.size and @of_old[first] == first }
   }
 
-  originals
+internal fn Originals.new() -> Originals<K> { Originals {} }
+
+// Adds the next old line, which is its own original if it's a copy of no earlier one.
+internal inline fn Originals.add<K: Key + Copy + Owned>(
+  edit self,
+  take key: K,
+  is_copy_of: pure fn(Size) -> Bool,
+) {
+  line = @of_old.size
+  edit alike = @by_key.get_or_insert(key, [])
+  original = Size(alike.first_where(first => is_copy_of(first)) else line)
+  if original == line { alike.push(line) }
+  @of_old.push(original)
 }
 
-// Returns the original of a new line that has this key, if it's a copy of any.
-internal fn Originals.find<K: Key + Copy + Owned>(
+// Returns the original of a new line, if it's a copy of any.
+internal inline fn Originals.find<K: Key + Copy + Owned>(
   self,
   key: K,
   is_copy_of: pure fn(Size) -> Bool,
 ) -> Size? {
   alike = try @by_key.get(key)
   try alike.first_where(first => is_copy_of(first))
-}
-
-// Whether each old line is a copy of its original, and `by_key` lists just the originals, none of
-// which is a copy of an earlier one with its key.
-internal spec fn Originals.are_for<K: Key + Copy + Owned>(
-  self,
-  key_of: fn(Size) -> K,
-  is_copy: fn(Size, Size) -> Bool,
-) -> Bool {
-  (every line, original in @of_old {
-    (original == line or (original < line and is_copy(original, line)))
-      and @by_key.get(key_of(line)) is some(alike)
-      and alike.has(original)
-  })
-    and every _, alike in @by_key {
-      every first in alike {
-        first < @of_old.size
-          and @of_old[first] == first
-          and every other in alike { other >= first or not is_copy(other, first) }
-      }
-    }
 }

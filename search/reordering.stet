@@ -92,11 +92,18 @@ fn label_by_originals<T: Owned, K: Key + Copy + Owned>(
 
   claim if is_exact(is_same) and is_permutation(old_lines, new_lines) { result is not none }
 
-  originals = Originals<List<K>>.new(
-    old_lines.size,
-    at => old_lines[at].map(key),
-    (first, at) => is_copy(old_lines[first], old_lines[at], is_same),
-  )
+  var originals = Originals<List<K>>.new()
+  for at, line in old_lines {
+    invariant originals.of_old.size == at
+    invariant if is_exact(is_same) { are_originals(originals.of_old, old_lines[..at], old_lines) }
+    invariant if is_exact(is_same) {
+      every i, original in originals.of_old {
+        originals.by_key.get(old_lines[i].map(key)) is some(alike) and alike.has(original)
+      }
+    }
+
+    originals.add(line.map(key), first => is_copy(old_lines[first], line, is_same))
+  }
 
   var of_new = List<Size>()
   for at, line in new_lines {
