@@ -1,7 +1,7 @@
 import random
 import ./helpers {
-  Few, Ledger, LookAlikes, Sketch, Survey, TallSketch, all_kept, edits, paired, shuffle_columns,
-  shuffle_rows, words,
+  Few, Ledger, LookAlikes, Sketch, Survey, TallSketch, all_kept, edits, shuffle_columns,
+  shuffle_rows, tally, words,
 }
 
 test "an added column, a renamed one, sorted rows and three fixed numbers" {
@@ -26,9 +26,9 @@ test "a row is paired at exactly the chosen fraction, and not below it" {
 test "the fraction is of the narrower row" {
   (narrow, wide) = (words("a b x"), words("a b c d e"))
   (before, after) = each((narrow, wide), (wide, narrow))
-  expect paired(compare(before, after, Fraction(3, 4)).rows) == 0
-  expect paired(compare(before, after, Fraction(3, 4)).columns) == 2
-  expect paired(compare(before, after, Fraction(2, 3)).rows) == 1
+  expect tally(compare(before, after, Fraction(3, 4)).rows).paired() == 0
+  expect tally(compare(before, after, Fraction(3, 4)).columns).paired() == 2
+  expect tally(compare(before, after, Fraction(2, 3)).rows).paired() == 1
 }
 
 const narrow_stock = "figs 5 12 / yams 3 25 / kale 7 31"
@@ -57,7 +57,7 @@ test "at a fraction of 1, a row has to keep all of the narrower row's cells" {
 }
 
 test "rows with nothing in common aren't paired even at a fraction of 0" {
-  expect paired(compare(words("p q / a b"), words("p q / x y"), Fraction(0, 1)).rows) == 1
+  expect tally(compare(words("p q / a b"), words("p q / x y"), Fraction(0, 1)).rows).paired() == 1
 }
 
 test "a column that keeps only its heading is edited" {
@@ -77,20 +77,20 @@ test "a column that shares one common value by chance is replaced" {
 test "a value that either grid repeats doesn't hold a column together" {
   (once, twice) = (words("a p 0 / b q 1 / c r 2"), words("a p 0 / b q 0 / c r 3"))
   (before, after) = each((once, twice), (twice, once))
-  expect paired(compare(before, after).columns) == 2
+  expect tally(compare(before, after).columns).paired() == 2
 }
 
 test "columns are paired if they agree in half of the paired rows, and not in fewer" {
   (before, after) = ("a p 0 / b q 0 / c r 1 / d s 1", "a p 0 / b q 0 / c r 2 / d s 2")
-  expect paired(compare(words(before), words(after)).columns) == 3
-  expect paired(compare(words("{before} / e t 1"), words("{after} / e t 2")).columns) == 2
+  expect tally(compare(words(before), words(after)).columns).paired() == 3
+  expect tally(compare(words("{before} / e t 1"), words("{after} / e t 2")).columns).paired() == 2
 }
 
 test "of alignments that leave as much unchanged, the one with the fewest moves wins" {
   // Swapping the last two columns is the same as swapping two pairs of rows.
   changes = compare(words("a a b / a b a / b a b / b b a"), words("a b a / a a b / b b a / b a b"))
   expect changes.rows.all(row => row is :kept(_, _))
-  expect changes.columns.count(column => column is :moved(_, _)) == 1
+  expect tally(changes.columns).moved == 1
 }
 
 test "one edited cell is a change" {
@@ -100,8 +100,8 @@ test "one edited cell is a change" {
 
 test "if no rows pair, columns are paired by their values and not by their places" {
   swapped = compare(words("a 1 / b 2 / c 3"), words("2 a / 3 b / 1 c"), Fraction(1, 1))
-  expect swapped.columns == [:moved(1, 0), :kept(0, 1)] and paired(swapped.rows) == 0
-  expect paired(compare(words("a b"), words("x y")).columns) == 0
+  expect swapped.columns == [:moved(1, 0), :kept(0, 1)] and tally(swapped.rows).paired() == 0
+  expect tally(compare(words("a b"), words("x y")).columns).paired() == 0
 }
 
 test "rows stay paired when most of the cells beside their names have changed" {
@@ -245,7 +245,7 @@ fn is_only_reordered(changes: Comparison<Int>) -> Bool {
 
 test "rows that were only shuffled are only moved" (sketch: Sketch, seed: u64) {
   changes = compare(sketch.grid(), shuffle_rows(sketch.grid(), seed))
-  expect is_only_reordered(changes) and paired(changes.rows) == sketch.height
+  expect is_only_reordered(changes) and tally(changes.rows).paired() == sketch.height
 }
 
 test "and so are columns" (sketch: Sketch, seed: u64) {
@@ -261,7 +261,7 @@ test "a tall grid has no changes from itself, and only moves if it's shuffled on
   expect not compare(before, before, min_shared).has_changes()
   for after in [shuffle_rows(before, seed), shuffle_columns(before, seed)] {
     changes = compare(before, after, min_shared)
-    expect is_only_reordered(changes) and paired(changes.rows) == sketch.height
+    expect is_only_reordered(changes) and tally(changes.rows).paired() == sketch.height
   }
 }
 
@@ -285,21 +285,19 @@ test "a loose key doesn't make a reordering of lines that were edited" {
 }
 
 test "under a loose key, as few lines move as under an exact one" {
-  expect compare_any_case("a / A / a / A / a", "A / a / A / a / a").rows
-      .count(row => row is :moved(_, _))
-    == 1
+  expect tally(compare_any_case("a / A / a / A / a", "A / a / A / a / a").rows).moved == 1
 }
 
 test "if moving rows or moving columns would do, it's whichever are fewer" {
   // Swapping the last two columns is the same as swapping two pairs of rows.
   changes = compare_any_case("a a A / a A a / A a A / A A a", "a A a / a a A / A A a / A a A")
   expect changes.rows.all(row => row is :kept(_, _))
-  expect changes.columns.count(column => column is :moved(_, _)) == 1
+  expect tally(changes.columns).moved == 1
 
   // This is the same sheet on its side.
   turned = compare_any_case("a a A A / a A a A / A a A a", "a a A A / A a A a / a A a A")
   expect turned.columns.all(column => column is :kept(_, _))
-  expect turned.rows.count(row => row is :moved(_, _)) == 1
+  expect tally(turned.rows).moved == 1
 }
 
 test "removing or inserting a row that differs from another only in case edits nothing" {
@@ -346,7 +344,7 @@ test "whatever else changed, no line is parted from its exact copy" (sheet: Look
   (before, after) = each((first, second), (second, first))
   changes = compare_by(before, after, cell => cell / 10, (a, b) => a == b)
   expect changes.patch.apply(before) == after
-  if paired(changes.rows) == 0 { return }
+  if tally(changes.rows).paired() == 0 { return }
   expect_copies_paired(changes.rows, changes.columns, before.rows, after.rows)
   expect_copies_paired(changes.columns, changes.rows, before.columns(), after.columns())
 }
@@ -355,7 +353,7 @@ test "whatever else changed, no line is parted from its exact copy" (sheet: Look
 test "nor is a row in unrelated grids" (first: Sketch, second: Sketch, sixths: Few) {
   (before, after, modulus) = (first.grid(), second.grid(), each(1, 2, 3))
   changes = compare_by(before, after, cell => cell % modulus, (a, b) => a == b, Fraction(sixths, 6))
-  if paired(changes.rows) == 0 { return }
+  if tally(changes.rows).paired() == 0 { return }
   expect_copies_paired(changes.rows, changes.columns, before.rows, after.rows)
 }
 
@@ -365,13 +363,13 @@ test "removing or inserting look-alike rows moves and edits no other" (sheet: Lo
   short = Grid.new(long.rows.filter(_ => rng.below(3) > 0))
   (before, after) = each((long, short), (short, long))
   changes = compare_by(before, after, cell => cell / 10, (a, b) => a == b)
-  expect changes.rows.count(row => row is :kept(_, _)) == short.height()
+  expect tally(changes.rows).kept == short.height()
   expect changes.patch.edits.is_empty()
 }
 
 test "a row that gives way to an exact copy takes the partner that's left" {
   changes = compare_any_case("Ann Leeds / ann Leeds / Bob York", "ann Leeds / Ann Hull / Bob York")
-  expect paired(changes.rows) == 3 and edits(changes) == ["Leeds>Hull"]
+  expect tally(changes.rows).paired() == 3 and edits(changes) == ["Leeds>Hull"]
 }
 
 test "look-alikes that have no exact copy are paired so that the fewest move" {
@@ -397,7 +395,7 @@ fn expect_only_moves_under_loose_key(before: Grid<Int>, seed: u64, sixths: Few) 
   (modulus, min_shared) = (each(1, 2, 3), Fraction(sixths, 6))
   for after in [before, shuffle_rows(before, seed), shuffle_columns(before, seed)] {
     changes = compare_by(before, after, cell => cell % modulus, (a, b) => a == b, min_shared)
-    expect is_only_reordered(changes) and paired(changes.rows) == before.height()
+    expect is_only_reordered(changes) and tally(changes.rows).paired() == before.height()
     expect changes.has_changes() == (before != after)
   }
 }
@@ -418,7 +416,7 @@ test "a tall sheet of ticks is aligned by its names, though rows and columns are
   rng.shuffle(edit revised)
   (long, short) = (Grid.new(sheet), Grid.new(revised))
   changes = if each(false, true) { compare(long, short) } else { compare(short, long) }
-  expect paired(changes.rows) == 280 and paired(changes.columns) == 13
+  expect tally(changes.rows).paired() == 280 and tally(changes.columns).paired() == 13
   expect changes.patch.edits.is_empty()
 }
 
@@ -455,7 +453,7 @@ test "removing or inserting a row moves no other" (sketch: Sketch, at: Few) {
   if at >= long.height() { return }
   short = Grid.new(long.rows[..at] + long.rows[at + 1..])
   changes = if each(false, true) { compare(long, short) } else { compare(short, long) }
-  expect changes.rows.count(row => row is :kept(_, _)) == short.height()
+  expect tally(changes.rows).kept == short.height()
   expect changes.patch.edits.is_empty()
 }
 
@@ -466,11 +464,9 @@ fn repetitive_rows(height: Size, choices: Size, seed: u64) -> List<List<Int>> {
   [headings] + List.filled_by(height, _ => headings.map(_ => rng.below(choices)))
 }
 
-fn moved(lines: [Line]) -> Int { lines.count(line => line is :moved(_, _)) }
-
 test "removing 600 rows from 2,000 that repeat moves no other" {
   rows = repetitive_rows(2000, 2, 1)
-  expect moved(compare(Grid.new(rows), Grid.new(rows[..700] + rows[1300..])).rows) == 0
+  expect tally(compare(Grid.new(rows), Grid.new(rows[..700] + rows[1300..])).rows).moved == 0
 }
 
 type LongHeight = Int where 1500 <= it <= 2500
@@ -491,7 +487,7 @@ test "however many rows are removed or inserted, and wherever, no other moves" (
   // Rows that are like no other are added at the end, so that neither sheet is a part of the other.
   fresh: List<List<Int>> = List.filled_by(each(0, 600), at => [at + 100, at + 100, at + 100])
   (long, short) = (Grid.new(rows), Grid.new(rows[..1] + left + fresh))
-  expect moved(compare(long, short).rows) == 0 and moved(compare(short, long).rows) == 0
+  expect tally(compare(long, short).rows).moved == 0 and tally(compare(short, long).rows).moved == 0
 }
 
 test "a table has a line for the columns' marks only if there are any" {

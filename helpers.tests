@@ -1,7 +1,10 @@
+// What the tests share: ways to write, compare and count grids, a slow model, and sheets to draw.
+
+import json { Json }
 import random
-import ./comparison { Comparison }
-import ./grid { Grid }
-import ./lines { Line }
+import ./gridalign {
+  Comparison, Fraction, Grid, Line, Patch, compare, default_min_shared, never_blank,
+}
 import ./pairing { Alignment, Pair, Pairing }
 
 // Reads a grid of words, with a / between rows.
@@ -10,12 +13,51 @@ pub fn words(text: Str) -> Grid<Text> {
   Grid.new(rows) catch e { panic("{e}") }
 }
 
+// Compares two grids of words, and expects the patch to be exact.
+pub fn compare_words(
+  before: Str,
+  after: Str,
+  min_shared: Fraction = default_min_shared,
+  has_headings: Bool = false,
+  is_blank: pure fn(Text) -> Bool = never_blank,
+) -> Comparison<Text> {
+  changes = compare(words(before), words(after), min_shared, has_headings, is_blank)
+  expect_exact(changes.patch, words(before), words(after))
+  changes
+}
+
+// Expects the patch to turn the old grid into the new one, and its reverse to turn that back.
+pub fn expect_exact(patch: Patch<Text>, before: Grid<Text>, after: Grid<Text>) {
+  expect patch.apply(before) == after and patch.reversed().apply(after) == before
+}
+
+// A patch is sent as JSON in a record of the caller's own.
+pub data Saved<T: Owned> { patch: Patch<T> }
+
+pub Saved<T: Json> is Json
+
+pub fn saved_and_loaded<T: Json + Owned + Copy>(patch: Patch<T>) -> Patch<T> {
+  json.decode<Saved<T>>(json.encode(Saved { patch })).patch
+}
+
 pub fn edits(changes: Comparison<Text>) -> List<Text> {
   changes.cells.flatten()
     .filter_map(cell => if cell is :edited(was, now) { "{was}>{now}" } else { none })
 }
 
-pub fn paired(lines: [Line]) -> Int { lines.count(line => line is :kept(_, _) | :moved(_, _)) }
+// How many lines there are of each kind.
+pub data Tally { kept: Int, moved: Int, removed: Int, inserted: Int }
+
+pub fn tally(lines: [Line]) -> Tally {
+  Tally {
+    kept: lines.count(line => line is :kept(_, _)),
+    moved: lines.count(line => line is :moved(_, _)),
+    removed: lines.count(line => line is :removed(_)),
+    inserted: lines.count(line => line is :inserted(_)),
+  }
+}
+
+pub fn Tally.paired(self) -> Int { @kept + @moved }
 
 pub fn all_kept(count: Size) -> List<Line> { List.filled_by(count, at => Line.kept(at, at)) }
 

@@ -3,11 +3,17 @@ import ../helpers { Few }
 
 // Lines with a token for each column, unless it's blank there. They're enough to be sorted into
 // groups.
-data Drawn { extra_columns: Few, extra_values: Few, blank_tenths: Few, is_named: Bool, seed: u64 }
+data LineShape {
+  extra_columns: Few,
+  extra_values: Few,
+  blank_tenths: Few,
+  is_named: Bool,
+  seed: u64,
+}
 
 const line_count = 600
 
-fn Drawn.line(self, edit rng: random.Rng) -> List<Size> {
+fn LineShape.line(self, edit rng: random.Rng) -> List<Size> {
   var tokens = List<Size>()
   for column in 0..@extra_columns + 2 {
     if rng.below(10) >= @blank_tenths { tokens.push(column * 10 + rng.below(@extra_values + 2)) }
@@ -37,12 +43,12 @@ fn best_of_all(index: Index, seeker: Seeker, floor: Int, pairing: Pairing) -> Ma
 }
 
 test "a search finds the best of all the lines, while more and more of them are taken" (
-  drawn: Drawn,
+  shape: LineShape,
 ) {
-  var rng = random.new(drawn.seed)
+  var rng = random.new(shape.seed)
   sets = TokenSets {
-    before: List.filled_by(line_count, _ => drawn.line(edit rng)),
-    after: List.filled_by(line_count, _ => drawn.line(edit rng)),
+    before: List.filled_by(line_count, _ => shape.line(edit rng)),
+    after: List.filled_by(line_count, _ => shape.line(edit rng)),
     token_count: 100 + line_count,
   }
 

@@ -1,11 +1,11 @@
 // A line's tokens are the bits of a byte. Few bits make for twins, and few labels for exact copies.
-data Drawn { bits: u8, quota: Quota, label: Bool }
+data BitLine { bits: u8, quota: Quota, label: Bool }
 type Quota = Int where 0 <= it <= 4
 
 // The check below compares every two lines, so there can't be many.
-type Lines = List<Drawn> where it.size <= 30
+type Lines = List<BitLine> where it.size <= 30
 
-fn Drawn.tokens(self, token_count: Size) -> List<Size> {
+fn BitLine.tokens(self, token_count: Size) -> List<Size> {
   List
     .filled_by(token_count, token => Size(token))
     .filter(token => @quota > 0 and ((Int(@bits) >> token) & 1) == 1)

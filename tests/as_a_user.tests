@@ -1,8 +1,7 @@
 // These see only what the package exports.
 
-import gridalign { Fraction, Grid, Patch, compare, compare_by }
-import json { Json }
-import ../helpers { words }
+import gridalign { Fraction, Grid, compare, compare_by }
+import ../helpers { saved_and_loaded, words }
 
 type Value = blank | number(Int) | label(Text)
 
@@ -13,23 +12,16 @@ test "cells can be of the caller's own type" {
   expect compare(before, after, min_shared: Fraction(1, 1)).rows[0] == :removed(0)
 }
 
-data Revision { patch: Patch<Int> }
-
-Revision is Json
-
 test "a patch can be sent as JSON" {
   before = Grid<Int>.new([[1, 2, 3], [4, 5, 6]])
   after = Grid<Int>.new([[4, 5, 6, 0], [7, 8, 9, 0], [1, 22, 3, 0]])
-  sent = json.encode(Revision { patch: compare(before, after).patch })
-  expect json.decode<Revision>(sent).patch.apply(before) == after
+  expect saved_and_loaded(compare(before, after).patch).apply(before) == after
 }
-
-data TextRevision is Json { patch: Patch<Text> }
 
 test "a patch checks just the cells that it edits or removes, and still does after JSON" {
   (before, after) = (words("figs 5 12 / yams 3 25 / kale 7 31"), words("figs 5 14 / yams 3 25"))
   made = compare(before, after).patch
-  patch = each(made, json.decode<TextRevision>(json.encode(TextRevision { patch: made })).patch)
+  patch = each(made, saved_and_loaded(made))
   expect patch.apply(words("kale 7 31 / yams 3 25 / figs 5 12")) fails :wrong_cell(0, 2)
   expect patch.apply(words("figs 5 12 / yams 3 25 / kale 9 31")) fails :wrong_cell(2, 1)
   expect patch.apply(words("figs 5 12 / yams 3 99 / kale 7 31")) == words("figs 5 14 / yams 3 99")
@@ -43,8 +35,6 @@ test "the first wrong cell is named by its place in the given grid" {
   expect patch.apply(words("figs 5 13 / yams 4 25")) fails :wrong_cell(0, 2)
 }
 
-data FloatRevision is Json { patch: Patch<F64> }
-
 fn is_same_float(x: F64, y: F64, by_bits: Bool) -> Bool {
   if by_bits { x.bits() == y.bits() } else { x == y }
 }
@@ -54,18 +44,15 @@ test "a patch that overwrites a NaN applies to its own grid, and not to the new 
   before = Grid<F64>.new([[1.0, 2.0, 0.0 / 0.0], [4.0, 5.0, 6.0]])
   after = Grid<F64>.new([[1.0, 2.0, 3.0], [4.0, 5.0, 6.0]])
   made = compare_by(before, after, x => x.bits(), (x, y) => is_same_float(x, y, by_bits)).patch
-  patch = each(made, json.decode<FloatRevision>(json.encode(FloatRevision { patch: made })).patch)
+  patch = each(made, saved_and_loaded(made))
   expect patch.apply_by(before, (x, y) => is_same_float(x, y, by_bits)) == after
   expect patch.apply_by(after, (x, y) => is_same_float(x, y, by_bits)) fails :wrong_cell(0, 2)
 }
 
-data SparseRevision is Json { patch: Patch<Int?> }
-
 test "old cells that are none survive JSON" {
   before = Grid<Int?>.new([[1, 2, none], [4, 5, 6], [none, 8, 9]])
   after = Grid<Int?>.new([[1, 2, 3], [4, 5, 6]])
-  sent = json.encode(SparseRevision { patch: compare(before, after).patch })
-  expect json.decode<SparseRevision>(sent).patch.apply(before) == after
+  expect saved_and_loaded(compare(before, after).patch).apply(before) == after
 }
 
 test "an empty grid can be filled, and a full one emptied" {

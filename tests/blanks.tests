@@ -1,26 +1,15 @@
 import gridalign { Comparison, Fraction, Grid, Line, compare, compare_by }
 import random
 import ../helpers {
-  Few, Sketch, Survey, all_kept, edits, paired, shuffle_columns, shuffle_rows, words,
+  Few, Sketch, Survey, all_kept, compare_words, edits, shuffle_columns, shuffle_rows, tally, words,
 }
 
 fn is_gap(word: Text) -> Bool { word == "_" or word == "-" }
 
-fn with_blanks(
-  before: Str,
-  after: Str,
-  min_shared: Fraction = Fraction { numerator: 1, denominator: 2 },
-  has_headings: Bool = false,
-) -> Comparison<Text> {
-  changes = compare(words(before), words(after), min_shared, has_headings, is_gap)
-  expect changes.patch.apply(words(before)) == words(after)
-  changes
-}
-
 test "shared blanks don't make two people one" {
   before = "id name a b c d / P1 Ann _ _ x _ / P2 Bob _ x _ _"
   after = "id name a b c d / P1 Ann _ _ x _ / N3 Cy _ x _ _"
-  changes = with_blanks(before, after, has_headings: true)
+  changes = compare_words(before, after, has_headings: true, is_blank: is_gap)
   expect changes.rows == [:kept(0, 0), :kept(1, 1), :removed(2), :inserted(2)]
   expect changes.columns == all_kept(6) and edits(changes).is_empty()
   expect edits(compare(words(before), words(after), has_headings: true)) == ["P2>N3", "Bob>Cy"]
@@ -28,11 +17,12 @@ test "shared blanks don't make two people one" {
 
 test "filling or clearing cells doesn't count against a row, but each is an edit that's checked" {
   before = "id name a b c / P1 Ann _ _ _ / P2 Bob x _ _"
-  changes = with_blanks(
+  changes = compare_words(
     before,
     "id name a b c / P1 Ann x x x / P2 Bob _ - _",
     Fraction(1, 1),
     has_headings: true,
+    is_blank: is_gap,
   )
   expect changes.rows == all_kept(3) and changes.columns == all_kept(5)
   expect edits(changes) == ["_>x", "_>x", "_>x", "x>_", "_>-"]
@@ -43,7 +33,7 @@ test "filling or clearing cells doesn't count against a row, but each is an edit
 
 test "filled cells are counted over the whole row, and not just in the paired columns" {
   before = "id p q / a 1 2 / b 3 _"
-  changes = with_blanks(before, "id r s / a 5 6 / b 7 8", has_headings: true)
+  changes = compare_words(before, "id r s / a 5 6 / b 7 8", has_headings: true, is_blank: is_gap)
   expect changes.rows == [:kept(0, 0), :removed(1), :inserted(1), :kept(2, 2)]
 }
 
@@ -60,12 +50,17 @@ test "a blank isn't shared with a filled cell that has its key" {
 }
 
 test "a blank heading names no column" {
-  changes = with_blanks("id _ n / a 1 5 / b 2 6", "id _ m / a 5 1 / b 6 2", has_headings: true)
+  changes = compare_words(
+    "id _ n / a 1 5 / b 2 6",
+    "id _ m / a 5 1 / b 6 2",
+    has_headings: true,
+    is_blank: is_gap,
+  )
   expect changes.columns == [:kept(0, 0), :moved(2, 1), :kept(1, 2)]
 }
 
 test "a row that's exactly the same comes before one that was filled in" {
-  changes = with_blanks("id a / P1 _", "id a / P1 x / P1 _", has_headings: true)
+  changes = compare_words("id a / P1 _", "id a / P1 x / P1 _", has_headings: true, is_blank: is_gap)
   expect changes.rows == [:kept(0, 0), :inserted(1), :kept(1, 2)] and edits(changes).is_empty()
 }
 
@@ -96,10 +91,11 @@ test "under a loose key, a row with the same keys comes before one that was fill
 }
 
 test "columns that agree only in their blanks are replaced" {
-  changes = with_blanks(
+  changes = compare_words(
     "id name paid / P1 Ann x / P2 Bob _ / P3 Cy _ / P4 Di _ / P5 Ed _",
     "id name late / P1 Ann _ / P2 Bob _ / P3 Cy _ / P4 Di _ / P5 Ed x",
     has_headings: true,
+    is_blank: is_gap,
   )
   expect changes.columns == [:kept(0, 0), :kept(1, 1), :removed(2), :inserted(2)]
   expect changes.rows == all_kept(6) and edits(changes).is_empty()
@@ -108,25 +104,30 @@ test "columns that agree only in their blanks are replaced" {
 test "columns are paired if they agree in half of the emptier one's filled cells, and not in fewer" {
   (before, after) =
     ("a p x / b q x / c r _ / d s _ / e t _", "a p x / b q y / c r y / d s y / e t y")
-  expect paired(with_blanks(before, after).columns) == 3
-  expect paired(with_blanks("{before} / f u x", "{after} / f u y").columns) == 2
+  expect tally(compare_words(before, after, is_blank: is_gap).columns).paired() == 3
+  expect tally(compare_words("{before} / f u x", "{after} / f u y", is_blank: is_gap).columns)
+      .paired()
+    == 2
 }
 
 test "a column that's blank in every paired row pairs only with another such" {
-  expect paired(with_blanks("a 1 _ / b 2 _", "a 1 x / b 2 _").columns) == 2
-  expect with_blanks("a 1 _ / b 2 _ / c 3 x", "a 1 _ / b 2 - / d 4 y").columns == all_kept(3)
+  expect tally(compare_words("a 1 _ / b 2 _", "a 1 x / b 2 _", is_blank: is_gap).columns).paired()
+    == 2
+  expect compare_words("a 1 _ / b 2 _ / c 3 x", "a 1 _ / b 2 - / d 4 y", is_blank: is_gap).columns
+    == all_kept(3)
 }
 
 test "of several blank columns, the exact copy is kept" {
-  changes = with_blanks("a _ - / b _ -", "a - / b -")
+  changes = compare_words("a _ - / b _ -", "a - / b -", is_blank: is_gap)
   expect changes.columns == [:kept(0, 0), :removed(1), :kept(2, 1)]
 }
 
 test "a wholly blank row pairs with another, and with nothing else" {
-  changes = with_blanks(
+  changes = compare_words(
     "Ann 1 _ / _ _ _ / Bob 2 _ / _ _ _",
     "Ann 1 _ / _ _ _ / Bob 2 _ / Cy 3 _",
     each(Fraction(1, 2), Fraction(0, 1)),
+    is_blank: is_gap,
   )
   expect changes.rows == [:kept(0, 0), :kept(1, 1), :kept(2, 2), :removed(3), :inserted(3)]
   expect changes.columns == all_kept(3) and edits(changes).is_empty()
@@ -134,7 +135,7 @@ test "a wholly blank row pairs with another, and with nothing else" {
 
 test "so one that gains a cell in a new column is removed and inserted" {
   (before, after) = ("name town / Ann Leeds / _ _", "name town paid / Ann Leeds y / _ _ n")
-  changes = with_blanks(before, after, has_headings: true)
+  changes = compare_words(before, after, has_headings: true, is_blank: is_gap)
   expect changes.rows == [:kept(0, 0), :kept(1, 1), :removed(2), :inserted(2)]
 
   without_blanks = compare(words(before), words(after), has_headings: true)
@@ -145,18 +146,25 @@ test "so one that gains a cell in a new column is removed and inserted" {
 }
 
 test "if only blank rows pair, columns still go by their values" {
-  changes = with_blanks("a 1 _ / _ _ _ / b 2 _", "2 a _ / _ _ _ / 1 b _", Fraction(1, 1))
-  expect changes.columns == [:moved(1, 0), :kept(0, 1), :kept(2, 2)] and paired(changes.rows) == 1
+  changes = compare_words(
+    "a 1 _ / _ _ _ / b 2 _",
+    "2 a _ / _ _ _ / 1 b _",
+    Fraction(1, 1),
+    is_blank: is_gap,
+  )
+  expect changes.columns == [:moved(1, 0), :kept(0, 1), :kept(2, 2)]
+    and tally(changes.rows).paired() == 1
 }
 
 test "if no data rows pair, a column with a blank heading goes by its values, among others such" {
-  changes = with_blanks(
+  changes = compare_words(
     "n _ _ _ _ / 1 a b c _",
     "n _ h _ _ / 2 a b d _",
     Fraction(1, 1),
     has_headings: true,
+    is_blank: is_gap,
   )
-  expect pairs_in(changes.columns) == [(0, 0), (1, 1), (4, 4)] and paired(changes.rows) == 1
+  expect pairs_in(changes.columns) == [(0, 0), (1, 1), (4, 4)] and tally(changes.rows).paired() == 1
 }
 
 test "a blank column isn't left with a filled one when the rows change partners at the end" {
@@ -170,7 +178,7 @@ test "a blank column isn't left with a filled one when the rows change partners 
     Fraction(1, 6),
     is_blank: cell => cell < 2,
   )
-  expect paired(changes.rows) == 2
+  expect tally(changes.rows).paired() == 2
   expect_blank_columns_together(changes, before, after)
 }
 
@@ -186,7 +194,7 @@ test "a tall blank form that was filled in keeps everyone" {
     has_headings: each(false, true),
     is_blank: is_gap,
   )
-  expect paired(changes.rows) == 201 and changes.columns == all_kept(8)
+  expect tally(changes.rows).paired() == 201 and changes.columns == all_kept(8)
 }
 
 fn expect_columns_under_headings(survey: Survey) {
@@ -214,7 +222,7 @@ test "a tall survey whose noes are blank keeps its columns under their headings"
 test "so does any survey" (survey: Survey) { expect_columns_under_headings(survey) }
 
 // Two drawn grids, in which 0 and 1 are blank. The key is the cell's remainder by the modulus.
-data Drawn {
+data GappySheets {
   first: Sketch,
   second: Sketch,
   changes: Few?,
@@ -227,7 +235,7 @@ data Drawn {
 type Modulus = Int where 1 <= it <= 7
 
 // The second grid is unrelated to the first, or else a revision of it with some `changes`.
-fn Drawn.versions(self) -> (Grid<Int>, Grid<Int>) {
+fn GappySheets.versions(self) -> (Grid<Int>, Grid<Int>) {
   before = @first.grid()
   count = @changes else return (before, @second.grid())
   var rng = random.new(@seed), rows = before.rows
@@ -250,7 +258,7 @@ fn Drawn.versions(self) -> (Grid<Int>, Grid<Int>) {
   (before, Grid.new(rows))
 }
 
-fn Drawn.compare(self, before: Grid<Int>, after: Grid<Int>) -> Comparison<Int> {
+fn GappySheets.compare(self, before: Grid<Int>, after: Grid<Int>) -> Comparison<Int> {
   compare_by(
     before,
     after,
@@ -268,8 +276,9 @@ fn pairs_in(lines: [Line]) -> List<(Size, Size)> {
 
 fn filled(cells: [Int]) -> Int { cells.count(cell => cell >= 2) }
 
-// Says from the ticket's words how early two rows should be paired, or none if they mustn't be.
-fn Drawn.merit(self, was: [Int], now: [Int], columns: [(Size, Size)]) -> Int? {
+// A slow model of README.md's rules for blanks. It returns a number that's higher the earlier two
+// rows should be paired, or none if they mustn't be.
+fn GappySheets.merit(self, was: [Int], now: [Int], columns: [(Size, Size)]) -> Int? {
   shared = columns.count(
     ((a, b)) => was[a] >= 2 and now[b] >= 2 and was[a] % @modulus == now[b] % @modulus
   )
@@ -278,17 +287,19 @@ fn Drawn.merit(self, was: [Int], now: [Int], columns: [(Size, Size)]) -> Int? {
   2 * shared + Int(columns.all(((a, b)) => was[a] == now[b]))
 }
 
-test "data rows pair only if they may, and the best of those that may go first" (drawn: Drawn) {
-  (before, after) = drawn.versions()
-  changes = drawn.compare(before, after)
+test "data rows pair only if they may, and the best of those that may go first" (
+  sheets: GappySheets,
+) {
+  (before, after) = sheets.versions()
+  changes = sheets.compare(before, after)
   expect changes.patch.apply(before) == after and changes.has_changes() == (before != after)
 
-  (first, columns) = (Int(drawn.has_headings), pairs_in(changes.columns))
+  (first, columns) = (Int(sheets.has_headings), pairs_in(changes.columns))
   var old_best = List.filled(before.height(), -1), new_best = List.filled(after.height(), -1)
   for (was, now) in pairs_in(changes.rows) {
     expect (was < first) == (now < first)
     if was < first { continue }
-    merit = drawn.merit(before.rows[was], after.rows[now], columns) else -1
+    merit = sheets.merit(before.rows[was], after.rows[now], columns) else -1
     expect merit >= 0
     old_best[was] = merit
     new_best[now] = merit
@@ -296,19 +307,22 @@ test "data rows pair only if they may, and the best of those that may go first" 
 
   for was in first..before.height() {
     for now in first..after.height() {
-      expect (drawn.merit(before.rows[was], after.rows[now], columns) else -1)
+      expect (sheets.merit(before.rows[was], after.rows[now], columns) else -1)
         <= max(old_best[was], new_best[now])
     }
   }
 }
 
-test "reordering only the data rows, or only the columns, shows nothing but moves" (drawn: Drawn) {
-  before = drawn.first.grid()
-  first = min(Int(drawn.has_headings), before.height())
+test "reordering only the data rows, or only the columns, shows nothing but moves" (
+  sheets: GappySheets,
+) {
+  before = sheets.first.grid()
+  first = min(Int(sheets.has_headings), before.height())
   sorted =
-    Grid.new(before.rows[..first] + shuffle_rows(Grid.new(before.rows[first..]), drawn.seed).rows)
-  changes = drawn.compare(before, each(sorted, shuffle_columns(before, drawn.seed)))
-  expect paired(changes.rows) == before.height() and paired(changes.columns) == before.width()
+    Grid.new(before.rows[..first] + shuffle_rows(Grid.new(before.rows[first..]), sheets.seed).rows)
+  changes = sheets.compare(before, each(sorted, shuffle_columns(before, sheets.seed)))
+  expect tally(changes.rows).paired() == before.height()
+    and tally(changes.columns).paired() == before.width()
   expect changes.patch.edits.is_empty()
 }
 
@@ -320,18 +334,25 @@ fn expect_blank_columns_together(changes: Comparison<Int>, before: Grid<Int>, af
   }
 }
 
-test "a column that's blank in every paired row never pairs with one that isn't" (drawn: Drawn) {
-  (before, after) = drawn.versions()
-  expect_blank_columns_together(drawn.compare(before, after), before, after)
+test "a column that's blank in every paired row never pairs with one that isn't" (
+  sheets: GappySheets,
+) {
+  (before, after) = sheets.versions()
+  expect_blank_columns_together(sheets.compare(before, after), before, after)
 }
 
-test "removing or inserting rows moves and edits no other" (drawn: Drawn) {
-  var rng = random.new(drawn.seed)
-  long = drawn.first.grid()
-  first = min(Int(drawn.has_headings), long.height())
+test "removing or inserting rows moves and edits no other" (sheets: GappySheets) {
+  var rng = random.new(sheets.seed)
+  long = sheets.first.grid()
+  first = min(Int(sheets.has_headings), long.height())
   short = Grid.new(long.rows[..first] + long.rows[first..].filter(_ => rng.below(3) > 0))
-  changes = if each(false, true) { drawn.compare(long, short) } else { drawn.compare(short, long) }
-  expect changes.rows.count(row => row is :kept(_, _)) == short.height()
+  changes = if each(false, true) {
+    sheets.compare(long, short)
+  } else {
+    sheets.compare(short, long)
+  }
+
+  expect tally(changes.rows).kept == short.height()
 
   // With no filled data row left, the columns go by their values, and exact copies have no say.
   if short.rows[first..].any(cells => filled(cells) > 0) { expect changes.patch.edits.is_empty() }

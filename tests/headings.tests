@@ -1,27 +1,19 @@
-import gridalign { Comparison, Fraction, Grid, Line, compare, compare_by }
-import ../helpers { Few, Sketch, all_kept, edits, paired, shuffle_columns, shuffle_rows, words }
-
-fn with_headings(
-  before: Str,
-  after: Str,
-  min_shared: Fraction = Fraction(1, 2),
-) -> Comparison<Text> {
-  changes = compare(words(before), words(after), min_shared, has_headings: true)
-  expect changes.patch.apply(words(before)) == words(after)
-  changes
+import gridalign { Fraction, Grid, Line, compare, compare_by }
+import ../helpers {
+  Few, Sketch, all_kept, compare_words, edits, shuffle_columns, shuffle_rows, tally, words,
 }
 
 const old_prices = "item qty price / figs 5 12 / yams 3 25"
 const new_prices = "ITEM QTY price / figs 5 13 / yams 3 26"
 
 test "the heading rows are paired however little they share" {
-  changes = with_headings(old_prices, new_prices)
+  changes = compare_words(old_prices, new_prices, has_headings: true)
   expect changes.rows == all_kept(3) and changes.columns == all_kept(3)
   expect edits(changes) == ["item>ITEM", "qty>QTY", "12>13", "25>26"]
 }
 
 test "if no data rows pair, renamed columns go by their values" {
-  changes = with_headings(old_prices, new_prices, Fraction(1, 1))
+  changes = compare_words(old_prices, new_prices, Fraction(1, 1), has_headings: true)
   expect changes.rows == [:kept(0, 0), :removed(1), :removed(2), :inserted(1), :inserted(2)]
   expect changes.columns == all_kept(3) and edits(changes) == ["item>ITEM", "qty>QTY"]
 }
@@ -40,7 +32,8 @@ test "and still do under a loose key, though the headings alone look swapped" {
 }
 
 test "a heading row never pairs with a data row" {
-  expect with_headings("a b / 1 2", "1 2 / a b").rows == [:kept(0, 0), :removed(1), :inserted(1)]
+  expect compare_words("a b / 1 2", "1 2 / a b", has_headings: true).rows
+    == [:kept(0, 0), :removed(1), :inserted(1)]
 }
 
 test "if a grid has no rows, the other's heading row comes or goes with the rest" {
@@ -50,7 +43,7 @@ test "if a grid has no rows, the other's heading row comes or goes with the rest
 }
 
 test "a data row that repeats the headings can be moved, but they can't" {
-  changes = with_headings("a b / 1 2 / 3 4 / a b", "a b / a b / 1 2 / 3 4")
+  changes = compare_words("a b / 1 2 / 3 4 / a b", "a b / a b / 1 2 / 3 4", has_headings: true)
   expect changes.rows == [:kept(0, 0), :moved(3, 1), :kept(1, 2), :kept(2, 3)]
 }
 
@@ -98,14 +91,14 @@ test "reordering only the data rows, or only the columns, shows nothing but move
     Fraction(sixths, 6),
     has_headings: true,
   )
-  expect changes.rows[0] == :kept(0, 0) and paired(changes.rows) == before.height()
+  expect changes.rows[0] == :kept(0, 0) and tally(changes.rows).paired() == before.height()
   expect changes.cells.flatten().all(cell => cell is :same(_))
 }
 
 test "a heading that occurs once pairs its columns, whatever their data" {
   before = "name town in out / Ann Leeds 1 2 / Bob York 3 4"
   after = "name town in out / Ann Leeds 2 1 / Bob York 4 3"
-  changes = with_headings(before, after)
+  changes = compare_words(before, after, has_headings: true)
   expect changes.rows == all_kept(3) and changes.columns == all_kept(4)
   expect edits(changes) == ["1>2", "2>1", "3>4", "4>3"]
 
@@ -115,18 +108,18 @@ test "a heading that occurs once pairs its columns, whatever their data" {
 }
 
 test "even if no data rows pair" {
-  changes = with_headings("a b / 1 2 / 3 4", "a b / 2 1 / 4 3")
-  expect changes.columns == all_kept(2) and paired(changes.rows) == 1
+  changes = compare_words("a b / 1 2 / 3 4", "a b / 2 1 / 4 3", has_headings: true)
+  expect changes.columns == all_kept(2) and tally(changes.rows).paired() == 1
 }
 
 test "columns with a repeated heading go by their data" {
-  changes = with_headings("id n n / p 1 2 / q 3 4", "id n n / p 2 1 / q 4 3")
+  changes = compare_words("id n n / p 1 2 / q 3 4", "id n n / p 2 1 / q 4 3", has_headings: true)
   expect changes.columns == [:kept(0, 0), :moved(2, 1), :kept(1, 2)]
   expect changes.rows == all_kept(3) and edits(changes).is_empty()
 }
 
 test "so does the one that's left of two with the same heading" {
-  changes = with_headings("id n n / p 1 2 / q 3 4", "id n / p 2 / q 4")
+  changes = compare_words("id n n / p 1 2 / q 3 4", "id n / p 2 / q 4", has_headings: true)
   expect changes.columns == [:kept(0, 0), :removed(1), :kept(2, 1)]
   expect changes.rows == all_kept(3) and edits(changes).is_empty()
 }
@@ -134,30 +127,35 @@ test "so does the one that's left of two with the same heading" {
 test "a renamed column has to agree in half of the rows, and the heading row is one of them" {
   before = "name town paid / Ann Leeds y / Bob York n / Cy Hull y / Di Bath n"
   after = "name town late / Ann Leeds y / Bob York n / Cy Hull y / Di Bath y"
-  renamed = with_headings(before, after)
+  renamed = compare_words(before, after, has_headings: true)
   expect renamed.rows == all_kept(5) and renamed.columns == all_kept(3)
   expect edits(renamed) == ["paid>late", "n>y"] and renamed.cells[4][2] == :edited("n", "y")
 
-  replaced = with_headings(before, after.replace("Hull y", "Hull n"))
+  replaced = compare_words(before, after.replace("Hull y", "Hull n"), has_headings: true)
   expect replaced.columns == [:kept(0, 0), :kept(1, 1), :removed(2), :inserted(2)]
   expect replaced.rows == all_kept(5) and edits(replaced).is_empty()
 }
 
 test "renumbering a narrow sheet edits one person into another, unless the numbers are left out" {
-  numbered = with_headings(
+  numbered = compare_words(
     "no name paid / 1 Ann yes / 2 Bob yes / 3 Cy yes",
     "no name paid / 1 Bob yes / 2 Cy yes",
+    has_headings: true,
   )
   expect numbered.rows == all_kept(3) + [Line.removed(3)]
   expect edits(numbered) == ["Ann>Bob", "Bob>Cy"]
 
-  plain = with_headings("name paid / Ann yes / Bob yes / Cy yes", "name paid / Bob yes / Cy yes")
+  plain = compare_words(
+    "name paid / Ann yes / Bob yes / Cy yes",
+    "name paid / Bob yes / Cy yes",
+    has_headings: true,
+  )
   expect plain.rows == [:kept(0, 0), :removed(1), :kept(2, 1), :kept(3, 2)]
   expect edits(plain).is_empty()
 }
 
 test "of several equal columns, the one that went is known by the named ones around it" {
-  changes = with_headings("a n b n c / 1 0 2 0 3", "b n c / 2 0 4")
+  changes = compare_words("a n b n c / 1 0 2 0 3", "b n c / 2 0 4", has_headings: true)
   expect changes.columns == [:removed(0), :removed(1), :kept(2, 0), :kept(3, 1), :kept(4, 2)]
 }
 

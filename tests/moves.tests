@@ -1,43 +1,28 @@
 // Removing some lines and inserting others moves none of the rest, even when lines repeat.
 
-import gridalign { Comparison, Grid, Line, compare, compare_by }
+import gridalign { Grid, compare, compare_by }
 import random
-import ../helpers { Few, all_kept, textbook_subsequence_size, words }
-
-// How many lines are kept, moved, removed and inserted.
-fn tally(lines: [Line]) -> (Int, Int, Int, Int) {
-  (
-    lines.count(line => line is :kept(_, _)),
-    lines.count(line => line is :moved(_, _)),
-    lines.count(line => line is :removed(_)),
-    lines.count(line => line is :inserted(_)),
-  )
-}
-
-fn compare_unedited(
-  before: Grid<Text>,
-  after: Grid<Text>,
-  has_headings: Bool = false,
-) -> Comparison<Text> {
-  changes = compare(before, after, has_headings: has_headings)
-  expect changes.patch.edits.is_empty()
-  expect changes.patch.apply(before) == after and changes.patch.reversed().apply(after) == before
-  changes
+import ../helpers {
+  Few, Tally, all_kept, compare_words, expect_exact, tally, textbook_subsequence_size,
 }
 
 test "removing one row and inserting another moves no third" {
   (headings, first) = each(("", 0), ("item n / ", 1))
-  before = words("{headings}tea 2 / bun 3 / tea 2 / bun 3")
-  after = words("{headings}bun 3 / bun 3 / tea 2 / bun 3")
-  (rows, rows_back) = (compare_unedited(before, after).rows, compare_unedited(after, before).rows)
-  expect tally(rows) == (3 + first, 0, 1, 1) and rows.has(:removed(first))
-  expect tally(rows_back) == (3 + first, 0, 1, 1) and rows_back.has(:inserted(first))
+  before = "{headings}tea 2 / bun 3 / tea 2 / bun 3"
+  after = "{headings}bun 3 / bun 3 / tea 2 / bun 3"
+  (forth, back) = (compare_words(before, after), compare_words(after, before))
+  expect forth.rows.has(:removed(first)) and back.rows.has(:inserted(first))
+  for changes in [forth, back] {
+    expect tally(changes.rows) == Tally { kept: 3 + first, moved: 0, removed: 1, inserted: 1 }
+    expect changes.patch.edits.is_empty()
+  }
 }
 
 test "nor does removing one column and inserting another" {
-  changes = compare_unedited(words("tea bun tea bun / 2 3 2 3"), words("bun bun tea bun / 3 3 2 3"))
-  expect changes.rows == all_kept(2)
-  expect tally(changes.columns) == (3, 0, 1, 1) and changes.columns.has(:removed(0))
+  changes = compare_words("tea bun tea bun / 2 3 2 3", "bun bun tea bun / 3 3 2 3")
+  expect changes.rows == all_kept(2) and changes.patch.edits.is_empty()
+  expect tally(changes.columns) == Tally { kept: 3, moved: 0, removed: 1, inserted: 1 }
+  expect changes.columns.has(:removed(0))
 }
 
 fn log_entry(edit rng: random.Rng) -> List<Text> {
@@ -53,8 +38,10 @@ test "trimming a log and adding to it moves none of the rows that were left alon
   latest = log[dropped..] + List.filled_by(added, _ => log_entry(edit rng))
   (long, short) = (Grid.new(headings + log), Grid.new(headings + latest))
   (before, after) = each((long, short), (short, long))
-  (kept, moved, _, _) = tally(compare_unedited(before, after, each(false, true)).rows)
-  expect kept >= 10_001 - dropped and moved <= added
+  changes = compare(before, after, has_headings: each(false, true))
+  expect_exact(changes.patch, before, after)
+  expect tally(changes.rows).kept >= 10_001 - dropped and tally(changes.rows).moved <= added
+  expect changes.patch.edits.is_empty()
 }
 
 // Lines of a few cells that repeat, some of which are removed while others are inserted.
@@ -105,7 +92,7 @@ fn expect_most_kept(sheet: Repeats) {
   }
 
   if crossing != all_kept(old_lines[0].size) { return }
-  expect tally(lines).0 >= headings.size + textbook_subsequence_size(old_lines, new_lines)
+  expect tally(lines).kept >= headings.size + textbook_subsequence_size(old_lines, new_lines)
 }
 
 test "as many lines are kept as the two sheets have in the same order, under any options" (
@@ -150,5 +137,5 @@ test "however many rows are removed from a long log and added to it, the others 
   (entries, revised, untouched) = log.versions(4000)
   (first, second) = (grid_of([entries], false), grid_of([revised], false))
   (before, after) = each((first, second), (second, first))
-  expect tally(compare(before, after).rows).0 >= untouched
+  expect tally(compare(before, after).rows).kept >= untouched
 }

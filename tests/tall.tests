@@ -1,8 +1,8 @@
 // The search tries its guesses on a sample of a tall sheet's rows. That mustn't change its answer.
 
-import gridalign { Grid, Line, compare }
+import gridalign { Grid, compare }
 import random
-import ../helpers { Few }
+import ../helpers { Few, expect_exact, tally }
 
 // Returns a report with a row for each shop and period, in which the figures of the `late` periods
 // are still 0, and a version of it that has those figures and a new column of zeros.
@@ -31,8 +31,6 @@ fn shop_reports(
   (Grid.new(before), Grid.new(after))
 }
 
-fn kept(lines: [Line]) -> Int { lines.count(line => line is :kept(_, _)) }
-
 test "filling in the last period and adding a column keeps the other rows of a report" {
   (shops, periods, unchanged) = each(
     (99, 4, 298),
@@ -46,11 +44,11 @@ test "filling in the last period and adding a column keeps the other rows of a r
   changes = compare(before, after)
   expect changes.columns
     == [:kept(0, 0), :kept(1, 1), :inserted(2), :kept(2, 3), :kept(3, 4), :kept(4, 5)]
-  expect kept(changes.rows) == unchanged
-  expect changes.rows.count(row => row is :removed(_)) == shops
-  expect changes.rows.count(row => row is :inserted(_)) == shops
+  expect tally(changes.rows).kept == unchanged
+  expect tally(changes.rows).removed == shops
+  expect tally(changes.rows).inserted == shops
   expect changes.patch.edits.is_empty()
-  expect changes.patch.apply(before) == after and changes.patch.reversed().apply(after) == before
+  expect_exact(changes.patch, before, after)
 }
 
 type Shops = Int where 20 <= it <= 300
@@ -71,8 +69,8 @@ test "a report's unchanged rows are found at any height, whichever rows of each 
   (draft, final) = shop_reports(shops, periods, late, fees_at, seed)
   (before, after) = each((draft, final), (final, draft))
   changes = compare(before, after)
-  expect kept(changes.rows) == 1 + shops * (periods - late_count)
-  expect kept(changes.columns) == 5 and changes.patch.edits.is_empty()
+  expect tally(changes.rows).kept == 1 + shops * (periods - late_count)
+  expect tally(changes.columns).kept == 5 and changes.patch.edits.is_empty()
 }
 
 test "a named report that's rolled on by several months keeps every row, however tall it is" (
@@ -87,7 +85,7 @@ test "a named report that's rolled on by several months keeps every row, however
   before = Grid.new(rows.map(row => row[..13].list()))
   after = Grid.new(rows.map(row => row[..1] + row[1 + months..]))
   changes = compare(before, after)
-  expect kept(changes.rows) == height and kept(changes.columns) == 13 - months
+  expect tally(changes.rows).kept == height and tally(changes.columns).kept == 13 - months
   expect changes.patch.edits.is_empty()
 }
 
@@ -101,7 +99,7 @@ test "with headings, so does a narrow one, where a stranger has every rating of 
   before = Grid.new(rows.map(row => row[..7].list()))
   after = Grid.new(rows.map(row => row[..1] + row[1 + months..]))
   changes = compare(before, after, has_headings: true)
-  expect kept(changes.rows) == 1 + height and changes.patch.edits.is_empty()
+  expect tally(changes.rows).kept == 1 + height and changes.patch.edits.is_empty()
 }
 
 test "a few unchanged rows are found among many that were replaced, though a sample would miss them" (
@@ -123,5 +121,5 @@ test "a few unchanged rows are found among many that were replaced, though a sam
   }
 
   changes = compare(Grid.new(before), Grid.new(after))
-  expect kept(changes.rows) == 10 and kept(changes.columns) == 5
+  expect tally(changes.rows).kept == 10 and tally(changes.columns).kept == 5
 }

@@ -1,6 +1,6 @@
 import gridalign { Fraction, Grid, Patch, compare, compare_by }
-import json { Json }
-import ../helpers { Few, LookAlikes, Sketch, words }
+import json
+import ../helpers { Few, LookAlikes, Saved, Sketch, saved_and_loaded, words }
 
 const january = "item aisle stock price / pears 2 40 3.10 / figs 5 12 6.50 / yams 3 25 1.80"
 
@@ -8,12 +8,6 @@ const february =
   "item origin aisle stock cost / figs TR 5 12 6.50 / pears BE 2 44 3.10 / limes MX 4 60 0.40"
 
 fn revision() -> Patch<Text> { compare(words(january), words(february)).patch }
-
-data Saved is Json { patch: Patch<Text> }
-
-fn saved_and_loaded(patch: Patch<Text>) -> Patch<Text> {
-  json.decode<Saved>(json.encode(Saved { patch })).patch
-}
 
 test "the reverse turns the new grid into the old one, whenever it's saved" {
   undo = each(
@@ -31,7 +25,7 @@ test "a patch that was saved before there were reverses has one, and is still sa
     + `1]},{"insert":["origin","TR","BE","MX"]},{"copy_old":[1,4]}],"edits":[{"row":0,"column":4,`
     + `"old_value":"price","value":"cost"},{"row":2,"column":3,"old_value":"40","value":"44"}],`
     + `"removed_rows":[["yams","3","25","1.80"]],"removed_columns":[]}}`
-  expect json.decode<Saved>(text).patch.reversed().apply(words(february)) == words(january)
+  expect json.decode<Saved<Text>>(text).patch.reversed().apply(words(february)) == words(january)
   expect json.encode(Saved { patch: revision() }) == text
 }
 
