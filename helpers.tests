@@ -45,6 +45,10 @@ pub fn edits(changes: Comparison<Text>) -> List<Text> {
     .filter_map(cell => if cell is :edited(was, now) { "{was}>{now}" } else { none })
 }
 
+pub fn is_only_reordered(changes: Comparison<Int>) -> Bool {
+  changes.cells.flatten().all(cell => cell is :same(_))
+}
+
 // How many lines there are of each kind.
 pub data Tally { kept: Int, moved: Int, removed: Int, inserted: Int }
 
