@@ -1,3 +1,5 @@
+// With `is_blank`, only filled cells count when lines are paired.
+
 import gridalign { Comparison, Fraction, Grid, Line, compare, compare_by }
 import random
 import ../helpers {

@@ -1,3 +1,5 @@
+// With `has_headings`, the first rows are paired, and a heading that occurs once pairs its columns.
+
 import gridalign { Fraction, Grid, Line, compare, compare_by }
 import ../helpers {
   Few, Sketch, all_kept, compare_words, edits, shuffle_columns, shuffle_rows, tally, words,

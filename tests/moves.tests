@@ -1,9 +1,69 @@
-// Removing some lines and inserting others moves none of the rest, even when lines repeat.
+// As few lines as possible are called moved. So removing some and inserting others moves none of
+// the rest, even when lines repeat.
 
 import gridalign { Grid, compare, compare_by }
 import random
 import ../helpers {
-  Few, Tally, all_kept, compare_words, expect_exact, tally, textbook_subsequence_size,
+  Few, Sketch, Tally, all_kept, compare_words, expect_exact, is_only_reordered, shuffle_columns,
+  shuffle_rows, tally, textbook_subsequence_size, words,
+}
+
+test "rows that were only shuffled are only moved" (sketch: Sketch, seed: u64) {
+  changes = compare(sketch.grid(), shuffle_rows(sketch.grid(), seed))
+  expect is_only_reordered(changes) and tally(changes.rows).paired() == sketch.height
+}
+
+test "and so are columns" (sketch: Sketch, seed: u64) {
+  expect is_only_reordered(compare(sketch.grid(), shuffle_columns(sketch.grid(), seed)))
+}
+
+test "of alignments that leave as much unchanged, the one with the fewest moves wins" {
+  // Swapping the last two columns is the same as swapping two pairs of rows.
+  changes = compare(words("a a b / a b a / b a b / b b a"), words("a b a / a a b / b b a / b a b"))
+  expect changes.rows.all(row => row is :kept(_, _))
+  expect tally(changes.columns).moved == 1
+}
+
+test "removing or inserting a row moves no other" (sketch: Sketch, at: Few) {
+  long = sketch.grid()
+  if at >= long.height() { return }
+  short = Grid.new(long.rows[..at] + long.rows[at + 1..])
+  changes = if each(false, true) { compare(long, short) } else { compare(short, long) }
+  expect tally(changes.rows).kept == short.height()
+  expect changes.patch.edits.is_empty()
+}
+
+// Returns a heading row, and rows of three answers that each have many copies.
+fn repetitive_rows(height: Size, choices: Size, seed: u64) -> List<List<Int>> {
+  var rng = random.new(seed)
+  headings: List<Int> = [-1, -2, -3]
+  [headings] + List.filled_by(height, _ => headings.map(_ => rng.below(choices)))
+}
+
+test "removing 600 rows from 2,000 that repeat moves no other" {
+  rows = repetitive_rows(2000, 2, 1)
+  expect tally(compare(Grid.new(rows), Grid.new(rows[..700] + rows[1300..])).rows).moved == 0
+}
+
+type LongHeight = Int where 1500 <= it <= 2500
+
+test "however many rows are removed or inserted, and wherever, no other moves" (
+  height: LongHeight,
+  block_eighths: Few,
+  scattered_eighths: Few,
+  variety: Few,
+  seed: u64,
+) {
+  var rng = random.new(seed)
+  rows = repetitive_rows(height, variety + 2, seed)
+  block = height * block_eighths / 8
+  start = rng.between(1, height - block)
+  left = (rows[1..start] + rows[start + block..]).filter(_ => rng.below(8) >= scattered_eighths)
+
+  // Rows that are like no other are added at the end, so that neither sheet is a part of the other.
+  fresh: List<List<Int>> = List.filled_by(each(0, 600), at => [at + 100, at + 100, at + 100])
+  (long, short) = (Grid.new(rows), Grid.new(rows[..1] + left + fresh))
+  expect tally(compare(long, short).rows).moved == 0 and tally(compare(short, long).rows).moved == 0
 }
 
 test "removing one row and inserting another moves no third" {

@@ -1,8 +1,10 @@
 // The search tries its guesses on a sample of a tall sheet's rows. That mustn't change its answer.
 
-import gridalign { Grid, compare }
+import gridalign { Fraction, Grid, compare }
 import random
-import ../helpers { Few, expect_exact, tally }
+import ../helpers {
+  Few, TallSketch, expect_exact, is_only_reordered, shuffle_columns, shuffle_rows, tally,
+}
 
 // Returns a report with a row for each shop and period, in which the figures of the `late` periods
 // are still 0, and a version of it that has those figures and a new column of zeros.
@@ -122,4 +124,29 @@ test "a few unchanged rows are found among many that were replaced, though a sam
 
   changes = compare(Grid.new(before), Grid.new(after))
   expect tally(changes.rows).kept == 10 and tally(changes.columns).kept == 5
+}
+
+test "a tall grid has no changes from itself, and only moves if it's shuffled one way" (
+  sketch: TallSketch,
+  seed: u64,
+  sixths: Few,
+) {
+  (before, min_shared) = (sketch.grid(), Fraction(sixths, 6))
+  expect not compare(before, before, min_shared).has_changes()
+  for after in [shuffle_rows(before, seed), shuffle_columns(before, seed)] {
+    changes = compare(before, after, min_shared)
+    expect is_only_reordered(changes) and tally(changes.rows).paired() == sketch.height
+  }
+}
+
+test "a tall sheet of ticks is aligned by its names, though rows and columns are shuffled" {
+  var rng = random.new(1), order = List.filled_by(13, at => at)
+  sheet = List.filled_by(300, name => [name + 2] + List.filled_by(12, _ => rng.below(2)))
+  rng.shuffle(edit order)
+  var revised = sheet[20..].map(row => order.map(at => row[at]))
+  rng.shuffle(edit revised)
+  (long, short) = (Grid.new(sheet), Grid.new(revised))
+  changes = if each(false, true) { compare(long, short) } else { compare(short, long) }
+  expect tally(changes.rows).paired() == 280 and tally(changes.columns).paired() == 13
+  expect changes.patch.edits.is_empty()
 }

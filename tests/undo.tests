@@ -1,3 +1,5 @@
+// A patch's reverse turns the new grid into the old one.
+
 import gridalign { Fraction, Grid, Patch, compare, compare_by }
 import json
 import ../helpers { Few, LookAlikes, Saved, Sketch, saved_and_loaded, words }
@@ -19,7 +21,7 @@ test "the reverse turns the new grid into the old one, whenever it's saved" {
   expect undo.reversed().apply(words(january)) == words(february)
 }
 
-test "a patch that was saved before there were reverses has one, and is still saved that way" {
+test "a patch that was saved long ago has a reverse, and is still saved that way" {
   text = `{"patch":{"old_height":4,"old_width":4,"rows":[{"copy_old":[0,1]},{"copy_old":[2,3]},`
     + `{"copy_old":[1,2]},{"insert":["limes","MX","4","60","0.40"]}],"columns":[{"copy_old":[0,`
     + `1]},{"insert":["origin","TR","BE","MX"]},{"copy_old":[1,4]}],"edits":[{"row":0,"column":4,`
