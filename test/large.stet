@@ -2,6 +2,7 @@
 
 import gridalign { Grid, compare, compare_by }
 import random
+import ./checks { check, count_failures, is_exact }
 
 // `values` is how many different ones each column has, where 0 makes a column of ids.
 data Case { name: Text, height: Size, values: List<Size>, edits: Size, is_shuffled: Bool = true }
@@ -63,6 +64,22 @@ fn revise(case: Case, sheet: [List<Int>], edit rng: random.Rng) -> (List<List<In
   (rows, untouched)
 }
 
+// Says whether the alignment explains the new sheet at least as well as the real changes do.
+fn finds_revision(case: Case) -> Bool {
+  var rng = random.new(1)
+  sheet = List.filled_by(case.height, id => fresh_row(case.values, id, edit rng))
+  (revised, untouched) = revise(case, sheet, edit rng)
+  (before, after) = (Grid.new(sheet), Grid.new(revised))
+  check(
+    case.name,
+    () => compare(before, after),
+    changes => {
+      same = changes.cells.sum(row => row.count(cell => cell is :same(_)))
+      same >= untouched and is_exact(changes.patch, before, after)
+    },
+  )
+}
+
 // Shuffles the rows or the columns of a sheet in which many lines have the same keys but other
 // values, and says whether the comparison shows only moves.
 fn finds_reordering(height: Size, width: Size, shuffles_rows: Bool) -> Bool {
@@ -72,14 +89,12 @@ fn finds_reordering(height: Size, width: Size, shuffles_rows: Bool) -> Bool {
   var revised = sheet.map(row => order.map(at => row[at]))
   if shuffles_rows { rng.shuffle(edit revised) }
 
-  start = Clock.monotonic()
-  changes = compare_by(Grid.new(sheet), Grid.new(revised), cell => cell / 2, (a, b) => a == b)
-  took = Clock.monotonic() - start
-  is_right = changes.cells.all(row => row.all(cell => cell is :same(_)))
-  Console.print(
-    "{if is_right { "ok" } else { "FAILED" }}: loose key, {height} by {width}, in {took}"
+  (before, after) = (Grid.new(sheet), Grid.new(revised))
+  check(
+    "loose key, {height} by {width}",
+    () => compare_by(before, after, cell => cell / 2, (a, b) => a == b),
+    changes => changes.cells.all(row => row.all(cell => cell is :same(_))),
   )
-  is_right
 }
 
 // Takes out every eleventh line of a sheet, each of which has the same keys as the line after it,
@@ -98,13 +113,15 @@ fn finds_removed_look_alikes(count: Size, length: Size, are_rows: Bool) -> Bool 
     short = List.filled_by(length, at => short.map(line => line[at]))
   }
 
-  start = Clock.monotonic()
-  changes = compare_by(Grid.new(long), Grid.new(short), cell => cell / 2, (a, b) => a == b)
-  took = Clock.monotonic() - start
-  is_right = changes.patch.edits.is_empty()
-    and (changes.rows + changes.columns).count(line => line is :kept(_, _)) == count + length
-  Console.print("{if is_right { "ok" } else { "FAILED" }}: look-alikes among {count}, in {took}")
-  is_right
+  (before, after) = (Grid.new(long), Grid.new(short))
+  check(
+    "look-alikes among {count}",
+    () => compare_by(before, after, cell => cell / 2, (a, b) => a == b),
+    changes => {
+      kept = (changes.rows + changes.columns).count(line => line is :kept(_, _))
+      kept == count + length and changes.patch.edits.is_empty()
+    },
+  )
 }
 
 // Two cells say who it is, and one in five of the other eight has a tick. A 0 is blank.
@@ -137,15 +154,16 @@ fn finds_those_who_stayed(height: Size, is_reworked: Bool) -> Bool {
   }
 
   (before, after) = (Grid.new([headings] + people), Grid.new(revised))
-  start = Clock.monotonic()
-  changes = compare(before, after, has_headings: true, is_blank: cell => cell == 0)
-  took = Clock.monotonic() - start
-  unchanged = changes.cells[1..].count(row => row.all(cell => cell is :same(_)))
-  is_right = unchanged == height - height / 10
-    and changes.columns.size == 10
-    and changes.patch.apply(before) == after
-  Console.print("{if is_right { "ok" } else { "FAILED" }}: register of {height}, in {took}")
-  is_right
+  check(
+    "register of {height}",
+    () => compare(before, after, has_headings: true, is_blank: cell => cell == 0),
+    changes => {
+      unchanged = changes.cells[1..].count(row => row.all(cell => cell is :same(_)))
+      unchanged == height - height / 10
+        and changes.columns.size == 10
+        and is_exact(changes.patch, before, after)
+    },
+  )
 }
 
 // Sorts a sheet of named rows by another column and fixes one number, and says whether that's
@@ -158,17 +176,15 @@ fn undoes_sorting(height: Size) -> Bool {
   revised[height / 2][4] = "10000"
   (before, after) = (Grid.new(sheet), Grid.new(revised))
   patch = compare(before, after).patch
-
-  start = Clock.monotonic()
-  undo = patch.reversed()
-  reversed_at = Clock.monotonic()
-  undone = undo.apply(after)
-  (reversing, applying) = (reversed_at - start, Clock.monotonic() - reversed_at)
-  is_right = undone == before and undo.edits.size == 1 and reversing + applying < 5s
-  Console.print(
-    "{if is_right { "ok" } else { "FAILED" }}: undo, reversed in {reversing}, applied in {applying}"
+  check(
+    "undo of a sorting",
+    () => {
+      undo = patch.reversed() catch e { panic("{e}") }
+      (undo.edits.size, undo.apply(after) catch e { panic("{e}") })
+    },
+    ((edit_count, undone)) => edit_count == 1 and undone == before,
+    time_limit: 5s,
   )
-  is_right
 }
 
 // Drops the oldest rows of a log, and some scattered ones, while as many are added. It says whether
@@ -185,51 +201,31 @@ fn keeps_rolling_log(entries: Size, dropped: Size, scattered_tenths: Size) -> Bo
   }
 
   for _ in 0..dropped { revised.push(fresh_row([entries], 0, edit rng)) }
-  start = Clock.monotonic()
-  kept = compare(Grid.new(log), Grid.new(revised)).rows.count(row => row is :kept(_, _))
-  took = Clock.monotonic() - start
-  is_right = kept >= untouched
-  Console.print(
-    "{if is_right { "ok" } else { "FAILED" }}: rolling log, {kept} kept of {untouched}, in {took}"
+  (before, after) = (Grid.new(log), Grid.new(revised))
+  check(
+    "rolling log with {untouched} rows to keep",
+    () => compare(before, after),
+    changes => changes.rows.count(row => row is :kept(_, _)) >= untouched,
   )
-  is_right
 }
 
 fn main() -> u8 {
-  var failures = 0
-  for case in cases() {
-    var rng = random.new(1)
-    sheet = List.filled_by(case.height, id => fresh_row(case.values, id, edit rng))
-    (revised, untouched) = revise(case, sheet, edit rng)
-    (before, after) = (Grid.new(sheet), Grid.new(revised))
+  var verdicts = cases().map(case => finds_revision(case))
+  verdicts += [
+    finds_reordering(100_000, 4, true),
+    finds_reordering(4, 20_000, false),
+    finds_removed_look_alikes(100_000, 10, true),
+    finds_removed_look_alikes(20_000, 20, false),
+    finds_those_who_stayed(100_000, false),
+    finds_those_who_stayed(100_000, true),
+    undoes_sorting(100_000),
+  ]
 
-    start = Clock.monotonic()
-    changes = compare(before, after)
-    took = Clock.monotonic() - start
-
-    // The alignment has to explain the new sheet at least as well as the real changes do.
-    same = changes.cells.sum(row => row.count(cell => cell is :same(_)))
-    is_right = same >= untouched
-      and changes.patch.apply(before) == after
-      and changes.patch.reversed().apply(after) == before
-    Console.print(
-      "{if is_right { "ok" } else { "FAILED" }}: {case.name}, {same} same of {untouched}, in {took}"
-    )
-    failures += Int(not is_right)
-  }
-
-  failures += Int(not finds_reordering(100_000, 4, true))
-  failures += Int(not finds_reordering(4, 20_000, false))
-  failures += Int(not finds_removed_look_alikes(100_000, 10, true))
-  failures += Int(not finds_removed_look_alikes(20_000, 20, false))
-  failures += Int(not finds_those_who_stayed(100_000, false))
-  failures += Int(not finds_those_who_stayed(100_000, true))
-  failures += Int(not undoes_sorting(100_000))
   for entries in [2, 8, 200, 20_000] {
     for (dropped, scattered_tenths) in [(30_000, 0), (30_000, 1), (0, 3)] {
-      failures += Int(not keeps_rolling_log(entries, dropped, scattered_tenths))
+      verdicts.push(keeps_rolling_log(entries, dropped, scattered_tenths))
     }
   }
 
-  u8(failures)
+  count_failures(verdicts)
 }

@@ -3,6 +3,7 @@
 
 import gridalign { Comparison, Grid, Line, compare }
 import random
+import ./checks { check, count_failures, is_exact }
 
 const height = 100_000
 
@@ -45,16 +46,12 @@ fn passes(
   time_limit: Duration,
   is_expected: fn(Comparison<Text>) -> Bool,
 ) -> Bool {
-  allowed = time_limit * slowness()
-  start = Clock.monotonic()
-  changes = compare(before, after, has_headings: has_headings, is_blank: cell => cell.is_empty())
-  took = Clock.monotonic() - start
-  is_right = took < allowed
-    and is_expected(changes)
-    and changes.patch.apply(before) == after
-    and changes.patch.reversed().apply(after) == before
-  Console.print("{if is_right { "ok" } else { "FAILED" }}: {name}, in {took}")
-  is_right
+  check(
+    name,
+    () => compare(before, after, has_headings: has_headings, is_blank: cell => cell.is_empty()),
+    changes => is_expected(changes) and is_exact(changes.patch, before, after),
+    time_limit * slowness(),
+  )
 }
 
 fn are_kept(lines: [Line]) -> Bool { lines.all(line => line is :kept(_, _)) }
@@ -177,7 +174,7 @@ fn Revision.is_quick(self, edit rng: random.Rng) -> Bool {
 }
 
 fn main() -> u8 {
-  var results: List<Bool> = [
+  var verdicts: List<Bool> = [
     refreshes_column(false),
     refreshes_column(true),
     rolls_report(),
@@ -187,6 +184,6 @@ fn main() -> u8 {
   ]
 
   var rng = random.new(1)
-  for _ in 0..10 { results.push(Revision.draw(edit rng).is_quick(edit rng)) }
-  u8(results.count(is_right => not is_right))
+  for _ in 0..10 { verdicts.push(Revision.draw(edit rng).is_quick(edit rng)) }
+  count_failures(verdicts)
 }
