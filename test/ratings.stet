@@ -27,14 +27,14 @@ fn sheet(columns: [Column]) -> Grid<Text> {
 }
 
 // Returns how many times slower the machine is just now than the one that the time limits are for,
-// where adding row numbers to five ratings takes half a second.
+// where counting and sorting these rows takes 400 ms. It uses none of the package, or else a slower
+// `compare` would raise its own limits.
 fn slowness() -> Int {
-  var rng = random.new(1)
-  columns = months(5, edit rng)
-  (before, after) = (sheet(columns), sheet(columns + [numbered("no", "")]))
+  var rng = random.new(1), counts = Map<List<Text>, Int>()
   start = Clock.monotonic()
-  _ = compare(before, after)
-  max((Clock.monotonic() - start).ms().ceil_div(500), 1)
+  for _ in 0..400_000 { counts.increment(List.filled_by(5, _ => "{rng.below(10)}")) }
+  _ = counts.keys().sorted()
+  max((Clock.monotonic() - start).ms().ceil_div(400), 1)
 }
 
 // Says whether the comparison is quick and right, and its patch and the reverse are exact.
