@@ -1,9 +1,15 @@
 # gridalign
-Compares two tables that have no keys. It pairs their columns and their rows by what they hold, and
-tells inserted, removed and moved lines from edited cells. You get one combined grid that's marked
-with the changes, and a patch that turns the old grid into the new one. Its reverse undoes that.
+This package compares two versions of a table whose rows have no keys. Say that you get a sheet back in which
+someone added a column, renamed another, sorted the rows and fixed three numbers. An ordinary diff would
+call nearly everything changed. gridalign pairs the columns and the rows by what they hold, so it can tell
+inserted, removed and moved ones from edited cells.
 
-Add it to a program with `stet add PATH/TO/gridalign local/gridalign`.
+You get one combined grid that's marked with the changes, and a patch that turns the old grid into the new one.
+The cells can be of any type. On this page, a line is a row or a column.
+
+## Comparing two sheets
+Add the package to your program with `stet add PATH/TO/gridalign local/gridalign`. Then make a `Grid` of each
+sheet, and pass both to `compare`.
 
 ```stet
 import local/gridalign { Grid }
@@ -38,40 +44,112 @@ fn main() {
 
 true
 ```
-demo/main.stet does the same with CSV. A renamed column is an edited cell in the first row.
+A `+` marks a line that was inserted, a `-` one that was removed, and a `>` one that moved. An edited cell shows
+both of its values, so a renamed column is an edited cell in the first row. demo/main.stet does the same with CSV.
 
+Two rows are paired only if they share at least half of the narrower row's cells, unless you choose another
+fraction. If your sheets have [headings or many empty cells](#headings-and-blanks), say so. To compare floats,
+or to match cells by a [loose key](#loose-keys) that ignores something such as capitals, use `compare_by`.
+
+A patch has a reverse, which [undoes it](#undoing-a-patch), but not safely on a sheet that has since been sorted.
+Before you rely on a comparison, read its [limits](#limits), and for a large sheet its [times](#time-and-memory).
+
+## What's proved
+For any two grids of text, the patch is exact and the combined grid is true to both. In full, these are proved:
+- Applying the patch to the old grid succeeds, and gives exactly the new one.
+- If the patch or its reverse accepts another grid than the one that it was made for, each value in which
+  the two differ, place by place, is still somewhere in the result. That doesn't make the result right. If
+  you've sorted the sheet since, it may still be accepted, and values may be written into the wrong rows.
+- A cell is marked as edited only if its row and its column are both paired and its value changed.
+- Paired rows share at least the chosen fraction of the narrower row's cells, and at least one cell if
+  either has any. Under `compare_by`, cells with equal keys count as shared. With blanks, only filled cells
+  count, and the fraction is of the row that has fewer of them. With headings, the heading rows are exempt.
+- The combined grid has each old and each new row and column exactly once, and no others. Each of its
+  cells has the mark and the values that the two grids give it. The lines that are called kept are in
+  the same order in both grids.
+- `has_changes` is true exactly when the grids differ, so a grid compared with itself shows no changes.
+- If only the data rows were reordered, or only the columns, nothing is shown as inserted, removed or
+  edited, and the patch edits no cell.
+- `apply` ends and doesn't panic, whatever the patch holds. A patch lists steps, each of which copies some
+  old lines or inserts a new one. The grid grows by at most one row or column for each step, and the patch
+  has to hold every cell of a line that it inserts, so a small one can't make a huge grid.
+- `reversed` ends and doesn't panic either, whatever the patch holds. The reverse has as many edits as the
+  patch, and at most one step for each of its steps and removed lines, whatever size of grid it names.
+- With headings, if both grids have rows, the heading rows are paired with each other and nothing else. So
+  are the two columns of a heading that's filled and occurs once in each.
+- The patch can be reversed. Applying its reverse to the new grid succeeds, and gives exactly the old one,
+  and the reverse of that turns the old grid into the new.
+- A comparison always ends, and doesn't panic. That leaves out two panics: one for more than 2^56
+  cells, and one inside Stet's `diff` library, which the proof couldn't rule out and no test reaches.
+
+They're proved for grids of Text of any size, both for `compare` and for `compare_by` with the loose key
+`lower_ascii` and `==`. That's with or without headings, and with no test for blanks or one that accepts any
+given list of texts. Other cell types, keys and tests run the same code, but aren't proved.
+
+The proofs say nothing about running out of memory, or about how long a call takes. They take on trust
+that some of Stet's library code works as it says. If your `key`, `is_same` or `is_blank` panics, so
+does the call that you gave it to. The rules need an `is_same` that accepts exact copies and nothing else: a change
+that it lets through isn't shown, may be missing from the patch, and isn't refused by `apply_by`. None of
+the rules above is left to a check of the answer at run time.
+
+## What's only tested
+The search is a heuristic, and may report more changes than were made. That's likeliest when several
+columns hold the same few values and there are no headings or names, even if nothing was shuffled. It
+can happen with headings too, if the sheet is small or narrow. The patch is still exact.
+
+These are tested, but not proved:
+- The search finds a good alignment when something was inserted, removed or edited, or when both rows and
+  columns moved. The tests cover which columns are paired, how ties are broken, and that exact copies are paired
+  first under a loose key. They also check that rows which share enough aren't shown as removed and inserted,
+  and that a sheet's height and the size of its groups don't change what's found.
+- The heading rows are called kept and not moved.
+- With blanks, exact copies are paired first, wholly blank rows do pair, and columns that no heading names
+  follow the rules below.
+- The combined grid is in the new order, and as few lines as possible are called moved. NOTES.md has the
+  exceptions.
+- A patch is small, refuses just the grids that it should, and gives the right error and cell for a bad patch or
+  a wrong grid. The same goes for a reverse, which also leaves a later change in the right place.
+- Reversing twice gives the very same patch, and the reverse of a hand-written patch does what's described below.
+- A patch can be sent as JSON, and `format` draws the grid as shown. `format` may panic on a Comparison that you
+  put together yourself, if it has more `rows` than rows of `cells`.
+
+## The calls
 | Call | What it does |
 |-|-|
-| `Grid.new(rows)` | Makes a grid. It fails with `Ragged` if the rows differ in length. |
-| `compare(before, after, min_shared, has_headings, is_blank)` | Compares grids of any type that can be a Map's key. Two rows pair only if they share `min_shared` of the narrower row's cells, in paired columns, so columns that were only added or only removed don't count against a row. That's `Fraction(1, 2)` unless you say otherwise. The last two are options, which are described below. |
-| `compare_by(before, after, key, is_same, min_shared, has_headings, is_blank)` | Compares grids of any other type. Lines are paired by the cells' keys, which may be loose, and `is_same` says whether a cell is unchanged, so it should be exact. For floats, pass `x => x.bits()` and `(x, y) => x.bits() == y.bits()`. |
-| `changes.rows`, `changes.columns` | The lines of the combined grid, each `:kept(before, after)`, `:moved(before, after)`, `:inserted(after)` or `:removed(before)`. Indexes start at 0. |
-| `changes.cells[r][c]` | `:same(value)`, `:edited(before, after)`, `:inserted(value)`, `:removed(value)`, or `:absent` where an inserted line crosses a removed one. |
-| `changes.has_changes()` | Says whether the grids differ. |
-| `changes.format(show)` | Draws the combined grid as text. |
-| `changes.patch.apply(before)` | Returns the new grid, for cells that `compare` takes. A patch is plain data, which you can send as JSON in a record of your own. |
-| `changes.patch.apply_by(before, is_same)` | Does the same for any other cells. Pass the `is_same` that you compared with. |
-| `changes.patch.reversed()` | Returns the patch that turns the new grid into the old one, for cells of any type. |
+| `Grid.new(rows)` | This makes a grid. It fails with `Ragged` if the rows differ in length. |
+| `compare(before, after, min_shared, has_headings, is_blank)` | This compares grids of any type that can be a Map's key. Two rows pair only if they share `min_shared` of the narrower row's cells, in paired columns, so columns that were only added or only removed don't count against a row. That's `Fraction(1, 2)` unless you say otherwise. The last two are options, which are described below. |
+| `compare_by(before, after, key, is_same, min_shared, has_headings, is_blank)` | This compares grids of any other type. Lines are paired by the cells' keys, which may be loose, and `is_same` says whether a cell is unchanged, so it should be exact. For floats, pass `x => x.bits()` and `(x, y) => x.bits() == y.bits()`. |
+| `changes.rows`, `changes.columns` | These are the lines of the combined grid. Each is `:kept(before, after)`, `:moved(before, after)`, `:inserted(after)` or `:removed(before)`. Indexes start at 0. |
+| `changes.cells[r][c]` | A cell is `:same(value)`, `:edited(before, after)`, `:inserted(value)`, `:removed(value)`, or `:absent` where an inserted line crosses a removed one. |
+| `changes.has_changes()` | This says whether the grids differ. |
+| `changes.format(show)` | This draws the combined grid as text. |
+| `changes.patch.apply(before)` | This returns the new grid, for cells that `compare` takes. A patch is plain data, which you can send as JSON in a record of your own. |
+| `changes.patch.apply_by(before, is_same)` | This does the same for any other cells. Pass the `is_same` that you compared with. |
+| `changes.patch.reversed()` | This returns the patch that turns the new grid into the old one, for cells of any type. |
 
 ## Headings and blanks
 Unless you say otherwise, a heading or an empty cell is a cell like any other, and either can mislead the
 comparison. `compare` and `compare_by` take two options for that, alone or together.
 
 ```stet
-before = Grid<Text>.new([
-  ["id", "name", "mon", "tue", "wed"],
-  ["P1", "Ann", "", "", ""],
-  ["P2", "Bob", "x", "", ""],
-])
+import local/gridalign { Grid }
 
-after = Grid<Text>.new([
-  ["ID", "NAME", "mon", "tue", "wed"],
-  ["P1", "Ann", "x", "x", "x"],
-  ["N3", "Cy", "x", "", ""],
-])
+fn main() {
+  before = Grid<Text>.new([
+    ["id", "name", "mon", "tue", "wed"],
+    ["P1", "Ann", "", "", ""],
+    ["P2", "Bob", "x", "", ""],
+  ])
 
-changes = gridalign.compare(before, after, has_headings: true, is_blank: cell => cell.is_empty())
-Console.print(changes.format(cell => cell))
+  after = Grid<Text>.new([
+    ["ID", "NAME", "mon", "tue", "wed"],
+    ["P1", "Ann", "x", "x", "x"],
+    ["N3", "Cy", "x", "", ""],
+  ])
+
+  changes = gridalign.compare(before, after, has_headings: true, is_blank: cell => cell.is_empty())
+  Console.print(changes.format(cell => cell).trim_end())
+}
 ```
 ```text
    id -> ID  name -> NAME  mon    tue    wed
@@ -119,16 +197,20 @@ right for floats, but under `==` a record that holds a NaN passes for any other 
 `reversed` needs only the patch, and neither grid, so it also works on one that you saved long ago.
 
 ```stet
-before = Grid<Text>.new([["figs", "5", "12"], ["yams", "3", "25"]])
-after = Grid<Text>.new([["figs", "5", "14"], ["kale", "7", "31"]])
-patch = gridalign.compare(before, after).patch
+import local/gridalign { Grid }
 
-undo = patch.reversed()
-Console.print("{undo.apply(after) == before}")
+fn main() {
+  before = Grid<Text>.new([["figs", "5", "12"], ["yams", "3", "25"]])
+  after = Grid<Text>.new([["figs", "5", "14"], ["kale", "7", "31"]])
+  patch = gridalign.compare(before, after).patch
 
-// The figs have since gone to aisle 6. The patch didn't touch that cell, so it stays.
-latest = Grid<Text>.new([["figs", "6", "14"], ["kale", "7", "31"]])
-for row in undo.apply(latest).rows { Console.print(row.join(" ")) }
+  undo = patch.reversed()
+  Console.print("{undo.apply(after) == before}")
+
+  // The figs have since gone to aisle 6. The patch didn't touch that cell, so it stays.
+  latest = Grid<Text>.new([["figs", "6", "14"], ["kale", "7", "31"]])
+  for row in undo.apply(latest).rows { Console.print(row.join(" ")) }
+}
 ```
 ```text
 true
@@ -144,10 +226,14 @@ above: that has to have the new grid's size, and the new value in each cell that
 undo may write into the wrong rows with no error. Put the rows back in their earlier order first.
 
 `reversed` fails with `:damaged` if the patch's parts don't fit together, which is never so of a
-comparison's. If you write a patch by hand, and it gives one cell two values or leaves columns but no rows,
-its reverse refuses the new grid.
+comparison's. A patch that you write by hand may disagree with itself. It may give one cell two values, by two
+edits or where an inserted row crosses an inserted column, or it may leave columns but no rows. Such a patch is
+still applied, but its reverse refuses the new grid.
 
 ## Loose keys
+A key is loose if cells that differ can have the same one, as `Ann` and `ANN` do under `lower_ascii`. Such cells
+count as shared when `compare_by` pairs lines, and are still shown as edited.
+
 Among rows whose keys are equal in every paired column, those that are exactly the same in those columns
 are paired with each other first, even if that means a move. The same goes for columns, over the paired
 rows. Where each choice depends on the other, they take turns: first rows with equal keys trade partners,
@@ -167,61 +253,6 @@ trade if no data rows with filled cells are paired.
 - A tall sheet may need a higher fraction, since strangers share cells by chance. If people who left are
   shown as edited into people who joined, try `Fraction(2, 3)` or more.
 
-## What's proved
-These are proved for grids of Text of any size, both for `compare` and for `compare_by` with the loose
-key `lower_ascii` and `==`, with or without headings, and with no test for blanks or one that accepts any
-given list of texts. Other cell types, keys and tests run the same code, but aren't proved.
-- Applying the patch to the old grid succeeds, and gives exactly the new one.
-- The patch can be reversed. Applying its reverse to the new grid succeeds, and gives exactly the old one,
-  and the reverse of that turns the old grid into the new.
-- If the patch or its reverse accepts another grid than the one that it was made for, each value in which
-  the two differ, place by place, is still somewhere in the result. That doesn't make the result right. If
-  you've sorted the sheet since, it may still be accepted, and values may be written into the wrong rows.
-- A cell is marked as edited only if its row and its column are both paired and its value changed.
-- Paired rows share at least the chosen fraction of the narrower row's cells, and at least one cell if
-  either has any. Under `compare_by`, cells with equal keys count as shared. With blanks, only filled cells
-  count, and the fraction is of the row that has fewer of them. With headings, the heading rows are exempt.
-- With headings, if both grids have rows, the heading rows are paired with each other and nothing else. So
-  are the two columns of a heading that's filled and occurs once in each.
-- The combined grid has each old and each new row and column exactly once, and no others. Each of its
-  cells has the mark and the values that the two grids give it. The lines that are called kept are in
-  the same order in both grids.
-- `has_changes` is true exactly when the grids differ, so a grid compared with itself shows no changes.
-- If only the data rows were reordered, or only the columns, nothing is shown as inserted, removed or
-  edited, and the patch edits no cell.
-- A comparison always ends, and doesn't panic. That leaves out two panics: one for more than 2^56
-  cells, and one inside Stet's `diff` library, which the proof couldn't rule out and no test reaches.
-- `apply` ends and doesn't panic, whatever the patch holds. A patch lists steps, each of which copies some
-  old lines or inserts a new one. The grid grows by at most one row or column for each step, and the patch
-  has to hold every cell of a line that it inserts, so a small one can't make a huge grid.
-- `reversed` ends and doesn't panic either, whatever the patch holds. The reverse has as many edits as the
-  patch, and at most one step for each of its steps and removed lines, whatever size of grid it names.
-
-The proofs say nothing about running out of memory, or about how long a call takes. They take on trust
-that some of Stet's library code works as it says. If your `key`, `is_same` or `is_blank` panics, so
-does the call that you gave it to. The rules need an `is_same` that accepts exact copies and nothing else: a change
-that it lets through isn't shown, may be missing from the patch, and isn't refused by `apply_by`. None of
-the rules above is left to a check of the answer at run time.
-
-## What's only tested
-- That the search finds a good alignment when something was inserted, removed or edited, or when both
-  rows and columns moved. That includes which columns are paired, how ties are broken, that exact
-  copies are paired first under a loose key, and that rows which share enough aren't shown as removed
-  and inserted. So is that a sheet's height and the size of its groups don't change what's found.
-- That the heading rows are called kept and not moved. With blanks, that exact copies are paired first,
-  that wholly blank rows do pair, and every rule for columns that no heading names.
-- The order of the combined grid, and that as few lines as possible are called moved (NOTES.md has
-  the exceptions).
-- That the patch is small, just which other grids it refuses, which error a bad patch or a wrong grid
-  gets, and which cell that names. That goes for a reverse too, and so does just where a later change ends up.
-- That reversing twice gives the very same patch, and what the reverse of a hand-written patch does to a grid.
-- `format`, and sending a patch as JSON. `format` may panic on a Comparison that you put together
-  yourself, if it has more `rows` than rows of `cells`.
-
-The search is a heuristic, and may report more changes than were made. That's likeliest when several
-columns hold the same few values and there are no headings or names, even if nothing was shuffled. It
-can happen with headings too, if the sheet is small or narrow. The patch is still exact.
-
 ## Time and memory
 Sheets in which most rows are unchanged, or differ in one cell, take about 3 seconds for each million cells,
 and up to about 8 if they have few different values (test/large.stet goes up to 100,000 rows and 20,000
@@ -234,14 +265,15 @@ were replaced, takes a second or two. It takes 3 to 6 if it was also shuffled an
 Reversing a patch takes about as long as applying it, or less. For a sheet of 100,000 rows and six columns
 that was sorted, each takes a few hundredths of a second.
 
-The time to compare grows with the square of the rows when most rows have no close match and the columns
-have few different values. A match is close enough if it lacks two cells, or three when the rows have ids. The
+The time to compare grows with the square of the rows when the columns have few different values, and most
+rows differ from their best partner in more than two cells, or more than three when the rows have ids. The
 time can also grow with the square of the columns, when many of them hold the same few values.
 
-Three kinds of sheet are slower than their cells suggest, though each row has a close match. In the first,
-columns of few values were replaced, and strangers share as much as a row's real partner. The second has many
-blanks and a fraction near 1. In the third, a great many rows that repeat were removed and some were added,
-and finding the fewest moves takes time that grows with the rows removed times the rows left.
+Three kinds of sheet are slower than their cells suggest, though each row differs in at most one cell of the
+columns that stay. In the first, columns of few values were replaced, and strangers share as much as a row's
+real partner. The second has many blanks and a fraction near 1. In the third, a great many rows that repeat were
+removed and some were added, and finding the fewest moves takes time that grows with the rows removed times the
+rows left.
 
 | Sheets | Seconds |
 |-|-|
