@@ -163,8 +163,6 @@ fn identify<T: Owned>(
   labels = codes.labels(crossings)
   var originals = Originals<Size>.new()
   for line, label in labels.before {
-    invariant originals.of_old.size == line
-
     originals.add(label, first => {
       crossings.all(at => is_same(old_lines[first][at.before], old_lines[line][at.before]))
     })

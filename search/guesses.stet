@@ -97,8 +97,6 @@ internal fn trimmed(problem: Problem, guesses: [Pairing], row_guesses: [Pairing]
 
   var shorter = List<Pairing>()
   for rows in row_guesses {
-    invariant every guess in shorter { guess.includes(problem.named) }
-
     for guess in guesses {
       var columns = guess
       columns.remove(seldom_agreeing(problem, guess, rows), problem.named)

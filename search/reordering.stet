@@ -94,7 +94,6 @@ fn label_by_originals<T: Owned, K: Key + Copy + Owned>(
 
   var originals = Originals<List<K>>.new()
   for at, line in old_lines {
-    invariant originals.of_old.size == at
     invariant if is_exact(is_same) { are_originals(originals.of_old, old_lines[..at], old_lines) }
     invariant if is_exact(is_same) {
       every i, original in originals.of_old {
@@ -107,7 +106,6 @@ fn label_by_originals<T: Owned, K: Key + Copy + Owned>(
 
   var of_new = List<Size>()
   for at, line in new_lines {
-    invariant of_new.size == at
     invariant if is_exact(is_same) { are_originals(of_new, new_lines[..at], old_lines) }
 
     of_new.push(

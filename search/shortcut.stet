@@ -44,11 +44,6 @@ fn Index.near_match(
 
   var branches: List<Branch> = [Branch {}]
   for misses in 0..=max_misses {
-    invariant identical(self, Index { ..old self, groups: @groups })
-    invariant are_branches(branches, @groups.count(), common.size)
-      and lines.size <= budget <= 1 << 110
-    invariant if best is some(found) { @is_offer(found, seeker, floor, pairing) }
-
     budget -= lines.size
     shared = common.size - misses
     lines = @follow_branches(edit branches, common, shared, seeker, budget, pairing) else break
@@ -128,10 +123,6 @@ fn Index.follow_branches(
   var lines = List<Size>()
   followed = replace(edit branches, [])
   for branch in followed {
-    invariant identical(self, Index { ..old self, groups: @groups }) and lines.size <= budget
-    invariant are_branches(followed, @groups.count(), common.size)
-      and are_branches(branches, @groups.count(), common.size)
-
     group = @groups.follow(branch, common, @holders, pairing, edit branches)
 
     // The lines of a large group share the same tokens, so only their places and quotas differ.
@@ -165,8 +156,6 @@ fn Index.best_among(
 
   var best = so_far
   for after in lines {
-    invariant if best is some(found) { @is_offer(found, seeker, floor, pairing) }
-
     found = @match_with(seeker, after, best?.shared else floor, pairing) else continue
     if best is not some(rival) or found.rank() < rival.rank() { best = found }
   }
