@@ -49,6 +49,7 @@ fn refine_in_stages(
 
   claim every outcome in result { problem.is_solved_by(outcome) }
 
+  // With blanks, each guess is given the columns of names before it's tried on the sample.
   if problem.rows.has_blanks() { guesses = completed(problem, guesses) }
   trials = contenders(problem, try_on_sample(problem, guesses))
 
@@ -74,6 +75,7 @@ fn refine_in_stages(
   all_row_guesses = row_guesses + doubtful.map(trial => trial.rows)
   shorter = trimmed(problem, doubtful.map(trial => trial.guess), all_row_guesses)
   for trial in try_on_sample(problem, shorter) {
+    // There's nothing to learn from a part of what's been found already.
     is_known = outcomes.any(outcome => is_part_of(trial.guess, outcome.columns))
     if not is_known and not is_slow(trial) { refine(problem, trial.guess, edit outcomes) }
   }
