@@ -1,4 +1,4 @@
-test "a line that moves past others of its label is the only one out of order" {
+test "a line that moves past others with its label is the only one out of order" {
   expect pair_by_label([0, 1, 0, 2, 0], [1, 0, 2, 0, 0]).pairs_in_order().size == 4
 }
 
